@@ -1,19 +1,32 @@
-// cuesheet --managers HOST:PORT [--data FOLDER]
+// cuesheet --sheet FILE --managers HOST:PORT [--data FOLDER]
 //
 // Follows a live performance against its cue sheet. README.md describes the protocols.
 
 import cli
+import io
 import net
+import settings
 import system
 import tasks
 import server/listener
 import server/saved_state
+import ./sheet { Sheet }
+import ./sheet_file
 import ./state { database }
 import ./talk
 
 data Options is cli.Cli {
+  sheet: cli.File,        // the cue sheet
   managers: net.Address,  // where stage managers connect, by TCP
   data: cli.File?,        // the folder that holds the nights (data by default)
+}
+
+fn load_sheet(file: cli.File) -> Sheet {
+  bytes = io.read(file.path(), sheet_file.max_bytes)
+  text = bytes.utf8() else fail settings.invalid("--sheet", "the file isn't UTF-8 text")
+  sheet_file.parse(text) catch e {
+    fail settings.invalid("--sheet", "line {e.line_number}: {e.problem.message}")
+  }
 }
 
 fn serve_managers(address: net.Address) {
@@ -28,11 +41,13 @@ fn serve_managers(address: net.Address) {
   if not has_listened { tasks.quit(1) }
 }
 
-// The exit code is 2 for a bad option, 3 if the data is in use, 4 if it's damaged, and 1 for any
-// other failure.
+// The exit code is 2 for a bad option or sheet, 3 if the data is in use, 4 if it's damaged, and 1
+// for any other failure.
 fn main() {
   system.private_file_modes()  // so that this machine's other users can't read what it saves
   options = cli.read<Options>("cuesheet")
+  sheet = load_sheet(options.sheet)
+  Log.line("the sheet has {sheet.places.size} cues")
   data: Path = options.data?.path() else "data"
   with saved_state.Store = database.open_in(data) {
     database.upkeep().run(() => serve_managers(options.managers))

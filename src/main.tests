@@ -1,11 +1,29 @@
 // These tests run the real main on a simulated network, disk and clock.
 import tasks
-import server/scenarios { checkpoint, power_loss, send_sigterm, set_disk_fault, start, write_bytes }
+import server/scenarios {
+  checkpoint, power_loss, send_sigterm, set_disk_fault, start, write_bytes, write_file,
+}
 
 with scenarios
 
+const show = """
+  scene Storm
+  LX 1 0 House out
+  SQ 1 10 Thunder
+  FLY 1 5 Gauze out
+  scene Harbour
+  LX 2 1:00 Dawn
+  SQ 2 20 Gulls
+  LX 3 2:00 Blackout
+  """
+
 fn with_server(scenario: fn()) {
-  scenarios.run(main, settings: ["--managers", "127.0.0.1:8090"], scenario)
+  scenarios.run(
+    main,
+    settings: ["--sheet", "show.cues", "--managers", "127.0.0.1:8090"],
+    files: [("show.cues", show)],
+    scenario,
+  )
 }
 
 // Sends a command on the named connection, which stays open. Returns the reply, which is empty if
@@ -53,5 +71,15 @@ test "a shutdown doesn't wait for an idle manager" {
     since = checkpoint()
     send_sigterm()
     expect since.exit_codes() == [0] and checkpoint().at - since.at < 1000
+  })
+}
+
+test "the server won't start with a bad sheet, and says which line is wrong" {
+  with_server(() => {
+    send_sigterm()
+    write_file("show.cues", "LX 1 0\nLX 2 soon\n")
+    since = checkpoint()
+    start([])
+    expect since.exit_codes() == [2] and since.was_logged("line 2: a gap has to look like")
   })
 }

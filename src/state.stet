@@ -1,11 +1,9 @@
 // The saved data, and the changes that can be made to it.
 import server/saved_state
 import server/store
+import ./sheet { Word }
 
 const max_nights = 50_000
-
-// What a stage manager calls a performance, such as "2027-01-08-matinee".
-pub type NightName = Text where 1 <= it.size <= 64
 
 pub data Night { opened: Moment }
 
@@ -25,7 +23,7 @@ pub State is saved_state.Stored {
   fn rules(_before: State, _after: State, edit _tx: saved_state.Tx) {}
 }
 
-pub fn State.open_night(edit self, name: NightName, opened: Moment) fails Refusal {
+pub fn State.open_night(edit self, name: Word, opened: Moment) fails Refusal {
   if @nights.has(name) { fail :name_taken }
   if @nights.size() >= max_nights { fail :full }
   @nights.insert(name, Night { opened })

@@ -3,18 +3,19 @@ import error
 import net
 import server/listener
 import server/rules
-import ./state { database, NightName, Refusal }
+import ./sheet { Word }
+import ./state { database, Refusal }
 
 const max_line_size = 256
 
 // A prompt desk stays connected, and may be quiet for a whole act.
 pub const options: listener.Options = listener.Options { idle_timeout: 6h, shutdown_timeout: 4s }
 
-type Command = open(NightName)
+type Command = open(Word)
 
 fn parse_command(line: [u8]) -> Command? {
   match (try line.utf8()).words().list() {
-    ["OPEN", name] => :open(try NightName.of(name))
+    ["OPEN", name] => :open(try Word.of(name))
     else => none
   }
 }

@@ -2,13 +2,15 @@
 //
 // It starts in an empty folder, with the program's path in PROGRAM and a free port in PORT.
 import exec
+import io
 import net
 import settings
 
 fn main() {
   program = Env.get("PROGRAM") else panic("PROGRAM isn't set")
   port = settings.port("PORT") else panic("PORT isn't set")
-  command = exec.any_program(program, ["--managers", "127.0.0.1:{port}"])
+  io.save("show.cues", "LX 1 0\n")
+  command = exec.any_program(program, ["--sheet", "show.cues", "--managers", "127.0.0.1:{port}"])
   :started(server) = exec.start(command, exec.Start { output: :pipe, error: :inherit })
     else panic("the server didn't start")
   if Exec.stream(server, :output)?.next() is none { panic("the server didn't start") }

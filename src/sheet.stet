@@ -1,0 +1,39 @@
+// The cue sheet: the places at which cues are meant to fire, and how they follow one another.
+
+// A name that can be sent in a message: printable ASCII, with no spaces.
+pub type Word = Text where 1 <= it.size <= 40 and it.bytes.all(byte => '!' <= byte <= '~')
+
+// What a desk fires, such as LX 12.5. A sheet may call for the same cue at several places.
+pub data Cue { desk: Word, number: Word }
+
+pub Cue is Shown {
+  fn text(self) -> Text { "{@desk} {@number}" }
+}
+
+// A choice is a passage that has several versions, of which one is played. `choice` is its position
+// in `Sheet.choices`.
+pub data Branch { choice: Size, version: Word }
+
+// One cue line of the sheet. Other modules refer to it by its position in `Sheet.places`.
+pub data Place {
+  cue: Cue,
+  scene: Text,
+  note: Text,
+  branch: Branch?,      // This is none outside a choice.
+  planned: Duration,    // The planned gap since the cue before.
+  follows: List<Size>,  // The places that can come just before. After a choice there are several.
+
+  // How many cues, and how much planned time, lie between the top of the show and this place. Both
+  // count the longest version of each earlier choice.
+  step: Size,
+  offset: Duration,
+}
+
+// Rivals are in different versions of one choice, so one run through the show can't have both.
+pub fn Place.is_rival_of(self, other: Place) -> Bool {
+  (some(mine), some(theirs)) = (@branch, other.branch) else return false
+  mine.choice == theirs.choice and mine.version != theirs.version
+}
+
+// `choices` has the names of each choice's versions, with the usual version first.
+pub data Sheet { places: List<Place>, choices: List<List<Word>> }

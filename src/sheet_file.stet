@@ -1,0 +1,119 @@
+// Reads a cue sheet from its text. README.md describes the format.
+import ./sheet { Branch, Cue, Place, Sheet, Word }
+import ./span
+
+pub const max_bytes = 1 << 20
+const max_places = 5_000
+
+// The aligner weighs every place of a cue each time that it fires, so this bounds its work.
+const max_places_per_cue = 100
+
+pub table Problem  | message: Literal {
+  bad_line         | "expected `DESK CUE GAP [NOTE]`, `scene NAME`, `version NAME` or `end`"
+  bad_name         | "a name has to be 1 to 40 printable ASCII characters"
+  bad_gap          | "a gap has to look like 4, 0.25, 2:30 or 1:15:00"
+  repeated_version | "this choice already has a version with that name"
+  lone_version     | "a choice needs at least two versions"
+  stray_end        | "there's no version to end"
+  missing_end      | "the last choice has no `end`"
+  no_cues          | "the sheet has no cues"
+  too_many_cues    | "the sheet has more than 5,000 cues"
+  too_many_uses    | "this cue is used more than 100 times"
+}
+
+pub data BadSheet { line_number: Int, problem: Problem }
+
+// The point in the show at which the next cue would be added.
+type Tip { follows: List<Size> = [], step: Size = 0, offset: Duration = 0s }
+
+// A choice that hasn't reached its `end`. Each version begins at `start`, in `scene`, and
+// `finishes` has the tips of the versions before the current one.
+type OpenChoice { start: Tip, scene: Text, versions: List<Word> = [], finishes: List<Tip> = [] }
+
+type Reader {
+  sheet: Sheet = Sheet { places: [], choices: [] },
+  scene: Text = "",
+  tip: Tip = Tip {},
+  choice: OpenChoice? = none,
+}
+
+pub fn parse(text: Str) -> Sheet fails BadSheet {
+  var reader = Reader {}
+  lines = text.trim_prefix("\u{feff}").lines()
+  for index, line in lines {
+    reader.read_line(line) catch problem { fail BadSheet { line_number: index + 1, problem } }
+  }
+
+  line_number = max(lines.size, 1)
+  if reader.choice is not none { fail BadSheet { line_number, problem: :missing_end } }
+  if reader.sheet.places.is_empty() { fail BadSheet { line_number, problem: :no_cues } }
+  reader.sheet
+}
+
+fn word(text: Str) -> Word fails Problem { Word.of(text) else fail :bad_name }
+
+fn Reader.read_line(edit self, line: Str) fails Problem {
+  if line.is_blank() or line.trim_start().starts_with("#") { return }
+  words = line.words().list()
+  match words {
+    ["scene", _, ..] => @scene = words[1..].join(" ")
+    ["version", name] => @begin_version(word(name))
+    ["end"] => @end_choice()
+    ["version" | "end", ..] => fail :bad_line
+    [desk, number, gap, ..] => {
+      cue = Cue { desk: word(desk), number: word(number) }
+      @add_place(cue, span.parse(gap) else fail :bad_gap, words[3..].join(" "))
+    }
+    else => fail :bad_line
+  }
+}
+
+fn Reader.add_place(edit self, cue: Cue, planned: Duration, note: Str) fails Problem {
+  if @sheet.places.size >= max_places { fail :too_many_cues }
+  if @sheet.places.count(place => place.cue == cue) >= max_places_per_cue { fail :too_many_uses }
+
+  Tip { follows, step, offset } = @tip
+  @sheet.places.push(Place {
+    cue,
+    scene: @scene,
+    note,
+    branch: @branch(),
+    planned,
+    follows,
+    step,
+    offset: offset + planned,
+  })
+
+  @tip = Tip { follows: [@sheet.places.size - 1], step: step + 1, offset: offset + planned }
+}
+
+fn Reader.branch(self) -> Branch? {
+  choice = try @choice
+  Branch { choice: @sheet.choices.size, version: try choice.versions.last() }
+}
+
+fn Reader.begin_version(edit self, name: Word) fails Problem {
+  var choice = @choice else OpenChoice { start: @tip, scene: @scene }
+  if choice.versions.has(name) { fail :repeated_version }
+  if not choice.versions.is_empty() { choice.finishes.push(@tip) }
+  choice.versions.push(name)
+  @tip = choice.start
+  @scene = choice.scene
+  @choice = choice
+}
+
+// The next cue follows the end of every version. For a version with no cues, that's the cue before
+// the choice.
+fn Reader.end_choice(edit self) fails Problem {
+  choice = @choice.take() else fail :stray_end
+  if choice.versions.size < 2 { fail :lone_version }
+  for finish in choice.finishes {
+    @tip.follows.extend(finish.follows)
+    @tip.step = max(@tip.step, finish.step)
+    @tip.offset = max(@tip.offset, finish.offset)
+  }
+
+  @tip.follows.sort()
+  @tip.follows.dedup()
+  @sheet.choices.push(choice.versions)
+}

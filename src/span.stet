@@ -1,0 +1,26 @@
+// Lengths of time, as a cue sheet writes them: "4", "0.25", "2:30" or "1:15:00".
+
+pub fn parse(text: Str) -> Duration? {
+  (whole, fraction) = text.cut('.')
+  parts = whole.split(':').list()
+  if parts.size > 3 { return none }
+
+  var seconds = 0
+  for index, part in parts {
+    if part.size > 5 { return none }
+    number = try part.parse_digits(10)
+    if index > 0 and (part.size != 2 or number >= 60) { return none }
+    seconds = seconds * 60 + Int(number)
+  }
+
+  digits = fraction else "0"
+  if not 1 <= digits.size <= 3 { return none }
+  1s * seconds + 1ms * Int(try digits.pad_end(3, '0').parse_digits(10))
+}
+
+expect parse("4") == 4s and parse("0.25") == 250ms and parse("90") == 90s
+expect parse("2:30.5") == 150.5s and parse("1:15:00") == 75m
+
+expect ["", "-1", "1.", ".5", "1:5", "1:60", "1.2345", "1:00:00:00", "1e3", "999999"].all(
+  text => parse(text) is none
+)
