@@ -1,4 +1,4 @@
-// cuesheet --sheet FILE --managers HOST:PORT [--data FOLDER]
+// cuesheet --sheet FILE --desks HOST:PORT --managers HOST:PORT [--data FOLDER]
 //
 // Follows a live performance against its cue sheet. README.md describes the protocols.
 
@@ -10,6 +10,7 @@ import system
 import tasks
 import server/listener
 import server/saved_state
+import ./desks
 import ./sheet { Sheet }
 import ./sheet_file
 import ./state { database }
@@ -17,6 +18,7 @@ import ./talk
 
 data Options is cli.Cli {
   sheet: cli.File,        // the cue sheet
+  desks: net.Address,     // where desks report their cues, by UDP
   managers: net.Address,  // where stage managers connect, by TCP
   data: cli.File?,        // the folder that holds the nights (data by default)
 }
@@ -41,6 +43,21 @@ fn serve_managers(address: net.Address) {
   if not has_listened { tasks.quit(1) }
 }
 
+// A shutdown doesn't wait for the desks, which send again whatever wasn't answered.
+fn serve(options: Options) {
+  socket = net.listen_udp(options.desks.host, options.desks.port)
+  tasks.cancel_when(
+    () => serve_managers(options.managers),
+    () => {
+      desks.serve(socket)
+      if not tasks.is_canceled() {
+        Log.line("the desks' socket failed")
+        tasks.quit(1)
+      }
+    },
+  )
+}
+
 // The exit code is 2 for a bad option or sheet, 3 if the data is in use, 4 if it's damaged, and 1
 // for any other failure.
 fn main() {
@@ -49,7 +66,5 @@ fn main() {
   sheet = load_sheet(options.sheet)
   Log.line("the sheet has {sheet.places.size} cues")
   data: Path = options.data?.path() else "data"
-  with saved_state.Store = database.open_in(data) {
-    database.upkeep().run(() => serve_managers(options.managers))
-  }
+  with saved_state.Store = database.open_in(data) { database.upkeep().run(() => serve(options)) }
 }

@@ -1,7 +1,8 @@
 // These tests run the real main on a simulated network, disk and clock.
 import tasks
 import server/scenarios {
-  checkpoint, power_loss, send_sigterm, set_disk_fault, start, write_bytes, write_file,
+  checkpoint, power_loss, send_sigterm, set_disk_fault, start, udp_connect_to, write_bytes,
+  write_file,
 }
 
 with scenarios
@@ -20,7 +21,7 @@ const show = """
 fn with_server(scenario: fn()) {
   scenarios.run(
     main,
-    settings: ["--sheet", "show.cues", "--managers", "127.0.0.1:8090"],
+    settings: ["--sheet", "show.cues", "--desks", "127.0.0.1:9000", "--managers", "127.0.0.1:8090"],
     files: [("show.cues", show)],
     scenario,
   )
@@ -32,12 +33,79 @@ fn ask(command: Str, connection: Str = "manager") -> Text {
   write_bytes(connection, "{command}\n", 10s).bytes().utf8_lossy().trim_end()
 }
 
+// Sends a datagram from the named desk, and returns the answer, which is empty if there wasn't one.
+fn send(datagram: Str, desk: Str = "desk") -> Text {
+  udp_connect_to(desk, 9000)
+  write_bytes(desk, datagram, 2s).bytes().utf8_lossy()
+}
+
+test "a desk's report is answered, and counts once however often it's sent" {
+  with_server(() => {
+    expect send("FIRED LX 1 2020-01-01T19:30:00Z") == "IDLE LX 1 2020-01-01T19:30:00Z"
+    expect ask("OPEN friday") == "OK 0"
+    for _ in 0..2 {
+      expect send("FIRED SQ 1 2020-01-01T20:30:10+01:00\n") == "OK SQ 1 2020-01-01T20:30:10+01:00\n"
+      expect send("FIRED LX 1 2020-01-01T19:30:00Z") == "OK LX 1 2020-01-01T19:30:00Z"
+    }
+
+    expect ask("FIRINGS") == "OK 2\n2020-01-01T19:30:00.000Z LX 1\n2020-01-01T19:30:10.000Z SQ 1"
+  })
+}
+
+test "a bad report is refused, and a datagram that isn't a report gets no answer" {
+  with_server(() => {
+    expect ask("OPEN friday") == "OK 0"
+    for fields in ["LX 1", "LX 1 tonight", "LX \u{1b}[2J 2020-01-01T19:30:00Z"] {
+      expect send("FIRED {fields}") == "BAD {fields}"
+    }
+
+    expect send("OK LX 1 2020-01-01T19:30:00Z") == ""
+    expect send("FIRED LX 1 2020-01-01T19:30:00Z".pad_end(257)) == ""
+    expect ask("FIRINGS") == "OK 0"
+  })
+}
+
+test "desks that report at once are all heard" {
+  with_server(() => {
+    expect ask("OPEN friday") == "OK 0"
+    answers = simulate(only: [], () => {
+      tasks.map_index(4, i => send("FIRED LX {i / 2} 2020-01-01T19:30:00Z", "desk-{i}"))
+    })
+
+    expect answers.all(answer => answer.starts_with("OK "))
+    expect ask("FIRINGS").starts_with("OK 2\n")
+  })
+}
+
+test "whatever fails, an acknowledged firing is kept, and sending it again adds nothing" {
+  with_server(() => {
+    expect ask("OPEN friday") == "OK 0"
+    answer = simulate(() => send("FIRED LX 1 2020-01-01T19:30:00Z"))
+    if answer.starts_with("OK ") { expect ask("FIRINGS", "reader").starts_with("OK 1\n") }
+
+    expect send("FIRED LX 1 2020-01-01T19:30:00Z", "again").starts_with("OK ")
+    power_loss()
+    start([])
+    expect ask("FIRINGS", "later").starts_with("OK 1\n")
+  })
+}
+
+test "a firing that can't be saved isn't acknowledged" {
+  with_server(() => {
+    expect ask("OPEN friday") == "OK 0"
+    set_disk_fault(:full)
+    expect send("FIRED LX 1 2020-01-01T19:30:00Z") == "RETRY LX 1 2020-01-01T19:30:00Z"
+    expect ask("FIRINGS") == "OK 0"
+  })
+}
+
 test "a night's name stays taken after a power failure" {
   with_server(() => {
     expect ask("OPEN friday") == "OK 0"
+    expect ask("CLOSE") == "OK 0"
     power_loss()
     start([])
-    expect ask("OPEN friday", "later").starts_with("ERR ")
+    expect ask("OPEN friday", "later").starts_with("ERR name_taken ")
   })
 }
 

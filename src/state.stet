@@ -1,30 +1,90 @@
 // The saved data, and the changes that can be made to it.
 import server/saved_state
 import server/store
-import ./sheet { Word }
+import ./performance { Firing, Performance }
+import ./sheet { Cue, Word }
 
 const max_nights = 50_000
 
-pub data Night { opened: Moment }
+// These are for one night. A desk that chatters can't use up the others' room.
+const max_firings = 20_000
+const max_firings_per_desk = 10_000
 
 // Why a stage manager's command wasn't carried out.
 pub table Refusal | message: Str {
   name_taken      | "there's already a night with that name"
+  still_open      | "close the open night first"
+  no_night        | "no night is open"
   full            | "there's no room for more"
 }
 
-pub type State { nights: store.Table<Text, Night> = store.Table(max_rows: max_nights) }
+// What became of a desk's report.
+pub type Receipt = saved | no_night | full
+
+data OpenNight { name: Word, opened: Moment }
+data ClosedNight { opened: Moment }
+
+// A firing is identified by its desk, its time and its cue, so a report that's sent again finds its
+// own row.
+type FiringKey = (Text, Moment, Text)
+data Arrival { heard: Moment }
+
+pub type State {
+  tonight: OpenNight? = none,
+  firings: store.Table<FiringKey, Arrival> = store.Table(max_rows: max_firings),  // tonight's only
+  nights: store.Table<Text, ClosedNight> = store.Table(max_rows: max_nights),
+}
 
 pub State is store.Tables
 
 pub const database = saved_state.Database<State>.new()
 
 pub State is saved_state.Stored {
-  fn rules(_before: State, _after: State, edit _tx: saved_state.Tx) {}
+  // This runs after every change, and nothing is saved if a rule is broken.
+  fn rules(before: State, after: State, edit tx: saved_state.Tx) {
+    firings_are_kept =
+      after.tonight is none or after.firings.all_old_rows(before.firings, _ => false)
+    tx.guard_rule("a firing stays as it is until its night is closed", firings_are_kept)
+  }
 }
 
+// ## Nights
+
 pub fn State.open_night(edit self, name: Word, opened: Moment) fails Refusal {
+  if @tonight is not none { fail :still_open }
   if @nights.has(name) { fail :name_taken }
   if @nights.size() >= max_nights { fail :full }
-  @nights.insert(name, Night { opened })
+  @tonight = OpenNight { name, opened }
+}
+
+pub fn State.close_night(edit self) fails Refusal {
+  night = @tonight.take() else fail :no_night
+  @nights.insert(night.name, ClosedNight { opened: night.opened })
+  @firings.clear()
+}
+
+// ## Tonight's performance
+
+pub fn State.add_firing(edit self, cue: Cue, at: Moment, now: Moment) -> Receipt {
+  if @tonight is none { return :no_night }
+  key: FiringKey = (cue.desk, at, cue.number)
+  if @firings.has(key) { return :saved }
+  if @firings.size() >= max_firings or @firings.count_under(cue.desk) >= max_firings_per_desk {
+    return :full
+  }
+
+  @firings.insert(key, Arrival { heard: now })
+  :saved
+}
+
+// The order of the firings doesn't depend on the order in which their reports arrived.
+pub fn State.performance(self) -> Performance fails Refusal {
+  night = @tonight else fail :no_night
+  var firings = @firings.all().map(row => {
+    (desk, at, number) = row.key()
+    Firing { cue: Cue { desk, number }, at, heard: row.value().heard }
+  })
+
+  firings.sort_by(firing => firing.at)
+  Performance { opened: night.opened, firings }
 }

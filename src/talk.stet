@@ -11,11 +11,13 @@ const max_line_size = 256
 // A prompt desk stays connected, and may be quiet for a whole act.
 pub const options: listener.Options = listener.Options { idle_timeout: 6h, shutdown_timeout: 4s }
 
-type Command = open(Word)
+type Command = open(Word) | close | firings
 
 fn parse_command(line: [u8]) -> Command? {
   match (try line.utf8()).words().list() {
     ["OPEN", name] => :open(try Word.of(name))
+    ["CLOSE"] => :close
+    ["FIRINGS"] => :firings
     else => none
   }
 }
@@ -50,6 +52,9 @@ fn reply_to(command: Command) -> Text {
 fn run(command: Command) -> List<Text> {
   match command {
     :open(name) => database.change(rules.no_caller(), (state, tx) => state.open_night(name, tx.now))
+    :close => database.change(rules.no_caller(), (state, _) => state.close_night())
+    :firings =>
+      return database.state().performance().firings.map(firing => "{firing.at} {firing.cue}")
   }
 
   []

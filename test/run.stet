@@ -10,7 +10,14 @@ fn main() {
   program = Env.get("PROGRAM") else panic("PROGRAM isn't set")
   port = settings.port("PORT") else panic("PORT isn't set")
   io.save("show.cues", "LX 1 0\n")
-  command = exec.any_program(program, ["--sheet", "show.cues", "--managers", "127.0.0.1:{port}"])
+  command = exec.any_program(program, [
+    "--sheet",
+    "show.cues",
+    "--desks",
+    "127.0.0.1:{port}",
+    "--managers",
+    "127.0.0.1:{port}",
+  ])
   :started(server) = exec.start(command, exec.Start { output: :pipe, error: :inherit })
     else panic("the server didn't start")
   if Exec.stream(server, :output)?.next() is none { panic("the server didn't start") }

@@ -1,0 +1,59 @@
+fn second(n: Int) -> Moment { Moment.epoch() + 1s * n }
+
+fn cue(desk: Word, number: Word) -> Cue { Cue { desk, number } }
+
+fn opened_state() -> State {
+  var state = State {}
+  state.open_night("friday", second(0))
+  state
+}
+
+test "one night is open at a time, and a name is used once" {
+  var state = opened_state()
+  expect state.open_night("saturday", second(1)) fails :still_open
+  state.close_night()
+  expect state.close_night() fails :no_night
+  expect state.open_night("friday", second(1)) fails :name_taken
+}
+
+test "a night starts without the firings of the one before" {
+  var state = opened_state()
+  expect state.add_firing(cue("LX", "1"), second(1), second(1)) == :saved
+  state.close_night()
+  expect state.add_firing(cue("LX", "2"), second(2), second(2)) == :no_night
+  state.open_night("saturday", second(3))
+  expect state.performance().firings.is_empty()
+}
+
+type Few = Int where 0 <= it <= 2
+
+test "neither the order of reports nor their repeats change the night" (
+  reports: List<(Few, Few, Few)>,
+) {
+  var once = opened_state(), jumbled = opened_state()
+  for (desk, number, at) in Set.of(reports) {
+    _ = once.add_firing(cue("D{desk}", "{number}"), second(at), second(9))
+  }
+
+  for (desk, number, at) in reports.reversed() + reports {
+    expect jumbled.add_firing(cue("D{desk}", "{number}"), second(at), second(9)) == :saved
+  }
+
+  firings = once.performance().firings
+  expect firings == jumbled.performance().firings
+  expect firings.size == Set.of(reports).size and firings.map(firing => firing.at).is_sorted()
+}
+
+test "a desk that chatters leaves room for the others, until the night is full" {
+  var state = opened_state()
+  for desk in ["LX", "SQ"] {
+    for n in 0..10_000 {
+      expect state.add_firing(cue(desk, "1"), second(n), second(n)) == :saved
+    }
+
+    expect state.add_firing(cue(desk, "2"), second(0), second(0)) == :full
+  }
+
+  expect state.add_firing(cue("FLY", "1"), second(0), second(0)) == :full
+  expect state.add_firing(cue("LX", "1"), second(0), second(0)) == :saved
+}
