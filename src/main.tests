@@ -151,3 +151,14 @@ test "the server won't start with a bad sheet, and says which line is wrong" {
     expect since.exit_codes() == [2] and since.was_logged("line 2: a gap has to look like")
   })
 }
+
+test "when managers stop the show at once, it's stopped once" {
+  with_server(() => {
+    expect ask("OPEN friday -10:00") == "OK 0"
+    replies = simulate(only: [], () => tasks.map_index(3, i => ask("STOP", "manager-{i}")))
+    expect replies.count(reply => reply == "OK 0") == 1
+    expect ask("RESUME") == "OK 0"
+    expect ask("RESUME").starts_with("ERR running ")
+    expect ask("STOP -9:00 -8:00") == "OK 0"
+  })
+}

@@ -9,5 +9,25 @@ pub data Firing { cue: Cue, at: Moment, heard: Moment }
 
 pub fn Firing.is_from_the_future(self) -> Bool { @at - @heard > max_clock_lead }
 
-// The firings are in the order of their times.
-pub data Performance { opened: Moment, firings: List<Firing> }
+// A show stop. `until` is none while the show is still stopped.
+pub data Stop { from: Moment, until: Moment? }
+
+// Whether the show was stopped at any time between two moments. The show counts as running at the
+// very moments that a stop begins and ends.
+pub fn Stop.interrupts(self, first: Moment, last: Moment) -> Bool {
+  @from < last and not (@until is some(until) and until <= first)
+}
+
+pub fn Stop.overlaps(self, other: Stop) -> Bool {
+  match other.until {
+    some(until) => @interrupts(other.from, until)
+    none => not (@until is some(until) and until <= other.from)
+  }
+}
+
+// The firings are in the order of their times. No two stops overlap.
+pub data Performance { opened: Moment, firings: List<Firing>, stops: List<Stop> }
+
+pub fn Performance.was_stopped_between(self, first: Moment, last: Moment) -> Bool {
+  @stops.any(stop => stop.interrupts(first, last))
+}

@@ -1,7 +1,7 @@
 // The saved data, and the changes that can be made to it.
 import server/saved_state
 import server/store
-import ./performance { Firing, Performance }
+import ./performance { Firing, Performance, Stop }
 import ./sheet { Cue, Word }
 
 const max_nights = 50_000
@@ -9,19 +9,24 @@ const max_nights = 50_000
 // These are for one night. A desk that chatters can't use up the others' room.
 const max_firings = 20_000
 const max_firings_per_desk = 10_000
+const max_stops = 100
 
 // Why a stage manager's command wasn't carried out.
 pub table Refusal | message: Str {
   name_taken      | "there's already a night with that name"
   still_open      | "close the open night first"
   no_night        | "no night is open"
+  stopped         | "the show was already stopped for some of that time"
+  running         | "the show isn't stopped"
+  future          | "that time hasn't come yet"
+  too_early       | "that time is before the night opened, or before the stop began"
   full            | "there's no room for more"
 }
 
 // What became of a desk's report.
 pub type Receipt = saved | no_night | full
 
-data OpenNight { name: Word, opened: Moment }
+data OpenNight { name: Word, opened: Moment, stops: List<Stop> = [] }
 data ClosedNight { opened: Moment }
 
 // A firing is identified by its desk, its time and its cue, so a report that's sent again finds its
@@ -50,7 +55,8 @@ pub State is saved_state.Stored {
 
 // ## Nights
 
-pub fn State.open_night(edit self, name: Word, opened: Moment) fails Refusal {
+pub fn State.open_night(edit self, name: Word, opened: Moment, now: Moment) fails Refusal {
+  if opened > now { fail :future }
   if @tonight is not none { fail :still_open }
   if @nights.has(name) { fail :name_taken }
   if @nights.size() >= max_nights { fail :full }
@@ -77,6 +83,25 @@ pub fn State.add_firing(edit self, cue: Cue, at: Moment, now: Moment) -> Receipt
   :saved
 }
 
+// With an `until`, this records a stop that's already over.
+pub fn State.stop_show(edit self, stop: Stop, now: Moment) fails Refusal {
+  edit night = @tonight else fail :no_night
+  end = stop.until else stop.from
+  if end > now { fail :future }
+  if not night.opened <= stop.from <= end { fail :too_early }
+  if night.stops.any(other => other.overlaps(stop)) { fail :stopped }
+  if night.stops.size >= max_stops { fail :full }
+  night.stops.push(stop)
+}
+
+pub fn State.resume_show(edit self, at: Moment, now: Moment) fails Refusal {
+  edit night = @tonight else fail :no_night
+  edit stop = night.stops.first_where(stop => stop.until is none) else fail :running
+  if at > now { fail :future }
+  if at < stop.from { fail :too_early }
+  stop.until = at
+}
+
 // The order of the firings doesn't depend on the order in which their reports arrived.
 pub fn State.performance(self) -> Performance fails Refusal {
   night = @tonight else fail :no_night
@@ -86,5 +111,5 @@ pub fn State.performance(self) -> Performance fails Refusal {
   })
 
   firings.sort_by(firing => firing.at)
-  Performance { opened: night.opened, firings }
+  Performance { opened: night.opened, firings, stops: night.stops }
 }

@@ -4,16 +4,16 @@ fn cue(desk: Word, number: Word) -> Cue { Cue { desk, number } }
 
 fn opened_state() -> State {
   var state = State {}
-  state.open_night("friday", second(0))
+  state.open_night("friday", second(0), second(0))
   state
 }
 
 test "one night is open at a time, and a name is used once" {
   var state = opened_state()
-  expect state.open_night("saturday", second(1)) fails :still_open
+  expect state.open_night("saturday", second(1), second(1)) fails :still_open
   state.close_night()
   expect state.close_night() fails :no_night
-  expect state.open_night("friday", second(1)) fails :name_taken
+  expect state.open_night("friday", second(1), second(1)) fails :name_taken
 }
 
 test "a night starts without the firings of the one before" {
@@ -21,7 +21,7 @@ test "a night starts without the firings of the one before" {
   expect state.add_firing(cue("LX", "1"), second(1), second(1)) == :saved
   state.close_night()
   expect state.add_firing(cue("LX", "2"), second(2), second(2)) == :no_night
-  state.open_night("saturday", second(3))
+  state.open_night("saturday", second(3), second(3))
   expect state.performance().firings.is_empty()
 }
 
@@ -56,4 +56,44 @@ test "a desk that chatters leaves room for the others, until the night is full" 
 
   expect state.add_firing(cue("FLY", "1"), second(0), second(0)) == :full
   expect state.add_firing(cue("LX", "1"), second(0), second(0)) == :saved
+}
+
+test "a stop has to lie between the opening and now" {
+  var state = opened_state()
+  expect state.stop_show(Stop { from: second(-1), until: none }, second(9)) fails :too_early
+  expect state.stop_show(Stop { from: second(5), until: second(4) }, second(9)) fails :too_early
+  expect state.stop_show(Stop { from: second(10), until: none }, second(9)) fails :future
+  expect state.stop_show(Stop { from: second(5), until: second(10) }, second(9)) fails :future
+  expect state.resume_show(second(6), second(9)) fails :running
+
+  state.stop_show(Stop { from: second(5), until: none }, second(9))
+  expect state.resume_show(second(4), second(9)) fails :too_early
+  expect state.resume_show(second(10), second(9)) fails :future
+  state.resume_show(second(9), second(9))
+  expect state.performance().stops == [Stop { from: second(5), until: second(9) }]
+}
+
+test "a forgotten stop can be added later, unless it overlaps another" {
+  var state = opened_state()
+  state.stop_show(Stop { from: second(5), until: none }, second(9))
+  expect state.stop_show(
+    Stop { from: second(each(1, 5, 7)), until: none },
+    second(9),
+  ) fails :stopped
+  expect state.stop_show(Stop { from: second(4), until: second(6) }, second(9)) fails :stopped
+  state.stop_show(Stop { from: second(3), until: second(5) }, second(9))
+
+  state.resume_show(second(7), second(9))
+  expect state.stop_show(Stop { from: second(6), until: none }, second(9)) fails :stopped
+  state.stop_show(Stop { from: second(7), until: none }, second(9))
+  expect state.performance().stops.size == 3
+}
+
+test "a night holds a hundred stops" {
+  var state = opened_state()
+  for n in 0..100 {
+    state.stop_show(Stop { from: second(n), until: second(n + 1) }, second(200))
+  }
+
+  expect state.stop_show(Stop { from: second(200), until: none }, second(200)) fails :full
 }

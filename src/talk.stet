@@ -3,24 +3,14 @@ import error
 import net
 import server/listener
 import server/rules
-import ./sheet { Word }
-import ./state { database, Refusal }
+import ./commands { Change, Command }
+import ./performance { Stop }
+import ./state { database, Refusal, State }
 
 const max_line_size = 256
 
 // A prompt desk stays connected, and may be quiet for a whole act.
 pub const options: listener.Options = listener.Options { idle_timeout: 6h, shutdown_timeout: 4s }
-
-type Command = open(Word) | close | firings
-
-fn parse_command(line: [u8]) -> Command? {
-  match (try line.utf8()).words().list() {
-    ["OPEN", name] => :open(try Word.of(name))
-    ["CLOSE"] => :close
-    ["FIRINGS"] => :firings
-    else => none
-  }
-}
 
 pub fn handle_connection(edit connection: listener.Connection) {
   loop {
@@ -28,7 +18,7 @@ pub fn handle_connection(edit connection: listener.Connection) {
     line = connection.read_line(max_line_size)
 
     // A bad line closes the connection, since the client may be speaking some other protocol.
-    command = parse_command(line) else return connection.send("ERR unknown that isn't a command\n")
+    command = commands.parse(line) else return connection.send("ERR unknown that isn't a command\n")
     connection.send(reply_to(command))
   }
 }
@@ -51,13 +41,24 @@ fn reply_to(command: Command) -> Text {
 
 fn run(command: Command) -> List<Text> {
   match command {
-    :open(name) => database.change(rules.no_caller(), (state, tx) => state.open_night(name, tx.now))
-    :close => database.change(rules.no_caller(), (state, _) => state.close_night())
-    :firings =>
-      return database.state().performance().firings.map(firing => "{firing.at} {firing.cue}")
+    :query(:firings) =>
+      database.state().performance().firings.map(firing => "{firing.at} {firing.cue}")
+    :change(change) => {
+      database.change(rules.no_caller(), (state, tx) => apply(edit state, change, tx.now))
+      []
+    }
   }
+}
 
-  []
+fn apply(edit state: State, change: Change, now: Moment) fails Refusal {
+  match change {
+    :open(name, at) => state.open_night(name, at.moment(now), now)
+    :stop(from, until) => {
+      state.stop_show(Stop { from: from.moment(now), until: until?.moment(now) }, now)
+    }
+    :resume(at) => state.resume_show(at.moment(now), now)
+    :close => state.close_night()
+  }
 }
 
 pub fn send_goodbye(socket: net.Conn, reason: listener.EndReason) {

@@ -1,0 +1,44 @@
+// The commands that a stage manager can send. README.md describes each one.
+import time
+import ./sheet { Word }
+import ./span
+
+// A stage manager has other things to do when a show stops, so a time can be given afterward.
+pub type When = ago(Duration) | at(Moment)
+
+pub type Query = firings
+pub type Change = open(Word, When) | stop(When, When?) | resume(When) | close
+pub type Command = query(Query) | change(Change)
+
+pub fn When.moment(self, now: Moment) -> Moment {
+  match self {
+    :ago(length) => now - length
+    :at(moment) => moment
+  }
+}
+
+const right_now = When.ago(0s)
+
+fn parse_when(word: Str) -> When? {
+  if word.strip_prefix("-") is some(length) { return :ago(try span.parse(length)) }
+  :at(try time.parse(word))
+}
+
+pub fn parse(line: [u8]) -> Command? {
+  match (try line.utf8()).words().list() {
+    ["OPEN", name] => :change(:open(try Word.of(name), right_now))
+    ["OPEN", name, at] => :change(:open(try Word.of(name), try parse_when(at)))
+    ["STOP"] => :change(:stop(right_now, none))
+    ["STOP", from] => :change(:stop(try parse_when(from), none))
+    ["STOP", from, until] => :change(:stop(try parse_when(from), try parse_when(until)))
+    ["RESUME"] => :change(:resume(right_now))
+    ["RESUME", at] => :change(:resume(try parse_when(at)))
+    ["CLOSE"] => :change(:close)
+    ["FIRINGS"] => :query(:firings)
+    else => none
+  }
+}
+
+expect parse("STOP -1:30") == :change(:stop(:ago(90s), none))
+expect parse("RESUME 1970-01-01T01:00:00+01:00") == :change(:resume(:at(Moment.epoch())))
+expect ["", "OPEN", "STOP soon", "STOP -2 soon", "CLOSE now"].all(line => parse(line) is none)
