@@ -1,4 +1,4 @@
-fn second(n: Int) -> Moment { Moment.epoch() + 1s * n }
+import ./samples { second }
 
 fn cue(desk: Word, number: Word) -> Cue { Cue { desk, number } }
 

@@ -1,0 +1,39 @@
+// Helpers for writing sheets and nights in tests.
+import ./performance { Firing, Performance, Stop }
+import ./sheet { Cue, Sheet }
+import ./sheet_file
+import ./span
+
+pub fn second(n: Int) -> Moment { Moment.epoch() + 1s * n }
+
+// In "A B:30 version=x C version=y D end", each capital word is a cue of the desk LX. Its planned
+// gap is ten seconds, unless another follows a colon.
+pub fn sheet_of(outline: Str) -> Sheet {
+  lines = outline.words().map(word => {
+    (number, gap) = word.cut(':')
+    if word == "end" or word.has('=') {
+      word.replace("=", " ")
+    } else {
+      "LX {number} {gap else "10"}"
+    }
+  })
+
+  sheet_file.parse(lines.join("\n")) catch e { panic("{e}") }
+}
+
+// In "A B:30 stop resume:300 C", each capital word is a firing by the desk LX. The night opens at
+// second 0, and each event comes ten seconds after the last, unless another gap follows a colon.
+pub fn night_of(outline: Str) -> Performance {
+  var night = Performance { opened: second(0), firings: [], stops: [] }, at = second(0)
+  for word in outline.words() {
+    (event, gap) = word.cut(':')
+    at += span.parse(gap else "10") else panic("bad gap in {word}")
+    match event {
+      "stop" => night.stops.push(Stop { from: at, until: none })
+      "resume" => night.stops[night.stops.size - 1].until = at
+      else => night.firings.push(Firing { cue: Cue { desk: "LX", number: event }, at, heard: at })
+    }
+  }
+
+  night
+}

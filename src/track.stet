@@ -1,0 +1,129 @@
+// Finds the likeliest track of a performance through the sheet.
+//
+// A track is a chain of firings, each anchored at a place for its cue. It earns a reward for each
+// anchor, and pays for each move that isn't simply on to the next cue. A long jump costs more than
+// one anchor earns and less than two. So a stray firing can't move the show, and two in a row can.
+import ./performance { Performance }
+import ./sheet { Place, Sheet }
+
+const anchor_reward = 1_000
+const jump_cost = 1_500
+const restart_cost = 500  // A show often goes back a little after a stop.
+const skip_cost = 300
+const cost_per_cut_cue = 100
+const max_misfit_cost = 20
+
+// Only a sheet that uses the same cues over and over gives more tracks than this a chance at once.
+const max_tracks = 32
+
+// A firing that may be anchored, and the places that are for its cue.
+pub data Candidate { firing: Size, places: List<Size> }
+
+// `pass` counts the times that the show had gone back before this firing.
+pub data Anchor { firing: Size, place: Size, pass: Size }
+
+// A place, and when the show was there. `stops` counts the stops that had begun by then.
+data Visit { firing: Size, place: Size, at: Moment, stops: Size }
+
+// The last visit of a track. `before` is the position of the track that it extends.
+data Link { visit: Visit, before: Size? }
+
+// A track that's still in the running. The empty track has no link.
+data Track { link: Size?, score: Int }
+
+// Changing to another version of a choice counts as going back, since the passage starts again.
+fn goes_back(sheet: Sheet, from: Size, to: Size) -> Bool {
+  to <= from or sheet.places[to].is_rival_of(sheet.places[from])
+}
+
+fn cut_cost(skipped: Int) -> Int { min(skip_cost + cost_per_cut_cue * skipped, jump_cost) }
+
+fn start_cost(first: Place) -> Int {
+  if first.follows.is_empty() { 0 } else { cut_cost(first.step) }
+}
+
+fn move_cost(sheet: Sheet, from: Visit, to: Visit) -> Int {
+  was_stopped = to.stops > from.stops
+  if goes_back(sheet, from.place, to.place) {
+    return if was_stopped { restart_cost } else { jump_cost }
+  }
+
+  origin = sheet.places[from.place]
+  target = sheet.places[to.place]
+  elapsed = to.at - from.at
+
+  // The timing only breaks ties, as between two versions that have the same cues.
+  if target.follows.has(from.place) {
+    return if was_stopped { 0 } else { min((elapsed - target.planned).abs() / 1s, max_misfit_cost) }
+  }
+
+  // If there was time to play the cues in between, their desk has probably just gone quiet. That
+  // has to be cheap, or one dead desk would leave the others' firings unmatched.
+  skipped = target.step - origin.step - 1
+  had_time = was_stopped or elapsed * 2 >= target.offset - origin.offset
+  if had_time { skip_cost + min(skipped, skip_cost) } else { cut_cost(skipped) }
+}
+
+// Returns the best track's anchors, in order. `candidates` has to be in the order of the firings.
+pub fn follow(sheet: Sheet, performance: Performance, candidates: [Candidate]) -> List<Anchor> {
+  var links = List<Link>()
+  var tracks: List<Track> = [Track { link: none, score: 0 }]
+  for candidate in candidates {
+    at = performance.firings[candidate.firing].at
+    stops = performance.stops.count(stop => stop.from < at)
+    extensions = candidate.places.map(place => {
+      best_extension(sheet, links, tracks, Visit { firing: candidate.firing, place, at, stops })
+    })
+
+    for (link, score) in extensions {
+      tracks.push(Track { link: links.size, score })
+      links.push(link)
+    }
+
+    keep_likeliest(edit tracks)
+  }
+
+  anchors_of(sheet, links, tracks[0])
+}
+
+fn best_extension(sheet: Sheet, links: [Link], tracks: [Track], visit: Visit) -> (Link, Int) {
+  var before: Size? = none, best = Int.min_value()
+  for track in tracks {
+    cost = match track.link {
+      some(link) => move_cost(sheet, links[link].visit, visit)
+      none => start_cost(sheet.places[visit.place])
+    }
+
+    if track.score - cost > best {
+      best = track.score - cost
+      before = track.link
+    }
+  }
+
+  (Link { visit, before }, best + anchor_reward)
+}
+
+// Puts the best track first. A tie goes to the earlier firing, and then to the earlier place. A
+// track that's a whole jump behind can never win, since the leader could jump wherever it goes.
+fn keep_likeliest(edit tracks: List<Track>) {
+  tracks.sort_by_int(track => -track.score)
+  best = tracks[0].score
+  tracks.retain(track => track.score > best - jump_cost)
+  tracks.truncate(max_tracks)
+}
+
+fn anchors_of(sheet: Sheet, links: [Link], track: Track) -> List<Anchor> {
+  var visits = List<Visit>(), next = track.link
+  while next is some(position) {
+    visits.push(links[position].visit)
+    next = links[position].before
+  }
+
+  var anchors = List<Anchor>(), pass: Size = 0
+  for visit in reverse visits {
+    if anchors.last() is some(last) and goes_back(sheet, last.place, visit.place) { pass += 1 }
+    anchors.push(Anchor { firing: visit.firing, place: visit.place, pass })
+  }
+
+  anchors
+}

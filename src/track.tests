@@ -1,0 +1,115 @@
+import ./samples { night_of, sheet_of }
+
+const alphabet = "A B C D E F G H I J K L M N O P Q R S T U V W X Y Z"
+
+fn candidates_in(sheet: Sheet, night: Performance) -> List<Candidate> {
+  places = List.filled_by(sheet.places.size, place => Size(place))
+  List.filled_by(night.firings.size, firing => Candidate {
+    firing,
+    places: places.filter(place => sheet.places[place].cue == night.firings[firing].cue),
+  })
+}
+
+// Gives each firing's place, with a ' for each time that the show had gone back, or "-" if the
+// firing is off the track.
+fn track(sheet_outline: Str, night_outline: Str) -> Text {
+  sheet = sheet_of(sheet_outline)
+  night = night_of(night_outline)
+  var words: List<Text> = night.firings.map(_ => "-")
+  for anchor in follow(sheet, night, candidates_in(sheet, night)) {
+    words[anchor.firing] = "{anchor.place}{"'".repeat(anchor.pass)}"
+  }
+
+  words.join(" ")
+}
+
+test "a show that goes by the book is followed, even through a short skip" {
+  expect track(alphabet, "") == ""
+  expect track(alphabet, "A B C") == "0 1 2"
+  expect track(alphabet, "A B E:1") == "0 1 4"
+}
+
+test "one stray firing doesn't move the show, and two in a row do" {
+  expect track(alphabet, "A B X") == "0 1 -"
+  expect track(alphabet, "A B X C") == "0 1 - 2"
+  expect track(alphabet, "A B X Y") == "0 1 23 24"
+  expect track(alphabet, "X Y") == "23 24"
+}
+
+test "a repeated passage is a new pass, and a double firing isn't" {
+  expect track(alphabet, "A B C B C D") == "0 1 2 1' 2' 3'"
+  expect track(alphabet, "A B B:0.2 C") == "0 1 - 2"
+}
+
+test "after a stop, one firing is enough to go back" {
+  expect track(alphabet, "A B C stop resume B") == "0 1 2 1'"
+}
+
+test "a desk with few cues is followed while a busy one is silent" {
+  expect track(alphabet, "A M:120 Y:120") == "0 12 24"
+}
+
+test "a cue that's used several times goes where its neighbors put it" {
+  expect track("BELL A B BELL C BELL", "BELL A B BELL C BELL") == "0 1 2 3 4 5"
+  expect track("BELL A B BELL C BELL", "B BELL") == "2 3"
+}
+
+test "the version is told by its cues, or else by its timing, or else it's the usual one" {
+  sheet = "A version=usual B C version=other B D version=slow B C:25 version=cut end E"
+  expect track(sheet, "A B") == "0 1"
+  expect track(sheet, "A B C E") == "0 1 2 7"
+  expect track(sheet, "A B D E") == "0 3 4 7"
+  expect track(sheet, "A B C:24 E") == "0 5 6 7"
+  expect track(sheet, "A E") == "0 7"
+}
+
+test "an understudy who takes over starts a new pass" {
+  sheet = "A version=principal B C version=understudy X Y end D"
+  expect track(sheet, "A B stop resume X Y D") == "0 1 3' 4' 5'"
+}
+
+// ## The search against trying every track
+
+fn visit_of(night: Performance, firing: Size, place: Size) -> Visit {
+  at = night.firings[firing].at
+  Visit { firing, place, at, stops: night.stops.count(stop => stop.from < at) }
+}
+
+fn gain(sheet: Sheet, last: Visit?, visit: Visit) -> Int {
+  from = last else return anchor_reward - start_cost(sheet.places[visit.place])
+  anchor_reward - move_cost(sheet, from, visit)
+}
+
+fn best_score(sheet: Sheet, night: Performance, rest: [Candidate], last: Visit?) -> Int {
+  candidate = rest.first() else return 0
+  var best = best_score(sheet, night, rest[1..], last)
+  for place in candidate.places {
+    visit = visit_of(night, candidate.firing, place)
+    best = max(best, gain(sheet, last, visit) + best_score(sheet, night, rest[1..], visit))
+  }
+
+  best
+}
+
+type Letter = Int where 0 <= it < 6
+
+test "no track scores more than the one that's found" (events: [(Letter, u8, Bool); 7]) {
+  sheet = sheet_of("A B:60 version=usual C A version=other D B end E:200 A F:0")
+  night = night_of(
+    events
+      .map(((letter, gap, stops)) => {
+        "{if stops { "stop resume" } else { "" }} {Char(u8(65 + letter))}:{gap}"
+      })
+      .join(" ")
+  )
+  candidates = candidates_in(sheet, night)
+
+  var score = 0, last: Visit? = none
+  for anchor in follow(sheet, night, candidates) {
+    visit = visit_of(night, anchor.firing, anchor.place)
+    score += gain(sheet, last, visit)
+    last = visit
+  }
+
+  expect score == best_score(sheet, night, candidates, none)
+}
