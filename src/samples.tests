@@ -37,3 +37,21 @@ pub fn night_of(outline: Str) -> Performance {
 
   night
 }
+
+// A small sheet with a choice, a cue that's used three times and two cues that are called together.
+pub fn tangled_sheet() -> Sheet {
+  sheet_of("A B:60 version=usual C A version=other D B end E:200 A F:0")
+}
+
+// `letter` counts from A, so the last isn't in the tangled sheet.
+pub data Event { letter: Letter, seconds: u8, follows_stop: Bool }
+pub type Letter = Int where 0 <= it <= 6
+
+pub fn generated_night(events: [Event]) -> Performance {
+  words = events.map(event => {
+    firing = "{Char(u8(65 + event.letter))}:{event.seconds}"
+    if event.follows_stop { "stop resume {firing}" } else { firing }
+  })
+
+  night_of(words.join(" "))
+}

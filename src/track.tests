@@ -1,4 +1,4 @@
-import ./samples { night_of, sheet_of }
+import ./samples { Event, generated_night, night_of, sheet_of, tangled_sheet }
 
 const alphabet = "A B C D E F G H I J K L M N O P Q R S T U V W X Y Z"
 
@@ -91,17 +91,9 @@ fn best_score(sheet: Sheet, night: Performance, rest: [Candidate], last: Visit?)
   best
 }
 
-type Letter = Int where 0 <= it < 6
-
-test "no track scores more than the one that's found" (events: [(Letter, u8, Bool); 7]) {
-  sheet = sheet_of("A B:60 version=usual C A version=other D B end E:200 A F:0")
-  night = night_of(
-    events
-      .map(((letter, gap, stops)) => {
-        "{if stops { "stop resume" } else { "" }} {Char(u8(65 + letter))}:{gap}"
-      })
-      .join(" ")
-  )
+test "no track scores more than the one that's found" (events: [Event; 7]) {
+  sheet = tangled_sheet()
+  night = generated_night(events)
   candidates = candidates_in(sheet, night)
 
   var score = 0, last: Visit? = none

@@ -1,0 +1,114 @@
+// Gives every firing a place in the sheet, or a reason why it has none.
+//
+// The firings on the track are placed first. Then one that came a little out of turn, as cues from
+// different desks often do, may take a free place near the track.
+import ./performance { Firing, Performance }
+import ./sheet { Cue, Sheet, Word }
+import ./track { Anchor, Candidate }
+
+// How many cues away from the track a firing may be, and still count as out of turn.
+const max_steps_out_of_turn = 6
+
+// A place, on one pass through the sheet. A new pass begins each time that the show goes back.
+pub data Slot { pass: Size, place: Size }
+
+pub type Reason =
+  | not_in_sheet
+  | before_opening
+  | clock_ahead
+  | during_stop
+  | fired_again
+  | out_of_place
+
+pub type Verdict = matched(Slot) | unmatched(Reason)
+
+pub type Alignment {
+  pub readonly verdicts: List<Verdict>,  // one for each firing
+  pub readonly anchors: List<Anchor>,
+  taken: Set<Slot> = Set(),
+  versions: Map<(Size, Size), Word> = Map(),  // the version played, by pass and choice
+}
+
+pub fn align(sheet: Sheet, performance: Performance) -> Alignment {
+  places_by_cue = index_by_cue(sheet)
+  var verdicts = List<Verdict>(), candidates = List<Candidate>()
+  for index, firing in performance.firings {
+    if reason_to_ignore(performance, firing) is some(reason) {
+      verdicts.push(:unmatched(reason))
+    } else if places_by_cue.get(firing.cue) is some(places) {
+      verdicts.push(:unmatched(:out_of_place))
+      candidates.push(Candidate { firing: index, places })
+    } else {
+      verdicts.push(:unmatched(:not_in_sheet))
+    }
+  }
+
+  anchors = track.follow(sheet, performance, candidates)
+  var alignment = Alignment { verdicts, anchors }
+  for anchor in anchors {
+    alignment.put(sheet, anchor.firing, Slot { pass: anchor.pass, place: anchor.place })
+  }
+
+  for candidate in candidates {
+    if alignment.verdicts[candidate.firing] is :unmatched(_) {
+      alignment.place_out_of_turn(sheet, candidate)
+    }
+  }
+
+  alignment
+}
+
+fn index_by_cue(sheet: Sheet) -> Map<Cue, List<Size>> {
+  var places = Map<Cue, List<Size>>()
+  for index, place in sheet.places { places.get_or_insert(place.cue, []).push(index) }
+  places
+}
+
+// What's fired during a stop, such as working lights or a desk being reset, isn't part of the show.
+fn reason_to_ignore(performance: Performance, firing: Firing) -> Reason? {
+  if firing.at < performance.opened { return :before_opening }
+  if firing.is_from_the_future() { return :clock_ahead }
+  if performance.was_stopped_between(firing.at, firing.at) { return :during_stop }
+  none
+}
+
+fn Alignment.put(edit self, sheet: Sheet, firing: Size, slot: Slot) {
+  @verdicts[firing] = :matched(slot)
+  @taken.add(slot)
+  if sheet.places[slot.place].branch is some(branch) {
+    @versions[(slot.pass, branch.choice)] = branch.version
+  }
+}
+
+fn Alignment.is_free(self, sheet: Sheet, slot: Slot) -> Bool {
+  if @taken.has(slot) { return false }
+  branch = sheet.places[slot.place].branch else return true
+  played = @versions.get((slot.pass, branch.choice)) else return true
+  played == branch.version
+}
+
+fn Alignment.place_out_of_turn(edit self, sheet: Sheet, candidate: Candidate) {
+  slots = nearby_slots(sheet, @anchors, candidate)
+  if slots.first_where(slot => @is_free(sheet, slot)) is some(slot) {
+    @put(sheet, candidate.firing, slot)
+  } else if slots.any(slot => @taken.has(slot)) {
+    @verdicts[candidate.firing] = :unmatched(:fired_again)
+  }
+}
+
+// Returns the slots for a firing's cue that are near the anchors on either side of it, nearest
+// first.
+fn nearby_slots(sheet: Sheet, anchors: [Anchor], candidate: Candidate) -> List<Slot> {
+  next = anchors.partition_point(anchor => anchor.firing < candidate.firing)
+  var nearby = List<(Int, Slot)>()
+  for anchor in anchors[max(next - 1, 0)..].first_items(if next == 0 { 1 } else { 2 }) {
+    for place in candidate.places {
+      distance = (sheet.places[place].step - sheet.places[anchor.place].step).abs()
+      if distance <= max_steps_out_of_turn {
+        nearby.push((distance, Slot { pass: anchor.pass, place }))
+      }
+    }
+  }
+
+  nearby.sorted_by(((distance, _)) => distance).map(((_, slot)) => slot)
+}

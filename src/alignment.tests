@@ -1,0 +1,73 @@
+import ./samples { Event, generated_night, night_of, second, sheet_of, tangled_sheet }
+
+const alphabet = "A B C D E F G H I J K L M N O P Q R S T U V W X Y Z"
+
+// Gives each firing's place, with a ' for each time that the show had gone back, or else its
+// reason.
+fn verdicts_in(sheet_outline: Str, night: Performance) -> Text {
+  words = align(sheet_of(sheet_outline), night).verdicts.map(verdict => match verdict {
+    :matched(slot) => "{slot.place}{"'".repeat(slot.pass)}"
+    :unmatched(reason) => "{reason.name}"
+  })
+
+  words.join(" ")
+}
+
+fn verdicts(sheet_outline: Str, night_outline: Str) -> Text {
+  verdicts_in(sheet_outline, night_of(night_outline))
+}
+
+test "cues that are called together may fire in any order" {
+  sheet = "A B C:0 D:0 E"
+  expect verdicts(sheet, "A C B:0.1 D:0.1 E") == "0 2 1 3 4"
+  expect verdicts(sheet, "A D C:0.1 B:0.1 E") == "0 3 2 1 4"
+  expect verdicts("A B:0 C", "B A:0.1 C") == "1 0 2"
+}
+
+test "a late cue keeps its place, unless the show has long moved on" {
+  expect verdicts(alphabet, "A C D E B F") == "0 2 3 4 1 5"
+  expect verdicts(alphabet, "A C D E F G H B I").ends_with("7 1 8")
+  expect verdicts(alphabet, "A C D E F G H I B J").ends_with("8 out_of_place 9")
+}
+
+test "a cue out of turn at the start of a repeat belongs to the repeat" {
+  expect verdicts(alphabet, "A B C D stop resume C B:0.1 D E") == "0 1 2 3 2' 1' 3' 4'"
+}
+
+test "a place is taken once in a pass" {
+  expect verdicts(alphabet, "A B B:0.2 C") == "0 1 fired_again 2"
+  expect verdicts(alphabet, "A D B:1 C D E") == "0 fired_again 1 2 3 4"
+}
+
+test "a cue from the version that isn't being played has no place" {
+  sheet = "A version=principal B C version=understudy X Y end D"
+  expect verdicts(sheet, "A X C:1 Y D") == "0 3 out_of_place 4 5"
+}
+
+test "a firing that isn't part of the show says why" {
+  var night = night_of("A A WORKERS stop B resume B C")
+  night.opened = second(15)
+  night.firings[5].heard -= 6s
+  expect verdicts_in(alphabet, night) == "before_opening 0 not_in_sheet during_stop 1 clock_ahead"
+}
+
+test "no pass has a place twice or mixes versions, and each match is for the cue that fired" (
+  events: List<Event>,
+) {
+  sheet = tangled_sheet()
+  night = generated_night(events)
+  alignment = align(sheet, night)
+  expect alignment.verdicts.size == night.firings.size
+
+  var taken = List<Slot>()
+  for index, verdict in alignment.verdicts {
+    :matched(slot) = verdict else continue
+    place = sheet.places[slot.place]
+    expect place.cue == night.firings[index].cue
+    for other in taken.filter(other => other.pass == slot.pass) {
+      expect other.place != slot.place and not place.is_rival_of(sheet.places[other.place])
+    }
+
+    taken.push(slot)
+  }
+}
