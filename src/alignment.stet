@@ -29,6 +29,26 @@ pub type Alignment {
   versions: Map<(Size, Size), Word> = Map(),  // the version played, by pass and choice
 }
 
+// A firing and its slot.
+pub data Match { pass: Size, place: Size, firing: Size }
+
+pub fn Match.comes_right_after(self, other: Match, sheet: Sheet) -> Bool {
+  @pass == other.pass and sheet.places[@place].follows.has(other.place)
+}
+
+// Returns the matches pass by pass, in the sheet's order and not the order that they fired in.
+pub fn Alignment.in_sheet_order(self) -> List<Match> {
+  var matches = List<Match>()
+  for firing, verdict in @verdicts {
+    if verdict is :matched(slot) {
+      matches.push(Match { pass: slot.pass, place: slot.place, firing })
+    }
+  }
+
+  matches.sort_by(each => (each.pass, each.place))
+  matches
+}
+
 pub fn align(sheet: Sheet, performance: Performance) -> Alignment {
   places_by_cue = index_by_cue(sheet)
   var verdicts = List<Verdict>(), candidates = List<Candidate>()

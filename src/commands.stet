@@ -6,7 +6,7 @@ import ./span
 // A stage manager has other things to do when a show stops, so a time can be given afterward.
 pub type When = ago(Duration) | at(Moment)
 
-pub type Query = firings
+pub type Query = position | firings
 pub type Change = open(Word, When) | stop(When, When?) | resume(When) | close
 pub type Command = query(Query) | change(Change)
 
@@ -34,6 +34,7 @@ pub fn parse(line: [u8]) -> Command? {
     ["RESUME"] => :change(:resume(right_now))
     ["RESUME", at] => :change(:resume(try parse_when(at)))
     ["CLOSE"] => :change(:close)
+    ["WHERE"] => :query(:position)
     ["FIRINGS"] => :query(:firings)
     else => none
   }

@@ -8,6 +8,7 @@ import net
 import settings
 import system
 import tasks
+import zone
 import server/listener
 import server/saved_state
 import ./desks
@@ -15,6 +16,7 @@ import ./sheet { Sheet }
 import ./sheet_file
 import ./state { database }
 import ./talk
+import ./views { Theatre }
 
 data Options is cli.Cli {
   sheet: cli.File,        // the cue sheet
@@ -31,23 +33,23 @@ fn load_sheet(file: cli.File) -> Sheet {
   }
 }
 
-fn serve_managers(address: net.Address) {
+fn serve_managers(address: net.Address, theatre: Theatre) {
   has_listened = listener.serve(
     address.host,
     address.port,
     talk.options,
     port => Console.line("listening on {address.line_with_port(port)}"),
-    connection => talk.handle_connection(edit connection),
+    connection => talk.handle_connection(edit connection, theatre),
     talk.send_goodbye,
   )
   if not has_listened { tasks.quit(1) }
 }
 
 // A shutdown doesn't wait for the desks, which send again whatever wasn't answered.
-fn serve(options: Options) {
+fn serve(options: Options, theatre: Theatre) {
   socket = net.listen_udp(options.desks.host, options.desks.port)
   tasks.cancel_when(
-    () => serve_managers(options.managers),
+    () => serve_managers(options.managers, theatre),
     () => {
       desks.serve(socket)
       if not tasks.is_canceled() {
@@ -63,8 +65,9 @@ fn serve(options: Options) {
 fn main() {
   system.private_file_modes()  // so that this machine's other users can't read what it saves
   options = cli.read<Options>("cuesheet")
-  sheet = load_sheet(options.sheet)
-  Log.line("the sheet has {sheet.places.size} cues")
+  theatre = Theatre { sheet: load_sheet(options.sheet), zone: zone.local(system.time_zone()) }
   data: Path = options.data?.path() else "data"
-  with saved_state.Store = database.open_in(data) { database.upkeep().run(() => serve(options)) }
+  with saved_state.Store = database.open_in(data) {
+    database.upkeep().run(() => serve(options, theatre))
+  }
 }

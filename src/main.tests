@@ -1,7 +1,8 @@
 // These tests run the real main on a simulated network, disk and clock.
 import tasks
+import time
 import server/scenarios {
-  checkpoint, power_loss, send_sigterm, set_disk_fault, start, udp_connect_to, write_bytes,
+  checkpoint, kill, power_loss, send_sigterm, set_disk_fault, start, udp_connect_to, write_bytes,
   write_file,
 }
 
@@ -21,7 +22,10 @@ const show = """
 fn with_server(scenario: fn()) {
   scenarios.run(
     main,
-    settings: ["--sheet", "show.cues", "--desks", "127.0.0.1:9000", "--managers", "127.0.0.1:8090"],
+    settings: [
+      "TZ=CET-1", "--sheet", "show.cues", "--desks", "127.0.0.1:9000", "--managers",
+      "127.0.0.1:8090",
+    ],
     files: [("show.cues", show)],
     scenario,
   )
@@ -42,13 +46,17 @@ fn send(datagram: Str, desk: Str = "desk") -> Text {
 test "a desk's report is answered, and counts once however often it's sent" {
   with_server(() => {
     expect send("FIRED LX 1 2020-01-01T19:30:00Z") == "IDLE LX 1 2020-01-01T19:30:00Z"
-    expect ask("OPEN friday") == "OK 0"
+    expect ask("OPEN friday 2020-01-01T19:00:00Z") == "OK 0"
     for _ in 0..2 {
       expect send("FIRED SQ 1 2020-01-01T20:30:10+01:00\n") == "OK SQ 1 2020-01-01T20:30:10+01:00\n"
       expect send("FIRED LX 1 2020-01-01T19:30:00Z") == "OK LX 1 2020-01-01T19:30:00Z"
     }
 
-    expect ask("FIRINGS") == "OK 2\n2020-01-01T19:30:00.000Z LX 1\n2020-01-01T19:30:10.000Z SQ 1"
+    expect ask("FIRINGS") == """
+      OK 2
+      matched 2020-01-01T20:30:00+01:00 LX 1 (Storm: House out)
+      matched 2020-01-01T20:30:10+01:00 SQ 1 (Storm: Thunder)
+      """
   })
 }
 
@@ -160,5 +168,29 @@ test "when managers stop the show at once, it's stopped once" {
     expect ask("RESUME") == "OK 0"
     expect ask("RESUME").starts_with("ERR running ")
     expect ask("STOP -9:00 -8:00") == "OK 0"
+  })
+}
+
+fn fire(cue: Str, at: Moment) { expect send("FIRED {cue} {at}").starts_with("OK ") }
+
+fn evening(day: Int) -> Moment { time.Date { year: 2020, month: 1, day }.start_of_day() + 19h }
+
+test "WHERE follows the show, through a stop and a restart of the server" {
+  with_server(() => {
+    expect ask("WHERE").starts_with("ERR no_night ")
+    expect ask("OPEN friday {evening(3)}") == "OK 0"
+    expect ask("WHERE") == "OK 2\nshow waiting\nnext LX 1 (Storm: House out)"
+    fire("SQ 1", evening(3) + 10s)
+    fire("LX 1", evening(3))
+    expect ask("WHERE")
+      == "OK 3\nshow running\nat SQ 1 (Storm: Thunder)\nnext FLY 1 (Storm: Gauze out)"
+
+    expect ask("STOP {evening(3) + 12s}") == "OK 0"
+    kill()
+    start([])
+    expect ask("WHERE", "later").contains("show stopped\nat SQ 1 ")
+    expect ask("RESUME {evening(3) + 5m}", "later") == "OK 0"
+    fire("LX 3", evening(3) + 6m)
+    expect ask("WHERE", "later") == "OK 2\nshow finished\nat LX 3 (Harbour: Blackout)"
   })
 }

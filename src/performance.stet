@@ -31,3 +31,5 @@ pub data Performance { opened: Moment, firings: List<Firing>, stops: List<Stop> 
 pub fn Performance.was_stopped_between(self, first: Moment, last: Moment) -> Bool {
   @stops.any(stop => stop.interrupts(first, last))
 }
+
+pub fn Performance.is_stopped(self) -> Bool { @stops.any(stop => stop.until is none) }

@@ -3,29 +3,30 @@ import error
 import net
 import server/listener
 import server/rules
-import ./commands { Change, Command }
+import ./commands { Change, Command, Query }
 import ./performance { Stop }
 import ./state { database, Refusal, State }
+import ./views { Theatre }
 
 const max_line_size = 256
 
 // A prompt desk stays connected, and may be quiet for a whole act.
 pub const options: listener.Options = listener.Options { idle_timeout: 6h, shutdown_timeout: 4s }
 
-pub fn handle_connection(edit connection: listener.Connection) {
+pub fn handle_connection(edit connection: listener.Connection, theatre: Theatre) {
   loop {
     connection.mark_idle()  // A shutdown doesn't wait for a connection that is between requests.
     line = connection.read_line(max_line_size)
 
     // A bad line closes the connection, since the client may be speaking some other protocol.
     command = commands.parse(line) else return connection.send("ERR unknown that isn't a command\n")
-    connection.send(reply_to(command))
+    connection.send(reply_to(theatre, command))
   }
 }
 
 // A reply is "OK" and the number of lines that follow, or one line that begins with "ERR".
-fn reply_to(command: Command) -> Text {
-  lines = run(command) catch e {
+fn reply_to(theatre: Theatre, command: Command) -> Text {
+  lines = run(theatre, command) catch e {
     match e {
       Refusal(refusal) => return "ERR {refusal.name} {refusal.message}\n"
       error.Error(failure) => {
@@ -39,14 +40,20 @@ fn reply_to(command: Command) -> Text {
   "OK {lines.size}\n" + lines.map(line => "{line}\n").join("")
 }
 
-fn run(command: Command) -> List<Text> {
+fn run(theatre: Theatre, command: Command) -> List<Text> {
   match command {
-    :query(:firings) =>
-      database.state().performance().firings.map(firing => "{firing.at} {firing.cue}")
+    :query(query) => answer(theatre, database.state(), query)
     :change(change) => {
       database.change(rules.no_caller(), (state, tx) => apply(edit state, change, tx.now))
       []
     }
+  }
+}
+
+fn answer(theatre: Theatre, state: State, query: Query) -> List<Text> fails Refusal {
+  match query {
+    :position => theatre.position(state.performance())
+    :firings => theatre.firings(state.performance())
   }
 }
 

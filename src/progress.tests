@@ -1,0 +1,36 @@
+import ./alignment
+import ./samples { night_of, sheet_of }
+
+fn current_cue(sheet_outline: Str, night_outline: Str) -> Text {
+  sheet = sheet_of(sheet_outline)
+  latest = current(sheet, alignment.align(sheet, night_of(night_outline))) else return "none"
+  sheet.places[latest.place].cue.number
+}
+
+test "the current cue is the furthest of those that were called together" {
+  expect current_cue("A B C:0 D E F", "") == "none"
+  expect current_cue("A B C:0 D E F", "A C B:0.1") == "C"
+  expect current_cue("A B C:0 D E F", "A F B:1") == "B"
+  expect current_cue("A B C:0 D E F", "A B C:0 D stop resume B") == "B"
+}
+
+fn route_after(night_outline: Str) -> Text {
+  sheet = sheet_of("""
+    A version=principal B C version=understudy X version=injured end
+    D version=principal E version=understudy Y version=injured Z end F
+    """)
+  places = route(sheet, alignment.align(sheet, night_of(night_outline)))
+  places.map(place => sheet.places[place].cue.number).join(" ")
+}
+
+test "a version that was played is expected again, and otherwise the usual one is" {
+  expect route_after("A") == "A B C D E F"
+  expect route_after("A X") == "A X D Y F"
+  expect route_after("A X D E") == "A X D E F"
+  expect route_after("A B stop resume X") == "A X D Y F"
+}
+
+test "a version with no cues is told by the cues around it" {
+  expect route_after("A D") == "A D Z F"
+  expect route_after("A B D") == "A B C D E F"
+}
