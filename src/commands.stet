@@ -6,8 +6,8 @@ import ./span
 // A stage manager has other things to do when a show stops, so a time can be given afterward.
 pub type When = ago(Duration) | at(Moment)
 
-pub type Query = position | firings
-pub type Change = open(Word, When) | stop(When, When?) | resume(When) | close
+pub type Query = position | firings | normals
+pub type Change = open(Word, When) | stop(When, When?) | resume(When) | close | forget(Word)
 pub type Command = query(Query) | change(Change)
 
 pub fn When.moment(self, now: Moment) -> Moment {
@@ -34,6 +34,8 @@ pub fn parse(line: [u8]) -> Command? {
     ["RESUME"] => :change(:resume(right_now))
     ["RESUME", at] => :change(:resume(try parse_when(at)))
     ["CLOSE"] => :change(:close)
+    ["FORGET", name] => :change(:forget(try Word.of(name)))
+    ["NORMALS"] => :query(:normals)
     ["WHERE"] => :query(:position)
     ["FIRINGS"] => :query(:firings)
     else => none

@@ -194,3 +194,73 @@ test "WHERE follows the show, through a stop and a restart of the server" {
     expect ask("WHERE", "later") == "OK 2\nshow finished\nat LX 3 (Harbour: Blackout)"
   })
 }
+
+// Opens a night and fires the whole sheet. `dawn` is the gap before LX 2, where the actors set the
+// pace.
+fn play(day: Int, dawn: Duration, gulls: Duration = 20s) {
+  expect ask("OPEN night-{day} {evening(day)}") == "OK 0"
+  var at = evening(day)
+  for (cue, gap) in [
+    ("LX 1", 0s),
+    ("SQ 1", 10s),
+    ("FLY 1", 5s),
+    ("LX 2", dawn),
+    ("SQ 2", gulls),
+    ("LX 3", 2m),
+  ] {
+    at += gap
+    fire(cue, at)
+  }
+}
+
+fn play_five_nights() {
+  for day in 1..=5 {
+    play(day, dawn: 45s + 5s * day)
+    expect ask("CLOSE") == "OK 0"
+  }
+}
+
+test "closed nights teach which gaps are steady, until they're forgotten" {
+  with_server(() => {
+    expect ask("NORMALS") == "OK 0"
+    play_five_nights()
+    expect ask("NORMALS") == """
+      OK 5
+      steady SQ 1 (Storm: Thunder) comes 10.00s after LX 1, within 0.50s, over 5 nights
+      steady FLY 1 (Storm: Gauze out) comes 5.00s after SQ 1, within 0.50s, over 5 nights
+      loose LX 2 (Harbour: Dawn) comes 60.00s after FLY 1, over 5 nights
+      steady SQ 2 (Harbour: Gulls) comes 20.00s after LX 2, within 0.50s, over 5 nights
+      steady LX 3 (Harbour: Blackout) comes 120.00s after SQ 2, within 0.50s, over 5 nights
+      """
+
+    expect ask("FORGET night-9").starts_with("ERR unknown_night ")
+    expect ask("FORGET night-1") == "OK 0"
+    expect ask("NORMALS")
+      .contains("loose LX 2 (Harbour: Dawn) comes 62.50s after FLY 1, over 4 nights")
+  })
+}
+
+test "a stop that's entered afterward keeps its time out of the normals" {
+  with_server(() => {
+    play(1, dawn: 100s)
+    expect ask("STOP {evening(1) + 30s} {evening(1) + 70s}") == "OK 0"
+    expect ask("CLOSE") == "OK 0"
+    normals = ask("NORMALS")
+    expect normals.starts_with("OK 4\n") and not normals.contains("Dawn")
+  })
+}
+
+test "whatever fails, a night is closed and learned from exactly once" {
+  with_server(() => {
+    expect ask("OPEN friday {evening(3)}") == "OK 0"
+    fire("LX 1", evening(3))
+    fire("SQ 1", evening(3) + 9s)
+    first_reply = simulate(() => ask("CLOSE"))
+
+    second_reply = ask("CLOSE", "later")
+    expect second_reply.starts_with("ERR no_night ")
+      or (second_reply == "OK 0" and first_reply != "OK 0")
+    expect ask("NORMALS", "later")
+      == "OK 1\nloose SQ 1 (Storm: Thunder) comes 9.00s after LX 1, over 1 night"
+  })
+}

@@ -70,14 +70,18 @@ fn Reader.read_line(edit self, line: Str) fails Problem {
 
 fn Reader.add_place(edit self, cue: Cue, planned: Duration, note: Str) fails Problem {
   if @sheet.places.size >= max_places { fail :too_many_cues }
-  if @sheet.places.count(place => place.cue == cue) >= max_places_per_cue { fail :too_many_uses }
+  uses = @sheet.places.filter(place => place.cue == cue)
+  if uses.size >= max_places_per_cue { fail :too_many_uses }
 
+  branch = @branch()
+  earlier_uses = uses.count(place => place.branch?.version == branch?.version)
   Tip { follows, step, offset } = @tip
   @sheet.places.push(Place {
+    identity: "{cue} {earlier_uses} {branch?.version else ""}",
     cue,
     scene: @scene,
     note,
-    branch: @branch(),
+    branch,
     planned,
     follows,
     step,

@@ -18,6 +18,10 @@ pub fn parse(text: Str) -> Duration? {
   1s * seconds + 1ms * Int(try digits.pad_end(3, '0').parse_digits(10))
 }
 
+// Returns a text such as "4.50s" or "-0.25s".
+pub fn seconds(length: Duration) -> Text { "{length.float_seconds().to_fixed(2)}s" }
+
+expect seconds(-250ms) == "-0.25s" and seconds(2m) == "120.00s"
 expect parse("4") == 4s and parse("0.25") == 250ms and parse("90") == 90s
 expect parse("2:30.5") == 150.5s and parse("1:15:00") == 75m
 

@@ -1,8 +1,9 @@
 // The saved data, and the changes that can be made to it.
 import server/saved_state
 import server/store
+import ./history { History }
 import ./performance { Firing, Performance, Stop }
-import ./sheet { Cue, Word }
+import ./sheet { Cue, Sheet, Word }
 
 const max_nights = 50_000
 
@@ -16,6 +17,7 @@ pub table Refusal | message: Str {
   name_taken      | "there's already a night with that name"
   still_open      | "close the open night first"
   no_night        | "no night is open"
+  unknown_night   | "no closed night has that name"
   stopped         | "the show was already stopped for some of that time"
   running         | "the show isn't stopped"
   future          | "that time hasn't come yet"
@@ -27,7 +29,7 @@ pub table Refusal | message: Str {
 pub type Receipt = saved | no_night | full
 
 data OpenNight { name: Word, opened: Moment, stops: List<Stop> = [] }
-data ClosedNight { opened: Moment }
+data ClosedNight { number: Size, opened: Moment }
 
 // A firing is identified by its desk, its time and its cue, so a report that's sent again finds its
 // own row.
@@ -38,6 +40,7 @@ pub type State {
   tonight: OpenNight? = none,
   firings: store.Table<FiringKey, Arrival> = store.Table(max_rows: max_firings),  // tonight's only
   nights: store.Table<Text, ClosedNight> = store.Table(max_rows: max_nights),
+  pub readonly history: History = History.new(),
 }
 
 pub State is store.Tables
@@ -63,10 +66,18 @@ pub fn State.open_night(edit self, name: Word, opened: Moment, now: Moment) fail
   @tonight = OpenNight { name, opened }
 }
 
-pub fn State.close_night(edit self) fails Refusal {
+pub fn State.close_night(edit self, sheet: Sheet) fails Refusal {
+  performance = @performance()
   night = @tonight.take() else fail :no_night
-  @nights.insert(night.name, ClosedNight { opened: night.opened })
+  number = @nights.size()
+  @nights.insert(night.name, ClosedNight { number, opened: night.opened })
+  @history.learn(sheet, performance, number)
   @firings.clear()
+}
+
+pub fn State.forget_night(edit self, name: Word) fails Refusal {
+  night = @nights.get(name) else fail :unknown_night
+  @history.forget(night.number)
 }
 
 // ## Tonight's performance

@@ -44,7 +44,7 @@ fn run(theatre: Theatre, command: Command) -> List<Text> {
   match command {
     :query(query) => answer(theatre, database.state(), query)
     :change(change) => {
-      database.change(rules.no_caller(), (state, tx) => apply(edit state, change, tx.now))
+      database.change(rules.no_caller(), (state, tx) => apply(theatre, edit state, change, tx.now))
       []
     }
   }
@@ -53,18 +53,20 @@ fn run(theatre: Theatre, command: Command) -> List<Text> {
 fn answer(theatre: Theatre, state: State, query: Query) -> List<Text> fails Refusal {
   match query {
     :position => theatre.position(state.performance())
+    :normals => theatre.normals(state.history.normals(theatre.sheet))
     :firings => theatre.firings(state.performance())
   }
 }
 
-fn apply(edit state: State, change: Change, now: Moment) fails Refusal {
+fn apply(theatre: Theatre, edit state: State, change: Change, now: Moment) fails Refusal {
   match change {
     :open(name, at) => state.open_night(name, at.moment(now), now)
     :stop(from, until) => {
       state.stop_show(Stop { from: from.moment(now), until: until?.moment(now) }, now)
     }
     :resume(at) => state.resume_show(at.moment(now), now)
-    :close => state.close_night()
+    :close => state.close_night(theatre.sheet)
+    :forget(name) => state.forget_night(name)
   }
 }
 

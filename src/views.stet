@@ -1,9 +1,11 @@
 // What the stage managers read. Each line begins with a word that says what it is.
 import zone
 import ./alignment
+import ./gaps { Normals }
 import ./performance { Performance }
 import ./progress
 import ./sheet { Sheet }
+import ./span
 
 // What stays the same while the server runs. Times are shown in `zone`.
 pub data Theatre { sheet: Sheet, zone: zone.Zone }
@@ -53,4 +55,15 @@ table status(is_stopped: Bool, has_begun: Bool, has_more: Bool) -> Str {
   false | false | _     => "waiting"
   false | true  | true  => "running"
   false | true  | false => "finished"
+}
+
+pub fn Theatre.normals(self, normals: Normals) -> List<Text> {
+  normals.map(((from, to), normal) => {
+    gap = "{@describe(to)} comes {span.seconds(normal.typical)} after {@sheet.places[from].cue}"
+    nights = normal.nights.with_noun("night", "nights")
+    match normal.tolerance {
+      some(tolerance) => "steady {gap}, within {span.seconds(tolerance)}, over {nights}"
+      none => "loose {gap}, over {nights}"
+    }
+  })
 }
