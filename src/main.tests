@@ -179,11 +179,13 @@ test "WHERE follows the show, through a stop and a restart of the server" {
   with_server(() => {
     expect ask("WHERE").starts_with("ERR no_night ")
     expect ask("OPEN friday {evening(3)}") == "OK 0"
-    expect ask("WHERE") == "OK 2\nshow waiting\nnext LX 1 (Storm: House out)"
+    expect ask("WHERE")
+      .starts_with("OK 4\nshow waiting\nnext LX 1 (Storm: House out)\nremaining 0:03:35\nfinish ")
     fire("SQ 1", evening(3) + 10s)
     fire("LX 1", evening(3))
-    expect ask("WHERE")
-      == "OK 3\nshow running\nat SQ 1 (Storm: Thunder)\nnext FLY 1 (Storm: Gauze out)"
+    expect ask("WHERE").starts_with(
+      "OK 5\nshow running\nat SQ 1 (Storm: Thunder)\nnext FLY 1 (Storm: Gauze out)\nremaining 0:03:20\nfinish "
+    )
 
     expect ask("STOP {evening(3) + 12s}") == "OK 0"
     kill()
@@ -191,7 +193,8 @@ test "WHERE follows the show, through a stop and a restart of the server" {
     expect ask("WHERE", "later").contains("show stopped\nat SQ 1 ")
     expect ask("RESUME {evening(3) + 5m}", "later") == "OK 0"
     fire("LX 3", evening(3) + 6m)
-    expect ask("WHERE", "later") == "OK 2\nshow finished\nat LX 3 (Harbour: Blackout)"
+    expect ask("WHERE", "later")
+      == "OK 3\nshow finished\nat LX 3 (Harbour: Blackout)\nfinish 2020-01-03T20:06:00+01:00"
   })
 }
 
@@ -262,5 +265,14 @@ test "whatever fails, a night is closed and learned from exactly once" {
       or (second_reply == "OK 0" and first_reply != "OK 0")
     expect ask("NORMALS", "later")
       == "OK 1\nloose SQ 1 (Storm: Thunder) comes 9.00s after LX 1, over 1 night"
+  })
+}
+
+test "the finishing time uses what earlier nights taught" {
+  with_server(() => {
+    play(1, dawn: 90s)
+    expect ask("CLOSE") == "OK 0"
+    expect ask("OPEN saturday") == "OK 0"
+    expect ask("WHERE").contains("\nremaining 0:04:05\n")
   })
 }

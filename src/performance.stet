@@ -33,3 +33,13 @@ pub fn Performance.was_stopped_between(self, first: Moment, last: Moment) -> Boo
 }
 
 pub fn Performance.is_stopped(self) -> Bool { @stops.any(stop => stop.until is none) }
+
+// Adds up the stops that began at or after `since`.
+pub fn Performance.time_lost(self, since: Moment, now: Moment) -> Duration {
+  var lost = 0s
+  for stop in @stops {
+    if stop.from >= since { lost += (stop.until else now) - stop.from }
+  }
+
+  lost
+}

@@ -21,6 +21,14 @@ pub fn parse(text: Str) -> Duration? {
 // Returns a text such as "4.50s" or "-0.25s".
 pub fn seconds(length: Duration) -> Text { "{length.float_seconds().to_fixed(2)}s" }
 
+// Returns a text such as "1:02:05", to the second below.
+pub fn clock(length: Duration) -> Text {
+  whole = length.abs().seconds()
+  sign = if length <= -1s { "-" } else { "" }
+  "{sign}{whole / 3600}:{(whole / 60 % 60).zero_pad(2)}:{(whole % 60).zero_pad(2)}"
+}
+
+expect clock(3725.9s) == "1:02:05" and clock(-61s) == "-0:01:01" and clock(0s) == "0:00:00"
 expect seconds(-250ms) == "-0.25s" and seconds(2m) == "120.00s"
 expect parse("4") == 4s and parse("0.25") == 250ms and parse("90") == 90s
 expect parse("2:30.5") == 150.5s and parse("1:15:00") == 75m

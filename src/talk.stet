@@ -51,9 +51,10 @@ fn run(theatre: Theatre, command: Command) -> List<Text> {
 }
 
 fn answer(theatre: Theatre, state: State, query: Query) -> List<Text> fails Refusal {
+  normals = state.history.normals(theatre.sheet)
   match query {
-    :position => theatre.position(state.performance())
-    :normals => theatre.normals(state.history.normals(theatre.sheet))
+    :position => theatre.position(state.performance(), normals, Clock.now())
+    :normals => theatre.normals(normals)
     :firings => theatre.firings(state.performance())
   }
 }

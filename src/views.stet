@@ -1,6 +1,7 @@
 // What the stage managers read. Each line begins with a word that says what it is.
 import zone
 import ./alignment
+import ./forecast
 import ./gaps { Normals }
 import ./performance { Performance }
 import ./progress
@@ -37,16 +38,28 @@ pub fn Theatre.firings(self, performance: Performance) -> List<Text> {
   lines
 }
 
-pub fn Theatre.position(self, performance: Performance) -> List<Text> {
+pub fn Theatre.position(
+  self,
+  performance: Performance,
+  normals: Normals,
+  now: Moment,
+) -> List<Text> {
   aligned = alignment.align(@sheet, performance)
   current = progress.current(@sheet, aligned)
-  next = progress.route(@sheet, aligned).first_where(place => place > (current?.place else -1))
+  rest = progress.route(@sheet, aligned).filter(place => place >= (current?.place else 0))
+  next = rest.first_where(place => place != current?.place)
+  since = current.map(latest => performance.firings[latest.firing].at)
+  finish = forecast.finish(@sheet, normals, performance, rest, since, now)
 
-  var lines: List<Text> = [
-    "show {status(performance.is_stopped(), current is not none, next is not none)}",
-  ]
+  var lines = List<Text>()
+  lines.push("show {status(performance.is_stopped(), current is not none, next is not none)}")
   if current is some(latest) { lines.push("at {@describe(latest.place)}") }
-  if next is some(place) { lines.push("next {@describe(place)}") }
+  if next is some(place) {
+    lines.push("next {@describe(place)}")
+    lines.push("remaining {span.clock(finish - now)}")
+  }
+
+  lines.push("finish {@timestamp(finish)}")
   lines
 }
 
