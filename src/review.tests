@@ -1,0 +1,68 @@
+import ./history { History }
+import ./samples { night_of, sheet_of }
+
+const outline = "A B C D:0 E F G H"
+
+// Five nights in which every gap is as planned, apart from the one before F, which is loose.
+fn five_nights() -> Normals {
+  var history = History.new()
+  for night in 0..5 {
+    history.learn(sheet_of(outline), night_of("A B C D:0.1 E F:{6 + 2 * night} G H"), night)
+  }
+
+  history.normals(sheet_of(outline))
+}
+
+fn slips_in(night_outline: Str) -> Text {
+  sheet = sheet_of(outline)
+  night = night_of(night_outline)
+  measured = gaps.measure(sheet, night, alignment.align(sheet, night))
+  slips(sheet, five_nights(), measured)
+    .map(slip => "{sheet.places[slip.gap.to.place].cue.number}:{slip.by}")
+    .join(" ")
+}
+
+test "a cue that's off by itself is listed, and the one after it isn't" {
+  expect slips_in("A B C D:0.1 E F G H") == ""
+  expect slips_in("A B:13 C:7 D:0.1 E F G H") == "B:3s"
+  expect slips_in("A B:7 C:13 D:0.1 E F G H") == "B:-3s"
+  expect slips_in("A B D:10.1 C:2.9 E:7.1 F G H") == "C:3s"
+}
+
+test "cues that slip together are listed once" {
+  expect slips_in("A B C:13 D:0.1 E:7 F G H") == "C:3s"
+}
+
+test "separate slips are all listed" {
+  expect slips_in("A B:13 C:13 D:0.1 E F G H") == "B:3s C:3s"
+  expect slips_in("A B:13 C:2 D:0.1 E F G H") == "B:3s C:-8s"
+  expect slips_in("A B:13 C D:0.1 E:7 F G H") == "B:3s E:-3s"
+}
+
+test "a loose gap, a stop and a hold are never out of step" {
+  expect slips_in("A B C D:0.1 E F:50 G H") == ""
+  expect slips_in("A stop resume B C D:0.1 E F G H") == ""
+  expect slips_in("A B:200 C D:0.1 E F G H") == ""
+}
+
+type Position = Int where 1 <= it <= 7
+
+test "however slow one scene is, no later cue is listed" (slow: Position, extra_tenths: u16) {
+  var words: List<Text> = ["A:10", "B:10", "C:10", "D:0.1", "E:10", "F:10", "G:10", "H:10"]
+  letter = "{words[slow][..1]}"
+  words[slow] = "{letter}:{10 + extra_tenths / 10}.{extra_tenths % 10}"
+  listed = slips_in(words.join(" "))
+  expect listed == "" or (listed.starts_with(letter) and not listed.contains(" "))
+}
+
+fn skips_in(night_outline: Str) -> List<List<Size>> {
+  sheet = sheet_of("A B C version=usual D version=other X end E F G")
+  skips(sheet, alignment.align(sheet, night_of(night_outline)))
+}
+
+test "a cue is skipped once the show has passed it, unless it fires on another pass" {
+  expect skips_in("") == [] and skips_in("A B") == []
+  expect skips_in("B F") == [[0], [2, 3, 5]]
+  expect skips_in("A B C X E") == []
+  expect skips_in("A C stop resume B C") == []
+}
