@@ -276,3 +276,38 @@ test "the finishing time uses what earlier nights taught" {
     expect ask("WHERE").contains("\nremaining 0:04:05\n")
   })
 }
+
+test "a slow scene lists no later cue, and a late cue is judged by earlier nights alone" {
+  with_server(() => {
+    play_five_nights()
+    play(6, dawn: 110s, gulls: 23s)
+    report = ask("REPORT")
+    expect report == """
+      OK 4
+      night night-6 opened 2020-01-06T20:00:00+01:00
+      firings 6, with 0 unmatched and 1 out of step
+      late 2020-01-06T20:02:28+01:00 SQ 2 (Harbour: Gulls) came 23.00s after LX 2, usually 20.00s
+      reached LX 3 (Harbour: Blackout)
+      """
+    expect ask("REPORT night-6") == report
+
+    expect ask("CLOSE") == "OK 0"
+    send_sigterm()
+    write_file("show.cues", "LX 100 0")
+    start([])
+    expect ask("REPORT night-6", "later") == report
+    expect ask("REPORT night-7", "later").starts_with("ERR unknown_night ")
+    expect ask("NIGHTS", "later").ends_with("\nnight night-6 opened 2020-01-06T20:00:00+01:00")
+  })
+}
+
+test "a firing that races the close is in the report if it was acknowledged, and else it isn't" {
+  with_server(() => {
+    expect ask("OPEN friday {evening(3)}") == "OK 0"
+    (answer, reply) =
+      simulate(only: [], () => tasks.all(() => send("FIRED LX 1 {evening(3)}"), () => ask("CLOSE")))
+    expect reply == "OK 0"
+    firings = if answer.starts_with("OK ") { 1 } else { 0 }
+    expect ask("REPORT friday").contains("\nfirings {firings},")
+  })
+}

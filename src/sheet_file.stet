@@ -3,6 +3,7 @@ import ./sheet { Branch, Cue, Place, Sheet, Word }
 import ./span
 
 pub const max_bytes = 1 << 20
+const max_line_size = 250  // A report may repeat a cue's note thousands of times.
 const max_places = 5_000
 
 // The aligner weighs every place of a cue each time that it fires, so this bounds its work.
@@ -10,6 +11,7 @@ const max_places_per_cue = 100
 
 pub table Problem  | message: Literal {
   bad_line         | "expected `DESK CUE GAP [NOTE]`, `scene NAME`, `version NAME` or `end`"
+  long_line        | "the line is over 250 bytes"
   bad_name         | "a name has to be 1 to 40 printable ASCII characters"
   bad_gap          | "a gap has to look like 4, 0.25, 2:30 or 1:15:00"
   repeated_version | "this choice already has a version with that name"
@@ -54,6 +56,7 @@ fn word(text: Str) -> Word fails Problem { Word.of(text) else fail :bad_name }
 
 fn Reader.read_line(edit self, line: Str) fails Problem {
   if line.is_blank() or line.trim_start().starts_with("#") { return }
+  if line.size > max_line_size { fail :long_line }
   words = line.words().list()
   match words {
     ["scene", _, ..] => @scene = words[1..].join(" ")

@@ -45,6 +45,7 @@ test "a bad sheet is refused with its line and the reason" {
   expect fault_in("") == (1, :no_cues)
   expect fault_in("LX 1 0\nLX 2") == (2, :bad_line)
   expect fault_in("version two 2") == (1, :bad_line)
+  expect fault_in("LX 1 0 ".pad_end(251, 'x')) == (1, :long_line)
   expect fault_in("LX 1 soon") == (1, :bad_gap)
   expect fault_in("LX é 1") == (1, :bad_name)
   expect fault_in("LX 1 0\nend") == (2, :stray_end)

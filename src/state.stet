@@ -3,7 +3,8 @@ import server/saved_state
 import server/store
 import ./history { History }
 import ./performance { Firing, Performance, Stop }
-import ./sheet { Cue, Sheet, Word }
+import ./sheet { Cue, Word }
+import ./views { Theatre }
 
 const max_nights = 50_000
 
@@ -36,10 +37,14 @@ data ClosedNight { number: Size, opened: Moment }
 type FiringKey = (Text, Moment, Text)
 data Arrival { heard: Moment }
 
+// A night's report is kept as it read at the close, since the sheet and the normals change later.
+data Report { lines: List<Text> }
+
 pub type State {
   tonight: OpenNight? = none,
   firings: store.Table<FiringKey, Arrival> = store.Table(max_rows: max_firings),  // tonight's only
   nights: store.Table<Text, ClosedNight> = store.Table(max_rows: max_nights),
+  reports: store.Table<Text, Report> = store.Table(max_rows: max_nights),
   pub readonly history: History = History.new(),
 }
 
@@ -53,6 +58,9 @@ pub State is saved_state.Stored {
     firings_are_kept =
       after.tonight is none or after.firings.all_old_rows(before.firings, _ => false)
     tx.guard_rule("a firing stays as it is until its night is closed", firings_are_kept)
+
+    reports_are_fixed = after.reports.all_old_rows(before.reports, _ => false)
+    tx.guard_rule("a closed night's report never changes", reports_are_fixed)
   }
 }
 
@@ -66,18 +74,38 @@ pub fn State.open_night(edit self, name: Word, opened: Moment, now: Moment) fail
   @tonight = OpenNight { name, opened }
 }
 
-pub fn State.close_night(edit self, sheet: Sheet) fails Refusal {
+pub fn State.close_night(edit self, theatre: Theatre) fails Refusal {
+  lines = @report_so_far(theatre)  // This comes first, so that a night isn't judged against itself.
   performance = @performance()
   night = @tonight.take() else fail :no_night
   number = @nights.size()
   @nights.insert(night.name, ClosedNight { number, opened: night.opened })
-  @history.learn(sheet, performance, number)
+  @reports.insert(night.name, Report { lines })
+  @history.learn(theatre.sheet, performance, number)
   @firings.clear()
 }
 
 pub fn State.forget_night(edit self, name: Word) fails Refusal {
   night = @nights.get(name) else fail :unknown_night
   @history.forget(night.number)
+}
+
+pub fn State.report_so_far(self, theatre: Theatre) -> List<Text> fails Refusal {
+  night = @tonight else fail :no_night
+  theatre.report(night.name, @performance(), @history.normals(theatre.sheet))
+}
+
+pub fn State.report(self, theatre: Theatre, name: Word) -> List<Text> fails Refusal {
+  if @tonight?.name == name { return @report_so_far(theatre) }
+  @reports.get(name)?.lines else fail :unknown_night
+}
+
+// Returns each night's name and opening. The one that's open comes last.
+pub fn State.night_list(self) -> List<(Text, Moment)> {
+  closed = @nights.all().to_list().sorted_by(((_, night)) => night.number)
+  var nights = closed.map(((name, night)) => (name, night.opened))
+  if @tonight is some(night) { nights.push((night.name, night.opened)) }
+  nights
 }
 
 // ## Tonight's performance

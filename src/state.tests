@@ -1,4 +1,7 @@
+import zone
 import ./samples { second, sheet_of }
+
+fn theatre() -> Theatre { Theatre { sheet: sheet_of("A"), zone: zone.Zone.new_utc() } }
 
 fn cue(desk: Word, number: Word) -> Cue { Cue { desk, number } }
 
@@ -11,15 +14,15 @@ fn opened_state() -> State {
 test "one night is open at a time, and a name is used once" {
   var state = opened_state()
   expect state.open_night("saturday", second(1), second(1)) fails :still_open
-  state.close_night(sheet_of("A"))
-  expect state.close_night(sheet_of("A")) fails :no_night
+  state.close_night(theatre())
+  expect state.close_night(theatre()) fails :no_night
   expect state.open_night("friday", second(1), second(1)) fails :name_taken
 }
 
 test "a night starts without the firings of the one before" {
   var state = opened_state()
   expect state.add_firing(cue("LX", "1"), second(1), second(1)) == :saved
-  state.close_night(sheet_of("A"))
+  state.close_night(theatre())
   expect state.add_firing(cue("LX", "2"), second(2), second(2)) == :no_night
   state.open_night("saturday", second(3), second(3))
   expect state.performance().firings.is_empty()

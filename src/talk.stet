@@ -51,10 +51,14 @@ fn run(theatre: Theatre, command: Command) -> List<Text> {
 }
 
 fn answer(theatre: Theatre, state: State, query: Query) -> List<Text> fails Refusal {
-  normals = state.history.normals(theatre.sheet)
   match query {
-    :position => theatre.position(state.performance(), normals, Clock.now())
-    :normals => theatre.normals(normals)
+    :position => {
+      theatre.position(state.performance(), state.history.normals(theatre.sheet), Clock.now())
+    }
+    :normals => theatre.normals(state.history.normals(theatre.sheet))
+    :nights => state.night_list().map(((name, opened)) => theatre.night_line(name, opened))
+    :report(none) => state.report_so_far(theatre)
+    :report(some(name)) => state.report(theatre, name)
     :firings => theatre.firings(state.performance())
   }
 }
@@ -66,7 +70,7 @@ fn apply(theatre: Theatre, edit state: State, change: Change, now: Moment) fails
       state.stop_show(Stop { from: from.moment(now), until: until?.moment(now) }, now)
     }
     :resume(at) => state.resume_show(at.moment(now), now)
-    :close => state.close_night(theatre.sheet)
+    :close => state.close_night(theatre)
     :forget(name) => state.forget_night(name)
   }
 }
