@@ -16,9 +16,10 @@ pub fn learn(lengths: [Duration]) -> Normal? {
   if lengths.is_empty() { return none }
   typical = median(lengths)
 
-  // Four nights in five were within `spread` of the typical length.
+  // Two nights in three were within `spread` of the typical length. Asking for more would stop a
+  // cue from being listed just because it's often fluffed.
   distances = lengths.map(length => (length - typical).abs()).sorted()
-  spread = distances[(lengths.size * 4).ceil_div(5) - 1]
+  spread = distances[(lengths.size * 2).ceil_div(3) - 1]
   is_steady = lengths.size >= min_nights_for_steady and spread <= max(500ms, typical / 20)
   tolerance = if is_steady { max(spread * 4, min_tolerance) } else { none }
   Normal { typical, tolerance, nights: lengths.size }

@@ -31,3 +31,7 @@ test "a hold overruns both the plan and the normal, by a minute and by a quarter
   expect not is_hold(25m, 20m, none) and is_hold(25m + 1s, 20m, none)
   expect not is_hold(100s, 10s, normal_of([40s])) and not is_hold(100s, 40s, normal_of([10s]))
 }
+
+test "a cue that's late three nights in ten is still steady, so it's still listed" {
+  expect normal_of(List.filled(14, 10s) + List.filled(6, 13s)).deviation(13s) == 3s
+}
