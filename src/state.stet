@@ -23,6 +23,7 @@ pub table Refusal | message: Str {
   running         | "the show isn't stopped"
   future          | "that time hasn't come yet"
   too_early       | "that time is before the night opened, or before the stop began"
+  busy            | "try again later"
   full            | "there's no room for more"
 }
 

@@ -1,4 +1,5 @@
 // Handles a stage manager's connection: it reads each line, runs it, and sends the reply.
+import cores
 import error
 import net
 import server/listener
@@ -42,7 +43,12 @@ fn reply_to(theatre: Theatre, command: Command) -> Text {
 
 fn run(theatre: Theatre, command: Command) -> List<Text> {
   match command {
-    :query(query) => answer(theatre, database.state(), query)
+    :query(query) => {
+      // A long night takes a while to align, and the desks shouldn't wait for that.
+      state = database.state()
+      now = Clock.now()
+      cores.compute(() => answer(theatre, state, query, now)) else fail Refusal.busy
+    }
     :change(change) => {
       database.change(rules.no_caller(), (state, tx) => apply(theatre, edit state, change, tx.now))
       []
@@ -50,10 +56,10 @@ fn run(theatre: Theatre, command: Command) -> List<Text> {
   }
 }
 
-fn answer(theatre: Theatre, state: State, query: Query) -> List<Text> fails Refusal {
+fn answer(theatre: Theatre, state: State, query: Query, now: Moment) -> List<Text> fails Refusal {
   match query {
     :position => {
-      theatre.position(state.performance(), state.history.normals(theatre.sheet), Clock.now())
+      theatre.position(state.performance(), state.history.normals(theatre.sheet), now)
     }
     :normals => theatre.normals(state.history.normals(theatre.sheet))
     :nights => state.night_list().map(((name, opened)) => theatre.night_line(name, opened))
