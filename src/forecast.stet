@@ -31,6 +31,9 @@ pub fn finish(
   since: Moment?,
   now: Moment,
 ) -> Moment {
+  // A show with cues still to come is never said to be over.
+  claim if since is none or places.size > 1 { result >= now }
+
   lengths = expected_gaps(sheet, normals, places)
   fired = since else return now + max(total(lengths), 0s)
   next_gap = lengths.first() else return fired

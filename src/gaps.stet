@@ -19,9 +19,35 @@ pub fn Gap.is_hold(self, sheet: Sheet, normals: Normals) -> Bool {
   normal.is_hold(@length, sheet.places[@to.place].planned, normals.get(@ends()))
 }
 
+// The gap is the time between the firings of two neighboring places, and nothing else.
+pub spec fn is_timed_right(gap: Gap, sheet: Sheet, performance: Performance) -> Bool {
+  firings = performance.firings
+  gap.from.firing < firings.size
+    and gap.to.firing < firings.size
+    and gap.length == firings[gap.to.firing].at - firings[gap.from.firing].at
+    and gap.to.place < sheet.places.size
+    and sheet.places[gap.to.place].follows.has(gap.from.place)
+}
+
+// Each stop is wholly before both of the gap's firings, or wholly after both.
+spec fn has_no_lost_time(gap: Gap, performance: Performance) -> Bool {
+  firings = performance.firings
+  if gap.from.firing >= firings.size or gap.to.firing >= firings.size { return false }
+  one = firings[gap.from.firing].at
+  other = firings[gap.to.firing].at
+  every stop in performance.stops {
+    (one <= stop.from and other <= stop.from)
+      or (stop.until is some(until) and until <= one and until <= other)
+  }
+}
+
 // Returns the gaps that the show played without a stop, pass by pass in the sheet's order. One with
 // a stop in it is left out whole, since a stop's times are never exact enough to subtract.
 pub fn measure(sheet: Sheet, performance: Performance, alignment: Alignment) -> List<Gap> {
+  claim every gap in result {
+    is_timed_right(gap, sheet, performance) and has_no_lost_time(gap, performance)
+  }
+
   matches = alignment.in_sheet_order()
   var gaps = List<Gap>()
   for index in 1..matches.size {
@@ -40,6 +66,11 @@ pub fn measure(sheet: Sheet, performance: Performance, alignment: Alignment) -> 
 
 // Returns the gaps that later nights should learn from.
 pub fn lessons(sheet: Sheet, performance: Performance, normals: Normals) -> List<Gap> {
+  // A stopped show's lost time never enters the normal timings.
+  claim every gap in result {
+    is_timed_right(gap, sheet, performance) and has_no_lost_time(gap, performance)
+  }
+
   measure(sheet, performance, alignment.align(sheet, performance))
     .filter(gap => not gap.is_hold(sheet, normals))
 }

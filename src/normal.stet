@@ -13,6 +13,19 @@ pub data Normal { typical: Duration, tolerance: Duration?, nights: Size }
 
 // The median and the spread both ignore the wildest nights, so a bad night doesn't become the norm.
 pub fn learn(lengths: [Duration]) -> Normal? {
+  claim (result is none) == lengths.is_empty()
+
+  // The typical length is never outside what the show has really done.
+  claim if result is some(normal) {
+    lengths.any(length => length <= normal.typical)
+      and lengths.any(length => length >= normal.typical)
+  }
+
+  // No gap is steady before its fifth night, and no cue is out of step by half a second or less.
+  claim if result is some(normal) and normal.tolerance is some(tolerance) {
+    lengths.size >= 5 and tolerance >= 500ms
+  }
+
   if lengths.is_empty() { return none }
   typical = median(lengths)
 

@@ -1,6 +1,7 @@
 // What went differently on one night.
 import ./alignment { Alignment, Reason }
 import ./gaps { Gap, Normals }
+import ./performance { Performance }
 import ./progress
 import ./sheet { Sheet }
 import ./track { Anchor }
@@ -11,9 +12,27 @@ const max_gap_within_call = 1s
 // A cue that was out of step. It's `gap.to`, and `by` is negative if it was early.
 pub data Slip { gap: Gap, by: Duration }
 
+spec fn breaks_steady_gap(slip: Slip, normals: Normals) -> Bool {
+  normal = normals.get((slip.gap.from.place, slip.gap.to.place)) else return false
+  tolerance = normal.tolerance else return false
+  slip.by == slip.gap.length - normal.typical and (slip.by > tolerance or slip.by < -tolerance)
+}
+
 // Returns the cues that were out of step. A cue that fires late by itself also shortens the gap
 // after it, so a cue that merely gets back in step isn't listed.
-pub fn slips(sheet: Sheet, normals: Normals, measured: [Gap]) -> List<Slip> {
+pub fn slips(
+  sheet: Sheet,
+  performance: Performance,
+  alignment: Alignment,
+  normals: Normals,
+) -> List<Slip> {
+  // A cue that keeps its usual distance from the one before is never listed, however far behind the
+  // show is running. Nor is a cue whose gap isn't steady.
+  claim every slip in result {
+    gaps.is_timed_right(slip.gap, sheet, performance) and breaks_steady_gap(slip, normals)
+  }
+
+  measured = gaps.measure(sheet, performance, alignment)
   var found = List<Slip>()
   var carried: Slip? = none  // the slip that the previous cue was part of
   for index, gap in measured {
@@ -44,6 +63,12 @@ fn makes_up_for(slip: Slip, later: Gap, normals: Normals) -> Bool {
 
 // Returns each firing that has no place, with the reason.
 pub fn unmatched(alignment: Alignment) -> List<(Size, Reason)> {
+  claim every firing, verdict in alignment.verdicts {
+    if verdict is :unmatched(reason) { result.has((firing, reason)) }
+  }
+
+  claim result.size == alignment.verdicts.count(verdict => verdict is :unmatched(_))
+
   var found = List<(Size, Reason)>()
   for firing, verdict in alignment.verdicts {
     if verdict is :unmatched(reason) { found.push((firing, reason)) }

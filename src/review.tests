@@ -16,8 +16,7 @@ fn five_nights() -> Normals {
 fn slips_in(night_outline: Str) -> Text {
   sheet = sheet_of(outline)
   night = night_of(night_outline)
-  measured = gaps.measure(sheet, night, alignment.align(sheet, night))
-  slips(sheet, five_nights(), measured)
+  slips(sheet, night, alignment.align(sheet, night), five_nights())
     .map(slip => "{sheet.places[slip.gap.to.place].cue.number}:{slip.by}")
     .join(" ")
 }

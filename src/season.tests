@@ -1,7 +1,6 @@
 // Plays a made-up run of a full-size musical, in which the truth about every firing is known.
 import random
 import ./alignment
-import ./gaps
 import ./history { History }
 import ./performance { Firing, Performance, Stop }
 import ./review
@@ -82,7 +81,7 @@ test "over a month, every firing is placed, each late cue is found and few other
       expect verdict is :matched(slot) and slot.place == places[index]
     }
 
-    slips = review.slips(sheet, history.normals(sheet), gaps.measure(sheet, performance, aligned))
+    slips = review.slips(sheet, performance, aligned, history.normals(sheet))
     listed = slips.map(slip => slip.gap.to.place)
     if number >= 10 { expect listed.has(late) }
     false_alarms += listed.count(place => place != late)

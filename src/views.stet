@@ -94,8 +94,7 @@ pub fn Theatre.night_line(self, name: Str, opened: Moment) -> Text {
 
 pub fn Theatre.report(self, name: Str, performance: Performance, normals: Normals) -> List<Text> {
   aligned = alignment.align(@sheet, performance)
-  measured = gaps.measure(@sheet, performance, aligned)
-  slips = review.slips(@sheet, normals, measured)
+  slips = review.slips(@sheet, performance, aligned, normals)
   unmatched = review.unmatched(aligned)
 
   var lines: List<Text> = [
@@ -114,7 +113,7 @@ pub fn Theatre.report(self, name: Str, performance: Performance, normals: Normal
     lines.push("stopped {@timestamp(stop.from)} {length}")
   }
 
-  for gap in measured {
+  for gap in gaps.measure(@sheet, performance, aligned) {
     if gap.is_hold(@sheet, normals) { lines.push("held {@gap_text(performance, gap)}") }
   }
 
