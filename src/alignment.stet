@@ -28,6 +28,16 @@ pub type Alignment {
   taken: Set<Slot> = Set(),
   versions: Map<(Size, Size), Word> = Map(),  // the version played, by pass and choice
 }
+  claim every verdict in @verdicts {
+    if verdict is :matched(slot) { @taken.has(slot) }
+  }
+
+  // No two firings share a place on one pass.
+  claim every first in 0..@verdicts.size {
+    every second in 0..first {
+      @verdicts[first] is :unmatched(_) or @verdicts[first] != @verdicts[second]
+    }
+  }
 
 // A firing and its slot.
 pub data Match { pass: Size, place: Size, firing: Size }
@@ -49,7 +59,17 @@ pub fn Alignment.in_sheet_order(self) -> List<Match> {
   matches
 }
 
+spec fn all_fit(verdicts: [Verdict], sheet: Sheet, performance: Performance) -> Bool {
+  every firing, verdict in verdicts {
+    if verdict is :matched(slot) { track.fits(sheet, performance, firing, slot.place) }
+  }
+}
+
 pub fn align(sheet: Sheet, performance: Performance) -> Alignment {
+  // Each firing has one verdict, so it matches at most one place, and that place is for its cue.
+  claim result.verdicts.size == performance.firings.size
+  claim all_fit(result.verdicts, sheet, performance)
+
   places_by_cue = index_by_cue(sheet)
   var verdicts = List<Verdict>(), candidates = List<Candidate>()
   for index, firing in performance.firings {
@@ -79,6 +99,10 @@ pub fn align(sheet: Sheet, performance: Performance) -> Alignment {
 }
 
 fn index_by_cue(sheet: Sheet) -> Map<Cue, List<Size>> {
+  claim every cue, places in result {
+    every place in places { place < sheet.places.size and sheet.places[place].cue == cue }
+  }
+
   var places = Map<Cue, List<Size>>()
   for index, place in sheet.places { places.get_or_insert(place.cue, []).push(index) }
   places
@@ -93,6 +117,8 @@ fn reason_to_ignore(performance: Performance, firing: Firing) -> Reason? {
 }
 
 fn Alignment.put(edit self, sheet: Sheet, firing: Size, slot: Slot) {
+  require @is_free(sheet, slot)
+
   @verdicts[firing] = :matched(slot)
   @taken.add(slot)
   if sheet.places[slot.place].branch is some(branch) {
@@ -119,6 +145,8 @@ fn Alignment.place_out_of_turn(edit self, sheet: Sheet, candidate: Candidate) {
 // Returns the slots for a firing's cue that are near the anchors on either side of it, nearest
 // first.
 fn nearby_slots(sheet: Sheet, anchors: [Anchor], candidate: Candidate) -> List<Slot> {
+  claim every slot in result { candidate.places.has(slot.place) }
+
   next = anchors.partition_point(anchor => anchor.firing < candidate.firing)
   var nearby = List<(Int, Slot)>()
   for anchor in anchors[max(next - 1, 0)..].first_items(if next == 0 { 1 } else { 2 }) {

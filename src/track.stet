@@ -19,6 +19,12 @@ const max_tracks = 32
 // A firing that may be anchored, and the places that are for its cue.
 pub data Candidate { firing: Size, places: List<Size> }
 
+pub spec fn fits(sheet: Sheet, performance: Performance, firing: Int, place: Int) -> Bool {
+  0 <= firing < performance.firings.size
+    and 0 <= place < sheet.places.size
+    and sheet.places[place].cue == performance.firings[firing].cue
+}
+
 // `pass` counts the times that the show had gone back before this firing.
 pub data Anchor { firing: Size, place: Size, pass: Size }
 
@@ -66,9 +72,19 @@ fn move_cost(sheet: Sheet, from: Visit, to: Visit) -> Int {
 
 // Returns the best track's anchors, in order. `candidates` has to be in the order of the firings.
 pub fn follow(sheet: Sheet, performance: Performance, candidates: [Candidate]) -> List<Anchor> {
+  proved require every candidate in candidates {
+    every place in candidate.places { fits(sheet, performance, candidate.firing, place) }
+  }
+
+  claim every anchor in result { fits(sheet, performance, anchor.firing, anchor.place) }
+
   var links = List<Link>()
   var tracks: List<Track> = [Track { link: none, score: 0 }]
   for candidate in candidates {
+    invariant every link in links {
+      fits(sheet, performance, link.visit.firing, link.visit.place)
+    }
+
     at = performance.firings[candidate.firing].at
     stops = performance.stops.count(stop => stop.from < at)
     extensions = candidate.places.map(place => {
@@ -87,6 +103,8 @@ pub fn follow(sheet: Sheet, performance: Performance, candidates: [Candidate]) -
 }
 
 fn best_extension(sheet: Sheet, links: [Link], tracks: [Track], visit: Visit) -> (Link, Int) {
+  claim result.0.visit == visit
+
   var before: Size? = none, best = Int.min_value()
   for track in tracks {
     cost = match track.link {
@@ -113,6 +131,12 @@ fn keep_likeliest(edit tracks: List<Track>) {
 }
 
 fn anchors_of(sheet: Sheet, links: [Link], track: Track) -> List<Anchor> {
+  claim every anchor in result {
+    any link in links {
+      link.visit.firing == anchor.firing and link.visit.place == anchor.place
+    }
+  }
+
   var visits = List<Visit>(), next = track.link
   while next is some(position) {
     visits.push(links[position].visit)
