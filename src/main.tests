@@ -311,3 +311,7 @@ test "a firing that races the close is in the report if it was acknowledged, and
     expect ask("REPORT friday").contains("\nfirings {firings},")
   })
 }
+
+test "a blank line is ignored" {
+  with_server(() => { expect ask("\r\n \nNIGHTS\r") == "OK 0" })
+}

@@ -17,6 +17,7 @@ const max_stops = 100
 pub table Refusal | message: Str {
   name_taken      | "there's already a night with that name"
   still_open      | "close the open night first"
+  still_stopped   | "say when the show resumed first, or send RESUME if it never did"
   no_night        | "no night is open"
   unknown_night   | "no closed night has that name"
   stopped         | "the show was already stopped for some of that time"
@@ -78,6 +79,9 @@ pub fn State.open_night(edit self, name: Word, opened: Moment, now: Moment) fail
 pub fn State.close_night(edit self, theatre: Theatre) fails Refusal {
   lines = @report_so_far(theatre)  // This comes first, so that a night isn't judged against itself.
   performance = @performance()
+
+  // A forgotten RESUME would leave the rest of the show unmatched, in a report that can't change.
+  if performance.is_stopped() { fail :still_stopped }
   night = @tonight.take() else fail :no_night
   number = @nights.size()
   @nights.insert(night.name, ClosedNight { number, opened: night.opened })

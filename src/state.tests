@@ -100,3 +100,11 @@ test "a night holds a hundred stops" {
 
   expect state.stop_show(Stop { from: second(200), until: none }, second(200)) fails :full
 }
+
+test "a night can't be closed while the show is stopped" {
+  var state = opened_state()
+  state.stop_show(Stop { from: second(5), until: none }, second(9))
+  expect state.close_night(theatre()) fails :still_stopped
+  state.resume_show(second(7), second(9))
+  state.close_night(theatre())
+}

@@ -18,6 +18,7 @@ pub fn handle_connection(edit connection: listener.Connection, theatre: Theatre)
   loop {
     connection.mark_idle()  // A shutdown doesn't wait for a connection that is between requests.
     line = connection.read_line(max_line_size)
+    if line.trim().is_empty() { continue }
 
     // A bad line closes the connection, since the client may be speaking some other protocol.
     command = commands.parse(line) else return connection.send("ERR unknown that isn't a command\n")
