@@ -17,5 +17,41 @@
 3. Every firing that matches no place is listed.
 4. A stopped show's lost time never enters the normal timings.
 5. A cue is only called out of step if its timing was steady on earlier nights.
-6. A firing that the server acknowledged is never lost, and counts once however often, and in
-   whatever order, its report arrives.
+6. A firing that the server acknowledged counts in its night, and counts once, however often and in
+   whatever order its report arrives.
+
+## Other rules
+
+Following the show
+- One stray firing doesn't move the current place far ahead or back, and two in a row do. One is
+  enough just after a stop, or if there has been time to play half of the cues that it passes.
+- A late report can change where earlier firings were matched, until the night is closed.
+- A cue that fires out of turn keeps its place if the show is within six cues of it.
+- Versions that have the same cues are told apart by their planned gaps. A tie goes to the usual one.
+- A firing more than 5 s ahead of the server's clock is kept, and listed as unmatched.
+- A cue whose report never arrived is listed as skipped.
+
+Timings
+- A gap lies between two cues that are next to each other in the sheet, and both fired on one pass.
+  So the cue after a skip or a stop is neither judged nor learned from.
+- A gap's typical length is the median of its last 20 nights. A repeat counts by its last playing.
+- A gap is steady once it has five nights, and two in three of its nights are within 0.5 s or 5% of
+  the typical length. Its tolerance is four times their spread, and at least 0.5 s.
+- When a cue slips and the next one gets back in step, only the first is listed.
+- A gap is held, and isn't learned, if it overruns both its plan and its typical length by more than
+  a minute and by more than a quarter. If a scene really has grown that much, correct its plan.
+- The forecast uses typical lengths, or the plan where there are none. It takes a show that's waiting
+  or stopped to go on now, and an overdue cue to fire now.
+
+Nights
+- One night is open at a time, and a name is used once.
+- A time can't be in the future. Stops can't overlap, or begin before the opening.
+- A night can't be closed during a stop. After the close, its report and timings are kept and its
+  single firings aren't. A stop that's remembered later can only be dealt with by `FORGET`.
+- A sheet that's changed during a night applies to all of that night.
+
+Limits
+- Names are case-sensitive, and have 1 to 40 printable ASCII characters with no spaces.
+- A sheet has at most 1 MiB, 5,000 cues, 100 uses of one cue, and 250 bytes on a line.
+- A night has at most 20,000 firings, 10,000 from one desk, and 100 stops. There are 50,000 nights.
+- A datagram or a command has at most 256 bytes. A manager who's silent for 6 hours is disconnected.
