@@ -46,8 +46,16 @@ pub fn Match.comes_right_after(self, other: Match, sheet: Sheet) -> Bool {
   @pass == other.pass and sheet.places[@place].follows.has(other.place)
 }
 
+pub spec fn Alignment.has_match(self, each: Match) -> Bool {
+  @verdicts.get(each.firing) is some(:matched(slot))
+    and slot.pass == each.pass
+    and slot.place == each.place
+}
+
 // Returns the matches pass by pass, in the sheet's order and not the order that they fired in.
 pub fn Alignment.in_sheet_order(self) -> List<Match> {
+  claim every each in result { @has_match(each) }
+
   var matches = List<Match>()
   for firing, verdict in @verdicts {
     if verdict is :matched(slot) {

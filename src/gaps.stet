@@ -29,6 +29,11 @@ pub spec fn is_timed_right(gap: Gap, sheet: Sheet, performance: Performance) -> 
     and sheet.places[gap.to.place].follows.has(gap.from.place)
 }
 
+// Both firings really were matched at the gap's places, on one pass.
+pub spec fn joins_matches(gap: Gap, alignment: Alignment) -> Bool {
+  alignment.has_match(gap.from) and alignment.has_match(gap.to) and gap.from.pass == gap.to.pass
+}
+
 // Each stop is wholly before both of the gap's firings, or wholly after both.
 spec fn has_no_lost_time(gap: Gap, performance: Performance) -> Bool {
   firings = performance.firings
@@ -47,6 +52,8 @@ pub fn measure(sheet: Sheet, performance: Performance, alignment: Alignment) -> 
   claim every gap in result {
     is_timed_right(gap, sheet, performance) and has_no_lost_time(gap, performance)
   }
+
+  claim every gap in result { joins_matches(gap, alignment) }
 
   matches = alignment.in_sheet_order()
   var gaps = List<Gap>()

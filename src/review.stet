@@ -29,7 +29,9 @@ pub fn slips(
   // A cue that keeps its usual distance from the one before is never listed, however far behind the
   // show is running. Nor is a cue whose gap isn't steady.
   claim every slip in result {
-    gaps.is_timed_right(slip.gap, sheet, performance) and breaks_steady_gap(slip, normals)
+    gaps.joins_matches(slip.gap, alignment)
+      and gaps.is_timed_right(slip.gap, sheet, performance)
+      and breaks_steady_gap(slip, normals)
   }
 
   measured = gaps.measure(sheet, performance, alignment)
