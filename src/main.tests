@@ -19,14 +19,21 @@ const show = """
   LX 3 2:00 Blackout
   """
 
-fn with_server(scenario: fn()) {
+fn with_server(scenario: fn()) { with_show(show, "CET-1", scenario) }
+
+fn with_show(cues: Str, time_zone: Str, scenario: fn()) {
   scenarios.run(
     main,
     settings: [
-      "TZ=CET-1", "--sheet", "show.cues", "--desks", "127.0.0.1:9000", "--managers",
+      "TZ={time_zone}",
+      "--sheet",
+      "show.cues",
+      "--desks",
+      "127.0.0.1:9000",
+      "--managers",
       "127.0.0.1:8090",
     ],
-    files: [("show.cues", show)],
+    files: [("show.cues", cues)],
     scenario,
   )
 }
@@ -314,4 +321,150 @@ test "a firing that races the close is in the report if it was acknowledged, and
 
 test "a blank line is ignored" {
   with_server(() => { expect ask("\r\n \nNIGHTS\r") == "OK 0" })
+}
+
+// ## Cues on one GO
+
+const show_with_calls = """
+  LX 1 0
+  LX 2 10
+  LX 3 10
+  SQ 3 0
+  LX 4 10
+  LX 5 10
+  SQ 5 0
+  FLY 5 0
+  AUTO 5 0
+  LX 6 10
+  LX 7 10
+  SQ 7 0
+  FLY 7 0
+  AUTO 7 0
+  """
+
+const in_order = "LX SQ FLY AUTO"
+const mixed = "FLY AUTO LX SQ"
+
+fn curtain_up() -> Moment {
+  time.Date { year: 2026, month: 12, day: 1 }.start_of_day() + 20h
+}
+
+// Each GO is a cue number, the second at which it's given, and the desks that fire, 0.02 s apart.
+fn play_calls(gos: [(Int, Int, Str)]) {
+  expect ask("OPEN tonight {curtain_up() - 1m}") == "OK 0"
+  for (number, second, desks) in gos {
+    for index, desk in desks.words().list() {
+      fire("{desk} {number}", curtain_up() + 1s * second + 20ms * index)
+    }
+  }
+}
+
+fn play_straight_through(fifth: Str, seventh: Str) {
+  play_calls([
+    (1, 0, "LX"),
+    (2, 10, "LX"),
+    (3, 20, "LX SQ"),
+    (4, 30, "LX"),
+    (5, 40, fifth),
+    (6, 50, "LX"),
+    (7, 60, seventh),
+  ])
+}
+
+// Returns the report from the line after `night`.
+fn findings() -> Text { ask("REPORT").lines()[2..].join("\n") }
+
+test "a GO whose desks are mixed isn't a repeat, and all of its gaps are learned" {
+  with_show(show_with_calls, "UTC0", () => {
+    play_straight_through(fifth: mixed, seventh: in_order)
+    expect findings() == "firings 14, with 0 unmatched and 0 out of step\nreached AUTO 7"
+    expect ask("CLOSE") == "OK 0"
+    normals = ask("NORMALS")
+    expect normals.starts_with("OK 13\n") and normals.contains(" FLY 5 comes -0.06s after SQ 5,")
+  })
+}
+
+test "a last GO whose desks are mixed finishes the show" {
+  with_show(show_with_calls, "UTC0", () => {
+    play_straight_through(fifth: in_order, seventh: mixed)
+    expect findings() == "firings 14, with 0 unmatched and 0 out of step\nreached AUTO 7"
+    expect ask("WHERE") == "OK 3\nshow finished\nat AUTO 7\nfinish 2026-12-01T20:01:00+00:00"
+  })
+}
+
+test "a GO that's taken again after a stop is a repeat, though sound was ahead both times" {
+  with_show(show_with_calls, "UTC0", () => {
+    play_calls([
+      (1, 0, "LX"),
+      (2, 10, "LX"),
+      (3, 20, "SQ LX"),
+      (3, 330, "SQ LX"),
+      (4, 340, "LX"),
+      (5, 350, in_order),
+      (6, 360, "LX"),
+      (7, 370, in_order),
+    ])
+    expect ask("STOP {curtain_up() + 25s} {curtain_up() + 325s}") == "OK 0"
+    expect findings() == """
+      firings 16, with 0 unmatched and 0 out of step
+      stopped 2026-12-01T20:00:25+00:00 for 0:05:00
+      repeated 2026-12-01T20:05:30+00:00 from LX 3, after SQ 3
+      reached AUTO 7
+      """
+  })
+}
+
+test "a passage with a mixed GO in it is repeated once, from its first cue" {
+  with_show(show_with_calls, "UTC0", () => {
+    play_calls([
+      (1, 0, "LX"),
+      (2, 10, "LX"),
+      (3, 20, "LX SQ"),
+      (4, 30, "LX"),
+      (5, 40, mixed),
+      (4, 50, "LX"),
+      (5, 60, mixed),
+      (6, 70, "LX"),
+      (7, 80, in_order),
+    ])
+    expect findings() == """
+      firings 19, with 0 unmatched and 0 out of step
+      repeated 2026-12-01T20:00:50+00:00 from LX 4, after AUTO 5
+      reached AUTO 7
+      """
+  })
+}
+
+test "a cue that fires once more after a mixed GO is listed, and isn't a repeat" {
+  with_show(show_with_calls, "UTC0", () => {
+    play_straight_through(fifth: mixed, seventh: in_order)
+    fire("SQ 5", curtain_up() + 43s)
+    expect findings() == """
+      firings 15, with 1 unmatched and 0 out of step
+      reached AUTO 7
+      unmatched 2026-12-01T20:00:43+00:00 SQ 5 fired_again
+      """
+  })
+}
+
+test "a cue that's missing from a mixed GO is skipped" {
+  with_show(show_with_calls, "UTC0", () => {
+    play_straight_through(fifth: "FLY AUTO LX", seventh: in_order)
+    expect findings()
+      == "firings 13, with 0 unmatched and 0 out of step\nskipped SQ 5\nreached AUTO 7"
+  })
+}
+
+test "a call of eight may fire in reverse" {
+  call = List.filled_by(8, desk => "D{desk} 5 {if desk == 0 { 10 } else { 0 }}").join("\n")
+  with_show("LX 1 0\nLX 2 10\n{call}\nLX 6 10\nLX 7 10", "UTC0", () => {
+    play_calls([
+      (1, 0, "LX"),
+      (2, 10, "LX"),
+      (5, 20, "D7 D6 D5 D4 D3 D2 D1 D0"),
+      (6, 30, "LX"),
+      (7, 40, "LX"),
+    ])
+    expect findings() == "firings 12, with 0 unmatched and 0 out of step\nreached LX 7"
+  })
 }
