@@ -1,5 +1,7 @@
+import random
 import ./history { History }
-import ./samples { night_of, sheet_of }
+import ./performance { Stop }
+import ./samples { night_of, second, sheet_of }
 
 test "the report has a line for everything that went differently" {
   sheet = sheet_of("A B C version=principal D version=understudy X end E F G H I J K")
@@ -25,4 +27,101 @@ test "the report has a line for everything that went differently" {
     unmatched 1970-01-01T00:01:00+00:00 LX WORKERS during_stop
     unmatched 1970-01-01T00:04:01+00:00 LX H fired_again
     """
+}
+
+// ## The order of the desks on one GO
+
+// Returns the outline of a few cues, most of which are called with the one before. Each name is
+// used once, in an order that's drawn.
+fn draw_passage(edit rng: random.Rng, name: Str, size: Int) -> Text {
+  var cues = List.filled_by(size, number => "{name}{number}")
+  rng.shuffle(edit cues)
+  cues.map(cue => "{cue}:{[0, 0, 0, 0, 0, 10, 11][rng.below(7)]}").join(" ")
+}
+
+// The versions of a choice share cues, and a call may run into a choice or out of it.
+fn draw_sheet(edit rng: random.Rng) -> Sheet {
+  var outline = ""
+  for scene in ["A", "B", "C"] {
+    outline.add("{scene}:10 {draw_passage(edit rng, scene, rng.below(12))} ")
+    for version in ["usual", "other"] {
+      outline.add("version={version} {draw_passage(edit rng, "V{scene}", rng.below(5))} ")
+    }
+
+    outline.add("end {draw_passage(edit rng, "W{scene}", rng.below(3))} ")
+  }
+
+  sheet_of(outline)
+}
+
+// Returns the calls of one way through the sheet.
+fn draw_calls(edit rng: random.Rng, sheet: Sheet) -> List<List<Size>> {
+  versions = sheet.choices.map(names => names[rng.below(names.size)])
+  var calls = List<List<Size>>()
+  for index, place in sheet.places {
+    if place.branch is some(branch) and branch.version != versions[branch.choice] { continue }
+    if place.planned > 0s { calls.push([]) }
+    calls[calls.size - 1].push(index)
+  }
+
+  calls
+}
+
+// Returns each GO's firings, in the sheet's order, and the stops. The show skips, goes back and
+// loses reports, and some of its gaps are on the edge of being held.
+fn draw_gos(edit rng: random.Rng, sheet: Sheet) -> (List<List<Firing>>, List<Stop>) {
+  calls = draw_calls(edit rng, sheet)
+  var gos = List<List<Firing>>(), stops = List<Stop>(), at = second(0), next = 0
+  while next < calls.size and gos.size < 30 {
+    if rng.below(6) == 0 {
+      stops.push(Stop { from: at + 2s, until: at + 5m })
+      at += 5m
+    }
+
+    at += [3s, 10s, 11s, 70s][rng.below(4)] + 1ms * rng.below(1_000)
+    places = calls[next].filter(_ => rng.below(10) > 0)
+    spread = [0ms, 20ms, 500ms][rng.below(3)]
+    times = places.map(_ => at + spread * rng.below(3)).sorted()
+    gos.push(List.filled_by(places.size, turn => {
+      Firing { cue: sheet.places[places[turn]].cue, at: times[turn], heard: times[turn] }
+    }))
+
+    next = max(next + [1, 1, 1, 1, 1, 1, 0, 0, -1, 2][rng.below(10)], 0)
+  }
+
+  (gos, stops)
+}
+
+// The same cues fire at the same moments, but not each at its own.
+fn mix_desks(edit rng: random.Rng, go: [Firing]) -> List<Firing> {
+  var cues = go.map(firing => firing.cue)
+  rng.shuffle(edit cues)
+  List.filled_by(go.size, turn => Firing { ..go[turn], cue: cues[turn] })
+}
+
+// Returns all that's made of a night, apart from its times.
+fn findings(sheet: Sheet, gos: [List<Firing>], stops: [Stop]) -> Text {
+  night = Performance { opened: second(0), firings: gos.flat_map(go => go), stops }
+  aligned = alignment.align(sheet, night)
+  var lines = List<Text>(), index = 0
+  for number, go in gos {
+    verdicts = List.filled_by(go.size, turn => "{go[turn].cue} {aligned.verdicts[index + turn]}")
+    lines.push("GO {number}: {verdicts.sorted()}")
+    index += go.size
+  }
+
+  lines.push("at {progress.current(sheet, aligned)?.place else -1}")
+  lines.push("route {progress.route(sheet, aligned)}")
+  lines.push("repeats {review.repeats(aligned).map(((from, to)) => (from.place, to.place))}")
+  lines.push("skips {review.skips(sheet, aligned)}")
+  lines.push("learned {gaps.lessons(sheet, night, Normals()).map(gap => gap.ends())}")
+  lines.join("\n")
+}
+
+test "a night reads the same whichever desks were ahead on each GO" (seed: u32) {
+  var rng = random.new(seed)
+  sheet = draw_sheet(edit rng)
+  (gos, stops) = draw_gos(edit rng, sheet)
+  mixed = gos.map(go => mix_desks(edit rng, go))
+  expect findings(sheet, mixed, stops) == findings(sheet, gos, stops)
 }
