@@ -1,7 +1,8 @@
 // Gives every firing a place in the sheet, or a reason why it has none.
 //
-// The firings on the track are placed first. Then one that came a little out of turn, as cues from
-// different desks often do, may take a free place near the track.
+// The firings of each GO are put in the sheet's order, and those on the track are placed first.
+// Then one that came a little out of turn may take a free place near the track.
+import ./calls
 import ./performance { Firing, Performance }
 import ./sheet { Cue, Sheet, Word }
 import ./track { Anchor, Candidate }
@@ -25,6 +26,7 @@ pub type Verdict = matched(Slot) | unmatched(Reason)
 pub type Alignment {
   pub readonly verdicts: List<Verdict>,  // one for each firing
   pub readonly anchors: List<Anchor>,
+  pub readonly turns: List<Size>,  // for each matched firing, the one whose turn it took
   taken: Set<Slot> = Set(),
   versions: Map<(Size, Size), Word> = Map(),  // the version played, by pass and choice
 }
@@ -85,18 +87,23 @@ pub fn align(sheet: Sheet, performance: Performance) -> Alignment {
       verdicts.push(:unmatched(reason))
     } else if places_by_cue.get(firing.cue) is some(places) {
       verdicts.push(:unmatched(:out_of_place))
-      candidates.push(Candidate { firing: index, places })
+      candidates.push(Candidate { firing: index, turn: index, places })
     } else {
       verdicts.push(:unmatched(:not_in_sheet))
     }
   }
 
-  anchors = track.follow(sheet, performance, candidates)
-  var alignment = Alignment { verdicts, anchors }
+  alternatives = calls.put_in_order(sheet, performance, edit candidates)
+  anchors = track.follow(sheet, performance, candidates + alternatives)
+  var alignment = Alignment { verdicts, anchors, turns: List.filled(verdicts.size, 0) }
   for anchor in anchors {
-    alignment.put(sheet, anchor.firing, Slot { pass: anchor.pass, place: anchor.place })
+    alignment.put(sheet, anchor.firing, anchor.turn, Slot {
+      pass: anchor.pass,
+      place: anchor.place,
+    })
   }
 
+  candidates.sort_by_int(candidate => candidate.turn)
   for candidate in candidates {
     if alignment.verdicts[candidate.firing] is :unmatched(_) {
       alignment.place_out_of_turn(sheet, candidate)
@@ -124,10 +131,11 @@ fn reason_to_ignore(performance: Performance, firing: Firing) -> Reason? {
   none
 }
 
-fn Alignment.put(edit self, sheet: Sheet, firing: Size, slot: Slot) {
+fn Alignment.put(edit self, sheet: Sheet, firing: Size, turn: Size, slot: Slot) {
   require @is_free(sheet, slot)
 
   @verdicts[firing] = :matched(slot)
+  @turns[firing] = turn
   @taken.add(slot)
   if sheet.places[slot.place].branch is some(branch) {
     @versions[(slot.pass, branch.choice)] = branch.version
@@ -144,7 +152,7 @@ fn Alignment.is_free(self, sheet: Sheet, slot: Slot) -> Bool {
 fn Alignment.place_out_of_turn(edit self, sheet: Sheet, candidate: Candidate) {
   slots = nearby_slots(sheet, @anchors, candidate)
   if slots.first_where(slot => @is_free(sheet, slot)) is some(slot) {
-    @put(sheet, candidate.firing, slot)
+    @put(sheet, candidate.firing, candidate.turn, slot)
   } else if slots.any(slot => @taken.has(slot)) {
     @verdicts[candidate.firing] = :unmatched(:fired_again)
   }
@@ -155,7 +163,7 @@ fn Alignment.place_out_of_turn(edit self, sheet: Sheet, candidate: Candidate) {
 fn nearby_slots(sheet: Sheet, anchors: [Anchor], candidate: Candidate) -> List<Slot> {
   claim every slot in result { candidate.places.has(slot.place) }
 
-  next = anchors.partition_point(anchor => anchor.firing < candidate.firing)
+  next = anchors.partition_point(anchor => anchor.turn < candidate.turn)
   var nearby = List<(Int, Slot)>()
   for anchor in anchors[max(next - 1, 0)..].first_items(if next == 0 { 1 } else { 2 }) {
     for place in candidate.places {

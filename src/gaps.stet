@@ -10,13 +10,14 @@ pub type Ends = (Size, Size)
 
 pub type Normals = Map<Ends, Normal>
 
-// The length is negative if the two cues fired out of turn.
-pub data Gap { from: Match, to: Match, length: Duration }
+// The length is negative if the two cues fired out of turn. `in_order` is what it would have been
+// if the desks on each GO had fired in the sheet's order.
+pub data Gap { from: Match, to: Match, length: Duration, in_order: Duration }
 
 pub fn Gap.ends(self) -> Ends { (@from.place, @to.place) }
 
 pub fn Gap.is_hold(self, sheet: Sheet, normals: Normals) -> Bool {
-  normal.is_hold(@length, sheet.places[@to.place].planned, normals.get(@ends()))
+  normal.is_hold(@in_order, sheet.places[@to.place].planned, normals.get(@ends()))
 }
 
 // The gap is the time between the firings of two neighboring places, and nothing else.
@@ -62,13 +63,19 @@ pub fn measure(sheet: Sheet, performance: Performance, alignment: Alignment) -> 
     to = matches[index]
     start = performance.firings[from.firing].at
     end = performance.firings[to.firing].at
-    was_stopped = performance.was_stopped_between(min(start, end), max(start, end))
+    first_turn = performance.firings[alignment.turns[from.firing]].at
+    last_turn = performance.firings[alignment.turns[to.firing]].at
+    was_stopped = has_stop(performance, start, end) or has_stop(performance, first_turn, last_turn)
     if to.comes_right_after(from, sheet) and not was_stopped {
-      gaps.push(Gap { from, to, length: end - start })
+      gaps.push(Gap { from, to, length: end - start, in_order: last_turn - first_turn })
     }
   }
 
   gaps
+}
+
+fn has_stop(performance: Performance, one: Moment, other: Moment) -> Bool {
+  performance.was_stopped_between(min(one, other), max(one, other))
 }
 
 // Returns the gaps that later nights should learn from.

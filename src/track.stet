@@ -16,8 +16,9 @@ const max_misfit_cost = 20
 // Only a sheet that uses the same cues over and over gives more tracks than this a chance at once.
 const max_tracks = 32
 
-// A firing that may be anchored, and the places that are for its cue.
-pub data Candidate { firing: Size, places: List<Size> }
+// A firing that may be anchored at these places, which are for its cue. It's followed as if it had
+// come when the firing `turn` did, which is itself unless the desks on a GO were out of order.
+pub data Candidate { firing: Size, turn: Size, places: List<Size> }
 
 pub spec fn fits(sheet: Sheet, performance: Performance, firing: Int, place: Int) -> Bool {
   0 <= firing < performance.firings.size
@@ -26,10 +27,10 @@ pub spec fn fits(sheet: Sheet, performance: Performance, firing: Int, place: Int
 }
 
 // `pass` counts the times that the show had gone back before this firing.
-pub data Anchor { firing: Size, place: Size, pass: Size }
+pub data Anchor { firing: Size, turn: Size, place: Size, pass: Size }
 
 // A place, and when the show was there. `stops` counts the stops that had begun by then.
-data Visit { firing: Size, place: Size, at: Moment, stops: Size }
+data Visit { firing: Size, turn: Size, place: Size, at: Moment, stops: Size }
 
 // The last visit of a track. `before` is the position of the track that it extends.
 data Link { visit: Visit, before: Size? }
@@ -70,7 +71,8 @@ fn move_cost(sheet: Sheet, from: Visit, to: Visit) -> Int {
   if had_time { skip_cost + min(skipped, skip_cost) } else { cut_cost(skipped) }
 }
 
-// Returns the best track's anchors, in order. `candidates` has to be in the order of the firings.
+// Returns the best track's anchors, in order. A firing may be a candidate for several turns.
+// The track has at most one anchor for each firing, and one for each turn.
 pub fn follow(sheet: Sheet, performance: Performance, candidates: [Candidate]) -> List<Anchor> {
   proved require every candidate in candidates {
     every place in candidate.places { fits(sheet, performance, candidate.firing, place) }
@@ -80,17 +82,26 @@ pub fn follow(sheet: Sheet, performance: Performance, candidates: [Candidate]) -
 
   var links = List<Link>()
   var tracks: List<Track> = [Track { link: none, score: 0 }]
-  for candidate in candidates {
+  var first_turns = Map<Size, Size>()
+  in_order = candidates.sorted_by(candidate => candidate.turn)
+  for same_turn in in_order.chunks_by(candidate => candidate.turn) {
     invariant every link in links {
       fits(sheet, performance, link.visit.firing, link.visit.place)
     }
 
-    at = performance.firings[candidate.firing].at
+    turn = same_turn[0].turn
+    at = performance.firings[turn].at
     stops = performance.stops.count(stop => stop.from < at)
-    extensions = candidate.places.map(place => {
-      best_extension(sheet, links, tracks, Visit { firing: candidate.firing, place, at, stops })
-    })
+    var extensions = List<(Link, Int)>()
+    for candidate in same_turn {
+      first_turn = first_turns.get_or_insert(candidate.firing, turn)
+      for place in candidate.places {
+        visit = Visit { firing: candidate.firing, turn, place, at, stops }
+        extensions.push(best_extension(sheet, links, tracks, visit, first_turn))
+      }
+    }
 
+    extensions.sort_by_int(((link, _)) => link.visit.place)
     for (link, score) in extensions {
       tracks.push(Track { link: links.size, score })
       links.push(link)
@@ -102,7 +113,14 @@ pub fn follow(sheet: Sheet, performance: Performance, candidates: [Candidate]) -
   anchors_of(sheet, links, tracks[0])
 }
 
-fn best_extension(sheet: Sheet, links: [Link], tracks: [Track], visit: Visit) -> (Link, Int) {
+// `first_turn` is the earliest that the visit's firing can have been anchored.
+fn best_extension(
+  sheet: Sheet,
+  links: [Link],
+  tracks: [Track],
+  visit: Visit,
+  first_turn: Size,
+) -> (Link, Int) {
   claim result.0.visit == visit
 
   var before: Size? = none, best = Int.min_value()
@@ -112,7 +130,7 @@ fn best_extension(sheet: Sheet, links: [Link], tracks: [Track], visit: Visit) ->
       none => start_cost(sheet.places[visit.place])
     }
 
-    if track.score - cost > best {
+    if track.score - cost > best and not has_anchored(links, track, visit.firing, first_turn) {
       best = track.score - cost
       before = track.link
     }
@@ -121,7 +139,17 @@ fn best_extension(sheet: Sheet, links: [Link], tracks: [Track], visit: Visit) ->
   (Link { visit, before }, best + anchor_reward)
 }
 
-// Puts the best track first. A tie goes to the earlier firing, and then to the earlier place. A
+fn has_anchored(links: [Link], track: Track, firing: Size, first_turn: Size) -> Bool {
+  var next = track.link
+  while next is some(position) and links[position].visit.turn >= first_turn {
+    if links[position].visit.firing == firing { return true }
+    next = links[position].before
+  }
+
+  false
+}
+
+// Puts the best track first. A tie goes to the earlier turn, and then to the earlier place. A
 // track that's a whole jump behind can never win, since the leader could jump wherever it goes.
 fn keep_likeliest(edit tracks: List<Track>) {
   tracks.sort_by_int(track => -track.score)
@@ -146,7 +174,7 @@ fn anchors_of(sheet: Sheet, links: [Link], track: Track) -> List<Anchor> {
   var anchors = List<Anchor>(), pass: Size = 0
   for visit in reverse visits {
     if anchors.last() is some(last) and goes_back(sheet, last.place, visit.place) { pass += 1 }
-    anchors.push(Anchor { firing: visit.firing, place: visit.place, pass })
+    anchors.push(Anchor { firing: visit.firing, turn: visit.turn, place: visit.place, pass })
   }
 
   anchors

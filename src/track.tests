@@ -6,6 +6,7 @@ fn candidates_in(sheet: Sheet, night: Performance) -> List<Candidate> {
   places = List.filled_by(sheet.places.size, place => Size(place))
   List.filled_by(night.firings.size, firing => Candidate {
     firing,
+    turn: firing,
     places: places.filter(place => sheet.places[place].cue == night.firings[firing].cue),
   })
 }
@@ -72,7 +73,7 @@ test "an understudy who takes over starts a new pass" {
 
 fn visit_of(night: Performance, firing: Size, place: Size) -> Visit {
   at = night.firings[firing].at
-  Visit { firing, place, at, stops: night.stops.count(stop => stop.from < at) }
+  Visit { firing, turn: firing, place, at, stops: night.stops.count(stop => stop.from < at) }
 }
 
 fn gain(sheet: Sheet, last: Visit?, visit: Visit) -> Int {

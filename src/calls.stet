@@ -1,0 +1,207 @@
+// Puts the firings of each GO in the sheet's order, so it doesn't matter which desk was ahead.
+//
+// A call is a cue with the cues that follow it at a planned gap of 0. A GO is one playing of it:
+// firings of its cues that are within a second of one another. They trade turns among themselves,
+// and the show is followed turn by turn, just as if they had fired in that order.
+import graph
+import ./performance { Performance }
+import ./sheet { Sheet }
+import ./track { Candidate }
+
+const max_spread = 1s
+
+// If a cue fires twice around one GO, the first firing is the GO's, unless the second makes it
+// tighter by more than this.
+const max_bounce = 100ms
+
+// A call is known by its label. Each of `members` has just the places that are in the call.
+data Go { call: Size, members: List<Candidate> }
+
+// Gives each candidate its turn. The same cues may be wanted in another order elsewhere in the
+// sheet, and only the track can tell which was played, so this returns their turns for those
+// places.
+pub fn put_in_order(
+  sheet: Sheet,
+  performance: Performance,
+  edit candidates: List<Candidate>,
+) -> List<Candidate> {
+  call_of = label_calls(sheet)
+  crowded = crowded_calls(sheet, call_of)
+
+  // A firing that could be part of several GOs takes its turn from the largest.
+  var gos = find_gos(sheet, performance, call_of, candidates)
+  gos.sort_by(go => (-go.members.size, go.call))
+  var turn_of = List.filled_by(performance.firings.size, firing => Size(firing))
+  var settled_by: List<Size?> = List.filled(performance.firings.size, none)
+  var alternatives = List<Candidate>()
+  for go in gos {
+    firings = go.members.map(member => member.firing)
+    turns = firings.map(each => if crowded.has(go.call) { each } else { turn_of[each] }).sorted()
+    (order, readings) = read_in_order(sheet, go.members, turns)
+    if firings.all(firing => settled_by[firing] is none) {
+      for index, firing in order {
+        turn_of[firing] = turns[index]
+        settled_by[firing] = go.call
+      }
+    }
+
+    alternatives.append(readings.filter(reading => reading.turn != turn_of[reading.firing]))
+  }
+
+  for edit candidate in candidates {
+    firing = candidate.firing
+    candidate.turn = turn_of[firing]
+    if candidate.turn == firing { continue }
+    places = candidate.places.filter(place => {
+      crowded.has(call_of[place]) and call_of[place] != settled_by[firing]
+    })
+
+    alternatives.push(Candidate { firing, turn: firing, places })
+  }
+
+  alternatives
+}
+
+// Gives the places of one call the same label. A call that runs into a choice, or out of one, has
+// the places of every version that it reaches.
+fn label_calls(sheet: Sheet) -> List<Size> {
+  var calls = graph.UnionFind.new()
+  for index, place in sheet.places {
+    if place.planned > 0s { continue }
+    for before in place.follows { _ = calls.union(before, index) }
+  }
+
+  calls.labels(sheet.places.size)
+}
+
+// Returns the calls that are planned within a second of another. Played by the book, such a passage
+// can look like one GO of a call elsewhere, so there the firings also keep their own turns.
+fn crowded_calls(sheet: Sheet, call_of: [Size]) -> Set<Size> {
+  var crowded = Set<Size>()
+  for index, place in sheet.places {
+    if not 0s < place.planned <= max_spread { continue }
+    for before in place.follows { crowded.extend([call_of[before], call_of[index]]) }
+  }
+
+  crowded
+}
+
+// ## Which firings were one GO
+
+fn find_gos(
+  sheet: Sheet,
+  performance: Performance,
+  call_of: [Size],
+  candidates: [Candidate],
+) -> List<Go> {
+  var sizes = List.filled(call_of.size, 0)
+  for call in call_of { sizes[call] += 1 }
+
+  // A run is the firings of a call's cues, up to a pause of more than a second.
+  var runs = List.filled(call_of.size, List<Candidate>()), gos = List<Go>()
+  for candidate in candidates {
+    at = performance.firings[candidate.firing].at
+    shared = candidate.places.filter(place => sizes[call_of[place]] > 1)
+    for call, places in shared.group_by(place => call_of[place]) {
+      edit run = runs[call]
+      if run.last() is some(last) and at - performance.firings[last.firing].at > max_spread {
+        gos.append(gos_in(sheet, performance, call, run))
+        run.clear()
+      }
+
+      run.push(Candidate { firing: candidate.firing, turn: candidate.turn, places })
+    }
+  }
+
+  for call, run in runs { gos.append(gos_in(sheet, performance, call, run)) }
+  gos
+}
+
+// The best way to divide the rest of a run. Its first GO stops short of `end`, and fills `filled`
+// places. `pairs` counts the pairs of places that share a GO, and `spread` adds up the GOs'
+// lengths.
+data Division { end: Size, filled: Size, pairs: Int, spread: Duration }
+
+// Divides a run into the fullest GOs, and then the tightest. So a stray firing just ahead of a GO
+// doesn't cut it in two, and a GO that's given twice is two.
+fn gos_in(sheet: Sheet, performance: Performance, call: Size, run: [Candidate]) -> List<Go> {
+  if run.size < 2 { return [] }
+  times = run.map(member => performance.firings[member.firing].at)
+  cues = run.map(member => member.places[0])
+  uses = run.map(member => uses_in_one_pass(sheet, member.places))
+
+  var best = List.filled(run.size + 1, Division { end: run.size, filled: 0, pairs: 0, spread: 0s })
+  var filling = List<Size>()  // the firings that would fill a place, in a GO from `start`
+  for start in reverse 0..run.size {
+    filling.insert(0, start)
+    var seen = 0
+    filling.retain(index => {
+      if cues[index] == cues[start] { seen += 1 }
+      times[index] - times[start] <= max_spread
+        and (cues[index] != cues[start] or seen <= uses[start])
+    })
+
+    for others, last in filling {
+      pairs = others * (others + 1) / 2 + best[last + 1].pairs
+      spread = times[last] - times[start] + best[last + 1].spread
+      if others == 0 or (pairs, max_bounce - spread) >= (best[start].pairs, -best[start].spread) {
+        best[start] = Division { end: last + 1, filled: others + 1, pairs, spread }
+      }
+    }
+  }
+
+  var gos = List<Go>(), fullest = 0, start = 0
+  while start < run.size {
+    division = best[start]
+    if division.filled > 1 { gos.push(Go { call, members: run[start..division.end] }) }
+    fullest = max(fullest, division.filled)
+    start = division.end
+  }
+
+  // If no second has most of the call's cues, they straggled, and are followed as they fired.
+  var fired = Map<Size, Int>()
+  for index, cue in cues { fired[cue] = min((fired.get(cue) else 0) + 1, uses[index]) }
+  if fullest * 2 > fired.values().sum() { gos } else { [] }
+}
+
+// How many of a cue's places one pass can play, given that it has only one version of each choice.
+fn uses_in_one_pass(sheet: Sheet, places: [Size]) -> Int {
+  places.chunks_by(place => sheet.places[place].branch?.choice).sum(passage => {
+    passage.chunks_by(place => sheet.places[place].branch).map(version => version.size).max() else 0
+  })
+}
+
+// ## The sheet's order
+
+// Deals out `turns` to a GO's firings, place by place. Returns the firings in the order of the
+// versions that fit them best, and a reading for each place that they fill in any version.
+fn read_in_order(
+  sheet: Sheet,
+  members: [Candidate],
+  turns: [Size],
+) -> (List<Size>, List<Candidate>) {
+  offers = members.flat_map(member => member.places.map(place => (place, member.firing))).sorted()
+  last_place = Map.of(members, member => (member.firing, member.places[member.places.size - 1]))
+
+  var place_of = Map<Size, Size>(), readings = List<Candidate>()
+  for passage in offers.chunks_by(((place, _)) => sheet.places[place].branch?.choice) {
+    end = passage[passage.size - 1].0
+    ways = passage.chunks_by(((place, _)) => sheet.places[place].branch).map(version => {
+      var way = copy place_of
+      for firings in version.chunks_by(((place, _)) => place) {
+        (place, firing) = firings.first_where(((_, firing)) => not way.has(firing)) else continue
+        readings.push(Candidate { firing, turn: turns[way.size], places: [place] })
+        way[firing] = place
+      }
+
+      way
+    })
+
+    // A firing that has a later place in the call can wait for it.
+    place_of = ways.max_by(way => (way.count((firing, _) => last_place[firing] <= end), way.size))
+      else panic("a passage has no version")
+  }
+
+  order = last_place.keys().sorted_by(firing => place_of.get(firing) else last_place[firing])
+  (order, readings)
+}
