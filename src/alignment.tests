@@ -71,3 +71,54 @@ test "no pass has a place twice or mixes versions, and each match is for the cue
     taken.push(slot)
   }
 }
+
+// ## Which firings are one GO
+
+const call_of_four = "A B C:0 D:0 E:0 F"
+
+test "a GO lasts up to a second, and a cue that's further from it is followed as it fired" {
+  expect verdicts(call_of_four, "A D E:0 B:1 C:0 F") == "0 3 4 1 2 5"
+  expect verdicts(call_of_four, "A D E:0 B:1.001 C:0 F") == "0 3 4 1' 2' 5'"
+  expect verdicts(call_of_four, "A D E:0.02 B:0.02 C:0.98 F") == "0 3 4 1 2 5"
+  expect verdicts(call_of_four, "A D E:0.98 B:0.02 C:0.02 F") == "0 3 4 1 2 5"
+}
+
+test "a call that straggles, and cues that aren't called together, are followed as they fired" {
+  expect verdicts(call_of_four, "A E D:0.7 C:0.7 B:0.7 F") == "0 4 3 2 1 5"
+  expect verdicts("A B C:0.1 D:0.1 E:0.1 F", "A D E:0.1 B:0.1 C:0.1 F") == "0 3 4 1' 2' 5'"
+}
+
+test "other firings may come in the middle of a GO" {
+  expect verdicts(call_of_four, "A D E:0 X:0.1 A:0.1 B:0.1 C:0 F")
+    == "0 3 4 not_in_sheet fired_again 1 2 5"
+  expect verdicts("A B C:0 D:0 E:0 F:0.5 G:0", "A D E:0 G:0.5 B:0.1 F:0.1 C:0.1") == "0 3 4 6 1 5 2"
+}
+
+test "a cue that fires twice around a GO is listed once, and doesn't cut the GO in two" {
+  expect verdicts(call_of_four, "A C D:0.97 E:0.02 B:0.02 C:0.02 F") == "0 fired_again 3 4 1 2 5"
+  expect verdicts(call_of_four, "A D D:0.02 E:0.02 B:0.02 C:0.02 F") == "0 3 fired_again 4 1 2 5"
+  expect verdicts(call_of_four, "A E D:0.02 D:0.02 B:0.02 C:0.02 F") == "0 4 3 fired_again 1 2 5"
+  expect verdicts(call_of_four, "A D E:0.02 B:0.02 C:0.02 D:0.01 F") == "0 3 4 1 2 fired_again 5"
+}
+
+test "a GO that's given twice within a second is a repeat" {
+  sheet = each(call_of_four, "A version=usual B C:0 D:0 E:0 version=other E D:0 C:0 B:0 end")
+  expect verdicts(sheet, "A D E:0 B:0 C:0 E:0.5 D:0 C:0 B:0") == "0 3 4 1 2 4' 3' 2' 1'"
+}
+
+test "calls that have the same cues each keep their own order" {
+  sheet = "A B C:0 D E C B:0 F"
+  expect verdicts(sheet, "A C B:0.1 D E B C:0.1 stop resume B C:0.1 F") == "0 2 1 3 4 6 5 6' 5' 7'"
+  expect verdicts(sheet, "A C B:0.1 stop resume C B:0.1 D") == "0 2 1 2' 1' 3'"
+}
+
+test "a quick passage isn't taken for a call that has its cues in another order" {
+  sheet = "{call_of_four} D E:0.2 B:0.2 C:0.2 G"
+  expect verdicts(sheet, "A D E:0 B:0 C:0 F D E:0.2 B:0.2 C:0.2 G") == "0 3 4 1 2 5 6 7 8 9 10"
+  expect verdicts("A B C:0.5 B:0 D", "A B C:0.5 B:0.02 D") == "0 1 2 3 4"
+}
+
+test "a call may use a cue twice" {
+  expect verdicts("A B C:0 B:0 D:0 E", "A D B:0.1 B:0.1 C:0.1 E") == "0 4 1 3 2 5"
+  expect verdicts("A version=x B:0 version=y C:0 end B:0 D:0", "D B:0 C:0 A:0") == "4 3 2 0"
+}

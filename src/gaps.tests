@@ -27,8 +27,18 @@ test "a gap with a stop in it isn't learned, however short the stop" {
   expect learned("A B C D", "A B stop C D") == "AB:10s"
 }
 
+test "a stop inside a GO is in no gap that's learned, whichever desk was ahead" {
+  expect learned("A B C:0 D", "A B stop:0.1 resume:0.1 C:0.1 D") == "AB:10s CD:10s"
+  expect learned("A B C:0 D", "A C stop:0.1 resume:0.1 B:0.1 D") == ""
+}
+
 test "a gap that only touches a stop is learned" {
   expect learned("A B C D", "A B stop:0 resume C:0 D") == "AB:10s CD:10s"
+}
+
+test "a gap on the edge of being held is judged by its GO, and measured by its own firings" {
+  expect learned("A B C:0", "A C:69.9 B:0.2") == "AB:70.1s BC:-200ms"
+  expect learned("A B:0 C", "B A:0.2 C:69.9") == "AB:-200ms BC:70.1s"
 }
 
 test "a long stop isn't learned even if nobody announced it" {

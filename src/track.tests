@@ -69,6 +69,16 @@ test "an understudy who takes over starts a new pass" {
   expect track(sheet, "A B stop resume X Y D") == "0 1 3' 4' 5'"
 }
 
+test "a firing that's a candidate for two turns is anchored once" {
+  candidates = [
+    Candidate { firing: 0, turn: 0, places: [0] },
+    Candidate { firing: 1, turn: 1, places: [1] },
+    Candidate { firing: 0, turn: 2, places: [2] },
+  ]
+  anchors = follow(sheet_of("A B:0 A:0"), night_of("A B:0 X:0"), candidates)
+  expect anchors.map(anchor => anchor.firing) == [0, 1]
+}
+
 // ## The search against trying every track
 
 fn visit_of(night: Performance, firing: Size, place: Size) -> Visit {

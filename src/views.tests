@@ -54,6 +54,18 @@ fn draw_sheet(edit rng: random.Rng) -> Sheet {
   sheet_of(outline)
 }
 
+// Every call has some of the same six cues, in an order of its own.
+fn draw_repetitive_sheet(edit rng: random.Rng) -> Sheet {
+  var cues = ["A", "B", "C", "D", "E", "F"], outline = ""
+  for _ in 0..12 {
+    rng.shuffle(edit cues)
+    outline.add("{cues[0]}:10 ")
+    for cue in cues[1..1 + rng.below(6)] { outline.add("{cue}:0 ") }
+  }
+
+  sheet_of(outline)
+}
+
 // Returns the calls of one way through the sheet.
 fn draw_calls(edit rng: random.Rng, sheet: Sheet) -> List<List<Size>> {
   versions = sheet.choices.map(names => names[rng.below(names.size)])
@@ -120,7 +132,7 @@ fn findings(sheet: Sheet, gos: [List<Firing>], stops: [Stop]) -> Text {
 
 test "a night reads the same whichever desks were ahead on each GO" (seed: u32) {
   var rng = random.new(seed)
-  sheet = draw_sheet(edit rng)
+  sheet = if each(false, true) { draw_repetitive_sheet(edit rng) } else { draw_sheet(edit rng) }
   (gos, stops) = draw_gos(edit rng, sheet)
   mixed = gos.map(go => mix_desks(edit rng, go))
   expect findings(sheet, mixed, stops) == findings(sheet, gos, stops)
