@@ -39,10 +39,8 @@ pub fn put_in_order(
     turns = firings.map(each => if crowded.has(go.call) { each } else { turn_of[each] }).sorted()
     (order, readings) = read_in_order(sheet, go.members, turns)
     if firings.all(firing => settled_by[firing] is none) {
-      for index, firing in order {
-        turn_of[firing] = turns[index]
-        settled_by[firing] = go.call
-      }
+      for index, firing in order { turn_of[firing] = turns[index] }
+      for reading in readings { settled_by[reading.firing] = go.call }
     }
 
     alternatives.append(readings.filter(reading => reading.turn != turn_of[reading.firing]))
@@ -52,11 +50,14 @@ pub fn put_in_order(
     firing = candidate.firing
     candidate.turn = turn_of[firing]
     if candidate.turn == firing { continue }
-    places = candidate.places.filter(place => {
-      crowded.has(call_of[place]) and call_of[place] != settled_by[firing]
-    })
 
-    alternatives.push(Candidate { firing, turn: firing, places })
+    // A surplus firing gets just the one turn, or a desk that chatters would stall the track.
+    call = settled_by[firing] else continue
+    places =
+      candidate.places.filter(place => call_of[place] != call and crowded.has(call_of[place]))
+    if not places.is_empty() {
+      alternatives.push(Candidate { firing, turn: firing, places })
+    }
   }
 
   alternatives

@@ -73,7 +73,11 @@ fn move_cost(sheet: Sheet, from: Visit, to: Visit) -> Int {
 
 // Returns the best track's anchors, in order. A firing may be a candidate for several turns.
 // The track has at most one anchor for each firing, and one for each turn.
-pub fn follow(sheet: Sheet, performance: Performance, candidates: [Candidate]) -> List<Anchor> {
+pub fn follow(
+  sheet: Sheet,
+  performance: Performance,
+  take candidates: List<Candidate>,
+) -> List<Anchor> {
   proved require every candidate in candidates {
     every place in candidate.places { fits(sheet, performance, candidate.firing, place) }
   }
@@ -83,8 +87,8 @@ pub fn follow(sheet: Sheet, performance: Performance, candidates: [Candidate]) -
   var links = List<Link>()
   var tracks: List<Track> = [Track { link: none, score: 0 }]
   var first_turns = Map<Size, Size>()
-  in_order = candidates.sorted_by(candidate => candidate.turn)
-  for same_turn in in_order.chunks_by(candidate => candidate.turn) {
+  candidates.sort_by_int(candidate => candidate.turn)
+  for same_turn in candidates.chunks_by(candidate => candidate.turn) {
     invariant every link in links {
       fits(sheet, performance, link.visit.firing, link.visit.place)
     }

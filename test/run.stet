@@ -49,24 +49,33 @@ fn report(socket: net.Socket, fields: Str) {
   panic("{fields} was never acknowledged")
 }
 
-// Goes through the sheet four times, with a cue each second. The reports arrive out of order.
-fn play(port: net.Port, opened: Moment, cue_at: concurrent fn(Int) -> Text) {
+// Sends a full night's reports, which arrive out of order.
+fn send_all(port: net.Port, fields_of: concurrent fn(Int) -> Text) {
   _ = tasks.map_index(senders, sender => {
     :ok(socket) = Udp.connect("127.0.0.1", port) else panic("no socket")
-    for firing in sender..firing_count by senders {
-      report(socket, "{cue_at(firing % place_count)} {opened + 1s * firing}")
-    }
+    for firing in sender..firing_count by senders { report(socket, fields_of(firing)) }
   })
 }
 
-fn run_night(port: net.Port, name: Str, cue_at: concurrent fn(Int) -> Text) {
-  lines = List.filled_by(place_count, place => "{cue_at(place)} 1 ".pad_end(200, 'x'))
+// Goes through the sheet four times, with a call every two seconds, whose cues fire in reverse.
+fn play(port: net.Port, opened: Moment, call_size: Int, cue_at: concurrent fn(Int) -> Text) {
+  send_all(port, firing => {
+    at = opened + 2s * (firing / call_size) + 100us * (call_size - firing % call_size)
+    "{cue_at(firing % place_count)} {at}"
+  })
+}
+
+fn run_night(port: net.Port, name: Str, call_size: Int, cue_at: concurrent fn(Int) -> Text) {
+  lines = List.filled_by(place_count, place => {
+    "{cue_at(place)} {if place % call_size == 0 { 2 } else { 0 }} ".pad_end(200, 'x')
+  })
+
   io.save("show.cues", lines.join("\n"))
   opened = Clock.now() - 24h
 
   first_server = start_server(port)
   _ = ask(port, "OPEN {name} {opened}")
-  play(port, opened, cue_at)
+  play(port, opened, call_size, cue_at)
   _ = exec.stop(first_server, :kill, 10s)
 
   server = start_server(port)
@@ -85,10 +94,38 @@ fn run_night(port: net.Port, name: Str, cue_at: concurrent fn(Int) -> Text) {
   if exec.stop(server, :term, 10s) is not :exited(0) { panic("the server didn't stop cleanly") }
 }
 
+// Two desks chatter all through one GO, with cues that a quick passage also uses.
+fn run_chatter(port: net.Port) {
+  passage = "LX 1 0.5\n".repeat(99) + "SQ 1 0.5\n".repeat(99)
+  io.save("show.cues", "LX 1 0\nSQ 1 0\nFLY 1 0\n{passage}")
+  opened = Clock.now() - 24h
+
+  server = start_server(port)
+  _ = ask(port, "OPEN chatter {opened}")
+  send_all(port, firing => {
+    desk = if firing < firing_count / 2 {
+      "SQ"
+    } else if firing < firing_count - 1 {
+      "LX"
+    } else {
+      "FLY"
+    }
+
+    "{desk} 1 {opened + 10us * firing}"
+  })
+
+  if ask(port, "FIRINGS").size != firing_count { panic("a firing was lost") }
+  if exec.stop(server, :term, 10s) is not :exited(0) { panic("the server didn't stop cleanly") }
+}
+
 fn main() {
   port = settings.port("PORT") else panic("PORT isn't set")
-  run_night(port, "distinct", place => "D{place % 4} {place}")
+  run_night(port, "distinct", 1, place => "D{place % 4} {place}")
 
   // This is the hardest kind of sheet to follow, since each cue has a hundred places.
-  run_night(port, "repetitive", place => "D{place % 2} {place % 50}")
+  run_night(port, "repetitive", 1, place => "D{place % 2} {place % 50}")
+
+  run_night(port, "one-call", place_count, place => "D{place % 4} {place}")
+  run_night(port, "repetitive-calls", 10, place => "D{place % 2} {place % 50}")
+  run_chatter(port)
 }
