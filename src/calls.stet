@@ -6,7 +6,7 @@
 import graph
 import ./performance { Performance }
 import ./sheet { Sheet }
-import ./track { Candidate }
+import ./track { Candidate, candidates_fit }
 
 const max_spread = 1s
 
@@ -25,6 +25,12 @@ pub fn put_in_order(
   performance: Performance,
   edit candidates: List<Candidate>,
 ) -> List<Candidate> {
+  proved require candidates_fit(sheet, performance, candidates)
+
+  // Only the turns change. No firing is offered a place that's for another cue.
+  claim candidates_fit(sheet, performance, candidates)
+    and candidates_fit(sheet, performance, result)
+
   call_of = label_calls(sheet)
   crowded = crowded_calls(sheet, call_of)
 
@@ -95,15 +101,26 @@ fn find_gos(
   call_of: [Size],
   candidates: [Candidate],
 ) -> List<Go> {
+  proved require candidates_fit(sheet, performance, candidates)
+
+  claim every go in result { candidates_fit(sheet, performance, go.members) }
+
   var sizes = List.filled(call_of.size, 0)
   for call in call_of { sizes[call] += 1 }
 
   // A run is the firings of a call's cues, up to a pause of more than a second.
   var runs = List.filled(call_of.size, List<Candidate>()), gos = List<Go>()
   for candidate in candidates {
+    invariant every run in runs { candidates_fit(sheet, performance, run) }
+    invariant every go in gos { candidates_fit(sheet, performance, go.members) }
+
     at = performance.firings[candidate.firing].at
     shared = candidate.places.filter(place => sizes[call_of[place]] > 1)
     for call, places in shared.group_by(place => call_of[place]) {
+      invariant every run in runs { candidates_fit(sheet, performance, run) }
+      invariant every go in gos { candidates_fit(sheet, performance, go.members) }
+
+      prove every place in places { shared.has(place) }
       edit run = runs[call]
       if run.last() is some(last) and at - performance.firings[last.firing].at > max_spread {
         gos.append(gos_in(sheet, performance, call, run))
@@ -114,7 +131,12 @@ fn find_gos(
     }
   }
 
-  for call, run in runs { gos.append(gos_in(sheet, performance, call, run)) }
+  for call, run in runs {
+    invariant every go in gos { candidates_fit(sheet, performance, go.members) }
+
+    gos.append(gos_in(sheet, performance, call, run))
+  }
+
   gos
 }
 
@@ -126,6 +148,10 @@ data Division { end: Size, filled: Size, pairs: Int, spread: Duration }
 // Divides a run into the fullest GOs, and then the tightest. So a stray firing just ahead of a GO
 // doesn't cut it in two, and a GO that's given twice is two.
 fn gos_in(sheet: Sheet, performance: Performance, call: Size, run: [Candidate]) -> List<Go> {
+  claim every go in result {
+    every member in go.members { run.has(member) }
+  }
+
   if run.size < 2 { return [] }
   times = run.map(member => performance.firings[member.firing].at)
   cues = run.map(member => member.places[0])
@@ -174,6 +200,16 @@ fn uses_in_one_pass(sheet: Sheet, places: [Size]) -> Int {
 
 // ## The sheet's order
 
+spec fn is_from(members: [Candidate], firing: Size, place: Size) -> Bool {
+  any member in members { member.firing == firing and member.places.has(place) }
+}
+
+spec fn are_from(members: [Candidate], readings: [Candidate]) -> Bool {
+  every reading in readings {
+    every place in reading.places { is_from(members, reading.firing, place) }
+  }
+}
+
 // Deals out `turns` to a GO's firings, place by place. Returns the firings in the order of the
 // versions that fit them best, and a reading for each place that they fill in any version.
 fn read_in_order(
@@ -181,22 +217,34 @@ fn read_in_order(
   members: [Candidate],
   turns: [Size],
 ) -> (List<Size>, List<Candidate>) {
+  claim are_from(members, result.1)
+
   offers = members.flat_map(member => member.places.map(place => (place, member.firing))).sorted()
+  prove every offer in offers { is_from(members, offer.1, offer.0) }
   last_place = Map.of(members, member => (member.firing, member.places[member.places.size - 1]))
 
   var place_of = Map<Size, Size>(), readings = List<Candidate>()
   for passage in offers.chunks_by(((place, _)) => sheet.places[place].branch?.choice) {
+    invariant are_from(members, readings)
+
+    prove every offer in passage { is_from(members, offer.1, offer.0) }
     end = passage[passage.size - 1].0
-    ways = passage.chunks_by(((place, _)) => sheet.places[place].branch).map(version => {
+    var ways = List<Map<Size, Size>>()
+    for version in passage.chunks_by(((place, _)) => sheet.places[place].branch) {
+      invariant are_from(members, readings)
+
+      prove every offer in version { is_from(members, offer.1, offer.0) }
       var way = copy place_of
       for firings in version.chunks_by(((place, _)) => place) {
+        invariant are_from(members, readings)
+
         (place, firing) = firings.first_where(((_, firing)) => not way.has(firing)) else continue
         readings.push(Candidate { firing, turn: turns[way.size], places: [place] })
         way[firing] = place
       }
 
-      way
-    })
+      ways.push(way)
+    }
 
     // A firing that has a later place in the call can wait for it.
     place_of = ways.max_by(way => (way.count((firing, _) => last_place[firing] <= end), way.size))

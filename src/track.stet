@@ -26,6 +26,16 @@ pub spec fn fits(sheet: Sheet, performance: Performance, firing: Int, place: Int
     and sheet.places[place].cue == performance.firings[firing].cue
 }
 
+pub spec fn candidates_fit(
+  sheet: Sheet,
+  performance: Performance,
+  candidates: [Candidate],
+) -> Bool {
+  every candidate in candidates {
+    every place in candidate.places { fits(sheet, performance, candidate.firing, place) }
+  }
+}
+
 // `pass` counts the times that the show had gone back before this firing.
 pub data Anchor { firing: Size, turn: Size, place: Size, pass: Size }
 
@@ -78,9 +88,7 @@ pub fn follow(
   performance: Performance,
   take candidates: List<Candidate>,
 ) -> List<Anchor> {
-  proved require every candidate in candidates {
-    every place in candidate.places { fits(sheet, performance, candidate.firing, place) }
-  }
+  proved require candidates_fit(sheet, performance, candidates)
 
   claim every anchor in result { fits(sheet, performance, anchor.firing, anchor.place) }
 
