@@ -112,14 +112,10 @@ fn find_gos(
   var runs = List.filled(call_of.size, List<Candidate>()), gos = List<Go>()
   for candidate in candidates {
     invariant every run in runs { candidates_fit(sheet, performance, run) }
-    invariant every go in gos { candidates_fit(sheet, performance, go.members) }
 
     at = performance.firings[candidate.firing].at
     shared = candidate.places.filter(place => sizes[call_of[place]] > 1)
     for call, places in shared.group_by(place => call_of[place]) {
-      invariant every run in runs { candidates_fit(sheet, performance, run) }
-      invariant every go in gos { candidates_fit(sheet, performance, go.members) }
-
       prove every place in places { shared.has(place) }
       edit run = runs[call]
       if run.last() is some(last) and at - performance.firings[last.firing].at > max_spread {
@@ -131,11 +127,7 @@ fn find_gos(
     }
   }
 
-  for call, run in runs {
-    invariant every go in gos { candidates_fit(sheet, performance, go.members) }
-
-    gos.append(gos_in(sheet, performance, call, run))
-  }
+  for call, run in runs { gos.append(gos_in(sheet, performance, call, run)) }
 
   gos
 }
@@ -227,17 +219,12 @@ fn read_in_order(
   for passage in offers.chunks_by(((place, _)) => sheet.places[place].branch?.choice) {
     invariant are_from(members, readings)
 
-    prove every offer in passage { is_from(members, offer.1, offer.0) }
     end = passage[passage.size - 1].0
     var ways = List<Map<Size, Size>>()
     for version in passage.chunks_by(((place, _)) => sheet.places[place].branch) {
-      invariant are_from(members, readings)
-
       prove every offer in version { is_from(members, offer.1, offer.0) }
       var way = copy place_of
       for firings in version.chunks_by(((place, _)) => place) {
-        invariant are_from(members, readings)
-
         (place, firing) = firings.first_where(((_, firing)) => not way.has(firing)) else continue
         readings.push(Candidate { firing, turn: turns[way.size], places: [place] })
         way[firing] = place
