@@ -137,3 +137,23 @@ test "a night reads the same whichever desks were ahead on each GO" (seed: u32) 
   mixed = gos.map(go => mix_desks(edit rng, go))
   expect findings(sheet, mixed, stops) == findings(sheet, gos, stops)
 }
+
+test "a night that goes by the book has nothing to report, whichever desks were ahead" (seed: u32) {
+  var rng = random.new(seed)
+  sheet = if each(false, true) { draw_repetitive_sheet(edit rng) } else { draw_sheet(edit rng) }
+  var firings = List<Firing>(), at = second(0)
+  for call in draw_calls(edit rng, sheet) {
+    at += sheet.places[call[0]].planned
+    go = List.filled_by(call.size, turn => {
+      Firing { cue: sheet.places[call[turn]].cue, at: at + 20ms * turn, heard: at }
+    })
+
+    firings.append(mix_desks(edit rng, go))
+  }
+
+  night = Performance { opened: second(0), firings, stops: [] }
+  aligned = alignment.align(sheet, night)
+  expect review.unmatched(aligned).is_empty() and review.repeats(aligned).is_empty()
+  expect review.skips(sheet, aligned).is_empty()
+  expect gaps.lessons(sheet, night, Normals()).size == firings.size - 1
+}
