@@ -9,6 +9,12 @@
   the right time. The desks and the server have to keep the same time, as by NTP.
 - **Who says that the show has stopped?** A stage manager. The server can only guess at a stop that
   nobody announced, and a short one looks just like a slow scene.
+- **What if a stop begins or ends in the middle of a GO?** Each firing is then `during_stop` or not
+  by its own time, and a gap with the stop between its own firings isn't learned (rule 4). So there
+  the order of the desks still shows. The same goes for the opening.
+- **Which GO does a shared cue belong to?** If a call uses a cue twice, or calls that share cues are
+  planned within a second of each other, the firings can fit the sheet in several ways. The
+  likeliest is taken, which can depend on their order, and can be wrong.
 
 ## Rules that must always hold
 
@@ -19,6 +25,8 @@
 5. A cue is only called out of step if its timing was steady on earlier nights.
 6. A firing that the server acknowledged counts in its night, and counts once, however often and in
    whatever order its report arrives.
+7. The order of the desks within one GO never makes a repeat, hides one, or leaves a good firing
+   unmatched. The last two open questions say where a GO isn't clear.
 
 ## Other rules
 
@@ -27,9 +35,23 @@ Following the show
   enough just after a stop, or if there has been time to play half of the cues that it passes.
 - A late report can change where earlier firings were matched, until the night is closed.
 - A cue that fires out of turn keeps its place if the show is within six cues of it.
-- Versions that have the same cues are told apart by their planned gaps. A tie goes to the usual one.
+- Versions that have the same cues are told apart by their planned gaps, and not by the order within
+  a call. A tie goes to the usual one.
 - A firing more than 5 s ahead of the server's clock is kept, and listed as unmatched.
 - A cue whose report never arrived is listed as skipped.
+
+Calls
+- A *call* is a cue with the cues that follow it at a planned gap of 0, in the versions that are
+  played. A *GO* is the firings of a call's cues that are within one second of one another.
+- A GO is followed as if its cues had fired in the sheet's order, however many they are. That
+  decides each firing's place or reason, the current place, the next cue, the version, the repeats
+  and the cues that they name, the skips, and which gaps are held or learned.
+- Times that are shown are the firings' own, and a gap is measured between its own two firings, so
+  it may be negative.
+- A cue that's further from its call is followed as it fired. So is a call that straggles on, with
+  no pause over a second and no one second that has most of its cues.
+- If a cue fires twice around one GO, the first firing takes the place, unless the second makes the
+  GO fuller, or tighter by more than 0.1 s.
 
 Timings
 - A gap lies between two cues that are next to each other in the sheet, and both fired on one pass.
@@ -40,8 +62,8 @@ Timings
 - When a cue slips and the next one gets back in step, only the first is listed.
 - A gap is held, and isn't learned, if it overruns both its plan and its typical length by more than
   a minute and by more than a quarter. If a scene really has grown that much, correct its plan.
-- The forecast uses typical lengths, or the plan where there are none. It takes a show that's waiting
-  or stopped to go on now, and an overdue cue to fire now.
+- The forecast uses typical lengths, or the plan where there are none. It takes a show that's
+  waiting or stopped to go on now, and an overdue cue to fire now.
 
 Nights
 - One night is open at a time, and a name is used once.

@@ -49,7 +49,8 @@ addresses on the theatre's own network. One server follows one production.
 
 A cue line is `DESK CUE GAP [NOTE]`. The gap is the planned time since the cue before, as in `4`,
 `0.25`, `2:30` or `1:15:00`. It's 0 for cues that are called together, and an interval is just a long
-gap. A cue may be used at several places.
+gap. A cue may be used at several places. When cues that are called together fire within a second of
+one another, it doesn't matter which desk was ahead.
 
 The lines from the first `version` to `end` are a *choice*, of which one version is played. The usual
 one comes first, and a version may be empty. Give an understudy's versions the same name in every
@@ -118,8 +119,10 @@ Only tested:
   forecast's value. In made-up months of a 400-cue show, every firing was placed correctly, every
   planted late cue after the tenth night was found, and there was less than one false alarm a night.
   It hasn't met real desks.
+- That the order of the desks on one GO makes no difference. NOTES.md has the cases where it can.
 - Guessing at stops that nobody announced. A short one is taken for a slow scene, and is learned.
 - Saving the timings and looking them up again, and the wording of replies.
 - That acknowledged firings survive crashes, power failures and a bad disk, and count once.
 - The largest night, of 20,000 firings on a 5,000-cue sheet. A query takes under 0.1 s, or about
-  1.5 s if every cue is used a hundred times.
+  1.5 s if every cue is used a hundred times. If all of those uses are in calls, it takes up to 4 s
+  and 700 MB, and `CLOSE` takes twice as long.
