@@ -4,6 +4,7 @@
 // firings of its cues that are within a second of one another. They trade turns among themselves,
 // and the show is followed turn by turn, just as if they had fired in that order.
 import graph
+import ./bursts
 import ./performance { Performance }
 import ./sheet { Sheet }
 import ./track { Candidate, candidates_fit }
@@ -52,6 +53,15 @@ pub fn put_in_order(
     alternatives.append(readings.filter(reading => reading.turn != turn_of[reading.firing]))
   }
 
+  // A burst that fits the sheet as it fired mustn't be lost to GOs that were only imagined in it.
+  reread = Set.of(alternatives.map(reading => reading.firing))
+  for (start, end) in bursts.find(performance, candidates) {
+    burst = candidates[start..end]
+    if burst.any(each => turn_of[each.firing] != each.firing or reread.has(each.firing)) {
+      alternatives.append(read_as_fired(sheet, performance, call_of, crowded, burst))
+    }
+  }
+
   for edit candidate in candidates {
     firing = candidate.firing
     candidate.turn = turn_of[firing]
@@ -91,6 +101,27 @@ fn crowded_calls(sheet: Sheet, call_of: [Size]) -> Set<Size> {
   }
 
   crowded
+}
+
+// A burst that's over within a second can only be one GO of a call that isn't crowded, and there
+// its order mustn't count.
+fn read_as_fired(
+  sheet: Sheet,
+  performance: Performance,
+  call_of: [Size],
+  crowded: Set<Size>,
+  burst: [Candidate],
+) -> List<Candidate> {
+  proved require candidates_fit(sheet, performance, burst)
+
+  claim candidates_fit(sheet, performance, result)
+
+  var readings = bursts.as_fired(sheet, performance, burst)
+  if bursts.length(performance, burst) <= max_spread {
+    for edit reading in readings { reading.places.retain(place => crowded.has(call_of[place])) }
+  }
+
+  readings.filter(reading => not reading.places.is_empty())
 }
 
 // ## Which firings were one GO

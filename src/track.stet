@@ -18,7 +18,8 @@ const max_tracks = 32
 
 // A firing that may be anchored at these places, which are for its cue. It's followed as if it had
 // come when the firing `turn` did, which is itself unless the desks on a GO were out of order.
-pub data Candidate { firing: Size, turn: Size, places: List<Size> }
+// `is_as_fired` says that the firings around it fit the sheet there in the order that they came.
+pub data Candidate { firing: Size, turn: Size, places: List<Size>, is_as_fired: Bool = false }
 
 pub spec fn fits(sheet: Sheet, performance: Performance, firing: Int, place: Int) -> Bool {
   0 <= firing < performance.firings.size
@@ -47,6 +48,15 @@ data Link { visit: Visit, before: Size? }
 
 // A track that's still in the running. The empty track has no link.
 data Track { link: Size?, score: Int }
+
+// A track that one more firing has just been added to.
+data Extension { link: Link, score: Int, is_as_fired: Bool }
+
+spec fn all_fit(sheet: Sheet, performance: Performance, extensions: [Extension]) -> Bool {
+  every extension in extensions {
+    fits(sheet, performance, extension.link.visit.firing, extension.link.visit.place)
+  }
+}
 
 // Changing to another version of a choice counts as going back, since the passage starts again.
 fn goes_back(sheet: Sheet, from: Size, to: Size) -> Bool {
@@ -104,25 +114,38 @@ pub fn follow(
     turn = same_turn[0].turn
     at = performance.firings[turn].at
     stops = performance.stops.count(stop => stop.from < at)
-    var extensions = List<(Link, Int)>()
+    var extensions = List<Extension>()
     for candidate in same_turn {
+      invariant all_fit(sheet, performance, extensions)
+
       first_turn = first_turns.get_or_insert(candidate.firing, turn)
       for place in candidate.places {
+        invariant all_fit(sheet, performance, extensions)
+
         visit = Visit { firing: candidate.firing, turn, place, at, stops }
-        extensions.push(best_extension(sheet, links, tracks, visit, first_turn))
+        (link, score) = best_extension(sheet, links, tracks, visit, first_turn)
+        extensions.push(Extension { link, score, is_as_fired: candidate.is_as_fired })
       }
     }
 
-    extensions.sort_by_int(((link, _)) => link.visit.place)
-    for (link, score) in extensions {
-      tracks.push(Track { link: links.size, score })
-      links.push(link)
+    extensions.sort_by_int(extension => extension.tie_order(sheet))
+    for extension in extensions {
+      tracks.push(Track { link: links.size, score: extension.score })
+      links.push(extension.link)
     }
 
     keep_likeliest(edit tracks)
   }
 
   anchors_of(sheet, links, tracks[0])
+}
+
+// Within a turn, a tie goes to a burst that fits as it fired, then to the earlier place, and then
+// to the firing whose turn it is. A track that took some firing early may need it again further on.
+fn Extension.tie_order(self, sheet: Sheet) -> Int {
+  visit = @link.visit
+  rank = if @is_as_fired { visit.place } else { sheet.places.size + visit.place }
+  rank * 2 + if visit.firing == visit.turn { 0 } else { 1 }
 }
 
 // `first_turn` is the earliest that the visit's firing can have been anchored.
@@ -161,7 +184,7 @@ fn has_anchored(links: [Link], track: Track, firing: Size, first_turn: Size) -> 
   false
 }
 
-// Puts the best track first. A tie goes to the earlier turn, and then to the earlier place. A
+// Puts the best track first. A tie goes to the earlier turn, and then by `tie_order`. A
 // track that's a whole jump behind can never win, since the leader could jump wherever it goes.
 fn keep_likeliest(edit tracks: List<Track>) {
   tracks.sort_by_int(track => -track.score)

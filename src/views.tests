@@ -2,6 +2,7 @@ import random
 import ./history { History }
 import ./performance { Stop }
 import ./samples { night_of, second, sheet_of }
+import ./sheet_file
 
 test "the report has a line for everything that went differently" {
   sheet = sheet_of("A B C version=principal D version=understudy X end E F G H I J K")
@@ -156,4 +157,92 @@ test "a night that goes by the book has nothing to report, whichever desks were 
   expect review.unmatched(aligned).is_empty() and review.repeats(aligned).is_empty()
   expect review.skips(sheet, aligned).is_empty()
   expect gaps.lessons(sheet, night, Normals()).size == firings.size - 1
+}
+
+// ## Quick calls that share cues
+
+// Begins each call at its planned time, and fires its cues `step` apart in the sheet's order.
+fn play_by_the_book(sheet: Sheet, calls: [List<Size>], step: Duration) -> Performance {
+  var firings = List<Firing>(), begins = second(0)
+  for call in calls {
+    begins += sheet.places[call[0]].planned
+    for turn, place in call {
+      firings.push(Firing { cue: sheet.places[place].cue, at: begins + step * turn, heard: begins })
+    }
+  }
+
+  Performance { opened: second(0), firings, stops: [] }
+}
+
+test "quick calls that share cues are read as they fired, if that's how the sheet has them" {
+  lines = [
+    "LX 1 0", "LX 2 10", "SQ a 0.5", "LX b 0", "FLY b 0.5", "LX b 0", "SQ a 0", "LX b 0.5",
+    "SQ b 0", "FLY b 0", "FLY a 0.5", "SQ b 0", "LX 3 10", "LX 4 10",
+  ]
+  sheet = sheet_file.parse(lines.join("\n"))
+  night =
+    play_by_the_book(sheet, [[0], [1], [2, 3], [4, 5, 6], [7, 8, 9], [10, 11], [12], [13]], 20ms)
+  theatre = Theatre { sheet, zone: zone.Zone.new_utc() }
+  expect theatre.report("friday", night, Normals())[1..]
+    == ["firings 14, with 0 unmatched and 0 out of step", "reached LX 4"]
+  expect alignment.align(sheet, night).verdicts
+    == List.filled_by(14, place => alignment.Verdict.matched(alignment.Slot { pass: 0, place }))
+}
+
+// Every call has up to four of the same five cues, and may have one twice.
+fn draw_crowded_sheet(edit rng: random.Rng, gaps: [Str], has_choices: Bool) -> Sheet {
+  var outline = "TOP "
+  for _ in 0..2 + rng.below(6) {
+    is_choice = has_choices and rng.below(3) == 0
+    for version in 0..if is_choice { 2 } else { 1 } {
+      if is_choice { outline.add("version=v{version} ") }
+      for turn in 0..1 + rng.below(4) {
+        outline.add("C{rng.below(5)}:{if turn == 0 { gaps[rng.below(gaps.size)] } else { "0" }} ")
+      }
+    }
+
+    if is_choice { outline.add("end ") }
+  }
+
+  sheet_of("{outline} END")
+}
+
+// The gaps between calls, and the time between the cues of one. The last makes calls straggle.
+fn paces() -> List<(List<Str>, Duration)> {
+  [
+    (["0.5"], 20ms),
+    (["0.2", "0.5", "1", "10"], 20ms),
+    (["1.02", "1.2", "1.5", "2", "10"], 300ms),
+    (["10"], 20ms),
+    (["10"], 450ms),
+  ]
+}
+
+test "a night that's played exactly by the book is never misread, however quick its calls" (
+  seed: u32,
+) {
+  var rng = random.new(seed)
+  has_choices = each(false, true)
+  for (gaps, step) in paces() {
+    for _ in 0..10 {
+      sheet = draw_crowded_sheet(edit rng, gaps, has_choices)
+      calls = draw_calls(edit rng, sheet)
+      night = play_by_the_book(sheet, calls, step)
+      places = alignment.align(sheet, night).verdicts.map(verdict => match verdict {
+        :matched(slot) if slot.pass == 0 => Int(slot.place)
+        else => -1
+      })
+
+      if not has_choices {
+        expect places == calls.flat_map(call => call).map(place => Int(place))
+      }
+
+      // Another version may have the same cues, and a call's order doesn't tell the two apart.
+      route = places.sorted()
+      expect route[0] == 0 and route.last() == sheet.places.size - 1
+      for index in 1..route.size {
+        expect sheet.places[route[index]].follows.has(route[index - 1])
+      }
+    }
+  }
 }
