@@ -118,6 +118,17 @@ test "a quick passage isn't taken for a call that has its cues in another order"
   expect verdicts("A B C:0.5 B:0 D", "A B C:0.5 B:0.02 D") == "0 1 2 3 4"
 }
 
+test "a lost report among quick calls that share cues is just a skip" {
+  expect verdicts(
+    "S T A:0.5 D:0.5 E:0 A:0 C:0.5 D:0 E:0 Y Z",
+    "S T A:0.5 D:0.5 E:0.02 A:0.02 D:0.46 E:0.02 Y Z",
+  ) == "0 1 2 3 4 5 7 8 9 10"
+  expect verdicts(
+    "S T A:0.5 C:0 F:0.5 A:0 E:0 C:0 E:0.5 F:0 Y Z",
+    "S T A:0.5 C:0.02 F:0.48 A:0.02 C:0.02 E:0.46 F:0.02 Y Z",
+  ) == "0 1 2 3 4 5 7 8 9 10 11"
+}
+
 test "a call may use a cue twice" {
   expect verdicts("A B C:0 B:0 D:0 E", "A D B:0.1 B:0.1 C:0.1 E") == "0 4 1 3 2 5"
   expect verdicts("A version=x B:0 version=y C:0 end B:0 D:0", "D B:0 C:0 A:0") == "4 3 2 0"

@@ -39,15 +39,15 @@ pub fn put_in_order(
   var gos = find_gos(sheet, performance, call_of, candidates)
   gos.sort_by(go => (-go.members.size, go.call))
   var turn_of = List.filled_by(performance.firings.size, firing => Size(firing))
-  var settled_by: List<Size?> = List.filled(performance.firings.size, none)
+  var is_settled = List.filled(performance.firings.size, false)
   var alternatives = List<Candidate>()
   for go in gos {
     firings = go.members.map(member => member.firing)
     turns = firings.map(each => if crowded.has(go.call) { each } else { turn_of[each] }).sorted()
     (order, readings) = read_in_order(sheet, go.members, turns)
-    if firings.all(firing => settled_by[firing] is none) {
+    if firings.all(firing => not is_settled[firing]) {
       for index, firing in order { turn_of[firing] = turns[index] }
-      for reading in readings { settled_by[reading.firing] = go.call }
+      for reading in readings { is_settled[reading.firing] = true }
     }
 
     alternatives.append(readings.filter(reading => reading.turn != turn_of[reading.firing]))
@@ -68,9 +68,11 @@ pub fn put_in_order(
     if candidate.turn == firing { continue }
 
     // A surplus firing gets just the one turn, or a desk that chatters would stall the track.
-    call = settled_by[firing] else continue
-    places =
-      candidate.places.filter(place => call_of[place] != call and crowded.has(call_of[place]))
+    if not is_settled[firing] { continue }
+
+    // A cue that has just one place can't have been dealt to the wrong GO.
+    if candidate.places.size == 1 { continue }
+    places = candidate.places.filter(place => crowded.has(call_of[place]))
     if not places.is_empty() {
       alternatives.push(Candidate { firing, turn: firing, places })
     }

@@ -246,3 +246,31 @@ test "a night that's played exactly by the book is never misread, however quick 
     }
   }
 }
+
+test "among quick calls that share no cues, the order of the desks makes no difference" (
+  seed: u32,
+) {
+  var rng = random.new(seed), outline = "TOP"
+  for number in 0..20 {
+    outline.add(" C{number}:{["0", "0", "0", "0", "0.2", "0.5", "1", "1.5"][rng.below(8)]}")
+  }
+
+  // The show loses reports, and now and then takes a moment to skip a call or to go back.
+  sheet = sheet_of(outline)
+  calls = draw_calls(edit rng, sheet)
+  var gos = List<List<Firing>>(), at = second(0), next = 0
+  while next < calls.size and gos.size < 30 {
+    at += sheet.places[calls[next][0]].planned
+    places = calls[next].filter(_ => rng.below(10) > 0)
+    gos.push(List.filled_by(places.size, turn => {
+      Firing { cue: sheet.places[places[turn]].cue, at: at + 5ms * turn, heard: at }
+    }))
+
+    move = [1, 1, 1, 1, 1, 1, 0, 0, -1, 2][rng.below(10)]
+    if move != 1 { at += 3s }
+    next = max(next + move, 0)
+  }
+
+  mixed = gos.map(go => mix_desks(edit rng, go))
+  expect findings(sheet, mixed, []) == findings(sheet, gos, [])
+}
