@@ -4,8 +4,9 @@ import net
 import tasks
 import time
 import server/rules
+import server/saved_state
 import ./sheet { Cue, Word }
-import ./state { database }
+import ./state { database, Receipt, State }
 
 const max_datagram_size = 256
 const max_reports_at_once = 1_000
@@ -23,6 +24,14 @@ fn parse_report(fields: [u8]) -> Report? {
 
 // Returns "OK" only once the firing is on disk.
 fn save(report: Report) -> Str {
+  claim if result == "OK" {
+    any saved_state.Database<State>.change<Receipt>(_, _) returned receipt { receipt == :saved }
+  }
+
+  claim if result == "OK" {
+    State.add_firing(cue: report.cue, at: report.at) returned :saved
+  }
+
   receipt = database.change(
     rules.no_caller(),
     (state, tx) => state.add_firing(report.cue, report.at, tx.now),
@@ -42,6 +51,15 @@ fn save(report: Report) -> Str {
 // forged sender can't use it to flood someone. Only reports are answered, since two servers that
 // answered each other's answers would never stop.
 fn answer(socket: net.Socket, datagram: Datagram) {
+  // A desk only hears "OK" once the firing that it reported has been saved.
+  claim before Udp.reply(_, _, bytes) {
+    if bytes.starts_with("OK ") {
+      datagram.bytes.strip_prefix("FIRED ") is some(fields)
+        and parse_report(fields) is some(report)
+        and save(report) returned "OK"
+    }
+  }
+
   fields = datagram.bytes.strip_prefix("FIRED ") else return
   verdict = if parse_report(fields) is some(report) { save(report) } else { "BAD" }
 

@@ -59,10 +59,13 @@ pub State is saved_state.Stored {
   fn rules(before: State, after: State, edit tx: saved_state.Tx) {
     firings_are_kept =
       after.tonight is none or after.firings.all_old_rows(before.firings, _ => false)
-    tx.guard_rule("a firing stays as it is until its night is closed", firings_are_kept)
+    kept_firings =
+      tx.keeps_rule("a firing stays as it is until its night is closed", firings_are_kept)
+    proved require kept_firings
 
     reports_are_fixed = after.reports.all_old_rows(before.reports, _ => false)
-    tx.guard_rule("a closed night's report never changes", reports_are_fixed)
+    kept_reports = tx.keeps_rule("a closed night's report never changes", reports_are_fixed)
+    proved require kept_reports
   }
 }
 
@@ -116,6 +119,20 @@ pub fn State.night_list(self) -> List<(Text, Moment)> {
 // ## Tonight's performance
 
 pub fn State.add_firing(edit self, cue: Cue, at: Moment, now: Moment) -> Receipt {
+  spec row = (cue.desk, at, cue.number)
+
+  // A report is acknowledged just when its night has it, and it's only turned away for want of
+  // room.
+  claim (result == :saved) == (@tonight is not none and @firings.row(row) is not none)
+  claim (result == :no_night) == (@tonight is none)
+  claim if result == :full {
+    @firings.size() >= 20_000 or @firings.count_under(cue.desk) >= 10_000
+  }
+
+  // It touches no other firing, and a report that's sent again changes nothing at all.
+  claim @firings.differs_only_at(old @firings, row)
+  claim if result != :saved or (old @firings).row(row) is not none { identical(self, old self) }
+
   if @tonight is none { return :no_night }
   key: FiringKey = (cue.desk, at, cue.number)
   if @firings.has(key) { return :saved }
@@ -146,12 +163,30 @@ pub fn State.resume_show(edit self, at: Moment, now: Moment) fails Refusal {
   stop.until = at
 }
 
+spec fn key_of(firing: Firing) -> FiringKey { (firing.cue.desk, firing.at, firing.cue.number) }
+
 // The order of the firings doesn't depend on the order in which their reports arrived.
 pub fn State.performance(self) -> Performance fails Refusal {
+  claim fails == (@tonight is none)
+
+  // The night has each saved firing once, and no others, in the order of their times.
+  claim if succeeds {
+    is_permutation(
+      result.firings.map(firing => key_of(firing)),
+      @firings.entries().map(row => row.0),
+    )
+  }
+
+  claim if succeeds { result.firings.map(firing => firing.at).is_sorted() }
+
+  // It has every stop that was announced.
+  claim if succeeds and @tonight is some(night) {
+    result.stops == night.stops and result.opened == night.opened
+  }
+
   night = @tonight else fail :no_night
-  var firings = @firings.all().map(row => {
-    (desk, at, number) = row.key()
-    Firing { cue: Cue { desk, number }, at, heard: row.value().heard }
+  var firings = @firings.all().to_list().map((((desk, at, number), arrival)) => {
+    Firing { cue: Cue { desk, number }, at, heard: arrival.heard }
   })
 
   firings.sort_by(firing => firing.at)
