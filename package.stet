@@ -5,3 +5,4 @@ limits src/main.stet
   may listen on $--desks, $--managers
   may read $BACKUP_SENT, $--sheet, /etc/localtime, /usr/share/zoneinfo
   may edit $--data, data
+  nobody may use saved_state.Tx.skip_proof

@@ -34,6 +34,16 @@ pub type Receipt = saved | no_night | full
 data OpenNight { name: Word, opened: Moment, stops: List<Stop> = [] }
 data ClosedNight { number: Size, opened: Moment }
 
+// Whether this is the same night, with all the stops that it had. One of them may have ended since.
+fn OpenNight.goes_on_from(self, was: OpenNight) -> Bool {
+  @name == was.name
+    and @opened == was.opened
+    and @stops.size >= was.stops.size
+    and every index, stop in was.stops {
+      @stops[index].from == stop.from and (stop.until is none or @stops[index].until == stop.until)
+    }
+}
+
 // A firing is identified by its desk, its time and its cue, so a report that's sent again finds its
 // own row.
 type FiringKey = (Text, Moment, Text)
@@ -62,6 +72,22 @@ pub State is saved_state.Stored {
     kept_firings =
       tx.keeps_rule("a firing stays as it is until its night is closed", firings_are_kept)
     proved require kept_firings
+
+    no_strays = after.tonight is not none
+      or after.firings.size() == 0
+      or (before.tonight is none and after.firings.all_changes(before.firings, (_, _, _) => false))
+    kept_no_strays = tx.keeps_rule("no firing is left for the next night", no_strays)
+    proved require kept_no_strays
+
+    night_is_kept = match (before.tonight, after.tonight) {
+      (none, _) => true
+      (some(was), some(night)) => night.goes_on_from(was)
+      (some(was), none) => after.reports.has(was.name)
+    }
+
+    kept_night =
+      tx.keeps_rule("a night keeps its stops, and only ends with a report", night_is_kept)
+    proved require kept_night
 
     reports_are_fixed = after.reports.all_old_rows(before.reports, _ => false)
     kept_reports = tx.keeps_rule("a closed night's report never changes", reports_are_fixed)
@@ -146,6 +172,9 @@ pub fn State.add_firing(edit self, cue: Cue, at: Moment, now: Moment) -> Receipt
 
 // With an `until`, this records a stop that's already over.
 pub fn State.stop_show(edit self, stop: Stop, now: Moment) fails Refusal {
+  // A stop that's accepted is recorded, just as it was given.
+  claim if succeeds { @tonight is some(night) and night.stops.last() == stop }
+
   edit night = @tonight else fail :no_night
   end = stop.until else stop.from
   if end > now { fail :future }
@@ -156,6 +185,13 @@ pub fn State.stop_show(edit self, stop: Stop, now: Moment) fails Refusal {
 }
 
 pub fn State.resume_show(edit self, at: Moment, now: Moment) fails Refusal {
+  // A stop only ends at the time that was given.
+  claim if succeeds and old @tonight is some(was) and @tonight is some(night) {
+    night.stops.size == was.stops.size
+      and night.stops.any(stop => stop.until == at)
+      and every index, stop in night.stops { stop.until == at or stop == was.stops[index] }
+  }
+
   edit night = @tonight else fail :no_night
   edit stop = night.stops.first_where(stop => stop.until is none) else fail :running
   if at > now { fail :future }

@@ -108,3 +108,63 @@ test "a night can't be closed while the show is stopped" {
   state.resume_show(second(7), second(9))
   state.close_night(theatre())
 }
+
+// ## The rules
+//
+// No command breaks one, so only these tests would notice if a rule were weakened.
+
+// Returns whether the rules allow an edit, on a night with one firing and one stop that's over. An
+// earlier night has been closed.
+fn is_allowed(make_edit: fn(edit State)) -> Bool {
+  var before = opened_state()
+  before.close_night(theatre()) catch e { panic("{e}") }
+  before.tonight = OpenNight {
+    name: "saturday",
+    opened: second(0),
+    stops: [Stop { from: second(2), until: second(3) }],
+  }
+
+  _ = before.add_firing(cue("LX", "A"), second(1), second(1))
+
+  var after = copy before, tx = saved_state.fake_tx("", second(9))
+  make_edit(edit after)
+  saved_state.run_rules(before, after, edit tx)
+  tx.broken_rule is none
+}
+
+fn State.edit_night(edit self, make_edit: fn(edit OpenNight)) {
+  if edit @tonight is some(night) { make_edit(edit night) }
+}
+
+test "a firing can't be removed or edited during its night" {
+  expect is_allowed(state => _ = state.add_firing(cue("LX", "B"), second(4), second(4)))
+  expect not is_allowed(state => state.firings.clear())
+  expect not is_allowed(state => {
+    state.firings.put(("LX", second(1), "A"), Arrival { heard: second(2) })
+  })
+}
+
+test "a night can't end without a report, or leave its firings behind" {
+  for (has_report, clears) in [(true, true), (true, false), (false, true)] {
+    is_ended = is_allowed(state => {
+      state.tonight = none
+      if has_report { state.reports.put("saturday", Report { lines: [] }) }
+      if clears { state.firings.clear() }
+    })
+
+    expect is_ended == (has_report and clears)
+  }
+}
+
+test "a night can't be swapped for another, or have a stop taken back" {
+  expect not is_allowed(state => state.edit_night(night => night.name = "sunday"))
+  expect not is_allowed(state => state.edit_night(night => night.opened = second(2)))
+  expect not is_allowed(state => state.edit_night(night => night.stops.clear()))
+  expect not is_allowed(state => state.edit_night(night => night.stops[0].from = second(3)))
+  expect not is_allowed(state => state.edit_night(night => night.stops[0].until = second(2)))
+}
+
+test "a closed night's report can't be removed or edited" {
+  expect not is_allowed(state => state.reports.remove("friday"))
+  expect not is_allowed(state => state.reports.put("friday", Report { lines: [] }))
+}
