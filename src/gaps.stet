@@ -39,12 +39,7 @@ pub spec fn joins_matches(gap: Gap, alignment: Alignment) -> Bool {
 spec fn has_no_lost_time(gap: Gap, performance: Performance) -> Bool {
   firings = performance.firings
   if gap.from.firing >= firings.size or gap.to.firing >= firings.size { return false }
-  one = firings[gap.from.firing].at
-  other = firings[gap.to.firing].at
-  every stop in performance.stops {
-    (one <= stop.from and other <= stop.from)
-      or (stop.until is some(until) and until <= one and until <= other)
-  }
+  performance.lost_no_time(firings[gap.from.firing].at, firings[gap.to.firing].at)
 }
 
 // Returns the gaps that the show played without a stop, pass by pass in the sheet's order. One with

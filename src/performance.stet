@@ -32,6 +32,23 @@ pub fn Performance.was_stopped_between(self, first: Moment, last: Moment) -> Boo
   @stops.any(stop => stop.interrupts(first, last))
 }
 
+// Each stop is wholly before both moments, or wholly after both.
+pub spec fn Performance.lost_no_time(self, one: Moment, other: Moment) -> Bool {
+  every stop in @stops {
+    (one <= stop.from and other <= stop.from)
+      or (stop.until is some(until) and until <= one and until <= other)
+  }
+}
+
+// Some two firings were this far apart, with no part of a stop between them.
+pub spec fn Performance.ran_for(self, length: Duration) -> Bool {
+  any one in @firings {
+    any other in @firings {
+      length == other.at - one.at and @lost_no_time(one.at, other.at)
+    }
+  }
+}
+
 pub fn Performance.is_stopped(self) -> Bool { @stops.any(stop => stop.until is none) }
 
 // Adds up the stops that began at or after `since`.

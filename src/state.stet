@@ -92,7 +92,18 @@ pub State is saved_state.Stored {
     reports_are_fixed = after.reports.all_old_rows(before.reports, _ => false)
     kept_reports = tx.keeps_rule("a closed night's report never changes", reports_are_fixed)
     proved require kept_reports
+
+    // Whatever the command, the normals never gain any of a stop's lost time. This isn't run.
+    if not tx.skips_proof {
+      proved require after.adds_no_lost_time_to(before)
+    }
   }
+}
+
+spec fn State.adds_no_lost_time_to(self, was: State) -> Bool {
+  @history.adds_nothing_to(was.history)
+    or (was.performance() returns performance
+      and @history.adds_no_lost_time_to(was.history, performance))
 }
 
 // ## Nights
