@@ -75,10 +75,33 @@ spec fn all_fit(verdicts: [Verdict], sheet: Sheet, performance: Performance) -> 
   }
 }
 
+// No pass has matches in two versions of one choice.
+spec fn mixes_no_versions(verdicts: [Verdict], sheet: Sheet) -> Bool {
+  every one in verdicts {
+    every other in verdicts {
+      if one is :matched(first) and other is :matched(second) and first.pass == second.pass {
+        first.place < sheet.places.size
+          and second.place < sheet.places.size
+          and not sheet.places[first.place].is_rival_of(sheet.places[second.place])
+      }
+    }
+  }
+}
+
+spec fn Alignment.knows_versions(self, sheet: Sheet) -> Bool {
+  every slot in @taken {
+    slot.place < sheet.places.size
+      and if sheet.places[slot.place].branch is some(branch) {
+        @versions.get((slot.pass, branch.choice)) == branch.version
+      }
+  }
+}
+
 pub fn align(sheet: Sheet, performance: Performance) -> Alignment {
   // Each firing has one verdict, so it matches at most one place, and that place is for its cue.
   claim result.verdicts.size == performance.firings.size
   claim all_fit(result.verdicts, sheet, performance)
+  claim mixes_no_versions(result.verdicts, sheet)
 
   places_by_cue = index_by_cue(sheet)
   var verdicts = List<Verdict>(), candidates = List<Candidate>()
@@ -95,16 +118,12 @@ pub fn align(sheet: Sheet, performance: Performance) -> Alignment {
 
   alternatives = calls.put_in_order(sheet, performance, edit candidates)
   anchors = track.follow(sheet, performance, candidates + alternatives)
-  var alignment = Alignment { verdicts, anchors, turns: List.filled(verdicts.size, 0) }
-  for anchor in anchors {
-    alignment.put(sheet, anchor.firing, anchor.turn, Slot {
-      pass: anchor.pass,
-      place: anchor.place,
-    })
-  }
+  var alignment = Alignment.along(sheet, verdicts, anchors)
 
   candidates.sort_by_int(candidate => candidate.turn)
   for candidate in candidates {
+    invariant alignment.knows_versions(sheet)
+
     if alignment.verdicts[candidate.firing] is :unmatched(_) {
       alignment.place_out_of_turn(sheet, candidate)
     }
@@ -131,8 +150,45 @@ fn reason_to_ignore(performance: Performance, firing: Firing) -> Reason? {
   none
 }
 
+// Matches the firings that are on the track.
+fn Alignment.along(sheet: Sheet, take verdicts: List<Verdict>, anchors: [Anchor]) -> Alignment {
+  proved require track.goes_forward(sheet, anchors)
+  proved require every anchor in anchors { anchor.place < sheet.places.size }
+  proved require every verdict in verdicts { verdict is :unmatched(_) }
+
+  claim result.knows_versions(sheet)
+  claim result.anchors == anchors and result.verdicts.size == verdicts.size
+  claim every firing, verdict in result.verdicts {
+    verdict == verdicts[firing] or any anchor in anchors {
+      anchor.firing == firing
+        and verdict is :matched(slot)
+        and slot.place == anchor.place
+        and slot.pass == anchor.pass
+    }
+  }
+
+  claim every anchor in anchors { result.verdicts.get(anchor.firing) is some(:matched(_)) }
+
+  var alignment = Alignment { verdicts, anchors, turns: List.filled(verdicts.size, 0) }
+  for done, anchor in anchors {
+    invariant alignment.knows_versions(sheet)
+    invariant every later in anchors[done..] {
+      alignment.is_free(sheet, Slot { pass: later.pass, place: later.place })
+    }
+
+    alignment.put(sheet, anchor.firing, anchor.turn, Slot {
+      pass: anchor.pass,
+      place: anchor.place,
+    })
+  }
+
+  alignment
+}
+
 fn Alignment.put(edit self, sheet: Sheet, firing: Size, turn: Size, slot: Slot) {
-  require @is_free(sheet, slot)
+  proved require slot.place < sheet.places.size and @is_free(sheet, slot)
+
+  claim if (old self).knows_versions(sheet) { @knows_versions(sheet) }
 
   @verdicts[firing] = :matched(slot)
   @turns[firing] = turn
@@ -150,6 +206,8 @@ fn Alignment.is_free(self, sheet: Sheet, slot: Slot) -> Bool {
 }
 
 fn Alignment.place_out_of_turn(edit self, sheet: Sheet, candidate: Candidate) {
+  claim if (old self).knows_versions(sheet) { @knows_versions(sheet) }
+
   slots = nearby_slots(sheet, @anchors, candidate)
   if slots.first_where(slot => @is_free(sheet, slot)) is some(slot) {
     @put(sheet, candidate.firing, candidate.turn, slot)

@@ -35,9 +35,35 @@ pub data Place {
 
 // Rivals are in different versions of one choice, so one run through the show can't have both.
 pub fn Place.is_rival_of(self, other: Place) -> Bool {
+  claim result
+    == (@branch is some(one)
+      and other.branch is some(two)
+      and one.choice == two.choice
+      and one != two)
+
   (some(mine), some(theirs)) = (@branch, other.branch) else return false
   mine.choice == theirs.choice and mine.version != theirs.version
 }
 
+// No other place comes between two places of one choice.
+pub spec fn has_whole_choices(places: [Place]) -> Bool {
+  every last in 0..places.size {
+    every first in 0..last {
+      every between in first..last {
+        if places[first].branch?.choice is some(choice) and places[last].branch?.choice == choice {
+          places[between].branch?.choice == choice
+        }
+      }
+    }
+  }
+}
+
 // `choices` has the names of each choice's versions, with the usual version first.
-pub data Sheet { places: List<Place>, choices: List<List<Word>> }
+pub type Sheet { pub readonly places: List<Place>, pub readonly choices: List<List<Word>> }
+  claim has_whole_choices(@places)
+
+pub fn Sheet.new(take places: List<Place>, take choices: List<List<Word>>) -> Sheet {
+  proved require has_whole_choices(places)
+
+  Sheet { places, choices }
+}

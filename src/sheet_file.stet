@@ -33,11 +33,22 @@ type Tip { follows: List<Size> = [], step: Size = 0, offset: Duration = 0s }
 type OpenChoice { start: Tip, scene: Text, versions: List<Word> = [], finishes: List<Tip> = [] }
 
 type Reader {
-  sheet: Sheet = Sheet { places: [], choices: [] },
+  places: List<Place> = [],
+  choices: List<List<Word>> = [],
   scene: Text = "",
   tip: Tip = Tip {},
   choice: OpenChoice? = none,
 }
+  claim sheet.has_whole_choices(@places)
+  claim if @choice is some(open) { not open.versions.is_empty() }
+
+  // A place is in a choice that has ended, or else it and all that follow are in the open one.
+  claim every index, place in @places {
+    if place.branch is some(branch) and branch.choice >= @choices.size {
+      @choice is not none
+        and every later in index..@places.size { @places[later].branch?.choice == @choices.size }
+    }
+  }
 
 pub fn parse(text: Str) -> Sheet fails BadSheet {
   var reader = Reader {}
@@ -48,8 +59,8 @@ pub fn parse(text: Str) -> Sheet fails BadSheet {
 
   line_number = max(lines.size, 1)
   if reader.choice is not none { fail BadSheet { line_number, problem: :missing_end } }
-  if reader.sheet.places.is_empty() { fail BadSheet { line_number, problem: :no_cues } }
-  reader.sheet
+  if reader.places.is_empty() { fail BadSheet { line_number, problem: :no_cues } }
+  Sheet(reader.places, reader.choices)
 }
 
 fn word(text: Str) -> Word fails Problem { Word.of(text) else fail :bad_name }
@@ -72,14 +83,14 @@ fn Reader.read_line(edit self, line: Str) fails Problem {
 }
 
 fn Reader.add_place(edit self, cue: Cue, planned: Duration, note: Str) fails Problem {
-  if @sheet.places.size >= max_places { fail :too_many_cues }
-  uses = @sheet.places.filter(place => place.cue == cue)
+  if @places.size >= max_places { fail :too_many_cues }
+  uses = @places.filter(place => place.cue == cue)
   if uses.size >= max_places_per_cue { fail :too_many_uses }
 
   branch = @branch()
   earlier_uses = uses.count(place => place.branch?.version == branch?.version)
   Tip { follows, step, offset } = @tip
-  @sheet.places.push(Place {
+  @places.push(Place {
     identity: "{cue} {earlier_uses} {branch?.version else ""}",
     cue,
     scene: @scene,
@@ -91,12 +102,12 @@ fn Reader.add_place(edit self, cue: Cue, planned: Duration, note: Str) fails Pro
     offset: offset + planned,
   })
 
-  @tip = Tip { follows: [@sheet.places.size - 1], step: step + 1, offset: offset + planned }
+  @tip = Tip { follows: [@places.size - 1], step: step + 1, offset: offset + planned }
 }
 
 fn Reader.branch(self) -> Branch? {
   choice = try @choice
-  Branch { choice: @sheet.choices.size, version: try choice.versions.last() }
+  Branch { choice: @choices.size, version: try choice.versions.last() }
 }
 
 fn Reader.begin_version(edit self, name: Word) fails Problem {
@@ -112,7 +123,7 @@ fn Reader.begin_version(edit self, name: Word) fails Problem {
 // The next cue follows the end of every version. For a version with no cues, that's the cue before
 // the choice.
 fn Reader.end_choice(edit self) fails Problem {
-  choice = @choice.take() else fail :stray_end
+  choice = @choice else fail :stray_end
   if choice.versions.size < 2 { fail :lone_version }
   for finish in choice.finishes {
     @tip.follows.extend(finish.follows)
@@ -122,5 +133,6 @@ fn Reader.end_choice(edit self) fails Problem {
 
   @tip.follows.sort()
   @tip.follows.dedup()
-  @sheet.choices.push(choice.versions)
+  @choices.push(choice.versions)
+  @choice = none
 }

@@ -22,7 +22,8 @@ test "a cue line gives a desk, a cue, a planned gap and a note" {
 }
 
 test "each version starts from the cue before the choice, and leads to the cue after it" {
-  Sheet { places, choices } = parse(with_understudy)
+  parsed = parse(with_understudy)
+  (places, choices) = (parsed.places, parsed.choices)
   expect choices == [["principal", "understudy", "cut"]]
   expect places.map(place => place.follows) == [[], [0], [1], [0], [0, 2, 3]]
   expect places.map(place => place.step) == [0, 1, 2, 1, 3]

@@ -40,6 +40,19 @@ pub spec fn candidates_fit(
 // `pass` counts the times that the show had gone back before this firing.
 pub data Anchor { firing: Size, turn: Size, place: Size, pass: Size }
 
+// On one pass, the track only goes forward, and keeps to one version of each choice.
+pub spec fn goes_forward(sheet: Sheet, anchors: [Anchor]) -> Bool {
+  every later in 0..anchors.size {
+    every earlier in 0..later {
+      (one, other) = (anchors[earlier], anchors[later])
+      one.pass < other.pass
+        or (one.pass == other.pass
+          and one.place < other.place < sheet.places.size
+          and not sheet.places[other.place].is_rival_of(sheet.places[one.place]))
+    }
+  }
+}
+
 // A place, and when the show was there. `stops` counts the stops that had begun by then.
 data Visit { firing: Size, turn: Size, place: Size, at: Moment, stops: Size }
 
@@ -101,6 +114,7 @@ pub fn follow(
   proved require candidates_fit(sheet, performance, candidates)
 
   claim every anchor in result { fits(sheet, performance, anchor.firing, anchor.place) }
+  claim goes_forward(sheet, result)
 
   var links = List<Link>()
   var tracks: List<Track> = [Track { link: none, score: 0 }]
@@ -200,6 +214,8 @@ fn anchors_of(sheet: Sheet, links: [Link], track: Track) -> List<Anchor> {
     }
   }
 
+  claim goes_forward(sheet, result)
+
   var visits = List<Visit>(), next = track.link
   while next is some(position) {
     visits.push(links[position].visit)
@@ -208,6 +224,9 @@ fn anchors_of(sheet: Sheet, links: [Link], track: Track) -> List<Anchor> {
 
   var anchors = List<Anchor>(), pass: Size = 0
   for visit in reverse visits {
+    invariant goes_forward(sheet, anchors)
+    invariant if anchors.last() is some(last) { last.pass == pass }
+
     if anchors.last() is some(last) and goes_back(sheet, last.place, visit.place) { pass += 1 }
     anchors.push(Anchor { firing: visit.firing, turn: visit.turn, place: visit.place, pass })
   }
