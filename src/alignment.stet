@@ -48,18 +48,49 @@ pub fn Match.comes_right_after(self, other: Match, sheet: Sheet) -> Bool {
   @pass == other.pass and sheet.places[@place].follows.has(other.place)
 }
 
+pub spec fn Match.is_before(self, other: Match) -> Bool {
+  @pass < other.pass or (@pass == other.pass and @place < other.place)
+}
+
 pub spec fn Alignment.has_match(self, each: Match) -> Bool {
   @verdicts.get(each.firing) is some(:matched(slot))
     and slot.pass == each.pass
     and slot.place == each.place
 }
 
+// Two matches are at neighboring places on one pass. A version with no cues makes neighbors of the
+// places around its choice, but not if another version was played.
+pub spec fn Alignment.are_neighbors(self, sheet: Sheet, from: Match, to: Match) -> Bool {
+  @has_match(from)
+    and @has_match(to)
+    and from.pass == to.pass
+    and from.place < to.place < sheet.places.size
+    and sheet.places[to.place].follows.has(from.place)
+    and every other: Match {
+      not (@has_match(other) and from.is_before(other) and other.is_before(to))
+    }
+}
+
 // Returns the matches pass by pass, in the sheet's order and not the order that they fired in.
 pub fn Alignment.in_sheet_order(self) -> List<Match> {
   claim every each in result { @has_match(each) }
+  claim every each: Match {
+    if @has_match(each) { result.has(each) }
+  }
+
+  claim every later in 0..result.size {
+    every earlier in 0..later { result[earlier].is_before(result[later]) }
+  }
 
   var matches = List<Match>()
   for firing, verdict in @verdicts {
+    invariant every each in matches { each.firing < firing and @has_match(each) }
+    invariant every later in 0..matches.size {
+      every earlier in 0..later {
+        matches[earlier].is_before(matches[later]) or matches[later].is_before(matches[earlier])
+      }
+    }
+
     if verdict is :matched(slot) {
       matches.push(Match { pass: slot.pass, place: slot.place, firing })
     }

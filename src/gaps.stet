@@ -17,6 +17,14 @@ pub data Gap { from: Match, to: Match, length: Duration, in_order: Duration }
 pub fn Gap.ends(self) -> Ends { (@from.place, @to.place) }
 
 pub fn Gap.is_hold(self, sheet: Sheet, normals: Normals) -> Bool {
+  // A gap that's no more than a minute over its plan, or over its typical length, is never held.
+  claim if result {
+    @in_order.abs() > sheet.places[@to.place].planned + 1m
+      and if normals.get((@from.place, @to.place)) is some(usual) {
+        @in_order.abs() > usual.typical + 1m
+      }
+  }
+
   normal.is_hold(@in_order, sheet.places[@to.place].planned, normals.get(@ends()))
 }
 
@@ -42,6 +50,28 @@ spec fn has_no_lost_time(gap: Gap, performance: Performance) -> Bool {
   performance.lost_no_time(firings[gap.from.firing].at, firings[gap.to.firing].at)
 }
 
+// The show ran from one match to the next with no stop, between their own firings or between those
+// whose turns they took.
+spec fn was_played(
+  from: Match,
+  to: Match,
+  sheet: Sheet,
+  performance: Performance,
+  alignment: Alignment,
+) -> Bool {
+  alignment.are_neighbors(sheet, from, to)
+    and ran_between(performance, from.firing, to.firing)
+    and alignment.turns.get(from.firing) is some(first)
+    and alignment.turns.get(to.firing) is some(last)
+    and ran_between(performance, first, last)
+}
+
+spec fn ran_between(performance: Performance, first: Int, last: Int) -> Bool {
+  performance.firings.get(first) is some(one)
+    and performance.firings.get(last) is some(other)
+    and performance.lost_no_time(one.at, other.at)
+}
+
 // Returns the gaps that the show played without a stop, pass by pass in the sheet's order. One with
 // a stop in it is left out whole, since a stop's times are never exact enough to subtract.
 pub fn measure(sheet: Sheet, performance: Performance, alignment: Alignment) -> List<Gap> {
@@ -51,9 +81,24 @@ pub fn measure(sheet: Sheet, performance: Performance, alignment: Alignment) -> 
 
   claim every gap in result { joins_matches(gap, alignment) }
 
+  // No gap that was played is left out.
+  claim every from: Match {
+    every to: Match {
+      if was_played(from, to, sheet, performance, alignment) {
+        any gap in result { gap.from == from and gap.to == to }
+      }
+    }
+  }
+
   matches = alignment.in_sheet_order()
   var gaps = List<Gap>()
   for index in 1..matches.size {
+    invariant every done in 1..index {
+      if was_played(matches[done - 1], matches[done], sheet, performance, alignment) {
+        any gap in gaps { gap.from == matches[done - 1] and gap.to == matches[done] }
+      }
+    }
+
     from = matches[index - 1]
     to = matches[index]
     start = performance.firings[from.firing].at
@@ -78,6 +123,11 @@ pub fn lessons(sheet: Sheet, performance: Performance, normals: Normals) -> List
   // A stopped show's lost time never enters the normal timings.
   claim every gap in result {
     is_timed_right(gap, sheet, performance) and has_no_lost_time(gap, performance)
+  }
+
+  // Every gap that was played is offered, unless it was held.
+  claim every gap in measure(sheet, performance, alignment.align(sheet, performance)) {
+    result.has(gap) == not gap.is_hold(sheet, normals)
   }
 
   measure(sheet, performance, alignment.align(sheet, performance))
