@@ -26,6 +26,18 @@ pub fn learn(lengths: [Duration]) -> Normal? {
     lengths.size >= 5 and tolerance >= 500ms
   }
 
+  // From the fifth night, a gap is steady just when two nights in three were close to typical.
+  claim if result is some(normal) and lengths.size >= 5 {
+    close =
+      lengths.count(length => (length - normal.typical).abs() <= max(500ms, normal.typical / 20))
+    (normal.tolerance is not none) == (close * 3 >= lengths.size * 2)
+  }
+
+  // A tolerance is never so wide that it hides a cue that's off by over 2 s and over a fifth.
+  claim if result is some(normal) and normal.tolerance is some(tolerance) {
+    tolerance <= max(2s, normal.typical / 5)
+  }
+
   if lengths.is_empty() { return none }
   typical = median(lengths)
 
@@ -33,9 +45,28 @@ pub fn learn(lengths: [Duration]) -> Normal? {
   // cue from being listed just because it's often fluffed.
   distances = lengths.map(length => (length - typical).abs()).sorted()
   spread = distances[(lengths.size * 2).ceil_div(3) - 1]
+  spec limit = max(500ms, typical / 20)
+  prove distances.count(distance => distance <= limit)
+    == lengths.count(length => (length - typical).abs() <= limit)
+  proof sorted_count(distances, (lengths.size * 2).ceil_div(3) - 1, limit)
   is_steady = lengths.size >= min_nights_for_steady and spread <= max(500ms, typical / 20)
   tolerance = if is_steady { max(spread * 4, min_tolerance) } else { none }
   Normal { typical, tolerance, nights: lengths.size }
+}
+
+// In a sorted list, an item is within a limit just when more items are than come before it.
+proof fn sorted_count(distances: [Duration], index: Int, limit: Duration) {
+  require distances.is_sorted() and 0 <= index < distances.size
+
+  claim (distances[index] <= limit) == (distances.count(distance => distance <= limit) > index)
+
+  prove distances == distances[..index] + distances[index..]
+
+  if distances[index] <= limit {
+    prove distances[..index + 1].count(distance => distance <= limit) == index + 1
+  } else {
+    prove distances[index..].count(distance => distance <= limit) == 0
+  }
 }
 
 fn median(lengths: [Duration]) -> Duration {

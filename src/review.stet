@@ -18,6 +18,51 @@ spec fn breaks_steady_gap(slip: Slip, normals: Normals) -> Bool {
   slip.by == slip.gap.length - normal.typical and (slip.by > tolerance or slip.by < -tolerance)
 }
 
+spec fn is_out_of_step(gap: Gap, normals: Normals) -> Bool {
+  normal = normals.get((gap.from.place, gap.to.place)) else return false
+  tolerance = normal.tolerance else return false
+  by = gap.length - normal.typical
+  by > tolerance or by < -tolerance
+}
+
+// The two gaps' errors add up to no more than the tolerance of one of them. Each sum is in the
+// code's order, since a Duration saturates.
+spec fn cancel_out(first: Gap, second: Gap, normals: Normals) -> Bool {
+  one = normals.get((first.from.place, first.to.place)) else return false
+  other = normals.get((second.from.place, second.to.place)) else return false
+  (one.tolerance is some(limit)
+      and (first.length + second.length - other.typical - one.typical).abs() <= limit)
+    or (other.tolerance is some(limit)
+      and (second.length + (first.length - one.typical) - other.typical).abs() <= limit)
+}
+
+// The gap at `first` is listed. The ones after it run on to `last` with no break, and those in
+// between are usually a second or less.
+spec fn carries_slip(
+  measured: [Gap],
+  first: Int,
+  last: Int,
+  listed: [Slip],
+  normals: Normals,
+) -> Bool {
+  0 <= first < last <= measured.size
+    and listed.any(slip => slip.gap == measured[first])
+    and every index in first + 1..last {
+      measured[index - 1].to == measured[index].from
+        and normals.get(measured[index].ends()) is some(normal)
+        and normal.typical <= 1s
+    }
+}
+
+spec fn is_accounted_for(measured: [Gap], index: Int, listed: [Slip], normals: Normals) -> Bool {
+  gap = measured.get(index) else return false
+  listed.any(slip => slip.gap == gap) or any first in 0..index {
+    carries_slip(measured, first, index, listed, normals)
+      and measured[index - 1].to == gap.from
+      and cancel_out(measured[first], gap, normals)
+  }
+}
+
 // Returns the cues that were out of step. A cue that fires late by itself also shortens the gap
 // after it, so a cue that merely gets back in step isn't listed.
 pub fn slips(
@@ -34,19 +79,53 @@ pub fn slips(
       and breaks_steady_gap(slip, normals)
   }
 
+  // Every cue that's outside a steady gap's tolerance is listed, unless the gap was held, or the
+  // cue only gets back in step after one that's listed just before it.
+  spec played = gaps.measure(sheet, performance, alignment)
+  claim every index, gap in played {
+    if is_out_of_step(gap, normals) and not gap.is_hold(sheet, normals) {
+      is_accounted_for(played, index, result, normals)
+    }
+  }
+
   measured = gaps.measure(sheet, performance, alignment)
+  spec var slipped_at = 0
   var found = List<Slip>()
   var carried: Slip? = none  // the slip that the previous cue was part of
   for index, gap in measured {
+    invariant if carried is some(slip) {
+      carries_slip(measured, slipped_at, index, found, normals)
+        and slip.gap == measured[slipped_at]
+        and breaks_steady_gap(slip, normals)
+    }
+
+    invariant every done in 0..index {
+      if is_out_of_step(measured[done], normals) and not measured[done].is_hold(sheet, normals) {
+        is_accounted_for(measured, done, found, normals)
+      }
+    }
+
     earlier = if index > 0 and measured[index - 1].to == gap.from { carried } else { none }
     carried = none
     normal = normals.get(gap.ends()) else continue
     if gap.is_hold(sheet, normals) { continue }
 
     if normal.deviation(gap.length) is some(by) {
-      if earlier is some(slip) and makes_up_for(slip, gap, normals) { continue }
+      if earlier is some(slip) and makes_up_for(slip, gap, normals) {
+        prove cancel_out(measured[slipped_at], gap, normals)
+        prove is_accounted_for(measured, index, found, normals)
+        continue
+      }
+
+      spec listed = found
       found.push(Slip { gap, by })
       carried = Slip { gap, by }
+      spec slipped_at = index
+      prove every done in 0..index {
+        if is_accounted_for(measured, done, listed, normals) {
+          is_accounted_for(measured, done, found, normals)
+        }
+      }
     } else if normal.typical <= max_gap_within_call {
       carried = earlier
     }
