@@ -106,6 +106,37 @@ spec fn all_fit(verdicts: [Verdict], sheet: Sheet, performance: Performance) -> 
   }
 }
 
+// Only a firing that's part of the show, and whose cue is in the sheet, is for the track to judge.
+spec fn is_true_of(
+  verdict: Verdict,
+  firing: Firing,
+  sheet: Sheet,
+  performance: Performance,
+) -> Bool {
+  is_known = sheet.places.any(place => place.cue == firing.cue)
+  match verdict {
+    :unmatched(:before_opening) => firing.at < performance.opened
+    :unmatched(:clock_ahead) => firing.at - firing.heard > 5s
+    :unmatched(:during_stop) => not performance.lost_no_time(firing.at, firing.at)
+    :unmatched(:not_in_sheet) => not is_known
+    :unmatched(:fired_again | :out_of_place) | :matched(_) =>
+      is_known and performance.is_in_show(firing)
+  }
+}
+
+spec fn all_are_true(verdicts: [Verdict], sheet: Sheet, performance: Performance) -> Bool {
+  verdicts.size == performance.firings.size and every index, verdict in verdicts {
+    is_true_of(verdict, performance.firings[index], sheet, performance)
+  }
+}
+
+pub spec fn Alignment.is_anchored(self, sheet: Sheet, performance: Performance) -> Bool {
+  every anchor in @anchors {
+    track.fits(sheet, performance, anchor.firing, anchor.place)
+      and @verdicts.get(anchor.firing) is some(:matched(_))
+  }
+}
+
 // No pass has matches in two versions of one choice.
 spec fn mixes_no_versions(verdicts: [Verdict], sheet: Sheet) -> Bool {
   every one in verdicts {
@@ -134,19 +165,11 @@ pub fn align(sheet: Sheet, performance: Performance) -> Alignment {
   claim all_fit(result.verdicts, sheet, performance)
   claim mixes_no_versions(result.verdicts, sheet)
 
-  places_by_cue = index_by_cue(sheet)
-  var verdicts = List<Verdict>(), candidates = List<Candidate>()
-  for index, firing in performance.firings {
-    if reason_to_ignore(performance, firing) is some(reason) {
-      verdicts.push(:unmatched(reason))
-    } else if places_by_cue.get(firing.cue) is some(places) {
-      verdicts.push(:unmatched(:out_of_place))
-      candidates.push(Candidate { firing: index, turn: index, places })
-    } else {
-      verdicts.push(:unmatched(:not_in_sheet))
-    }
-  }
+  // A reason is true of its firing, and the track only runs through matched firings.
+  claim all_are_true(result.verdicts, sheet, performance)
+  claim result.is_anchored(sheet, performance)
 
+  var (verdicts, candidates) = find_candidates(sheet, performance)
   alternatives = calls.put_in_order(sheet, performance, edit candidates)
   anchors = track.follow(sheet, performance, candidates + alternatives)
   var alignment = Alignment.along(sheet, verdicts, anchors)
@@ -163,7 +186,34 @@ pub fn align(sheet: Sheet, performance: Performance) -> Alignment {
   alignment
 }
 
+// Returns each firing's verdict if nothing places it, and the firings that could have a place.
+fn find_candidates(sheet: Sheet, performance: Performance) -> (List<Verdict>, List<Candidate>) {
+  claim all_are_true(result.0, sheet, performance)
+  claim every verdict in result.0 { verdict is :unmatched(_) }
+  claim track.candidates_fit(sheet, performance, result.1)
+
+  places_by_cue = index_by_cue(sheet)
+  var verdicts = List<Verdict>(), candidates = List<Candidate>()
+  for index, firing in performance.firings {
+    if reason_to_ignore(performance, firing) is some(reason) {
+      verdicts.push(:unmatched(reason))
+    } else if places_by_cue.get(firing.cue) is some(places) {
+      verdicts.push(:unmatched(:out_of_place))
+      candidates.push(Candidate { firing: index, turn: index, places })
+    } else {
+      verdicts.push(:unmatched(:not_in_sheet))
+    }
+  }
+
+  (verdicts, candidates)
+}
+
 fn index_by_cue(sheet: Sheet) -> Map<Cue, List<Size>> {
+  claim every index, place in sheet.places {
+    result.get(place.cue) is some(places) and places.has(index)
+  }
+
+  claim every _, places in result { not places.is_empty() }
   claim every cue, places in result {
     every place in places { place < sheet.places.size and sheet.places[place].cue == cue }
   }

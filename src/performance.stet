@@ -40,6 +40,11 @@ pub spec fn Performance.lost_no_time(self, one: Moment, other: Moment) -> Bool {
   }
 }
 
+// It came after the opening and outside every stop, from a desk whose clock can be believed.
+pub spec fn Performance.is_in_show(self, firing: Firing) -> Bool {
+  firing.at >= @opened and firing.at - firing.heard <= 5s and @lost_no_time(firing.at, firing.at)
+}
+
 // Some two firings were this far apart, with no part of a stop between them.
 pub spec fn Performance.ran_for(self, length: Duration) -> Bool {
   any one in @firings {

@@ -21,10 +21,12 @@ const max_tracks = 32
 // `is_as_fired` says that the firings around it fit the sheet there in the order that they came.
 pub data Candidate { firing: Size, turn: Size, places: List<Size>, is_as_fired: Bool = false }
 
+// The firing is part of the show, and the place is for its cue.
 pub spec fn fits(sheet: Sheet, performance: Performance, firing: Int, place: Int) -> Bool {
   0 <= firing < performance.firings.size
     and 0 <= place < sheet.places.size
     and sheet.places[place].cue == performance.firings[firing].cue
+    and performance.is_in_show(performance.firings[firing])
 }
 
 pub spec fn candidates_fit(
