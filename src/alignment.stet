@@ -159,6 +159,31 @@ spec fn Alignment.knows_versions(self, sheet: Sheet) -> Bool {
   }
 }
 
+// The night is the cues at `route`, which goes straight through the sheet from its top. None of
+// them is used at another place, and they fire over a second apart, however slowly.
+spec fn plays_plainly(performance: Performance, sheet: Sheet, route: [Size]) -> Bool {
+  firings = performance.firings
+  route.size == firings.size
+    and (every index, firing in firings {
+      performance.is_in_show(firing)
+        and route[index] < sheet.places.size
+        and every position, place in sheet.places {
+          (place.cue == firing.cue) == (position == route[index])
+        }
+    })
+    and (route.is_empty() or sheet.places[route[0]].follows.is_empty())
+    and (every index in 1..route.size { track.comes_after(sheet, route[index - 1], route[index]) })
+    and every later in 0..firings.size {
+      every earlier in 0..later { firings[later].at - firings[earlier].at > 1s }
+    }
+}
+
+spec fn are_only_at(candidates: [Candidate], route: [Size]) -> Bool {
+  candidates.size <= route.size and every index, each in candidates {
+    each.firing == index and each.turn == index and each.places == [route[index]]
+  }
+}
+
 pub fn align(sheet: Sheet, performance: Performance) -> Alignment {
   // Each firing has one verdict, so it matches at most one place, and that place is for its cue.
   claim result.verdicts.size == performance.firings.size
@@ -169,14 +194,47 @@ pub fn align(sheet: Sheet, performance: Performance) -> Alignment {
   claim all_are_true(result.verdicts, sheet, performance)
   claim result.is_anchored(sheet, performance)
 
+  // A plain night that goes by the book has every firing at its own place, and no repeat.
+  claim every route: List<Size> {
+    if plays_plainly(performance, sheet, route) {
+      every index, place in route { result.has_match(Match { pass: 0, place, firing: index }) }
+    }
+  }
+
   var (verdicts, candidates) = find_candidates(sheet, performance)
+  spec found = candidates
+  prove every route: List<Size> {
+    if plays_plainly(performance, sheet, route) {
+      calls.are_spaced(performance, found) and track.go_straight(sheet, found)
+    }
+  }
+
   alternatives = calls.put_in_order(sheet, performance, edit candidates)
   anchors = track.follow(sheet, performance, candidates + alternatives)
   var alignment = Alignment.along(sheet, verdicts, anchors)
+  spec on_track = alignment
+  prove every route: List<Size> {
+    if plays_plainly(performance, sheet, route) {
+      anchors.size == route.size and every index, anchor in anchors {
+        anchor.firing == index and anchor.pass == 0 and anchor.place == route[index]
+      }
+    }
+  }
+
+  prove every route: List<Size> {
+    if plays_plainly(performance, sheet, route) {
+      every index, place in route { on_track.has_match(Match { pass: 0, place, firing: index }) }
+    }
+  }
 
   candidates.sort_by_int(candidate => candidate.turn)
   for candidate in candidates {
     invariant alignment.knows_versions(sheet)
+    invariant all_fit(alignment.verdicts, sheet, performance)
+      and all_are_true(alignment.verdicts, sheet, performance)
+    invariant every index, verdict in on_track.verdicts {
+      verdict is :unmatched(_) or alignment.verdicts[index] == verdict
+    }
 
     if alignment.verdicts[candidate.firing] is :unmatched(_) {
       alignment.place_out_of_turn(sheet, candidate)
@@ -191,10 +249,21 @@ fn find_candidates(sheet: Sheet, performance: Performance) -> (List<Verdict>, Li
   claim all_are_true(result.0, sheet, performance)
   claim every verdict in result.0 { verdict is :unmatched(_) }
   claim track.candidates_fit(sheet, performance, result.1)
+  claim every route: List<Size> {
+    if plays_plainly(performance, sheet, route) {
+      result.1.size == route.size and are_only_at(result.1, route)
+    }
+  }
 
   places_by_cue = index_by_cue(sheet)
   var verdicts = List<Verdict>(), candidates = List<Candidate>()
   for index, firing in performance.firings {
+    invariant every route: List<Size> {
+      if plays_plainly(performance, sheet, route) {
+        candidates.size == index and are_only_at(candidates, route)
+      }
+    }
+
     if reason_to_ignore(performance, firing) is some(reason) {
       verdicts.push(:unmatched(reason))
     } else if places_by_cue.get(firing.cue) is some(places) {
@@ -213,7 +282,10 @@ fn index_by_cue(sheet: Sheet) -> Map<Cue, List<Size>> {
     result.get(place.cue) is some(places) and places.has(index)
   }
 
-  claim every _, places in result { not places.is_empty() }
+  claim every _, places in result {
+    not places.is_empty() and every index in 1..places.size { places[index - 1] < places[index] }
+  }
+
   claim every cue, places in result {
     every place in places { place < sheet.places.size and sheet.places[place].cue == cue }
   }

@@ -18,6 +18,20 @@ const max_bounce = 100ms
 // A call is known by its label. Each of `members` has just the places that are in the call.
 data Go { call: Size, members: List<Candidate> }
 
+// Each is at its own turn, with one place, and comes over a second after the one before.
+pub spec fn are_spaced(performance: Performance, candidates: [Candidate]) -> Bool {
+  (every each in candidates {
+    each.turn == each.firing and each.firing < performance.firings.size and each.places.size == 1
+  })
+    and every later in 0..candidates.size {
+      every earlier in 0..later {
+        performance.firings[candidates[later].firing].at
+            - performance.firings[candidates[earlier].firing].at
+          > 1s
+      }
+    }
+}
+
 // Gives each candidate its turn. The same cues may be wanted in another order elsewhere in the
 // sheet, and only the track can tell which was played, so this returns their turns for those
 // places.
@@ -32,6 +46,11 @@ pub fn put_in_order(
   claim candidates_fit(sheet, performance, candidates)
     and candidates_fit(sheet, performance, result)
 
+  // Firings that are over a second apart are followed as they fired.
+  claim if are_spaced(performance, old candidates) {
+    result.is_empty() and candidates == old candidates
+  }
+
   call_of = label_calls(sheet)
   crowded = crowded_calls(sheet, call_of)
 
@@ -41,7 +60,12 @@ pub fn put_in_order(
   var turn_of = List.filled_by(performance.firings.size, firing => Size(firing))
   var is_settled = List.filled(performance.firings.size, false)
   var alternatives = List<Candidate>()
+  spec is_spaced = are_spaced(performance, candidates)
   for go in gos {
+    invariant if is_spaced {
+      alternatives.is_empty() and every firing, turn in turn_of { turn == firing }
+    }
+
     firings = go.members.map(member => member.firing)
     turns = firings.map(each => if crowded.has(go.call) { each } else { turn_of[each] }).sorted()
     (order, readings) = read_in_order(sheet, go.members, turns)
@@ -56,6 +80,8 @@ pub fn put_in_order(
   // A burst that fits the sheet as it fired mustn't be lost to GOs that were only imagined in it.
   reread = Set.of(alternatives.map(reading => reading.firing))
   for (start, end) in bursts.find(performance, candidates) {
+    invariant if is_spaced { alternatives.is_empty() }
+
     burst = candidates[start..end]
     if burst.any(each => turn_of[each.firing] != each.firing or reread.has(each.firing)) {
       alternatives.append(read_as_fired(sheet, performance, call_of, crowded, burst))
@@ -63,6 +89,8 @@ pub fn put_in_order(
   }
 
   for edit candidate in candidates {
+    invariant if is_spaced { alternatives.is_empty() and candidates == old candidates }
+
     firing = candidate.firing
     candidate.turn = turn_of[firing]
     if candidate.turn == firing { continue }
@@ -137,18 +165,36 @@ fn find_gos(
   proved require candidates_fit(sheet, performance, candidates)
 
   claim every go in result { candidates_fit(sheet, performance, go.members) }
+  claim if are_spaced(performance, candidates) { result.is_empty() }
 
   var sizes = List.filled(call_of.size, 0)
   for call in call_of { sizes[call] += 1 }
 
   // A run is the firings of a call's cues, up to a pause of more than a second.
   var runs = List.filled(call_of.size, List<Candidate>()), gos = List<Go>()
-  for candidate in candidates {
+  for done, candidate in candidates {
     invariant every run in runs { candidates_fit(sheet, performance, run) }
+    invariant if are_spaced(performance, candidates) {
+      gos.is_empty() and every run in runs {
+        run.size <= 1 and every each in run {
+          any earlier in 0..done { candidates[earlier].firing == each.firing }
+        }
+      }
+    }
 
     at = performance.firings[candidate.firing].at
     shared = candidate.places.filter(place => sizes[call_of[place]] > 1)
-    for call, places in shared.group_by(place => call_of[place]) {
+    places_by_call = shared.group_by(place => call_of[place])
+    for call, places in places_by_call {
+      invariant if are_spaced(performance, candidates) {
+        gos.is_empty() and every label, run in runs {
+          run.size <= 1 and every each in run {
+            (each.firing == candidate.firing and not _rest.has(label))
+              or any earlier in 0..done { candidates[earlier].firing == each.firing }
+          }
+        }
+      }
+
       prove every place in places { shared.has(place) }
       edit run = runs[call]
       if run.last() is some(last) and at - performance.firings[last.firing].at > max_spread {
@@ -176,6 +222,8 @@ fn gos_in(sheet: Sheet, performance: Performance, call: Size, run: [Candidate]) 
   claim every go in result {
     every member in go.members { run.has(member) }
   }
+
+  claim if run.size < 2 { result.is_empty() }
 
   if run.size < 2 { return [] }
   times = run.map(member => performance.firings[member.firing].at)

@@ -3,6 +3,8 @@
 // A track is a chain of firings, each anchored at a place for its cue. It earns a reward for each
 // anchor, and pays for each move that isn't simply on to the next cue. A long jump costs more than
 // one anchor earns and less than two. So a stray firing can't move the show, and two in a row can.
+part track_proofs
+
 import ./performance { Performance }
 import ./sheet { Place, Sheet }
 
@@ -55,6 +57,29 @@ pub spec fn goes_forward(sheet: Sheet, anchors: [Anchor]) -> Bool {
   }
 }
 
+// `to` is the next cue after `from`.
+pub spec fn comes_after(sheet: Sheet, from: Size, to: Size) -> Bool {
+  from < to < sheet.places.size
+    and sheet.places[to].follows.has(from)
+    and not sheet.places[to].is_rival_of(sheet.places[from])
+}
+
+// Every firing is a candidate at its own turn, with just one place. Those places go straight
+// through the sheet from its top.
+pub spec fn go_straight(sheet: Sheet, candidates: [Candidate]) -> Bool {
+  (every index, each in candidates {
+    each.firing == index and each.turn == index and each.places.size == 1
+  })
+    and (candidates.is_empty() or sheet.places.get(candidates[0].places[0])?.follows.size == 0)
+    and every index in 1..candidates.size {
+      comes_after(sheet, candidates[index - 1].places[0], candidates[index].places[0])
+    }
+}
+
+spec fn is_at(candidates: [Candidate], index: Int, firing: Size, place: Size) -> Bool {
+  firing == index and candidates.get(index)?.places.first() == place
+}
+
 // A place, and when the show was there. `stops` counts the stops that had begun by then.
 data Visit { firing: Size, turn: Size, place: Size, at: Moment, stops: Size }
 
@@ -78,13 +103,16 @@ fn goes_back(sheet: Sheet, from: Size, to: Size) -> Bool {
   to <= from or sheet.places[to].is_rival_of(sheet.places[from])
 }
 
-fn cut_cost(skipped: Int) -> Int { min(skip_cost + cost_per_cut_cue * skipped, jump_cost) }
+fn cut_cost(skipped: Size) -> Int { min(skip_cost + cost_per_cut_cue * skipped, jump_cost) }
 
 fn start_cost(first: Place) -> Int {
   if first.follows.is_empty() { 0 } else { cut_cost(first.step) }
 }
 
 fn move_cost(sheet: Sheet, from: Visit, to: Visit) -> Int {
+  claim result >= 0
+  claim if comes_after(sheet, from.place, to.place) { result <= max_misfit_cost }
+
   was_stopped = to.stops > from.stops
   if goes_back(sheet, from.place, to.place) {
     return if was_stopped { restart_cost } else { jump_cost }
@@ -101,7 +129,7 @@ fn move_cost(sheet: Sheet, from: Visit, to: Visit) -> Int {
 
   // If there was time to play the cues in between, their desk has probably just gone quiet. That
   // has to be cheap, or one dead desk would leave the others' firings unmatched.
-  skipped = target.step - origin.step - 1
+  skipped = Size(target.step - origin.step - 1)
   had_time = was_stopped or elapsed * 2 >= target.offset - origin.offset
   if had_time { skip_cost + min(skipped, skip_cost) } else { cut_cost(skipped) }
 }
@@ -118,42 +146,128 @@ pub fn follow(
   claim every anchor in result { fits(sheet, performance, anchor.firing, anchor.place) }
   claim goes_forward(sheet, result)
 
+  // If the firings can only go straight through the sheet, the track does too.
+  claim if go_straight(sheet, old candidates) {
+    result.size == (old candidates).size and every index, anchor in result {
+      anchor.pass == 0 and is_at(old candidates, index, anchor.firing, anchor.place)
+    }
+  }
+
+  spec given = candidates
   var links = List<Link>()
   var tracks: List<Track> = [Track { link: none, score: 0 }]
   var first_turns = Map<Size, Size>()
   candidates.sort_by_int(candidate => candidate.turn)
-  for same_turn in candidates.chunks_by(candidate => candidate.turn) {
+  turns = candidates.chunks_by(candidate => candidate.turn)
+  prove if go_straight(sheet, given) {
+    turns.size == given.size and every index, same_turn in turns { same_turn == [given[index]] }
+  } by {
+    permutation_sorted(candidates, given, (one, other) => one.turn < other.turn)
+    turns_are_single(given)
+  }
+
+  for done, same_turn in turns {
     invariant every link in links {
       fits(sheet, performance, link.visit.firing, link.visit.place)
     }
 
-    turn = same_turn[0].turn
-    at = performance.firings[turn].at
-    stops = performance.stops.count(stop => stop.from < at)
-    var extensions = List<Extension>()
-    for candidate in same_turn {
-      invariant all_fit(sheet, performance, extensions)
-
-      first_turn = first_turns.get_or_insert(candidate.firing, turn)
-      for place in candidate.places {
-        invariant all_fit(sheet, performance, extensions)
-
-        visit = Visit { firing: candidate.firing, turn, place, at, stops }
-        (link, score) = best_extension(sheet, links, tracks, visit, first_turn)
-        extensions.push(Extension { link, score, is_as_fired: candidate.is_as_fired })
-      }
+    invariant if go_straight(sheet, given) {
+      links.size == done and is_one_chain(links, given) and leads(tracks, links.size)
     }
 
-    extensions.sort_by_int(extension => extension.tie_order(sheet))
-    for extension in extensions {
+    extensions = extend(sheet, performance, links, tracks, same_turn, edit first_turns)
+    spec (earlier_links, earlier_tracks) = (links, tracks)
+    for added, extension in extensions {
+      invariant links == earlier_links + extensions[..added].map(each => each.link)
+      invariant tracks.size == earlier_tracks.size + added
+        and tracks[..earlier_tracks.size] == earlier_tracks
+      invariant every index in 0..added {
+        tracks[earlier_tracks.size + index].link == earlier_links.size + index
+          and tracks[earlier_tracks.size + index].score == extensions[index].score
+      }
+
       tracks.push(Track { link: links.size, score: extension.score })
       links.push(extension.link)
+    }
+
+    prove if go_straight(sheet, given) {
+      extensions.size == 1 and is_one_chain(links, given) and has_new_leader(tracks, links.size)
     }
 
     keep_likeliest(edit tracks)
   }
 
   anchors_of(sheet, links, tracks[0])
+}
+
+// Returns the best way to reach each place that's on offer at one turn, in the order for ties.
+fn extend(
+  sheet: Sheet,
+  performance: Performance,
+  links: [Link],
+  tracks: [Track],
+  same_turn: [Candidate],
+  edit first_turns: Map<Size, Size>,
+) -> List<Extension> {
+  proved require candidates_fit(sheet, performance, same_turn)
+
+  claim all_fit(sheet, performance, result)
+  claim if same_turn.size == 1 and same_turn[0].places.size == 1 {
+    (firing, place) = (same_turn[0].firing, same_turn[0].places[0])
+    result.size == 1
+      and result[0].link.visit.firing == firing
+      and result[0].link.visit.place == place
+      and if is_next(sheet, links, tracks, firing, place) {
+        extends_leader(tracks, result[0].link, result[0].score)
+      }
+  }
+
+  turn = same_turn[0].turn
+  at = performance.firings[turn].at
+  stops = performance.stops.count(stop => stop.from < at)
+  var extensions = List<Extension>()
+  for done, candidate in same_turn {
+    invariant all_fit(sheet, performance, extensions)
+    invariant if same_turn[0].places.size == 1 and done <= 1 { extensions.size == done }
+    invariant if same_turn.size == 1 and same_turn[0].places.size == 1 {
+      every each in extensions {
+        each.link.visit.firing == same_turn[0].firing
+          and each.link.visit.place == same_turn[0].places[0]
+      }
+    }
+
+    invariant every each in extensions {
+      if is_next(sheet, links, tracks, each.link.visit.firing, each.link.visit.place) {
+        extends_leader(tracks, each.link, each.score)
+      }
+    }
+
+    first_turn = first_turns.get_or_insert(candidate.firing, turn)
+    spec earlier = extensions.size
+    for offered, place in candidate.places {
+      invariant all_fit(sheet, performance, extensions)
+      invariant extensions.size == earlier + offered
+      invariant if same_turn.size == 1 and same_turn[0].places.size == 1 {
+        every each in extensions {
+          each.link.visit.firing == same_turn[0].firing
+            and each.link.visit.place == same_turn[0].places[0]
+        }
+      }
+
+      invariant every each in extensions {
+        if is_next(sheet, links, tracks, each.link.visit.firing, each.link.visit.place) {
+          extends_leader(tracks, each.link, each.score)
+        }
+      }
+
+      visit = Visit { firing: candidate.firing, turn, place, at, stops }
+      (link, score) = best_extension(sheet, links, tracks, visit, first_turn)
+      extensions.push(Extension { link, score, is_as_fired: candidate.is_as_fired })
+    }
+  }
+
+  extensions.sort_by_int(extension => extension.tie_order(sheet))
+  extensions
 }
 
 // Within a turn, a tie goes to a burst that fits as it fired, then to the earlier place, and then
@@ -173,9 +287,20 @@ fn best_extension(
   first_turn: Size,
 ) -> (Link, Int) {
   claim result.0.visit == visit
+  claim if is_next(sheet, links, tracks, visit.firing, visit.place) {
+    extends_leader(tracks, result.0, result.1)
+  }
 
   var before: Size? = none, best = Int.min_value()
-  for track in tracks {
+  for done, track in tracks {
+    invariant if is_next(sheet, links, tracks, visit.firing, visit.place) {
+      if done == 0 {
+        best == Int.min_value()
+      } else {
+        before == tracks[0].link and best >= tracks[0].score - max_misfit_cost
+      }
+    }
+
     cost = match track.link {
       some(link) => move_cost(sheet, links[link].visit, visit)
       none => start_cost(sheet.places[visit.place])
@@ -191,6 +316,8 @@ fn best_extension(
 }
 
 fn has_anchored(links: [Link], track: Track, firing: Size, first_turn: Size) -> Bool {
+  claim if result { links.any(link => link.visit.firing == firing) }
+
   var next = track.link
   while next is some(position) and links[position].visit.turn >= first_turn {
     if links[position].visit.firing == firing { return true }
@@ -203,6 +330,10 @@ fn has_anchored(links: [Link], track: Track, firing: Size, first_turn: Size) -> 
 // Puts the best track first. A tie goes to the earlier turn, and then by `tie_order`. A
 // track that's a whole jump behind can never win, since the leader could jump wherever it goes.
 fn keep_likeliest(edit tracks: List<Track>) {
+  claim every size: Size {
+    if has_new_leader(old tracks, size) { leads(tracks, size) }
+  }
+
   tracks.sort_by_int(track => -track.score)
   best = tracks[0].score
   tracks.retain(track => track.score > best - jump_cost)
@@ -217,15 +348,43 @@ fn anchors_of(sheet: Sheet, links: [Link], track: Track) -> List<Anchor> {
   }
 
   claim goes_forward(sheet, result)
+  spec is_whole = is_chained(links) and is_last_link(track.link, links.size)
+  claim if is_whole and every index in 1..links.size {
+    comes_after(sheet, links[index - 1].visit.place, links[index].visit.place)
+  } {
+    result.size == links.size and every index, anchor in result {
+      anchor.pass == 0
+        and anchor.firing == links[index].visit.firing
+        and anchor.place == links[index].visit.place
+    }
+  }
 
   var visits = List<Visit>(), next = track.link
   while next is some(position) {
+    invariant if is_whole {
+      visits.size <= links.size
+        and is_last_link(next, links.size - visits.size)
+        and every index, visit in visits { visit == links[links.size - 1 - index].visit }
+    }
+
     visits.push(links[position].visit)
     next = links[position].before
   }
 
   var anchors = List<Anchor>(), pass: Size = 0
-  for visit in reverse visits {
+  for left, visit in reverse visits {
+    invariant anchors.size == visits.size - left
+    invariant every index, anchor in anchors {
+      anchor.firing == visits[visits.size - 1 - index].firing
+        and anchor.place == visits[visits.size - 1 - index].place
+    }
+
+    invariant if is_whole and every index in 1..links.size {
+      comes_after(sheet, links[index - 1].visit.place, links[index].visit.place)
+    } {
+      pass == 0 and anchors.all(anchor => anchor.pass == 0)
+    }
+
     invariant goes_forward(sheet, anchors)
     invariant if anchors.last() is some(last) { last.pass == pass }
 
