@@ -1,10 +1,47 @@
 // How far a show has got, and which way it's taking through the sheet's choices.
 import ./alignment { Alignment, Match }
+import ./forecast
+import ./gaps { Normals }
+import ./performance { Performance }
 import ./sheet { Sheet, Word }
+import ./track
+
+// `current` is none before the first cue, and `next` is none after the last.
+pub data Position { current: Match?, next: Size?, finish: Moment }
+
+pub fn position(sheet: Sheet, performance: Performance, normals: Normals, now: Moment) -> Position {
+  // The show is only said to be at a cue that has really fired, and the next one is further on.
+  claim if result.current is some(latest) {
+    track.fits(sheet, performance, latest.firing, latest.place)
+      and if result.next is some(place) { place > latest.place }
+  }
+
+  // While a cue is still to come, the finish isn't in the past.
+  claim if result.next is not none { result.finish >= now }
+
+  aligned = alignment.align(sheet, performance)
+  latest = current(sheet, aligned)
+  var places = route(sheet, aligned)
+  if latest is some(each) { places.retain(place => place > each.place) }
+  next = places.first()
+  if latest is some(each) { places.insert(0, each.place) }
+
+  since = latest.map(each => performance.firings[each.firing].at)
+  finish = forecast.finish(sheet, normals, performance, places, since, now)
+  Position { current: latest, next, finish }
+}
 
 // Returns the latest cue of the show. That's the track's last anchor, unless the cues just after it
 // have already fired, out of turn.
 pub fn current(sheet: Sheet, alignment: Alignment) -> Match? {
+  claim (result is none) == alignment.anchors.is_empty()
+  claim if result is some(latest) {
+    alignment.has_match(latest)
+      or alignment.anchors.any(
+        anchor => anchor.firing == latest.firing and anchor.place == latest.place
+      )
+  }
+
   anchor = try alignment.anchors.last()
   var latest = Match { firing: anchor.firing, pass: anchor.pass, place: anchor.place }
   for later in alignment.in_sheet_order() {

@@ -117,6 +117,20 @@ pub fn State.open_night(edit self, name: Word, opened: Moment, now: Moment) fail
 }
 
 pub fn State.close_night(edit self, theatre: Theatre) fails Refusal {
+  // An open night can be closed unless it's stopped, and its report is kept as it read just before.
+  claim succeeds
+    == (old @tonight is some(night) and night.stops.all(stop => stop.until is not none))
+  claim if succeeds and old @tonight is some(night) {
+    @reports.row(night.name)?.lines == (old self).report_so_far(theatre)
+  }
+
+  // It's learned from, with all of its firings and stops.
+  claim if succeeds {
+    any History.learn(_, sheet, learned, _) returned _ {
+      identical(sheet, theatre.sheet) and identical(learned, (old self).performance())
+    }
+  }
+
   lines = @report_so_far(theatre)  // This comes first, so that a night isn't judged against itself.
   performance = @performance()
 
@@ -136,6 +150,11 @@ pub fn State.forget_night(edit self, name: Word) fails Refusal {
 }
 
 pub fn State.report_so_far(self, theatre: Theatre) -> List<Text> fails Refusal {
+  claim fails == (@tonight is none)
+  claim if succeeds and @tonight is some(night) {
+    result == theatre.report(night.name, @performance(), @history.normals(theatre.sheet))
+  }
+
   night = @tonight else fail :no_night
   theatre.report(night.name, @performance(), @history.normals(theatre.sheet))
 }

@@ -58,6 +58,17 @@ fn run(theatre: Theatre, command: Command) -> List<Text> {
 }
 
 fn answer(theatre: Theatre, state: State, query: Query, now: Moment) -> List<Text> fails Refusal {
+  // A reply about tonight is made from all that's saved of it, and from the saved normals.
+  claim if succeeds {
+    match query {
+      :position =>
+        result == theatre.position(state.performance(), state.history.normals(theatre.sheet), now)
+      :firings => result == theatre.firings(state.performance())
+      :report(none) => result == state.report_so_far(theatre)
+      else => true
+    }
+  }
+
   match query {
     :position => {
       theatre.position(state.performance(), state.history.normals(theatre.sheet), now)

@@ -1,11 +1,10 @@
 // What the stage managers read. Each line begins with a word that says what it is.
 import zone
 import ./alignment { Alignment, Reason }
-import ./forecast
 import ./gaps { Gap, Normals }
 import ./performance { Firing, Performance }
-import ./progress
-import ./review
+import ./progress { Position }
+import ./review { Slip }
 import ./sheet { Sheet }
 import ./span
 
@@ -27,10 +26,22 @@ fn join_present(parts: [Str], separator: Str) -> Text {
 }
 
 fn Theatre.unmatched_line(self, firing: Firing, reason: Reason) -> Text {
+  claim result.starts_with("unmatched ") and result.ends_with(" {firing.cue} {reason.name}")
+
   "unmatched {@timestamp(firing.at)} {firing.cue} {reason.name}"
 }
 
 pub fn Theatre.firings(self, performance: Performance) -> List<Text> {
+  // There's one line for each firing, with its place or its reason.
+  claim result.size == performance.firings.size
+  claim every index, verdict in alignment.align(@sheet, performance).verdicts {
+    match verdict {
+      :matched(slot) =>
+        result[index].starts_with("matched ") and result[index].ends_with(@describe(slot.place))
+      :unmatched(reason) => result[index] == @unmatched_line(performance.firings[index], reason)
+    }
+  }
+
   var lines = List<Text>()
   for index, verdict in alignment.align(@sheet, performance).verdicts {
     firing = performance.firings[index]
@@ -49,13 +60,20 @@ pub fn Theatre.position(
   normals: Normals,
   now: Moment,
 ) -> List<Text> {
-  aligned = alignment.align(@sheet, performance)
-  current = progress.current(@sheet, aligned)
-  rest = progress.route(@sheet, aligned).filter(place => place >= (current?.place else 0))
-  next = rest.first_where(place => place != current?.place)
-  since = current.map(latest => performance.firings[latest.firing].at)
-  finish = forecast.finish(@sheet, normals, performance, rest, since, now)
+  spec found = progress.position(@sheet, performance, normals, now)
 
+  // The reply has just what was worked out.
+  claim result.size == 2 + Int(found.current is not none) + 2 * Int(found.next is not none)
+  claim (result[0] == "show stopped") == performance.stops.any(stop => stop.until is none)
+  claim if found.current is some(latest) { result[1] == "at {@describe(latest.place)}" }
+  claim if found.next is some(place) {
+    result.has("next {@describe(place)}")
+      and result.has("remaining {span.clock(found.finish - now)}")
+  }
+
+  claim result.last() == "finish {@timestamp(found.finish)}"
+
+  Position { current, next, finish } = progress.position(@sheet, performance, normals, now)
   var lines = List<Text>()
   lines.push("show {status(performance.is_stopped(), current is not none, next is not none)}")
   if current is some(latest) { lines.push("at {@describe(latest.place)}") }
@@ -92,7 +110,33 @@ pub fn Theatre.night_line(self, name: Str, opened: Moment) -> Text {
 
 // ## The nightly report
 
+spec fn is_about_a_slip(line: Str) -> Bool {
+  line.starts_with("late ") or line.starts_with("early ")
+}
+
 pub fn Theatre.report(self, name: Str, performance: Performance, normals: Normals) -> List<Text> {
+  spec matched = alignment.align(@sheet, performance)
+  spec slipped = review.slips(@sheet, performance, matched, normals)
+  spec listed = review.unmatched(matched)
+
+  claim result.size >= 2 + slipped.size + listed.size
+  claim result[1]
+    == "firings {performance.firings.size}, with {listed.size} unmatched and {slipped.size} out of step"
+
+  // Each cue that was out of step has its line, and no other line says that a cue was.
+  claim every index, slip in slipped { result[2 + index] == @slip_line(performance, slip) }
+  claim every index, line in result { is_about_a_slip(line) == (2 <= index < 2 + slipped.size) }
+
+  // It ends with a line for each unmatched firing, and no other line says that a firing was.
+  claim every index, (firing, reason) in listed {
+    result[result.size - listed.size + index]
+      == @unmatched_line(performance.firings[firing], reason)
+  }
+
+  claim every index, line in result {
+    line.starts_with("unmatched ") == (index >= result.size - listed.size)
+  }
+
   aligned = alignment.align(@sheet, performance)
   slips = review.slips(@sheet, performance, aligned, normals)
   unmatched = review.unmatched(aligned)
@@ -101,13 +145,39 @@ pub fn Theatre.report(self, name: Str, performance: Performance, normals: Normal
     @night_line(name, performance.opened),
     "firings {performance.firings.size}, with {unmatched.size} unmatched and {slips.size} out of step",
   ]
-  for slip in slips {
-    word = if slip.by > 0s { "late" } else { "early" }
-    lines.push(
-      "{word} {@gap_text(performance, slip.gap)}, usually {span.seconds(slip.gap.length - slip.by)}"
-    )
-  }
+  lines.append(slips.map(slip => @slip_line(performance, slip)))
+  lines.append(@stop_lines(performance, aligned, normals))
+  lines.append(@route_lines(performance, aligned))
+  lines.append(
+    unmatched.map(((firing, reason)) => @unmatched_line(performance.firings[firing], reason))
+  )
+  lines
+}
 
+fn Theatre.slip_line(self, performance: Performance, slip: Slip) -> Text {
+  claim result.starts_with(if slip.by > 0s { "late " } else { "early " })
+  claim result.contains(@describe(slip.gap.to.place))
+
+  word = if slip.by > 0s { "late" } else { "early" }
+  "{word} {@gap_text(performance, slip.gap)}, usually {span.seconds(slip.gap.length - slip.by)}"
+}
+
+spec fn blame_no_firing(lines: [Text]) -> Bool {
+  every line in lines {
+    not is_about_a_slip(line) and not line.starts_with("unmatched ")
+  }
+}
+
+// Lists the stops, and then the gaps that look like stops.
+fn Theatre.stop_lines(
+  self,
+  performance: Performance,
+  aligned: Alignment,
+  normals: Normals,
+) -> List<Text> {
+  claim blame_no_firing(result)
+
+  var lines = List<Text>()
   for stop in performance.stops.sorted_by(stop => stop.from) {
     length = stop.until.map(until => "for {span.clock(until - stop.from)}") else "and not resumed"
     lines.push("stopped {@timestamp(stop.from)} {length}")
@@ -115,11 +185,6 @@ pub fn Theatre.report(self, name: Str, performance: Performance, normals: Normal
 
   for gap in gaps.measure(@sheet, performance, aligned) {
     if gap.is_hold(@sheet, normals) { lines.push("held {@gap_text(performance, gap)}") }
-  }
-
-  lines.append(@route_lines(performance, aligned))
-  for (firing, reason) in unmatched {
-    lines.push(@unmatched_line(performance.firings[firing], reason))
   }
 
   lines
@@ -132,8 +197,12 @@ fn Theatre.gap_text(self, performance: Performance, gap: Gap) -> Text {
 
 // Says which way the show went through the sheet.
 fn Theatre.route_lines(self, performance: Performance, aligned: Alignment) -> List<Text> {
+  claim blame_no_firing(result)
+
   var lines = List<Text>()
   for choice, played in progress.played_versions(@sheet, aligned) {
+    invariant blame_no_firing(lines)
+
     usual = @sheet.choices[choice][0]
     if played is some(version) and version != usual {
       lines.push("version {version} in place of {usual}, at choice {choice + 1}")
@@ -141,11 +210,15 @@ fn Theatre.route_lines(self, performance: Performance, aligned: Alignment) -> Li
   }
 
   for (from, to) in review.repeats(aligned) {
+    invariant blame_no_firing(lines)
+
     at = @timestamp(performance.firings[to.firing].at)
     lines.push("repeated {at} from {@describe(to.place)}, after {@sheet.places[from.place].cue}")
   }
 
   for run in review.skips(@sheet, aligned) {
+    invariant blame_no_firing(lines)
+
     rest = if run.size > 1 {
       " through {@describe(run[run.size - 1])}, {run.size} cues"
     } else {
