@@ -105,6 +105,46 @@ test "whatever fails, an acknowledged firing is kept, and sending it again adds 
   })
 }
 
+// Counts the lines of a reply that list a firing of this cue.
+fn times_listed(reply: Str, cue: Str) -> Int {
+  reply.lines().count(line => line.contains(" {cue} "))
+}
+
+test "whatever fails while desks report at once, each acknowledged firing counts once" {
+  with_server(() => {
+    expect ask("OPEN friday {evening(3)}") == "OK 0"
+    cues: List<Text> = ["LX 1", "SQ 1", "FLY 1"]
+    reports = List.filled_by(3, i => "FIRED {cues[i]} {evening(3) + 10s * i}")
+
+    // The first report is sent twice at once.
+    answers = simulate(() => tasks.map_index(4, i => send(reports[i % 3], "desk-{i}")))
+    power_loss()
+    start([])
+    kept = ask("FIRINGS", "reader")
+    for i, answer in answers {
+      expect times_listed(kept, cues[i % 3]) <= 1
+      if answer.starts_with("OK ") { expect times_listed(kept, cues[i % 3]) == 1 }
+    }
+
+    for report in reports.reversed() { expect send(report, "again").starts_with("OK ") }
+    expect ask("CLOSE", "reader") == "OK 0"
+    expect ask("REPORT friday", "reader").lines()[2..]
+      == ["firings 3, with 0 unmatched and 0 out of step", "reached FLY 1 (Storm: Gauze out)"]
+  })
+}
+
+test "a report that's sent again after its night has closed is never matched in the next" {
+  with_server(() => {
+    expect ask("OPEN friday {evening(3)}") == "OK 0"
+    fire("LX 1", evening(3))
+    expect ask("CLOSE") == "OK 0"
+    expect ask("OPEN saturday {evening(4)}") == "OK 0"
+    fire("LX 1", evening(3))
+    expect ask("FIRINGS") == "OK 1\nunmatched 2020-01-03T20:00:00+01:00 LX 1 before_opening"
+    expect ask("REPORT friday").contains("\nfirings 1, with 0 unmatched ")
+  })
+}
+
 test "a firing that can't be saved isn't acknowledged" {
   with_server(() => {
     expect ask("OPEN friday") == "OK 0"
