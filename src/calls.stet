@@ -283,6 +283,17 @@ spec fn are_from(members: [Candidate], readings: [Candidate]) -> Bool {
   }
 }
 
+spec fn have_one_place_each(members: [Candidate]) -> Bool {
+  every one in members {
+    one.places.size == 1
+      and every other in members { one.firing != other.firing or one.places == other.places }
+  }
+}
+
+spec fn are_placed_from(members: [Candidate], place_of: Map<Size, Size>) -> Bool {
+  every firing, place in place_of { is_from(members, firing, place) }
+}
+
 // Deals out `turns` to a GO's firings, place by place. Returns the firings in the order of the
 // versions that fit them best, and a reading for each place that they fill in any version.
 fn read_in_order(
@@ -292,20 +303,46 @@ fn read_in_order(
 ) -> (List<Size>, List<Candidate>) {
   claim are_from(members, result.1)
 
+  // The order has each of the GO's firings once.
+  claim every member in members { result.0.has(member.firing) }
+  claim every later in 0..result.0.size {
+    every earlier in 0..later { result.0[earlier] != result.0[later] }
+  }
+
+  // If each cue has one place in the call, the order is the sheet's, whichever desk was ahead.
+  claim if have_one_place_each(members) {
+    every later in 0..result.0.size {
+      every earlier in 0..later {
+        every one in members {
+          every other in members {
+            if one.firing == result.0[earlier] and other.firing == result.0[later] {
+              one.places[0] <= other.places[0]
+            }
+          }
+        }
+      }
+    }
+  }
+
   offers = members.flat_map(member => member.places.map(place => (place, member.firing))).sorted()
   prove every offer in offers { is_from(members, offer.1, offer.0) }
   last_place = Map.of(members, member => (member.firing, member.places[member.places.size - 1]))
 
   var place_of = Map<Size, Size>(), readings = List<Candidate>()
   for passage in offers.chunks_by(((place, _)) => sheet.places[place].branch?.choice) {
-    invariant are_from(members, readings)
+    invariant are_from(members, readings) and are_placed_from(members, place_of)
 
     end = passage[passage.size - 1].0
     var ways = List<Map<Size, Size>>()
     for version in passage.chunks_by(((place, _)) => sheet.places[place].branch) {
+      invariant are_from(members, readings)
+      invariant every each in ways { are_placed_from(members, each) }
+
       prove every offer in version { is_from(members, offer.1, offer.0) }
       var way = copy place_of
       for firings in version.chunks_by(((place, _)) => place) {
+        invariant are_placed_from(members, way) and are_from(members, readings)
+
         (place, firing) = firings.first_where(((_, firing)) => not way.has(firing)) else continue
         readings.push(Candidate { firing, turn: turns[way.size], places: [place] })
         way[firing] = place
@@ -317,6 +354,13 @@ fn read_in_order(
     // A firing that has a later place in the call can wait for it.
     place_of = ways.max_by(way => (way.count((firing, _) => last_place[firing] <= end), way.size))
       else panic("a passage has no version")
+  }
+
+  prove are_placed_from(members, last_place)
+  prove if have_one_place_each(members) {
+    every member in members {
+      (place_of.get(member.firing) else last_place[member.firing]) == member.places[0]
+    }
   }
 
   order = last_place.keys().sorted_by(firing => place_of.get(firing) else last_place[firing])

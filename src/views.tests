@@ -159,6 +159,31 @@ test "a night that goes by the book has nothing to report, whichever desks were 
   expect gaps.lessons(sheet, night, Normals()).size == firings.size - 1
 }
 
+// Returns every order of four things.
+fn orders_of_four() -> List<List<Int>> {
+  List
+    .filled_by(256, n => List.filled_by(4, digit => n >> (2 * digit) & 3))
+    .filter(order => Set.of(order).size == 4)
+}
+
+test "every order of a GO that's given twice, with or without a stop, is one repeat" {
+  sheet = sheet_of("A B C:0 D:0 E:0 F")
+  pause = each("", "stop resume")
+  goes = orders_of_four().map(order => {
+    cues = order.map(index => ["B", "C", "D", "E"][index])
+    "{cues[0]} {cues[1]}:0.02 {cues[2]}:0.02 {cues[3]}:0.02"
+  })
+
+  expect goes.size == 24
+  for first in goes {
+    for again in goes {
+      aligned = alignment.align(sheet, night_of("A {first} {pause} {again} F"))
+      expect review.unmatched(aligned).is_empty()
+      expect review.repeats(aligned).map(((from, to)) => (from.place, to.place)) == [(4, 1)]
+    }
+  }
+}
+
 // ## Quick calls that share cues
 
 // Begins each call at its planned time, and fires its cues `step` apart in the sheet's order.
