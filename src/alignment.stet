@@ -236,6 +236,11 @@ pub fn align(sheet: Sheet, performance: Performance) -> Alignment {
       verdict is :unmatched(_) or alignment.verdicts[index] == verdict
     }
 
+    // This step only makes the proof quicker.
+    prove every place in candidate.places {
+      track.fits(sheet, performance, candidate.firing, place)
+    }
+
     if alignment.verdicts[candidate.firing] is :unmatched(_) {
       alignment.place_out_of_turn(sheet, candidate)
     }
@@ -324,7 +329,6 @@ fn Alignment.along(sheet: Sheet, take verdicts: List<Verdict>, anchors: [Anchor]
 
   var alignment = Alignment { verdicts, anchors, turns: List.filled(verdicts.size, 0) }
   for done, anchor in anchors {
-    invariant alignment.knows_versions(sheet)
     invariant every later in anchors[done..] {
       alignment.is_free(sheet, Slot { pass: later.pass, place: later.place })
     }
@@ -360,6 +364,14 @@ fn Alignment.is_free(self, sheet: Sheet, slot: Slot) -> Bool {
 
 fn Alignment.place_out_of_turn(edit self, sheet: Sheet, candidate: Candidate) {
   claim if (old self).knows_versions(sheet) { @knows_versions(sheet) }
+  claim @anchors == old @anchors and @verdicts.size == (old @verdicts).size
+  claim every firing, verdict in @verdicts {
+    verdict == (old @verdicts)[firing]
+      or (firing == candidate.firing and match verdict {
+        :matched(slot) => candidate.places.has(slot.place)
+        :unmatched(reason) => reason == :fired_again
+      })
+  }
 
   slots = nearby_slots(sheet, @anchors, candidate)
   if slots.first_where(slot => @is_free(sheet, slot)) is some(slot) {

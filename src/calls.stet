@@ -80,8 +80,6 @@ pub fn put_in_order(
   // A burst that fits the sheet as it fired mustn't be lost to GOs that were only imagined in it.
   reread = Set.of(alternatives.map(reading => reading.firing))
   for (start, end) in bursts.find(performance, candidates) {
-    invariant if is_spaced { alternatives.is_empty() }
-
     burst = candidates[start..end]
     if burst.any(each => turn_of[each.firing] != each.firing or reread.has(each.firing)) {
       alternatives.append(read_as_fired(sheet, performance, call_of, crowded, burst))
@@ -89,8 +87,6 @@ pub fn put_in_order(
   }
 
   for edit candidate in candidates {
-    invariant if is_spaced { alternatives.is_empty() and candidates == old candidates }
-
     firing = candidate.firing
     candidate.turn = turn_of[firing]
     if candidate.turn == firing { continue }
@@ -335,9 +331,6 @@ fn read_in_order(
     end = passage[passage.size - 1].0
     var ways = List<Map<Size, Size>>()
     for version in passage.chunks_by(((place, _)) => sheet.places[place].branch) {
-      invariant are_from(members, readings)
-      invariant every each in ways { are_placed_from(members, each) }
-
       prove every offer in version { is_from(members, offer.1, offer.0) }
       var way = copy place_of
       for firings in version.chunks_by(((place, _)) => place) {

@@ -60,11 +60,7 @@ proof fn sorted_count(distances: [Duration], index: Int, limit: Duration) {
 
   claim (distances[index] <= limit) == (distances.count(distance => distance <= limit) > index)
 
-  prove distances == distances[..index] + distances[index..]
-
-  if distances[index] <= limit {
-    prove distances[..index + 1].count(distance => distance <= limit) == index + 1
-  } else {
+  if distances[index] > limit {
     prove distances[index..].count(distance => distance <= limit) == 0
   }
 }

@@ -113,7 +113,6 @@ pub fn slips(
     if normal.deviation(gap.length) is some(by) {
       if earlier is some(slip) and makes_up_for(slip, gap, normals) {
         prove cancel_out(measured[slipped_at], gap, normals)
-        prove is_accounted_for(measured, index, found, normals)
         continue
       }
 

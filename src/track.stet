@@ -227,7 +227,6 @@ fn extend(
   stops = performance.stops.count(stop => stop.from < at)
   var extensions = List<Extension>()
   for done, candidate in same_turn {
-    invariant all_fit(sheet, performance, extensions)
     invariant if same_turn[0].places.size == 1 and done <= 1 { extensions.size == done }
     invariant if same_turn.size == 1 and same_turn[0].places.size == 1 {
       every each in extensions {
@@ -251,12 +250,6 @@ fn extend(
         every each in extensions {
           each.link.visit.firing == same_turn[0].firing
             and each.link.visit.place == same_turn[0].places[0]
-        }
-      }
-
-      invariant every each in extensions {
-        if is_next(sheet, links, tracks, each.link.visit.firing, each.link.visit.place) {
-          extends_leader(tracks, each.link, each.score)
         }
       }
 
@@ -372,20 +365,7 @@ fn anchors_of(sheet: Sheet, links: [Link], track: Track) -> List<Anchor> {
   }
 
   var anchors = List<Anchor>(), pass: Size = 0
-  for left, visit in reverse visits {
-    invariant anchors.size == visits.size - left
-    invariant every index, anchor in anchors {
-      anchor.firing == visits[visits.size - 1 - index].firing
-        and anchor.place == visits[visits.size - 1 - index].place
-    }
-
-    invariant if is_whole and every index in 1..links.size {
-      comes_after(sheet, links[index - 1].visit.place, links[index].visit.place)
-    } {
-      pass == 0 and anchors.all(anchor => anchor.pass == 0)
-    }
-
-    invariant goes_forward(sheet, anchors)
+  for visit in reverse visits {
     invariant if anchors.last() is some(last) { last.pass == pass }
 
     if anchors.last() is some(last) and goes_back(sheet, last.place, visit.place) { pass += 1 }

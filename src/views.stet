@@ -210,15 +210,11 @@ fn Theatre.route_lines(self, performance: Performance, aligned: Alignment) -> Li
   }
 
   for (from, to) in review.repeats(aligned) {
-    invariant blame_no_firing(lines)
-
     at = @timestamp(performance.firings[to.firing].at)
     lines.push("repeated {at} from {@describe(to.place)}, after {@sheet.places[from.place].cue}")
   }
 
   for run in review.skips(@sheet, aligned) {
-    invariant blame_no_firing(lines)
-
     rest = if run.size > 1 {
       " through {@describe(run[run.size - 1])}, {run.size} cues"
     } else {
