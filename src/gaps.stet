@@ -81,6 +81,13 @@ pub fn measure(sheet: Sheet, performance: Performance, alignment: Alignment) -> 
 
   claim every gap in result { joins_matches(gap, alignment) }
 
+  // What decides a hold is the time between the two turns.
+  claim every gap in result {
+    first = performance.firings[alignment.turns[gap.from.firing]]
+    last = performance.firings[alignment.turns[gap.to.firing]]
+    gap.in_order == last.at - first.at
+  }
+
   // No gap that was played is left out.
   claim every from: Match {
     every to: Match {
