@@ -129,6 +129,26 @@ test "a lost report among quick calls that share cues is just a skip" {
   ) == "0 1 2 3 4 5 7 8 9 10 11"
 }
 
+test "a version that fits as it fired beats one that would borrow a cue from the next call" {
+  expect verdicts(
+    "S T version=usual A:0.2 B:0 version=other A:0.5 A:0 end C:0.2 B:0 D:0 Y Z",
+    "S T A:0.5 A:0.02 C:0.18 B:0.02 D:0.02 Y Z",
+  ) == "0 1 4 5 6 7 8 9 10"
+}
+
+test "a crowded call that's given again is a repeat in any order, if its cues are its own" {
+  first = each("A B:0.02 C:0.02", "B C:0.02 A:0.02", "C A:0.02 B:0.02", "C B:0.02 A:0.02")
+  again = each("A C:0.02 D:0.02", "C D:0.02 A:0.02", "D A:0.02 C:0.02", "D C:0.02 A:0.02")
+  found = verdicts("S T A:0.5 B:0 C:0 D:0 E:0.5 F:0 Y", "S T {first} {again} E:0.5 F:0.02 Y")
+  expect found.words().list().sorted().join(" ") == "0 1 2 2' 3 4 4' 5' 6' 7' 8'"
+}
+
+test "a cue's two firings in one GO keep their order, whatever other calls make of them" {
+  sheet = "S T A A:0 B:0 D:0 D A D:0 B:0 C:0 C B A:0 B:0 A:0 B Y Z"
+  expect verdicts(sheet, sheet.replace(":0", ":0.02"))
+    == List.filled_by(19, place => "{place}").join(" ")
+}
+
 test "a call may use a cue twice" {
   expect verdicts("A B C:0 B:0 D:0 E", "A D B:0.1 B:0.1 C:0.1 E") == "0 4 1 3 2 5"
   expect verdicts("A version=x B:0 version=y C:0 end B:0 D:0", "D B:0 C:0 A:0") == "4 3 2 0"

@@ -3,6 +3,7 @@ import ./performance { Firing, Performance, Stop }
 import ./sheet { Cue, Sheet }
 import ./sheet_file
 import ./span
+import ./track { Candidate }
 
 pub fn second(n: Int) -> Moment { Moment.epoch() + 1s * n }
 
@@ -36,6 +37,16 @@ pub fn night_of(outline: Str) -> Performance {
   }
 
   night
+}
+
+// Offers each firing every place for its cue, at its own turn.
+pub fn candidates_in(sheet: Sheet, night: Performance) -> List<Candidate> {
+  places = List.filled_by(sheet.places.size, place => Size(place))
+  List.filled_by(night.firings.size, firing => Candidate {
+    firing,
+    turn: firing,
+    places: places.filter(place => sheet.places[place].cue == night.firings[firing].cue),
+  })
 }
 
 // A small sheet with a choice, a cue that's used three times and two cues that are called together.

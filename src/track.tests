@@ -1,15 +1,6 @@
-import ./samples { Event, generated_night, night_of, sheet_of, tangled_sheet }
+import ./samples { candidates_in, Event, generated_night, night_of, sheet_of, tangled_sheet }
 
 const alphabet = "A B C D E F G H I J K L M N O P Q R S T U V W X Y Z"
-
-fn candidates_in(sheet: Sheet, night: Performance) -> List<Candidate> {
-  places = List.filled_by(sheet.places.size, place => Size(place))
-  List.filled_by(night.firings.size, firing => Candidate {
-    firing,
-    turn: firing,
-    places: places.filter(place => sheet.places[place].cue == night.firings[firing].cue),
-  })
-}
 
 // Gives each firing's place, with a ' for each time that the show had gone back, or "-" if the
 // firing is off the track.
