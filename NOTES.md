@@ -12,9 +12,11 @@
 - **What if a stop begins or ends in the middle of a GO?** Each firing is then `during_stop` or not
   by its own time, and a gap with the stop between its own firings isn't learned (rule 4). So there
   the order of the desks still shows. The same goes for the opening.
-- **Which GO does a shared cue belong to?** If a call uses a cue twice, or calls that share cues are
-  planned within a second of each other, the firings can fit the sheet in several ways. The
-  likeliest is taken, which can depend on their order, and can be wrong.
+- **Which GO does a shared cue belong to?** If a call uses a cue twice, or a cue that's used at
+  several places is in a call that comes within a second of another, as planned or as played, the
+  firings can fit the sheet in several ways. The likeliest is taken, which can depend on their order,
+  and can be wrong. A night that's played exactly by the book, in the sheet's order, is still read
+  correctly.
 
 ## Rules that must always hold
 
@@ -36,7 +38,7 @@ Following the show
 - A late report can change where earlier firings were matched, until the night is closed.
 - A cue that fires out of turn keeps its place if the show is within six cues of it.
 - Versions that have the same cues are told apart by their planned gaps, and not by the order within
-  a call. A tie goes to the usual one.
+  a call. A tie goes to the usual one, unless it's among quick calls and only another fits as fired.
 - A firing more than 5 s ahead of the server's clock is kept, and listed as unmatched.
 - A cue whose report never arrived is listed as skipped.
 
@@ -50,6 +52,9 @@ Calls
   it may be negative.
 - A cue that's further from its call is followed as it fired. So is a call that straggles on, with
   no pause over a second and no one second that has most of its cues.
+- Firings with no pause over a second may be several GOs. If they go straight through a passage in
+  the order that they fired, at gaps within a second of its plan, that reading is weighed too, and
+  wins a tie.
 - If a cue fires twice around one GO, the first firing takes the place, unless the second makes the
   GO fuller, or tighter by more than 0.1 s.
 
@@ -70,6 +75,8 @@ Nights
 - A time can't be in the future. Stops can't overlap, or begin before the opening.
 - A night can't be closed during a stop. After the close, its report and timings are kept and its
   single firings aren't. A stop that's remembered later can only be dealt with by `FORGET`.
+- A report that's sent again after its night has closed is kept by the next night, if one is open,
+  and listed there as `before_opening`.
 - A sheet that's changed during a night applies to all of that night.
 
 Limits

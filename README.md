@@ -99,30 +99,67 @@ is unmatched because it's `not_in_sheet`, `fired_again`, `out_of_place`, `during
 
 ## What's proved, and what's only tested
 
-Proved, for every sheet and every night:
-- Each firing matches at most one place, and that place is for the cue that was fired.
-- The list of unmatched firings has every firing that matches no place, and no others.
-- No gap that a night offers for learning has any part of an announced stop in it.
+The proofs cover every sheet and every night. They start from a report or a command that has been
+parsed, and end at the lines of a reply. They take the store's word that it keeps what it's given.
+
+### Proved
+
+Matching
+- Each firing matches at most one place, and that place is for the cue that was fired. No two firings
+  share a place on one pass through the sheet, and no pass mixes the versions of a choice.
+- A firing that's called `not_in_sheet`, `before_opening`, `clock_ahead` or `during_stop` really is,
+  and one that is never matches a place.
+- A night that goes straight through the sheet from its top has every firing at its own place, however
+  slow its scenes, if its cues are each used once and fire over a second apart. Other nights are only
+  tested.
+- If a GO's cues each have one place in the call, they're put in the sheet's order, whichever desk was
+  ahead. Finding the GOs, and following the show in that order, is only tested.
+
+Timings
+- No command saves a timing that has any part of an announced stop in it.
+- A gap between two neighboring matches is offered for learning unless it has a stop in it or is held,
+  and only one that's over a minute too long is held. On a GO, stops and holds also go by the turns
+  that its firings traded, which are only tested.
+- `CLOSE` saves a timing for each gap that was offered, and nothing else. `FORGET` takes out that
+  night's timings and no others. A gap's normal comes from its own saved timings alone.
+- A gap is steady just when it has five timings, and two in three are within 0.5 s or 5% of its
+  typical length, which is within their range. A tolerance is at least 0.5 s, and at most 2 s or a
+  fifth of that length.
 - A cue is listed as out of step only if its own distance from the cue before it in the sheet is
   outside a steady gap's tolerance. So a slow scene can't list a later cue that keeps its usual
   distance.
-- A gap isn't steady with fewer than five timings, a tolerance is at least half a second, and a
-  typical length is within the range of the timings.
-- While cues are still to come, the forecast is never in the past.
+- Every such cue is listed, unless its gap has a stop in it or is held, or it only gets back in step
+  after a cue that's listed just before it.
 
-Checked as it runs: no two firings share a place on one pass through the sheet, no pass mixes the
-versions of a choice, a saved firing stays until its night is closed, and a closed report never
-changes.
+Saving
+- A desk hears `OK` only after its firing has been saved. While a night is open, a report is only
+  turned away for want of room, or if saving fails. One that's sent again changes nothing, and the
+  night that's followed has each saved firing once.
+- No command removes or edits a firing before its night is closed, leaves one for the next night,
+  takes back a stop, ends a night without a report, or changes a closed report. These are also checked
+  at every save.
 
-Only tested:
-- That the place is the *right* one, that the cues which were out of step are found, and the
-  forecast's value. In made-up months of a 400-cue show, every firing was placed correctly, every
-  planted late cue after the tenth night was found, and there was less than one false alarm a night.
-  It hasn't met real desks.
+Replies
+- Tonight's `REPORT` has a line for each cue that's out of step and each unmatched firing, and no
+  others of those kinds. `CLOSE` keeps it as it read just before.
+- `FIRINGS` has one line for each firing, with its place or its reason.
+- `WHERE` gives the place, the next cue and the finish that were worked out. The place is for a cue
+  that has fired, the next cue is further on, and while there is one the finish isn't in the past.
+
+### Only tested
+
+- That the place is the *right* one on other nights, the choice between `fired_again` and
+  `out_of_place`, the repeats, skips and versions in a report, and the forecast's value. In made-up
+  months of a 400-cue show, every firing was placed correctly, every planted late cue after the tenth
+  night was found, and there was less than one false alarm a night. It hasn't met real desks.
+- That a night which is played exactly by the book is read that way, even if its calls share cues and
+  come a fraction of a second apart.
 - That the order of the desks on one GO makes no difference. NOTES.md has the cases where it can.
 - Guessing at stops that nobody announced. A short one is taken for a slow scene, and is learned.
-- Saving the timings and looking them up again, and the wording of replies.
-- That acknowledged firings survive crashes, power failures and a bad disk, and count once.
+- That the typical length is the median of the last 20 nights, and that a gap is still known after the
+  sheet is edited.
+- Reading the sheet, reports and commands, the rest of each line's wording, and sending a reply.
+- That acknowledged firings survive crashes, power failures and a bad disk.
 - The largest night, of 20,000 firings on a 5,000-cue sheet. A query takes under 0.1 s, or about
   1.5 s if every cue is used a hundred times. If all of those uses are in calls, it takes up to 4 s
-  and 700 MB, and `CLOSE` takes twice as long.
+  and about 700 MB, and `CLOSE` takes twice as long.
