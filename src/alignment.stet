@@ -236,9 +236,20 @@ pub fn align(sheet: Sheet, performance: Performance) -> Alignment {
       verdict is :unmatched(_) or alignment.verdicts[index] == verdict
     }
 
-    // This step only makes the proof quicker.
+    // These steps only make the proof quicker.
     prove every place in candidate.places {
       track.fits(sheet, performance, candidate.firing, place)
+    }
+
+    // A firing that has a place on offer is for the track to judge.
+    prove if candidate.places.first() is some(place) {
+      track.fits(sheet, performance, candidate.firing, place)
+        and is_true_of(
+          :unmatched(:fired_again),
+          performance.firings[candidate.firing],
+          sheet,
+          performance,
+        )
     }
 
     if alignment.verdicts[candidate.firing] is :unmatched(_) {
@@ -369,7 +380,7 @@ fn Alignment.place_out_of_turn(edit self, sheet: Sheet, candidate: Candidate) {
     verdict == (old @verdicts)[firing]
       or (firing == candidate.firing and match verdict {
         :matched(slot) => candidate.places.has(slot.place)
-        :unmatched(reason) => reason == :fired_again
+        :unmatched(reason) => reason == :fired_again and not candidate.places.is_empty()
       })
   }
 

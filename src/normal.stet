@@ -59,10 +59,6 @@ proof fn sorted_count(distances: [Duration], index: Int, limit: Duration) {
   require distances.is_sorted() and 0 <= index < distances.size
 
   claim (distances[index] <= limit) == (distances.count(distance => distance <= limit) > index)
-
-  if distances[index] > limit {
-    prove distances[index..].count(distance => distance <= limit) == 0
-  }
 }
 
 fn median(lengths: [Duration]) -> Duration {

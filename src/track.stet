@@ -242,16 +242,8 @@ fn extend(
     }
 
     first_turn = first_turns.get_or_insert(candidate.firing, turn)
-    spec earlier = extensions.size
-    for offered, place in candidate.places {
+    for place in candidate.places {
       invariant all_fit(sheet, performance, extensions)
-      invariant extensions.size == earlier + offered
-      invariant if same_turn.size == 1 and same_turn[0].places.size == 1 {
-        every each in extensions {
-          each.link.visit.firing == same_turn[0].firing
-            and each.link.visit.place == same_turn[0].places[0]
-        }
-      }
 
       visit = Visit { firing: candidate.firing, turn, place, at, stops }
       (link, score) = best_extension(sheet, links, tracks, visit, first_turn)
