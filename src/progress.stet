@@ -16,6 +16,13 @@ pub fn position(sheet: Sheet, performance: Performance, normals: Normals, now: M
       and if result.next is some(place) { place > latest.place }
   }
 
+  // It's only waiting if the track is empty, and only finished if its route goes no further.
+  spec matched = alignment.align(sheet, performance)
+  claim (result.current is none) == matched.anchors.is_empty()
+  claim (result.next is none) == every place in route(sheet, matched) {
+    result.current is some(latest) and place <= latest.place
+  }
+
   // While a cue is still to come, the finish isn't in the past.
   claim if result.next is not none { result.finish >= now }
 
