@@ -1,5 +1,5 @@
 import ./alignment
-import ./samples { night_of, sheet_of }
+import ./samples { night_of, second, sheet_of }
 
 fn current_cue(sheet_outline: Str, night_outline: Str) -> Text {
   sheet = sheet_of(sheet_outline)
@@ -33,4 +33,14 @@ test "a version that was played is expected again, and otherwise the usual one i
 test "a version with no cues is told by the cues around it" {
   expect route_after("A D") == "A D Z F"
   expect route_after("A B D") == "A B C D E F"
+}
+
+test "another role's principal doesn't send an understudy home" {
+  sheet = sheet_of("""
+    A version=principal B version=anna X end
+    version=principal C version=tom Y end
+    D version=principal E version=anna Z end
+    """)
+  found = position(sheet, night_of("A X C D"), Normals(), second(40))
+  expect found.next.map(place => sheet.places[place].cue.number) == "Z"
 }
