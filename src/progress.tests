@@ -44,3 +44,25 @@ test "another role's principal doesn't send an understudy home" {
   found = position(sheet, night_of("A X C D"), Normals(), second(40))
   expect found.next.map(place => sheet.places[place].cue.number) == "Z"
 }
+
+type Role = Int where 0 <= it <= 2
+
+test "whoever has been seen in a role is expected in the rest of its choices" (
+  roles: List<Role>,
+  is_covered: [Bool; 3],
+) {
+  var outline = "TOP", cues: List<Text> = ["TOP"]
+  for choice, role in roles.first_items(12) {
+    outline.add(" version=principal P{choice} version=cover{role} U{choice} end")
+    cues.push(if is_covered[role] { "U{choice}" } else { "P{choice}" })
+  }
+
+  sheet = sheet_of(outline)
+  for played in 0..cues.size {
+    expected = route(sheet, alignment.align(sheet, night_of(cues[..played + 1].join(" "))))
+    for choice, role in roles.first_items(12) {
+      cue = if roles[..played].has(role) { cues[choice + 1] } else { "P{choice}" }
+      expect sheet.places[expected[choice + 1]].cue.number == cue
+    }
+  }
+}
