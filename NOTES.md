@@ -39,6 +39,7 @@ Following the show
 - A cue that fires out of turn keeps its place if the show is within six cues of it.
 - Versions that have the same cues are told apart by their planned gaps, and not by the order within
   a call. A tie goes to the usual one, unless it's among quick calls and only another fits as fired.
+- An understudy who has been seen is expected until a later choice that offers them goes another way.
 - A firing more than 5 s ahead of the server's clock is kept, and listed as unmatched.
 - A cue whose report never arrived is listed as skipped.
 

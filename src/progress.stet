@@ -92,15 +92,28 @@ fn version_without_cues(sheet: Sheet, choice: Size) -> Word? {
   )
 }
 
+// Returns the versions that were played at the latest known choice to offer them, in the sheet's
+// order. A choice says nothing about a name that it doesn't have.
+fn cast_of(sheet: Sheet, played: [Word?]) -> List<Word> {
+  var cast = List<Word>()
+  for choice, names in sheet.choices {
+    version = played[choice] else continue
+    cast.retain(name => not names.has(name))
+    cast.push(version)
+  }
+
+  cast
+}
+
 // Returns tonight's places, from the top of the show to its end. An understudy is usually on for
-// the whole night, so a choice that's unknown takes the latest version that was played under one of
-// its names. Failing that, it takes its usual version.
+// the whole night, so a choice that's unknown takes one of its other versions if that's in the
+// cast. Failing that, it takes its usual version, whose name other roles may share.
 pub fn route(sheet: Sheet, alignment: Alignment) -> List<Size> {
   played = played_versions(sheet, alignment)
-  cast = played.filter_map(version => version)
+  cast = cast_of(sheet, played)
   var versions = List<Word>()
   for choice, names in sheet.choices {
-    versions.push(played[choice] else cast.last_where(name => names.has(name)) else names[0])
+    versions.push(played[choice] else cast.last_where(name => names[1..].has(name)) else names[0])
   }
 
   var places = List<Size>()

@@ -30,6 +30,11 @@ test "a version that was played is expected again, and otherwise the usual one i
   expect route_after("A B stop resume X") == "A X D Y F"
 }
 
+test "a principal who comes back is expected again" {
+  sheet = sheet_of("version=principal P version=understudy U end ".repeat(3))
+  expect route(sheet, alignment.align(sheet, night_of("U P"))) == [1, 2, 4]
+}
+
 test "a version with no cues is told by the cues around it" {
   expect route_after("A D") == "A D Z F"
   expect route_after("A B D") == "A B C D E F"
