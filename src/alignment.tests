@@ -44,6 +44,12 @@ test "a cue from the version that isn't being played has no place" {
   expect verdicts(sheet, "A X C:1 Y D") == "0 3 out_of_place 4 5"
 }
 
+test "a version that isn't played puts no distance between the cues around it" {
+  sheet = "A version=long F G H I J K L M N O P Q version=short X Y end B C D"
+  expect verdicts(sheet, "A X B C Y:1 D") == "0 13 15 16 14 17"
+  expect verdicts(sheet, "A X Y C:20") == "0 13 14 16"
+}
+
 test "a firing that isn't part of the show says why" {
   var night = night_of("A A WORKERS stop B resume B C")
   night.opened = second(15)
