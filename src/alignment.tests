@@ -1,3 +1,4 @@
+import random
 import ./samples { Event, generated_night, night_of, second, sheet_of, tangled_sheet }
 
 const alphabet = "A B C D E F G H I J K L M N O P Q R S T U V W X Y Z"
@@ -158,4 +159,55 @@ test "a cue's two firings in one GO keep their order, whatever other calls make 
 test "a call may use a cue twice" {
   expect verdicts("A B C:0 B:0 D:0 E", "A D B:0.1 B:0.1 C:0.1 E") == "0 4 1 3 2 5"
   expect verdicts("A version=x B:0 version=y C:0 end B:0 D:0", "D B:0 C:0 A:0") == "4 3 2 0"
+}
+
+// ## Choices of any shape
+
+// Returns a sheet whose cues are named for their places, and one way through it. A version has up
+// to fourteen cues, or none, and a choice may be anywhere.
+fn draw_route(edit rng: random.Rng) -> (Sheet, List<Size>) {
+  var outline = "", route = List<Size>(), place: Size = 0
+  for _ in 0..1 + rng.below(5) {
+    versions = 1 + rng.below(3)
+    played = rng.below(versions)
+    for version in 0..versions {
+      if versions > 1 { outline.add("version=v{version} ") }
+      for _ in 0..[0, 1, 2, 9, 14][rng.below(5)] {
+        outline.add("C{place} ")
+        if version == played { route.push(place) }
+        place += 1
+      }
+    }
+
+    if versions > 1 { outline.add("end ") }
+  }
+
+  (sheet_of("{outline} C{place}"), route + [place])
+}
+
+// Each firing is a place, and the second at which its cue fires.
+fn are_all_matched(sheet: Sheet, fired: [(Size, Int)]) -> Bool {
+  firings = fired.sorted_by(((_, at)) => at).map(((place, at)) => {
+    Firing { cue: sheet.places[place].cue, at: second(at), heard: second(at) }
+  })
+
+  align(sheet, Performance { opened: second(0), firings, stops: [] }).verdicts
+    .all(verdict => verdict is :matched(slot) and slot.pass == 0)
+}
+
+test "a late cue or some lost reports leave no firing unmatched, whatever isn't played" (
+  seed: u32,
+) {
+  var rng = random.new(seed)
+  (sheet, route) = draw_route(edit rng)
+  on_time = List.filled_by(route.size, turn => (route[turn], 10 * turn))
+  for turn in 1..route.size {
+    var late = copy on_time
+    late[turn].1 += 10 * (1 + rng.below(6)) + 5
+    expect are_all_matched(sheet, late)
+
+    // The show is followed from the first report that does arrive.
+    last_heard = rng.below(turn)
+    expect are_all_matched(sheet, on_time[..last_heard + 1] + [on_time[turn]])
+  }
 }
