@@ -37,6 +37,7 @@ Following the show
   enough just after a stop, or if there has been time to play half of the cues that it passes.
 - A late report can change where earlier firings were matched, until the night is closed.
 - A cue that fires out of turn keeps its place if the show is within six cues of it.
+- A distance across a choice counts its shortest version, in cues and in time.
 - Versions that have the same cues are told apart by their planned gaps, and not by the order within
   a call. A tie goes to the usual one, unless it's among quick calls and only another fits as fired.
 - An understudy who has been seen is expected until a later choice that offers them goes another way.

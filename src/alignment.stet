@@ -401,7 +401,8 @@ fn nearby_slots(sheet: Sheet, anchors: [Anchor], candidate: Candidate) -> List<S
   var nearby = List<(Int, Slot)>()
   for anchor in anchors[max(next - 1, 0)..].first_items(if next == 0 { 1 } else { 2 }) {
     for place in candidate.places {
-      distance = (sheet.places[place].step - sheet.places[anchor.place].step).abs()
+      (first, last) = (min(place, anchor.place), max(place, anchor.place))
+      distance = sheet.places[first].distance_to(sheet.places[last]).steps.abs()
       if distance <= max_steps_out_of_turn {
         nearby.push((distance, Slot { pass: anchor.pass, place }))
       }

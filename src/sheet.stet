@@ -14,6 +14,17 @@ pub Cue is Shown {
 // in `Sheet.choices`.
 pub data Branch { choice: Size, version: Word }
 
+// A number of steps from one cue to the next, and the time that's planned for them.
+pub data Distance { steps: Int = 0, time: Duration = 0s }
+
+pub fn Distance.plus(self, other: Distance) -> Distance {
+  Distance { steps: @steps + other.steps, time: @time + other.time }
+}
+
+pub fn Distance.minus(self, other: Distance) -> Distance {
+  Distance { steps: @steps - other.steps, time: @time - other.time }
+}
+
 // One cue line of the sheet. Other modules refer to it by its position in `Sheet.places`.
 pub data Place {
   // The cue, its version, and how often that version used it before. This stays the same when other
@@ -27,10 +38,14 @@ pub data Place {
   planned: Duration,    // The planned gap since the cue before.
   follows: List<Size>,  // The places that can come just before. After a choice there are several.
 
-  // How many cues, and how much planned time, lie between the top of the show and this place. Both
-  // count the longest version of each earlier choice.
-  step: Size,
-  offset: Duration,
+  from_top: Distance,  // This counts the shortest version of each earlier choice.
+  detour: Distance,    // How much longer this place's version is than the shortest of its choice.
+}
+
+// Returns the shortest way to a later place.
+pub fn Place.distance_to(self, later: Place) -> Distance {
+  direct = later.from_top.minus(@from_top)
+  if @branch?.choice == later.branch?.choice { direct } else { direct.plus(@detour) }
 }
 
 // Rivals are in different versions of one choice, so one run through the show can't have both.

@@ -1,5 +1,5 @@
 // Reads a cue sheet from its text. README.md describes the format.
-import ./sheet { Branch, Cue, Place, Sheet, Word }
+import ./sheet { Branch, Cue, Distance, Place, Sheet, Word }
 import ./span
 
 pub const max_bytes = 1 << 20
@@ -26,7 +26,7 @@ pub table Problem  | message: Literal {
 pub data BadSheet { line_number: Int, problem: Problem }
 
 // The point in the show at which the next cue would be added.
-type Tip { follows: List<Size> = [], step: Size = 0, offset: Duration = 0s }
+type Tip { follows: List<Size> = [], from_top: Distance = Distance {} }
 
 // A choice that hasn't reached its `end`. Each version begins at `start`, in `scene`, and
 // `finishes` has the tips of the versions before the current one.
@@ -89,7 +89,7 @@ fn Reader.add_place(edit self, cue: Cue, planned: Duration, note: Str) fails Pro
 
   branch = @branch()
   earlier_uses = uses.count(place => place.branch?.version == branch?.version)
-  Tip { follows, step, offset } = @tip
+  Tip { follows, from_top } = @tip
   @places.push(Place {
     identity: "{cue} {earlier_uses} {branch?.version else ""}",
     cue,
@@ -98,11 +98,14 @@ fn Reader.add_place(edit self, cue: Cue, planned: Duration, note: Str) fails Pro
     branch,
     planned,
     follows,
-    step,
-    offset: offset + planned,
+    from_top: from_top.plus(Distance { time: planned }),
+    detour: Distance {},
   })
 
-  @tip = Tip { follows: [@places.size - 1], step: step + 1, offset: offset + planned }
+  @tip = Tip {
+    follows: [@places.size - 1],
+    from_top: from_top.plus(Distance { steps: 1, time: planned }),
+  }
 }
 
 fn Reader.branch(self) -> Branch? {
@@ -125,10 +128,18 @@ fn Reader.begin_version(edit self, name: Word) fails Problem {
 fn Reader.end_choice(edit self) fails Problem {
   choice = @choice else fail :stray_end
   if choice.versions.size < 2 { fail :lone_version }
+  finishes = choice.finishes + [@tip]
   for finish in choice.finishes {
     @tip.follows.extend(finish.follows)
-    @tip.step = max(@tip.step, finish.step)
-    @tip.offset = max(@tip.offset, finish.offset)
+    @tip.from_top.steps = min(@tip.from_top.steps, finish.from_top.steps)
+    @tip.from_top.time = min(@tip.from_top.time, finish.from_top.time)
+  }
+
+  for edit place in @places {
+    if place.branch is some(branch) and branch.choice == @choices.size {
+      version = choice.versions.find(branch.version) else panic("a version wasn't begun")
+      place.detour = finishes[version].from_top.minus(@tip.from_top)
+    }
   }
 
   @tip.follows.sort()

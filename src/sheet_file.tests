@@ -26,8 +26,11 @@ test "each version starts from the cue before the choice, and leads to the cue a
   (places, choices) = (parsed.places, parsed.choices)
   expect choices == [["principal", "understudy", "cut"]]
   expect places.map(place => place.follows) == [[], [0], [1], [0], [0, 2, 3]]
-  expect places.map(place => place.step) == [0, 1, 2, 1, 3]
-  expect places.map(place => place.offset) == [0s, 4.5s, 64.5s, 10s, 66.5s]
+  expect places.map(place => place.from_top.steps) == [0, 1, 2, 1, 1]
+  expect places.map(place => place.from_top.time) == [0s, 4.5s, 64.5s, 10s, 2s]
+  expect places[1].distance_to(places[2]) == Distance { steps: 1, time: 1m }
+  expect places[1].distance_to(places[4]) == Distance { steps: 2, time: 62s }
+  expect places[3].distance_to(places[4]) == Distance { steps: 1, time: 2s }
   expect places[2].scene == "The dream" and places[3].scene == "Act 1: the well"
 }
 

@@ -106,7 +106,7 @@ fn goes_back(sheet: Sheet, from: Size, to: Size) -> Bool {
 fn cut_cost(skipped: Size) -> Int { min(skip_cost + cost_per_cut_cue * skipped, jump_cost) }
 
 fn start_cost(first: Place) -> Int {
-  if first.follows.is_empty() { 0 } else { cut_cost(first.step) }
+  if first.follows.is_empty() { 0 } else { cut_cost(Size(first.from_top.steps)) }
 }
 
 fn move_cost(sheet: Sheet, from: Visit, to: Visit) -> Int {
@@ -129,8 +129,9 @@ fn move_cost(sheet: Sheet, from: Visit, to: Visit) -> Int {
 
   // If there was time to play the cues in between, their desk has probably just gone quiet. That
   // has to be cheap, or one dead desk would leave the others' firings unmatched.
-  skipped = Size(target.step - origin.step - 1)
-  had_time = was_stopped or elapsed * 2 >= target.offset - origin.offset
+  distance = origin.distance_to(target)
+  skipped = Size(distance.steps - 1)
+  had_time = was_stopped or elapsed * 2 >= distance.time
   if had_time { skip_cost + min(skipped, skip_cost) } else { cut_cost(skipped) }
 }
 
