@@ -30,6 +30,16 @@ test "the report has a line for everything that went differently" {
     """
 }
 
+test "a night that leaves out an optional overture goes by the book" {
+  sheet = sheet_of("version=overture O P Q R S T U V version=cut end A B")
+  theatre = Theatre { sheet, zone: zone.Zone.new_utc() }
+  expect theatre.report("friday", night_of("A"), Normals())[1..] == [
+    "firings 1, with 0 unmatched and 0 out of step",
+    "version cut in place of overture, at choice 1",
+    "reached LX A",
+  ]
+}
+
 // ## The order of the desks on one GO
 
 // Returns the outline of a few cues, most of which are called with the one before. Each name is
