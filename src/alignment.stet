@@ -171,7 +171,7 @@ spec fn plays_plainly(performance: Performance, sheet: Sheet, route: [Size]) -> 
           (place.cue == firing.cue) == (position == route[index])
         }
     })
-    and (route.is_empty() or sheet.places[route[0]].follows.is_empty())
+    and (route.is_empty() or sheet.places[route[0]].can_open_show())
     and (every index in 1..route.size { track.comes_after(sheet, route[index - 1], route[index]) })
     and every later in 0..firings.size {
       every earlier in 0..later { firings[later].at - firings[earlier].at > 1s }

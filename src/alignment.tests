@@ -1,5 +1,5 @@
 import random
-import ./samples { Event, generated_night, night_of, second, sheet_of, tangled_sheet }
+import ./samples { draw_route, Event, generated_night, night_of, second, sheet_of, tangled_sheet }
 
 const alphabet = "A B C D E F G H I J K L M N O P Q R S T U V W X Y Z"
 
@@ -162,28 +162,6 @@ test "a call may use a cue twice" {
 }
 
 // ## Choices of any shape
-
-// Returns a sheet whose cues are named for their places, and one way through it. A version has up
-// to fourteen cues, or none, and a choice may be anywhere.
-fn draw_route(edit rng: random.Rng) -> (Sheet, List<Size>) {
-  var outline = "", route = List<Size>(), place: Size = 0
-  for _ in 0..1 + rng.below(5) {
-    versions = 1 + rng.below(3)
-    played = rng.below(versions)
-    for version in 0..versions {
-      if versions > 1 { outline.add("version=v{version} ") }
-      for _ in 0..[0, 1, 2, 9, 14][rng.below(5)] {
-        outline.add("C{place} ")
-        if version == played { route.push(place) }
-        place += 1
-      }
-    }
-
-    if versions > 1 { outline.add("end ") }
-  }
-
-  (sheet_of("{outline} C{place}"), route + [place])
-}
 
 // Each firing is a place, and the second at which its cue fires.
 fn are_all_matched(sheet: Sheet, fired: [(Size, Int)]) -> Bool {

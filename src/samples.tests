@@ -1,4 +1,5 @@
 // Helpers for writing sheets and nights in tests.
+import random
 import ./performance { Firing, Performance, Stop }
 import ./sheet { Cue, Sheet }
 import ./sheet_file
@@ -52,6 +53,28 @@ pub fn candidates_in(sheet: Sheet, night: Performance) -> List<Candidate> {
 // A small sheet with a choice, a cue that's used three times and two cues that are called together.
 pub fn tangled_sheet() -> Sheet {
   sheet_of("A B:60 version=usual C A version=other D B end E:200 A F:0")
+}
+
+// Returns a sheet whose cues are named for their places, and one way through it. A version has up
+// to fourteen cues, or none, and a choice may be anywhere.
+pub fn draw_route(edit rng: random.Rng) -> (Sheet, List<Size>) {
+  var outline = "", route = List<Size>(), place: Size = 0
+  for _ in 0..1 + rng.below(5) {
+    versions = 1 + rng.below(3)
+    played = rng.below(versions)
+    for version in 0..versions {
+      if versions > 1 { outline.add("version=v{version} ") }
+      for _ in 0..[0, 1, 2, 9, 14][rng.below(5)] {
+        outline.add("C{place} ")
+        if version == played { route.push(place) }
+        place += 1
+      }
+    }
+
+    if versions > 1 { outline.add("end ") }
+  }
+
+  (sheet_of("{outline} C{place}"), route + [place])
 }
 
 // `letter` counts from A, so the last isn't in the tangled sheet.

@@ -42,6 +42,9 @@ pub data Place {
   detour: Distance,    // How much longer this place's version is than the shortest of its choice.
 }
 
+// No cue has to come before it. Each choice ahead of it has a version with no cues.
+pub fn Place.can_open_show(self) -> Bool { @from_top.steps == 0 }
+
 // Returns the shortest way to a later place.
 pub fn Place.distance_to(self, later: Place) -> Distance {
   direct = later.from_top.minus(@from_top)

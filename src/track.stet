@@ -64,13 +64,17 @@ pub spec fn comes_after(sheet: Sheet, from: Size, to: Size) -> Bool {
     and not sheet.places[to].is_rival_of(sheet.places[from])
 }
 
+spec fn is_at_top(sheet: Sheet, place: Size) -> Bool {
+  place < sheet.places.size and sheet.places[place].can_open_show()
+}
+
 // Every firing is a candidate at its own turn, with just one place. Those places go straight
 // through the sheet from its top.
 pub spec fn go_straight(sheet: Sheet, candidates: [Candidate]) -> Bool {
   (every index, each in candidates {
     each.firing == index and each.turn == index and each.places.size == 1
   })
-    and (candidates.is_empty() or sheet.places.get(candidates[0].places[0])?.follows.size == 0)
+    and (candidates.is_empty() or is_at_top(sheet, candidates[0].places[0]))
     and every index in 1..candidates.size {
       comes_after(sheet, candidates[index - 1].places[0], candidates[index].places[0])
     }

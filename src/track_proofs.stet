@@ -43,7 +43,7 @@ spec fn is_next(sheet: Sheet, links: [Link], tracks: [Track], firing: Size, plac
     and links.all(link => link.visit.firing != firing)
     and match links.last() {
       some(last) => comes_after(sheet, last.visit.place, place)
-      none => sheet.places.get(place)?.follows.size == 0
+      none => is_at_top(sheet, place)
     }
 }
 

@@ -1,7 +1,7 @@
 import random
 import ./history { History }
 import ./performance { Stop }
-import ./samples { night_of, second, sheet_of }
+import ./samples { draw_route, night_of, second, sheet_of }
 import ./sheet_file
 
 test "the report has a line for everything that went differently" {
@@ -38,6 +38,13 @@ test "a night that leaves out an optional overture goes by the book" {
     "version cut in place of overture, at choice 1",
     "reached LX A",
   ]
+}
+
+test "any way through a sheet is found, and has no skips" (seed: u32) {
+  var rng = random.new(seed)
+  (sheet, route) = draw_route(edit rng)
+  aligned = alignment.align(sheet, night_of(route.map(place => "C{place}").join(" ")))
+  expect progress.route(sheet, aligned) == route and review.skips(sheet, aligned).is_empty()
 }
 
 // ## The order of the desks on one GO
