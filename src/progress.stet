@@ -63,8 +63,14 @@ pub fn played_versions(sheet: Sheet, alignment: Alignment) -> List<Word?> {
   var played: List<Word?> = List.filled(sheet.choices.size, none)
   matches = alignment.in_sheet_order()
   for index, latest in matches {
-    if index > 0 and latest.comes_right_after(matches[index - 1], sheet) {
-      for choice in choices_between(sheet, matches[index - 1].place, latest.place) {
+    before: Match? = if index > 0 { matches[index - 1] } else { none }
+    is_next = match before {
+      some(other) => latest.comes_right_after(other, sheet)
+      none => sheet.places[latest.place].can_open_show()
+    }
+
+    if is_next {
+      for choice in choices_between(sheet, before?.place, latest.place) {
         played[choice] = version_without_cues(sheet, choice)
       }
     }
@@ -75,12 +81,13 @@ pub fn played_versions(sheet: Sheet, alignment: Alignment) -> List<Word?> {
   played
 }
 
-// Returns the choices that lie wholly between two places.
-fn choices_between(sheet: Sheet, first: Size, last: Size) -> List<Size> {
-  var choices = sheet.places[first + 1..last].filter_map(place => place.branch?.choice)
+// Returns the choices that lie wholly between two places. With no first, that's from the top.
+fn choices_between(sheet: Sheet, first: Size?, last: Size) -> List<Size> {
+  var choices = sheet.places[(first else 0)..last].filter_map(place => place.branch?.choice)
   choices.dedup()
   choices.filter(choice => {
-    choice != sheet.places[first].branch?.choice and choice != sheet.places[last].branch?.choice
+    choice != sheet.places[last].branch?.choice
+      and not (first is some(place) and sheet.places[place].branch?.choice == choice)
   })
 }
 

@@ -110,7 +110,7 @@ fn goes_back(sheet: Sheet, from: Size, to: Size) -> Bool {
 fn cut_cost(skipped: Size) -> Int { min(skip_cost + cost_per_cut_cue * skipped, jump_cost) }
 
 fn start_cost(first: Place) -> Int {
-  if first.follows.is_empty() { 0 } else { cut_cost(Size(first.from_top.steps)) }
+  if first.can_open_show() { 0 } else { cut_cost(Size(first.from_top.steps)) }
 }
 
 fn move_cost(sheet: Sheet, from: Visit, to: Visit) -> Int {
