@@ -508,3 +508,14 @@ test "a call of eight may fire in reverse" {
     expect findings() == "firings 12, with 0 unmatched and 0 out of step\nreached LX 7"
   })
 }
+
+// ## Reports that have the same time
+
+test "a chase from a desk that reports whole seconds isn't a repeat" {
+  with_show("LX 7 0\nLX 8 10\nLX 9 0.2\nLX 10 0.2\nLX 11 0.2\nLX 12 10\nLX 13 10", "UTC0", () => {
+    play_calls([(7, 0, "LX"), (8, 10, "LX"), (9, 10, "LX"), (10, 10, "LX"), (11, 10, "LX")])
+    fire("LX 12", curtain_up() + 20s)
+    fire("LX 13", curtain_up() + 30s)
+    expect findings() == "firings 7, with 0 unmatched and 0 out of step\nreached LX 13"
+  })
+}
