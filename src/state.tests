@@ -1,3 +1,4 @@
+import random
 import zone
 import ./samples { second, sheet_of }
 
@@ -45,6 +46,36 @@ test "neither the order of reports nor their repeats change the night" (
   firings = once.performance().firings
   expect firings == jumbled.performance().firings
   expect firings.size == Set.of(reports).size and firings.map(firing => firing.at).is_sorted()
+}
+
+// The names are in no order. A flash may come anywhere, but never twice in one second.
+fn draw_quick_sheet(edit rng: random.Rng) -> Text {
+  var numbers = List.filled_by(30, number => number), outline = "TOP"
+  rng.shuffle(edit numbers)
+  for number in numbers {
+    outline.add(" {number}:{["0", "0.1", "0.2", "0.2", "0.5", "10"][rng.below(6)]}")
+    if rng.below(8) == 0 { outline.add(" FLASH:0.1 AFTER{number}:2") }
+  }
+
+  outline
+}
+
+test "a night that goes by the book is read that way, however coarse its desks' clocks" (
+  seed: u32,
+) {
+  var rng = random.new(seed), state = opened_state(), elapsed = 0s
+  show = Theatre { ..theatre(), sheet: sheet_of(draw_quick_sheet(edit rng)) }
+  tick = each(1, 100, 1_000)
+  for place in show.sheet.places {
+    elapsed += place.planned
+    at = second(0) + 1ms * (elapsed.ms() / tick * tick)
+    expect state.add_firing(place.cue, at, at) == :saved
+  }
+
+  expect state.report_so_far(show)[1..] == [
+    "firings {show.sheet.places.size}, with 0 unmatched and 0 out of step",
+    "reached {show.sheet.places[show.sheet.places.size - 1].cue}",
+  ]
 }
 
 test "a desk that chatters leaves room for the others, until the night is full" {
