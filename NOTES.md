@@ -35,6 +35,8 @@
 Following the show
 - One stray firing doesn't move the current place far ahead or back, and two in a row do. One is
   enough just after a stop, or if there has been time to play half of the cues that it passes.
+- Firings that have the same time are taken in the sheet's order. For cues that are used more than
+  once, that's their order where they're closest together.
 - A late report can change where earlier firings were matched, until the night is closed.
 - A cue that fires out of turn keeps its place if the show is within six cues of it.
 - A distance across a choice counts its shortest version, in cues and in time.

@@ -293,7 +293,7 @@ fn find_candidates(sheet: Sheet, performance: Performance) -> (List<Verdict>, Li
   (verdicts, candidates)
 }
 
-fn index_by_cue(sheet: Sheet) -> Map<Cue, List<Size>> {
+pub fn index_by_cue(sheet: Sheet) -> Map<Cue, List<Size>> {
   claim every index, place in sheet.places {
     result.get(place.cue) is some(places) and places.has(index)
   }

@@ -3,7 +3,8 @@ import server/saved_state
 import server/store
 import ./history { History }
 import ./performance { Firing, Performance, Stop }
-import ./sheet { Cue, Word }
+import ./sheet { Cue, Sheet, Word }
+import ./ties
 import ./views { Theatre }
 
 const max_nights = 50_000
@@ -102,7 +103,7 @@ pub State is saved_state.Stored {
 
 spec fn State.adds_no_lost_time_to(self, was: State) -> Bool {
   @history.adds_nothing_to(was.history)
-    or (was.performance() returns performance
+    or (was.as_saved() returns performance
       and @history.adds_no_lost_time_to(was.history, performance))
 }
 
@@ -127,12 +128,12 @@ pub fn State.close_night(edit self, theatre: Theatre) fails Refusal {
   // It's learned from, with all of its firings and stops.
   claim if succeeds {
     any History.learn(_, sheet, learned, _) returned _ {
-      identical(sheet, theatre.sheet) and identical(learned, (old self).performance())
+      identical(sheet, theatre.sheet) and identical(learned, (old self).performance(sheet))
     }
   }
 
   lines = @report_so_far(theatre)  // This comes first, so that a night isn't judged against itself.
-  performance = @performance()
+  performance = @performance(theatre.sheet)
 
   // A forgotten RESUME would leave the rest of the show unmatched, in a report that can't change.
   if performance.is_stopped() { fail :still_stopped }
@@ -152,11 +153,12 @@ pub fn State.forget_night(edit self, name: Word) fails Refusal {
 pub fn State.report_so_far(self, theatre: Theatre) -> List<Text> fails Refusal {
   claim fails == (@tonight is none)
   claim if succeeds and @tonight is some(night) {
-    result == theatre.report(night.name, @performance(), @history.normals(theatre.sheet))
+    result
+      == theatre.report(night.name, @performance(theatre.sheet), @history.normals(theatre.sheet))
   }
 
   night = @tonight else fail :no_night
-  theatre.report(night.name, @performance(), @history.normals(theatre.sheet))
+  theatre.report(night.name, @performance(theatre.sheet), @history.normals(theatre.sheet))
 }
 
 pub fn State.report(self, theatre: Theatre, name: Word) -> List<Text> fails Refusal {
@@ -232,7 +234,7 @@ pub fn State.resume_show(edit self, at: Moment, now: Moment) fails Refusal {
 spec fn key_of(firing: Firing) -> FiringKey { (firing.cue.desk, firing.at, firing.cue.number) }
 
 // The order of the firings doesn't depend on the order in which their reports arrived.
-pub fn State.performance(self) -> Performance fails Refusal {
+pub fn State.performance(self, sheet: Sheet) -> Performance fails Refusal {
   claim fails == (@tonight is none)
 
   // The night has each saved firing once, and no others, in the order of their times.
@@ -245,16 +247,28 @@ pub fn State.performance(self) -> Performance fails Refusal {
 
   claim if succeeds { result.firings.map(firing => firing.at).is_sorted() }
 
+  // Putting them in order changes no firing.
+  claim if succeeds {
+    @as_saved() returns saved and every firing in result.firings { saved.firings.has(firing) }
+  }
+
   // It has every stop that was announced.
   claim if succeeds and @tonight is some(night) {
     result.stops == night.stops and result.opened == night.opened
   }
 
+  var night = @as_saved()
+  ranks = ties.ranks(sheet, night.firings)
+  night.firings.sort_by(firing => (firing.at, ranks.get((firing.at, firing.cue)) else 0))
+  night
+}
+
+// The firings are still in the order of their keys.
+fn State.as_saved(self) -> Performance fails Refusal {
   night = @tonight else fail :no_night
-  var firings = @firings.all().to_list().map((((desk, at, number), arrival)) => {
+  firings = @firings.all().to_list().map((((desk, at, number), arrival)) => {
     Firing { cue: Cue { desk, number }, at, heard: arrival.heard }
   })
 
-  firings.sort_by(firing => firing.at)
   Performance { opened: night.opened, firings, stops: night.stops }
 }

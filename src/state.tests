@@ -26,7 +26,7 @@ test "a night starts without the firings of the one before" {
   state.close_night(theatre())
   expect state.add_firing(cue("LX", "2"), second(2), second(2)) == :no_night
   state.open_night("saturday", second(3), second(3))
-  expect state.performance().firings.is_empty()
+  expect state.performance(theatre().sheet).firings.is_empty()
 }
 
 type Few = Int where 0 <= it <= 2
@@ -43,8 +43,8 @@ test "neither the order of reports nor their repeats change the night" (
     expect jumbled.add_firing(cue("D{desk}", "{number}"), second(at), second(9)) == :saved
   }
 
-  firings = once.performance().firings
-  expect firings == jumbled.performance().firings
+  firings = once.performance(theatre().sheet).firings
+  expect firings == jumbled.performance(theatre().sheet).firings
   expect firings.size == Set.of(reports).size and firings.map(firing => firing.at).is_sorted()
 }
 
@@ -104,7 +104,7 @@ test "a stop has to lie between the opening and now" {
   expect state.resume_show(second(4), second(9)) fails :too_early
   expect state.resume_show(second(10), second(9)) fails :future
   state.resume_show(second(9), second(9))
-  expect state.performance().stops == [Stop { from: second(5), until: second(9) }]
+  expect state.performance(theatre().sheet).stops == [Stop { from: second(5), until: second(9) }]
 }
 
 test "a forgotten stop can be added later, unless it overlaps another" {
@@ -120,7 +120,7 @@ test "a forgotten stop can be added later, unless it overlaps another" {
   state.resume_show(second(7), second(9))
   expect state.stop_show(Stop { from: second(6), until: none }, second(9)) fails :stopped
   state.stop_show(Stop { from: second(7), until: none }, second(9))
-  expect state.performance().stops.size == 3
+  expect state.performance(theatre().sheet).stops.size == 3
 }
 
 test "a night holds a hundred stops" {

@@ -61,9 +61,12 @@ fn answer(theatre: Theatre, state: State, query: Query, now: Moment) -> List<Tex
   // A reply about tonight is made from all that's saved of it, and from the saved normals.
   claim if succeeds {
     match query {
-      :position =>
-        result == theatre.position(state.performance(), state.history.normals(theatre.sheet), now)
-      :firings => result == theatre.firings(state.performance())
+      :position => result == theatre.position(
+        state.performance(theatre.sheet),
+        state.history.normals(theatre.sheet),
+        now,
+      )
+      :firings => result == theatre.firings(state.performance(theatre.sheet))
       :report(none) => result == state.report_so_far(theatre)
       else => true
     }
@@ -71,13 +74,13 @@ fn answer(theatre: Theatre, state: State, query: Query, now: Moment) -> List<Tex
 
   match query {
     :position => {
-      theatre.position(state.performance(), state.history.normals(theatre.sheet), now)
+      theatre.position(state.performance(theatre.sheet), state.history.normals(theatre.sheet), now)
     }
     :normals => theatre.normals(state.history.normals(theatre.sheet))
     :nights => state.night_list().map(((name, opened)) => theatre.night_line(name, opened))
     :report(none) => state.report_so_far(theatre)
     :report(some(name)) => state.report(theatre, name)
-    :firings => theatre.firings(state.performance())
+    :firings => theatre.firings(state.performance(theatre.sheet))
   }
 }
 
