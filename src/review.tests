@@ -13,12 +13,14 @@ fn five_nights() -> Normals {
   history.normals(sheet_of(outline))
 }
 
-fn slips_in(night_outline: Str) -> Text {
-  sheet = sheet_of(outline)
-  night = night_of(night_outline)
-  slips(sheet, night, alignment.align(sheet, night), five_nights())
+fn slip_list(sheet: Sheet, night: Performance, normals: Normals) -> Text {
+  slips(sheet, night, alignment.align(sheet, night), normals)
     .map(slip => "{sheet.places[slip.gap.to.place].cue.number}:{slip.by}")
     .join(" ")
+}
+
+fn slips_in(night_outline: Str) -> Text {
+  slip_list(sheet_of(outline), night_of(night_outline), five_nights())
 }
 
 test "a cue that's off by itself is listed, and the one after it isn't" {
@@ -42,6 +44,19 @@ test "a loose gap, a stop and a hold are never out of step" {
   expect slips_in("A B C D:0.1 E F:50 G H") == ""
   expect slips_in("A stop resume B C D:0.1 E F G H") == ""
   expect slips_in("A B:200 C D:0.1 E F G H") == ""
+}
+
+// Every gap is steady, at two minutes, apart from the call of C and D.
+fn slips_in_ballad(night_outline: Str) -> Text {
+  ballad = "A B:120 C:120 D:0 E:120 F:120 G:120"
+  sheet = sheet_of(ballad)
+  var history = History.new()
+  for night in 0..5 { history.learn(sheet, night_of(ballad), night) }
+  slip_list(sheet, night_of(night_outline), history.normals(sheet))
+}
+
+test "a cue that's over a minute late is listed, and not the one that gets back in step" {
+  expect slips_in_ballad("A B:190 C:50 D:0 E:120 F:120 G:120") == "B:70s"
 }
 
 type Position = Int where 1 <= it <= 7
