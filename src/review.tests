@@ -46,17 +46,34 @@ test "a loose gap, a stop and a hold are never out of step" {
   expect slips_in("A B:200 C D:0.1 E F G H") == ""
 }
 
-// Every gap is steady, at two minutes, apart from the call of C and D.
-fn slips_in_ballad(night_outline: Str) -> Text {
-  ballad = "A B:120 C:120 D:0 E:120 F:120 G:120"
+const ballad = "A B:120 C:120 D:0 E:120 F:120 G:120"
+
+// Every gap of the ballad is steady.
+fn slips_in_ballad(night: Performance) -> Text {
   sheet = sheet_of(ballad)
   var history = History.new()
-  for night in 0..5 { history.learn(sheet, night_of(ballad), night) }
-  slip_list(sheet, night_of(night_outline), history.normals(sheet))
+  for number in 0..5 { history.learn(sheet, night_of(ballad), number) }
+  slip_list(sheet, night, history.normals(sheet))
 }
 
 test "a cue that's over a minute late is listed, and not the one that gets back in step" {
-  expect slips_in_ballad("A B:190 C:50 D:0 E:120 F:120 G:120") == "B:70s"
+  expect slips_in_ballad(night_of("A B:190 C:50 D:0 E:120 F:120 G:120")) == "B:70s"
+}
+
+type Seconds = Int where -119 <= it <= 300
+
+test "however far off one cue or call is, it's the only one that's listed" (seconds: Seconds) {
+  slipped = each("B", "C", "D", "CD", "E", "F")
+  var night = night_of(ballad)
+  for edit firing in night.firings {
+    if slipped.contains(firing.cue.number) {
+      firing.at += 1s * seconds
+      firing.heard = firing.at
+    }
+  }
+
+  night.firings.sort_by(firing => firing.at)
+  expect slips_in_ballad(night) == if seconds == 0 { "" } else { "{slipped[..1]}:{1s * seconds}" }
 }
 
 type Position = Int where 1 <= it <= 7
