@@ -17,6 +17,10 @@
   firings can fit the sheet in several ways. The likeliest is taken, which can depend on their order,
   and can be wrong. A night that's played exactly by the book, in the sheet's order, is still read
   correctly.
+- **Are two cues that are fired to catch up a repeat?** If they come after two later ones, with a
+  pause that was long enough to play them, the show is taken to have gone back. The report then says
+  `repeated`, and doesn't list them as late. The alternative is to call it a repeat only if some cue
+  fired twice, which would miss a show that really jumps ahead and comes back.
 
 ## Rules that must always hold
 
@@ -28,7 +32,7 @@
 6. A firing that the server acknowledged counts in its night, and counts once, however often and in
    whatever order its report arrives.
 7. The order of the desks within one GO never makes a repeat, hides one, or leaves a good firing
-   unmatched. The last two open questions say where a GO isn't clear.
+   unmatched. The two open questions about GOs say where one isn't clear.
 
 ## Other rules
 
@@ -68,7 +72,8 @@ Timings
 - A gap's typical length is the median of its last 20 nights. A repeat counts by its last playing.
 - A gap is steady once it has five nights, and two in three of its nights are within 0.5 s or 5% of
   the typical length. Its tolerance is four times their spread, and at least 0.5 s.
-- When a cue slips and the next one gets back in step, only the first is listed.
+- When a cue slips and the next one gets back in step, only the first is listed. That's so even if
+  its gap is held, and then it has both lines in the report.
 - A gap is held, and isn't learned, if it overruns both its plan and its typical length by more than
   a minute and by more than a quarter. If a scene really has grown that much, correct its plan.
 - The forecast uses typical lengths, or the plan where there are none. It takes a show that's

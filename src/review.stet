@@ -36,28 +36,21 @@ spec fn cancel_out(first: Gap, second: Gap, normals: Normals) -> Bool {
       and (second.length + (first.length - one.typical) - other.typical).abs() <= limit)
 }
 
-// The gap at `first` is listed. The ones after it run on to `last` with no break, and those in
-// between are usually a second or less.
-spec fn carries_slip(
-  measured: [Gap],
-  first: Int,
-  last: Int,
-  listed: [Slip],
-  normals: Normals,
-) -> Bool {
-  0 <= first < last <= measured.size
-    and listed.any(slip => slip.gap == measured[first])
-    and every index in first + 1..last {
-      measured[index - 1].to == measured[index].from
-        and normals.get(measured[index].ends()) is some(normal)
-        and normal.typical <= 1s
-    }
+// The gaps from `first` run on to `last` with no break, and those in between are usually a second
+// or less.
+spec fn carries_slip(measured: [Gap], first: Int, last: Int, normals: Normals) -> Bool {
+  0 <= first < last <= measured.size and every index in first + 1..last {
+    measured[index - 1].to == measured[index].from
+      and normals.get(measured[index].ends()) is some(normal)
+      and normal.typical <= 1s
+  }
 }
 
 spec fn is_accounted_for(measured: [Gap], index: Int, listed: [Slip], normals: Normals) -> Bool {
   gap = measured.get(index) else return false
   listed.any(slip => slip.gap == gap) or any first in 0..index {
-    carries_slip(measured, first, index, listed, normals)
+    carries_slip(measured, first, index, normals)
+      and listed.any(slip => slip.gap == measured[first])
       and measured[index - 1].to == gap.from
       and cancel_out(measured[first], gap, normals)
   }
@@ -94,7 +87,8 @@ pub fn slips(
   var carried: Slip? = none  // the slip that the previous cue was part of
   for index, gap in measured {
     invariant if carried is some(slip) {
-      carries_slip(measured, slipped_at, index, found, normals)
+      carries_slip(measured, slipped_at, index, normals)
+        and (found.has(slip) or slip.gap.is_hold(sheet, normals))
         and slip.gap == measured[slipped_at]
         and breaks_steady_gap(slip, normals)
     }
@@ -108,24 +102,27 @@ pub fn slips(
     earlier = if index > 0 and measured[index - 1].to == gap.from { carried } else { none }
     carried = none
     normal = normals.get(gap.ends()) else continue
-    if gap.is_hold(sheet, normals) { continue }
+    is_hold = gap.is_hold(sheet, normals)
 
     if normal.deviation(gap.length) is some(by) {
+      spec listed = found
       if earlier is some(slip) and makes_up_for(slip, gap, normals) {
         prove cancel_out(measured[slipped_at], gap, normals)
-        continue
+
+        // It looked like a stop, but the show lost no time.
+        if slip.gap.is_hold(sheet, normals) { found.push(slip) }
+      } else {
+        if not is_hold { found.push(Slip { gap, by }) }
+        carried = Slip { gap, by }
+        spec slipped_at = index
       }
 
-      spec listed = found
-      found.push(Slip { gap, by })
-      carried = Slip { gap, by }
-      spec slipped_at = index
       prove every done in 0..index {
         if is_accounted_for(measured, done, listed, normals) {
           is_accounted_for(measured, done, found, normals)
         }
       }
-    } else if normal.typical <= max_gap_within_call {
+    } else if normal.typical <= max_gap_within_call and not is_hold {
       carried = earlier
     }
   }

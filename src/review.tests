@@ -60,9 +60,8 @@ test "a cue that's over a minute late is listed, and not the one that gets back 
   expect slips_in_ballad(night_of("A B:190 C:50 D:0 E:120 F:120 G:120")) == "B:70s"
 }
 
-type Seconds = Int where -119 <= it <= 300
-
-test "however far off one cue or call is, it's the only one that's listed" (seconds: Seconds) {
+test "however far off one cue or call is, it's the only one that's listed" {
+  seconds = each(-119..301)
   slipped = each("B", "C", "D", "CD", "E", "F")
   var night = night_of(ballad)
   for edit firing in night.firings {
@@ -73,7 +72,12 @@ test "however far off one cue or call is, it's the only one that's listed" (seco
   }
 
   night.firings.sort_by(firing => firing.at)
-  expect slips_in_ballad(night) == if seconds == 0 { "" } else { "{slipped[..1]}:{1s * seconds}" }
+
+  // Two cues in a row that come after both E and F take the show back. See NOTES.md.
+  goes_back = slipped == "CD" and seconds > 240
+  expect repeats(alignment.align(sheet_of(ballad), night)).size == Int(goes_back)
+  expect slips_in_ballad(night)
+    == if seconds == 0 or goes_back { "" } else { "{slipped[..1]}:{1s * seconds}" }
 }
 
 type Position = Int where 1 <= it <= 7
