@@ -46,6 +46,12 @@ test "a cue that's used several times goes where its neighbors put it" {
   expect track("BELL A B BELL C BELL", "B BELL") == "2 3"
 }
 
+test "a show can go back to a cue that's used sixty times" {
+  scenes = List.filled_by(60, scene => "BELL A{scene} B{scene}")
+  night = "{scenes[..51].join(" ")} stop resume BELL A50 B50 BELL A51"
+  expect track(scenes.join(" "), night).ends_with(" 152 150' 151' 152' 153' 154'")
+}
+
 test "the version is told by its cues, or else by its timing, or else it's the usual one" {
   sheet = "A version=usual B C version=other B D version=slow B C:25 version=cut end E"
   expect track(sheet, "A B") == "0 1"
