@@ -1,3 +1,4 @@
+import random
 import ./samples { candidates_in, Event, generated_night, night_of, sheet_of, tangled_sheet }
 
 const alphabet = "A B C D E F G H I J K L M N O P Q R S T U V W X Y Z"
@@ -99,17 +100,50 @@ fn best_score(sheet: Sheet, night: Performance, rest: [Candidate], last: Visit?)
   best
 }
 
-test "no track scores more than the one that's found" (events: [Event; 7]) {
-  sheet = tangled_sheet()
-  night = generated_night(events)
-  candidates = candidates_in(sheet, night)
-
+fn found_score(sheet: Sheet, night: Performance) -> Int {
   var score = 0, last: Visit? = none
-  for anchor in follow(sheet, night, candidates) {
+  for anchor in follow(sheet, night, candidates_in(sheet, night)) {
     visit = visit_of(night, anchor.firing, anchor.place)
     score += gain(sheet, last, visit)
     last = visit
   }
 
-  expect score == best_score(sheet, night, candidates, none)
+  score
+}
+
+test "no track scores more than the one that's found" (events: [Event; 7]) {
+  sheet = tangled_sheet()
+  night = generated_night(events)
+  expect found_score(sheet, night) == best_score(sheet, night, candidates_in(sheet, night), none)
+}
+
+// Tries every visit after every earlier one, and drops none.
+fn best_score_by_visit(sheet: Sheet, night: Performance) -> Int {
+  var scores: List<(Visit?, Int)> = [(none, 0)]
+  for candidate in candidates_in(sheet, night) {
+    reached = candidate.places.map(place => {
+      visit = visit_of(night, candidate.firing, place)
+      (some(visit), scores.map(((last, score)) => score + gain(sheet, last, visit)).max() else 0)
+    })
+
+    scores.append(reached)
+  }
+
+  scores.map(((_, score)) => score).max() else 0
+}
+
+test "nor does one on a sheet whose cues are used up to a hundred times" (seed: u32) {
+  var rng = random.new(seed), words = List<Text>()
+  shared = each("BELL", "FLASH BANG")
+  sheet = sheet_of(List.filled_by(40 + rng.below(61), n => "{shared} A{n} B{n}").join(" "))
+
+  // The show plays a few passages from anywhere, with or without a stop before each.
+  for _ in 0..3 {
+    if rng.below(2) == 0 { words.push("stop resume") }
+    passage = sheet.places[rng.below(sheet.places.size)..].first_items(3 + rng.below(3))
+    for place in passage { words.push(place.cue.number) }
+  }
+
+  night = night_of(words.join(" "))
+  expect found_score(sheet, night) == best_score_by_visit(sheet, night)
 }
