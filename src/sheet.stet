@@ -1,5 +1,8 @@
 // The cue sheet: the places at which cues are meant to fire, and how they follow one another.
 
+// The aligner weighs every place of a cue each time that it fires, so this bounds its work.
+pub const max_places_per_cue = 100
+
 // A name that can be sent in a message: printable ASCII, with no spaces.
 pub type Word = Text where 1 <= it.size <= 40 and it.bytes.all(byte => '!' <= byte <= '~')
 

@@ -1,13 +1,10 @@
 // Reads a cue sheet from its text. README.md describes the format.
-import ./sheet { Branch, Cue, Distance, Place, Sheet, Word }
+import ./sheet { Branch, Cue, Distance, max_places_per_cue, Place, Sheet, Word }
 import ./span
 
 pub const max_bytes = 1 << 20
 const max_line_size = 250  // A report may repeat a cue's note thousands of times.
 const max_places = 5_000
-
-// The aligner weighs every place of a cue each time that it fires, so this bounds its work.
-const max_places_per_cue = 100
 
 pub table Problem  | message: Literal {
   bad_line         | "expected `DESK CUE GAP [NOTE]`, `scene NAME`, `version NAME` or `end`"

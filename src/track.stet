@@ -6,7 +6,7 @@
 part track_proofs
 
 import ./performance { Performance }
-import ./sheet { Place, Sheet }
+import ./sheet { max_places_per_cue, Place, Sheet }
 
 const anchor_reward = 1_000
 const jump_cost = 1_500
@@ -15,8 +15,14 @@ const skip_cost = 300
 const cost_per_cut_cue = 100
 const max_misfit_cost = 20
 
-// Only a sheet that uses the same cues over and over gives more tracks than this a chance at once.
-const max_tracks = 32
+// After a stop, every place of a cue may be about as likely, and only a later firing can tell them
+// apart. So there's room for a track to each of them, and for some older ones.
+const max_tracks = max_places_per_cue + min_tracks
+
+// Each place on offer is weighed against each track. A night that offers over a million places
+// keeps fewer tracks, so that a query still only takes seconds.
+const min_tracks = 32
+const max_weighings = 1_000_000 * max_tracks
 
 // A firing that may be anchored at these places, which are for its cue. It's followed as if it had
 // come when the firing `turn` did, which is itself unless the desks on a GO were out of order.
@@ -162,6 +168,8 @@ pub fn follow(
   var links = List<Link>()
   var tracks: List<Track> = [Track { link: none, score: 0 }]
   var first_turns = Map<Size, Size>()
+  offers = candidates.sum(candidate => candidate.places.size)
+  room = (max_weighings / max(offers, 1)).clamp(min_tracks, max_tracks)
   candidates.sort_by_int(candidate => candidate.turn)
   turns = candidates.chunks_by(candidate => candidate.turn)
   prove if go_straight(sheet, given) {
@@ -199,7 +207,7 @@ pub fn follow(
       extensions.size == 1 and is_one_chain(links, given) and has_new_leader(tracks, links.size)
     }
 
-    keep_likeliest(edit tracks)
+    keep_likeliest(edit tracks, room)
   }
 
   anchors_of(sheet, links, tracks[0])
@@ -319,7 +327,9 @@ fn has_anchored(links: [Link], track: Track, firing: Size, first_turn: Size) -> 
 
 // Puts the best track first. A tie goes to the earlier turn, and then by `tie_order`. A
 // track that's a whole jump behind can never win, since the leader could jump wherever it goes.
-fn keep_likeliest(edit tracks: List<Track>) {
+fn keep_likeliest(edit tracks: List<Track>, room: Int) {
+  require room > 0
+
   claim every size: Size {
     if has_new_leader(old tracks, size) { leads(tracks, size) }
   }
@@ -327,7 +337,7 @@ fn keep_likeliest(edit tracks: List<Track>) {
   tracks.sort_by_int(track => -track.score)
   best = tracks[0].score
   tracks.retain(track => track.score > best - jump_cost)
-  tracks.truncate(max_tracks)
+  tracks.truncate(room)
 }
 
 fn anchors_of(sheet: Sheet, links: [Link], track: Track) -> List<Anchor> {
