@@ -36,6 +36,17 @@ test "adding a cue to the sheet only loses the gap that it splits" {
   expect history_of("A B C", ["A B:11 C:12"]).summary("A NEW B C") == "2-3:12s*1"
 }
 
+test "cutting one use of a cue doesn't give its timings to another" {
+  history = history_of("A FLASH BANG:1 B FLASH BANG:5 C", ["A FLASH BANG:1 B FLASH BANG:5 C"])
+  expect history.summary("A B FLASH BANG:5 C") == "1-2:10s*1 2-3:5s*1 3-4:10s*1"
+}
+
+test "giving a passage an understudy keeps what was learned of the principal" {
+  history = history_of("A B C D", ["A B:11 C:12 D:13"])
+  expect history.summary("A version=principal B C version=understudy B X end D")
+    == "0-1:11s*1 1-2:12s*1 2-5:13s*1"
+}
+
 test "a night can be forgotten" {
   var history = history_of("A B C", ["A B:11", "A B:15 C"])
   history.forget(1)
