@@ -1,4 +1,6 @@
+import random
 import ./samples { night_of, sheet_of }
+import ./sheet_file
 
 fn history_of(sheet_outline: Str, nights: [Str]) -> History {
   var history = History.new()
@@ -51,4 +53,67 @@ test "a night can be forgotten" {
   var history = history_of("A B C", ["A B:11", "A B:15 C"])
   history.forget(1)
   expect history.summary("A B C") == "0-1:11s*1"
+}
+
+// ## Edits to the sheet
+
+// A cue line, which keeps its `id` through every edit. The gap before it always lasts `10 + id`
+// seconds, so a timing shows whose it is.
+data DrawnLine { id: Int, cue: Text, planned: Int, is_principal: Bool = false }
+
+fn draw_line(edit rng: random.Rng, id: Int) -> DrawnLine {
+  DrawnLine { id, cue: ["FLASH", "BANG", "C{id}"][rng.below(3)], planned: 10 + id }
+}
+
+// Each of the principal's lines is a choice, in which the understudy has the same cue.
+fn sheet_with(lines: [DrawnLine]) -> Sheet {
+  texts = lines.map(line => {
+    text = "LX {line.cue} {line.planned}"
+    if line.is_principal { "version principal\n{text}\nversion other\n{text}\nend" } else { text }
+  })
+
+  sheet_file.parse(texts.join("\n")) catch e { panic("{e}") }
+}
+
+// Changes one run of lines. `cut` has the last run that was taken out, which may be put back.
+fn draw_edit(
+  edit rng: random.Rng,
+  edit lines: List<DrawnLine>,
+  edit cut: List<DrawnLine>,
+  id: Int,
+) {
+  var run = lines.split_off(rng.below(lines.size))
+  rest = run.split_off(min(1 + rng.below(3), run.size))
+  match rng.below(6) {
+    0 => run = List.filled_by(2, index => draw_line(edit rng, id + index)) + run
+    1 => if not rest.is_empty() { cut = replace(edit run, []) }
+    2 => run = replace(edit cut, []) + run
+    3 => lines = replace(edit run, []) + lines
+    4 => for edit line in run { line.planned += 100 }
+    else => for edit line in run { line.is_principal = not line.is_principal }
+  }
+
+  lines += run + rest
+}
+
+test "through any edits, a gap has its own timings, and only those" (seed: u32) {
+  var rng = random.new(seed), history = History.new(), nights = Map<(Int, Int), Int>()
+  var lines = List.filled_by(12, id => draw_line(edit rng, id)), cut = List<DrawnLine>()
+  for number in 0..8 {
+    night = lines.map(line => "{line.cue}:{10 + line.id}").join(" ")
+    history.learn(sheet_with(lines), night_of(night), number)
+    for index in 1..lines.size { nights.increment((lines[index - 1].id, lines[index].id)) }
+
+    draw_edit(edit rng, edit lines, edit cut, 12 + 2 * number)
+    sheet = sheet_with(lines)
+    places = List
+      .filled_by(sheet.places.size, place => Size(place))
+      .filter(place => sheet.places[place].branch?.version != "other")
+    normals = history.normals(sheet)
+    for index in 1..lines.size {
+      learned = normals.get((places[index - 1], places[index]))
+      expect learned?.nights == nights.get((lines[index - 1].id, lines[index].id))
+      if learned is some(normal) { expect normal.typical == 1s * (10 + lines[index].id) }
+    }
+  }
 }
