@@ -48,6 +48,17 @@ test "neither the order of reports nor their repeats change the night" (
   expect firings.size == Set.of(reports).size and firings.map(firing => firing.at).is_sorted()
 }
 
+test "a shared cue in a tie goes by the use that's nearest in time, and not in lines" {
+  var state = opened_state()
+  show = Theatre { ..theatre(), sheet: sheet_of("A FLASH B:2 C:0.2 FLASH:0.1") }
+  for (number, at) in [("A", 0), ("FLASH", 10), ("B", 12), ("C", 12), ("FLASH", 12)] {
+    expect state.add_firing(cue("LX", number), second(at), second(at)) == :saved
+  }
+
+  expect state.performance(show.sheet).firings.map(firing => firing.cue.number)
+    == ["A", "FLASH", "B", "C", "FLASH"]
+}
+
 // The names are in no order. A flash may come anywhere, but never twice in one second.
 fn draw_quick_sheet(edit rng: random.Rng) -> Text {
   var numbers = List.filled_by(30, number => number), outline = "TOP"

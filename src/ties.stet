@@ -10,7 +10,7 @@ pub fn ranks(sheet: Sheet, firings: [Firing]) -> Map<(Moment, Cue), Size> {
   var found = Map<(Moment, Cue), Size>()
   for at, tied in firings.filter(each => places_by_cue.has(each.cue)).group_by(each => each.at) {
     if tied.size < 2 { continue }
-    for index, place in closest_together(tied.map(each => places_by_cue[each.cue])) {
+    for index, place in closest_together(sheet, tied.map(each => places_by_cue[each.cue])) {
       found[(at, tied[index].cue)] = place
     }
   }
@@ -19,15 +19,23 @@ pub fn ranks(sheet: Sheet, firings: [Firing]) -> Map<(Moment, Cue), Size> {
 }
 
 // Picks one place for each cue, around the place of the least used cue that has the rest nearest.
-fn closest_together(uses: [List<Size>]) -> List<Size> {
+fn closest_together(sheet: Sheet, uses: [List<Size>]) -> List<Size> {
   rarest = uses.min_by(places => places.size) else panic("there are no cues")
-  center = rarest.min_by(place => uses.sum(places => (nearest(places, place) - place).abs()))
-    else panic("a cue has no place")
-  uses.map(places => nearest(places, center))
+  center = rarest.min_by(place => {
+    uses.sum(places => apart(sheet, nearest(sheet, places, place), place))
+  }) else panic("a cue has no place")
+
+  uses.map(places => nearest(sheet, places, center))
 }
 
-fn nearest(sorted_places: [Size], center: Size) -> Size {
+fn nearest(sheet: Sheet, sorted_places: [Size], center: Size) -> Size {
   next = sorted_places.partition_point(place => place < center)
-  sorted_places[max(next - 1, 0)..].first_items(2).min_by(place => (place - center).abs())
+  sorted_places[max(next - 1, 0)..].first_items(2).min_by(place => apart(sheet, place, center))
     else panic("a cue has no place")
+}
+
+// The planned milliseconds between two places. Each step counts for one more, to settle a call.
+fn apart(sheet: Sheet, one: Size, other: Size) -> Int {
+  distance = sheet.places[min(one, other)].distance_to(sheet.places[max(one, other)])
+  distance.time.ms().abs() + distance.steps.abs()
 }
