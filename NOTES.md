@@ -76,6 +76,9 @@ Timings
   its gap is held, and then it has both lines in the report.
 - A gap is held, and isn't learned, if it overruns both its plan and its typical length by more than
   a minute and by more than a quarter. If a scene really has grown that much, correct its plan.
+- After an edit, a line keeps its timings if it's unchanged or moved, or stays where it was with
+  another plan or version. If it's both moved and replanned, it has to be its cue's only use. A line
+  that was cut has to come back as it was. Lines with the same cue, version and plan go by their order.
 - The forecast uses typical lengths, or the plan where there are none. It takes a show that's
   waiting or stopped to go on now, and an overdue cue to fire now.
 

@@ -3,6 +3,7 @@ import server/store
 import ./gaps { Normals }
 import ./normal { Normal }
 import ./performance { Performance }
+import ./register { Register }
 import ./sheet { Sheet }
 
 // A show drifts over a long run. The nights are counted for each gap, so a version that's seldom
@@ -16,11 +17,12 @@ data Samples { oldest_first: List<Sample> }
 // The identities of a gap's two places, so that its row outlasts edits to the sheet.
 type Key = (Text, Text)
 
-fn key_of(sheet: Sheet, from: Size, to: Size) -> Key {
-  (sheet.places[from].identity, sheet.places[to].identity)
-}
+fn key_of(identities: [Text], from: Size, to: Size) -> Key { (identities[from], identities[to]) }
 
-pub type History { samples: store.Table<(Text, Text), Samples> = store.Table() }
+pub type History {
+  samples: store.Table<(Text, Text), Samples> = store.Table(),
+  register: Register = Register.new(),
+}
 
 pub History is store.Tables
 
@@ -49,37 +51,61 @@ pub spec fn History.adds_no_lost_time_to(self, was: History, performance: Perfor
 }
 
 pub fn History.normals(self, sheet: Sheet) -> Normals {
+  spec known_as = @register.identify(sheet)
+
   // A gap's normal comes from its own saved timings, and from nothing else.
-  claim every (from, to), learned in result { @normal_at(sheet, from, to) == learned }
+  claim every (from, to), learned in result { @normal_at(known_as, from, to) == learned }
 
   // Every gap that has timings has a normal.
   claim every to, place in sheet.places {
-    every from in place.follows { result.get((from, to)) == @normal_at(sheet, from, to) }
+    every from in place.follows { result.get((from, to)) == @normal_at(known_as, from, to) }
   }
 
+  identities = @register.identify(sheet)
   var normals = Normals()
   for to, place in sheet.places {
-    for from in place.follows {
-      if @normal_at(sheet, from, to) is some(learned) { normals[(from, to)] = learned }
+    invariant every done in 0..to {
+      every from in sheet.places[done].follows {
+        normals.get((from, done)) == @normal_at(identities, from, done)
+      }
+    }
+
+    for count, from in place.follows {
+      invariant every (one, other), learned in normals {
+        @normal_at(identities, one, other) == learned
+      }
+
+      invariant every done in 0..to {
+        every before in sheet.places[done].follows {
+          normals.get((before, done)) == @normal_at(identities, before, done)
+        }
+      }
+
+      invariant every before in place.follows[..count] {
+        normals.get((before, to)) == @normal_at(identities, before, to)
+      }
+
+      if @normal_at(identities, from, to) is some(learned) { normals[(from, to)] = learned }
     }
   }
 
   normals
 }
 
-fn History.normal_at(self, sheet: Sheet, from: Size, to: Size) -> Normal? {
-  claim result == match @samples.row((sheet.places[from].identity, sheet.places[to].identity)) {
+fn History.normal_at(self, identities: [Text], from: Size, to: Size) -> Normal? {
+  claim result == match @samples.row((identities[from], identities[to])) {
     some(samples) => normal.learn(samples.oldest_first.map(sample => sample.length))
     none => none
   }
 
-  samples = try @samples.get(key_of(sheet, from, to))
+  samples = try @samples.get(key_of(identities, from, to))
   normal.learn(samples.oldest_first.map(sample => sample.length))
 }
 
 // If a passage was repeated, only its last playing counts.
 pub fn History.learn(edit self, sheet: Sheet, performance: Performance, night: Size) {
   spec lessons = gaps.lessons(sheet, performance, (old self).normals(sheet))
+  spec known_as = (old self).register.identify(sheet)
 
   // A stopped show's lost time never enters the normal timings.
   claim @adds_no_lost_time_to(old self, performance)
@@ -89,7 +115,7 @@ pub fn History.learn(edit self, sheet: Sheet, performance: Performance, night: S
     every sample: Sample {
       if @holds(key, sample) and not (old self).holds(key, sample) {
         sample.night == night and any gap in lessons {
-          key == key_of(sheet, gap.from.place, gap.to.place) and sample.length == gap.length
+          key == key_of(known_as, gap.from.place, gap.to.place) and sample.length == gap.length
         }
       }
     }
@@ -97,12 +123,16 @@ pub fn History.learn(edit self, sheet: Sheet, performance: Performance, night: S
 
   // Every gap that it offered now has a timing from tonight.
   claim every gap in lessons {
-    @samples.row(key_of(sheet, gap.from.place, gap.to.place))?.oldest_first.last()?.night == night
+    @samples.row(key_of(known_as, gap.from.place, gap.to.place))?.oldest_first.last()?.night
+      == night
   }
 
+  identities = @register.identify(sheet)
   for gap in gaps.lessons(sheet, performance, @normals(sheet)) {
-    @add(key_of(sheet, gap.from.place, gap.to.place), Sample { night, length: gap.length })
+    @add(key_of(identities, gap.from.place, gap.to.place), Sample { night, length: gap.length })
   }
+
+  @register.record(sheet, identities)
 }
 
 fn History.add(edit self, key: Key, sample: Sample) {

@@ -117,3 +117,34 @@ test "through any edits, a gap has its own timings, and only those" (seed: u32) 
     }
   }
 }
+
+test "a cue that's used once keeps its timings if it's both moved and replanned" {
+  history = history_of("A B C D E", ["A B:11 C:12 D:13 E:14"])
+  expect history.summary("D:0 E A B C") == "0-1:14s*1 2-3:11s*1 3-4:12s*1"
+}
+
+test "versions keep their own timings if they're renamed, reordered or replanned" {
+  history = history_of("A version=x B version=y B:20 end", ["A B:11", "A B:21"])
+  expect history.summary("A version=p B version=q B:20 end") == "0-1:11s*1 0-2:21s*1"
+  expect history.summary("A version=y B:20 version=x B end") == "0-1:21s*1 0-2:11s*1"
+  expect history.summary("A version=x B:20 version=y B:30 end") == "0-1:11s*1 0-2:21s*1"
+}
+
+test "a new use of some cues doesn't take the timings of one that was cut" {
+  history = history_of("A FLASH BANG:1 B FLASH BANG:5 C", ["A FLASH BANG:1 B FLASH BANG:5 C"])
+  expect history.summary("A B FLASH BANG:5 C FLASH BANG:9") == "1-2:10s*1 2-3:5s*1 3-4:10s*1"
+}
+
+test "a cut line that comes back is known again, though its cue was used in between" {
+  var history = history_of("A B C", ["A B:11 C:12"])
+  history.learn(sheet_of("A C"), night_of("A C"), 1)
+  history.learn(sheet_of("A C B:20"), night_of("A C B:20"), 2)
+  expect history.summary("A B C B:20") == "0-1:11s*1 1-2:12s*1 2-3:20s*1"
+}
+
+test "timings that were saved with no register are still found" {
+  var history = History.new()
+  history.add(("LX A 0 ", "LX A 1 "), Sample { night: 0, length: 11s })
+  history.add(("LX A 1 ", "LX A 0 other"), Sample { night: 0, length: 12s })
+  expect history.summary("A A version=usual A version=other A end") == "0-1:11s*1 1-3:12s*1"
+}

@@ -30,10 +30,6 @@ pub fn Distance.minus(self, other: Distance) -> Distance {
 
 // One cue line of the sheet. Other modules refer to it by its position in `Sheet.places`.
 pub data Place {
-  // The cue, its version, and how often that version used it before. This stays the same when other
-  // cues are added to the sheet. It's saved, so changing its form would lose what was learned.
-  identity: Text,
-
   cue: Cue,
   scene: Text,
   note: Text,

@@ -81,14 +81,11 @@ fn Reader.read_line(edit self, line: Str) fails Problem {
 
 fn Reader.add_place(edit self, cue: Cue, planned: Duration, note: Str) fails Problem {
   if @places.size >= max_places { fail :too_many_cues }
-  uses = @places.filter(place => place.cue == cue)
-  if uses.size >= max_places_per_cue { fail :too_many_uses }
+  if @places.count(place => place.cue == cue) >= max_places_per_cue { fail :too_many_uses }
 
   branch = @branch()
-  earlier_uses = uses.count(place => place.branch?.version == branch?.version)
   Tip { follows, from_top } = @tip
   @places.push(Place {
-    identity: "{cue} {earlier_uses} {branch?.version else ""}",
     cue,
     scene: @scene,
     note,
