@@ -2,8 +2,8 @@
 import tasks
 import time
 import server/scenarios {
-  checkpoint, kill, power_loss, send_sigterm, set_disk_fault, start, udp_connect_to, write_bytes,
-  write_file,
+  checkpoint, kill, power_loss, remove_file, send_sigterm, set_disk_fault, start, udp_connect_to,
+  write_bytes, write_file,
 }
 
 with scenarios
@@ -204,6 +204,16 @@ test "the server won't start with a bad sheet, and says which line is wrong" {
     since = checkpoint()
     start([])
     expect since.exit_codes() == [2] and since.was_logged("line 2: a gap has to look like")
+  })
+}
+
+test "a sheet that's missing is a bad option too" {
+  with_server(() => {
+    send_sigterm()
+    remove_file("show.cues")
+    since = checkpoint()
+    start([])
+    expect since.exit_codes() == [2] and since.was_logged("--sheet")
   })
 }
 
