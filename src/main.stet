@@ -26,7 +26,11 @@ data Options is cli.Cli {
 }
 
 fn load_sheet(file: cli.File) -> Sheet {
-  bytes = io.read(file.path(), sheet_file.max_bytes)
+  bytes = io.read(file.path(), sheet_file.max_bytes) catch e {
+    if e.reason is :missing | :too_large { fail settings.invalid("--sheet", "{e}") }
+    fail e
+  }
+
   text = bytes.utf8() else fail settings.invalid("--sheet", "the file isn't UTF-8 text")
   sheet_file.parse(text) catch e {
     fail settings.invalid("--sheet", "line {e.line_number}: {e.problem.message}")
