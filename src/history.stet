@@ -50,6 +50,14 @@ pub spec fn History.adds_no_lost_time_to(self, was: History, performance: Perfor
   }
 }
 
+pub spec fn History.is_without(self, was: History, night: Size) -> Bool {
+  every key: Key {
+    every sample: Sample {
+      @holds(key, sample) == (was.holds(key, sample) and sample.night != night)
+    }
+  }
+}
+
 pub fn History.normals(self, sheet: Sheet) -> Normals {
   spec known_as = @register.identify(sheet)
 
@@ -149,12 +157,7 @@ fn History.add(edit self, key: Key, sample: Sample) {
 
 pub fn History.forget(edit self, night: Size) {
   // It takes out all of that night's timings, and no others.
-  claim every key: Key {
-    every sample: Sample {
-      @holds(key, sample) == ((old self).holds(key, sample) and sample.night != night)
-    }
-  }
-
+  claim @is_without(old self, night)
   claim @adds_nothing_to(old self)
 
   for (key, samples) in @samples.all().to_list() {

@@ -125,10 +125,16 @@ pub fn State.close_night(edit self, theatre: Theatre) fails Refusal {
     @reports.row(night.name)?.lines == (old self).report_so_far(theatre)
   }
 
-  // It's learned from, with all of its firings and stops.
+  // It's learned from, with all of its firings and stops, under the next number, which it keeps.
+  claim if succeeds and old @tonight is some(night) {
+    @nights.row(night.name)?.number == (old @nights).size()
+  }
+
   claim if succeeds {
-    any History.learn(_, sheet, learned, _) returned _ {
-      identical(sheet, theatre.sheet) and identical(learned, (old self).performance(sheet))
+    any History.learn(_, sheet, learned, number) returned _ {
+      number == (old @nights).size()
+        and identical(sheet, theatre.sheet)
+        and identical(learned, (old self).performance(sheet))
     }
   }
 
@@ -146,6 +152,12 @@ pub fn State.close_night(edit self, theatre: Theatre) fails Refusal {
 }
 
 pub fn State.forget_night(edit self, name: Word) fails Refusal {
+  // Any closed night can be forgotten, and it's that night's timings that go.
+  claim succeeds == ((old @nights).row(name) is not none)
+  claim if (old @nights).row(name) is some(closed) {
+    @history.is_without(old @history, closed.number)
+  }
+
   night = @nights.get(name) else fail :unknown_night
   @history.forget(night.number)
 }
@@ -204,6 +216,17 @@ pub fn State.add_firing(edit self, cue: Cue, at: Moment, now: Moment) -> Receipt
 
 // With an `until`, this records a stop that's already over.
 pub fn State.stop_show(edit self, stop: Stop, now: Moment) fails Refusal {
+  // A stop within the night is accepted, unless it overlaps another or there's no room for it.
+  claim if old @tonight is some(was)
+      and was.opened <= stop.from <= (stop.until else stop.from) <= now
+      and was.stops.size < 100
+      and was.stops.all(
+        other => (other.until is some(until) and until <= stop.from)
+          or (stop.until is some(end) and end <= other.from)
+      ) {
+    succeeds
+  }
+
   // A stop that's accepted is recorded, just as it was given.
   claim if succeeds { @tonight is some(night) and night.stops.last() == stop }
 

@@ -85,6 +85,18 @@ fn answer(theatre: Theatre, state: State, query: Query, now: Moment) -> List<Tex
 }
 
 fn apply(theatre: Theatre, edit state: State, change: Change, now: Moment) fails Refusal {
+  // A command that's answered with OK was carried out, with what the manager gave.
+  claim if succeeds {
+    match change {
+      :open(name, at) => State.open_night(name: name, opened: at.moment(now)) returned _
+      :stop(from, until) =>
+        State.stop_show(stop: Stop { from: from.moment(now), until: until?.moment(now) }) returned _
+      :resume(at) => State.resume_show(at: at.moment(now)) returned _
+      :close => State.close_night returned _
+      :forget(name) => State.forget_night(name: name) returned _
+    }
+  }
+
   match change {
     :open(name, at) => state.open_night(name, at.moment(now), now)
     :stop(from, until) => {
