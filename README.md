@@ -57,6 +57,7 @@ one comes first, and a version may be empty. Give an understudy's versions the s
 choice, and the forecast expects the later ones once it has seen one.
 
 The sheet is read at startup. After an edit, the gaps that are still there keep what was learned.
+NOTES.md says how a line is known again.
 
 ## Desks
 
@@ -111,17 +112,19 @@ Matching
   and one that is never matches a place.
 - A night that goes straight through the sheet from its top has every firing at its own place, however
   slow its scenes, if its cues are each used once and fire over a second apart. Other nights are only
-  tested.
+  tested, and so is working out which cues can open the show.
 - If a GO's cues each have one place in the call, they're put in the sheet's order, whichever desk was
   ahead. Finding the GOs, and following the show in that order, is only tested.
 
 Timings
-- No command saves a timing that has any part of an announced stop in it.
+- A stop within the night is recorded, unless it overlaps another or the night has 100. No command
+  saves a timing that has any part of a recorded stop in it.
 - A gap between two neighboring matches is offered for learning unless it has a stop in it or is held,
   and only one that's over a minute too long is held. On a GO, stops and holds also go by the turns
   that its firings traded, which are only tested.
 - `CLOSE` saves a timing for each gap that was offered, and nothing else. `FORGET` takes out that
-  night's timings and no others. A gap's normal comes from its own saved timings alone.
+  night's timings and no others. A gap's normal comes from the timings that are saved under its two
+  places' identities alone. Giving each place its own identity is only tested.
 - A gap is steady just when it has five timings, and two in three are within 0.5 s or 5% of its
   typical length, which is within their range. A tolerance is at least 0.5 s, and at most 2 s or a
   fifth of that length.
@@ -154,12 +157,15 @@ Replies
   night was found, and there was less than one false alarm a night. It hasn't met real desks.
 - That a night which is played exactly by the book is read that way, even if its calls share cues and
   come a fraction of a second apart.
+- That firings with the same time are put in the sheet's order.
 - That the order of the desks on one GO makes no difference. NOTES.md has the cases where it can.
 - Guessing at stops that nobody announced. A short one is taken for a slow scene, and is learned.
-- That the typical length is the median of the last 20 nights, and that a gap is still known after the
-  sheet is edited.
+- That a cue which only gets back in step isn't listed.
+- That the typical length is the median of the last 20 nights, and that a gap keeps its own timings
+  after the sheet is edited.
 - Reading the sheet, reports and commands, the rest of each line's wording, and sending a reply.
 - That acknowledged firings survive crashes, power failures and a bad disk.
 - The largest night, of 20,000 firings on a 5,000-cue sheet. A query takes under 0.1 s, or about
-  1.5 s if every cue is used a hundred times. If all of those uses are in calls, it takes up to 4 s
-  and about 700 MB, and `CLOSE` takes twice as long.
+  1.5 s if every cue is used a hundred times. If all of those uses are in calls, it takes up to 6 s
+  and about 700 MB, and `CLOSE` takes twice as long. With thousands of optional cues in a row, a query
+  takes up to 1.5 s.

@@ -133,7 +133,7 @@ test "whatever fails while desks report at once, each acknowledged firing counts
   })
 }
 
-test "a report that's sent again after its night has closed is never matched in the next" {
+test "a report that's sent again after its night has closed is listed in the next, if that opened later" {
   with_server(() => {
     expect ask("OPEN friday {evening(3)}") == "OK 0"
     fire("LX 1", evening(3))
