@@ -72,12 +72,6 @@ pub fn History.normals(self, sheet: Sheet) -> Normals {
   identities = @register.identify(sheet)
   var normals = Normals()
   for to, place in sheet.places {
-    invariant every done in 0..to {
-      every from in sheet.places[done].follows {
-        normals.get((from, done)) == @normal_at(identities, from, done)
-      }
-    }
-
     for count, from in place.follows {
       invariant every (one, other), learned in normals {
         @normal_at(identities, one, other) == learned

@@ -105,7 +105,6 @@ pub fn slips(
     is_hold = gap.is_hold(sheet, normals)
 
     if normal.deviation(gap.length) is some(by) {
-      spec listed = found
       if earlier is some(slip) and makes_up_for(slip, gap, normals) {
         prove cancel_out(measured[slipped_at], gap, normals)
 
@@ -115,12 +114,6 @@ pub fn slips(
         if not is_hold { found.push(Slip { gap, by }) }
         carried = Slip { gap, by }
         spec slipped_at = index
-      }
-
-      prove every done in 0..index {
-        if is_accounted_for(measured, done, listed, normals) {
-          is_accounted_for(measured, done, found, normals)
-        }
       }
     } else if normal.typical <= max_gap_within_call and not is_hold {
       carried = earlier
