@@ -529,3 +529,33 @@ test "a chase from a desk that reports whole seconds isn't a repeat" {
     expect findings() == "firings 7, with 0 unmatched and 0 out of step\nreached LX 13"
   })
 }
+
+// ## Reports that come again after the close
+
+test "a report that comes again after its night has closed counts once, until that's forgotten" {
+  with_show("LX 1 0\nLX 2 10", "UTC0", () => {
+    first = Clock.now() - 100s
+    expect ask("OPEN a -3:20") == "OK 0"
+    fire("LX 1", first)
+    fire("LX 2", first + 10s)
+    expect ask("CLOSE") == "OK 0"
+    report = ask("REPORT a")
+    power_loss()
+    start([])
+
+    fire("LX 2", first + 10s)
+    expect send("FIRED LX 2 {first + 11s}").starts_with("IDLE ")
+    expect ask("OPEN b -5:00", "later") == "OK 0"
+    fire("LX 1", first)
+    fire("LX 2", first + 10s)
+    expect ask("REPORT", "later").contains("\nfirings 0,")
+
+    expect ask("FORGET a", "later") == "OK 0"
+    fire("LX 1", first)
+    fire("LX 2", first + 10s)
+    expect ask("REPORT", "later").contains("\nfirings 2, with 0 unmatched ")
+    expect ask("CLOSE", "later") == "OK 0"
+    expect ask("NORMALS", "later") == "OK 1\nloose LX 2 comes 10.00s after LX 1, over 1 night"
+    expect ask("REPORT a", "later") == report
+  })
+}
