@@ -48,6 +48,50 @@ test "neither the order of reports nor their repeats change the night" (
   expect firings.size == Set.of(reports).size and firings.map(firing => firing.at).is_sorted()
 }
 
+type Fields = (Few, Few, Few)
+type Step = send(Fields) | send_all_again | open_or_close | forget(Few)
+
+test "a report counts once until the night after its own has closed, or its own is forgotten" (
+  steps: List<Step>,
+) {
+  var state = State {}, is_open = false, closed = 0, forgotten = Set<Int>()
+  var counted_in = Map<Fields, Int>()  // the latest night that each report counted in
+  for step in steps {
+    var reports = List<Fields>()
+    match step {
+      :send(report) => reports.push(report)
+      :send_all_again => reports = counted_in.keys()
+      :open_or_close if is_open => {
+        state.close_night(theatre())
+        (is_open, closed) = (false, closed + 1)
+      }
+      :open_or_close => {
+        state.open_night("night-{closed}", second(0), second(9))
+        is_open = true
+      }
+      :forget(ago) => {
+        if ago >= closed { continue }
+        state.forget_night("night-{closed - 1 - ago}")
+        forgotten.add(closed - 1 - ago)
+      }
+    }
+
+    for report in reports {
+      has_counted =
+        counted_in.get(report) is some(night) and night >= closed - 1 and not forgotten.has(night)
+      (desk, number, at) = report
+      receipt = state.add_firing(cue("D{desk}", "{number}"), second(at), second(9))
+      expect receipt == if has_counted or is_open { :saved } else { :no_night }
+      if is_open and not has_counted { counted_in[report] = closed }
+    }
+
+    if is_open {
+      expect state.performance(theatre().sheet).firings.size
+        == counted_in.count((_, night) => night == closed)
+    }
+  }
+}
+
 test "a shared cue in a tie goes by the use that's nearest in time, and not in lines" {
   var state = opened_state()
   show = Theatre { ..theatre(), sheet: sheet_of("A FLASH B:2 C:0.2 FLASH:0.1") }
