@@ -21,10 +21,6 @@
   pause that was long enough to play them, the show is taken to have gone back. The report then says
   `repeated`, and doesn't list them as late. The alternative is to call it a repeat only if some cue
   fired twice, which would miss a show that really jumps ahead and comes back.
-- **Should a closed night remember its firings?** It doesn't, so rule 6 ends at `CLOSE`. A report
-  that's sent again after that gets `IDLE`, or is kept by the next night if one is open. It's listed
-  there as `before_opening`, or matched a second time if that night's `OPEN` was dated before it.
-  Turning it away would need the old firings to be kept, and would stop a night from being replayed.
 - **Is a cue in step if it's back on the beat after two or more late ones?** It's listed as `early`,
   since it only makes up for the cue just before it. The alternative is to add up a run of slips.
 - **Should a tie between versions go to an understudy who's known to be on?** It goes to the usual
@@ -38,7 +34,8 @@
 4. A stopped show's lost time never enters the normal timings.
 5. A cue is only called out of step if its timing was steady on earlier nights.
 6. A firing that the server acknowledged counts in its night, and counts once, however often and in
-   whatever order its report arrives while the night is open.
+   whatever order its report arrives. That's so after `CLOSE` and during the following night too,
+   unless its night was forgotten.
 7. The order of the desks within one GO never makes a repeat, hides one, or leaves a good firing
    unmatched. The two open questions about GOs say where one isn't clear.
 
@@ -93,8 +90,8 @@ Timings
 Nights
 - One night is open at a time, and a name is used once.
 - A time can't be in the future. Stops can't overlap, or begin before the opening.
-- A night can't be closed during a stop. After the close, its report and timings are kept and its
-  single firings aren't. A stop that's remembered later can only be dealt with by `FORGET`.
+- A night can't be closed during a stop. After the close, its firings are never matched again, so
+  a stop that's remembered later can only be dealt with by `FORGET`.
 - `FORGET` doesn't bring back the older timings that the night had pushed out of a gap's last 20.
 - A sheet that's changed during a night applies to all of that night.
 

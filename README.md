@@ -75,6 +75,11 @@ agree with the server's. The answer is the same text with another first word.
 | `FULL` | The night has no room for it. |
 | `BAD` | It couldn't be read. |
 
+A report that the last closed night kept gets `OK` and changes nothing, whether or not a night is
+open. `FORGET` of that night ends this, so that it can be replayed under a new name. Only that one
+night is remembered, and not if it was closed by a build that didn't do this. A report from any other
+is taken as new.
+
 ## Stage managers
 
 Send one command on each line. The reply is `OK N` and then N lines, or `ERR CODE MESSAGE`. A line
@@ -138,6 +143,8 @@ Saving
 - A desk hears `OK` only after its firing has been saved. While a night is open, a report is only
   turned away for want of room, or if saving fails. One that's sent again changes nothing, and the
   night that's followed has each saved firing once.
+- `CLOSE` remembers just that night's firings, and a report of one is acknowledged and changes nothing.
+  `FORGET` drops them for that night, and not for another. That they last until then is only tested.
 - No command removes or edits a firing before its night is closed, leaves one for the next night,
   takes back a stop, ends a night without a report, or changes a closed report. These are also checked
   at every save.

@@ -133,12 +133,16 @@ test "whatever fails while desks report at once, each acknowledged firing counts
   })
 }
 
-test "a report that's sent again after its night has closed is listed in the next, if that opened later" {
+test "a report that's sent again isn't listed in the next night, and is in the one after that" {
   with_server(() => {
     expect ask("OPEN friday {evening(3)}") == "OK 0"
     fire("LX 1", evening(3))
     expect ask("CLOSE") == "OK 0"
     expect ask("OPEN saturday {evening(4)}") == "OK 0"
+    fire("LX 1", evening(3))
+    expect ask("FIRINGS") == "OK 0"
+    expect ask("CLOSE") == "OK 0"
+    expect ask("OPEN sunday {evening(5)}") == "OK 0"
     fire("LX 1", evening(3))
     expect ask("FIRINGS") == "OK 1\nunmatched 2020-01-03T20:00:00+01:00 LX 1 before_opening"
     expect ask("REPORT friday").contains("\nfirings 1, with 0 unmatched ")
@@ -557,5 +561,30 @@ test "a report that comes again after its night has closed counts once, until th
     expect ask("CLOSE", "later") == "OK 0"
     expect ask("NORMALS", "later") == "OK 1\nloose LX 2 comes 10.00s after LX 1, over 1 night"
     expect ask("REPORT a", "later") == report
+  })
+}
+
+test "whatever fails, a report that races the close and the next opening counts once" {
+  with_server(() => {
+    expect ask("OPEN friday {evening(3)}") == "OK 0"
+    fire("LX 1", evening(3))
+    (answer, _) = simulate(
+      () => tasks.all(
+        () => send("FIRED LX 1 {evening(3)}", "again"),
+        () => [ask("CLOSE"), ask("OPEN saturday {evening(3)}")],
+      )
+    )
+    expect not answer.starts_with("IDLE ")
+
+    power_loss()
+    start([])
+    if not ask("NIGHTS", "later").contains("saturday") {
+      _ = ask("CLOSE", "later")
+      expect ask("OPEN saturday {evening(3)}", "later") == "OK 0"
+    }
+
+    expect send("FIRED LX 1 {evening(3)}", "last").starts_with("OK ")
+    expect ask("REPORT friday", "later").contains("\nfirings 1,")
+    expect ask("REPORT saturday", "later").contains("\nfirings 0,")
   })
 }

@@ -59,6 +59,9 @@ pub type State {
   nights: store.Table<Text, ClosedNight> = store.Table(max_rows: max_nights),
   reports: store.Table<Text, Report> = store.Table(max_rows: max_nights),
   pub readonly history: History = History.new(),
+
+  // The last closed night's firings, unless it was forgotten. Their reports may still come again.
+  last_firings: store.Table<FiringKey, Arrival> = store.Table(max_rows: max_firings),
 }
 
 pub State is store.Tables
@@ -138,6 +141,11 @@ pub fn State.close_night(edit self, theatre: Theatre) fails Refusal {
     }
   }
 
+  // Its firings are remembered, in place of the night before's.
+  claim if succeeds {
+    every key: FiringKey { @last_firings.row(key) == (old @firings).row(key) }
+  }
+
   lines = @report_so_far(theatre)  // This comes first, so that a night isn't judged against itself.
   performance = @performance(theatre.sheet)
 
@@ -148,7 +156,21 @@ pub fn State.close_night(edit self, theatre: Theatre) fails Refusal {
   @nights.insert(night.name, ClosedNight { number, opened: night.opened })
   @reports.insert(night.name, Report { lines })
   @history.learn(theatre.sheet, performance, number)
+  copy_rows(@firings, edit @last_firings)
   @firings.clear()
+}
+
+fn copy_rows(from: store.Table<FiringKey, Arrival>, edit to: store.Table<FiringKey, Arrival>) {
+  claim every key: FiringKey { to.row(key) == from.row(key) }
+
+  to.clear()
+  rows = from.all().to_list()
+  for done, (key, arrival) in rows {
+    invariant every other: FiringKey { to.row(other) is none or to.row(other) == from.row(other) }
+    invariant every row in rows[..done] { to.row(row.0) is not none }
+
+    to.put(key, arrival)
+  }
 }
 
 pub fn State.forget_night(edit self, name: Word) fails Refusal {
@@ -158,8 +180,16 @@ pub fn State.forget_night(edit self, name: Word) fails Refusal {
     @history.is_without(old @history, closed.number)
   }
 
+  // The last closed night can then be replayed. Forgetting another doesn't allow that.
+  claim if (old @nights).row(name)?.number == (old @nights).size() - 1 {
+    @last_firings.size() == 0
+  } else {
+    identical(@last_firings, old @last_firings)
+  }
+
   night = @nights.get(name) else fail :unknown_night
   @history.forget(night.number)
+  if night.number == @nights.size() - 1 { @last_firings.clear() }
 }
 
 pub fn State.report_so_far(self, theatre: Theatre) -> List<Text> fails Refusal {
@@ -190,21 +220,26 @@ pub fn State.night_list(self) -> List<(Text, Moment)> {
 
 pub fn State.add_firing(edit self, cue: Cue, at: Moment, now: Moment) -> Receipt {
   spec row = (cue.desk, at, cue.number)
+  spec is_last_nights = (old @last_firings).row(row) is not none
 
-  // A report is acknowledged just when its night has it, and it's only turned away for want of
-  // room.
-  claim (result == :saved) == (@tonight is not none and @firings.row(row) is not none)
-  claim (result == :no_night) == (@tonight is none)
+  // A report is acknowledged just when tonight or the last closed night has it. While a night is
+  // open, it's only turned away for want of room.
+  claim (result == :saved)
+    == (is_last_nights or (@tonight is not none and @firings.row(row) is not none))
+  claim (result == :no_night) == (@tonight is none and not is_last_nights)
   claim if result == :full {
     @firings.size() >= 20_000 or @firings.count_under(cue.desk) >= 10_000
   }
 
   // It touches no other firing, and a report that's sent again changes nothing at all.
   claim @firings.differs_only_at(old @firings, row)
-  claim if result != :saved or (old @firings).row(row) is not none { identical(self, old self) }
+  claim if result != :saved or is_last_nights or (old @firings).row(row) is not none {
+    identical(self, old self)
+  }
 
-  if @tonight is none { return :no_night }
   key: FiringKey = (cue.desk, at, cue.number)
+  if @last_firings.has(key) { return :saved }
+  if @tonight is none { return :no_night }
   if @firings.has(key) { return :saved }
   if @firings.size() >= max_firings or @firings.count_under(cue.desk) >= max_firings_per_desk {
     return :full
