@@ -1,5 +1,6 @@
 import ./history { History }
-import ./samples { night_of, sheet_of }
+import ./performance { Firing }
+import ./samples { night_of, second, sheet_of }
 
 const outline = "A B C D:0 E F G H"
 
@@ -79,6 +80,49 @@ test "however far off one cue or call is, it's the only one that's listed" {
   expect slips_in_ballad(night)
     == if seconds == 0 or goes_back { "" } else { "{slipped[..1]}:{1s * seconds}" }
 }
+
+// ## Runs of slips
+
+const nine_cues = "1 2 3 4 5 6 7 8 9"
+
+// Each cue fires this many milliseconds behind its planned beat. Any after those are on it.
+fn night_behind(sheet: Sheet, behind: [Int]) -> Performance {
+  firings = List.filled_by(sheet.places.size, index => {
+    at = second(100) + sheet.places[index].from_top.time + 1ms * (behind.get(index) else 0)
+    Firing { cue: sheet.places[index].cue, at, heard: at }
+  })
+
+  Performance { opened: second(0), firings: firings.sorted_by(firing => firing.at), stops: [] }
+}
+
+fn normals_by_the_book(sheet: Sheet) -> Normals {
+  var history = History.new()
+  for number in 0..5 { history.learn(sheet, night_behind(sheet, []), number) }
+  history.normals(sheet)
+}
+
+fn slips_if_behind(sheet_outline: Str, seconds: [Int]) -> Text {
+  sheet = sheet_of(sheet_outline)
+  slip_list(
+    sheet,
+    night_behind(sheet, seconds.map(each => each * 1_000)),
+    normals_by_the_book(sheet),
+  )
+}
+
+test "a cue that's back on the beat after two slips isn't listed" {
+  expect slips_if_behind(nine_cues, [0, 0, 2, 2]) == "3:2s"
+  expect slips_if_behind(nine_cues, [0, 0, 2, 4]) == "3:2s 4:2s"
+  expect slips_if_behind(nine_cues, [0, 0, 10, -10]) == "3:10s 4:-20s"
+}
+
+test "a run of slips has up to four cues, and is only made up for once" {
+  expect slips_if_behind(nine_cues, [0, 0, 2, 2, 2, 2]) == "3:2s"
+  expect slips_if_behind(nine_cues, [0, 0, 2, 2, 2, 2, 2]) == "3:2s 8:-2s"
+  expect slips_if_behind(nine_cues, [0, 0, 2, 2, 0, 2]) == "3:2s 6:2s"
+}
+
+// ## Slow scenes and skips
 
 type Position = Int where 1 <= it <= 7
 
