@@ -1,3 +1,4 @@
+import random
 import ./history { History }
 import ./performance { Firing }
 import ./samples { night_of, second, sheet_of }
@@ -120,6 +121,55 @@ test "a run of slips has up to four cues, and is only made up for once" {
   expect slips_if_behind(nine_cues, [0, 0, 2, 2, 2, 2]) == "3:2s"
   expect slips_if_behind(nine_cues, [0, 0, 2, 2, 2, 2, 2]) == "3:2s 8:-2s"
   expect slips_if_behind(nine_cues, [0, 0, 2, 2, 0, 2]) == "3:2s 6:2s"
+}
+
+// Plays calls of one to three cues, each some seconds behind the beat. Returns those that are
+// listed.
+fn calls_listed(edit rng: random.Rng, behind: [Int]) -> List<Int> {
+  var words = List<Text>(), call_of = List<Int>()
+  for call in 0..behind.size {
+    for cue in 0..1 + rng.below(3) {
+      words.push("{call}.{cue}:{if cue == 0 { "10" } else { ["0", "0.4", "1"][rng.below(3)] }}")
+      call_of.push(call)
+    }
+  }
+
+  sheet = sheet_of(words.join(" "))
+  night = night_behind(sheet, call_of.map(call => behind[call] * 1_000))
+  slips(sheet, night, alignment.align(sheet, night), normals_by_the_book(sheet))
+    .map(slip => call_of[slip.gap.to.place])
+}
+
+test "whatever up to four calls do, the one that's back on the beat isn't blamed" (seed: u32) {
+  var rng = random.new(seed), behind: List<Int> = [0]
+  for _ in 0..5 {
+    for _ in 0..rng.below(5) { behind.push([-2, 1, 2, 4][rng.below(4)]) }
+    behind.push(0)
+  }
+
+  listed = calls_listed(edit rng, behind)
+  for call in 1..behind.size {
+    if behind[call] == 0 { expect not listed.has(call) }
+    if behind[call] != 0 and behind[call - 1] == 0 { expect listed.has(call) }
+  }
+}
+
+test "a call that changes the beat is listed, unless it goes back to one that was just left" (
+  seed: u32,
+) {
+  var rng = random.new(seed), expected = List<Int>(), not_made_up = List<Int>()
+  behind = List.filled_by(20, _ => [0, 0, 0, 2, 2, 4, -1][rng.below(7)])
+  for call in 1..behind.size {
+    if not_made_up.first_where(slip => call - slip <= 4 and behind[slip - 1] == behind[call])
+        is some(first) {
+      not_made_up = not_made_up.filter(slip => slip < first)
+    } else if behind[call] != behind[call - 1] {
+      expected.push(call)
+      not_made_up.push(call)
+    }
+  }
+
+  expect calls_listed(edit rng, behind) == expected
 }
 
 // ## Slow scenes and skips
