@@ -21,8 +21,9 @@
   pause that was long enough to play them, the show is taken to have gone back. The report then says
   `repeated`, and doesn't list them as late. The alternative is to call it a repeat only if some cue
   fired twice, which would miss a show that really jumps ahead and comes back.
-- **Is a cue in step if it's back on the beat after two or more late ones?** It's listed as `early`,
-  since it only makes up for the cue just before it. The alternative is to add up a run of slips.
+- **Does a cue that makes up for a slip inside a run end the whole run?** It ends only the part from
+  that slip on. So if cues are 2, 5 and 2 s behind, and the next is on the beat, just the first two
+  are listed. The alternative would list the one that's on the beat as `early`.
 - **Should a tie between versions go to an understudy who's known to be on?** It goes to the usual
   one. So while only a cue that both share has fired, `WHERE` expects the principal, there and later.
 
@@ -38,6 +39,8 @@
    unless its night was forgotten.
 7. The order of the desks within one GO never makes a repeat, hides one, or leaves a good firing
    unmatched. The two open questions about GOs say where one isn't clear.
+8. A cue that's outside its tolerance is listed, unless its gap has a stop in it or is held, or it
+   only gets back in step.
 
 ## Other rules
 
@@ -79,6 +82,11 @@ Timings
   the typical length. Its tolerance is four times their spread, and at least 0.5 s.
 - When a cue slips and the next one gets back in step, only the first is listed. That's so even if
   its gap is held, and then it has both lines in the report.
+- A cue also gets back in step after a *run* that starts at a listed cue, at most four cues before it.
+  Each gap in the run is steady or usually a second or less, and no skip, stop, hold or repeat breaks
+  it. Their errors add up to no more than the tolerance of the first gap or the last.
+- A cue that's back in step ends the run. One that's within its own tolerance only does so if the
+  errors are within the listed cue's.
 - A gap is held, and isn't learned, if it overruns both its plan and its typical length by more than
   a minute and by more than a quarter. If a scene really has grown that much, correct its plan.
 - After an edit, a line keeps its timings if it's unchanged or moved, or stays where it was with

@@ -103,6 +103,9 @@ A report can also say `early`, and `held` for what looks like a stop that nobody
 is unmatched because it's `not_in_sheet`, `fired_again`, `out_of_place`, `during_stop`,
 `before_opening`, or from a desk with its `clock_ahead`. NOTES.md has the thresholds and limits.
 
+A cue isn't listed if it only gets back in step after a listed cue that's at most four cues before
+it. Cues that usually come within a second of one another count as one.
+
 ## What's proved, and what's only tested
 
 The proofs cover every sheet and every night. They start from a report or a command that has been
@@ -137,7 +140,7 @@ Timings
   outside a steady gap's tolerance. So a slow scene can't list a later cue that keeps its usual
   distance.
 - Every such cue is listed, unless its gap has a stop in it or is held, or it only gets back in step
-  after a cue that's listed just before it.
+  after a listed cue: the one just before it, or one up to four cues back in an unbroken run.
 
 Saving
 - A desk hears `OK` only after its firing has been saved. While a night is open, a report is only
@@ -167,7 +170,7 @@ Replies
 - That firings with the same time are put in the sheet's order.
 - That the order of the desks on one GO makes no difference. NOTES.md has the cases where it can.
 - Guessing at stops that nobody announced. A short one is taken for a slow scene, and is learned.
-- That a cue which only gets back in step isn't listed.
+- That a cue which only gets back in step isn't listed, and that no slip is made up for twice.
 - That the typical length is the median of the last 20 nights, and that a gap keeps its own timings
   after the sheet is edited.
 - Reading the sheet, reports and commands, the rest of each line's wording, and sending a reply.

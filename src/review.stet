@@ -1,6 +1,7 @@
 // What went differently on one night.
 import ./alignment { Alignment, Reason }
 import ./gaps { Gap, Normals }
+import ./normal { Normal }
 import ./performance { Performance }
 import ./progress
 import ./sheet { Sheet }
@@ -9,8 +10,15 @@ import ./track { Anchor }
 // Cues that are usually this close are called together, and slip together.
 const max_gap_within_call = 1s
 
+// How many cues after a slip the show may get back in step. A call counts as one.
+const max_cues_in_run = 4
+
 // A cue that was out of step. It's `gap.to`, and `by` is negative if it was early.
 pub data Slip { gap: Gap, by: Duration }
+
+// The gaps since a listed cue whose slip hasn't been made up for. `first` is the position of that
+// cue's gap, which has this tolerance. `error` adds up theirs, and `cues` counts those after it.
+data Run { first: Size, tolerance: Duration, error: Duration, cues: Int = 0 }
 
 spec fn breaks_steady_gap(slip: Slip, normals: Normals) -> Bool {
   normal = normals.get((slip.gap.from.place, slip.gap.to.place)) else return false
@@ -46,18 +54,64 @@ spec fn carries_slip(measured: [Gap], first: Int, last: Int, normals: Normals) -
   }
 }
 
-spec fn is_accounted_for(measured: [Gap], index: Int, listed: [Slip], normals: Normals) -> Bool {
+// Adds up the errors and the cues of the gaps from `first` to `last`, if they make a run. Each is
+// steady or usually a second or less, none is held, and nothing comes between them.
+spec fn run_over(
+  measured: [Gap],
+  first: Int,
+  last: Int,
+  sheet: Sheet,
+  normals: Normals,
+) -> (Duration, Int)? {
+  if not 0 <= first <= last < measured.size { return none }
+  gap = measured[last]
+  normal = try normals.get(gap.ends())
+  if gap.to.place >= sheet.places.size or gap.is_hold(sheet, normals) { return none }
+  if normal.tolerance is none and normal.typical > 1s { return none }
+  if first == last { return (gap.length - normal.typical, 0) }
+  if measured[last - 1].to != gap.from { return none }
+  (error, cues) = try run_over(measured, first, last - 1, sheet, normals)
+  (error + (gap.length - normal.typical), if normal.typical.abs() > 1s { cues + 1 } else { cues })
+}
+
+spec fn tolerates(gap: Gap, error: Duration, normals: Normals) -> Bool {
+  normals.get(gap.ends())?.tolerance is some(limit) and error.abs() <= limit
+}
+
+// The cue at `last` makes up for the one just before it, or for a run of up to four.
+spec fn gets_back_in_step(
+  measured: [Gap],
+  first: Int,
+  last: Int,
+  sheet: Sheet,
+  normals: Normals,
+) -> Bool {
+  0 <= first < last < measured.size
+    and ((carries_slip(measured, first, last, normals)
+        and measured[last - 1].to == measured[last].from
+        and cancel_out(measured[first], measured[last], normals))
+      or (run_over(measured, first, last, sheet, normals) is some((error, cues))
+        and cues <= 4
+        and (tolerates(measured[first], error, normals)
+          or tolerates(measured[last], error, normals))))
+}
+
+spec fn is_accounted_for(
+  measured: [Gap],
+  index: Int,
+  listed: [Slip],
+  sheet: Sheet,
+  normals: Normals,
+) -> Bool {
   gap = measured.get(index) else return false
   listed.any(slip => slip.gap == gap) or any first in 0..index {
-    carries_slip(measured, first, index, normals)
-      and listed.any(slip => slip.gap == measured[first])
-      and measured[index - 1].to == gap.from
-      and cancel_out(measured[first], gap, normals)
+    listed.any(slip => slip.gap == measured[first])
+      and gets_back_in_step(measured, first, index, sheet, normals)
   }
 }
 
-// Returns the cues that were out of step. A cue that fires late by itself also shortens the gap
-// after it, so a cue that merely gets back in step isn't listed.
+// Returns the cues that were out of step. Cues that fire late by themselves also shorten the gap
+// after them, so a cue that merely gets back in step isn't listed.
 pub fn slips(
   sheet: Sheet,
   performance: Performance,
@@ -73,11 +127,11 @@ pub fn slips(
   }
 
   // Every cue that's outside a steady gap's tolerance is listed, unless the gap was held, or the
-  // cue only gets back in step after one that's listed just before it.
+  // cue only gets back in step after one that's listed.
   spec played = gaps.measure(sheet, performance, alignment)
   claim every index, gap in played {
     if is_out_of_step(gap, normals) and not gap.is_hold(sheet, normals) {
-      is_accounted_for(played, index, result, normals)
+      is_accounted_for(played, index, result, sheet, normals)
     }
   }
 
@@ -85,7 +139,17 @@ pub fn slips(
   spec var slipped_at = 0
   var found = List<Slip>()
   var carried: Slip? = none  // the slip that the previous cue was part of
+  var runs = List<Run>()     // oldest first
   for index, gap in measured {
+    invariant every run in runs {
+      run.first < index
+        and found.any(slip => slip.gap == measured[run.first])
+        and normals.get(measured[run.first].ends())?.tolerance == run.tolerance
+        and run_over(measured, run.first, index - 1, sheet, normals) is some((error, cues))
+        and error == run.error
+        and cues == run.cues
+    }
+
     invariant if carried is some(slip) {
       carries_slip(measured, slipped_at, index, normals)
         and (found.has(slip) or slip.gap.is_hold(sheet, normals))
@@ -95,23 +159,44 @@ pub fn slips(
 
     invariant every done in 0..index {
       if is_out_of_step(measured[done], normals) and not measured[done].is_hold(sheet, normals) {
-        is_accounted_for(measured, done, found, normals)
+        is_accounted_for(measured, done, found, sheet, normals)
       }
     }
 
-    earlier = if index > 0 and measured[index - 1].to == gap.from { carried } else { none }
+    is_joined = index > 0 and measured[index - 1].to == gap.from
+    earlier = if is_joined { carried } else { none }
     carried = none
-    normal = normals.get(gap.ends()) else continue
-    is_hold = gap.is_hold(sheet, normals)
+    normal = normals.get(gap.ends()) else {
+      runs.clear()
+      continue
+    }
 
-    if normal.deviation(gap.length) is some(by) {
+    is_hold = gap.is_hold(sheet, normals)
+    if is_hold or not is_joined { runs.clear() }
+    runs = runs.filter_map(run => run.extended(gap, normal))
+
+    // A run that ends takes those inside it along, so that no slip is made up for twice.
+    ended = runs.find_where(run => run.is_back_in_step(gap, normal))
+    prove if ended is some(position) and is_out_of_step(gap, normals) {
+      gets_back_in_step(measured, runs[position].first, index, sheet, normals)
+        and is_accounted_for(measured, index, found, sheet, normals)
+    }
+
+    if ended is some(position) { runs.truncate(position) }
+
+    if normal.deviation(gap.length) is some(by) and normal.tolerance is some(tolerance) {
       if earlier is some(slip) and makes_up_for(slip, gap, normals) {
         prove cancel_out(measured[slipped_at], gap, normals)
 
         // It looked like a stop, but the show lost no time.
         if slip.gap.is_hold(sheet, normals) { found.push(slip) }
-      } else {
-        if not is_hold { found.push(Slip { gap, by }) }
+        runs.retain(run => measured[run.first] != slip.gap)
+      } else if ended is none {
+        if not is_hold {
+          found.push(Slip { gap, by })
+          runs.push(Run { first: index, tolerance, error: by })
+        }
+
         carried = Slip { gap, by }
         spec slipped_at = index
       }
@@ -121,6 +206,23 @@ pub fn slips(
   }
 
   found
+}
+
+// Returns none if the run can't go on through this gap.
+fn Run.extended(self, gap: Gap, normal: Normal) -> Run? {
+  if normal.tolerance is none and normal.typical > max_gap_within_call { return none }
+  cues = @cues + Int(normal.typical.abs() > max_gap_within_call)
+  if cues > max_cues_in_run { return none }
+  Run { ..self, error: @error + (gap.length - normal.typical), cues }
+}
+
+// `gap` is the run's last. One that kept its usual length doesn't end a run just by having a
+// tolerance that's wider than the slip.
+fn Run.is_back_in_step(self, gap: Gap, normal: Normal) -> Bool {
+  @error.abs() <= @tolerance
+    or (normal.deviation(gap.length) is not none
+      and normal.tolerance is some(own)
+      and @error.abs() <= own)
 }
 
 // Whether the slip and the later gap cancel out, as near as either can be told.

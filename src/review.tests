@@ -34,12 +34,12 @@ test "a cue that's off by itself is listed, and the one after it isn't" {
 
 test "cues that slip together are listed once" {
   expect slips_in("A B C:13 D:0.1 E:7 F G H") == "C:3s"
+  expect slips_in("A B:13 C D:0.1 E:7 F G H") == "B:3s"
 }
 
 test "separate slips are all listed" {
   expect slips_in("A B:13 C:13 D:0.1 E F G H") == "B:3s C:3s"
   expect slips_in("A B:13 C:2 D:0.1 E F G H") == "B:3s C:-8s"
-  expect slips_in("A B:13 C D:0.1 E:7 F G H") == "B:3s E:-3s"
 }
 
 test "a loose gap, a stop and a hold are never out of step" {
@@ -121,6 +121,51 @@ test "a run of slips has up to four cues, and is only made up for once" {
   expect slips_if_behind(nine_cues, [0, 0, 2, 2, 2, 2]) == "3:2s"
   expect slips_if_behind(nine_cues, [0, 0, 2, 2, 2, 2, 2]) == "3:2s 8:-2s"
   expect slips_if_behind(nine_cues, [0, 0, 2, 2, 0, 2]) == "3:2s 6:2s"
+}
+
+test "a slip inside a run is made up for by itself, and the run goes on" {
+  expect slips_if_behind(nine_cues, [0, 0, 2, 5, 2]) == "3:2s 4:3s"
+}
+
+// The gap before D is the one that's given. The others are steady at ten seconds, within half a
+// one.
+fn slips_around(fourth: Normal, night_outline: Str) -> Text {
+  sheet = sheet_of("A B C D E F G")
+  var normals = normals_by_the_book(sheet)
+  normals[(2, 3)] = fourth
+  slip_list(sheet, night_of(night_outline), normals)
+}
+
+const steady = Normal { typical: 10s, tolerance: 500ms, nights: 5 }
+
+test "a skip, a stop, a hold, a repeat or a loose gap breaks a run" {
+  expect slips_around(steady, "A B:12 C D E F:8") == "B:2s"
+  expect slips_around(steady, "A B:12 C E:20 F:8") == "B:2s F:-2s"
+  expect slips_around(steady, "A B:12 C stop:1 resume:1 D:8 E F:8") == "B:2s F:-2s"
+  expect slips_around(steady, "A B C:12 D C D E:8") == "C:2s E:-2s"
+  expect slips_around(Normal { ..steady, tolerance: none }, "A B:12 C D E F:8") == "B:2s F:-2s"
+  expect slips_in_ballad(night_of("A B:110 C:190 D:0 E:120 F:60")) == "B:-10s F:-60s"
+  expect slips_in_ballad(night_of("A B:190 C:120 D:0 E:50")) == "E:-70s"
+}
+
+test "a gap within a call needn't be steady, and its error counts" {
+  quick = Normal { typical: 1s, tolerance: none, nights: 5 }
+  expect slips_around(quick, "A B:12 C D:2 E F G:7") == "B:2s"
+  expect slips_around(quick, "A B:12 C D:2 E F G:8") == "B:2s G:-2s"
+}
+
+test "a run's errors are held to the tolerance of its first gap or its last, and no other" {
+  wide = Normal { ..steady, tolerance: 2s }
+  expect slips_around(steady, "A B:12 C D:8.5") == "B:2s"
+  expect slips_around(steady, "A B:12 C D:8.501") == "B:2s D:-1.499s"
+  expect slips_around(wide, "A B:15 C D:7") == "B:5s"
+  expect slips_around(wide, "A B C D:15 E F:7") == "D:5s"
+  expect slips_around(wide, "A B:15 C D E:7") == "B:5s E:-3s"
+  expect slips_around(wide, "A B:12 C D E:8") == "B:2s"
+}
+
+test "a slip that's made up for a little at a time isn't made up for again" {
+  expect slips_around(steady, "A B:10.8 C:9.6 D E:9.2") == "B:800ms E:-800ms"
 }
 
 // Plays calls of one to three cues, each some seconds behind the beat. Returns those that are
