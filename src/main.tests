@@ -588,3 +588,102 @@ test "whatever fails, a report that races the close and the next opening counts 
     expect ask("REPORT saturday", "later").contains("\nfirings 0,")
   })
 }
+
+// ## An understudy who's on
+
+const show_with_understudy = """
+  LX 1 0
+  version principal
+    SQ 1 10
+  version understudy
+    SQ 1u 10
+  end
+  LX 2 10
+  version principal
+    LX 3 10
+    SQ 2 60
+  version understudy
+    LX 3 10
+    SQ 2u 30
+  end
+  LX 4 10
+  version principal
+    SQ 3 5:00
+  version understudy
+    SQ 3u 2:00
+  end
+  LX 5 10
+  """
+
+// Plays up to the cue that both versions share, and then the rest, each with its gap in seconds.
+// The last fires now.
+fn play_past_shared_cue(first_song: Str, rest: [(Str, Int)]) {
+  var at = Clock.now() - 40s - 1s * rest.sum(((_, gap)) => gap)
+  expect ask("OPEN tonight -10:00") == "OK 0"
+  for cue in ["LX 1", first_song, "LX 2", "LX 3"] {
+    at += 10s
+    fire(cue, at)
+  }
+
+  for (cue, gap) in rest {
+    at += 1s * gap
+    fire(cue, at)
+  }
+}
+
+test "a cue that both versions share goes to whoever is on" {
+  (song, places, remaining) = each(
+    ("SQ 1u", "\nat LX 3 (understudy)\nnext SQ 2u (understudy)\n", 2m + 50s),
+    ("SQ 1", "\nat LX 3 (principal)\nnext SQ 2 (principal)\n", 6m + 20s),
+  )
+  with_show(show_with_understudy, "UTC0", () => {
+    finish = time.format(Clock.now() + remaining)[..19]
+    play_past_shared_cue(song, [])
+    reply = ask("WHERE")
+    expect reply.contains(places) and reply.ends_with("\nfinish {finish}+00:00")
+  })
+}
+
+test "a lost report doesn't send the understudy home" {
+  with_show(show_with_understudy, "UTC0", () => {
+    play_past_shared_cue("SQ 1u", [("LX 4", 40)])
+    expect findings() == """
+      firings 5, with 0 unmatched and 0 out of step
+      version understudy in place of principal, at choice 1
+      version understudy in place of principal, at choice 2
+      skipped SQ 2u (understudy)
+      reached LX 4
+      """
+    expect ask("FIRINGS").contains(" LX 3 (understudy)\n")
+    expect ask("WHERE").contains("\nnext SQ 3u (understudy)\n")
+  })
+}
+
+test "the principal's own cue brings them back" {
+  with_show(show_with_understudy, "UTC0", () => {
+    play_past_shared_cue("SQ 1u", [("SQ 2", 60), ("LX 4", 10)])
+    expect findings() == """
+      firings 6, with 0 unmatched and 0 out of step
+      version understudy in place of principal, at choice 1
+      reached LX 4
+      """
+    expect ask("WHERE").contains("\nnext SQ 3 (principal)\n")
+  })
+}
+
+test "a gap that's nearer the principal's is still the understudy's, and is learned as theirs" {
+  with_show(show_with_understudy.replace("SQ 2u 30", "SQ 2 56"), "UTC0", () => {
+    play_past_shared_cue("SQ 1u", [("SQ 2", 59), ("LX 4", 10)])
+    expect findings() == """
+      firings 6, with 0 unmatched and 0 out of step
+      version understudy in place of principal, at choice 1
+      version understudy in place of principal, at choice 2
+      reached LX 4
+      """
+    expect ask("WHERE").contains("\nnext SQ 3u (understudy)\n")
+    expect ask("CLOSE") == "OK 0"
+    normals = ask("NORMALS")
+    expect normals.contains(" SQ 2 (understudy) comes 59.00s ")
+      and not normals.contains("principal")
+  })
+}
