@@ -24,8 +24,10 @@
 - **Does a cue that makes up for a slip inside a run end the whole run?** It ends only the part from
   that slip on. So if cues are 2, 5 and 2 s behind, and the next is on the beat, just the first two
   are listed. The alternative would list the one that's on the beat as `early`.
-- **Should a tie between versions go to an understudy who's known to be on?** It goes to the usual
-  one. So while only a cue that both share has fired, `WHERE` expects the principal, there and later.
+- **Does a missing cue tell two versions apart?** Only if one version has all of its cues and the other
+  doesn't. So if the understudy's version is the principal's with one more cue, and that report is
+  lost, the principal is taken to be back. If both miss some, the understudy stays on, however many.
+  The alternative is never to count a missing cue, which would miss a principal who really is back.
 
 ## Rules that must always hold
 
@@ -41,6 +43,8 @@
    unmatched. The two open questions about GOs say where one isn't clear.
 8. A cue that's outside its tolerance is listed, unless its gap has a stop in it or is held, or it
    only gets back in step.
+9. An understudy whose cues have shown that they're on is never dropped because of a shared cue or the
+   length of a gap.
 
 ## Other rules
 
@@ -52,9 +56,18 @@ Following the show
 - A late report can change where earlier firings were matched, until the night is closed.
 - A cue that fires out of turn keeps its place if the show is within six cues of it.
 - A distance across a choice counts its shortest version, in cues and in time.
-- Versions that have the same cues are told apart by their planned gaps, and not by the order within
-  a call. A tie goes to the usual one, unless it's among quick calls and only another fits as fired.
-- An understudy who has been seen is expected until a later choice that offers them goes another way.
+- An understudy is any version but a choice's first. They're *on* once the cues that fired at a choice
+  fit their version better than any other. Gaps alone don't show that.
+- From then on, in a repeat too, a choice that offers them takes their version if its cues fit as well
+  as any other, whatever the gaps. If they fit another better, the understudy is no longer on. Of two
+  who are on and fit as well, the one who was seen last takes the choice.
+- Cues fit a version better if it matches more of them, or failing that has more in their turn, or
+  failing that skips none. The order within a call doesn't count.
+- Where nobody who's on is offered, versions that have the same cues are told apart by their planned
+  gaps. A tie goes to the usual one, unless it's among quick calls and only another fits as fired. The
+  forecast expects the version that was seen until a later choice that offers it goes another way.
+- A choice where nothing fired has no `version` line, unless an empty version was played. Its skipped
+  cues are those of an understudy who was on.
 - A firing more than 5 s ahead of the server's clock is kept, and listed as unmatched.
 - A cue whose report never arrived is listed as skipped.
 

@@ -54,7 +54,8 @@ one another, it doesn't matter which desk was ahead.
 
 The lines from the first `version` to `end` are a *choice*, of which one version is played. The usual
 one comes first, and a version may be empty. Give an understudy's versions the same name in every
-choice, and the forecast expects the later ones once it has seen one.
+choice, and the forecast expects the later ones once it has seen one. Once their cues have shown that
+they're on, they take each later choice that offers them, unless its cues fit another version better.
 
 The sheet is read at startup. After an edit, the gaps that are still there keep what was learned.
 NOTES.md says how a line is known again.
@@ -167,6 +168,7 @@ Replies
   night was found, and there was less than one false alarm a night. It hasn't met real desks.
 - That a night which is played exactly by the book is read that way, even if its calls share cues and
   come a fraction of a second apart.
+- That an understudy who's on is kept on, and that gaps alone don't put one on.
 - That firings with the same time are put in the sheet's order.
 - That the order of the desks on one GO makes no difference. NOTES.md has the cases where it can.
 - Guessing at stops that nobody announced. A short one is taken for a slow scene, and is learned.

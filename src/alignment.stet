@@ -1,14 +1,16 @@
 // Gives every firing a place in the sheet, or a reason why it has none.
 //
 // The firings of each GO are put in the sheet's order, and those on the track are placed first.
-// Then one that came a little out of turn may take a free place near the track.
+// Then one that came a little out of turn may take a free place near the track. Both keep to the
+// versions of an understudy who's on.
 import ./calls
+import ./cast
 import ./performance { Firing, Performance }
 import ./sheet { Cue, Sheet, Word }
 import ./track { Anchor, Candidate }
 
 // How many cues away from the track a firing may be, and still count as out of turn.
-const max_steps_out_of_turn = 6
+pub const max_steps_out_of_turn = 6
 
 // A place, on one pass through the sheet. A new pass begins each time that the show goes back.
 pub data Slot { pass: Size, place: Size }
@@ -28,7 +30,9 @@ pub type Alignment {
   pub readonly anchors: List<Anchor>,
   pub readonly turns: List<Size>,  // for each matched firing, the one whose turn it took
   taken: Set<Slot> = Set(),
-  versions: Map<(Size, Size), Word> = Map(),  // the version played, by pass and choice
+
+  // The version that was played, or else that of an understudy who was on, by pass and choice.
+  pub readonly versions: Map<(Size, Size), Word> = Map(),
 }
   claim every verdict in @verdicts {
     if verdict is :matched(slot) { @taken.has(slot) }
@@ -210,8 +214,11 @@ pub fn align(sheet: Sheet, performance: Performance) -> Alignment {
   }
 
   alternatives = calls.put_in_order(sheet, performance, edit candidates)
-  anchors = track.follow(sheet, performance, candidates + alternatives)
+  offers = candidates + alternatives
+  (anchors, kept) =
+    cast.keep_on(sheet, performance, offers, track.follow(sheet, performance, offers))
   var alignment = Alignment.along(sheet, verdicts, anchors)
+  alignment.reserve(sheet, kept)
   spec on_track = alignment
   prove every route: List<Size> {
     if plays_plainly(performance, sheet, route) {
@@ -353,6 +360,13 @@ fn Alignment.along(sheet: Sheet, take verdicts: List<Verdict>, anchors: [Anchor]
   alignment
 }
 
+// Keeps these choices for their understudies, where nothing is matched in them yet.
+fn Alignment.reserve(edit self, sheet: Sheet, kept: Map<(Size, Size), Word>) {
+  claim if (old self).knows_versions(sheet) { @knows_versions(sheet) }
+
+  for key, version in kept { _ = @versions.get_or_insert(key, version) }
+}
+
 fn Alignment.put(edit self, sheet: Sheet, firing: Size, turn: Size, slot: Slot) {
   proved require slot.place < sheet.places.size and @is_free(sheet, slot)
 
@@ -394,7 +408,7 @@ fn Alignment.place_out_of_turn(edit self, sheet: Sheet, candidate: Candidate) {
 
 // Returns the slots for a firing's cue that are near the anchors on either side of it, nearest
 // first.
-fn nearby_slots(sheet: Sheet, anchors: [Anchor], candidate: Candidate) -> List<Slot> {
+pub fn nearby_slots(sheet: Sheet, anchors: [Anchor], candidate: Candidate) -> List<Slot> {
   claim every slot in result { candidate.places.has(slot.place) }
 
   next = anchors.partition_point(anchor => anchor.turn < candidate.turn)

@@ -19,7 +19,7 @@ pub fn position(sheet: Sheet, performance: Performance, normals: Normals, now: M
   // It's only waiting if the track is empty, and only finished if its route goes no further.
   spec matched = alignment.align(sheet, performance)
   claim (result.current is none) == matched.anchors.is_empty()
-  claim (result.next is none) == every place in route(sheet, matched) {
+  claim (result.next is none) == every place in route_ahead(sheet, matched) {
     result.current is some(latest) and place <= latest.place
   }
 
@@ -28,7 +28,7 @@ pub fn position(sheet: Sheet, performance: Performance, normals: Normals, now: M
 
   aligned = alignment.align(sheet, performance)
   latest = current(sheet, aligned)
-  var places = route(sheet, aligned)
+  var places = route_ahead(sheet, aligned)
   if latest is some(each) { places.retain(place => place > each.place) }
   next = places.first()
   if latest is some(each) { places.insert(0, each.place) }
@@ -71,7 +71,8 @@ pub fn played_versions(sheet: Sheet, alignment: Alignment) -> List<Word?> {
 
     if is_next {
       for choice in choices_between(sheet, before?.place, latest.place) {
-        played[choice] = version_without_cues(sheet, choice)
+        played[choice] =
+          version_without_cues(sheet, choice, alignment.versions.get((latest.pass, choice)))
       }
     }
 
@@ -91,9 +92,14 @@ fn choices_between(sheet: Sheet, first: Size?, last: Size) -> List<Size> {
   })
 }
 
-fn version_without_cues(sheet: Sheet, choice: Size) -> Word? {
+// If there are several, it's that of an understudy who's on.
+fn version_without_cues(sheet: Sheet, choice: Size, understudy: Word?) -> Word? {
   with_cues =
     sheet.places.filter_map(place => place.branch).filter(branch => branch.choice == choice)
+  if understudy is some(name) and not with_cues.any(branch => branch.version == name) {
+    return name
+  }
+
   sheet.choices[choice].first_where(
     version => not with_cues.any(branch => branch.version == version)
   )
@@ -112,17 +118,43 @@ fn cast_of(sheet: Sheet, played: [Word?]) -> List<Word> {
   cast
 }
 
-// Returns tonight's places, from the top of the show to its end. An understudy is usually on for
-// the whole night, so a choice that's unknown takes one of its other versions if that's in the
-// cast. Failing that, it takes its usual version, whose name other roles may share.
-pub fn route(sheet: Sheet, alignment: Alignment) -> List<Size> {
-  played = played_versions(sheet, alignment)
+// An understudy is usually on for the whole night, so a choice that's unknown takes one of its
+// other versions if that's in the cast. Failing that, it takes its usual version, whose name other
+// roles may share.
+fn likely_versions(sheet: Sheet, played: [Word?]) -> List<Word> {
   cast = cast_of(sheet, played)
   var versions = List<Word>()
   for choice, names in sheet.choices {
     versions.push(played[choice] else cast.last_where(name => names[1..].has(name)) else names[0])
   }
 
+  versions
+}
+
+// Returns tonight's places, from the top of the show to its end. A choice where nothing fired goes
+// to the understudy who was on at the time.
+pub fn route(sheet: Sheet, alignment: Alignment) -> List<Size> {
+  played = played_versions(sheet, alignment)
+  var versions = likely_versions(sheet, played)
+  for (_, choice), version in alignment.versions {
+    if played[choice] is none { versions[choice] = version }
+  }
+
+  places_in(sheet, versions)
+}
+
+// Returns the places of the pass that the show is on. An understudy who's on now takes the choices
+// that are still to come, however an earlier pass played them.
+fn route_ahead(sheet: Sheet, alignment: Alignment) -> List<Size> {
+  var versions = likely_versions(sheet, played_versions(sheet, alignment))
+  for (pass, choice), version in alignment.versions {
+    if pass == alignment.anchors.last()?.pass { versions[choice] = version }
+  }
+
+  places_in(sheet, versions)
+}
+
+fn places_in(sheet: Sheet, versions: [Word]) -> List<Size> {
   var places = List<Size>()
   for index, place in sheet.places {
     if place.branch is some(branch) and branch.version != versions[branch.choice] { continue }

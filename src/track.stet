@@ -27,7 +27,14 @@ const max_weighings = 1_000_000 * max_tracks
 // A firing that may be anchored at these places, which are for its cue. It's followed as if it had
 // come when the firing `turn` did, which is itself unless the desks on a GO were out of order.
 // `is_as_fired` says that the firings around it fit the sheet there in the order that they came.
-pub data Candidate { firing: Size, turn: Size, places: List<Size>, is_as_fired: Bool = false }
+// `is_expected` says that the show is known to get there, whether or not it seems to have had time.
+pub data Candidate {
+  firing: Size,
+  turn: Size,
+  places: List<Size>,
+  is_as_fired: Bool = false,
+  is_expected: Bool = false,
+}
 
 // The firing is part of the show, and the place is for its cue.
 pub spec fn fits(sheet: Sheet, performance: Performance, firing: Int, place: Int) -> Bool {
@@ -49,6 +56,10 @@ pub spec fn candidates_fit(
 
 // `pass` counts the times that the show had gone back before this firing.
 pub data Anchor { firing: Size, turn: Size, place: Size, pass: Size }
+
+pub spec fn anchors_fit(sheet: Sheet, performance: Performance, anchors: [Anchor]) -> Bool {
+  every anchor in anchors { fits(sheet, performance, anchor.firing, anchor.place) }
+}
 
 // On one pass, the track only goes forward, and keeps to one version of each choice.
 pub spec fn goes_forward(sheet: Sheet, anchors: [Anchor]) -> Bool {
@@ -119,7 +130,7 @@ fn start_cost(first: Place) -> Int {
   if first.can_open_show() { 0 } else { cut_cost(Size(first.from_top.steps)) }
 }
 
-fn move_cost(sheet: Sheet, from: Visit, to: Visit) -> Int {
+fn move_cost(sheet: Sheet, from: Visit, to: Visit, is_expected: Bool = false) -> Int {
   claim result >= 0
   claim if comes_after(sheet, from.place, to.place) { result <= max_misfit_cost }
 
@@ -141,7 +152,7 @@ fn move_cost(sheet: Sheet, from: Visit, to: Visit) -> Int {
   // has to be cheap, or one dead desk would leave the others' firings unmatched.
   distance = origin.distance_to(target)
   skipped = Size(distance.steps - 1)
-  had_time = was_stopped or elapsed * 2 >= distance.time
+  had_time = was_stopped or is_expected or elapsed * 2 >= distance.time
   if had_time { skip_cost + min(skipped, skip_cost) } else { cut_cost(skipped) }
 }
 
@@ -154,7 +165,7 @@ pub fn follow(
 ) -> List<Anchor> {
   proved require candidates_fit(sheet, performance, candidates)
 
-  claim every anchor in result { fits(sheet, performance, anchor.firing, anchor.place) }
+  claim anchors_fit(sheet, performance, result)
   claim goes_forward(sheet, result)
 
   // If the firings can only go straight through the sheet, the track does too.
@@ -259,7 +270,8 @@ fn extend(
       invariant all_fit(sheet, performance, extensions)
 
       visit = Visit { firing: candidate.firing, turn, place, at, stops }
-      (link, score) = best_extension(sheet, links, tracks, visit, first_turn)
+
+      (link, score) = best_extension(sheet, links, tracks, visit, first_turn, candidate.is_expected)
       extensions.push(Extension { link, score, is_as_fired: candidate.is_as_fired })
     }
   }
@@ -283,6 +295,7 @@ fn best_extension(
   tracks: [Track],
   visit: Visit,
   first_turn: Size,
+  is_expected: Bool,
 ) -> (Link, Int) {
   claim result.0.visit == visit
   claim if is_next(sheet, links, tracks, visit.firing, visit.place) {
@@ -300,8 +313,8 @@ fn best_extension(
     }
 
     cost = match track.link {
-      some(link) => move_cost(sheet, links[link].visit, visit)
-      none => start_cost(sheet.places[visit.place])
+      some(link) => move_cost(sheet, links[link].visit, visit, is_expected)
+      none => if is_expected { 0 } else { start_cost(sheet.places[visit.place]) }
     }
 
     if track.score - cost > best and not has_anchored(links, track, visit.firing, first_turn) {
@@ -377,6 +390,24 @@ fn anchors_of(sheet: Sheet, links: [Link], track: Track) -> List<Anchor> {
 
     if anchors.last() is some(last) and goes_back(sheet, last.place, visit.place) { pass += 1 }
     anchors.push(Anchor { firing: visit.firing, turn: visit.turn, place: visit.place, pass })
+  }
+
+  anchors
+}
+
+// Returns a track that has been edited, with a new pass wherever it goes back.
+pub fn with_passes_apart(sheet: Sheet, edited: [Anchor]) -> List<Anchor> {
+  claim goes_forward(sheet, result)
+  claim every anchor in result {
+    any given in edited {
+      given.firing == anchor.firing and given.place == anchor.place
+    }
+  }
+
+  var anchors = List<Anchor>()
+  for anchor in edited {
+    least = anchors.last().map(last => last.pass + Int(goes_back(sheet, last.place, anchor.place)))
+    anchors.push(Anchor { ..anchor, pass: max(anchor.pass, least else 0) })
   }
 
   anchors

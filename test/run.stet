@@ -90,7 +90,36 @@ fn run_night(port: net.Port, name: Str, call_size: Int, cue_at: concurrent fn(In
   }
 
   if ask(port, "NORMALS").size != place_count - 1 { panic("a gap wasn't learned") }
+
+  // With no night open, only a report that's remembered is acknowledged.
+  play(port, opened, call_size, cue_at)
   _ = ask(port, "FORGET {name}")
+  if exec.stop(server, :term, 10s) is not :exited(0) { panic("the server didn't stop cleanly") }
+}
+
+// Every choice but the first has the same cue in both versions, and is played at the principal's
+// pace.
+fn run_understudy(port: net.Port) {
+  choices = place_count / 2
+  lines = List.filled_by(choices, choice => {
+    cue = "D{choice % 2} {choice % 50}"
+    "version principal\n{cue} 2\nversion understudy\n{if choice == 0 { "D0 own" } else { cue }} 9\nend"
+  })
+
+  io.save("show.cues", lines.join("\n"))
+  opened = Clock.now() - 24h
+
+  server = start_server(port)
+  _ = ask(port, "OPEN understudy {opened}")
+  play(port, opened, 1, place => {
+    if place % choices == 0 { "D0 own" } else { "D{place % 2} {place % 50}" }
+  })
+
+  if ask(port, "FIRINGS").count(line => line.ends_with("(understudy)")) != firing_count {
+    panic("the understudy was dropped")
+  }
+
+  _ = ask(port, "CLOSE")
   if exec.stop(server, :term, 10s) is not :exited(0) { panic("the server didn't stop cleanly") }
 }
 
@@ -127,5 +156,6 @@ fn main() {
 
   run_night(port, "one-call", place_count, place => "D{place % 4} {place}")
   run_night(port, "repetitive-calls", 10, place => "D{place % 2} {place % 50}")
+  run_understudy(port)
   run_chatter(port)
 }

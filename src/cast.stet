@@ -1,0 +1,174 @@
+// Keeps an understudy on, once the night's cues have shown that they are.
+//
+// The track settles each choice by itself, and gives a tie to the gaps or to the usual version.
+// This goes through its choices in the order that they were played, and gives ties to whoever is
+// on.
+import ./alignment
+import ./hearing { Choice, Hearing, Reading }
+import ./performance { Performance }
+import ./sheet { Sheet, Word }
+import ./track { Anchor, anchors_fit, Candidate, candidates_fit }
+
+// A pass, and a position in the list of choices that have cues.
+type Passage = (Size, Size)
+
+// Returns the track with each understudy kept on. It also returns who takes each choice, by pass
+// and choice, including those where nothing fired and those that are still to come.
+pub fn keep_on(
+  sheet: Sheet,
+  performance: Performance,
+  candidates: [Candidate],
+  tracked: [Anchor],
+) -> (List<Anchor>, Map<(Size, Size), Word>) {
+  proved require candidates_fit(sheet, performance, candidates)
+  proved require anchors_fit(sheet, performance, tracked) and track.goes_forward(sheet, tracked)
+
+  claim anchors_fit(sheet, performance, result.0) and track.goes_forward(sheet, result.0)
+  claim if track.go_straight(sheet, candidates) and tracked.size == candidates.size {
+    result.0 == tracked
+  }
+
+  var anchors = copy tracked, kept = Map<(Size, Size), Word>()
+  choices = choices_of(sheet)
+  if choices.is_empty() { return (anchors, kept) }
+
+  offers = candidates.sorted_by(candidate => candidate.turn)
+  var on_track = Set.of(anchors.map(anchor => anchor.firing))
+  var cast = List<Word>()  // those who are on, with the last to be seen at the end
+  var passages = Heap.of(passages_of(sheet, choices, offers, anchors), (one, other) => one < other)
+  while passages.pop((one, other) => one < other) is some((pass, index)) {
+    invariant anchors_fit(sheet, performance, anchors)
+
+    if passages.peek() == (pass, index) { continue }
+    choice = choices[index]
+    hearing = Hearing { sheet, performance, offers, anchors, on_track, pass, choice }
+    (understudy, new_reading) = decide(hearing, edit cast)
+    if understudy is some(name) { kept[(pass, choice.number)] = name }
+    reading = new_reading else continue
+
+    for anchor in anchors[reading.start..reading.end] { on_track.swap_remove(anchor.firing) }
+    on_track.extend(reading.anchors.map(anchor => anchor.firing))
+    anchors.replace_range(reading.start, reading.end, reading.anchors)
+
+    // The new reading may get further than the track did.
+    reached = reading.anchors.last()?.place else continue
+    for later in passages_over(choices, pass, choice.last + 1, reached) {
+      passages.push(later, (one, other) => one < other)
+    }
+  }
+
+  // If every firing is on the track at its only place, nothing can have moved.
+  if tracked.size == candidates.size and candidates.all(candidate => candidate.places.size == 1) {
+    return (tracked, kept)
+  }
+
+  (track.with_passes_apart(sheet, anchors), kept)
+}
+
+// Returns the understudy who takes a choice, and its new reading if the track had it another way.
+fn decide(hearing: Hearing, edit cast: List<Word>) -> (Word?, Reading?) {
+  proved require hearing.is_sound()
+
+  claim if result.1 is some(reading) {
+    anchors_fit(hearing.sheet, hearing.performance, reading.anchors)
+  }
+
+  names = hearing.sheet.choices[hearing.choice.number]
+  offered = cast.filter(name => names.has(name))
+  played = hearing.played() else return (offered.last(), none)
+
+  // An understudy stays on unless the cues fit another version better.
+  var taker: Word? = none, new_reading: Reading? = none
+  for name in offered {
+    reading = if name == played { none } else { hearing.reread(version => version == name) }
+    if name == played or reading is not none {
+      (taker, new_reading) = (name, reading)
+    } else {
+      cast.retain(other => other != name)
+    }
+  }
+
+  if taker is none and is_shown(hearing, played, names[0]) { taker = played }
+
+  if taker is some(name) {
+    cast.retain(other => other != name)
+    cast.push(name)
+  }
+
+  (taker, new_reading)
+}
+
+// Whether the cues fit an understudy's version better than any other. There may be thousands, so
+// all but the usual one are tried together.
+fn is_shown(hearing: Hearing, played: Word, usual: Word) -> Bool {
+  proved require hearing.is_sound()
+
+  played != usual
+    and hearing.reread(version => version == usual) is none
+    and hearing.reread(version => version != usual and version != played) is none
+}
+
+fn choices_of(sheet: Sheet) -> List<Choice> {
+  var choices = List<Choice>()
+  for index, place in sheet.places {
+    branch = place.branch else continue
+    if choices.last()?.number != branch.choice {
+      choices.push(Choice { number: branch.choice, first: index, last: index })
+    }
+
+    edit choice = choices[choices.size - 1]
+    choice.last = index
+    choice.places.get_or_insert(branch.version, []).push(index)
+  }
+
+  choices
+}
+
+// Returns the choices that the track plays, those that a firing out of turn could be in, and those
+// that are still to come. One that's jumped only counts the first time. Some are listed twice.
+fn passages_of(
+  sheet: Sheet,
+  choices: [Choice],
+  offers: [Candidate],
+  anchors: [Anchor],
+) -> List<Passage> {
+  latest = anchors.last() else return []
+  var passages = passages_over(choices, latest.pass, latest.place, sheet.places.size)
+  var furthest: Size = 0
+  for index, anchor in anchors {
+    var from = min(furthest, anchor.place)
+    if anchors.get(index - 1) is some(before)
+        and before.pass == anchor.pass
+        and sheet.places[anchor.place].follows.has(before.place) {
+      from = before.place
+    }
+
+    passages.append(passages_over(choices, anchor.pass, from, anchor.place))
+    furthest = max(furthest, anchor.place)
+  }
+
+  on_track = Set.of(anchors.map(anchor => anchor.firing))
+  var slots = Set<alignment.Slot>()
+  for offer in offers {
+    if not on_track.has(offer.firing) {
+      slots.extend(alignment.nearby_slots(sheet, anchors, offer))
+    }
+  }
+
+  for slot in slots {
+    passages.append(passages_over(choices, slot.pass, slot.place, slot.place))
+  }
+
+  passages
+}
+
+// Returns the choices that have any of the places from `first` to `last`.
+fn passages_over(choices: [Choice], pass: Size, first: Size, last: Size) -> List<Passage> {
+  var passages = List<Passage>()
+  start = choices.partition_point(choice => choice.last < first)
+  for index in start..choices.partition_point(choice => choice.first <= last) {
+    passages.push((pass, index))
+  }
+
+  passages
+}

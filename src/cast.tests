@@ -1,0 +1,209 @@
+import random
+import ./gaps { Normals }
+import ./progress
+import ./review
+import ./samples { candidates_in, night_of, second, sheet_of }
+
+// Every sheet here begins with this, so a night that begins with U has the understudy on.
+const opening = "version=p P version=u U end T"
+
+// Gives the version of each firing that's in a choice, and "-" for one that's unmatched. Then
+// comes the next cue.
+fn followed(sheet_outline: Str, night_outline: Str) -> Text {
+  sheet = sheet_of(sheet_outline)
+  night = night_of(night_outline)
+  words = alignment.align(sheet, night).verdicts.filter_map(verdict => match verdict {
+    :matched(slot) => sheet.places[slot.place].branch.map(branch => "{branch.version}")
+    :unmatched(_) => some("-")
+  })
+
+  next = progress.position(sheet, night, Normals(), second(9_000)).next
+  "{words.join(" ")}, then {next.map(place => "{sheet.places[place].cue.number}") else "nothing"}"
+}
+
+fn kept_in(sheet: Sheet, night: Performance) -> Map<(Size, Size), Word> {
+  candidates = candidates_in(sheet, night)
+  keep_on(sheet, night, candidates, track.follow(sheet, night, candidates)).1
+}
+
+test "gaps alone don't show that an understudy is on" {
+  sheet = "A version=p B version=u B:30 end C version=p D E version=u D X end"
+  expect followed(sheet, "A B:30 C") == "u, then D"
+  expect followed(sheet, "A B:30 C D") == "u p, then E"
+}
+
+test "nor do they on a repeat that begins inside a choice" {
+  sheet = "version=p A A:2 A:2 version=u A A:2 A:45 end B version=p D E version=u D X end"
+  expect followed(sheet, "A A:45 A:2 A A:45 B:45 D") == "p p p u u p, then E"
+
+  longer = "version=p A A:2 A:45 version=u A A:45 A:10 end B C version=p D E version=u D X end"
+  expect followed(longer, "A A:2 A:45 B stop resume A A:2 C D").ends_with(" p, then E")
+}
+
+test "nor on one that has a cue out of turn, and a stop" {
+  sheet = "version=p A B A:45 version=u A:45 B:2 A end C D"
+  night = "A B A:45 C B stop resume A A stop resume B C D"
+  expect kept_in(sheet_of(sheet), night_of(night)).is_empty()
+}
+
+test "nor on one that comes after some strays" {
+  sheet = "version=p A B:45 C:45 version=u A:45 B:45 C end D E"
+  night = "A B:45 D:2 B C stop resume A B:45 C E:45"
+  expect kept_in(sheet_of(sheet), night_of(night)).is_empty()
+}
+
+test "nor do they by leaving a place free for a stray" {
+  sheet = "T version=p A:9 A:45 C version=u A A:2 C:2 end F G H I version=p D E version=u D X end"
+  expect followed(sheet, "T A C:2 F G H I A:1 D") == "u u u p, then E"
+}
+
+test "nor does a cue that two understudies share" {
+  sheet = "version=p P version=u A version=x A end version=p D E version=u D X end"
+  expect followed(sheet, "A D") == "u p, then E"
+}
+
+test "a cue that's left out or fires out of turn can show it" {
+  rest = "B C version=p D E version=u D X end"
+  expect followed("A version=p P version=u end {rest}", "A B C D") == "u, then X"
+  expect followed("A version=p S P version=u S end {rest}", "A S B C D") == "u u, then X"
+  expect followed("A version=p P version=u U end {rest}", "A B C U D") == "u u, then X"
+}
+
+test "a choice that was played before they were shown stays as it was" {
+  expect followed("version=p A version=u A end {opening}", "A U") == "p u, then T"
+}
+
+test "cues that fit another version better send the understudy home" {
+  last = "Y Z version=p D E version=u D X end"
+  expect followed("{opening} version=p A B version=u B A end {last}", "U T A B Y Z D")
+    == "u p p p, then E"
+  expect followed("{opening} version=p A version=u A B end {last}", "U T A Y Z D")
+    == "u p p, then E"
+  expect followed("{opening} version=p A B version=u A C end {last}", "U T A Y Z B D")
+    == "u p p p, then E"
+  expect followed("{opening} version=p version=u A end {last}", "U T Y Z D") == "u p, then E"
+}
+
+test "a shared cue is the understudy's when it's late, and so is their own" {
+  sheet = "{opening} version=p A B version=u A C end X Y Z"
+  expect followed(sheet, "U T X Y A Z") == "u u, then nothing"
+  expect followed(sheet, "U T A X Y C Z") == "u u u, then nothing"
+}
+
+test "if both versions' own cues fire, the principal's is the stray" {
+  sheet = "{opening} version=p A B version=u A C end X"
+  expect followed(sheet, "U T A B C:1") == "u u - u, then X"
+  expect followed(sheet, "U T A C B:1 X") == "u u u -, then nothing"
+}
+
+test "one stray doesn't move the show far into the understudy's version" {
+  sheet = "{opening} version=p A version=u A B C D E F G H I J K end"
+  expect followed(sheet, "U T A K:1") == "u u -, then B"
+}
+
+test "a skip is the understudy's, though there was only time for the principal's" {
+  quiet = "Q:60 ".repeat(13)
+  sheet = "{opening} version=p A B:1 Z:1 version=u A {quiet} Z end Y"
+  expect followed(sheet, "U T A Z:2 Y") == "u u u, then nothing"
+}
+
+test "the order within a call doesn't send the understudy home" {
+  sheet = "{opening} version=p A B:0 C version=u B A:0 X end"
+  expect followed(sheet, "U T {each("A B:0.02", "B A:0.02")}") == "u u u, then X"
+}
+
+test "the understudy stays on when the show goes back" {
+  sheet = "A version=p B C version=u B X end {opening} version=p D E version=u D Y end"
+  expect followed(sheet, "A B X U stop resume A B") == "u u u u, then X"
+  expect followed(sheet, "A B X U T D Y stop resume D") == "u u u u u u, then Y"
+}
+
+test "an understudy who takes over is expected where the principal has already played" {
+  sheet = "{opening} version=p A version=u X end B"
+  night = "P T A B stop resume U T"
+  expect followed(sheet, night) == "p p u, then X"
+  expect review.skips(sheet_of(sheet), alignment.align(sheet_of(sheet), night_of(night))) == []
+}
+
+test "each role keeps its own understudy" {
+  sheet = """
+    version=p P version=anna A end version=p Q version=tom T end
+    version=p S version=tom S end version=p R version=anna R version=tom R end
+    version=p V W version=anna V X end
+    """
+  expect followed(sheet, "A Q S R V") == "anna p p anna anna, then X"
+  expect followed(sheet, "A T S R V") == "anna tom tom tom anna, then X"
+}
+
+test "a choice where nothing fired is the understudy's, though the principal comes back later" {
+  sheet = sheet_of("{opening} version=p A version=u X end B version=p C version=u Y end")
+  expect review.skips(sheet, alignment.align(sheet, night_of("U T B:20 C"))) == [[4]]
+}
+
+test "of two versions with no cues, the understudy's is played" {
+  sheet = sheet_of("{opening} version=p version=u version=x A end B")
+  expect progress.played_versions(sheet, alignment.align(sheet, night_of("U T B")))
+    == [some("u"), some("u")]
+}
+
+// ## Nights that go wrong
+
+// The versions share a few cues, and may differ only in their gaps.
+fn draw_sheet(edit rng: random.Rng, has_own_cues: Bool) -> Sheet {
+  var outline = ""
+  for choice in 0..6 {
+    var cues = List<Int>()
+    for version in ["p u", "p u x"][rng.below(2)].words() {
+      if version == "p" or has_own_cues { cues = List.filled_by(rng.below(4), _ => rng.below(3)) }
+      outline.add(" version={version}")
+      for cue in cues { outline.add(" C{choice}.{cue}:{[2, 10, 45][rng.below(3)]}") }
+    }
+
+    outline.add(" end AFTER{choice}")
+  }
+
+  sheet_of(outline)
+}
+
+// Goes through either version of each choice, with lost reports, strays, stops and repeats.
+fn draw_night(edit rng: random.Rng, sheet: Sheet) -> Performance {
+  versions = sheet.choices.map(names => names[[0, 1, 1, names.size - 1][rng.below(4)]])
+  route = sheet.places.filter(place => {
+    not (place.branch is some(branch) and branch.version != versions[branch.choice])
+  })
+
+  var words = List<Text>(), next = 0
+  while next < route.size and words.size < 40 {
+    if rng.below(12) == 0 { words.push("stop resume") }
+    if rng.below(12) == 0 {
+      words.push(sheet.places[rng.below(sheet.places.size)].cue.number)
+    }
+
+    words.push("{route[next].cue.number}:{[2, 10, 45][rng.below(3)]}")
+    next = max(next + [1, 1, 1, 1, 1, 1, 1, 2, -2][rng.below(9)], 0)
+  }
+
+  night_of(words.join(" "))
+}
+
+test "keeping an understudy on never makes a repeat or hides one" (seed: u32) {
+  var rng = random.new(seed)
+  sheet = draw_sheet(edit rng, has_own_cues: true)
+  night = draw_night(edit rng, sheet)
+  candidates = candidates_in(sheet, night)
+  tracked = track.follow(sheet, night, candidates)
+  (anchors, _) = keep_on(sheet, night, candidates, tracked)
+  expect anchors.last()?.pass == tracked.last()?.pass
+  expect Set.of(anchors.map(anchor => anchor.firing)).size == anchors.size
+  expect anchors.map(anchor => anchor.turn).is_sorted()
+}
+
+test "if the versions only differ in their gaps, nobody is ever kept on" (seed: u32) {
+  var rng = random.new(seed)
+  sheet = draw_sheet(edit rng, has_own_cues: false)
+  night = draw_night(edit rng, sheet)
+  candidates = candidates_in(sheet, night)
+  tracked = track.follow(sheet, night, candidates)
+  (anchors, kept) = keep_on(sheet, night, candidates, tracked)
+  expect anchors == tracked and kept.is_empty()
+}
