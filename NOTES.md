@@ -2,25 +2,6 @@
 
 ## Open questions
 
-- **Who may connect?** The brief names no accounts, so there's no sign-in. Whoever can reach the
-  desks' address can report a cue, and whoever can reach the managers' can run any command. Both
-  belong on the theatre's closed show network.
-- **Whose clock times a cue?** The desk's, so that a report that's delayed or sent again still has
-  the right time. The desks and the server have to keep the same time, as by NTP.
-- **Who says that the show has stopped?** A stage manager. The server can only guess at a stop that
-  nobody announced, and a short one looks just like a slow scene.
-- **What if a stop begins or ends in the middle of a GO?** Each firing is then `during_stop` or not
-  by its own time, and a gap with the stop between its own firings isn't learned (rule 4). So there
-  the order of the desks still shows. The same goes for the opening.
-- **Which GO does a shared cue belong to?** If a call uses a cue twice, or a cue that's used at
-  several places is in a call that comes within a second of another, as planned or as played, the
-  firings can fit the sheet in several ways. The likeliest is taken, which can depend on their order,
-  and can be wrong. A night that's played exactly by the book, in the sheet's order, is still read
-  correctly, if its times are fine enough to show that order.
-- **Are two cues that are fired to catch up a repeat?** If they come after two later ones, with a
-  pause that was long enough to play them, the show is taken to have gone back. The report then says
-  `repeated`, and doesn't list them as late. The alternative is to call it a repeat only if some cue
-  fired twice, which would miss a show that really jumps ahead and comes back.
 - **Does a cue that makes up for a slip inside a run end the whole run?** It ends only the part from
   that slip on. So if cues are 2, 5 and 2 s behind, and the next is on the beat, just the first two
   are listed. The alternative would list the one that's on the beat as `early`.
@@ -40,7 +21,7 @@
    whatever order its report arrives. That's so after `CLOSE` and during the following night too,
    unless its night was forgotten.
 7. The order of the desks within one GO never makes a repeat, hides one, or leaves a good firing
-   unmatched. The two open questions about GOs say where one isn't clear.
+   unmatched. The last two rules under Calls say where a GO isn't clear.
 8. A cue that's outside its tolerance is listed, unless its gap has a stop in it or is held, or it
    only gets back in step.
 9. An understudy whose cues have shown that they're on is never dropped because of a shared cue or the
@@ -55,6 +36,8 @@ Following the show
   once, that's their order where they're closest together.
 - A late report can change where earlier firings were matched, until the night is closed.
 - A cue that fires out of turn keeps its place if the show is within six cues of it.
+- If two cues are fired to catch up after two later ones, with a pause that was long enough to play
+  them, the show is taken to have gone back. The report says `repeated`, and doesn't list them as late.
 - A distance across a choice counts its shortest version, in cues and in time.
 - An understudy is any version but a choice's first. They're *on* once the cues that fired at a choice
   fit their version better than any other. Gaps alone don't show that.
@@ -86,8 +69,17 @@ Calls
   wins a tie.
 - If a cue fires twice around one GO, the first firing takes the place, unless the second makes the
   GO fuller, or tighter by more than 0.1 s.
+- If a stop begins or ends in the middle of a GO, each firing is `during_stop` or not by its own time,
+  and a gap with the stop between its own firings isn't learned (rule 4). So there the order of the
+  desks still shows. The same goes for the opening.
+- If a call uses a cue twice, or a cue that's used at several places is in a call that comes within a
+  second of another, as planned or as played, the firings can fit the sheet in several ways. The
+  likeliest is taken, which can depend on their order, and can be wrong. A night that's played exactly
+  by the book, in the sheet's order, is still read correctly, if its times are fine enough to show it.
 
 Timings
+- A cue is timed by its desk's clock, so a report that's delayed or sent again still has the right
+  time. The desks and the server have to keep the same time, as by NTP.
 - A gap lies between two cues that are next to each other in the sheet, and both fired on one pass.
   So the cue after a skip or a stop is neither judged nor learned from.
 - A gap's typical length is the median of its last 20 nights. A repeat counts by its last playing.
@@ -110,6 +102,8 @@ Timings
 
 Nights
 - One night is open at a time, and a name is used once.
+- A stage manager says when the show has stopped. The server only guesses at a stop that nobody
+  announced, and a short one looks just like a slow scene.
 - A time can't be in the future. Stops can't overlap, or begin before the opening.
 - A night can't be closed during a stop. After the close, its firings are never matched again, so
   a stop that's remembered later can only be dealt with by `FORGET`.
@@ -117,6 +111,8 @@ Nights
 - A sheet that's changed during a night applies to all of that night.
 
 Limits
+- There's no sign-in. Whoever can reach the desks' address can report a cue, and whoever can reach the
+  managers' can run any command. Both belong on the theatre's closed show network.
 - Names are case-sensitive, and have 1 to 40 printable ASCII characters with no spaces.
 - A sheet has at most 1 MiB, 5,000 cues, 100 uses of one cue, and 250 bytes on a line.
 - A night has at most 20,000 firings, 10,000 from one desk, and 100 stops. There are 50,000 nights.
