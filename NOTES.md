@@ -2,13 +2,15 @@
 
 ## Open questions
 
-- **Does a cue that makes up for a slip inside a run end the whole run?** It ends only the part from
-  that slip on. So if cues are 2, 5 and 2 s behind, and the next is on the beat, just the first two
-  are listed. The alternative would list the one that's on the beat as `early`.
-- **Does a missing cue tell two versions apart?** Only if one version has all of its cues and the other
-  doesn't. So if the understudy's version is the principal's with one more cue, and that report is
-  lost, the principal is taken to be back. If both miss some, the understudy stays on, however many.
-  The alternative is never to count a missing cue, which would miss a principal who really is back.
+- **Does an `act` line end the scene's name?** No. The name carries on until the next `scene` line, so
+  adding acts changes no other reply. An act that doesn't begin with a `scene` line begins with a new
+  scene of the old name. The alternative would call that scene `-`.
+- **Is a scene one scene if another version interrupts it?** No. Scenes go by the sheet's lines, and
+  not by tonight's. If only the principal's version has a `scene Dream`, the scene around it is listed
+  as two, on the understudy's nights too. The alternative would join them on those nights.
+- **What's expected of a choice that was played in two versions?** Only the last counts. A scene
+  that's only in the other is still listed, so that its time isn't lost, with `expected 0:00:00`. The
+  alternative would add up both versions.
 
 ## Rules that must always hold
 
@@ -23,9 +25,13 @@
 7. The order of the desks within one GO never makes a repeat, hides one, or leaves a good firing
    unmatched. The last two rules under Calls say where a GO isn't clear.
 8. A cue that's outside its tolerance is listed, unless its gap has a stop in it or is held, or it
-   only gets back in step.
+   only gets back in step, or it wouldn't be listed the same way at a slow or quick scene's pace.
 9. An understudy whose cues have shown that they're on is never dropped because of a shared cue or the
    length of a gap.
+10. On a closed night, the scenes' running and stopped times add up, before rounding, to the time from
+    the first matched firing to the last. No moment is lost or counted twice.
+11. A scene's pace never gets a cue listed that wouldn't be listed without it.
+12. A closed night's times never change.
 
 ## Other rules
 
@@ -46,6 +52,9 @@ Following the show
   who are on and fit as well, the one who was seen last takes the choice.
 - Cues fit a version better if it matches more of them, or failing that has more in their turn, or
   failing that skips none. The order within a call doesn't count.
+- So a missing cue tells two versions apart only if one has all of its cues and the other doesn't. If
+  the understudy's version is the principal's with one more cue, and that report is lost, the principal
+  is taken to be back. If both miss some, the understudy stays on, however many.
 - Where nobody who's on is offered, versions that have the same cues are told apart by their planned
   gaps. A tie goes to the usual one, unless it's among quick calls and only another fits as fired. The
   forecast expects the version that was seen until a later choice that offers it goes another way.
@@ -92,6 +101,8 @@ Timings
   it. Their errors add up to no more than the tolerance of the first gap or the last.
 - A cue that's back in step ends the run. One that's within its own tolerance only does so if the
   errors are within the listed cue's.
+- A cue that makes up for a slip inside a run ends only the part from that slip on. So if cues are 2,
+  5 and 2 s behind, and the next is on the beat, just the first two are listed.
 - A gap is held, and isn't learned, if it overruns both its plan and its typical length by more than
   a minute and by more than a quarter. If a scene really has grown that much, correct its plan.
 - After an edit, a line keeps its timings if it's unchanged or moved, or stays where it was with
@@ -99,6 +110,32 @@ Timings
   that was cut has to come back as it was. Lines with the same cue, version and plan go by their order.
 - The forecast uses typical lengths, or the plan where there are none. It takes a show that's
   waiting or stopped to go on now, and an overdue cue to fire now.
+
+Running times
+- An act is a run of cue lines with the same act name, so a name that comes back later is another act.
+  An act or a scene with no cues isn't listed, nor is an act whose scenes are all left out.
+- From each matched firing to the next in time, the show is in the scene of the furthest place that
+  its pass has reached. A hold counts as running.
+- A stop counts in the scene that the show was in. One before the first matched firing, or after the
+  last, counts nowhere. One of under a second shows as `stopped 0:00:00`.
+- A gap belongs to the scene of the cue before it. `expected` adds up a scene's gaps in tonight's
+  versions, once each, at the lengths that the forecast uses.
+- Tonight's versions are those of the report. While the night is open, those that are still to come
+  are the forecast's. A scene's first cue is its first in those versions.
+- After the show goes back, a scene that it has already played is `due` again.
+- `CLOSE` works out the times before it learns, with nothing `running` or `due`.
+
+A scene's pace
+- It goes by the scene's steady gaps that are usually over a second, each time that they were played
+  with no stop or hold. It's the median of their lengths, each divided by its typical length. With an
+  even number, that's halfway between the middle two.
+- A scene is slow or quick if its pace is at least 2% from the usual, and at least three of those
+  playings are outside their tolerance, and would be inside it at that pace.
+- The `slow` and `quick` lines are in the sheet's order. Half a percent is rounded up, in both.
+- A cue is listed only if the rules under Timings make it late both times, or early both times: with
+  the typical lengths as they are, and with each slow or quick scene's multiplied by its pace. That's
+  for all of its steady gaps that are usually over a second, even one that was held.
+- A pace changes no tolerance, hold, forecast or learned timing.
 
 Nights
 - One night is open at a time, and a name is used once.
@@ -114,6 +151,7 @@ Limits
 - There's no sign-in. Whoever can reach the desks' address can report a cue, and whoever can reach the
   managers' can run any command. Both belong on the theatre's closed show network.
 - Names are case-sensitive, and have 1 to 40 printable ASCII characters with no spaces.
+- A desk can't be called `act`, `scene`, `version` or `end` in the sheet.
 - A sheet has at most 1 MiB, 5,000 cues, 100 uses of one cue, and 250 bytes on a line.
 - A night has at most 20,000 firings, 10,000 from one desk, and 100 stops. There are 50,000 nights.
 - A datagram or a command has at most 256 bytes. A manager who's silent for 6 hours is disconnected.
