@@ -38,6 +38,7 @@ addresses on the theatre's own network. One server follows one production.
 ## The cue sheet
 
     # A comment.
+    act One
     scene Keep the Light
     LX 4    2:10  into the song
     version principal
@@ -56,6 +57,9 @@ The lines from the first `version` to `end` are a *choice*, of which one version
 one comes first, and a version may be empty. Give an understudy's versions the same name in every
 choice, and the forecast expects the later ones once it has seen one. Once their cues have shown that
 they're on, they take each later choice that offers them, unless its cues fit another version better.
+
+An `act NAME` line begins an act, and can't be inside a choice. Cues before the first are in no act.
+A *scene* is a run of cue lines with the same act and scene name.
 
 The sheet is read at startup. After an edit, the gaps that are still there keep what was learned.
 NOTES.md says how a line is known again.

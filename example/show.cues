@@ -1,5 +1,6 @@
 # The Lighthouse Keeper. Each cue line is DESK CUE GAP [NOTE].
 
+act One
 scene Overture
 LX  1     0     house to half
 SQ  1     8     click track
@@ -22,6 +23,7 @@ version understudy
 end
 LX  6     24    button
 
+act Two
 scene The storm
 SQ  bell  1:05  the coastguard
 SQ  3     50    thunder

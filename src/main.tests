@@ -687,3 +687,97 @@ test "a gap that's nearer the principal's is still the understudy's, and is lear
       and not normals.contains("principal")
   })
 }
+
+// ## Acts and scenes
+
+const show_in_acts = """
+  act One
+  scene Opening
+  LX 1 0
+  LX 2 20
+  scene Song
+  LX 3 30
+  LX 4 10
+  LX 5 10
+  LX 6 10
+  LX 7 10
+  act Interval
+  scene Drinks
+  LX 8 10
+  act Two
+  scene Duet
+  LX 9 15:00
+  version principal
+    SQ 1 40
+  version understudy
+    SQ 1u 25
+  end
+  LX 10 20
+  scene Finale
+  SQ 2 0
+  LX 11 60
+  """
+
+fn show_without(words: [Str]) -> Text {
+  show_in_acts.lines().filter(line => not words.has(line.cut(' ').0)).join("\n")
+}
+
+// Each cue of the principal's show, with its planned gap in seconds.
+const plan: List<(Text, Int)> = [
+  ("LX 1", 0),
+  ("LX 2", 20),
+  ("LX 3", 30),
+  ("LX 4", 10),
+  ("LX 5", 10),
+  ("LX 6", 10),
+  ("LX 7", 10),
+  ("LX 8", 10),
+  ("LX 9", 900),
+  ("SQ 1", 40),
+  ("LX 10", 20),
+  ("SQ 2", 0),
+  ("LX 11", 60),
+]
+
+// Returns a time of day on the third of January.
+fn at_time(clock: Str) -> Moment { time.parse("2020-01-03T{clock}Z") else panic("a bad time") }
+
+fn fire_from(start: Moment, cues: [(Text, Int)]) {
+  var at = start
+  for (cue, gap) in cues {
+    at += 1s * gap
+    fire(cue, at)
+  }
+}
+
+// Opens a night on the third of January, or some days before, and plays these cues from 19:30.
+fn play_acts(name: Str, cues: [(Text, Int)], days_before: Int = 0) {
+  expect ask("OPEN {name} {at_time("19:00:00") - 24h * days_before}") == "OK 0"
+  fire_from(at_time("19:30:00") - 24h * days_before, cues)
+}
+
+fn restart_with(cues: Str) {
+  send_sigterm()
+  write_file("show.cues", cues)
+  start([])
+}
+
+test "adding acts loses nothing that was learned" {
+  with_show(show_without(["act"]), "UTC0", () => {
+    play_acts("friday", plan)
+    expect ask("CLOSE") == "OK 0"
+    normals = ask("NORMALS")
+    restart_with(show_in_acts)
+    expect normals.starts_with("OK 12\n") and ask("NORMALS", "later") == normals
+  })
+}
+
+test "the server won't start with an act inside a choice" {
+  with_show(show_in_acts, "UTC0", () => {
+    send_sigterm()
+    write_file("show.cues", show_in_acts.replace("understudy", "understudy\nact Three"))
+    since = checkpoint()
+    start([])
+    expect since.exit_codes() == [2] and since.was_logged("line 20: an act can't begin")
+  })
+}

@@ -31,6 +31,7 @@ pub fn Distance.minus(self, other: Distance) -> Distance {
 // One cue line of the sheet. Other modules refer to it by its position in `Sheet.places`.
 pub data Place {
   cue: Cue,
+  act: Text,  // This is empty before the first act.
   scene: Text,
   note: Text,
   branch: Branch?,      // This is none outside a choice.

@@ -7,12 +7,13 @@ const max_line_size = 250  // A report may repeat a cue's note thousands of time
 const max_places = 5_000
 
 pub table Problem  | message: Literal {
-  bad_line         | "expected `DESK CUE GAP [NOTE]`, `scene NAME`, `version NAME` or `end`"
+  bad_line         | "expected `DESK CUE GAP [NOTE]`, `act NAME`, `scene NAME`, `version NAME` or `end`"
   long_line        | "the line is over 250 bytes"
   bad_name         | "a name has to be 1 to 40 printable ASCII characters"
   bad_gap          | "a gap has to look like 4, 0.25, 2:30 or 1:15:00"
   repeated_version | "this choice already has a version with that name"
   lone_version     | "a choice needs at least two versions"
+  act_in_choice    | "an act can't begin inside a choice"
   stray_end        | "there's no version to end"
   missing_end      | "the last choice has no `end`"
   no_cues          | "the sheet has no cues"
@@ -32,6 +33,7 @@ type OpenChoice { start: Tip, scene: Text, versions: List<Word> = [], finishes: 
 type Reader {
   places: List<Place> = [],
   choices: List<List<Word>> = [],
+  act: Text = "",
   scene: Text = "",
   tip: Tip = Tip {},
   choice: OpenChoice? = none,
@@ -67,6 +69,8 @@ fn Reader.read_line(edit self, line: Str) fails Problem {
   if line.size > max_line_size { fail :long_line }
   words = line.words().list()
   match words {
+    ["act", _, ..] if @choice is not none => fail :act_in_choice
+    ["act", _, ..] => @act = words[1..].join(" ")
     ["scene", _, ..] => @scene = words[1..].join(" ")
     ["version", name] => @begin_version(word(name))
     ["end"] => @end_choice()
@@ -87,6 +91,7 @@ fn Reader.add_place(edit self, cue: Cue, planned: Duration, note: Str) fails Pro
   Tip { follows, from_top } = @tip
   @places.push(Place {
     cue,
+    act: @act,
     scene: @scene,
     note,
     branch,

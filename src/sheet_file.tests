@@ -40,6 +40,12 @@ test "only places in different versions of the same choice are rivals" {
     == [false, false, false, true, false, false]
 }
 
+test "an act lasts until the next, and leaves the scene's name as it was" {
+  places = parse("LX 1 0\nscene Well\nact  Part One\nLX 2 1\nLX 3 1\nact Two\nLX 4 1").places
+  expect places.map(place => place.act) == ["", "Part One", "Part One", "Two"]
+  expect places.map(place => place.scene) == ["", "Well", "Well", "Well"]
+}
+
 fn fault_in(text: Str) -> (Int, Problem)? {
   _ = parse(text) catch e { return (e.line_number, e.problem) }
   none
@@ -54,6 +60,8 @@ test "a bad sheet is refused with its line and the reason" {
   expect fault_in("LX é 1") == (1, :bad_name)
   expect fault_in("LX 1 0\nend") == (2, :stray_end)
   expect fault_in("version a\nLX 1 0\nend") == (3, :lone_version)
+  expect fault_in("LX 1 0\nact") == (2, :bad_line)
+  expect fault_in("version a\nact Two\nversion b\nend\nLX 1 0") == (2, :act_in_choice)
   expect fault_in("version a\nversion a") == (2, :repeated_version)
   expect fault_in("version a\nversion b\nLX 1 0") == (3, :missing_end)
   expect fault_in("SQ bell 1\n".repeat(101)) == (101, :too_many_uses)
