@@ -28,14 +28,36 @@ pub fn position(sheet: Sheet, performance: Performance, normals: Normals, now: M
 
   aligned = alignment.align(sheet, performance)
   latest = current(sheet, aligned)
-  var places = route_ahead(sheet, aligned)
-  if latest is some(each) { places.retain(place => place > each.place) }
-  next = places.first()
-  if latest is some(each) { places.insert(0, each.place) }
-
+  places = way_on(sheet, aligned, latest)
   since = latest.map(each => performance.firings[each.firing].at)
   finish = forecast.finish(sheet, normals, performance, places, since, now)
-  Position { current: latest, next, finish }
+  Position { current: latest, next: places.get(Int(latest is not none)), finish }
+}
+
+// Returns the places that are still to come, each with the time at which it's expected.
+pub fn cues_to_come(
+  sheet: Sheet,
+  performance: Performance,
+  alignment: Alignment,
+  normals: Normals,
+  now: Moment,
+) -> List<(Size, Moment)> {
+  latest = current(sheet, alignment)
+  places = way_on(sheet, alignment, latest)
+  since = latest.map(each => performance.firings[each.firing].at)
+  times = forecast.schedule(sheet, normals, performance, places, since, now)
+  List.filled_by(times.size, index => (places[index + Int(latest is not none)], times[index]))
+}
+
+// Returns the current place, if there is one, and those that are still to come.
+fn way_on(sheet: Sheet, alignment: Alignment, latest: Match?) -> List<Size> {
+  var places = route_ahead(sheet, alignment)
+  if latest is some(each) {
+    places.retain(place => place > each.place)
+    places.insert(0, each.place)
+  }
+
+  places
 }
 
 // Returns the latest cue of the show. That's the track's last anchor, unless the cues just after it
