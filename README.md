@@ -99,6 +99,7 @@ is now if it's left out.
 | `CLOSE` | Ends the night, saves its report and learns from it. |
 | `WHERE` | Gives the current place, the next cue and the likely finishing time. |
 | `REPORT [NAME]` | Gives tonight's report so far, or a named night's. |
+| `TIMES` | Gives the running times of tonight's acts and scenes. |
 | `FIRINGS` | Lists tonight's firings, each with its place or the reason that it has none. |
 | `NORMALS` | Lists what has been learned about each gap. |
 | `NIGHTS` | Lists the nights. |
@@ -110,6 +111,28 @@ is unmatched because it's `not_in_sheet`, `fired_again`, `out_of_place`, `during
 
 A cue isn't listed if it only gets back in step after a listed cue that's at most four cues before
 it. Cues that usually come within a second of one another count as one.
+
+### Running times
+
+`TIMES` lists each act followed by its scenes, and then the show. It leaves out a scene that's only in
+versions that tonight doesn't take.
+
+    act 2027-01-08T19:30:00+00:00 One running, expected 0:01:40
+    scene 2027-01-08T19:30:00+00:00 Opening ran 0:00:52, expected 0:00:50, stopped 0:05:00
+    scene 2027-01-08T19:35:52+00:00 Song running, expected 0:00:50
+    act 2027-01-08T19:36:42+00:00 Interval due, expected 0:15:00
+    scene 2027-01-08T19:36:42+00:00 Drinks due, expected 0:15:00
+    show 2027-01-08T19:30:00+00:00 running, expected 0:16:40
+
+A line has the first of these states that fits. A scene lasts until the next begins, and a repeat adds
+to it. Announced stops are taken out, and shown as `stopped`.
+
+| State | When | Its time |
+|-|-|-|
+| `running` | It has the current place, and the show has a cue still to come. | Its earliest matched firing |
+| `due` | Its first cue is still to come. | When the forecast expects that cue |
+| `ran LENGTH` | It has a matched firing. | Its earliest matched firing |
+| `skipped` | It has none. | `-` |
 
 ## What's proved, and what's only tested
 

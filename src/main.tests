@@ -781,3 +781,112 @@ test "the server won't start with an act inside a choice" {
     expect since.exit_codes() == [2] and since.was_logged("line 20: an act can't begin")
   })
 }
+
+// ## Running times
+
+// Returns the lines of a reply, with each time on the third of January as a time of day.
+fn lines_of(command: Str, connection: Str = "manager") -> List<Text> {
+  reply = ask(command, connection).replace("2020-01-03T", "").replace("+00:00", "")
+  lines = reply.lines()
+  expect lines[0] == "OK {lines.size - 1}"
+  lines[1..].map(line => "{line}")
+}
+
+const times_by_the_plan = """
+  act 19:30:00 One ran 0:01:40, expected 0:01:40
+  scene 19:30:00 Opening ran 0:00:50, expected 0:00:50
+  scene 19:30:50 Song ran 0:00:50, expected 0:00:50
+  act 19:31:40 Interval ran 0:15:00, expected 0:15:00
+  scene 19:31:40 Drinks ran 0:15:00, expected 0:15:00
+  act 19:46:40 Two ran 0:02:00, expected 0:02:00
+  scene 19:46:40 Duet ran 0:01:00, expected 0:01:00
+  scene 19:47:40 Finale ran 0:01:00, expected 0:01:00
+  show 19:30:00 ran 0:18:40, expected 0:18:40
+  """
+
+test "a night by the plan runs for as long as was expected" {
+  with_show(show_in_acts, "UTC0", () => {
+    expect ask("TIMES").starts_with("ERR no_night ")
+    play_acts("friday", plan)
+    expect lines_of("TIMES").join("\n") == times_by_the_plan
+    expect ask("TIMES").ends_with("\nshow 2020-01-03T19:30:00+00:00 ran 0:18:40, expected 0:18:40")
+  })
+}
+
+test "TIMES says when the interval is due, which slides once a cue is overdue" {
+  (elapsed, delay) = each((65s, 0s), (90s, 20s))
+  with_show(show_in_acts, "UTC0", () => {
+    expect ask("OPEN friday -10:00") == "OK 0"
+    top = Clock.now() - elapsed
+    fire_from(top, plan[..4])
+    times = [0s, 50s, 100s + delay, 1_000s + delay, 1_060s + delay].map(
+      offset => "{time.format(top + offset)[..19]}+00:00"
+    )
+    expect ask("TIMES") == """
+      OK 9
+      act {times[0]} One running, expected 0:01:40
+      scene {times[0]} Opening ran 0:00:50, expected 0:00:50
+      scene {times[1]} Song running, expected 0:00:50
+      act {times[2]} Interval due, expected 0:15:00
+      scene {times[2]} Drinks due, expected 0:15:00
+      act {times[3]} Two due, expected 0:02:00
+      scene {times[3]} Duet due, expected 0:01:00
+      scene {times[4]} Finale due, expected 0:01:00
+      show {times[0]} running, expected 0:18:40
+      """
+  })
+}
+
+// The show is stopped in the song, and goes back to LX 2.
+fn play_with_a_stop() {
+  play_acts("friday", plan[..4] + [("LX 2", 310)] + plan[2..])
+  expect ask("STOP {at_time("19:31:05")} {at_time("19:36:05")}") == "OK 0"
+}
+
+test "a stop is taken out of its scene, and a repeat adds to each scene that it plays" {
+  with_show(show_in_acts, "UTC0", () => {
+    play_with_a_stop()
+    lines = lines_of("TIMES")
+    expect lines[..4] + lines[8..] == [
+      "act 19:30:00 One ran 0:02:30, expected 0:01:40, stopped 0:05:00",
+      "scene 19:30:00 Opening ran 0:01:20, expected 0:00:50",
+      "scene 19:30:50 Song ran 0:01:10, expected 0:00:50, stopped 0:05:00",
+      "act 19:37:30 Interval ran 0:15:00, expected 0:15:00",
+      "show 19:30:00 ran 0:19:30, expected 0:18:40, stopped 0:05:00",
+    ]
+  })
+}
+
+test "the times follow an understudy, a GO across two scenes, and only the matched firings" {
+  with_show(show_in_acts, "UTC0", () => {
+    play_acts("friday", plan[..9] + [("SQ 1u", 25), ("SQ 2", 20), ("LX 11", 60)])
+    fire("LX 10", at_time("19:47:25.4"))
+    fire("LX 99", at_time("19:55:00"))
+    expect lines_of("TIMES")[6..] == [
+      "scene 19:46:40 Duet ran 0:00:45, expected 0:00:45",
+      "scene 19:47:25 Finale ran 0:01:00, expected 0:01:00",
+      "show 19:30:00 ran 0:18:25, expected 0:18:25",
+    ]
+  })
+}
+
+test "a scene that's cut is skipped" {
+  with_show(show_in_acts, "UTC0", () => {
+    play_acts("friday", plan[..2] + [("LX 8", 30)] + plan[8..])
+    expect lines_of("TIMES")[..3] == [
+      "act 19:30:00 One ran 0:00:50, expected 0:01:40",
+      "scene 19:30:00 Opening ran 0:00:50, expected 0:00:50",
+      "scene - Song skipped, expected 0:00:50",
+    ]
+  })
+}
+
+test "a sheet with no acts or scenes is one scene" {
+  with_show(show_without(["act", "scene"]), "UTC0", () => {
+    play_acts("friday", plan)
+    expect lines_of("TIMES") == [
+      "scene 19:30:00 - ran 0:18:40, expected 0:18:40",
+      "show 19:30:00 ran 0:18:40, expected 0:18:40",
+    ]
+  })
+}

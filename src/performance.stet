@@ -65,3 +65,15 @@ pub fn Performance.time_lost(self, since: Moment, now: Moment) -> Duration {
 
   lost
 }
+
+// Adds up the time between two moments that the show was stopped. Returns none if it never was.
+pub fn Performance.time_stopped(self, first: Moment, last: Moment) -> Duration? {
+  var stopped: Duration? = none
+  for stop in @stops {
+    if stop.interrupts(first, last) {
+      stopped = (stopped else 0s) + (min(stop.until else last, last) - max(stop.from, first))
+    }
+  }
+
+  stopped
+}

@@ -208,6 +208,10 @@ pub fn State.report(self, theatre: Theatre, name: Word) -> List<Text> fails Refu
   @reports.get(name)?.lines else fail :unknown_night
 }
 
+pub fn State.times_so_far(self, theatre: Theatre, now: Moment) -> List<Text> fails Refusal {
+  theatre.times(@performance(theatre.sheet), @history.normals(theatre.sheet), now)
+}
+
 // Returns each night's name and opening. The one that's open comes last.
 pub fn State.night_list(self) -> List<(Text, Moment)> {
   closed = @nights.all().to_list().sorted_by(((_, night)) => night.number)

@@ -7,6 +7,7 @@ import ./progress { Position }
 import ./review { Slip }
 import ./sheet { Sheet }
 import ./span
+import ./times { Entry, Tally }
 
 // What stays the same while the server runs. Times are shown in `zone`.
 pub data Theatre { sheet: Sheet, zone: zone.Zone }
@@ -106,6 +107,33 @@ pub fn Theatre.normals(self, normals: Normals) -> List<Text> {
 
 pub fn Theatre.night_line(self, name: Str, opened: Moment) -> Text {
   "night {name} opened {@timestamp(opened)}"
+}
+
+// ## Running times
+
+pub fn Theatre.times(self, performance: Performance, normals: Normals, now: Moment) -> List<Text> {
+  times.entries(@sheet, performance, alignment.align(@sheet, performance), normals, now)
+    .map(entry => @times_line(entry))
+}
+
+fn Theatre.times_line(self, entry: Entry) -> Text {
+  (at, state) = state_of(entry.tally)
+  time = at.map(moment => @timestamp(moment)) else "-"
+  match entry.part {
+    :act(name) => "act {time} {name} {state}"
+    :scene(name) => "scene {time} {name} {state}"
+    :show => "show {time} {state}"
+  }
+}
+
+// Returns a line's time, and all that follows its name.
+fn state_of(tally: Tally) -> (Moment?, Text) {
+  expected = "expected {span.clock(tally.expected)}"
+  if tally.is_running { return (tally.began, "running, {expected}") }
+  if tally.due is not none { return (tally.due, "due, {expected}") }
+  if tally.began is none { return (none, "skipped, {expected}") }
+  stopped = tally.stay.stopped.map(length => ", stopped {span.clock(length)}") else ""
+  (tally.began, "ran {span.clock(tally.stay.running())}, {expected}{stopped}")
 }
 
 // ## The nightly report
