@@ -96,14 +96,14 @@ is now if it's left out.
 | `OPEN NAME [TIME]` | Begins a night. Send it after the desks' checks, and before the first cue. |
 | `STOP [TIME]`, `RESUME [TIME]` | Marks a show stop. |
 | `STOP TIME TIME` | Records a stop that's already over. |
-| `CLOSE` | Ends the night, saves its report and learns from it. |
+| `CLOSE` | Ends the night, saves its report and its times, and learns from it. |
 | `WHERE` | Gives the current place, the next cue and the likely finishing time. |
 | `REPORT [NAME]` | Gives tonight's report so far, or a named night's. |
-| `TIMES` | Gives the running times of tonight's acts and scenes. |
+| `TIMES [NAME]` | Gives the running times of tonight's acts and scenes, or a named night's. |
 | `FIRINGS` | Lists tonight's firings, each with its place or the reason that it has none. |
 | `NORMALS` | Lists what has been learned about each gap. |
 | `NIGHTS` | Lists the nights. |
-| `FORGET NAME` | Takes a closed night, such as a rehearsal, out of the normals. Its report stays. |
+| `FORGET NAME` | Takes a closed night, such as a rehearsal, out of the normals. Its report and its times stay. |
 
 A report can also say `early`, and `held` for what looks like a stop that nobody announced. A firing
 is unmatched because it's `not_in_sheet`, `fired_again`, `out_of_place`, `during_stop`,
@@ -133,6 +133,9 @@ to it. Announced stops are taken out, and shown as `stopped`.
 | `due` | Its first cue is still to come. | When the forecast expects that cue |
 | `ran LENGTH` | It has a matched firing. | Its earliest matched firing |
 | `skipped` | It has none. | `-` |
+
+A closed night has nothing `running` or `due`. One that was closed by a build that didn't keep times
+gives `ERR no_times`.
 
 ## What's proved, and what's only tested
 

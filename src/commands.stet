@@ -6,7 +6,7 @@ import ./span
 // A stage manager has other things to do when a show stops, so a time can be given afterward.
 pub type When = ago(Duration) | at(Moment)
 
-pub type Query = position | firings | normals | nights | report(Word?) | times
+pub type Query = position | firings | normals | nights | report(Word?) | times(Word?)
 pub type Change = open(Word, When) | stop(When, When?) | resume(When) | close | forget(Word)
 pub type Command = query(Query) | change(Change)
 
@@ -39,7 +39,8 @@ pub fn parse(line: [u8]) -> Command? {
     ["NIGHTS"] => :query(:nights)
     ["REPORT"] => :query(:report(none))
     ["REPORT", name] => :query(:report(try Word.of(name)))
-    ["TIMES"] => :query(:times)
+    ["TIMES"] => :query(:times(none))
+    ["TIMES", name] => :query(:times(try Word.of(name)))
     ["WHERE"] => :query(:position)
     ["FIRINGS"] => :query(:firings)
     else => none

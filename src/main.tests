@@ -810,6 +810,9 @@ test "a night by the plan runs for as long as was expected" {
     play_acts("friday", plan)
     expect lines_of("TIMES").join("\n") == times_by_the_plan
     expect ask("TIMES").ends_with("\nshow 2020-01-03T19:30:00+00:00 ran 0:18:40, expected 0:18:40")
+    expect ask("TIMES friday") == ask("TIMES")
+    expect ask("CLOSE") == "OK 0"
+    expect lines_of("TIMES friday").join("\n") == times_by_the_plan
   })
 }
 
@@ -888,5 +891,68 @@ test "a sheet with no acts or scenes is one scene" {
       "scene 19:30:00 - ran 0:18:40, expected 0:18:40",
       "show 19:30:00 ran 0:18:40, expected 0:18:40",
     ]
+  })
+}
+
+test "a night that's closed early has nothing running or due" {
+  with_show(show_in_acts, "UTC0", () => {
+    play_acts("friday", plan[..5])
+    expect ask("CLOSE") == "OK 0"
+    expect lines_of("TIMES friday") == [
+      "act 19:30:00 One ran 0:01:10, expected 0:01:40",
+      "scene 19:30:00 Opening ran 0:00:50, expected 0:00:50",
+      "scene 19:30:50 Song ran 0:00:20, expected 0:00:50",
+      "act - Interval skipped, expected 0:15:00",
+      "scene - Drinks skipped, expected 0:15:00",
+      "act - Two skipped, expected 0:02:00",
+      "scene - Duet skipped, expected 0:01:00",
+      "scene - Finale skipped, expected 0:01:00",
+      "show 19:30:00 ran 0:01:10, expected 0:18:40",
+    ]
+  })
+}
+
+test "a night's times are kept before it's learned from, and the next expects what it taught" {
+  with_show(show_in_acts, "UTC0", () => {
+    play_acts("friday", [("LX 1", 0), ("LX 2", 25), ("LX 3", 30)])
+    expect ask("CLOSE") == "OK 0"
+    expect lines_of("TIMES friday")[1] == "scene 19:30:00 Opening ran 0:00:55, expected 0:00:50"
+    expect ask("OPEN saturday") == "OK 0"
+    expect lines_of("TIMES")[1].ends_with(" Opening due, expected 0:00:55")
+  })
+}
+
+test "a closed night's times outlast later nights, FORGET and a new sheet" {
+  with_show(show_in_acts, "UTC0", () => {
+    play_with_a_stop()
+    times = ask("TIMES")
+    expect ask("CLOSE") == "OK 0"
+    expect ask("TIMES friday") == times
+    expect ask("TIMES").starts_with("ERR no_night ")
+    expect ask("TIMES nosuch").starts_with("ERR unknown_night ")
+
+    play_acts("slower", plan.map(((cue, gap)) => (cue, gap + 3)), days_before: 1)
+    expect ask("TIMES friday") == times
+    expect ask("CLOSE") == "OK 0" and ask("TIMES friday") == times
+    expect ask("FORGET friday") == "OK 0" and ask("TIMES friday") == times
+    restart_with(show_in_acts.replace("scene ", "scene New "))
+    expect ask("TIMES friday", "later") == times
+  })
+}
+
+test "whatever fails, a firing that races the close is in the times just if it's in the report" {
+  with_show(show_in_acts, "UTC0", () => {
+    play_acts("friday", plan[..1])
+    (answer, _) = simulate(
+      () => tasks.all(() => send("FIRED LX 2 {at_time("19:30:20")}", "late"), () => ask("CLOSE"))
+    )
+
+    power_loss()
+    start([])
+    _ = ask("CLOSE", "later")
+    has_both = ask("REPORT friday", "later").contains("\nfirings 2,")
+    if answer.starts_with("OK ") { expect has_both }
+    expect lines_of("TIMES friday", "later").last()
+      == "show 19:30:00 ran {if has_both { "0:00:20" } else { "0:00:00" }}, expected 0:18:40"
   })
 }

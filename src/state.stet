@@ -1,6 +1,7 @@
 // The saved data, and the changes that can be made to it.
 import server/saved_state
 import server/store
+import ./alignment
 import ./history { History }
 import ./performance { Firing, Performance, Stop }
 import ./sheet { Cue, Sheet, Word }
@@ -21,6 +22,7 @@ pub table Refusal | message: Str {
   still_stopped   | "say when the show resumed first, or send RESUME if it never did"
   no_night        | "no night is open"
   unknown_night   | "no closed night has that name"
+  no_times        | "that night was closed before running times were kept"
   stopped         | "the show was already stopped for some of that time"
   running         | "the show isn't stopped"
   future          | "that time hasn't come yet"
@@ -51,7 +53,8 @@ type FiringKey = (Text, Moment, Text)
 data Arrival { heard: Moment }
 
 // A night's report is kept as it read at the close, since the sheet and the normals change later.
-data Report { lines: List<Text> }
+// So are its running times, which are none if it was closed before they were kept.
+data Report { lines: List<Text>, times: List<Text>? = none }
 
 pub type State {
   tonight: OpenNight? = none,
@@ -146,15 +149,22 @@ pub fn State.close_night(edit self, theatre: Theatre) fails Refusal {
     every key: FiringKey { @last_firings.row(key) == (old @firings).row(key) }
   }
 
-  lines = @report_so_far(theatre)  // This comes first, so that a night isn't judged against itself.
   performance = @performance(theatre.sheet)
 
   // A forgotten RESUME would leave the rest of the show unmatched, in a report that can't change.
   if performance.is_stopped() { fail :still_stopped }
   night = @tonight.take() else fail :no_night
+
+  // These come before it learns, so that a night isn't judged against itself. They share an
+  // alignment, since that's slow on a long night, and the desks are waiting.
+  normals = @history.normals(theatre.sheet)
+  aligned = alignment.align(theatre.sheet, performance)
+  lines = theatre.report_of(night.name, performance, aligned, normals)
+  times = theatre.times_of(performance, aligned, normals, none)
+
   number = @nights.size()
   @nights.insert(night.name, ClosedNight { number, opened: night.opened })
-  @reports.insert(night.name, Report { lines })
+  @reports.insert(night.name, Report { lines, times })
   @history.learn(theatre.sheet, performance, number)
   copy_rows(@firings, edit @last_firings)
   @firings.clear()
@@ -210,6 +220,12 @@ pub fn State.report(self, theatre: Theatre, name: Word) -> List<Text> fails Refu
 
 pub fn State.times_so_far(self, theatre: Theatre, now: Moment) -> List<Text> fails Refusal {
   theatre.times(@performance(theatre.sheet), @history.normals(theatre.sheet), now)
+}
+
+pub fn State.times(self, theatre: Theatre, name: Word, now: Moment) -> List<Text> fails Refusal {
+  if @tonight?.name == name { return @times_so_far(theatre, now) }
+  report = @reports.get(name) else fail :unknown_night
+  report.times else fail :no_times
 }
 
 // Returns each night's name and opening. The one that's open comes last.

@@ -195,6 +195,13 @@ test "a night can't be closed while the show is stopped" {
   state.close_night(theatre())
 }
 
+test "a night that was closed before times were kept has just its report" {
+  var state = State {}
+  state.reports.insert("thursday", Report { lines: ["night thursday"] })
+  expect state.times(theatre(), "thursday", second(9)) fails :no_times
+  expect state.report(theatre(), "thursday") == ["night thursday"]
+}
+
 // ## The rules
 //
 // No command breaks one, so only these tests would notice if a rule were weakened.
@@ -253,4 +260,9 @@ test "a night can't be swapped for another, or have a stop taken back" {
 test "a closed night's report can't be removed or edited" {
   expect not is_allowed(state => state.reports.remove("friday"))
   expect not is_allowed(state => state.reports.put("friday", Report { lines: [] }))
+}
+
+test "a closed night's times can't be removed or edited" {
+  expect not is_allowed(state => _ = state.reports.update("friday", report => report.times = none))
+  expect not is_allowed(state => _ = state.reports.update("friday", report => report.times = []))
 }

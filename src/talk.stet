@@ -80,7 +80,8 @@ fn answer(theatre: Theatre, state: State, query: Query, now: Moment) -> List<Tex
     :nights => state.night_list().map(((name, opened)) => theatre.night_line(name, opened))
     :report(none) => state.report_so_far(theatre)
     :report(some(name)) => state.report(theatre, name)
-    :times => state.times_so_far(theatre, now)
+    :times(none) => state.times_so_far(theatre, now)
+    :times(some(name)) => state.times(theatre, name, now)
     :firings => theatre.firings(state.performance(theatre.sheet))
   }
 }

@@ -45,13 +45,14 @@ pub type Part = act(Text) | scene(Text) | show
 
 pub data Entry { part: Part, tally: Tally }
 
-// Returns each act followed by its scenes, and then the show.
+// Returns each act followed by its scenes, and then the show. `now` is none for a night that's
+// closing, which has nothing running or due.
 pub fn entries(
   sheet: Sheet,
   performance: Performance,
   alignment: Alignment,
   normals: Normals,
-  now: Moment,
+  now: Moment?,
 ) -> List<Entry> {
   scenes = Scenes(sheet)
   tallies = tally_scenes(sheet, scenes, performance, alignment, normals, now)
@@ -85,7 +86,7 @@ fn tally_scenes(
   performance: Performance,
   alignment: Alignment,
   normals: Normals,
-  now: Moment,
+  now: Moment?,
 ) -> List<Tally> {
   began = scenes.beginnings(performance, alignment)
   stayed = stays(scenes, performance, alignment)
@@ -94,7 +95,9 @@ fn tally_scenes(
 
   // The report says which versions were played, and the forecast says which are still to come.
   var route = progress.route(sheet, alignment)
-  to_come = Map.of_pairs(progress.cues_to_come(sheet, performance, alignment, normals, now))
+  to_come = Map.of_pairs(
+    now.map(at => progress.cues_to_come(sheet, performance, alignment, normals, at)) else []
+  )
   if not to_come.is_empty() {
     current = progress.current(sheet, alignment)?.place
     route = route.filter(place => current is some(latest) and place <= latest) + to_come.keys()

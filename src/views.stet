@@ -112,8 +112,18 @@ pub fn Theatre.night_line(self, name: Str, opened: Moment) -> Text {
 // ## Running times
 
 pub fn Theatre.times(self, performance: Performance, normals: Normals, now: Moment) -> List<Text> {
-  times.entries(@sheet, performance, alignment.align(@sheet, performance), normals, now)
-    .map(entry => @times_line(entry))
+  @times_of(performance, alignment.align(@sheet, performance), normals, now)
+}
+
+// `now` is none for a night that's closing.
+pub fn Theatre.times_of(
+  self,
+  performance: Performance,
+  aligned: Alignment,
+  normals: Normals,
+  now: Moment?,
+) -> List<Text> {
+  times.entries(@sheet, performance, aligned, normals, now).map(entry => @times_line(entry))
 }
 
 fn Theatre.times_line(self, entry: Entry) -> Text {
@@ -143,9 +153,18 @@ spec fn is_about_a_slip(line: Str) -> Bool {
 }
 
 pub fn Theatre.report(self, name: Str, performance: Performance, normals: Normals) -> List<Text> {
-  spec matched = alignment.align(@sheet, performance)
-  spec slipped = review.slips(@sheet, performance, matched, normals)
-  spec listed = review.unmatched(matched)
+  @report_of(name, performance, alignment.align(@sheet, performance), normals)
+}
+
+pub fn Theatre.report_of(
+  self,
+  name: Str,
+  performance: Performance,
+  aligned: Alignment,
+  normals: Normals,
+) -> List<Text> {
+  spec slipped = review.slips(@sheet, performance, aligned, normals)
+  spec listed = review.unmatched(aligned)
 
   claim result.size >= 2 + slipped.size + listed.size
   claim result[1]
@@ -165,7 +184,6 @@ pub fn Theatre.report(self, name: Str, performance: Performance, normals: Normal
     line.starts_with("unmatched ") == (index >= result.size - listed.size)
   }
 
-  aligned = alignment.align(@sheet, performance)
   slips = review.slips(@sheet, performance, aligned, normals)
   unmatched = review.unmatched(aligned)
 
