@@ -112,6 +112,9 @@ is unmatched because it's `not_in_sheet`, `fired_again`, `out_of_place`, `during
 A cue isn't listed if it only gets back in step after a listed cue that's at most four cues before
 it. Cues that usually come within a second of one another count as one.
 
+A scene whose steady gaps were all stretched or squeezed alike has one line, such as
+`slow TIME Song by 10%` or `quick TIME Song by 4%`. That doesn't count as out of step.
+
 ### Running times
 
 `TIMES` lists each act followed by its scenes, and then the show. It leaves out a scene that's only in

@@ -1,5 +1,7 @@
 // Helpers for writing sheets and nights in tests.
 import random
+import ./gaps { Normals }
+import ./normal { Normal }
 import ./performance { Firing, Performance, Stop }
 import ./sheet { Cue, Sheet }
 import ./sheet_file
@@ -38,6 +40,18 @@ pub fn night_of(outline: Str) -> Performance {
   }
 
   night
+}
+
+// Every gap is steady at its planned length, within half a second.
+pub fn steady_as_planned(sheet: Sheet) -> Normals {
+  var normals = Normals()
+  for to, place in sheet.places {
+    for from in place.follows {
+      normals[(from, to)] = Normal { typical: place.planned, tolerance: 500ms, nights: 5 }
+    }
+  }
+
+  normals
 }
 
 // Offers each firing every place for its cue, at its own turn.

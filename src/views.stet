@@ -2,6 +2,7 @@
 import zone
 import ./alignment { Alignment, Reason }
 import ./gaps { Gap, Normals }
+import ./pace { Pace }
 import ./performance { Firing, Performance }
 import ./progress { Position }
 import ./review { Slip }
@@ -184,6 +185,7 @@ pub fn Theatre.report_of(
     line.starts_with("unmatched ") == (index >= result.size - listed.size)
   }
 
+  paces = pace.unusual(@sheet, performance, aligned, normals)
   slips = review.slips(@sheet, performance, aligned, normals)
   unmatched = review.unmatched(aligned)
 
@@ -192,6 +194,7 @@ pub fn Theatre.report_of(
     "firings {performance.firings.size}, with {unmatched.size} unmatched and {slips.size} out of step",
   ]
   lines.append(slips.map(slip => @slip_line(performance, slip)))
+  lines.append(paces.map(each => @pace_line(each)))
   lines.append(@stop_lines(performance, aligned, normals))
   lines.append(@route_lines(performance, aligned))
   lines.append(
@@ -206,6 +209,11 @@ fn Theatre.slip_line(self, performance: Performance, slip: Slip) -> Text {
 
   word = if slip.by > 0s { "late" } else { "early" }
   "{word} {@gap_text(performance, slip.gap)}, usually {span.seconds(slip.gap.length - slip.by)}"
+}
+
+fn Theatre.pace_line(self, scene: Pace) -> Text {
+  word = if scene.percent() > 0.0 { "slow" } else { "quick" }
+  "{word} {@timestamp(scene.began)} {scene.name} by {scene.percent().abs().round()}%"
 }
 
 spec fn blame_no_firing(lines: [Text]) -> Bool {

@@ -1,7 +1,7 @@
 import random
 import ./history { History }
 import ./performance { Stop }
-import ./samples { draw_route, night_of, second, sheet_of }
+import ./samples { draw_route, night_of, second, sheet_of, steady_as_planned }
 import ./sheet_file
 
 test "the report has a line for everything that went differently" {
@@ -28,6 +28,18 @@ test "the report has a line for everything that went differently" {
     unmatched 1970-01-01T00:01:00+00:00 LX WORKERS during_stop
     unmatched 1970-01-01T00:04:01+00:00 LX H fired_again
     """
+}
+
+test "a slow or quick scene has a line before the stops, to the nearest percent" {
+  (length, line) = each(
+    ("102.5", "slow 1970-01-01T00:00:10+00:00 Song by 3%"),
+    ("102.499", "slow 1970-01-01T00:00:10+00:00 Song by 2%"),
+    ("85.5", "quick 1970-01-01T00:00:10+00:00 Song by 15%"),
+  )
+  theatre = Theatre { sheet: sheet_of("scene=Song A B:100 C:100 D:100"), zone: zone.Zone.new_utc() }
+  night = night_of("A B:{length} C:{length} D:{length} stop")
+  lines = theatre.report("friday", night, steady_as_planned(theatre.sheet))
+  expect lines[lines.size - 3] == line and lines[lines.size - 2].starts_with("stopped ")
 }
 
 test "a night that leaves out an optional overture goes by the book" {
