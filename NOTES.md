@@ -2,6 +2,10 @@
 
 ## Open questions
 
+- **Should a cue that's late in a quick scene always be listed?** It isn't if the usual timings take it
+  to be getting back in step, because of rule 11. With gaps of 9, 9, 12, 6, 9 and 9 s, each usually
+  10 s, the third cue is 3 s late for its scene, and there's only the `quick` line. The same goes for
+  one that's early in a slow scene. The alternative would go by the scene's pace alone.
 - **Does an `act` line end the scene's name?** No. The name carries on until the next `scene` line, so
   adding acts changes no other reply. An act that doesn't begin with a `scene` line begins with a new
   scene of the old name. The alternative would call that scene `-`.

@@ -113,7 +113,8 @@ A cue isn't listed if it only gets back in step after a listed cue that's at mos
 it. Cues that usually come within a second of one another count as one.
 
 A scene whose steady gaps were all stretched or squeezed alike has one line, such as
-`slow TIME Song by 10%` or `quick TIME Song by 4%`. That doesn't count as out of step.
+`slow TIME Song by 10%` or `quick TIME Song by 4%`. That doesn't count as out of step. A cue is
+only listed if it's late both by the usual timings and at the pace of such scenes, or early by both.
 
 ### Running times
 

@@ -956,3 +956,50 @@ test "whatever fails, a firing that races the close is in the times just if it's
       == "show 19:30:00 ran {if has_both { "0:00:20" } else { "0:00:00" }}, expected 0:18:40"
   })
 }
+
+// ## A slow scene
+
+// Plays five nights by the plan, and a sixth with these gaps from LX 3 to LX 8. Returns its report,
+// without the first line and the last.
+fn report_with_song(seconds: [Int]) -> List<Text> {
+  for night in 1..=5 {
+    play_acts("night-{night}", plan, days_before: night)
+    expect ask("CLOSE") == "OK 0"
+  }
+
+  song = List.filled_by(5, index => (plan[3 + index].0, seconds[index]))
+  play_acts("friday", plan[..3] + song + plan[8..])
+  lines = lines_of("REPORT")
+  expect lines.last() == "reached LX 11 (Finale)"
+  lines[1..lines.size - 1]
+}
+
+test "a song that's taken slow or quick is one line" {
+  (gap, word) = each((11, "slow"), (9, "quick"))
+  with_show(show_in_acts, "UTC0", () => {
+    expect report_with_song(List.filled(5, gap))
+      == ["firings 13, with 0 unmatched and 0 out of step", "{word} 19:30:50 Song by 10%"]
+    expect lines_of("TIMES")[2] == "scene 19:30:50 Song ran 0:00:{5 * gap}, expected 0:00:50"
+  })
+}
+
+test "a slow song doesn't bury the cue that really was late" {
+  with_show(show_in_acts, "UTC0", () => {
+    expect report_with_song([11, 13, 9, 11, 11]) == [
+      "firings 13, with 0 unmatched and 1 out of step",
+      "late 19:31:14 LX 5 (Song) came 13.00s after LX 4, usually 10.00s",
+      "slow 19:30:50 Song by 10%",
+    ]
+  })
+}
+
+test "late cues that no one pace explains are all listed" {
+  with_show(show_in_acts, "UTC0", () => {
+    expect report_with_song([12, 15, 19, 10, 10]) == [
+      "firings 13, with 0 unmatched and 3 out of step",
+      "late 19:31:02 LX 4 (Song) came 12.00s after LX 3, usually 10.00s",
+      "late 19:31:17 LX 5 (Song) came 15.00s after LX 4, usually 10.00s",
+      "late 19:31:36 LX 6 (Song) came 19.00s after LX 5, usually 10.00s",
+    ]
+  })
+}

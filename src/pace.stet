@@ -72,3 +72,17 @@ pub fn unusual(
 
   paces
 }
+
+// Returns the normals as they'd be if these scenes were always taken at tonight's pace.
+pub fn applied(sheet: Sheet, normals: Normals, paces: [Pace]) -> Normals {
+  scenes = Scenes(sheet)
+  by_scene = Map.of(paces, pace => (pace.scene, pace))
+  var paced = copy normals
+  for (from, to), normal in normals {
+    if by_scene.get(scenes.of_place[from]) is some(pace) and follows_pace(normal) {
+      paced[(from, to)] = pace.applied_to(normal)
+    }
+  }
+
+  paced
+}

@@ -2,6 +2,7 @@
 import ./alignment { Alignment, Reason }
 import ./gaps { Gap, Normals }
 import ./normal { Normal }
+import ./pace { Pace }
 import ./performance { Performance }
 import ./progress
 import ./sheet { Sheet }
@@ -62,15 +63,16 @@ spec fn run_over(
   last: Int,
   sheet: Sheet,
   normals: Normals,
+  learned: Normals,
 ) -> (Duration, Int)? {
   if not 0 <= first <= last < measured.size { return none }
   gap = measured[last]
   normal = try normals.get(gap.ends())
-  if gap.to.place >= sheet.places.size or gap.is_hold(sheet, normals) { return none }
+  if gap.to.place >= sheet.places.size or gap.is_hold(sheet, learned) { return none }
   if normal.tolerance is none and normal.typical > 1s { return none }
   if first == last { return (gap.length - normal.typical, 0) }
   if measured[last - 1].to != gap.from { return none }
-  (error, cues) = try run_over(measured, first, last - 1, sheet, normals)
+  (error, cues) = try run_over(measured, first, last - 1, sheet, normals, learned)
   (error + (gap.length - normal.typical), if normal.typical.abs() > 1s { cues + 1 } else { cues })
 }
 
@@ -85,12 +87,13 @@ spec fn gets_back_in_step(
   last: Int,
   sheet: Sheet,
   normals: Normals,
+  learned: Normals,
 ) -> Bool {
   0 <= first < last < measured.size
     and ((carries_slip(measured, first, last, normals)
         and measured[last - 1].to == measured[last].from
         and cancel_out(measured[first], measured[last], normals))
-      or (run_over(measured, first, last, sheet, normals) is some((error, cues))
+      or (run_over(measured, first, last, sheet, normals, learned) is some((error, cues))
         and cues <= 4
         and (tolerates(measured[first], error, normals)
           or tolerates(measured[last], error, normals))))
@@ -102,21 +105,44 @@ spec fn is_accounted_for(
   listed: [Slip],
   sheet: Sheet,
   normals: Normals,
+  learned: Normals,
 ) -> Bool {
   gap = measured.get(index) else return false
   listed.any(slip => slip.gap == gap) or any first in 0..index {
     listed.any(slip => slip.gap == measured[first])
-      and gets_back_in_step(measured, first, index, sheet, normals)
+      and gets_back_in_step(measured, first, index, sheet, normals, learned)
   }
 }
 
-// Returns the cues that were out of step. Cues that fire late by themselves also shorten the gap
-// after them, so a cue that merely gets back in step isn't listed.
+// Returns the cues that were out of step, both with the usual timings and with the pace of each
+// slow or quick scene.
 pub fn slips(
   sheet: Sheet,
   performance: Performance,
   alignment: Alignment,
   normals: Normals,
+  paces: [Pace],
+) -> List<Slip> {
+  as_usual = slips_from(sheet, performance, alignment, normals, normals)
+  if paces.is_empty() { return as_usual }
+
+  paced = slips_from(sheet, performance, alignment, pace.applied(sheet, normals, paces), normals)
+  still_off = Set.of(paced.map(slip => slip.charge()))
+  as_usual.filter(slip => still_off.has(slip.charge()))
+}
+
+// Returns the firing that was out of step, and whether it was late.
+fn Slip.charge(self) -> (Size, Bool) { (@gap.to.firing, @by > 0s) }
+
+// Returns the cues that were out of step with `normals`. Cues that fire late by themselves also
+// shorten the gap after them, so a cue that merely gets back in step isn't listed. Holds always go
+// by what was `learned`, whatever a scene's pace.
+fn slips_from(
+  sheet: Sheet,
+  performance: Performance,
+  alignment: Alignment,
+  normals: Normals,
+  learned: Normals,
 ) -> List<Slip> {
   // A cue that keeps its usual distance from the one before is never listed, however far behind the
   // show is running. Nor is a cue whose gap isn't steady.
@@ -130,8 +156,8 @@ pub fn slips(
   // cue only gets back in step after one that's listed.
   spec played = gaps.measure(sheet, performance, alignment)
   claim every index, gap in played {
-    if is_out_of_step(gap, normals) and not gap.is_hold(sheet, normals) {
-      is_accounted_for(played, index, result, sheet, normals)
+    if is_out_of_step(gap, normals) and not gap.is_hold(sheet, learned) {
+      is_accounted_for(played, index, result, sheet, normals, learned)
     }
   }
 
@@ -145,21 +171,21 @@ pub fn slips(
       run.first < index
         and found.any(slip => slip.gap == measured[run.first])
         and normals.get(measured[run.first].ends())?.tolerance == run.tolerance
-        and run_over(measured, run.first, index - 1, sheet, normals) is some((error, cues))
+        and run_over(measured, run.first, index - 1, sheet, normals, learned) is some((error, cues))
         and error == run.error
         and cues == run.cues
     }
 
     invariant if carried is some(slip) {
       carries_slip(measured, slipped_at, index, normals)
-        and (found.has(slip) or slip.gap.is_hold(sheet, normals))
+        and (found.has(slip) or slip.gap.is_hold(sheet, learned))
         and slip.gap == measured[slipped_at]
         and breaks_steady_gap(slip, normals)
     }
 
     invariant every done in 0..index {
-      if is_out_of_step(measured[done], normals) and not measured[done].is_hold(sheet, normals) {
-        is_accounted_for(measured, done, found, sheet, normals)
+      if is_out_of_step(measured[done], normals) and not measured[done].is_hold(sheet, learned) {
+        is_accounted_for(measured, done, found, sheet, normals, learned)
       }
     }
 
@@ -171,15 +197,15 @@ pub fn slips(
       continue
     }
 
-    is_hold = gap.is_hold(sheet, normals)
+    is_hold = gap.is_hold(sheet, learned)
     if is_hold or not is_joined { runs.clear() }
     runs = runs.filter_map(run => run.extended(gap, normal))
 
     // A run that ends takes those inside it along, so that no slip is made up for twice.
     ended = runs.find_where(run => run.is_back_in_step(gap, normal))
     prove if ended is some(position) and is_out_of_step(gap, normals) {
-      gets_back_in_step(measured, runs[position].first, index, sheet, normals)
-        and is_accounted_for(measured, index, found, sheet, normals)
+      gets_back_in_step(measured, runs[position].first, index, sheet, normals, learned)
+        and is_accounted_for(measured, index, found, sheet, normals, learned)
     }
 
     if ended is some(position) { runs.truncate(position) }
@@ -189,7 +215,7 @@ pub fn slips(
         prove cancel_out(measured[slipped_at], gap, normals)
 
         // It looked like a stop, but the show lost no time.
-        if slip.gap.is_hold(sheet, normals) { found.push(slip) }
+        if slip.gap.is_hold(sheet, learned) { found.push(slip) }
         runs.retain(run => measured[run.first] != slip.gap)
       } else if ended is none {
         if not is_hold {

@@ -1,7 +1,7 @@
 import random
 import ./history { History }
 import ./performance { Firing }
-import ./samples { night_of, second, sheet_of }
+import ./samples { night_of, second, sheet_of, steady_as_planned }
 
 const outline = "A B C D:0 E F G H"
 
@@ -15,8 +15,13 @@ fn five_nights() -> Normals {
   history.normals(sheet_of(outline))
 }
 
+fn as_reported(sheet: Sheet, night: Performance, normals: Normals) -> List<Slip> {
+  aligned = alignment.align(sheet, night)
+  slips(sheet, night, aligned, normals, pace.unusual(sheet, night, aligned, normals))
+}
+
 fn slip_list(sheet: Sheet, night: Performance, normals: Normals) -> Text {
-  slips(sheet, night, alignment.align(sheet, night), normals)
+  as_reported(sheet, night, normals)
     .map(slip => "{sheet.places[slip.gap.to.place].cue.number}:{slip.by}")
     .join(" ")
 }
@@ -169,7 +174,7 @@ test "a slip that's made up for a little at a time isn't made up for again" {
 }
 
 // Plays calls of one to three cues, each some seconds behind the beat. Returns those that are
-// listed.
+// listed if no scene is slow or quick.
 fn calls_listed(edit rng: random.Rng, behind: [Int]) -> List<Int> {
   var words = List<Text>(), call_of = List<Int>()
   for call in 0..behind.size {
@@ -181,7 +186,7 @@ fn calls_listed(edit rng: random.Rng, behind: [Int]) -> List<Int> {
 
   sheet = sheet_of(words.join(" "))
   night = night_behind(sheet, call_of.map(call => behind[call] * 1_000))
-  slips(sheet, night, alignment.align(sheet, night), normals_by_the_book(sheet))
+  slips(sheet, night, alignment.align(sheet, night), normals_by_the_book(sheet), [])
     .map(slip => call_of[slip.gap.to.place])
 }
 
@@ -227,6 +232,76 @@ test "however slow one scene is, no later cue is listed" (slow: Position, extra_
   words[slow] = "{letter}:{10 + extra_tenths / 10}.{extra_tenths % 10}"
   listed = slips_in(words.join(" "))
   expect listed == "" or (listed.starts_with(letter) and not listed.contains(" "))
+}
+
+fn slips_if_steady(sheet_outline: Str, night_outline: Str) -> Text {
+  sheet = sheet_of(sheet_outline)
+  slip_list(sheet, night_of(night_outline), steady_as_planned(sheet))
+}
+
+test "in a slow scene, a cue has to be off the same way by its pace and by the usual timings" {
+  song = "A B C D E F G"
+  expect slips_if_steady(song, "A B:12 C:12 D:12 E:12 F:12 G:15") == "G:5s"
+  expect slips_if_steady(song, "A B:12 C:12 D:12 E:12 F:12 G:7") == "G:-3s"
+  expect slips_if_steady(song, "A B:12 C:12 D:12 E:12 F:12 G:11") == ""
+  expect slips_if_steady(song, "A B:12 C:12 D:12 E:12 F:12 G:10") == ""
+}
+
+test "a scene's pace excuses no call and no other scene" {
+  expect slips_if_steady("A B C D E:1", "A B:20 C:20 D:20 E:2") == "E:1s"
+  expect slips_if_steady("A B C scene=Next D E", "A B:12 C:12 D:12 E:12") == "E:2s"
+}
+
+test "a scene's pace doesn't change what's held" {
+  sheet = sheet_of("A B C D E")
+  var normals = steady_as_planned(sheet)
+  normals[(3, 4)].typical = 100s
+  expect slip_list(sheet, night_of("A B:8 C:8 D:8 E:150"), normals) == "E:50s"
+
+  // At the scene's pace, F only gets back in step after E, whose gap was held.
+  expect slips_if_steady("A B C D E:100 F:100", "A B:11 C:11 D:11 E:180 F:40") == ""
+}
+
+// Three scenes of five gaps, each at a tempo of its own. Each cue fires `off` from its beat.
+fn night_at(tempos: [Int], off: [Duration]) -> (Sheet, Performance) {
+  sheet = sheet_of("scene=X 0 1 2 3 4 scene=Y 5 6 7 8 9 scene=Z 10 11 12 13 14 15")
+  var firings = List<Firing>(), beat = second(100)
+  for index, place in sheet.places {
+    firings.push(Firing { cue: place.cue, at: beat + off[index], heard: beat })
+    if index < 15 { beat += 10s * tempos[index / 5] / 100 }
+  }
+
+  (sheet, Performance { opened: second(0), firings, stops: [] })
+}
+
+// By the usual timings, it only gets back in step after two early cues. See NOTES.md.
+test "a cue that's late in a quick scene isn't listed if that puts it on the usual beat" {
+  expect slips_if_steady("A B C D E F G", "A B:9 C:9 D:12 E:6 F:9 G:9") == ""
+}
+
+test "in slow and quick scenes, a cue that's late for its scene is the only one listed" (
+  seed: u32,
+) {
+  var rng = random.new(seed), off = List.filled(16, 0s)
+  late = 1 + rng.below(15)
+  off[late] = 4s
+
+  // A tempo within 5% keeps these gaps inside their tolerance, so its scene isn't slow or quick.
+  tempos = List.filled_by(3, _ => [100, 94 - rng.below(15), 106 + rng.below(35)][rng.below(3)])
+  (sheet, night) = night_at(tempos, off)
+  normals = steady_as_planned(sheet)
+  without_pace = slips(sheet, night, alignment.align(sheet, night), normals, [])
+  expect as_reported(sheet, night, normals)
+    == without_pace.filter(slip => slip.gap.to.place == late)
+}
+
+test "a scene's pace never gets a cue listed, or changes its line" (seed: u32) {
+  var rng = random.new(seed)
+  off = List.filled_by(16, _ => 1s * [0, 0, 0, 0, 0, -1, 1, 2][rng.below(8)])
+  (sheet, night) = night_at(List.filled_by(3, _ => [80, 90, 100, 110, 120][rng.below(5)]), off)
+  normals = steady_as_planned(sheet)
+  without_pace = slips(sheet, night, alignment.align(sheet, night), normals, [])
+  expect as_reported(sheet, night, normals).all(slip => without_pace.has(slip))
 }
 
 fn skips_in(night_outline: Str) -> List<List<Size>> {

@@ -2,6 +2,7 @@
 import random
 import ./alignment
 import ./history { History }
+import ./pace
 import ./performance { Firing, Performance, Stop }
 import ./review
 import ./samples { second }
@@ -81,7 +82,9 @@ test "over a month, every firing is placed, each late cue is found and few other
       expect verdict is :matched(slot) and slot.place == places[index]
     }
 
-    slips = review.slips(sheet, performance, aligned, history.normals(sheet))
+    normals = history.normals(sheet)
+    paces = pace.unusual(sheet, performance, aligned, normals)
+    slips = review.slips(sheet, performance, aligned, normals, paces)
     listed = slips.map(slip => slip.gap.to.place)
     if number >= 10 { expect listed.has(late) }
     false_alarms += listed.count(place => place != late)

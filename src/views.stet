@@ -164,7 +164,8 @@ pub fn Theatre.report_of(
   aligned: Alignment,
   normals: Normals,
 ) -> List<Text> {
-  spec slipped = review.slips(@sheet, performance, aligned, normals)
+  spec paced = pace.unusual(@sheet, performance, aligned, normals)
+  spec slipped = review.slips(@sheet, performance, aligned, normals, paced)
   spec listed = review.unmatched(aligned)
 
   claim result.size >= 2 + slipped.size + listed.size
@@ -186,7 +187,7 @@ pub fn Theatre.report_of(
   }
 
   paces = pace.unusual(@sheet, performance, aligned, normals)
-  slips = review.slips(@sheet, performance, aligned, normals)
+  slips = review.slips(@sheet, performance, aligned, normals, paces)
   unmatched = review.unmatched(aligned)
 
   var lines: List<Text> = [
