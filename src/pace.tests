@@ -1,3 +1,4 @@
+import random
 import ./samples { night_of, second, sheet_of, steady_as_planned }
 
 // Gives each slow or quick scene's name, the second at which it began, and its percentage.
@@ -56,4 +57,38 @@ test "a call, a loose gap, a stop and a hold say nothing about a pace" {
 test "a gap counts each time that it's played" {
   expect paces_in("A B C", "A B:11 C:11") == ""
   expect paces_in("A B C", "A B:11 C:11 stop resume A B:11 C:11") == "-@10:10"
+}
+
+// The ticket's rule in exact fractions, for gaps that are each a typical length and a length in
+// tenths of a second, within half a second. Returns the pace's nearest percentage.
+fn by_the_ticket(played: [(Int, Int)]) -> Int? {
+  var sorted = copy played
+  sorted.sort_with((one, other) => one.1 * other.0 < other.1 * one.0)
+  (low, high) = (sorted[(sorted.size - 1) / 2], sorted[sorted.size / 2])
+  (above, below) = (low.1 * high.0 + high.1 * low.0, 2 * low.0 * high.0)
+  explained = played.count(((typical, length)) => {
+    (length - typical).abs() > 5 and (length * below - typical * above).abs() <= 5 * below
+  })
+
+  if (above - below).abs() * 50 < below or explained < 3 { return none }
+  (above - below).sign() * (((above - below).abs() * 200 + below) / (2 * below))
+}
+
+test "a pace is just what exact fractions give" (seed: u32) {
+  var rng = random.new(seed)
+  thousandths = 5 * (180 + rng.below(41))
+  played = List.filled_by(3 + rng.below(6), _ => {
+    typical = [30, 70, 200, 400, 600][rng.below(5)]
+    (typical, typical * thousandths / 1_000 + [0, 0, 0, 1, 5, -5, 6, -6][rng.below(8)])
+  })
+
+  var planned = "TOP", fired = "TOP"
+  for cue, (typical, length) in played {
+    planned.add(" {cue}:{typical / 10}")
+    fired.add(" {cue}:{length / 10}.{length % 10}")
+  }
+
+  (sheet, night) = (sheet_of(planned), night_of(fired))
+  found = unusual(sheet, night, alignment.align(sheet, night), steady_as_planned(sheet))
+  expect found.first()?.percent().round() == by_the_ticket(played).map(percent => F64(percent))
 }

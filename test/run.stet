@@ -49,17 +49,17 @@ fn report(socket: net.Socket, fields: Str) {
   panic("{fields} was never acknowledged")
 }
 
-// Sends a full night's reports, which arrive out of order.
-fn send_all(port: net.Port, fields_of: concurrent fn(Int) -> Text) {
+// Sends a night's reports, which arrive out of order.
+fn send_all(port: net.Port, count: Int, fields_of: concurrent fn(Int) -> Text) {
   _ = tasks.map_index(senders, sender => {
     :ok(socket) = Udp.connect("127.0.0.1", port) else panic("no socket")
-    for firing in sender..firing_count by senders { report(socket, fields_of(firing)) }
+    for firing in sender..count by senders { report(socket, fields_of(firing)) }
   })
 }
 
 // Goes through the sheet four times, with a call every two seconds, whose cues fire in reverse.
 fn play(port: net.Port, opened: Moment, call_size: Int, cue_at: concurrent fn(Int) -> Text) {
-  send_all(port, firing => {
+  send_all(port, firing_count, firing => {
     at = opened + 2s * (firing / call_size) + 100us * (call_size - firing % call_size)
     "{cue_at(firing % place_count)} {at}"
   })
@@ -84,7 +84,9 @@ fn run_night(port: net.Port, name: Str, call_size: Int, cue_at: concurrent fn(In
   }
 
   if ask(port, "WHERE")[0] != "show finished" { panic("the show didn't finish") }
+  times = ask(port, "TIMES")
   _ = ask(port, "CLOSE")
+  if ask(port, "TIMES {name}") != times { panic("the times weren't kept") }
   if ask(port, "REPORT {name}").count(line => line.starts_with("repeated ")) != 3 {
     panic("the repeats weren't found")
   }
@@ -123,6 +125,41 @@ fn run_understudy(port: net.Port) {
   if exec.stop(server, :term, 10s) is not :exited(0) { panic("the server didn't stop cleanly") }
 }
 
+// Every four cues are an act and a scene, with long names. After five nights by the plan, the show
+// is played four times over, a tenth slower.
+fn run_slow_scenes(port: net.Port) {
+  scenes = place_count / 4
+  lines = List.filled_by(place_count, place => {
+    name = "{place}".pad_end(240, 'x')
+    "{if place % 4 == 0 { "act {name}\nscene {name}\n" } else { "" }}S{place % 4} {place} 10"
+  })
+
+  io.save("show.cues", lines.join("\n"))
+  server = start_server(port)
+  for night in 0..6 {
+    opened = Clock.now() - 100h * (6 - night)
+    (count, gap) = if night < 5 { (place_count, 10s) } else { (firing_count, 11s) }
+    _ = ask(port, "OPEN scenes-{night} {opened}")
+    send_all(port, count, firing => "S{firing % 4} {firing % place_count} {opened + gap * firing}")
+    if night < 5 { _ = ask(port, "CLOSE") }
+  }
+
+  findings = ask(port, "REPORT")
+  if findings.count(line => line.starts_with("slow ") and line.ends_with(" by 10%")) != scenes
+      or not findings[1].ends_with(" 0 out of step") {
+    panic("the slow scenes weren't one line each")
+  }
+
+  _ = ask(port, "CLOSE")
+  times = ask(port, "TIMES scenes-5")
+  if times.size != 2 * scenes + 1
+      or not times[2 * scenes].ends_with(" ran 61:06:29, expected 13:53:10") {
+    panic("the times are wrong")
+  }
+
+  if exec.stop(server, :term, 10s) is not :exited(0) { panic("the server didn't stop cleanly") }
+}
+
 // Two desks chatter all through one GO, with cues that a quick passage also uses.
 fn run_chatter(port: net.Port) {
   passage = "LX 1 0.5\n".repeat(99) + "SQ 1 0.5\n".repeat(99)
@@ -131,7 +168,7 @@ fn run_chatter(port: net.Port) {
 
   server = start_server(port)
   _ = ask(port, "OPEN chatter {opened}")
-  send_all(port, firing => {
+  send_all(port, firing_count, firing => {
     desk = if firing < firing_count / 2 {
       "SQ"
     } else if firing < firing_count - 1 {
@@ -157,5 +194,6 @@ fn main() {
   run_night(port, "one-call", place_count, place => "D{place % 4} {place}")
   run_night(port, "repetitive-calls", 10, place => "D{place % 2} {place % 50}")
   run_understudy(port)
+  run_slow_scenes(port)
   run_chatter(port)
 }
