@@ -123,6 +123,29 @@ pub fn slips(
   normals: Normals,
   paces: [Pace],
 ) -> List<Slip> {
+  spec usual = slips_from(sheet, performance, alignment, normals, normals)
+  spec at_pace =
+    slips_from(sheet, performance, alignment, pace.applied(sheet, normals, paces), normals)
+
+  // A pace never gets a cue listed, or changes its line.
+  claim every slip in result { usual.has(slip) }
+  claim every slip in result {
+    gaps.joins_matches(slip.gap, alignment)
+      and gaps.is_timed_right(slip.gap, sheet, performance)
+      and breaks_steady_gap(slip, normals)
+  }
+
+  // It only takes out those that aren't out of step the same way at that pace.
+  claim if paces.is_empty() {
+    result == usual
+  } else {
+    every slip in usual {
+      result.has(slip) == any other in at_pace {
+        other.gap.to.firing == slip.gap.to.firing and (other.by > 0s) == (slip.by > 0s)
+      }
+    }
+  }
+
   as_usual = slips_from(sheet, performance, alignment, normals, normals)
   if paces.is_empty() { return as_usual }
 

@@ -23,8 +23,17 @@ pub fn Scenes.new(sheet: Sheet) -> Scenes {
   Scenes { in_order, of_place }
 }
 
+pub spec fn Scenes.has_match(self, scene: Int, alignment: Alignment) -> Bool {
+  any verdict in alignment.verdicts {
+    verdict is :matched(slot) and @of_place.get(slot.place) is some(own) and own == scene
+  }
+}
+
 // Returns the time of each scene's earliest matched firing.
 pub fn Scenes.beginnings(self, performance: Performance, alignment: Alignment) -> List<Moment?> {
+  claim result.size == @in_order.size
+  claim every scene, time in result { (time is not none) == @has_match(scene, alignment) }
+
   var times: List<Moment?> = List.filled(@in_order.size, none)
   for firing, verdict in alignment.verdicts {
     if verdict is :matched(slot) and times[@of_place[slot.place]] is none {

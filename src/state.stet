@@ -131,6 +131,14 @@ pub fn State.close_night(edit self, theatre: Theatre) fails Refusal {
     @reports.row(night.name)?.lines == (old self).report_so_far(theatre)
   }
 
+  // Its times are kept too, by what was known before it.
+  claim if succeeds and old @tonight is some(night) {
+    played = (old self).performance(theatre.sheet)
+    known = (old @history).normals(theatre.sheet)
+    @reports.row(night.name)?.times
+      == theatre.times_of(played, alignment.align(theatre.sheet, played), known, none)
+  }
+
   // It's learned from, with all of its firings and stops, under the next number, which it keeps.
   claim if succeeds and old @tonight is some(night) {
     @nights.row(night.name)?.number == (old @nights).size()

@@ -68,6 +68,11 @@ fn answer(theatre: Theatre, state: State, query: Query, now: Moment) -> List<Tex
       )
       :firings => result == theatre.firings(state.performance(theatre.sheet))
       :report(none) => result == state.report_so_far(theatre)
+      :times(none) => result == theatre.times(
+        state.performance(theatre.sheet),
+        state.history.normals(theatre.sheet),
+        now,
+      )
       else => true
     }
   }

@@ -45,6 +45,24 @@ pub type Part = act(Text) | scene(Text) | show
 
 pub data Entry { part: Part, tally: Tally }
 
+spec fn is_in_time_order(performance: Performance) -> Bool {
+  performance.firings.map(firing => firing.at).is_sorted()
+}
+
+// The microseconds that a scene's entry accounts for, running or stopped.
+spec fn time_in_scene(entry: Entry) -> Int {
+  if entry.part is :scene(_) { entry.tally.stay.whole.micros() } else { 0 }
+}
+
+// The microseconds from the first matched firing to the last.
+spec fn time_played(performance: Performance, alignment: Alignment) -> Int {
+  first = alignment.verdicts.find_where(verdict => verdict is :matched(_)) else return 0
+  last = alignment.verdicts.find_last_where(verdict => verdict is :matched(_)) else return 0
+  (some(one), some(other)) =
+    (performance.firings.get(first), performance.firings.get(last)) else return 0
+  (other.at - one.at).micros()
+}
+
 // Returns each act followed by its scenes, and then the show. `now` is none for a night that's
 // closing, which has nothing running or due.
 pub fn entries(
@@ -54,20 +72,32 @@ pub fn entries(
   normals: Normals,
   now: Moment?,
 ) -> List<Entry> {
+  // No moment between the first matched firing and the last is lost or counted twice.
+  claim if is_in_time_order(performance) {
+    result.sum(entry => time_in_scene(entry)) == time_played(performance, alignment)
+  }
+
+  claim if now is none {
+    every entry in result { not entry.tally.is_running and entry.tally.due is none }
+  }
+
   scenes = Scenes(sheet)
   tallies = tally_scenes(sheet, scenes, performance, alignment, normals, now)
-  var found = List<Entry>(), first = 0
-  for act in scenes.in_order.chunks_by(scene => scene.act) {
-    in_act = tallies[first..first + act.size]
-    if not act[0].act.is_empty() and in_act.any(tally => tally.is_listed()) {
-      found.push(Entry { part: :act(act[0].act), tally: total(in_act) })
+  var found = List<Entry>()
+  for index, scene in scenes.in_order {
+    invariant found.sum(entry => time_in_scene(entry))
+      == tallies[..index].sum(tally => tally.stay.whole.micros())
+
+    if not scene.act.is_empty() and scenes.in_order.get(index - 1)?.act != scene.act {
+      rest = scenes.in_order[index..]
+      act = total(
+        tallies[index..][..rest.find_where(later => later.act != scene.act) else rest.size]
+      )
+      if act.is_listed() { found.push(Entry { part: :act(scene.act), tally: act }) }
     }
 
-    for index, tally in in_act {
-      if tally.is_listed() { found.push(Entry { part: :scene(act[index].name), tally }) }
-    }
-
-    first += act.size
+    tally = tallies[index]
+    if tally.is_listed() { found.push(Entry { part: :scene(scene.name), tally }) }
   }
 
   found.push(Entry { part: :show, tally: total(tallies) })
@@ -75,6 +105,10 @@ pub fn entries(
 }
 
 fn total(tallies: [Tally]) -> Tally {
+  claim if tallies.all(tally => not tally.is_running and tally.due is none) {
+    not result.is_running and result.due is none
+  }
+
   var sum = Tally {}
   for tally in tallies { sum = sum.followed_by(tally) }
   sum
@@ -88,6 +122,16 @@ fn tally_scenes(
   normals: Normals,
   now: Moment?,
 ) -> List<Tally> {
+  claim result.size == scenes.in_order.size
+  claim every tally in result { tally.began is not none or tally.stay.whole == 0s }
+  claim if is_in_time_order(performance) {
+    result.sum(tally => tally.stay.whole.micros()) == time_played(performance, alignment)
+  }
+
+  claim if now is none {
+    every tally in result { not tally.is_running and tally.due is none }
+  }
+
   began = scenes.beginnings(performance, alignment)
   stayed = stays(scenes, performance, alignment)
   var tallies =
@@ -118,10 +162,39 @@ fn tally_scenes(
 // Gives the time from each matched firing to the next to one scene. That's the scene of the
 // furthest place on the firing's pass, so a cue that fires out of turn doesn't take the show back.
 fn stays(scenes: Scenes, performance: Performance, alignment: Alignment) -> List<Stay> {
+  claim result.size == scenes.in_order.size
+  claim every scene, stay in result { stay.whole == 0s or scenes.has_match(scene, alignment) }
+  claim if is_in_time_order(performance) {
+    result.sum(stay => stay.whole.micros()) == time_played(performance, alignment)
+  }
+
+  spec first = alignment.verdicts.find_where(verdict => verdict is :matched(_))
+  spec var last = 0
   var found = List.filled(scenes.in_order.size, Stay {})
   var furthest = Map<Size, Size>()    // by pass
   var latest: (Size, Moment)? = none  // the scene that the show is in, and since when
   for firing, verdict in alignment.verdicts {
+    invariant every scene, stay in found { stay.whole == 0s or scenes.has_match(scene, alignment) }
+    invariant every _, place in furthest {
+      scenes.of_place.get(place) is some(scene) and scenes.has_match(scene, alignment)
+    }
+
+    invariant match latest {
+      none => found.all(stay => stay.whole == 0s)
+        and every earlier in 0..firing { alignment.verdicts[earlier] is :unmatched(_) }
+      some((scene, since)) => scenes.has_match(scene, alignment)
+        and first is some(start)
+        and start <= last < firing
+        and last < performance.firings.size
+        and since == performance.firings[last].at
+        and alignment.verdicts[last] is :matched(_)
+        and (every later in last + 1..firing { alignment.verdicts[later] is :unmatched(_) })
+        and if is_in_time_order(performance) {
+          found.sum(stay => stay.whole.micros()) == (since - performance.firings[start].at).micros()
+            and every stay in found { 0s <= stay.whole <= since - performance.firings[start].at }
+        }
+    }
+
     :matched(slot) = verdict else continue
     at = performance.firings[firing].at
     if latest is some((scene, since)) {
@@ -132,6 +205,7 @@ fn stays(scenes: Scenes, performance: Performance, alignment: Alignment) -> List
     place = max(slot.place, furthest.get(slot.pass) else slot.place)
     furthest[slot.pass] = place
     latest = (scenes.of_place[place], at)
+    spec last = firing
   }
 
   found

@@ -113,6 +113,8 @@ pub fn Theatre.night_line(self, name: Str, opened: Moment) -> Text {
 // ## Running times
 
 pub fn Theatre.times(self, performance: Performance, normals: Normals, now: Moment) -> List<Text> {
+  claim result == @times_of(performance, alignment.align(@sheet, performance), normals, now)
+
   @times_of(performance, alignment.align(@sheet, performance), normals, now)
 }
 
@@ -154,6 +156,8 @@ spec fn is_about_a_slip(line: Str) -> Bool {
 }
 
 pub fn Theatre.report(self, name: Str, performance: Performance, normals: Normals) -> List<Text> {
+  claim result == @report_of(name, performance, alignment.align(@sheet, performance), normals)
+
   @report_of(name, performance, alignment.align(@sheet, performance), normals)
 }
 
@@ -168,13 +172,16 @@ pub fn Theatre.report_of(
   spec slipped = review.slips(@sheet, performance, aligned, normals, paced)
   spec listed = review.unmatched(aligned)
 
-  claim result.size >= 2 + slipped.size + listed.size
+  claim result.size >= 2 + slipped.size + paced.size + listed.size
   claim result[1]
     == "firings {performance.firings.size}, with {listed.size} unmatched and {slipped.size} out of step"
 
   // Each cue that was out of step has its line, and no other line says that a cue was.
   claim every index, slip in slipped { result[2 + index] == @slip_line(performance, slip) }
   claim every index, line in result { is_about_a_slip(line) == (2 <= index < 2 + slipped.size) }
+
+  // The slow and quick scenes come next.
+  claim every index, scene in paced { result[2 + slipped.size + index] == @pace_line(scene) }
 
   // It ends with a line for each unmatched firing, and no other line says that a firing was.
   claim every index, (firing, reason) in listed {
@@ -213,6 +220,8 @@ fn Theatre.slip_line(self, performance: Performance, slip: Slip) -> Text {
 }
 
 fn Theatre.pace_line(self, scene: Pace) -> Text {
+  claim result.starts_with("slow ") or result.starts_with("quick ")
+
   word = if scene.percent() > 0.0 { "slow" } else { "quick" }
   "{word} {@timestamp(scene.began)} {scene.name} by {scene.percent().abs().round()}%"
 }
