@@ -152,6 +152,9 @@ pub fn State.close_night(edit self, theatre: Theatre) fails Refusal {
     }
   }
 
+  // None of a stop's lost time is learned. The proof of the store's rule relies on this.
+  claim @adds_no_lost_time_to(old self)
+
   // Its firings are remembered, in place of the night before's.
   claim if succeeds {
     every key: FiringKey { @last_firings.row(key) == (old @firings).row(key) }

@@ -113,8 +113,6 @@ pub fn Theatre.night_line(self, name: Str, opened: Moment) -> Text {
 // ## Running times
 
 pub fn Theatre.times(self, performance: Performance, normals: Normals, now: Moment) -> List<Text> {
-  claim result == @times_of(performance, alignment.align(@sheet, performance), normals, now)
-
   @times_of(performance, alignment.align(@sheet, performance), normals, now)
 }
 
@@ -156,6 +154,7 @@ spec fn is_about_a_slip(line: Str) -> Bool {
 }
 
 pub fn Theatre.report(self, name: Str, performance: Performance, normals: Normals) -> List<Text> {
+  // So the claims below are about the night's own alignment.
   claim result == @report_of(name, performance, alignment.align(@sheet, performance), normals)
 
   @report_of(name, performance, alignment.align(@sheet, performance), normals)
