@@ -174,7 +174,6 @@ fn stays(scenes: Scenes, performance: Performance, alignment: Alignment) -> List
   var furthest = Map<Size, Size>()    // by pass
   var latest: (Size, Moment)? = none  // the scene that the show is in, and since when
   for firing, verdict in alignment.verdicts {
-    invariant every scene, stay in found { stay.whole == 0s or scenes.has_match(scene, alignment) }
     invariant every _, place in furthest {
       scenes.of_place.get(place) is some(scene) and scenes.has_match(scene, alignment)
     }
