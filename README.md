@@ -3,8 +3,8 @@
 A server that follows a musical as it's performed. The lighting, sound and scenery desks report each
 cue that they fire, by UDP. The server aligns those with the cue sheet, through skips, repeats,
 understudy versions and show stops, and learns from each night which gaps between cues are steady.
-Stage managers connect by TCP to read the current place, the likely finishing time, and the night's
-list of cues that were out of step.
+Stage managers connect by TCP to read the current place, the likely finishing time, the running times
+of acts and scenes, and the night's list of cues that were out of step.
 
 ## Try it
 
@@ -112,9 +112,10 @@ is unmatched because it's `not_in_sheet`, `fired_again`, `out_of_place`, `during
 A cue isn't listed if it only gets back in step after a listed cue that's at most four cues before
 it. Cues that usually come within a second of one another count as one.
 
-A scene whose steady gaps were all stretched or squeezed alike has one line, such as
-`slow TIME Song by 10%` or `quick TIME Song by 4%`. That doesn't count as out of step. A cue is
-only listed if it's late both by the usual timings and at the pace of such scenes, or early by both.
+A scene that was taken at least 2% slow or quick has one line, such as `slow TIME Song by 10%` or
+`quick TIME Song by 4%`, if that explains at least three gaps that were off. It doesn't count as out of
+step. A cue is only listed if it's late both by the usual timings and at the pace of such scenes, or
+early by both.
 
 ### Running times
 
@@ -174,8 +175,18 @@ Timings
 - A cue is listed as out of step only if its own distance from the cue before it in the sheet is
   outside a steady gap's tolerance. So a slow scene can't list a later cue that keeps its usual
   distance.
-- Every such cue is listed, unless its gap has a stop in it or is held, or it only gets back in step
-  after a listed cue: the one just before it, or one up to four cues back in an unbroken run.
+- If no scene is slow or quick, every such cue is listed, unless its gap has a stop in it or is held,
+  or it only gets back in step after a listed cue: the one just before it, or one up to four cues back
+  in an unbroken run.
+- A scene's pace never gets a cue listed, or changes its line. It takes a cue off the list just when
+  the same rules don't list it the same way at that pace. Finding the slow and quick scenes, and
+  multiplying their typical lengths, is only tested.
+
+Running times
+- The time in the listed scenes adds up to the time from the first matched firing to the last. Which
+  scene has each moment, and how much of it was stopped, is only tested.
+- `CLOSE` keeps the times, worked out before it learns, with nothing running or due.
+- No cue that's still to come is expected in the past.
 
 Saving
 - A desk hears `OK` only after its firing has been saved. While a night is open, a report is only
@@ -184,12 +195,13 @@ Saving
 - `CLOSE` remembers just that night's firings, and a report of one is acknowledged and changes nothing.
   `FORGET` drops them for that night, and not for another. That they last until then is only tested.
 - No command removes or edits a firing before its night is closed, leaves one for the next night,
-  takes back a stop, ends a night without a report, or changes a closed report. These are also checked
-  at every save.
+  takes back a stop, ends a night without a report, or changes a closed report or its times. These are
+  also checked at every save.
 
 Replies
 - Tonight's `REPORT` has a line for each cue that's out of step and each unmatched firing, and no
-  others of those kinds. `CLOSE` keeps it as it read just before.
+  others of those kinds. It has one for each slow or quick scene that was found. `CLOSE` keeps it as it
+  read just before.
 - `FIRINGS` has one line for each firing, with its place or its reason.
 - `WHERE` gives the place, the next cue and the finish that were worked out. The place is for a cue
   that has fired, the next cue is further on, and while there is one the finish isn't in the past.
@@ -202,6 +214,8 @@ Replies
   night was found, and there was less than one false alarm a night. It hasn't met real desks.
 - That a night which is played exactly by the book is read that way, even if its calls share cues and
   come a fraction of a second apart.
+- Each line of `TIMES`: its state, its time and its lengths, and that a named night's are the ones that
+  were kept. A closed night's times, and a scene's pace, are compared with slow models.
 - That an understudy who's on is kept on, and that gaps alone don't put one on.
 - That firings with the same time are put in the sheet's order.
 - That the order of the desks on one GO makes no difference. NOTES.md has the cases where it can.
@@ -214,4 +228,4 @@ Replies
 - The largest night, of 20,000 firings on a 5,000-cue sheet. A query takes under 0.1 s, or about
   1.5 s if every cue is used a hundred times. If all of those uses are in calls, it takes up to 6 s
   and about 700 MB, and `CLOSE` takes twice as long. With thousands of optional cues in a row, a query
-  takes up to 1.5 s.
+  takes up to 1.5 s, but minutes and gigabytes if the show also jumps over them thousands of times.
