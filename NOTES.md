@@ -2,19 +2,10 @@
 
 ## Open questions
 
-- **Should a cue that's late in a quick scene always be listed?** It isn't if the usual timings take it
-  to be getting back in step, because of rule 11. With gaps of 9, 9, 12, 6, 9 and 9 s, each usually
-  10 s, the third cue is 3 s late for its scene, and there's only the `quick` line. The same goes for
-  one that's early in a slow scene. The alternative would go by the scene's pace alone.
-- **Does an `act` line end the scene's name?** No. The name carries on until the next `scene` line, so
-  adding acts changes no other reply. An act that doesn't begin with a `scene` line begins with a new
-  scene of the old name. The alternative would call that scene `-`.
-- **Is a scene one scene if another version interrupts it?** No. Scenes go by the sheet's lines, and
-  not by tonight's. If only the principal's version has a `scene Dream`, the scene around it is listed
-  as two, on the understudy's nights too. The alternative would join them on those nights.
-- **What's expected of a choice that was played in two versions?** Only the last counts. A scene
-  that's only in the other is still listed, so that its time isn't lost, with `expected 0:00:00`. The
-  alternative would add up both versions.
+- **What if a wrong clock gives a firing the very time that its cue had on the last closed night?** It's
+  taken for that report sent again, and a correction doesn't bring it back. The two can't be told
+  apart, so rule 6 outranks rule 13. It takes a clock that's out by just the time between the two shows,
+  such as a day. The alternative would count a report that really was sent again in both nights.
 
 ## Rules that must always hold
 
@@ -34,8 +25,11 @@
    length of a gap.
 10. On a closed night, the scenes' running and stopped times add up, before rounding, to the time from
     the first matched firing to the last. No moment is lost or counted twice.
-11. A scene's pace never gets a cue listed that wouldn't be listed without it.
+11. A scene's pace never gets a cue listed that kept its usual distance from the cue before.
 12. A closed night's times never change.
+13. Apart from its `clock` lines, a corrected night reads and is learned from just as if the desk's clock
+    had been right.
+14. A correction changes no other desk's times, and no other night's.
 
 ## Other rules
 
@@ -90,9 +84,16 @@ Calls
   likeliest is taken, which can depend on their order, and can be wrong. A night that's played exactly
   by the book, in the sheet's order, is still read correctly, if its times are fine enough to show it.
 
+A desk's clock
+- All of these rules go by a firing's corrected time. So a correction can also make a firing
+  `before_opening`, `during_stop` or `clock_ahead`. It doesn't move the opening or a stop.
+- A report that's sent again is known by the time that the desk gave, whatever the correction.
+- A corrected desk has its `clock` line even if it has fired nothing. Capitals sort before small letters.
+- If a corrected desk is cut from the sheet during a night, its correction stays until `CLOSE`.
+
 Timings
 - A cue is timed by its desk's clock, so a report that's delayed or sent again still has the right
-  time. The desks and the server have to keep the same time, as by NTP.
+  time. The desks and the server have to keep the same time, as by NTP, or `CLOCK` has to correct it.
 - A gap lies between two cues that are next to each other in the sheet, and both fired on one pass.
   So the cue after a skip or a stop is neither judged nor learned from.
 - A gap's typical length is the median of its last 20 nights. A repeat counts by its last playing.
@@ -118,6 +119,10 @@ Timings
 Running times
 - An act is a run of cue lines with the same act name, so a name that comes back later is another act.
   An act or a scene with no cues isn't listed, nor is an act whose scenes are all left out.
+- An `act` line doesn't end the scene's name, which carries on until the next `scene` line. So an act
+  that doesn't begin with one begins with a new scene of the old name.
+- Scenes go by the sheet's lines, and not by tonight's. If only the principal's version has a
+  `scene Dream`, the scene around it is listed as two, on the understudy's nights too.
 - From each matched firing to the next in time, the show is in the scene of the furthest place that
   its pass has reached. A hold counts as running.
 - A stop counts in the scene that the show was in. One before the first matched firing, or after the
@@ -126,6 +131,8 @@ Running times
   versions, once each, at the lengths that the forecast uses.
 - Tonight's versions are those of the report. While the night is open, those that are still to come
   are the forecast's. A scene's first cue is its first in those versions.
+- Of a choice that was played in two versions, only the last is expected. A scene that's only in the
+  other is still listed, so that its time isn't lost, with `expected 0:00:00`.
 - After the show goes back, a scene that it has already played is `due` again.
 - `CLOSE` works out the times before it learns, with nothing `running` or `due`.
 
@@ -136,9 +143,10 @@ A scene's pace
 - A scene is slow or quick if its pace is at least 2% from the usual, and at least three of those
   playings are outside their tolerance, and would be inside it at that pace.
 - The `slow` and `quick` lines are in the sheet's order. Half a percent is rounded up, in both.
-- A cue is listed only if the rules under Timings make it late both times, or early both times: with
-  the typical lengths as they are, and with each slow or quick scene's multiplied by its pace. That's
-  for all of its steady gaps that are usually over a second, even one that was held.
+- A cue is listed if the rules under Timings list it with each slow or quick scene's typical lengths
+  multiplied by its pace, and its own gap is outside its tolerance the same way at the usual typical
+  length. Its line gives the usual length.
+- A pace multiplies all of its scene's steady gaps that are usually over a second, even one that was held.
 - A pace changes no tolerance, hold, forecast or learned timing.
 
 Nights
