@@ -114,8 +114,8 @@ it. Cues that usually come within a second of one another count as one.
 
 A scene that was taken at least 2% slow or quick has one line, such as `slow TIME Song by 10%` or
 `quick TIME Song by 4%`, if that explains at least three gaps that were off. It doesn't count as out of
-step. A cue is only listed if it's late both by the usual timings and at the pace of such scenes, or
-early by both.
+step. A cue is listed if it's out of step at the pace of such scenes, and its own gap is off the same way
+by the usual timings. Its line gives the usual length.
 
 ### Running times
 

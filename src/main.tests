@@ -1003,3 +1003,57 @@ test "late cues that no one pace explains are all listed" {
     ]
   })
 }
+
+// ## One song, on two desks
+
+const one_song = """
+  scene Song
+  LX 1 0
+  SQ 1 10
+  LX 2 10
+  LX 3 10
+  SQ 2 10
+  LX 4 10
+  """
+
+const song_cues: List<Text> = ["LX 1", "SQ 1", "LX 2", "LX 3", "SQ 2", "LX 4"]
+
+// Returns the song's cues, with these seconds between them.
+fn song_with(gaps: [Int]) -> List<(Text, Int)> {
+  List.filled_by(6, index => (song_cues[index], if index == 0 { 0 } else { gaps[index - 1] }))
+}
+
+// The song has been played by the plan on five nights.
+fn with_known_song(scenario: fn()) {
+  with_show(one_song, "UTC0", () => {
+    for night in 1..=5 {
+      play_acts("night-{night}", song_with([10, 10, 10, 10, 10]), days_before: night)
+      expect ask("CLOSE") == "OK 0"
+    }
+
+    scenario()
+  })
+}
+
+test "a quick song doesn't hide a cue that was late" {
+  with_known_song(() => {
+    play_acts("friday", song_with([9, 9, 12, 6, 9]))
+    expect lines_of("REPORT")[1..] == [
+      "firings 6, with 0 unmatched and 1 out of step",
+      "late 19:30:30 LX 3 (Song) came 12.00s after LX 2, usually 10.00s",
+      "quick 19:30:00 Song by 10%",
+      "reached LX 4 (Song)",
+    ]
+  })
+}
+
+test "a cue that keeps its usual distance in a quick song isn't listed" {
+  with_known_song(() => {
+    play_acts("friday", song_with([9, 9, 10, 9, 9]))
+    expect lines_of("REPORT")[1..] == [
+      "firings 6, with 0 unmatched and 0 out of step",
+      "quick 19:30:00 Song by 10%",
+      "reached LX 4 (Song)",
+    ]
+  })
+}

@@ -114,8 +114,14 @@ spec fn is_accounted_for(
   }
 }
 
-// Returns the cues that were out of step, both with the usual timings and with the pace of each
-// slow or quick scene.
+// The slip's own gap is also outside its tolerance at the usual length, and on the same side.
+spec fn is_off_the_same_way(slip: Slip, normals: Normals) -> Bool {
+  normal = normals.get((slip.gap.from.place, slip.gap.to.place)) else return false
+  is_out_of_step(slip.gap, normals) and (slip.gap.length > normal.typical) == (slip.by > 0s)
+}
+
+// Returns the cues that were out of step at the pace of each slow or quick scene, unless the usual
+// length of a cue's own gap clears it.
 pub fn slips(
   sheet: Sheet,
   performance: Performance,
@@ -123,39 +129,42 @@ pub fn slips(
   normals: Normals,
   paces: [Pace],
 ) -> List<Slip> {
-  spec usual = slips_from(sheet, performance, alignment, normals, normals)
   spec at_pace =
     slips_from(sheet, performance, alignment, pace.applied(sheet, normals, paces), normals)
 
-  // A pace never gets a cue listed, or changes its line.
-  claim every slip in result { usual.has(slip) }
+  // A pace never gets a cue listed that kept its usual distance from the cue before, and a slip is
+  // measured from that distance.
   claim every slip in result {
     gaps.joins_matches(slip.gap, alignment)
       and gaps.is_timed_right(slip.gap, sheet, performance)
       and breaks_steady_gap(slip, normals)
   }
 
-  // It only takes out those that aren't out of step the same way at that pace.
+  // It lists just those that are out of step at that pace, and off the same way without it.
   claim if paces.is_empty() {
-    result == usual
+    result == slips_from(sheet, performance, alignment, normals, normals)
   } else {
-    every slip in usual {
-      result.has(slip) == any other in at_pace {
-        other.gap.to.firing == slip.gap.to.firing and (other.by > 0s) == (slip.by > 0s)
+    (every slip in result {
+      any other in at_pace { other.gap == slip.gap and (other.by > 0s) == (slip.by > 0s) }
+    })
+      and every other in at_pace {
+        if is_off_the_same_way(other, normals) { result.any(slip => slip.gap == other.gap) }
       }
-    }
   }
 
-  as_usual = slips_from(sheet, performance, alignment, normals, normals)
-  if paces.is_empty() { return as_usual }
+  if paces.is_empty() {
+    return slips_from(sheet, performance, alignment, normals, normals)
+  }
 
-  paced = slips_from(sheet, performance, alignment, pace.applied(sheet, normals, paces), normals)
-  still_off = Set.of(paced.map(slip => slip.charge()))
-  as_usual.filter(slip => still_off.has(slip.charge()))
+  slips_from(sheet, performance, alignment, pace.applied(sheet, normals, paces), normals)
+    .filter_map(slip => slip.by_usual_length(normals))
 }
 
-// Returns the firing that was out of step, and whether it was late.
-fn Slip.charge(self) -> (Size, Bool) { (@gap.to.firing, @by > 0s) }
+// Measures a slip from its gap's usual length. Returns none unless it's off the same way by that.
+fn Slip.by_usual_length(self, normals: Normals) -> Slip? {
+  by = try normals.get(@gap.ends())?.deviation(@gap.length)
+  if (by > 0s) == (@by > 0s) { Slip { gap: @gap, by } } else { none }
+}
 
 // Returns the cues that were out of step with `normals`. Cues that fire late by themselves also
 // shorten the gap after them, so a cue that merely gets back in step isn't listed. Holds always go

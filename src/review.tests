@@ -258,8 +258,8 @@ test "a scene's pace doesn't change what's held" {
   normals[(3, 4)].typical = 100s
   expect slip_list(sheet, night_of("A B:8 C:8 D:8 E:150"), normals) == "E:50s"
 
-  // At the scene's pace, F only gets back in step after E, whose gap was held.
-  expect slips_if_steady("A B C D E:100 F:100", "A B:11 C:11 D:11 E:180 F:40") == ""
+  // At the scene's pace, F only gets back in step after E, so E is listed though its gap was held.
+  expect slips_if_steady("A B C D E:100 F:100", "A B:11 C:11 D:11 E:180 F:40") == "E:80s"
 }
 
 // Three scenes of five gaps, each at a tempo of its own. Each cue fires `off` from its beat.
@@ -274,9 +274,15 @@ fn night_at(tempos: [Int], off: [Duration]) -> (Sheet, Performance) {
   (sheet, Performance { opened: second(0), firings, stops: [] })
 }
 
-// By the usual timings, it only gets back in step after two early cues. See NOTES.md.
-test "a cue that's late in a quick scene isn't listed if that puts it on the usual beat" {
-  expect slips_if_steady("A B C D E F G", "A B:9 C:9 D:12 E:6 F:9 G:9") == ""
+// By the usual timings alone, D would only be getting back in step after two cues that were off.
+test "a cue that's off for its scene is listed, even if that puts it on the usual beat" {
+  expect slips_if_steady("A B C D E F G", "A B:9 C:9 D:12 E:6 F:9 G:9") == "D:2s"
+  expect slips_if_steady("A B C D E F G", "A B:11 C:11 D:8 E:14 F:11 G:11") == "D:-2s"
+}
+
+test "a cue that's late for a quick scene has to be outside its usual tolerance too" {
+  expect slips_if_steady("A B C D E F", "A B:9 C:9 D:10.5 E:9 F:9") == ""
+  expect slips_if_steady("A B C D E F", "A B:9 C:9 D:10.501 E:9 F:9") == "D:501ms"
 }
 
 test "in slow and quick scenes, a cue that's late for its scene is the only one listed" (
@@ -289,19 +295,29 @@ test "in slow and quick scenes, a cue that's late for its scene is the only one 
   // A tempo within 5% keeps these gaps inside their tolerance, so its scene isn't slow or quick.
   tempos = List.filled_by(3, _ => [100, 94 - rng.below(15), 106 + rng.below(35)][rng.below(3)])
   (sheet, night) = night_at(tempos, off)
-  normals = steady_as_planned(sheet)
-  without_pace = slips(sheet, night, alignment.align(sheet, night), normals, [])
-  expect as_reported(sheet, night, normals)
-    == without_pace.filter(slip => slip.gap.to.place == late)
+  by = 10s * tempos[(late - 1) / 5] / 100 + 4s - 10s
+  expect slip_list(sheet, night, steady_as_planned(sheet)) == "{late}:{by}"
 }
 
-test "a scene's pace never gets a cue listed, or changes its line" (seed: u32) {
+test "in a song that's 10% quick, a cue that's over 1.5 s late is listed wherever it comes" {
+  var off = List.filled(16, 0s)
+  late = each(1..16)
+  off[late] = each(1_501ms, 2s, 2_500ms, 3s)
+  (sheet, night) = night_at([90, 90, 90], off)
+  expect slip_list(sheet, night, steady_as_planned(sheet)) == "{late}:{off[late] - 1s}"
+}
+
+test "a scene's pace never lists a cue that kept its distance, and a slip is from the usual one" (
+  seed: u32,
+) {
   var rng = random.new(seed)
   off = List.filled_by(16, _ => 1s * [0, 0, 0, 0, 0, -1, 1, 2][rng.below(8)])
   (sheet, night) = night_at(List.filled_by(3, _ => [80, 90, 100, 110, 120][rng.below(5)]), off)
-  normals = steady_as_planned(sheet)
-  without_pace = slips(sheet, night, alignment.align(sheet, night), normals, [])
-  expect as_reported(sheet, night, normals).all(slip => without_pace.has(slip))
+  for slip in as_reported(sheet, night, steady_as_planned(sheet)) {
+    cue = slip.gap.to.place
+    expect slip.by == night.firings[cue].at - night.firings[cue - 1].at - 10s
+    expect slip.by.abs() > 500ms
+  }
 }
 
 fn skips_in(night_outline: Str) -> List<List<Size>> {
