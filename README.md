@@ -67,7 +67,7 @@ NOTES.md says how a line is known again.
 ## Desks
 
 A desk sends one datagram for each cue, with the RFC 3339 time at which it fired. Its clock has to
-agree with the server's. The answer is the same text with another first word.
+agree with the server's, or be corrected by `CLOCK`. The answer is the same text with another first word.
 
     FIRED LX 12.5 2027-01-08T19:42:07.250Z
     OK LX 12.5 2027-01-08T19:42:07.250Z
@@ -96,6 +96,7 @@ is now if it's left out.
 | `OPEN NAME [TIME]` | Begins a night. Send it after the desks' checks, and before the first cue. |
 | `STOP [TIME]`, `RESUME [TIME]` | Marks a show stop. |
 | `STOP TIME TIME` | Records a stop that's already over. |
+| `CLOCK DESK ahead LENGTH`, `CLOCK DESK behind LENGTH` | Corrects a desk's clock for tonight. |
 | `CLOSE` | Ends the night, saves its report and its times, and learns from it. |
 | `WHERE` | Gives the current place, the next cue and the likely finishing time. |
 | `REPORT [NAME]` | Gives tonight's report so far, or a named night's. |
@@ -116,6 +117,16 @@ A scene that was taken at least 2% slow or quick has one line, such as `slow TIM
 `quick TIME Song by 4%`, if that explains at least three gaps that were off. It doesn't count as out of
 step. A cue is listed if it's out of step at the pace of such scenes, and its own gap is off the same way
 by the usual timings. Its line gives the usual length.
+
+### A desk whose clock is wrong
+
+After `CLOCK SQ behind 2`, each of that desk's firings tonight, earlier or later, is taken to be 2 s
+later than the desk said. With `ahead`, it's that much earlier. Replies to managers show the corrected
+times, and the night is learned from by them.
+
+LENGTH is written like a gap in the sheet. Another `CLOCK` for the desk replaces the first, and a length
+of 0 removes it. A correction survives a restart, and ends at `CLOSE`. The errors, in order, are
+`no_night`, `unknown_desk` if the sheet has no cue for the desk, and `too_far` for over 24 hours.
 
 ### Running times
 

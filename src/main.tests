@@ -1057,3 +1057,55 @@ test "a cue that keeps its usual distance in a quick song isn't listed" {
     ]
   })
 }
+
+// ## A desk whose clock is wrong
+
+// The song goes by the plan, but the sound desk's clock is two seconds behind.
+fn play_with_sound_behind(name: Str = "friday", days_before: Int = 0) {
+  play_acts(name, song_with([8, 12, 10, 8, 12]), days_before)
+}
+
+test "a correction moves the firings that a desk has already reported, and no other desk's" {
+  with_known_song(() => {
+    play_with_sound_behind()
+    expect ask("CLOCK SQ behind 2") == "OK 0"
+    expect lines_of("FIRINGS")
+      == List.filled_by(6, index => "matched 19:30:{index}0 {song_cues[index]} (Song)")
+  })
+}
+
+test "a correction that's sent before the first cue applies to the firings that follow" {
+  with_known_song(() => {
+    expect ask("OPEN friday -10:00") == "OK 0"
+    expect ask("CLOCK SQ behind 2") == "OK 0"
+    top = Clock.now() - 12s
+    fire("LX 1", top)
+    fire("SQ 1", top + 8s)
+    expect ask("WHERE").ends_with("\nfinish {time.format(top + 50s)[..19]}+00:00")
+  })
+}
+
+test "CLOCK needs a night, a desk that's in the sheet, and a length of up to a day" {
+  with_known_song(() => {
+    expect ask("CLOCK SQ behind 2").starts_with("ERR no_night ")
+    expect ask("OPEN friday") == "OK 0"
+    expect ask("CLOCK FLY behind 2").starts_with("ERR unknown_desk ")
+    expect ask("CLOCK SQ ahead 24:00:01").starts_with("ERR too_far ")
+    expect ask("CLOCK SQ ahead 24:00:00") == "OK 0"
+    expect ask("CLOCK SQ behind -2") == "ERR unknown that isn't a command"
+  })
+}
+
+test "a correction can take a desk's time past the first or the last date that can be reported" {
+  (way, at, reason) = each(
+    ("ahead", "0000-01-01T00:00:00Z", "before_opening"),
+    ("behind", "9999-12-31T23:59:59Z", "clock_ahead"),
+  )
+  with_show(one_song, "UTC0", () => {
+    expect ask("OPEN friday") == "OK 0"
+    expect send("FIRED SQ 1 {at}").starts_with("OK ")
+    expect ask("CLOCK SQ {way} 24:00:00") == "OK 0"
+    expect ask("CLOSE") == "OK 0"
+    expect ask("REPORT friday").ends_with(" SQ 1 {reason}")
+  })
+}

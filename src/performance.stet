@@ -4,7 +4,8 @@ import ./sheet { Cue }
 // A desk's clock may be this far ahead of the server's before its times stop being believed.
 const max_clock_lead = 5s
 
-// `at` is by the desk's clock, and `heard` is when the server first got the report, by its own.
+// `at` is by the desk's clock, with any correction. `heard` is when the server first got the
+// report, by its own.
 pub data Firing { cue: Cue, at: Moment, heard: Moment }
 
 pub fn Firing.is_from_the_future(self) -> Bool { @at - @heard > max_clock_lead }

@@ -15,6 +15,8 @@ const max_firings = 20_000
 const max_firings_per_desk = 10_000
 const max_stops = 100
 
+const max_correction = 24h
+
 // Why a stage manager's command wasn't carried out.
 pub table Refusal | message: Str {
   name_taken      | "there's already a night with that name"
@@ -22,6 +24,8 @@ pub table Refusal | message: Str {
   still_stopped   | "say when the show resumed first, or send RESUME if it never did"
   no_night        | "no night is open"
   unknown_night   | "no closed night has that name"
+  unknown_desk    | "the sheet has no cue for that desk"
+  too_far         | "a clock can be corrected by at most 24 hours"
   no_times        | "that night was closed before running times were kept"
   stopped         | "the show was already stopped for some of that time"
   running         | "the show isn't stopped"
@@ -48,9 +52,12 @@ fn OpenNight.goes_on_from(self, was: OpenNight) -> Bool {
 }
 
 // A firing is identified by its desk, its time and its cue, so a report that's sent again finds its
-// own row.
+// own row. That's the time that the desk gave, whatever its correction.
 type FiringKey = (Text, Moment, Text)
 data Arrival { heard: Moment }
+
+// How far a desk's clock is ahead. It's negative for one that's behind.
+data Correction { lead: Duration }
 
 // A night's report is kept as it read at the close, since the sheet and the normals change later.
 // So are its running times, which are none if it was closed before they were kept.
@@ -65,6 +72,8 @@ pub type State {
 
   // The last closed night's firings, unless it was forgotten. Their reports may still come again.
   last_firings: store.Table<FiringKey, Arrival> = store.Table(max_rows: max_firings),
+
+  corrections: store.Table<Text, Correction> = store.Table(),  // tonight's only, by desk
 }
 
 pub State is store.Tables
@@ -85,6 +94,14 @@ pub State is saved_state.Stored {
       or (before.tonight is none and after.firings.all_changes(before.firings, (_, _, _) => false))
     kept_no_strays = tx.keeps_rule("no firing is left for the next night", no_strays)
     proved require kept_no_strays
+
+    corrections_end = after.tonight is not none
+      or after.corrections.size() == 0
+      or (before.tonight is none
+        and after.corrections.all_changes(before.corrections, (_, _, _) => false))
+    kept_corrections_end =
+      tx.keeps_rule("no correction is left for the next night", corrections_end)
+    proved require kept_corrections_end
 
     night_is_kept = match (before.tonight, after.tonight) {
       (none, _) => true
@@ -179,6 +196,7 @@ pub fn State.close_night(edit self, theatre: Theatre) fails Refusal {
   @history.learn(theatre.sheet, performance, number)
   copy_rows(@firings, edit @last_firings)
   @firings.clear()
+  @corrections.clear()
 }
 
 fn copy_rows(from: store.Table<FiringKey, Arrival>, edit to: store.Table<FiringKey, Arrival>) {
@@ -320,17 +338,30 @@ pub fn State.resume_show(edit self, at: Moment, now: Moment) fails Refusal {
   stop.until = at
 }
 
+// `lead` is how far the desk's clock is ahead, and is negative if it's behind.
+pub fn State.correct_clock(edit self, sheet: Sheet, desk: Word, lead: Duration) fails Refusal {
+  if @tonight is none { fail :no_night }
+  if not sheet.places.any(place => place.cue.desk == desk) { fail :unknown_desk }
+  if lead.abs() > max_correction { fail :too_far }
+  if lead == 0s { @corrections.remove(desk) } else { @corrections.put(desk, Correction { lead }) }
+}
+
+fn State.corrected_time(self, desk: Text, reported: Moment) -> Moment {
+  reported - (@corrections.get(desk)?.lead else 0s)
+}
+
 spec fn key_of(firing: Firing) -> FiringKey { (firing.cue.desk, firing.at, firing.cue.number) }
 
 // The order of the firings doesn't depend on the order in which their reports arrived.
 pub fn State.performance(self, sheet: Sheet) -> Performance fails Refusal {
   claim fails == (@tonight is none)
 
-  // The night has each saved firing once, and no others, in the order of their times.
+  // The night has each saved firing once, and no others, in the order of their corrected times.
   claim if succeeds {
     is_permutation(
       result.firings.map(firing => key_of(firing)),
-      @firings.entries().map(row => row.0),
+      @firings.entries()
+        .map((((desk, at, number), _)) => (desk, @corrected_time(desk, at), number)),
     )
   }
 
@@ -352,11 +383,11 @@ pub fn State.performance(self, sheet: Sheet) -> Performance fails Refusal {
   night
 }
 
-// The firings are still in the order of their keys.
+// The firings have their corrected times, and are still in the order of their keys.
 fn State.as_saved(self) -> Performance fails Refusal {
   night = @tonight else fail :no_night
   firings = @firings.all().to_list().map((((desk, at, number), arrival)) => {
-    Firing { cue: Cue { desk, number }, at, heard: arrival.heard }
+    Firing { cue: Cue { desk, number }, at: @corrected_time(desk, at), heard: arrival.heard }
   })
 
   Performance { opened: night.opened, firings, stops: night.stops }

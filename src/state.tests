@@ -202,6 +202,34 @@ test "a night that was closed before times were kept has just its report" {
   expect state.report(theatre(), "thursday") == ["night thursday"]
 }
 
+// ## A desk's clock
+
+test "a correction is refused for no night, then for an unknown desk, then for being too far" {
+  var state = State {}
+  too_far = each(24h + 1ms, -24h - 1ms)
+  expect state.correct_clock(theatre().sheet, "FLY", too_far) fails :no_night
+  state = opened_state()
+  expect state.correct_clock(theatre().sheet, each("FLY", "lx"), too_far) fails :unknown_desk
+  expect state.correct_clock(theatre().sheet, "LX", too_far) fails :too_far
+  state.correct_clock(theatre().sheet, "LX", each(24h, -24h, 0s))
+}
+
+test "a report that's sent again is known by the desk's own time, whatever the correction" {
+  var state = opened_state()
+  expect state.add_firing(cue("LX", "A"), second(8), second(10)) == :saved
+  state.correct_clock(theatre().sheet, "LX", -2s)
+  for at in [8, 10] {
+    expect state.add_firing(cue("LX", "A"), second(at), second(12)) == :saved
+  }
+
+  expect state.performance(theatre().sheet).firings.map(firing => firing.at)
+    == [second(10), second(12)]
+
+  state.close_night(theatre())
+  expect state.add_firing(cue("LX", "A"), second(8), second(20)) == :saved
+  expect state.add_firing(cue("LX", "A"), second(12), second(20)) == :no_night
+}
+
 // ## The rules
 //
 // No command breaks one, so only these tests would notice if a rule were weakened.
@@ -247,6 +275,16 @@ test "a night can't end without a report, or leave its firings behind" {
 
     expect is_ended == (has_report and clears)
   }
+}
+
+test "a night can't leave a correction behind" {
+  clears = each(true, false)
+  is_ended = is_allowed(state => {
+    state.close_night(theatre()) catch e { panic("{e}") }
+    if not clears { state.corrections.put("LX", Correction { lead: 2s }) }
+  })
+
+  expect is_ended == clears
 }
 
 test "a night can't be swapped for another, or have a stop taken back" {

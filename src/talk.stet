@@ -99,6 +99,7 @@ fn apply(theatre: Theatre, edit state: State, change: Change, now: Moment) fails
       :stop(from, until) =>
         State.stop_show(stop: Stop { from: from.moment(now), until: until?.moment(now) }) returned _
       :resume(at) => State.resume_show(at: at.moment(now)) returned _
+      :clock(desk, lead) => State.correct_clock(desk: desk, lead: lead) returned _
       :close => State.close_night returned _
       :forget(name) => State.forget_night(name: name) returned _
     }
@@ -110,6 +111,7 @@ fn apply(theatre: Theatre, edit state: State, change: Change, now: Moment) fails
       state.stop_show(Stop { from: from.moment(now), until: until?.moment(now) }, now)
     }
     :resume(at) => state.resume_show(at.moment(now), now)
+    :clock(desk, lead) => state.correct_clock(theatre.sheet, desk, lead)
     :close => state.close_night(theatre)
     :forget(name) => state.forget_night(name)
   }
