@@ -122,7 +122,8 @@ by the usual timings. Its line gives the usual length.
 
 After `CLOCK SQ behind 2`, each of that desk's firings tonight, earlier or later, is taken to be 2 s
 later than the desk said. With `ahead`, it's that much earlier. Replies to managers show the corrected
-times, and the night is learned from by them.
+times, and the night is learned from by them. `REPORT` has a line for each corrected desk, such as
+`clock SQ behind 2.00s`, in order of name, after any `slow` and `quick` lines.
 
 LENGTH is written like a gap in the sheet. Another `CLOCK` for the desk replaces the first, and a length
 of 0 removes it. A correction survives a restart, and ends at `CLOSE`. The errors, in order, are

@@ -1061,16 +1061,85 @@ test "a cue that keeps its usual distance in a quick song isn't listed" {
 // ## A desk whose clock is wrong
 
 // The song goes by the plan, but the sound desk's clock is two seconds behind.
-fn play_with_sound_behind(name: Str = "friday", days_before: Int = 0) {
-  play_acts(name, song_with([8, 12, 10, 8, 12]), days_before)
-}
+fn play_with_sound_behind() { play_acts("friday", song_with([8, 12, 10, 8, 12])) }
+
+const uncorrected: List<Text> = [
+  "firings 6, with 0 unmatched and 2 out of step",
+  "early 19:30:08 SQ 1 (Song) came 8.00s after LX 1, usually 10.00s",
+  "early 19:30:38 SQ 2 (Song) came 8.00s after LX 3, usually 10.00s",
+  "reached LX 4 (Song)",
+]
+
+const corrected: List<Text> = [
+  "firings 6, with 0 unmatched and 0 out of step",
+  "clock SQ behind 2.00s",
+  "reached LX 4 (Song)",
+]
 
 test "a correction moves the firings that a desk has already reported, and no other desk's" {
   with_known_song(() => {
     play_with_sound_behind()
+    expect lines_of("REPORT")[1..] == uncorrected
     expect ask("CLOCK SQ behind 2") == "OK 0"
+    expect lines_of("REPORT")[1..] == corrected
     expect lines_of("FIRINGS")
       == List.filled_by(6, index => "matched 19:30:{index}0 {song_cues[index]} (Song)")
+  })
+}
+
+test "a correction replaces the one before, survives a restart, and is removed by a length of 0" {
+  with_known_song(() => {
+    play_with_sound_behind()
+    expect ask("CLOCK SQ behind 5") == "OK 0"
+    expect ask("CLOCK SQ behind 2") == "OK 0"
+    power_loss()
+    start([])
+    expect lines_of("REPORT", "later")[1..] == corrected
+    expect ask("CLOCK SQ {each("ahead", "behind")} 0", "later") == "OK 0"
+    expect lines_of("REPORT", "later")[1..] == uncorrected
+  })
+}
+
+test "a desk that's an hour ahead is matched and learned from, once it's corrected" {
+  with_show(one_song, "UTC0", () => {
+    expect ask("OPEN friday -10:00") == "OK 0"
+    top = Clock.now() - 50s
+    for index, cue in song_cues {
+      fire(cue, top + 10s * index + if cue.starts_with("SQ ") { 1h } else { 0s })
+    }
+
+    expect lines_of("REPORT").count(line => line.ends_with(" clock_ahead")) == 2
+    expect ask("CLOCK SQ ahead 1:00:00") == "OK 0"
+    expect lines_of("REPORT")[1..] == [
+      "firings 6, with 0 unmatched and 0 out of step",
+      "clock SQ ahead 3600.00s",
+      "reached LX 4 (Song)",
+    ]
+    expect ask("CLOSE") == "OK 0"
+    expect lines_of("NORMALS").count(line => line.contains(" comes 10.00s after ")) == 5
+  })
+}
+
+test "a correction ends at the close, and stays in that night's report" {
+  with_known_song(() => {
+    play_with_sound_behind()
+    expect ask("CLOCK SQ behind 2") == "OK 0"
+    expect ask("CLOSE") == "OK 0"
+    play_acts("saturday", song_with([10, 10, 10, 10, 10]), days_before: -1)
+    expect lines_of("REPORT")[1..]
+      == ["firings 6, with 0 unmatched and 0 out of step", "reached LX 4 (Song)"]
+    expect ask("CLOCK SQ ahead 3") == "OK 0"
+    expect lines_of("REPORT friday")[1..] == corrected
+  })
+}
+
+test "corrected desks are listed in order of name, even if one has fired nothing or left the sheet" {
+  with_server(() => {
+    expect ask("OPEN friday") == "OK 0"
+    for desk in ["SQ", "FLY", "LX"] { expect ask("CLOCK {desk} ahead 1.5") == "OK 0" }
+    restart_with(one_song)
+    expect lines_of("REPORT", "later")[2..]
+      == ["clock FLY ahead 1.50s", "clock LX ahead 1.50s", "clock SQ ahead 1.50s"]
   })
 }
 

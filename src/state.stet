@@ -187,7 +187,7 @@ pub fn State.close_night(edit self, theatre: Theatre) fails Refusal {
   // alignment, since that's slow on a long night, and the desks are waiting.
   normals = @history.normals(theatre.sheet)
   aligned = alignment.align(theatre.sheet, performance)
-  lines = theatre.report_of(night.name, performance, aligned, normals)
+  lines = theatre.report_of(night.name, performance, aligned, normals, @clocks())
   times = theatre.times_of(performance, aligned, normals, none)
 
   number = @nights.size()
@@ -234,12 +234,21 @@ pub fn State.forget_night(edit self, name: Word) fails Refusal {
 pub fn State.report_so_far(self, theatre: Theatre) -> List<Text> fails Refusal {
   claim fails == (@tonight is none)
   claim if succeeds and @tonight is some(night) {
-    result
-      == theatre.report(night.name, @performance(theatre.sheet), @history.normals(theatre.sheet))
+    result == theatre.report(
+      night.name,
+      @performance(theatre.sheet),
+      @history.normals(theatre.sheet),
+      @clocks(),
+    )
   }
 
   night = @tonight else fail :no_night
-  theatre.report(night.name, @performance(theatre.sheet), @history.normals(theatre.sheet))
+  theatre.report(
+    night.name,
+    @performance(theatre.sheet),
+    @history.normals(theatre.sheet),
+    @clocks(),
+  )
 }
 
 pub fn State.report(self, theatre: Theatre, name: Word) -> List<Text> fails Refusal {
@@ -344,6 +353,11 @@ pub fn State.correct_clock(edit self, sheet: Sheet, desk: Word, lead: Duration) 
   if not sheet.places.any(place => place.cue.desk == desk) { fail :unknown_desk }
   if lead.abs() > max_correction { fail :too_far }
   if lead == 0s { @corrections.remove(desk) } else { @corrections.put(desk, Correction { lead }) }
+}
+
+// Returns each corrected desk and its lead, in order of name.
+fn State.clocks(self) -> List<(Text, Duration)> {
+  @corrections.all().to_list().map(((desk, correction)) => (desk, correction.lead))
 }
 
 fn State.corrected_time(self, desk: Text, reported: Moment) -> Moment {

@@ -153,11 +153,19 @@ spec fn is_about_a_slip(line: Str) -> Bool {
   line.starts_with("late ") or line.starts_with("early ")
 }
 
-pub fn Theatre.report(self, name: Str, performance: Performance, normals: Normals) -> List<Text> {
+// `clocks` has each corrected desk, and how far it was ahead. The performance is already corrected.
+pub fn Theatre.report(
+  self,
+  name: Str,
+  performance: Performance,
+  normals: Normals,
+  clocks: [(Text, Duration)],
+) -> List<Text> {
   // So the claims below are about the night's own alignment.
-  claim result == @report_of(name, performance, alignment.align(@sheet, performance), normals)
+  claim result
+    == @report_of(name, performance, alignment.align(@sheet, performance), normals, clocks)
 
-  @report_of(name, performance, alignment.align(@sheet, performance), normals)
+  @report_of(name, performance, alignment.align(@sheet, performance), normals, clocks)
 }
 
 pub fn Theatre.report_of(
@@ -166,12 +174,13 @@ pub fn Theatre.report_of(
   performance: Performance,
   aligned: Alignment,
   normals: Normals,
+  clocks: [(Text, Duration)],
 ) -> List<Text> {
   spec paced = pace.unusual(@sheet, performance, aligned, normals)
   spec slipped = review.slips(@sheet, performance, aligned, normals, paced)
   spec listed = review.unmatched(aligned)
 
-  claim result.size >= 2 + slipped.size + paced.size + listed.size
+  claim result.size >= 2 + slipped.size + paced.size + clocks.size + listed.size
   claim result[1]
     == "firings {performance.firings.size}, with {listed.size} unmatched and {slipped.size} out of step"
 
@@ -181,6 +190,11 @@ pub fn Theatre.report_of(
 
   // The slow and quick scenes come next.
   claim every index, scene in paced { result[2 + slipped.size + index] == @pace_line(scene) }
+
+  // Then come the corrected desks.
+  claim every index, (desk, lead) in clocks {
+    result[2 + slipped.size + paced.size + index] == clock_line(desk, lead)
+  }
 
   // It ends with a line for each unmatched firing, and no other line says that a firing was.
   claim every index, (firing, reason) in listed {
@@ -202,6 +216,7 @@ pub fn Theatre.report_of(
   ]
   lines.append(slips.map(slip => @slip_line(performance, slip)))
   lines.append(paces.map(each => @pace_line(each)))
+  lines.append(clocks.map(((desk, lead)) => clock_line(desk, lead)))
   lines.append(@stop_lines(performance, aligned, normals))
   lines.append(@route_lines(performance, aligned))
   lines.append(
@@ -223,6 +238,12 @@ fn Theatre.pace_line(self, scene: Pace) -> Text {
 
   word = if scene.percent() > 0.0 { "slow" } else { "quick" }
   "{word} {@timestamp(scene.began)} {scene.name} by {scene.percent().abs().round()}%"
+}
+
+fn clock_line(desk: Str, lead: Duration) -> Text {
+  claim result.starts_with("clock ")
+
+  "clock {desk} {if lead > 0s { "ahead" } else { "behind" }} {span.seconds(lead.abs())}"
 }
 
 spec fn blame_no_firing(lines: [Text]) -> Bool {

@@ -13,7 +13,7 @@ test "the report has a line for everything that went differently" {
 
   theatre = Theatre { sheet, zone: zone.Zone.new_utc() }
   night = night_of("A B:8 C:12 X stop WORKERS resume:50 C X E:100 H H:1 J stop")
-  expect theatre.report("friday", night, history.normals(sheet)).join("\n") == """
+  expect theatre.report("friday", night, history.normals(sheet), []).join("\n") == """
     night friday opened 1970-01-01T00:00:00+00:00
     firings 11, with 2 unmatched and 1 out of step
     early 1970-01-01T00:00:18+00:00 LX B came 8.00s after LX A, usually 10.00s
@@ -38,14 +38,27 @@ test "a slow or quick scene has a line before the stops, to the nearest percent"
   )
   theatre = Theatre { sheet: sheet_of("scene=Song A B:100 C:100 D:100"), zone: zone.Zone.new_utc() }
   night = night_of("A B:{length} C:{length} D:{length} stop")
-  lines = theatre.report("friday", night, steady_as_planned(theatre.sheet))
+  lines = theatre.report("friday", night, steady_as_planned(theatre.sheet), [])
   expect lines[lines.size - 3] == line and lines[lines.size - 2].starts_with("stopped ")
+}
+
+test "a corrected desk has a line after the slow scenes, and before the stops" {
+  theatre = Theatre { sheet: sheet_of("scene=Song A B C D"), zone: zone.Zone.new_utc() }
+  night = night_of("A B:11 C:11 D:11 stop")
+  clocks: List<(Text, Duration)> = [("LX", 90s), ("SQ", -250ms)]
+  expect theatre.report("friday", night, steady_as_planned(theatre.sheet), clocks)[2..] == [
+    "slow 1970-01-01T00:00:10+00:00 Song by 10%",
+    "clock LX ahead 90.00s",
+    "clock SQ behind 0.25s",
+    "stopped 1970-01-01T00:00:53+00:00 and not resumed",
+    "reached LX D (Song)",
+  ]
 }
 
 test "a night that leaves out an optional overture goes by the book" {
   sheet = sheet_of("version=overture O P Q R S T U V version=cut end A B")
   theatre = Theatre { sheet, zone: zone.Zone.new_utc() }
-  expect theatre.report("friday", night_of("A"), Normals())[1..] == [
+  expect theatre.report("friday", night_of("A"), Normals(), [])[1..] == [
     "firings 1, with 0 unmatched and 0 out of step",
     "version cut in place of overture, at choice 1",
     "reached LX A",
@@ -237,7 +250,7 @@ test "quick calls that share cues are read as they fired, if that's how the shee
   night =
     play_by_the_book(sheet, [[0], [1], [2, 3], [4, 5, 6], [7, 8, 9], [10, 11], [12], [13]], 20ms)
   theatre = Theatre { sheet, zone: zone.Zone.new_utc() }
-  expect theatre.report("friday", night, Normals())[1..]
+  expect theatre.report("friday", night, Normals(), [])[1..]
     == ["firings 14, with 0 unmatched and 0 out of step", "reached LX 4"]
   expect alignment.align(sheet, night).verdicts
     == List.filled_by(14, place => alignment.Verdict.matched(alignment.Slot { pass: 0, place }))
