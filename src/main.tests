@@ -1178,3 +1178,37 @@ test "a correction can take a desk's time past the first or the last date that c
     expect ask("REPORT friday").ends_with(" SQ 1 {reason}")
   })
 }
+
+test "when managers correct desks at once, each desk ends up with one of its own corrections" {
+  with_show(one_song, "UTC0", () => {
+    expect ask("OPEN friday") == "OK 0"
+    commands: List<Text> = ["CLOCK SQ behind 2", "CLOCK LX ahead 1", "CLOCK SQ behind 5"]
+    replies = simulate(only: [], () => tasks.map_index(3, i => ask(commands[i], "manager-{i}")))
+    expect replies.all(reply => reply == "OK 0")
+    lines = lines_of("REPORT")[2..]
+    expect lines.size == 2 and lines[0] == "clock LX ahead 1.00s"
+    expect lines[1] is "clock SQ behind 2.00s" | "clock SQ behind 5.00s"
+  })
+}
+
+test "whatever fails, a correction that races the close is in all of that night or in none" {
+  with_show(one_song, "UTC0", () => {
+    play_acts("friday", [("LX 1", 0), ("SQ 1", 8)])
+    (reply, _) =
+      simulate(() => tasks.all(() => ask("CLOCK SQ behind 2", "deputy"), () => ask("CLOSE")))
+
+    power_loss()
+    start([])
+    _ = ask("CLOSE", "later")
+    is_corrected = lines_of("REPORT friday", "later").has("clock SQ behind 2.00s")
+    if reply == "OK 0" { expect is_corrected }
+    if reply.starts_with("ERR no_night ") { expect not is_corrected }
+    seconds = if is_corrected { 10 } else { 8 }
+    expect lines_of("NORMALS", "later")
+      == ["loose SQ 1 (Song) comes {seconds}.00s after LX 1, over 1 night"]
+    expect ask("TIMES friday", "later").contains(" ran 0:00:{seconds.zero_pad(2)},")
+
+    expect ask("OPEN saturday", "later") == "OK 0"
+    expect lines_of("REPORT", "later")[1..] == ["firings 0, with 0 unmatched and 0 out of step"]
+  })
+}

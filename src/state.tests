@@ -1,6 +1,7 @@
 import random
 import zone
 import ./samples { second, sheet_of }
+import ./sheet_file
 
 fn theatre() -> Theatre { Theatre { sheet: sheet_of("A"), zone: zone.Zone.new_utc() } }
 
@@ -228,6 +229,89 @@ test "a report that's sent again is known by the desk's own time, whatever the c
   state.close_night(theatre())
   expect state.add_firing(cue("LX", "A"), second(8), second(20)) == :saved
   expect state.add_firing(cue("LX", "A"), second(12), second(20)) == :no_night
+}
+
+const desks: List<Word> = ["FLY", "LX", "SQ"]
+
+// Has calls across the desks, and cues that are used at several places.
+fn draw_shared_sheet(edit rng: random.Rng) -> Sheet {
+  lines = List.filled_by(15, place => {
+    desk = desks[if place < 3 { place } else { rng.below(3) }]
+    "{desk} {rng.below(8)} {[0, 0, 1, 10, 10][rng.below(5)]}"
+  })
+
+  sheet_file.parse(lines.join("\n")) catch e { panic("{e}") }
+}
+
+// Returns each firing at its true time, in whole seconds so that many are tied. Some come before
+// the opening, and some before the server's clock has got there.
+fn draw_firings(edit rng: random.Rng, sheet: Sheet, opened: Moment) -> List<Firing> {
+  var firings = List<Firing>(), beat = opened
+  for place in sheet.places {
+    beat += place.planned
+    at = beat + 1s * [0, 0, 0, 0, 0, 0, -1, 2][rng.below(8)]
+    heard = at + 1s * [0, 0, 0, 0, 0, 30, -5, -6][rng.below(8)]
+    for _ in 0..[1, 1, 1, 1, 2, 0][rng.below(6)] {
+      firings.push(Firing { cue: place.cue, at, heard })
+    }
+  }
+
+  rng.shuffle(edit firings)
+  firings
+}
+
+// Returns all that a manager can read of the night, apart from its `clock` lines.
+fn State.replies(self, show: Theatre, name: Word, now: Moment) -> List<Text> {
+  normals = @history.normals(show.sheet)
+  var lines = @report(show, name).filter(line => not line.starts_with("clock "))
+    + @times(show, name, now)
+    + show.normals(normals)
+  if @tonight is not none {
+    lines += show.firings(@performance(show.sheet))
+    lines += show.position(@performance(show.sheet), normals, now)
+  }
+
+  lines
+}
+
+test "a run of corrected nights reads and is learned from as if every clock had been right" (
+  seed: u32,
+) {
+  var rng = random.new(seed), right = State {}, wrong = State {}
+  show = Theatre { ..theatre(), sheet: draw_shared_sheet(edit rng) }
+  for night in 0..7 {
+    name: Word = "night-{night}"
+    opened = second(0) + 100h * night
+    now = opened + 100s
+    right.open_night(name, opened, now)
+    wrong.open_night(name, opened, now)
+    if rng.below(3) == 0 {
+      stop = Stop { from: opened + 1s * rng.below(30), until: opened + 31s }
+      right.stop_show(stop, now)
+      wrong.stop_show(stop, now)
+    }
+
+    // A desk whose clock is right tonight is never corrected, whatever it was last night.
+    leads = Map.of(desks, desk => (desk, [0s, 0s, 1s, -2s, 250ms, 1h, -24h][rng.below(7)]))
+    firings = draw_firings(edit rng, show.sheet, opened)
+    corrected_at = rng.below(firings.size + 1)
+    for index in 0..=firings.size {
+      for desk, lead in leads {
+        if lead != 0s and index <= corrected_at {
+          wrong.correct_clock(show.sheet, desk, if index == corrected_at { lead } else { -lead })
+        }
+      }
+
+      Firing { cue: fired, at, heard } = firings.get(index) else break
+      expect right.add_firing(fired, at, heard) == :saved
+      expect wrong.add_firing(fired, at + leads[fired.desk], heard) == :saved
+    }
+
+    expect wrong.replies(show, name, now) == right.replies(show, name, now)
+    right.close_night(show)
+    wrong.close_night(show)
+    expect wrong.replies(show, name, now) == right.replies(show, name, now)
+  }
 }
 
 // ## The rules

@@ -11,6 +11,7 @@ import server/listener
 const place_count = 5_000
 const firing_count = 20_000
 const senders = 100
+const managers = 20
 
 fn start_server(port: net.Port) -> exec.Child {
   program = Env.get("PROGRAM") else panic("PROGRAM isn't set")
@@ -160,6 +161,45 @@ fn run_slow_scenes(port: net.Port) {
   if exec.stop(server, :term, 10s) is not :exited(0) { panic("the server didn't stop cleanly") }
 }
 
+// Every cue has a desk of its own, and each desk's clock is out by a different length.
+fn run_wrong_clocks(port: net.Port) {
+  io.save("show.cues", List.filled_by(place_count, desk => "D{desk} 1 2").join("\n"))
+  opened = Clock.now() - 24h
+
+  first_server = start_server(port)
+  _ = ask(port, "OPEN clocks {opened}")
+  send_all(port, firing_count, firing => {
+    desk = firing % place_count
+    "D{desk} 1 {opened + 2s * firing - 17s * (desk + 1)}"
+  })
+
+  _ = tasks.map_index(managers, manager => {
+    socket = net.connect("127.0.0.1", port)
+    var connection = listener.wrap_outgoing(socket.id(), 60s)
+    for desk in manager..place_count by managers {
+      connection.send("CLOCK D{desk} behind {17 * (desk + 1)}\n")
+      if connection.read_line(1_000) != "OK 0" { panic("a correction was refused") }
+    }
+  })
+
+  _ = exec.stop(first_server, :kill, 10s)
+
+  server = start_server(port)
+  if ask(port, "WHERE")[0] != "show finished" { panic("the show didn't finish") }
+  findings = ask(port, "REPORT")
+  if findings.count(line => line.starts_with("clock ")) != place_count
+      or not findings[1].contains(" with 0 unmatched ") {
+    panic("a desk wasn't corrected")
+  }
+
+  _ = ask(port, "CLOSE")
+  if ask(port, "NORMALS").count(line => line.contains(" comes 2.00s ")) != place_count - 1 {
+    panic("a gap wasn't learned from its corrected times")
+  }
+
+  if exec.stop(server, :term, 10s) is not :exited(0) { panic("the server didn't stop cleanly") }
+}
+
 // Two desks chatter all through one GO, with cues that a quick passage also uses.
 fn run_chatter(port: net.Port) {
   passage = "LX 1 0.5\n".repeat(99) + "SQ 1 0.5\n".repeat(99)
@@ -195,5 +235,6 @@ fn main() {
   run_night(port, "repetitive-calls", 10, place => "D{place % 2} {place % 50}")
   run_understudy(port)
   run_slow_scenes(port)
+  run_wrong_clocks(port)
   run_chatter(port)
 }
