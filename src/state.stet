@@ -172,6 +172,9 @@ pub fn State.close_night(edit self, theatre: Theatre) fails Refusal {
   // None of a stop's lost time is learned. The proof of the store's rule relies on this.
   claim @adds_no_lost_time_to(old self)
 
+  // Its corrections end with it.
+  claim if succeeds { @corrections.size() == 0 }
+
   // Its firings are remembered, in place of the night before's.
   claim if succeeds {
     every key: FiringKey { @last_firings.row(key) == (old @firings).row(key) }
@@ -349,6 +352,27 @@ pub fn State.resume_show(edit self, at: Moment, now: Moment) fails Refusal {
 
 // `lead` is how far the desk's clock is ahead, and is negative if it's behind.
 pub fn State.correct_clock(edit self, sheet: Sheet, desk: Word, lead: Duration) fails Refusal {
+  // It's refused for the first of these that fits, and for nothing else.
+  claim if old @tonight is none {
+    fails :no_night
+  } else if every place in sheet.places { place.cue.desk != desk } {
+    fails :unknown_desk
+  } else if not -24h <= lead <= 24h {
+    fails :too_far
+  } else {
+    succeeds
+  }
+
+  // It replaces the desk's correction, and a lead of 0 leaves none.
+  claim if succeeds {
+    @lead_of(desk) == lead and (@corrections.row(desk) is none) == (lead == 0s)
+  }
+
+  // It touches no other desk's, and nothing else that's saved of this night or any other.
+  claim @corrections.differs_only_at(old @corrections, desk)
+  claim identical(self, State { ..old self, corrections: @corrections })
+  claim if fails { identical(self, old self) }
+
   if @tonight is none { fail :no_night }
   if not sheet.places.any(place => place.cue.desk == desk) { fail :unknown_desk }
   if lead.abs() > max_correction { fail :too_far }
@@ -357,11 +381,39 @@ pub fn State.correct_clock(edit self, sheet: Sheet, desk: Word, lead: Duration) 
 
 // Returns each corrected desk and its lead, in order of name.
 fn State.clocks(self) -> List<(Text, Duration)> {
+  claim every (desk, lead) in result { @corrections.row(desk)?.lead == lead }
+  claim every desk: Text {
+    if @corrections.row(desk) is some(correction) { result.has((desk, correction.lead)) }
+  }
+
+  claim every index in 1..result.size { result[index - 1].0 < result[index].0 }
+
   @corrections.all().to_list().map(((desk, correction)) => (desk, correction.lead))
 }
 
 fn State.corrected_time(self, desk: Text, reported: Moment) -> Moment {
   reported - (@corrections.get(desk)?.lead else 0s)
+}
+
+spec fn State.lead_of(self, desk: Text) -> Duration {
+  if @corrections.row(desk) is some(correction) { correction.lead } else { 0s }
+}
+
+// Returns the rows that would have been saved if each desk's clock had been right.
+spec fn State.firings_by_right_clocks(self) -> [(FiringKey, Arrival)] {
+  @firings.entries()
+    .map((((desk, at, number), arrival)) => ((desk, at - @lead_of(desk), number), arrival))
+}
+
+// Every reply about tonight, and all that CLOSE learns, is made from the performance.
+pub proof fn corrected_night_is_as_if_right(corrected: State, right: State, sheet: Sheet) {
+  require corrected.tonight is not none and right.tonight == corrected.tonight
+  require right.corrections.size() == 0
+  require right.firings.entries() == corrected.firings_by_right_clocks()
+
+  claim if corrected.performance(sheet) returns one and right.performance(sheet) returns other {
+    one == other
+  }
 }
 
 spec fn key_of(firing: Firing) -> FiringKey { (firing.cue.desk, firing.at, firing.cue.number) }
@@ -374,8 +426,7 @@ pub fn State.performance(self, sheet: Sheet) -> Performance fails Refusal {
   claim if succeeds {
     is_permutation(
       result.firings.map(firing => key_of(firing)),
-      @firings.entries()
-        .map((((desk, at, number), _)) => (desk, @corrected_time(desk, at), number)),
+      @firings.entries().map((((desk, at, number), _)) => (desk, at - @lead_of(desk), number)),
     )
   }
 

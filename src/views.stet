@@ -225,6 +225,24 @@ pub fn Theatre.report_of(
   lines
 }
 
+// The corrections that a report is given add their own lines, and change no other.
+pub proof fn clocks_only_add_lines(
+  theatre: Theatre,
+  name: Str,
+  performance: Performance,
+  aligned: Alignment,
+  normals: Normals,
+  clocks: [(Text, Duration)],
+) {
+  claim if theatre.report_of(name, performance, aligned, normals, clocks) returns corrected
+      and theatre.report_of(name, performance, aligned, normals, []) returns plain
+      and pace.unusual(theatre.sheet, performance, aligned, normals) returns paced
+      and review.slips(theatre.sheet, performance, aligned, normals, paced) returns slipped {
+    first = 2 + slipped.size + paced.size
+    corrected[..first] + corrected[first + clocks.size..] == plain
+  }
+}
+
 fn Theatre.slip_line(self, performance: Performance, slip: Slip) -> Text {
   claim result.starts_with(if slip.by > 0s { "late " } else { "early " })
   claim result.contains(@describe(slip.gap.to.place))
