@@ -67,7 +67,8 @@ NOTES.md says how a line is known again.
 ## Desks
 
 A desk sends one datagram for each cue, with the RFC 3339 time at which it fired. Its clock has to
-agree with the server's, or be corrected by `CLOCK`. The answer is the same text with another first word.
+agree with the server's, or be corrected by `CLOCK`. The answer is the same text with another first
+word.
 
     FIRED LX 12.5 2027-01-08T19:42:07.250Z
     OK LX 12.5 2027-01-08T19:42:07.250Z
@@ -190,9 +191,18 @@ Timings
 - If no scene is slow or quick, every such cue is listed, unless its gap has a stop in it or is held,
   or it only gets back in step after a listed cue: the one just before it, or one up to four cues back
   in an unbroken run.
-- A scene's pace never gets a cue listed, or changes its line. It takes a cue off the list just when
-  the same rules don't list it the same way at that pace. Finding the slow and quick scenes, and
-  multiplying their typical lengths, is only tested.
+- If some are, a cue is listed just when the same rules list it at their pace, and its own gap is outside
+  its tolerance the same way at the usual length. So a pace never gets a cue listed that kept its usual
+  distance. Finding the slow and quick scenes, and multiplying their typical lengths, is only tested.
+
+A desk's clock
+- `CLOCK` is refused for just its three errors, in their order. It replaces that desk's correction, or
+  removes it, and changes nothing else that's saved.
+- Each of tonight's firings is moved by its own desk's correction, and by no other. The night that's
+  followed, and that `CLOSE` learns from, is the same as if the desks had reported the corrected times.
+- Apart from moving those firings, corrections only add their own lines to `REPORT`: one for each, in
+  order of name, after the slow and quick scenes.
+- No command leaves a correction for the next night. This is also checked at every save.
 
 Running times
 - The time in the listed scenes adds up to the time from the first matched firing to the last. Which
@@ -228,6 +238,8 @@ Replies
   come a fraction of a second apart.
 - Each line of `TIMES`: its state, its time and its lengths, and that a named night's are the ones that
   were kept. A closed night's times, and a scene's pace, are compared with slow models.
+- That a whole run of corrected nights gives the same replies as one with right clocks, whenever the
+  corrections are sent, and with reports that are sent again.
 - That an understudy who's on is kept on, and that gaps alone don't put one on.
 - That firings with the same time are put in the sheet's order.
 - That the order of the desks on one GO makes no difference. NOTES.md has the cases where it can.
@@ -236,7 +248,7 @@ Replies
 - That the typical length is the median of the last 20 nights, and that a gap keeps its own timings
   after the sheet is edited.
 - Reading the sheet, reports and commands, the rest of each line's wording, and sending a reply.
-- That acknowledged firings survive crashes, power failures and a bad disk.
+- That acknowledged firings and corrections survive crashes, power failures and a bad disk.
 - The largest night, of 20,000 firings on a 5,000-cue sheet. A query takes under 0.1 s, or about
   1.5 s if every cue is used a hundred times. If all of those uses are in calls, it takes up to 6 s
   and about 700 MB, and `CLOSE` takes twice as long. With thousands of optional cues in a row, a query
