@@ -158,64 +158,73 @@ gives `ERR no_times`.
 ## What's proved, and what's only tested
 
 The proofs cover every sheet and every night. They start from a report or a command that has been
-parsed, and end at the lines of a reply. They take the store's word that it keeps what it's given.
+parsed, and stop short of sending the reply. They take the store's word that it keeps what it's given.
+
+A *place* is a cue line of the sheet, and a *gap* is the time between two neighboring places. A new
+*pass* through the sheet begins each time that the show goes back. A *GO* is the firings, within a
+second of one another, of cues that are called together.
 
 ### Proved
 
 Matching
 - Each firing matches at most one place, and that place is for the cue that was fired. No two firings
   share a place on one pass through the sheet, and no pass mixes the versions of a choice.
-- A firing that's called `not_in_sheet`, `before_opening`, `clock_ahead` or `during_stop` really is,
-  and one that is never matches a place.
+- The reasons `not_in_sheet`, `before_opening`, `clock_ahead` and `during_stop` are only given when
+  they're true. A firing that any of them is true of never matches a place.
 - A night that goes straight through the sheet from its top has every firing at its own place, however
   slow its scenes, if its cues are each used once and fire over a second apart. Other nights are only
   tested, and so is working out which cues can open the show.
-- If a GO's cues each have one place in the call, they're put in the sheet's order, whichever desk was
-  ahead. Finding the GOs, and following the show in that order, is only tested.
+- A GO's firings are put in the sheet's order, whichever desk was ahead, if each cue has just one place
+  among those that are called together. Finding the GOs, and following the show in that order, is
+  only tested.
 
 Timings
 - A stop within the night is recorded, unless it overlaps another or the night has 100. No command
   saves a timing that has any part of a recorded stop in it.
-- A gap between two neighboring matches is offered for learning unless it has a stop in it or is held,
-  and only one that's over a minute too long is held. On a GO, stops and holds also go by the turns
-  that its firings traded, which are only tested.
-- `CLOSE` saves a timing for each gap that was offered, and nothing else. `FORGET` takes out that
-  night's timings and no others. A gap's normal comes from the timings that are saved under its two
-  places' identities alone. Giving each place its own identity is only tested.
-- A gap is steady just when it has five timings, and two in three are within 0.5 s or 5% of its
+- `CLOSE` saves a timing for each gap that was played with no stop or hold, and for no other. Only a
+  gap that's over a minute too long is held. Next to a GO, stops and holds are also judged as if its
+  cues had fired in the sheet's order, and working out those times is only tested.
+- `FORGET` takes out that night's timings and no others.
+- What's usual for a gap comes from the timings that are saved for it alone. Telling one gap's saved
+  timings from another's, and keeping the earlier nights' at `CLOSE`, is only tested.
+- A gap is steady just when it has at least five timings, and two in three are within 0.5 s or 5% of its
   typical length, which is within their range. A tolerance is at least 0.5 s, and at most 2 s or a
-  fifth of that length.
+  fifth of that length, whichever is more.
 - A cue is listed as out of step only if its own distance from the cue before it in the sheet is
   outside a steady gap's tolerance. So a slow scene can't list a later cue that keeps its usual
   distance.
 - If no scene is slow or quick, every such cue is listed, unless its gap has a stop in it or is held,
   or it only gets back in step after a listed cue: the one just before it, or one up to four cues back
   in an unbroken run.
-- If some are, a cue is listed just when the same rules list it at their pace, and its own gap is outside
-  its tolerance the same way at the usual length. So a pace never gets a cue listed that kept its usual
-  distance. Finding the slow and quick scenes, and multiplying their typical lengths, is only tested.
+- If a scene is slow or quick, a cue is listed just when those rules list it at that pace, and its own
+  gap is also off the same way by the usual timings. So a pace never gets a cue listed that kept its
+  usual distance. But it can hide one that makes up for a cue which was only off at that pace, and then
+  neither is listed. Finding a scene's pace, and the lengths to expect at it, is only tested.
 
 A desk's clock
 - `CLOCK` is refused for just its three errors, in their order. It replaces that desk's correction, or
   removes it, and changes nothing else that's saved.
-- Each of tonight's firings is moved by its own desk's correction, and by no other. The night that's
-  followed, and that `CLOSE` learns from, is the same as if the desks had reported the corrected times.
+- Each of tonight's saved firings is moved by its own desk's correction, and by no other. They're
+  followed, and learned from, just as if the desks had reported the corrected times. A correction can't
+  bring back a firing that was taken for last night's (see Saving).
 - Apart from moving those firings, corrections only add their own lines to `REPORT`: one for each, in
   order of name, after the slow and quick scenes.
 - No command leaves a correction for the next night. This is also checked at every save.
 
 Running times
-- The time in the listed scenes adds up to the time from the first matched firing to the last. Which
-  scene has each moment, and how much of it was stopped, is only tested.
+- The listed scenes' time, running and stopped, adds up to the time from the first matched firing to the
+  last. Which scene has each moment, and how much of it was stopped, is only tested.
 - `CLOSE` keeps the times, worked out before it learns, with nothing running or due.
 - No cue that's still to come is expected in the past.
 
 Saving
-- A desk hears `OK` only after its firing has been saved. While a night is open, a report is only
-  turned away for want of room, or if saving fails. One that's sent again changes nothing, and the
-  night that's followed has each saved firing once.
-- `CLOSE` remembers just that night's firings, and a report of one is acknowledged and changes nothing.
-  `FORGET` drops them for that night, and not for another. That they last until then is only tested.
+- A desk hears `OK` only once its report is saved, in tonight or in the last closed night. While a night
+  is open, a report is only turned away for want of room, or if saving fails.
+- A report with the same cue and time as one in those two nights changes nothing, and tonight has each
+  saved firing once. That goes by the time that the desk gave. So if a wrong clock gives a cue the very
+  time that it had on the last closed night, the desk hears `OK`, and tonight doesn't get the firing.
+- `CLOSE` remembers just that night's reports. `FORGET` of that night drops them, and of another night
+  doesn't. That no other command drops them is only tested.
 - No command removes or edits a firing before its night is closed, leaves one for the next night,
   takes back a stop, ends a night without a report, or changes a closed report or its times. These are
   also checked at every save.
@@ -238,12 +247,15 @@ Replies
   come a fraction of a second apart.
 - Each line of `TIMES`: its state, its time and its lengths, and that a named night's are the ones that
   were kept. A closed night's times, and a scene's pace, are compared with slow models.
+- That `REPORT NAME` gives that night's report, and what `NORMALS` and `NIGHTS` list.
 - That a whole run of corrected nights gives the same replies as one with right clocks, whenever the
   corrections are sent, and with reports that are sent again.
-- That an understudy who's on is kept on, and that gaps alone don't put one on.
+- That an understudy who's on is kept on, and that gaps alone don't put one on. While no understudy is
+  on, one cue that fires out of turn can give the wrong version, as REVIEWS.md shows.
 - That firings with the same time are put in the sheet's order.
 - That the order of the desks on one GO makes no difference. NOTES.md has the cases where it can.
-- Guessing at stops that nobody announced. A short one is taken for a slow scene, and is learned.
+- Guessing at stops that nobody announced. One of under a minute, or under a quarter of its gap, is
+  taken for a slow scene, and is learned.
 - That a cue which only gets back in step isn't listed, and that no slip is made up for twice.
 - That the typical length is the median of the last 20 nights, and that a gap keeps its own timings
   after the sheet is edited.
