@@ -5,6 +5,7 @@ import server/scenarios {
   checkpoint, kill, power_loss, remove_file, send_sigterm, set_disk_fault, start, udp_connect_to,
   write_bytes, write_file,
 }
+import ./span
 
 with scenarios
 
@@ -1210,5 +1211,52 @@ test "whatever fails, a correction that races the close is in all of that night 
 
     expect ask("OPEN saturday", "later") == "OK 0"
     expect lines_of("REPORT", "later")[1..] == ["firings 0, with 0 unmatched and 0 out of step"]
+  })
+}
+
+// ## Short sheets, with commas between their lines
+
+fn with_sheet(lines: Str, scenario: fn()) { with_show(lines.replace(",", "\n"), "UTC0", scenario) }
+
+// Opens a night and plays firings such as "LX 1 0, SQ 1 7.5", each at its seconds from the first.
+// The last is now, or just so many days ago.
+fn play_night(firings: Str, days_ago: Int = 0) {
+  timed = firings.split(',').map(firing => {
+    [desk, number, at] = firing.words().list() else panic("bad firing {firing}")
+    ("{desk} {number}", span.parse(at) else panic("bad time in {firing}"))
+  })
+
+  first = Clock.now() - 24h * days_ago - (timed.map(((_, at)) => at).max() else 0s)
+  expect ask("OPEN night-{days_ago} {first}") == "OK 0"
+  for (cue, at) in timed { fire(cue, first + at) }
+}
+
+fn close_five_nights(firings: Str, weeks_ago: Int = 1) {
+  for night in 0..5 {
+    play_night(firings, 7 * weeks_ago - night)
+    expect ask("CLOSE") == "OK 0"
+  }
+}
+
+// Returns the lines of a reply without their times.
+fn untimed(command: Str, connection: Str = "manager") -> List<Text> {
+  lines_of(command, connection)
+    .map(line => line.words().filter(word => time.parse("{word}Z") is none).join(" "))
+}
+
+test "a scene isn't expected to take less than no time, though the next usually begins first" {
+  with_sheet("scene One, LX 1 0, scene Blackout, LX 2 10, scene Two, SQ 1 0, LX 3 10", () => {
+    night = "LX 1 0, SQ 1 7, LX 2 10, LX 3 20"
+    close_five_nights(night)
+    play_night(night)
+    expected: List<Text> = [
+      "scene One ran 0:00:07, expected 0:00:10",
+      "scene Blackout ran 0:00:00, expected 0:00:00",
+      "scene Two ran 0:00:13, expected 0:00:13",
+      "show ran 0:00:20, expected 0:00:20",
+    ]
+    expect untimed("TIMES") == expected
+    expect ask("CLOSE") == "OK 0"
+    expect untimed("TIMES night-0") == expected
   })
 }
