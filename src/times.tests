@@ -3,6 +3,7 @@ import zone
 import ./alignment { Slot }
 import ./normal { Normal }
 import ./samples { night_of, second, sheet_of }
+import ./span
 import ./views { Theatre }
 
 // Gives each time as its minutes and seconds. With no `now`, the night is closing.
@@ -122,6 +123,19 @@ fn draw_night(edit rng: random.Rng, sheet: Sheet) -> Performance {
   night_of(outline)
 }
 
+// About half of the gaps have a typical length, from `least` to 7 seconds.
+fn draw_normals(edit rng: random.Rng, sheet: Sheet, least: Int) -> Normals {
+  var normals = Normals()
+  for to, place in sheet.places {
+    if place.follows.first() is some(from) and rng.below(2) == 0 {
+      typical = 1s * (least + rng.below(8 - least))
+      normals[(from, to)] = Normal { typical, tolerance: none, nights: 1 }
+    }
+  }
+
+  normals
+}
+
 fn matches_in(night: Performance, aligned: Alignment) -> List<(Moment, Slot)> {
   var matches = List<(Moment, Slot)>()
   for firing, verdict in aligned.verdicts {
@@ -184,15 +198,10 @@ fn parts_of(sheet: Sheet) -> List<(Part, Int, Int)> {
 }
 
 test "a closed night's times are the model's, and the scenes' add up to the whole" (seed: u32) {
-  var rng = random.new(seed), normals = Normals()
+  var rng = random.new(seed)
   sheet = draw_sheet(edit rng)
   night = draw_night(edit rng, sheet)
-  for to, place in sheet.places {
-    if place.follows.first() is some(from) and rng.below(2) == 0 {
-      normals[(from, to)] = Normal { typical: 1s * (rng.below(9) - 1), tolerance: none, nights: 1 }
-    }
-  }
-
+  normals = draw_normals(edit rng, sheet, -1)
   aligned = alignment.align(sheet, night)
   found = entries(sheet, night, aligned, normals, none)
   expect found.map(entry => {
@@ -213,6 +222,21 @@ test "a closed night's times are the model's, and the scenes' add up to the whol
 
   times = matches_in(night, aligned).map(((at, _)) => at)
   expect sum == if times.is_empty() { 0s } else { times[times.size - 1] - times[0] }
+}
+
+test "no line has a negative length, and any other sum of gaps is expected as it is" (seed: u32) {
+  var rng = random.new(seed)
+  theatre = Theatre { sheet: draw_sheet(edit rng), zone: zone.Zone.new_utc() }
+  night = draw_night(edit rng, theatre.sheet)
+  normals = draw_normals(edit rng, theatre.sheet, -30)
+  aligned = alignment.align(theatre.sheet, night)
+  now = each(none, some(second(9_000)))
+  lines = theatre.times_of(night, aligned, normals, now)
+  for index, entry in entries(theatre.sheet, night, aligned, normals, now) {
+    expect not lines[index].contains(" -0:")
+    sum = entry.tally.expected
+    expect lines[index].contains("expected {if sum < 0s { "0:00:00" } else { span.clock(sum) }}")
+  }
 }
 
 test "an open night's times agree with WHERE" (seed: u32) {
