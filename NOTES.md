@@ -129,6 +129,8 @@ Running times
   last, counts nowhere. One of under a second shows as `stopped 0:00:00`.
 - A gap belongs to the scene of the cue before it. `expected` adds up a scene's gaps in tonight's
   versions, once each, at the lengths that the forecast uses.
+- An `expected` that adds up to less than nothing reads `0:00:00`. An act and the show still add up
+  their own gaps, so they can expect less than their scenes' lines do.
 - Tonight's versions are those of the report. While the night is open, those that are still to come
   are the forecast's. A scene's first cue is its first in those versions.
 - Of a choice that was played in two versions, only the last is expected. A scene that's only in the

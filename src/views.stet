@@ -139,7 +139,8 @@ fn Theatre.times_line(self, entry: Entry) -> Text {
 
 // Returns a line's time, and all that follows its name.
 fn state_of(tally: Tally) -> (Moment?, Text) {
-  expected = "expected {span.clock(tally.expected)}"
+  // Gaps can be negative. A scene that adds up below 0 still counts in full in its act and show.
+  expected = "expected {span.clock(max(tally.expected, 0s))}"
   if tally.is_running { return (tally.began, "running, {expected}") }
   if tally.due is not none { return (tally.due, "due, {expected}") }
   if tally.began is none { return (none, "skipped, {expected}") }
