@@ -1260,3 +1260,45 @@ test "a scene isn't expected to take less than no time, though the next usually 
     expect untimed("TIMES night-0") == expected
   })
 }
+
+// ## A desk that chatters
+
+// Returns LX cues from `first` to `last`, 30 s apart from the second `from`.
+fn by_the_plan(first: Int, last: Int, from: Int) -> Text {
+  List.filled_by(last - first + 1, index => "LX {first + index} {from + 30 * index}").join(",")
+}
+
+fn with_sixty_cues(scenario: fn()) {
+  with_sheet(List.filled_by(60, index => "LX {index + 1} 30").join(","), scenario)
+}
+
+fn chatter(cue: Str, from: Int) -> Text {
+  List.filled_by(131, index => "{cue} {from + (index + 1) / 10}.{(index + 1) % 10}").join(",")
+}
+
+test "a cut is followed after a desk has chattered" {
+  with_sixty_cues(() => {
+    play_night("{by_the_plan(1, 10, 0)}, {chatter("LX 10", 270)}, {by_the_plan(41, 60, 300)}")
+    lines = untimed("REPORT")
+    expect lines[1..4] == [
+      "firings 161, with 131 unmatched and 0 out of step",
+      "skipped LX 11 through LX 40, 30 cues",
+      "reached LX 60",
+    ]
+    expect lines[4..].all(line => line == "unmatched LX 10 fired_again")
+    expect untimed("WHERE")[0] == "show finished"
+  })
+}
+
+test "and so is a repeat" {
+  with_sixty_cues(() => {
+    play_night("{by_the_plan(1, 30, 0)}, {chatter("LX 30", 870)}, {by_the_plan(10, 19, 900)}")
+    lines = untimed("REPORT")
+    expect lines[1..4] == [
+      "firings 171, with 131 unmatched and 0 out of step",
+      "repeated from LX 10, after LX 30",
+      "reached LX 19",
+    ]
+    expect lines[4..].all(line => line == "unmatched LX 30 fired_again")
+  })
+}
