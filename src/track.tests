@@ -147,3 +147,45 @@ test "nor does one on a sheet whose cues are used up to a hundred times" (seed: 
   night = night_of(words.join(" "))
   expect found_score(sheet, night) == best_score_by_visit(sheet, night)
 }
+
+// ## Strays in any number
+
+// The bell is used a hundred times, far apart, and every other cue once.
+fn long_sheet() -> Sheet {
+  sheet_of(List.filled_by(1_300, n => if n % 13 == 0 { "BELL:60" } else { "C{n}:60" }).join(" "))
+}
+
+fn draw_place(edit rng: random.Rng) -> Size { Size(13 * rng.below(100) + 1 + rng.below(11)) }
+
+// Plays two cues from each of the first and the last place, with some strays after each of the
+// middle two. Returns the places that the track ends at.
+fn end_of_track(first: Size, strays: Str, last: Size, more_strays: Str = "") -> List<Size> {
+  sheet = long_sheet()
+  night = night_of("C{first} C{first + 1}:60 {strays} C{last}:5 {more_strays} C{last + 1}:5")
+  follow(sheet, night, candidates_in(sheet, night)).last_items(2).map(anchor => anchor.place)
+}
+
+test "however a cue chatters, two firings move the show, even if it goes on between them" (
+  seed: u32,
+) {
+  var rng = random.new(seed)
+  (first, last) = (draw_place(edit rng), draw_place(edit rng))
+  stuck = [first, first + 1, draw_place(edit rng)][rng.below(3)]
+  if (stuck - last).abs() < 13 or (first - last).abs() < 13 { return }
+  chatter = "C{stuck}:0.01 "
+  expect end_of_track(first, chatter.repeat(rng.below(300)), last, chatter.repeat(rng.below(300)))
+    == [last, last + 1]
+}
+
+test "two firings in a row also move it after strays that could be at hundreds of places" (
+  seed: u32,
+) {
+  var rng = random.new(seed)
+  (first, last) = (draw_place(edit rng), draw_place(edit rng))
+  if (first - last).abs() < 13 { return }
+
+  // The cues go backwards, so that they don't make a passage.
+  scattered = List.filled_by(rng.below(300), _ => draw_place(edit rng)).sorted().reversed()
+  strays = scattered.map(place => "C{place}:0.01 ").join("") + "BELL:0.01 ".repeat(rng.below(9))
+  expect end_of_track(first, strays, last) == [last, last + 1]
+}
