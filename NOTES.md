@@ -30,12 +30,14 @@
 13. Apart from its `clock` lines, a corrected night reads and is learned from just as if the desk's clock
     had been right.
 14. A correction changes no other desk's times, and no other night's.
+15. A cue that's fired again and again never keeps the server from following the show afterwards.
 
 ## Other rules
 
 Following the show
 - One stray firing doesn't move the current place far ahead or back, and two in a row do. One is
-  enough just after a stop, or if there has been time to play half of the cues that it passes.
+  enough just after a stop, or if there has been time to play half of the cues that it passes. That's
+  so however many strays came before.
 - Firings that have the same time are taken in the sheet's order. For cues that are used more than
   once, that's their order where they're closest together.
 - A late report can change where earlier firings were matched, until the night is closed.

@@ -218,7 +218,7 @@ pub fn follow(
       extensions.size == 1 and is_one_chain(links, given) and has_new_leader(tracks, links.size)
     }
 
-    keep_likeliest(edit tracks, room)
+    keep_likeliest(sheet, links, edit tracks, room)
   }
 
   anchors_of(sheet, links, tracks[0])
@@ -340,8 +340,8 @@ fn has_anchored(links: [Link], track: Track, firing: Size, first_turn: Size) -> 
 
 // Puts the best track first. A tie goes to the earlier turn, and then by `tie_order`. A
 // track that's a whole jump behind can never win, since the leader could jump wherever it goes.
-fn keep_likeliest(edit tracks: List<Track>, room: Int) {
-  require room > 0
+fn keep_likeliest(sheet: Sheet, links: [Link], edit tracks: List<Track>, room: Int) {
+  require room > 1
 
   claim every size: Size {
     if has_new_leader(old tracks, size) { leads(tracks, size) }
@@ -350,6 +350,36 @@ fn keep_likeliest(edit tracks: List<Track>, room: Int) {
   tracks.sort_by_int(track => -track.score)
   best = tracks[0].score
   tracks.retain(track => track.score > best - jump_cost)
+  if tracks.size > room { cut_down(sheet, links, edit tracks, room) }
+}
+
+// The first firing of a jump scores no more than a stray, so strays mustn't crowd it out. Tracks
+// that end where a better one does go first, and the latest firing keeps its best track.
+fn cut_down(sheet: Sheet, links: [Link], edit tracks: List<Track>, room: Int) {
+  require tracks.size > room > 1
+
+  claim tracks.size > 0 and tracks[0] == (old tracks)[0]
+  claim every track in tracks { (old tracks).has(track) }
+
+  var is_reached = List.filled(sheet.places.size, false), spares = List<Size>()
+  for index, track in tracks {
+    invariant if index == 0 { is_reached.all(each => not each) }
+    invariant every spare in spares { spare > 0 }
+
+    place = links[track.link else continue].visit.place
+    if is_reached[place] { spares.push(index) }
+    is_reached[place] = true
+  }
+
+  for index in reverse spares.last_items(tracks.size - room) {
+    invariant tracks.size > 0 and tracks[0] == (old tracks)[0]
+
+    _ = tracks.remove(index)
+  }
+
+  turn = links[links.size - 1].visit.turn
+  latest = tracks.find_where(track => track.link is some(link) and links[link].visit.turn == turn)
+  if latest is some(index) and index >= room { tracks.swap(room - 1, index) }
   tracks.truncate(room)
 }
 

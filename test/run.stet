@@ -224,6 +224,36 @@ fn run_chatter(port: net.Port) {
   if exec.stop(server, :term, 10s) is not :exited(0) { panic("the server didn't stop cleanly") }
 }
 
+// Each of two desks has a cue that sticks, once before a cut and once before a repeat.
+fn run_stuck_cues(port: net.Port) {
+  cue_at = List.filled_by(place_count, place => "D{place % 2} {place}")
+  io.save("show.cues", cue_at.map(cue => "{cue} 30").join("\n"))
+  opened = Clock.now() - 24h
+
+  var reports = List<Text>(), at = opened
+  for (first, last, extra) in [(0, 9, 9_000), (4_001, 4_020, 9_000), (100, 109, 0)] {
+    for place in first..=last {
+      at += 30s
+      reports.push("{cue_at[place]} {at}")
+    }
+
+    for again in 1..=extra { reports.push("{cue_at[last]} {at + 2ms * again}") }
+  }
+
+  server = start_server(port)
+  _ = ask(port, "OPEN stuck {opened}")
+  send_all(port, reports.size, firing => reports[firing])
+  findings = ask(port, "REPORT")
+  if not findings[1].contains(" with 18000 unmatched ")
+      or not findings.any(line => line.ends_with(" from D0 100, after D0 4020"))
+      or not findings.has("reached D1 109") {
+    panic("the show wasn't followed after the chatter")
+  }
+
+  _ = ask(port, "CLOSE")
+  if exec.stop(server, :term, 10s) is not :exited(0) { panic("the server didn't stop cleanly") }
+}
+
 fn main() {
   port = settings.port("PORT") else panic("PORT isn't set")
   run_night(port, "distinct", 1, place => "D{place % 4} {place}")
@@ -236,5 +266,6 @@ fn main() {
   run_understudy(port)
   run_slow_scenes(port)
   run_wrong_clocks(port)
+  run_stuck_cues(port)
   run_chatter(port)
 }
