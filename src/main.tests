@@ -1220,14 +1220,14 @@ fn with_sheet(lines: Str, scenario: fn()) { with_show(lines.replace(",", "\n"), 
 
 // Opens a night and plays firings such as "LX 1 0, SQ 1 7.5", each at its seconds from the first.
 // The last is now, or just so many days ago.
-fn play_night(firings: Str, days_ago: Int = 0) {
+fn play_night(firings: Str, days_ago: Int = 0, connection: Str = "manager") {
   timed = firings.split(',').map(firing => {
     [desk, number, at] = firing.words().list() else panic("bad firing {firing}")
     ("{desk} {number}", span.parse(at) else panic("bad time in {firing}"))
   })
 
   first = Clock.now() - 24h * days_ago - (timed.map(((_, at)) => at).max() else 0s)
-  expect ask("OPEN night-{days_ago} {first}") == "OK 0"
+  expect ask("OPEN night-{days_ago} {first}", connection) == "OK 0"
   for (cue, at) in timed { fire(cue, first + at) }
 }
 
@@ -1300,5 +1300,50 @@ test "and so is a repeat" {
       "reached LX 19",
     ]
     expect lines[4..].all(line => line == "unmatched LX 30 fired_again")
+  })
+}
+
+// ## Correcting the plans
+
+fn normals_with(lines: Str, connection: Str) -> List<Text> {
+  restart_with(lines.replace(",", "\n"))
+  lines_of("NORMALS", connection)
+}
+
+test "every gap keeps its timings when the plans are corrected, even if two uses trade them" {
+  last = each("SQ flash 14, SQ bang 6", "SQ flash 10, SQ bang 2")
+  with_sheet("LX 1 0, SQ flash 10, SQ bang 2, LX 2 20, SQ flash 12, SQ bang 4, LX 3 20", () => {
+    close_five_nights("LX 1 0, SQ flash 12, SQ bang 16, LX 2 36, SQ flash 50, SQ bang 56, LX 3 76")
+    normals = lines_of("NORMALS")
+    expect normals.count(line => line.starts_with("steady ")) == 6
+    expect normals_with("LX 1 0, SQ flash 12, SQ bang 4, LX 2 20, {last}, LX 3 20", "later")
+      == normals
+
+    late = "LX 1 0, SQ flash 12, SQ bang 16, LX 2 36, SQ flash 55, SQ bang 61, LX 3 81"
+    play_night(late, 0, "later")
+    expect untimed("REPORT", "later")[2..]
+      == ["late SQ flash came 19.00s after LX 2, usually 14.00s", "reached LX 3"]
+  })
+}
+
+test "a use that was cut on an earlier night doesn't cost the other its timings" {
+  rest = "LX 4 5, LX 5 5, LX 6 5, LX 7 5"
+  edited = each(
+    "LX 1 0, LX 2 20, SQ bell 10, LX 3 20, {rest}",
+    "LX 1 0, {rest}, LX 2 20, SQ bell 7, LX 3 20",
+    "LX 1 0, {rest}, LX 2 20, SQ bell 10, LX 3 20",
+  )
+  with_sheet("LX 1 0, SQ bell 10, LX 2 20, SQ bell 12, LX 3 20, {rest}", () => {
+    close_five_nights(
+      "LX 1 0, SQ bell 10, LX 2 30, SQ bell 42, LX 3 62, LX 4 67, LX 5 72, LX 6 77, LX 7 82"
+    )
+    _ = normals_with("LX 1 0, LX 2 20, SQ bell 12, LX 3 20, {rest}", "later")
+    sixth = "LX 1 0, LX 2 20, SQ bell 32, LX 3 52, LX 4 57, LX 5 62, LX 6 67, LX 7 72"
+    play_night(sixth, 1, "later")
+    expect ask("CLOSE", "later") == "OK 0"
+    expect normals_with(edited, "last").filter(line => line.contains("bell")) == [
+      "steady SQ bell comes 12.00s after LX 2, within 0.50s, over 6 nights",
+      "steady LX 3 comes 20.00s after SQ bell, within 0.50s, over 6 nights",
+    ]
   })
 }
