@@ -75,6 +75,12 @@ fn sheet_with(lines: [DrawnLine]) -> Sheet {
   sheet_file.parse(texts.join("\n")) catch e { panic("{e}") }
 }
 
+// Learns a night on which each line's gap lasts as long as its `id` says.
+fn History.play(edit self, lines: [DrawnLine], number: Size) {
+  night = lines.map(line => "{line.cue}:{10 + line.id}").join(" ")
+  @learn(sheet_with(lines), night_of(night), number)
+}
+
 // Changes one run of lines. `cut` has the last run that was taken out, which may be put back.
 fn draw_edit(
   edit rng: random.Rng,
@@ -100,8 +106,7 @@ test "through any edits, a gap has its own timings, and only those" (seed: u32) 
   var rng = random.new(seed), history = History.new(), nights = Map<(Int, Int), Int>()
   var lines = List.filled_by(12, id => draw_line(edit rng, id)), cut = List<DrawnLine>()
   for number in 0..8 {
-    night = lines.map(line => "{line.cue}:{10 + line.id}").join(" ")
-    history.learn(sheet_with(lines), night_of(night), number)
+    history.play(lines, number)
     for index in 1..lines.size { nights.increment((lines[index - 1].id, lines[index].id)) }
 
     draw_edit(edit rng, edit lines, edit cut, 12 + 2 * number)
@@ -115,6 +120,55 @@ test "through any edits, a gap has its own timings, and only those" (seed: u32) 
       expect learned?.nights == nights.get((lines[index - 1].id, lines[index].id))
       if learned is some(normal) { expect normal.typical == 1s * (10 + lines[index].id) }
     }
+  }
+}
+
+test "whatever the plans are changed to, and whatever was cut before, no timing moves" (seed: u32) {
+  var rng = random.new(seed), history = History.new()
+  var lines = List.filled_by(14, id => {
+    DrawnLine { ..draw_line(edit rng, id), is_principal: rng.below(4) == 0 }
+  })
+
+  for number in 0..4 {
+    history.play(lines, number)
+    normals = history.normals(sheet_with(lines))
+    for edit line in lines {
+      if rng.below(3) > 0 { line.planned = 10 + rng.below(4) }
+    }
+
+    expect history.normals(sheet_with(lines)) == normals
+    _ = lines.remove(rng.below(lines.size))
+  }
+}
+
+test "in any edit, a use that stays keeps its timings, and one that comes back gets its own" (
+  seed: u32,
+) {
+  var rng = random.new(seed), history = History.new(), nights = Map<(Int, Int), Int>()
+  whole = List.filled_by(13, id => {
+    DrawnLine { id, cue: if id % 2 == 1 { "BELL" } else { "C{id}" }, planned: 10 + id }
+  })
+
+  cut = whole.filter(line => line.cue == "BELL" and rng.below(2) == 0)
+  for number, lines in [whole, whole.filter(line => not cut.has(line))] {
+    history.play(lines, number)
+    for index in 1..lines.size { nights.increment((lines[index - 1].id, lines[index].id)) }
+  }
+
+  // A line that stayed may take the plan of one that was cut, or else be cut itself.
+  var edited = List<DrawnLine>()
+  for line in whole {
+    if line.cue == "BELL" and rng.below(4) == 0 { continue }
+    is_replanned = not cut.has(line) and rng.below(2) == 0
+    planned = if is_replanned { rng.choice(cut)?.planned else 99 } else { line.planned }
+    edited.push(DrawnLine { ..line, planned })
+  }
+
+  normals = history.normals(sheet_with(edited + [DrawnLine { id: 13, cue: "NEW", planned: 5 }]))
+  for index in 1..edited.size {
+    learned = normals.get((index - 1, index))
+    expect learned?.nights == nights.get((edited[index - 1].id, edited[index].id))
+    if learned is some(normal) { expect normal.typical == 1s * (10 + edited[index].id) }
   }
 }
 
