@@ -31,6 +31,7 @@
     had been right.
 14. A correction changes no other desk's times, and no other night's.
 15. A cue that's fired again and again never keeps the server from following the show afterwards.
+16. Changing only the plans never loses a gap's timings, or gives them to another gap.
 
 ## Other rules
 
@@ -112,9 +113,14 @@ Timings
   5 and 2 s behind, and the next is on the beat, just the first two are listed.
 - A gap is held, and isn't learned, if it overruns both its plan and its typical length by more than
   a minute and by more than a quarter. If a scene really has grown that much, correct its plan.
-- After an edit, a line keeps its timings if it's unchanged or moved, or stays where it was with
-  another plan or version. If it's both moved and replanned, it has to be its cue's only use. A line
-  that was cut has to come back as it was. Lines with the same cue, version and plan go by their order.
+- If the sheet differs from the last closed night's only in its plans, every line keeps its own
+  timings, even if two uses of a cue trade plans.
+- After any other edit, a line keeps its timings if it's unchanged or moved, or stays where it was with
+  another plan or version. If it's both moved and replanned, it has to be its cue's only use in both
+  sheets. Lines with the same cue, version and plan go by their order. So in such an edit, a line that
+  takes another use's plan can be taken for that use, moved.
+- A line that was cut gets its timings back if it comes back as it was. It never takes the place of a
+  line that stayed where it was, which is next to the same once-used cue on either side.
 - The forecast uses typical lengths, or the plan where there are none. It takes a show that's
   waiting or stopped to go on now, and an overdue cue to fire now.
 

@@ -62,7 +62,8 @@ An `act NAME` line begins an act, and can't be inside a choice. Cues before the 
 A *scene* is a run of cue lines with the same act and scene name.
 
 The sheet is read at startup. After an edit, the gaps that are still there keep what was learned.
-NOTES.md says how a line is known again.
+Changing only the plans never loses a timing. So if you correct the plans of a cue that's used more than
+once, close a night before you add, cut or move any lines. NOTES.md says how a line is known again.
 
 ## Desks
 

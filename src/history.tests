@@ -109,7 +109,15 @@ test "through any edits, a gap has its own timings, and only those" (seed: u32) 
     history.play(lines, number)
     for index in 1..lines.size { nights.increment((lines[index - 1].id, lines[index].id)) }
 
+    before = copy lines
     draw_edit(edit rng, edit lines, edit cut, 12 + 2 * number)
+
+    // A move that leaves the same cues in the same order has only traded their plans.
+    if before.map(line => (line.cue, line.is_principal))
+        == lines.map(line => (line.cue, line.is_principal)) {
+      for index, line in before { lines[index].id = line.id }
+    }
+
     sheet = sheet_with(lines)
     places = List
       .filled_by(sheet.places.size, place => Size(place))
