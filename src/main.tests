@@ -1347,3 +1347,40 @@ test "a use that was cut on an earlier night doesn't cost the other its timings"
     ]
   })
 }
+
+// ## A cue that fires out of turn in a choice
+
+test "an understudy's own cue shows that they're on, though it's late or early" {
+  sheet = """
+    LX 1 0, LX 2 20, version principal, SQ 1 2, LX 3 2, version understudy, SQ 1u 2, LX 3 2, end
+    LX 4 20, version principal, LX 5 60, version understudy, LX 5u 3:00, end
+    """
+  with_sheet(sheet, () => {
+    play_night("LX 1 0, LX 2 20, LX 3 24, SQ 1u {each(25, 19)}, LX 4 44")
+    expect untimed("REPORT")[1..] == [
+      "firings 5, with 0 unmatched and 0 out of step",
+      "version understudy in place of principal, at choice 1",
+      "reached LX 4",
+    ]
+
+    // The reports took a moment to send.
+    expect untimed("WHERE")[2..4] == ["next LX 5u (understudy)", "remaining 0:02:59"]
+  })
+}
+
+test "the principal's own cue is listed as early or late, and no understudy is reported" {
+  (second, slip) = each(
+    (21, "early SQ 1 (principal) came -1.00s after LX 3, usually 2.00s"),
+    (45, "late SQ 1 (principal) came 23.00s after LX 3, usually 2.00s"),
+  )
+  sheet = """
+    LX 1 0, LX 2 20, version principal, LX 3 2, SQ 1 2, version understudy, LX 3 2, end, LX 4 20
+    """
+  with_sheet(sheet, () => {
+    close_five_nights("LX 1 0, LX 2 20, LX 3 22, SQ 1 24, LX 4 44", weeks_ago: 2)
+    close_five_nights("LX 1 0, LX 2 20, LX 3 22, LX 4 42")
+    play_night("LX 1 0, LX 2 20, SQ 1 {second}, LX 3 22, LX 4 44")
+    expect untimed("REPORT")[1..]
+      == ["firings 5, with 0 unmatched and 1 out of step", slip, "reached LX 4"]
+  })
+}
