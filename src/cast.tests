@@ -3,6 +3,7 @@ import ./gaps { Normals }
 import ./progress
 import ./review
 import ./samples { candidates_in, night_of, second, sheet_of }
+import ./sheet { Branch }
 
 // Every sheet here begins with this, so a night that begins with U has the understudy on.
 const opening = "version=p P version=u U end T"
@@ -206,4 +207,79 @@ test "if the versions only differ in their gaps, nobody is ever kept on" (seed: 
   tracked = track.follow(sheet, night, candidates)
   (anchors, kept) = keep_on(sheet, night, candidates, tracked)
   expect anchors == tracked and kept.is_empty()
+}
+
+// ## The version that matches most
+
+// Each of three choices has two or three versions, which use up to four of its own five cues.
+fn draw_overlapping_sheet(edit rng: random.Rng) -> Sheet {
+  var outline = "{opening}"
+  for choice in 0..3 {
+    outline.add(" BEFORE{choice}")
+    for version in ["p u", "p u x"][rng.below(2)].words() {
+      var cues = [0, 1, 2, 3, 4]
+      if rng.below(3) == 0 { rng.shuffle(edit cues) }
+      outline.add(" version={version}")
+      for cue in cues.filter(_ => rng.below(3) > 0).first_items(4) {
+        outline.add(" C{choice}.{cue}:{[2, 10, 45][rng.below(3)]}")
+      }
+    }
+
+    outline.add(" end AFTER{choice} MORE{choice}")
+  }
+
+  sheet_of(outline)
+}
+
+// Returns the cues of one way through the sheet. One of them is up to `most` cues out of turn.
+fn draw_cues(edit rng: random.Rng, sheet: Sheet, most: Int) -> List<Text> {
+  versions = sheet.choices.map(names => names[rng.below(names.size)])
+  var cues = sheet.places
+    .filter(
+      place => not (place.branch is some(branch) and branch.version != versions[branch.choice])
+    )
+    .map(place => "{place.cue.number}")
+  from = 2 + rng.below(cues.size - 2)
+  cue = cues.remove(from)
+  cues.insert((from - most + rng.below(2 * most + 1)).clamp(2, cues.size), cue)
+  cues
+}
+
+fn at_any_pace(edit rng: random.Rng, cues: [Text]) -> Performance {
+  night_of(cues.map(cue => "{cue}:{[2, 10, 45][rng.below(3)]}").join(" "))
+}
+
+test "a cue that's up to six out of turn leaves nothing unmatched, whoever is on" (seed: u32) {
+  var rng = random.new(seed)
+  sheet = draw_overlapping_sheet(edit rng)
+  cues = draw_cues(edit rng, sheet, 6)
+  aligned = alignment.align(sheet, at_any_pace(edit rng, cues))
+  expect review.unmatched(aligned).is_empty() and review.repeats(aligned).is_empty()
+}
+
+test "no version would match more of a choice's cues, even with a stray and a lost report" (
+  seed: u32,
+) {
+  var rng = random.new(seed)
+  sheet = draw_overlapping_sheet(edit rng)
+  var cues = draw_cues(edit rng, sheet, 1)
+  choice = rng.below(3)
+  after = cues.find("AFTER{choice}") else panic("a cue is missing")
+  cues.insert(after + 1 - rng.below(3), "C{choice}.{rng.below(5)}")
+  lost = "C{rng.below(3)}.{rng.below(5)}"
+  cues.retain(cue => cue != lost)
+
+  // Two cues that are out of turn can be a repeat, and then each pass has its own version.
+  aligned = alignment.align(sheet, at_any_pace(edit rng, cues))
+  if not review.repeats(aligned).is_empty() { return }
+  matched = aligned.in_sheet_order().filter_map(each => sheet.places[each.place].branch?.choice)
+  for number, names in sheet.choices {
+    for version in names {
+      possible = sheet.places.count(place => {
+        place.branch == Branch { choice: number, version } and cues.has(place.cue.number)
+      })
+
+      expect matched.count(each => each == number) >= possible
+    }
+  }
 }
