@@ -32,6 +32,7 @@
 14. A correction changes no other desk's times, and no other night's.
 15. A cue that's fired again and again never keeps the server from following the show afterwards.
 16. Changing only the plans never loses a gap's timings, or gives them to another gap.
+17. A choice never goes to a version when another would match more of the cues that fired there.
 
 ## Other rules
 
@@ -42,7 +43,10 @@ Following the show
 - Firings that have the same time are taken in the sheet's order. For cues that are used more than
   once, that's their order where they're closest together.
 - A late report can change where earlier firings were matched, until the night is closed.
-- A cue that fires out of turn keeps its place if the show is within six cues of it.
+- A cue that fires out of turn keeps its place if the show is within six cues of it. Early or late, it
+  counts toward a version that has it, whoever is on. So does a stray, or a cue that's fired twice.
+- A cue that's also used outside the choice doesn't count if that place is free, and is either nearer or
+  one that the show has gone past, since it's matched either way.
 - If two cues are fired to catch up after two later ones, with a pause that was long enough to play
   them, the show is taken to have gone back. The report says `repeated`, and doesn't list them as late.
 - A distance across a choice counts its shortest version, in cues and in time.

@@ -251,8 +251,8 @@ Replies
 - That `REPORT NAME` gives that night's report, and what `NORMALS` and `NIGHTS` list.
 - That a whole run of corrected nights gives the same replies as one with right clocks, whenever the
   corrections are sent, and with reports that are sent again.
-- That an understudy who's on is kept on, and that gaps alone don't put one on. While no understudy is
-  on, one cue that fires out of turn can give the wrong version, as REVIEWS.md shows.
+- That a choice goes to the version that matches most of its cues, even if one is out of turn.
+- That an understudy who's on is kept on, and that gaps alone don't put one on.
 - That firings with the same time are put in the sheet's order.
 - That the order of the desks on one GO makes no difference. NOTES.md has the cases where it can.
 - Guessing at stops that nobody announced. One of under a minute, or under a quarter of its gap, is

@@ -2,7 +2,7 @@
 //
 // The firings of each GO are put in the sheet's order, and those on the track are placed first.
 // Then one that came a little out of turn may take a free place near the track. Both keep to the
-// versions of an understudy who's on.
+// version that `cast` gives each choice.
 import ./calls
 import ./cast
 import ./performance { Firing, Performance }
@@ -215,10 +215,11 @@ pub fn align(sheet: Sheet, performance: Performance) -> Alignment {
 
   alternatives = calls.put_in_order(sheet, performance, edit candidates)
   offers = candidates + alternatives
-  (anchors, kept) =
+  (anchors, kept, off_track) =
     cast.keep_on(sheet, performance, offers, track.follow(sheet, performance, offers))
   var alignment = Alignment.along(sheet, verdicts, anchors)
   alignment.reserve(sheet, kept)
+  alignment.reserve(sheet, off_track)
   spec on_track = alignment
   prove every route: List<Size> {
     if plays_plainly(performance, sheet, route) {
@@ -360,7 +361,7 @@ fn Alignment.along(sheet: Sheet, take verdicts: List<Verdict>, anchors: [Anchor]
   alignment
 }
 
-// Keeps these choices for their understudies, where nothing is matched in them yet.
+// Keeps these choices for their versions, where nothing is matched in them yet.
 fn Alignment.reserve(edit self, sheet: Sheet, kept: Map<(Size, Size), Word>) {
   claim if (old self).knows_versions(sheet) { @knows_versions(sheet) }
 

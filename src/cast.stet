@@ -1,8 +1,9 @@
-// Keeps an understudy on, once the night's cues have shown that they are.
+// Gives each choice to the version that fits it best, and keeps an understudy on once the night's
+// cues have shown that they are.
 //
-// The track settles each choice by itself, and gives a tie to the gaps or to the usual version.
-// This goes through its choices in the order that they were played, and gives ties to whoever is
-// on.
+// The track settles each choice by itself, and by the cues that came in turn. This goes through its
+// choices in the order that they were played, counts the other cues too, and gives ties to whoever
+// is on.
 import ./alignment
 import ./hearing { Choice, Hearing, Reading }
 import ./performance { Performance }
@@ -12,14 +13,18 @@ import ./track { Anchor, anchors_fit, Candidate, candidates_fit }
 // A pass, and a position in the list of choices that have cues.
 type Passage = (Size, Size)
 
-// Returns the track with each understudy kept on. It also returns who takes each choice, by pass
-// and choice, including those where nothing fired and those that are still to come.
+// A version for each pass and choice.
+pub type Versions = Map<(Size, Size), Word>
+
+// Returns the track with each choice in its version. It also returns the understudies who take
+// choices, including those where nothing fired and those that are still to come, and then the
+// versions that were played with no cue in turn.
 pub fn keep_on(
   sheet: Sheet,
   performance: Performance,
   candidates: [Candidate],
   tracked: [Anchor],
-) -> (List<Anchor>, Map<(Size, Size), Word>) {
+) -> (List<Anchor>, Versions, Versions) {
   proved require candidates_fit(sheet, performance, candidates)
   proved require anchors_fit(sheet, performance, tracked) and track.goes_forward(sheet, tracked)
 
@@ -28,9 +33,9 @@ pub fn keep_on(
     result.0 == tracked
   }
 
-  var anchors = copy tracked, kept = Map<(Size, Size), Word>()
+  var anchors = copy tracked, kept = Versions(), off_track = Versions()
   choices = choices_of(sheet)
-  if choices.is_empty() { return (anchors, kept) }
+  if choices.is_empty() { return (anchors, kept, off_track) }
 
   offers = candidates.sorted_by(candidate => candidate.turn)
   var on_track = Set.of(anchors.map(anchor => anchor.firing))
@@ -42,9 +47,11 @@ pub fn keep_on(
     if passages.peek() == (pass, index) { continue }
     choice = choices[index]
     hearing = Hearing { sheet, performance, offers, anchors, on_track, pass, choice }
-    (understudy, new_reading) = decide(hearing, edit cast)
+    (understudy, found) = decide(hearing, edit cast)
     if understudy is some(name) { kept[(pass, choice.number)] = name }
-    reading = new_reading else continue
+    reading = found else continue
+    if reading.anchors.is_empty() { off_track[(pass, choice.number)] = reading.version }
+    if reading.anchors == anchors[reading.start..reading.end] { continue }
 
     for anchor in anchors[reading.start..reading.end] { on_track.swap_remove(anchor.firing) }
     on_track.extend(reading.anchors.map(anchor => anchor.firing))
@@ -59,13 +66,13 @@ pub fn keep_on(
 
   // If every firing is on the track at its only place, nothing can have moved.
   if tracked.size == candidates.size and candidates.all(candidate => candidate.places.size == 1) {
-    return (tracked, kept)
+    return (tracked, kept, off_track)
   }
 
-  (track.with_passes_apart(sheet, anchors), kept)
+  (track.with_passes_apart(sheet, anchors), kept, off_track)
 }
 
-// Returns the understudy who takes a choice, and its new reading if the track had it another way.
+// Returns the understudy who takes a choice, and its reading if anything tells.
 fn decide(hearing: Hearing, edit cast: List<Word>) -> (Word?, Reading?) {
   proved require hearing.is_sound()
 
@@ -75,37 +82,33 @@ fn decide(hearing: Hearing, edit cast: List<Word>) -> (Word?, Reading?) {
 
   names = hearing.sheet.choices[hearing.choice.number]
   offered = cast.filter(name => names.has(name))
-  played = hearing.played() else return (offered.last(), none)
+  readings = hearing.best_readings()
+  best = readings.first() else return (offered.last(), none)
 
   // An understudy stays on unless the cues fit another version better.
-  var taker: Word? = none, new_reading: Reading? = none
+  var taken: Reading? = none
   for name in offered {
-    reading = if name == played { none } else { hearing.reread(version => version == name) }
-    if name == played or reading is not none {
-      (taker, new_reading) = (name, reading)
-    } else {
-      cast.retain(other => other != name)
-    }
+    reading = readings.first_where(each => each.version == name)
+      else hearing.reread(best, version => version == name)
+    if reading is none { cast.retain(other => other != name) } else { taken = reading }
   }
 
-  if taker is none and is_shown(hearing, played, names[0]) { taker = played }
+  if taken is none and readings.size == 1 and is_shown(hearing, best, names[0]) { taken = best }
 
-  if taker is some(name) {
-    cast.retain(other => other != name)
-    cast.push(name)
-  }
-
-  (taker, new_reading)
+  reading = taken else return (none, best)
+  cast.retain(other => other != reading.version)
+  cast.push(reading.version)
+  (reading.version, reading)
 }
 
-// Whether the cues fit an understudy's version better than any other. There may be thousands, so
-// all but the usual one are tried together.
-fn is_shown(hearing: Hearing, played: Word, usual: Word) -> Bool {
+// Whether the best reading is an understudy's, and no other version fits as well by moving later
+// cues. There may be thousands, so all but the usual one are tried together.
+fn is_shown(hearing: Hearing, best: Reading, usual: Word) -> Bool {
   proved require hearing.is_sound()
 
-  played != usual
-    and hearing.reread(version => version == usual) is none
-    and hearing.reread(version => version != usual and version != played) is none
+  best.version != usual
+    and hearing.reread(best, version => version == usual) is none
+    and hearing.reread(best, version => version != usual and version != best.version) is none
 }
 
 fn choices_of(sheet: Sheet) -> List<Choice> {
@@ -119,6 +122,15 @@ fn choices_of(sheet: Sheet) -> List<Choice> {
     edit choice = choices[choices.size - 1]
     choice.last = index
     choice.places.get_or_insert(branch.version, []).push(index)
+  }
+
+  for edit choice in choices {
+    choice.twins = choice.places.keys()
+      .group_by(version => choice.places[version].map(place => sheet.places[place].cue))
+      .values()
+    for index, twins in choice.twins {
+      for version in twins { choice.twins_of[version] = index }
+    }
   }
 
   choices

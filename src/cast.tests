@@ -70,6 +70,22 @@ test "a cue that's left out or fires out of turn can show it" {
   expect followed("A version=p P version=u U end {rest}", "A B C U D") == "u u, then X"
 }
 
+test "one that's out of turn counts against an understudy who's on, too" {
+  sheet = "{opening} version=p A S version=u A end B C version=p D E version=u D X end"
+  expect followed(sheet, "U T {each("S A B", "A B S")} C D") == "u p p p, then E"
+}
+
+test "it doesn't count if the show has passed another place that's free for it" {
+  sheet = "{opening} version=p A S version=u A end B C S D"
+  expect followed(sheet, "U T A B S C D") == "u u, then nothing"
+  expect followed(sheet, "U T A B S C S D") == "u p p, then nothing"
+}
+
+test "a choice that has no cue in turn goes to the version that has most of them" {
+  expect followed("A version=p B version=u B U end C D E F G", "A C B D E U F G")
+    == "u u, then nothing"
+}
+
 test "a choice that was played before they were shown stays as it was" {
   expect followed("version=p A version=u A end {opening}", "A U") == "p u, then T"
 }
@@ -193,7 +209,7 @@ test "keeping an understudy on never makes a repeat or hides one" (seed: u32) {
   night = draw_night(edit rng, sheet)
   candidates = candidates_in(sheet, night)
   tracked = track.follow(sheet, night, candidates)
-  (anchors, _) = keep_on(sheet, night, candidates, tracked)
+  (anchors, _, _) = keep_on(sheet, night, candidates, tracked)
   expect anchors.last()?.pass == tracked.last()?.pass
   expect Set.of(anchors.map(anchor => anchor.firing)).size == anchors.size
   expect anchors.map(anchor => anchor.turn).is_sorted()
@@ -205,7 +221,7 @@ test "if the versions only differ in their gaps, nobody is ever kept on" (seed: 
   night = draw_night(edit rng, sheet)
   candidates = candidates_in(sheet, night)
   tracked = track.follow(sheet, night, candidates)
-  (anchors, kept) = keep_on(sheet, night, candidates, tracked)
+  (anchors, kept, _) = keep_on(sheet, night, candidates, tracked)
   expect anchors == tracked and kept.is_empty()
 }
 

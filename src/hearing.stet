@@ -1,35 +1,58 @@
-// Asks whether the cues that fired at one choice fit some other version as well as the track's.
+// Asks which versions of one choice fit the cues that fired there.
 //
-// The gaps have no say in that. The firings are followed again through the versions in question,
-// and the two readings are compared by their cues alone.
+// The track only sees the cues that came in turn. So the firings are followed again through each
+// version in question, and the readings are compared by their cues alone.
 import ./alignment { max_steps_out_of_turn, Slot }
 import ./performance { Performance }
-import ./sheet { Sheet, Word }
+import ./sheet { max_places_per_cue, Sheet, Word }
 import ./track { Anchor, anchors_fit, Candidate, candidates_fit }
 
+// How many anchors from a choice a firing may be, and still have a place in it.
+const reach = max_steps_out_of_turn + 1
+
 // A choice's position in `Sheet.choices`, and its places. A version with no cues isn't in `places`.
-pub data Choice { number: Size, first: Size, last: Size, places: Map<Word, List<Size>> = Map() }
+// Twins are versions that have the same cues in the same order, and each version is its own.
+pub data Choice {
+  number: Size,
+  first: Size,
+  last: Size,
+  places: Map<Word, List<Size>> = Map(),
+  twins: List<List<Word>> = [],
+  twins_of: Map<Word, Size> = Map(),  // each version's position in `twins`
+}
 
 fn Choice.has(self, place: Size) -> Bool { @first <= place <= @last }
+
+fn Choice.has_in(self, version: Word, place: Size) -> Bool {
+  @has(place) and @places.get(version) is some(own) and own[0] <= place <= own[own.size - 1]
+}
 
 fn Choice.has_place_for(self, offer: Candidate) -> Bool {
   offer.places.get(offer.places.partition_point(place => place < @first)) is some(place)
     and place <= @last
 }
 
-// Anchors that could take the place of the track's, from `start` up to `end`.
-pub data Reading { start: Size, end: Size, anchors: List<Anchor> }
+// A way through one version. Its anchors could take the place of the track's, from `start` up to
+// `end`, and the firings in `out_of_turn` would then take places that are left in it.
+pub data Reading {
+  version: Word,
+  start: Size,
+  end: Size,
+  anchors: List<Anchor>,
+  out_of_turn: List<Anchor>,
+  fit: Fit,
+}
 
 // A later field only settles a tie. How many cues a version misses doesn't count, or a desk that
 // has gone quiet would favor the shortest.
-data Fit {
-  matched: Size,
+pub data Fit {
+  matched: Int,  // This leaves out strays that would have a place outside the choice anyway.
   in_turn: Size,
   is_straight: Bool,  // Nothing is skipped on the way in, through or out.
   is_whole: Bool,     // If the pass goes right through the choice, all of the version's cues fired.
 }
 
-Fit is Ordered
+pub Fit is Ordered
 
 // One pass through one choice. `offers` has all of the night's candidates, by turn, and `on_track`
 // has the firings of `anchors`.
@@ -48,13 +71,13 @@ pub spec fn Hearing.is_sound(self) -> Bool {
 }
 
 // Counts the anchors that come before a place on some pass.
-fn Hearing.count_before(self, pass: Size, place: Int) -> Size {
-  @anchors.partition_point(anchor => (anchor.pass, Int(anchor.place)) < (pass, place))
+fn count_before(anchors: [Anchor], pass: Size, place: Int) -> Size {
+  anchors.partition_point(anchor => (anchor.pass, Int(anchor.place)) < (pass, place))
 }
 
 // The track's anchors in the choice run from `start` up to `end`.
-fn Hearing.start(self) -> Size { @count_before(@pass, @choice.first) }
-fn Hearing.end(self) -> Size { @count_before(@pass, @choice.last + 1) }
+fn Hearing.start(self) -> Size { count_before(@anchors, @pass, @choice.first) }
+fn Hearing.end(self) -> Size { count_before(@anchors, @pass, @choice.last + 1) }
 
 // Returns none for an anchor on another pass.
 fn Hearing.anchor_at(self, index: Int) -> Anchor? {
@@ -62,10 +85,14 @@ fn Hearing.anchor_at(self, index: Int) -> Anchor? {
   if anchor.pass == @pass { anchor } else { none }
 }
 
-// Returns the offers whose turns lie between the anchors on either side of `start..end`.
-fn Hearing.offers_over(self, start: Int, end: Int) -> [Candidate] {
+// Returns the range of turns that lie between the anchors on either side of `start..end`.
+fn Hearing.turns_over(self, start: Int, end: Int) -> (Int, Int) {
   first = @anchors.get(start - 1).map(anchor => anchor.turn + 1) else 0
-  last = @anchors.get(end)?.turn else @performance.firings.size
+  (first, @anchors.get(end)?.turn else @performance.firings.size)
+}
+
+fn Hearing.offers_over(self, start: Int, end: Int) -> [Candidate] {
+  (first, last) = @turns_over(start, end)
   rest = @offers[@offers.partition_point(offer => offer.turn < first)..]
   rest[..rest.partition_point(offer => offer.turn < last)]
 }
@@ -81,24 +108,140 @@ fn Hearing.version_without_cues(self, is_allowed: fn(Word) -> Bool) -> Word? {
   )
 }
 
-// Returns the version that the track plays, if anything tells.
-pub fn Hearing.played(self) -> Word? {
-  if @start() < @end() { return @version_at(@anchors[@start()].place) }
-  @judge(Reading { start: @start(), end: @end(), anchors: [] }, _ => true).0
+fn Hearing.version_of(self, anchors: [Anchor]) -> Word? {
+  @version_at(try anchors.first_where(anchor => @choice.has(anchor.place))?.place)
 }
 
-// Returns a way through one of the allowed versions, if the cues fit it as well as the track's.
-pub fn Hearing.reread(self, is_allowed: fn(Word) -> Bool) -> Reading? {
+// Returns a reading for each version that the cues fit best, with the likeliest first. There are
+// none if nothing tells.
+pub fn Hearing.best_readings(self) -> List<Reading> {
+  proved require @is_sound()
+
+  claim every reading in result { anchors_fit(@sheet, @performance, reading.anchors) }
+
+  end = @end()
+  tracked = @anchors[@start()..end]
+  played = @version_of(tracked)
+  offers = @offers_here(end)
+  var readings = List<Reading>()
+  for version, relevant in @contenders(played, offers) {
+    invariant every reading in readings { anchors_fit(@sheet, @performance, reading.anchors) }
+
+    own = relevant.map(index => offers[index])
+    anchors = if played is some(other) and other != version {
+      @follow_again(end, @offers_in_turn(version, other, own))
+    } else {
+      copy tracked
+    }
+
+    if @judge(version, end, anchors, own) is some(reading) { readings.push(reading) }
+  }
+
+  if played is none
+      and @version_without_cues(_ => true) is some(version)
+      and @judge(version, end, [], []) is some(reading) {
+    readings.push(reading)
+  }
+
+  best = readings.map(reading => reading.fit).max()
+  readings
+    .filter(reading => reading.fit == best)
+    .flat_map(reading => @with_twins(reading))
+    .sorted_by(reading => reading.version != played)
+}
+
+// Returns a way straight through one of the allowed versions, if the cues fit it as well as `best`.
+// Unlike those of `best_readings`, it may also move firings that come after the choice.
+pub fn Hearing.reread(self, best: Reading, is_allowed: fn(Word) -> Bool) -> Reading? {
   proved require @is_sound()
 
   claim if result is some(reading) { anchors_fit(@sheet, @performance, reading.anchors) }
 
-  if @straight_offers(is_allowed) is some((end, offers))
-      and @follow_again(end, offers, is_allowed) is some(reading) {
-    return reading
+  (end, straight) = try @straight_offers(is_allowed)
+  anchors = @follow_again(end, straight)
+  version = try (@version_of(anchors) else @version_without_cues(is_allowed))
+  offers = @offers_here(end)
+  reading = try @judge(version, end, anchors, offers)
+  rival = @judge(best.version, end, best.anchors + @anchors[best.end..end], offers)
+  if rival is some(other) and other.fit > reading.fit { none } else { reading }
+}
+
+// ## Which versions are in question
+
+// Returns the offers of the track's firings from the choice up to `end`, and those of the strays
+// that have a place in it. A stray is any firing that's off the track.
+fn Hearing.offers_here(self, end: Size) -> List<Candidate> {
+  proved require @is_sound()
+
+  claim candidates_fit(@sheet, @performance, result)
+
+  start = @start()
+  movable = Set.of(@anchors[start..end].map(anchor => anchor.firing))
+  var offers = List<Candidate>(), strays = Map<(Size, Size), Int>()
+  for offer in @offers_over(start - reach, end + reach) {
+    if not movable.has(offer.firing) {
+      if not @choice.has_place_for(offer) or @on_track.has(offer.firing) { continue }
+
+      // Between two anchors, a cue that chatters soon runs out of places.
+      key = (@anchors.partition_point(anchor => anchor.turn < offer.turn), offer.places[0])
+      strays.increment(key)
+      if strays[key] > max_places_per_cue { continue }
+    }
+
+    offers.push(offer)
   }
 
-  @follow_again(@end(), @offers_in_choice(is_allowed), is_allowed)
+  offers
+}
+
+// Returns the versions that have a place for any of the offers, each with the positions of those
+// that concern it. The track's version stands for its twins, and the first of any others does.
+fn Hearing.contenders(self, played: Word?, offers: [Candidate]) -> Map<Word, List<Size>> {
+  played_twins = played.map(version => @choice.twins_of[version])
+  var concerns = Map<Word, List<Size>>(), tracked = List<Size>()
+  for index, offer in offers {
+    is_stray = not @on_track.has(offer.firing)
+    if not is_stray { tracked.push(index) }
+    for place in offer.places[offer.places.partition_point(place => place < @choice.first)..] {
+      version = @version_at(place) else break
+      twins = @choice.twins_of[version]
+      stand_in = if twins == played_twins { played } else { some(@choice.twins[twins][0]) }
+      if version != stand_in { continue }
+      edit strays = concerns.get_or_insert(version, [])
+      if is_stray and strays.last() != index { strays.push(index) }
+    }
+  }
+
+  for _, edit strays in concerns { strays = (strays + tracked).sorted() }
+  concerns
+}
+
+// Twins are read alike, so that the cues never fit one better than another.
+fn Hearing.with_twins(self, reading: Reading) -> List<Reading> {
+  proved require anchors_fit(@sheet, @performance, reading.anchors)
+
+  claim every twin in result { anchors_fit(@sheet, @performance, twin.anchors) }
+
+  twins = @choice.twins_of.get(reading.version) else return [reading]
+  @choice.twins[twins].map(version => {
+    shift = @choice.places[version][0] - @choice.places[reading.version][0]
+    anchors = reading.anchors.map(anchor => @shifted(anchor, shift))
+    out_of_turn = reading.out_of_turn.map(anchor => @shifted(anchor, shift))
+    Reading {
+      version,
+      start: reading.start,
+      end: reading.end,
+      anchors,
+      out_of_turn,
+      fit: reading.fit,
+    }
+  })
+}
+
+fn Hearing.shifted(self, anchor: Anchor, shift: Int) -> Anchor {
+  place = Size(anchor.place + shift)
+  if @sheet.places[place].cue != @sheet.places[anchor.place].cue { panic("twins differ") }
+  Anchor { ..anchor, place }
 }
 
 // ## Where else the firings could be
@@ -154,46 +297,45 @@ fn Hearing.comes_next(self, place: Size, reached: Set<Size>, may_be_left_out: Bo
   })
 }
 
-// Returns the firings' places in the allowed versions. One that's off the track only gets another
-// chance if the track's version lacks its cue, and stays nearby, so that a stray can't move the
-// show.
-fn Hearing.offers_in_choice(self, is_allowed: fn(Word) -> Bool) -> List<Candidate> {
-  proved require @is_sound()
+// Returns the offers' places in one version. A stray only gets another chance to be in turn if the
+// track's version lacks its cue, and stays nearby, so that it can't move the show.
+fn Hearing.offers_in_turn(
+  self,
+  version: Word,
+  played: Word,
+  offers: [Candidate],
+) -> List<Candidate> {
+  proved require candidates_fit(@sheet, @performance, offers)
 
   claim candidates_fit(@sheet, @performance, result)
 
-  played = @played()
-  var offers = List<Candidate>()
-  for offer in @offers_over(@start(), @end()) {
-    if not @choice.has_place_for(offer) { continue }
-    var places = offer.places.filter(place => @version_at(place) is some(name) and is_allowed(name))
+  (first, last) = @turns_over(@start(), @end())
+  var found = List<Candidate>()
+  for offer in offers {
+    if not first <= offer.turn < last { continue }
+    var places = offer.places.filter(place => @choice.has_in(version, place))
     if not @on_track.has(offer.firing) {
-      if offer.places.any(place => @version_at(place) == played) { continue }
+      if offer.places.any(place => @choice.has_in(played, place)) { continue }
+
       nearby = alignment.nearby_slots(@sheet, @anchors, offer)
       places.retain(place => nearby.has(Slot { pass: @pass, place }))
     }
 
-    offers.push(Candidate { ..offer, places })
+    found.push(Candidate { ..offer, places })
   }
 
-  offers
+  found
 }
 
-// Follows these offers from the anchor before the choice to the one at `end`. Returns none if that
-// takes a repeat, or fits worse than the track.
-fn Hearing.follow_again(
-  self,
-  end: Size,
-  offers: [Candidate],
-  is_allowed: fn(Word) -> Bool,
-) -> Reading? {
+// Follows these offers from the anchor before the choice to the one at `end`, as far as that takes
+// no repeat.
+fn Hearing.follow_again(self, end: Size, offers: [Candidate]) -> List<Anchor> {
   proved require @is_sound() and candidates_fit(@sheet, @performance, offers)
 
-  claim if result is some(reading) { anchors_fit(@sheet, @performance, reading.anchors) }
+  claim anchors_fit(@sheet, @performance, result)
 
   start = @start()
-  tracked = Reading { start, end, anchors: @anchors[start..end] }
-  movable = Set.of(tracked.anchors.map(anchor => anchor.firing))
+  movable = Set.of(@anchors[start..end].map(anchor => anchor.firing))
   var candidates =
     offers.filter(offer => movable.has(offer.firing) or not @on_track.has(offer.firing))
   pins = [start - 1, end].filter_map(index => @anchor_at(index))
@@ -202,89 +344,117 @@ fn Hearing.follow_again(
   }
 
   for edit candidate in candidates { candidate.is_expected = true }
-  found = track.follow(@sheet, @performance, candidates)
-  if found.any(anchor => anchor.pass > 0) { return none }
-
-  anchors = found
-    .filter(anchor => not pins.any(pin => pin.firing == anchor.firing))
+  track.follow(@sheet, @performance, candidates)
+    .filter(anchor => anchor.pass == 0 and not pins.any(pin => pin.firing == anchor.firing))
     .map(anchor => Anchor { ..anchor, pass: @pass })
-  reading = Reading { start, end, anchors }
-  if @judge(reading, is_allowed).1 >= @judge(tracked, _ => true).1 { reading } else { none }
 }
 
 // ## How well the cues fit
 
-// Returns the version that a reading plays, if anything tells, and how well the cues fit it.
-fn Hearing.judge(self, reading: Reading, is_allowed: fn(Word) -> Bool) -> (Word?, Fit) {
-  var filled = @fill(reading, is_allowed)
-  no_fit = Fit {
-    matched: filled.size,
-    in_turn: reading.anchors.size,
-    is_straight: false,
-    is_whole: false,
-  }
+// Weighs these anchors, in place of the track's up to `end`. Returns none if they leave nothing to
+// show that the version was played.
+fn Hearing.judge(
+  self,
+  version: Word,
+  end: Size,
+  anchors: [Anchor],
+  offers: [Candidate],
+) -> Reading? {
+  claim if result is some(reading) { reading.anchors == anchors }
 
-  before = @anchor_at(reading.start - 1)
-  if before is some(anchor) { filled.add(anchor.place) }
-  if @anchor_at(reading.end) is some(anchor) { filled.add(anchor.place) }
-  places = filled.keys().sorted()
-  (some(first), some(last)) = (places.first(), places.last()) else return (none, no_fit)
+  start = @start()
+  (out_of_turn, gain) = @fill(version, end, anchors, offers)
+  places = @way_through(end, anchors + out_of_turn).map(anchor => anchor.place)
+  (first, last) = (try places.first(), try places.last())
 
   // The first pass has to begin at the top. A later one may begin anywhere.
-  var is_straight = before is not none or @pass > 0 or @sheet.places[first].can_open_show()
+  has_before = @anchor_at(start - 1) is not none
+  var is_straight = has_before or @pass > 0 or @sheet.places[first].can_open_show()
   for index in 1..places.size {
     if not @sheet.places[places[index]].follows.has(places[index - 1]) { is_straight = false }
   }
 
-  went_through = (before is not none or @pass == 0) and last > @choice.last
-  if places.filter_map(place => @version_at(place)).first() is some(version) {
-    is_whole = not went_through or @choice.places[version].all(place => filled.has(place))
-    return (version, Fit { ..no_fit, is_straight, is_whole })
-  }
-
-  if went_through and is_straight and @version_without_cues(is_allowed) is some(version) {
-    return (version, Fit { ..no_fit, is_straight, is_whole: true })
-  }
-
-  (none, no_fit)
+  went_through = (has_before or @pass == 0) and last > @choice.last
+  filled = places.count(place => @choice.has(place))
+  size = @choice.places.get(version)?.size else 0
+  if filled == 0 and not (size == 0 and went_through and is_straight) { return none }
+  is_whole = not went_through or filled == size
+  fit = Fit { matched: anchors.size + gain, in_turn: anchors.size, is_straight, is_whole }
+  Reading { version, start, end, anchors, out_of_turn, fit }
 }
 
-// Returns the places that a reading fills. A cue that fires out of turn tells the versions apart
-// too, so that takes any place for it that's left in the reading's version.
-fn Hearing.fill(self, reading: Reading, is_allowed: fn(Word) -> Bool) -> Set<Size> {
-  tracked = Set.of(@anchors[reading.start..reading.end].map(anchor => anchor.firing))
-  var matched = Set.of(reading.anchors.map(anchor => anchor.firing))
-  var filled = Set.of(reading.anchors.map(anchor => anchor.place))
-  var played: Word? = reading.anchors.filter_map(anchor => @version_at(anchor.place)).first()
-
-  reach = max_steps_out_of_turn + 1
-  for offer in @offers_over(reading.start - reach, reading.end + reach) {
-    if matched.has(offer.firing) { continue }
-    if not tracked.has(offer.firing) and not @is_out_of_turn_here(offer) { continue }
-    place = offer.places.first_where(place => {
-      @version_at(place) is some(name)
-        and is_allowed(name)
-        and name == (played else name)
-        and not filled.has(place)
-    }) else continue
-
-    matched.add(offer.firing)
-    filled.add(place)
-    played = @version_at(place)
-  }
-
-  filled
+// Returns these matches in the sheet's order, with the anchors on either side of them.
+fn Hearing.way_through(self, end: Size, take matches: List<Anchor>) -> List<Anchor> {
+  matches.append([@start() - 1, end].filter_map(index => @anchor_at(index)))
+  matches.sort_by_int(anchor => anchor.place)
+  matches
 }
 
-// Whether a firing is off the track and near this choice, with no nearer place to go.
-fn Hearing.is_out_of_turn_here(self, offer: Candidate) -> Bool {
-  if not @choice.has_place_for(offer) or @on_track.has(offer.firing) { return false }
-  for slot in alignment.nearby_slots(@sheet, @anchors, offer) {
-    if slot.pass == @pass and @choice.has(slot.place) { return true }
-    if @count_before(slot.pass, slot.place) == @count_before(slot.pass, slot.place + 1) {
-      return false
-    }
+// Returns the places in a version that firings would take out of turn, and how many more firings
+// would be matched. A stray adds nothing if a free place elsewhere is nearer, or has been passed.
+fn Hearing.fill(
+  self,
+  version: Word,
+  end: Size,
+  anchors: [Anchor],
+  offers: [Candidate],
+) -> (List<Anchor>, Int) {
+  anchored = Set.of(anchors.map(anchor => anchor.firing))
+  if offers.all(offer => anchored.has(offer.firing) and @on_track.has(offer.firing)) {
+    return ([], 0)
   }
 
-  false
+  before = @anchors[..@start()].last_items(2 * reach)
+  around = before + anchors + @anchors[end..].first_items(2 * reach)
+  left = offers.filter(offer => not anchored.has(offer.firing))
+  placed = @place_out_of_turn(around, left, slot => {
+    not @is_here(slot.pass, slot.place) or @choice.has_in(version, slot.place)
+  })
+
+  taken = Set.of(placed.map(anchor => Slot { pass: anchor.pass, place: anchor.place }))
+  strays = offers.filter(offer => not @on_track.has(offer.firing))
+  anyway = @place_out_of_turn(around, strays, slot => {
+    is_passed = count_before(around, slot.pass, slot.place) < around.size
+    not @is_here(slot.pass, slot.place) and (is_passed or taken.has(slot))
+  })
+
+  (placed.filter(anchor => @is_here(anchor.pass, anchor.place)), placed.size - anyway.size)
+}
+
+fn Hearing.is_here(self, pass: Size, place: Size) -> Bool { pass == @pass and @choice.has(place) }
+
+// Gives each firing the nearest open slot that a track leaves free, as the alignment will.
+fn Hearing.place_out_of_turn(
+  self,
+  anchors: [Anchor],
+  offers: [Candidate],
+  is_open: fn(Slot) -> Bool,
+) -> List<Anchor> {
+  var placed = List<Anchor>(), firings = Set<Size>(), taken = Set<Slot>()
+  for offer in offers {
+    if firings.has(offer.firing) { continue }
+    slot = alignment.nearby_slots(@sheet, anchors, offer).first_where(
+      slot => is_open(slot) and not taken.has(slot) and leaves_free(@sheet, anchors, slot)
+    ) else continue
+    firings.add(offer.firing)
+    taken.add(slot)
+    placed.push(Anchor {
+      firing: offer.firing,
+      turn: offer.turn,
+      place: slot.place,
+      pass: slot.pass,
+    })
+  }
+
+  placed
+}
+
+// No anchor is at the slot, or in another version of its choice.
+fn leaves_free(sheet: Sheet, anchors: [Anchor], slot: Slot) -> Bool {
+  next = count_before(anchors, slot.pass, slot.place)
+  anchors[max(next - 1, 0)..].first_items(2).all(anchor => {
+    anchor.pass != slot.pass
+      or (anchor.place != slot.place
+        and not sheet.places[anchor.place].is_rival_of(sheet.places[slot.place]))
+  })
 }
