@@ -1384,3 +1384,60 @@ test "the principal's own cue is listed as early or late, and no understudy is r
       == ["firings 5, with 0 unmatched and 1 out of step", slip, "reached LX 4"]
   })
 }
+
+// ## Versions that have the same cues
+
+const full_or_short = """
+  LX 1 0, version full, LX 2 5:00, version short, LX 2 2:00, end
+  LX 3 10, version full, LX 4 10:00, version short, LX 4 4:00, end
+  """
+
+fn version_lines() -> List<Text> {
+  untimed("REPORT").filter(line => line.starts_with("version "))
+}
+
+test "the version whose plan is nearer is taken, however far off both are" {
+  (second, version) = each((100, "short"), (140, "short"), (209, "short"), (210, "full"))
+  with_sheet(full_or_short, () => {
+    play_night("LX 1 0, LX 2 {second}, LX 3 {second + 10}")
+    expect version_lines()
+      == if version == "short" { ["version short in place of full, at choice 1"] } else { [] }
+    expect untimed("WHERE")[2] == "next LX 4 ({version})"
+  })
+}
+
+test "a cue is judged by the timings of the version whose plan is nearer" {
+  with_sheet(full_or_short, () => {
+    close_five_nights("LX 1 0, LX 2 300, LX 3 310, LX 4 910", weeks_ago: 2)
+    close_five_nights("LX 1 0, LX 2 120, LX 3 130, LX 4 370")
+    play_night("LX 1 0, LX 2 145, LX 3 155")
+    expect untimed("REPORT")[2] == "late LX 2 (short) came 145.00s after LX 1, usually 120.00s"
+  })
+}
+
+test "plans that are under a second apart tell two versions apart" {
+  (second, is_understudy) = each(("4.8", true), ("4.5", true), ("4.4", false))
+  with_sheet("LX 1 0, version principal, LX 2 4, version understudy, LX 2 4.8, end", () => {
+    close_five_nights("LX 1 0, LX 2 4")
+    play_night("LX 1 0, LX 2 {second}")
+    expect untimed("REPORT")[1] == "firings 2, with 0 unmatched and 0 out of step"
+    expect version_lines().has("version understudy in place of principal, at choice 1")
+      == is_understudy
+  })
+}
+
+test "an understudy's song that goes by its plan isn't the principal's taken slow" {
+  sheet = """
+    scene Song, LX 1 0, version principal, LX 2 10, LX 3 10, LX 4 10
+    version understudy, LX 2 10.9, LX 3 10.9, LX 4 10.9, end
+    """
+  with_sheet(sheet, () => {
+    close_five_nights("LX 1 0, LX 2 10, LX 3 20, LX 4 30")
+    play_night("LX 1 0, LX 2 10.9, LX 3 21.8, LX 4 32.7")
+    expect untimed("REPORT")[1..] == [
+      "firings 4, with 0 unmatched and 0 out of step",
+      "version understudy in place of principal, at choice 1",
+      "reached LX 4 (Song, understudy)",
+    ]
+  })
+}
