@@ -299,3 +299,65 @@ test "no version would match more of a choice's cues, even with a stray and a lo
     }
   }
 }
+
+// ## The version whose plans are nearest
+
+// Some of these are under a second apart, some are minutes apart, and many sums of them tie.
+fn draw_length(edit rng: random.Rng) -> Text {
+  ["4", "4.4", "4.5", "4.8", "10", "20", "30", "120", "210", "300"][rng.below(10)]
+}
+
+// Adds up how far each gap into one version's cues was from its plan, by the ticket's words.
+fn distance_from_plans(sheet: Sheet, night: Performance, branch: Branch) -> Duration {
+  times = Map.of(night.firings, firing => (firing.cue, firing.at))
+  var total = 0s
+  for place in sheet.places.filter(place => place.branch == branch) {
+    from = times.get(sheet.places[place.follows[0]].cue) else continue
+    to = times.get(place.cue) else continue
+    if night.stops.any(stop => min(from, to) < stop.from < max(from, to)) { continue }
+    total += (to - from - place.planned).abs()
+  }
+
+  total
+}
+
+test "of versions with the same cues, the one whose plans are nearest is taken, or the first" (
+  seed: u32,
+) {
+  var rng = random.new(seed), outline = "TOP", cues: List<Text> = ["TOP"]
+  for choice in 0..3 {
+    own = List.filled_by(1 + rng.below(4), number => "C{choice}.{number}")
+    for version in 0..2 + rng.below(3) {
+      outline.add(" version=v{version}")
+      for cue in own { outline.add(" {cue}:{draw_length(edit rng)}") }
+    }
+
+    outline.add(" end AFTER{choice}")
+    cues += own + ["AFTER{choice}"]
+  }
+
+  // The show may stop, lose a report or have two cues change places, and may still be going.
+  mishap = each("none", "stop", "lost", "swapped")
+  at = 1 + rng.below(cues.size - 2)
+  if mishap == "stop" { cues[at] = "stop resume:100 {cues[at]}" }
+  if mishap == "lost" { _ = cues.remove(at) }
+  if mishap == "swapped" { cues.swap(at, at + 1) }
+  cues.truncate(2 + rng.below(2 * cues.size))
+
+  sheet = sheet_of(outline)
+  night = night_of(cues.map(cue => "{cue}:{draw_length(edit rng)}").join(" "))
+  for choice, played in progress.played_versions(sheet, alignment.align(sheet, night)) {
+    expect (played is not none) == cues.any(cue => cue.contains("C{choice}."))
+    version = played else continue
+    totals = sheet.choices[choice].map(name => distance_from_plans(sheet, night, Branch {
+      choice,
+      version: name,
+    }))
+
+    taken = sheet.choices[choice].find(version) else panic("there's no such version")
+    expect totals[taken] == totals.min()
+
+    // With a cue missing, a tie goes to a version that there was time to play.
+    if mishap != "lost" { expect totals.find(totals[taken]) == taken }
+  }
+}
