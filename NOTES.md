@@ -60,9 +60,15 @@ Following the show
 - So a missing cue tells two versions apart only if one has all of its cues and the other doesn't. If
   the understudy's version is the principal's with one more cue, and that report is lost, the principal
   is taken to be back. If both miss some, the understudy stays on, however many.
-- Where nobody who's on is offered, versions that have the same cues are told apart by their planned
-  gaps. A tie goes to the usual one, unless it's among quick calls and only another fits as fired. The
-  forecast expects the version that was seen until a later choice that offers it goes another way.
+- Where nobody who's on is offered, and the cues fit several versions equally, the one whose plans are
+  nearest is taken. That's the least total of how far each gap was from its plan, however much or little.
+  A gap with a stop in it doesn't count, and nor does one across a missing cue. One next to a cue that was
+  out of turn does. The forecast expects that version until a later choice that offers it goes another way.
+- Versions with different cues can be missing some at different points, and then have different gaps to
+  measure. Their totals aren't compared. The one that skips least is taken, allowing for the time that there
+  was to play what it skips, and roughly for its gaps.
+- An exact tie goes to the usual version, unless it's among quick calls and only another fits as fired,
+  or cues are missing and another skips fewer, or there was only time to play another.
 - A choice where nothing fired has no `version` line, unless an empty version was played. Its skipped
   cues are those of an understudy who was on.
 - A firing more than 5 s ahead of the server's clock is kept, and listed as unmatched.

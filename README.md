@@ -58,6 +58,11 @@ one comes first, and a version may be empty. Give an understudy's versions the s
 choice, and the forecast expects the later ones once it has seen one. Once their cues have shown that
 they're on, they take each later choice that offers them, unless its cues fit another version better.
 
+A choice goes to the version that matches most of the cues that fired there, counting any that came out
+of turn within six cues of their place. If the cues fit several equally, and nobody who's on is offered, it
+goes to the one whose plans are nearest, by adding up how far each gap was from its plan. So a cue that's
+far enough off can pass for another version's: with plans of 4 s and 4.8 s, one that's half a second late does.
+
 An `act NAME` line begins an act, and can't be inside a choice. Cues before the first are in no act.
 A *scene* is a run of cue lines with the same act and scene name.
 
@@ -251,7 +256,8 @@ Replies
 - That `REPORT NAME` gives that night's report, and what `NORMALS` and `NIGHTS` list.
 - That a whole run of corrected nights gives the same replies as one with right clocks, whenever the
   corrections are sent, and with reports that are sent again.
-- That a choice goes to the version that matches most of its cues, even if one is out of turn.
+- That a choice goes to the version that matches most of its cues, even if one is out of turn, and
+  failing that to the one whose plans are nearest.
 - That an understudy who's on is kept on, and that gaps alone don't put one on.
 - That firings with the same time are put in the sheet's order.
 - That the order of the desks on one GO makes no difference. NOTES.md has the cases where it can.

@@ -55,7 +55,11 @@ test "nor on one that comes after some strays" {
 
 test "nor do they by leaving a place free for a stray" {
   sheet = "T version=p A:9 A:45 C version=u A A:2 C:2 end F G H I version=p D E version=u D X end"
-  expect followed(sheet, "T A C:2 F G H I A:1 D") == "u u u p, then E"
+  night = "T A C:2 F G H I A:1 D"
+  expect followed(sheet.replace("A:45", "A:300"), night) == "u u u p, then E"
+
+  // The stray's own gaps count too, and here they're nearer the principal's.
+  expect followed(sheet, night) == "p p p p, then E"
 }
 
 test "nor does a cue that two understudies share" {
@@ -215,6 +219,11 @@ test "keeping an understudy on never makes a repeat or hides one" (seed: u32) {
   expect anchors.map(anchor => anchor.turn).is_sorted()
 }
 
+// Replaces each place by its steps from the top, which are the same in versions with the same cues.
+fn without_versions(sheet: Sheet, anchors: [Anchor]) -> List<Anchor> {
+  anchors.map(anchor => Anchor { ..anchor, place: Size(sheet.places[anchor.place].from_top.steps) })
+}
+
 test "if the versions only differ in their gaps, nobody is ever kept on" (seed: u32) {
   var rng = random.new(seed)
   sheet = draw_sheet(edit rng, has_own_cues: false)
@@ -222,7 +231,7 @@ test "if the versions only differ in their gaps, nobody is ever kept on" (seed: 
   candidates = candidates_in(sheet, night)
   tracked = track.follow(sheet, night, candidates)
   (anchors, kept, _) = keep_on(sheet, night, candidates, tracked)
-  expect anchors == tracked and kept.is_empty()
+  expect without_versions(sheet, anchors) == without_versions(sheet, tracked) and kept.is_empty()
 }
 
 // ## The version that matches most
@@ -321,6 +330,26 @@ fn distance_from_plans(sheet: Sheet, night: Performance, branch: Branch) -> Dura
   total
 }
 
+test "the gaps don't outweigh the cues, or favor a version for having fewer to measure" {
+  expect followed("A version=p B:300 C version=u B:10 end D", "A B C D") == "p p, then nothing"
+  expect followed("A version=p B:9 C version=u X B Y end D", "A B D") == "p, then nothing"
+  expect followed("A version=p X:0 B version=u B Y Z end D", "A B D:10.2") == "p, then nothing"
+  expect followed("A version=p B:300 C version=u B:120 X end D", "A B:150 D") == "u, then nothing"
+}
+
+test "with a report lost, a tie goes to the version that there was time to play" {
+  sheet = "A version=p B C:300 D:300 version=u B C D end"
+  expect followed(sheet, "A B D:20") == "u u, then nothing"
+  expect followed(sheet, "A B D:600") == "p p, then nothing"
+}
+
+test "the gap from a cue that came out of turn counts, even among strays from another choice" {
+  twins = "version=p B:300 version=u B:5 end C D E"
+  expect followed("T A {twins}", "T B:600 C D A E") == "u, then nothing"
+  expect followed("T version=p A version=u X end {twins}", "T B:600 C A D X E")
+    == "u p -, then nothing"
+}
+
 test "of versions with the same cues, the one whose plans are nearest is taken, or the first" (
   seed: u32,
 ) {
@@ -346,7 +375,8 @@ test "of versions with the same cues, the one whose plans are nearest is taken, 
 
   sheet = sheet_of(outline)
   night = night_of(cues.map(cue => "{cue}:{draw_length(edit rng)}").join(" "))
-  for choice, played in progress.played_versions(sheet, alignment.align(sheet, night)) {
+  aligned = alignment.align(sheet, night)
+  for choice, played in progress.played_versions(sheet, aligned) {
     expect (played is not none) == cues.any(cue => cue.contains("C{choice}."))
     version = played else continue
     totals = sheet.choices[choice].map(name => distance_from_plans(sheet, night, Branch {
@@ -358,6 +388,6 @@ test "of versions with the same cues, the one whose plans are nearest is taken, 
     expect totals[taken] == totals.min()
 
     // With a cue missing, a tie goes to a version that there was time to play.
-    if mishap != "lost" { expect totals.find(totals[taken]) == taken }
+    if review.skips(sheet, aligned).is_empty() { expect totals.find(totals[taken]) == taken }
   }
 }

@@ -121,7 +121,7 @@ pub fn measure(sheet: Sheet, performance: Performance, alignment: Alignment) -> 
   gaps
 }
 
-fn has_stop(performance: Performance, one: Moment, other: Moment) -> Bool {
+pub fn has_stop(performance: Performance, one: Moment, other: Moment) -> Bool {
   performance.was_stopped_between(min(one, other), max(one, other))
 }
 

@@ -1,8 +1,9 @@
 // Asks which versions of one choice fit the cues that fired there.
 //
 // The track only sees the cues that came in turn. So the firings are followed again through each
-// version in question, and the readings are compared by their cues alone.
+// version in question. The readings are compared by their cues, and the gaps only settle a tie.
 import ./alignment { max_steps_out_of_turn, Slot }
+import ./gaps
 import ./performance { Performance }
 import ./sheet { max_places_per_cue, Sheet, Word }
 import ./track { Anchor, anchors_fit, Candidate, candidates_fit }
@@ -23,13 +24,17 @@ pub data Choice {
 
 fn Choice.has(self, place: Size) -> Bool { @first <= place <= @last }
 
-fn Choice.has_in(self, version: Word, place: Size) -> Bool {
-  @has(place) and @places.get(version) is some(own) and own[0] <= place <= own[own.size - 1]
+// Returns an offer's places from `first` to `last`.
+fn places_between(offer: Candidate, first: Int, last: Int) -> [Size] {
+  rest = offer.places[offer.places.partition_point(place => place < first)..]
+  rest[..rest.partition_point(place => place <= last)]
 }
 
-fn Choice.has_place_for(self, offer: Candidate) -> Bool {
-  offer.places.get(offer.places.partition_point(place => place < @first)) is some(place)
-    and place <= @last
+fn Choice.places_for(self, offer: Candidate) -> [Size] { places_between(offer, @first, @last) }
+
+fn Choice.places_in(self, version: Word, offer: Candidate) -> [Size] {
+  own = @places[version]
+  places_between(offer, own[0], own[own.size - 1])
 }
 
 // A way through one version. Its anchors could take the place of the track's, from `start` up to
@@ -112,8 +117,8 @@ fn Hearing.version_of(self, anchors: [Anchor]) -> Word? {
   @version_at(try anchors.first_where(anchor => @choice.has(anchor.place))?.place)
 }
 
-// Returns a reading for each version that the cues fit best, with the likeliest first. There are
-// none if nothing tells.
+// Returns a reading for each version that the cues fit best, with the nearest plans first. There
+// are none if nothing tells.
 pub fn Hearing.best_readings(self) -> List<Reading> {
   proved require @is_sound()
 
@@ -144,10 +149,9 @@ pub fn Hearing.best_readings(self) -> List<Reading> {
   }
 
   best = readings.map(reading => reading.fit).max()
-  readings
-    .filter(reading => reading.fit == best)
-    .flat_map(reading => @with_twins(reading))
-    .sorted_by(reading => reading.version != played)
+  var tied = readings.filter(each => each.fit == best).flat_map(reading => @with_twins(reading))
+  if tied.size > 1 { tied.swap(0, @find_nearest(tied, played, offers)) }
+  tied
 }
 
 // Returns a way straight through one of the allowed versions, if the cues fit it as well as `best`.
@@ -180,7 +184,7 @@ fn Hearing.offers_here(self, end: Size) -> List<Candidate> {
   var offers = List<Candidate>(), strays = Map<(Size, Size), Int>()
   for offer in @offers_over(start - reach, end + reach) {
     if not movable.has(offer.firing) {
-      if not @choice.has_place_for(offer) or @on_track.has(offer.firing) { continue }
+      if @choice.places_for(offer).is_empty() or @on_track.has(offer.firing) { continue }
 
       // Between two anchors, a cue that chatters soon runs out of places.
       key = (@anchors.partition_point(anchor => anchor.turn < offer.turn), offer.places[0])
@@ -202,8 +206,8 @@ fn Hearing.contenders(self, played: Word?, offers: [Candidate]) -> Map<Word, Lis
   for index, offer in offers {
     is_stray = not @on_track.has(offer.firing)
     if not is_stray { tracked.push(index) }
-    for place in offer.places[offer.places.partition_point(place => place < @choice.first)..] {
-      version = @version_at(place) else break
+    for place in @choice.places_for(offer) {
+      version = @version_at(place) else panic("a place in a choice has no version")
       twins = @choice.twins_of[version]
       stand_in = if twins == played_twins { played } else { some(@choice.twins[twins][0]) }
       if version != stand_in { continue }
@@ -313,10 +317,9 @@ fn Hearing.offers_in_turn(
   var found = List<Candidate>()
   for offer in offers {
     if not first <= offer.turn < last { continue }
-    var places = offer.places.filter(place => @choice.has_in(version, place))
+    var places = copy @choice.places_in(version, offer)
     if not @on_track.has(offer.firing) {
-      if offer.places.any(place => @choice.has_in(played, place)) { continue }
-
+      if not @choice.places_in(played, offer).is_empty() { continue }
       nearby = alignment.nearby_slots(@sheet, @anchors, offer)
       places.retain(place => nearby.has(Slot { pass: @pass, place }))
     }
@@ -408,7 +411,7 @@ fn Hearing.fill(
   around = before + anchors + @anchors[end..].first_items(2 * reach)
   left = offers.filter(offer => not anchored.has(offer.firing))
   placed = @place_out_of_turn(around, left, slot => {
-    not @is_here(slot.pass, slot.place) or @choice.has_in(version, slot.place)
+    not @is_here(slot.pass, slot.place) or @version_at(slot.place) == version
   })
 
   taken = Set.of(placed.map(anchor => Slot { pass: anchor.pass, place: anchor.place }))
@@ -457,4 +460,87 @@ fn leaves_free(sheet: Sheet, anchors: [Anchor], slot: Slot) -> Bool {
       or (anchor.place != slot.place
         and not sheet.places[anchor.place].is_rival_of(sheet.places[slot.place]))
   })
+}
+
+// ## How well the gaps fit
+
+// The least wins, and a later field only settles a tie.
+data Misfit {
+  skips: List<(Size, Size)>,  // the turns on either side of each run of missing cues
+  off_plan: Duration,
+
+  // The rest go as they do for the track.
+  skip_cost: Int,
+  last_turn: Size,
+  is_reordered: Bool,
+  first_place: Size,
+}
+
+Misfit is Ordered
+
+// Returns the position of the reading whose plans are nearest. Versions that miss cues at different
+// points have different gaps, whose totals can't be compared, so there the track's way stands.
+fn Hearing.find_nearest(self, tied: [Reading], played: Word?, offers: [Candidate]) -> Size {
+  lead_in = @lead_in()
+  misfits = tied.map(reading => @misfit(reading, lead_in, offers))
+  likeliest = tied.find_where(reading => reading.version == played)
+    else misfits.find_min_by(misfit => (misfit.skip_cost, misfit))
+    else panic("there are no readings")
+  misfits.find_min_by(misfit => (misfit.skips != misfits[likeliest].skips, misfit))
+    else panic("there are no readings")
+}
+
+// The cue before the choice may have come out of turn itself. Returns the stray that takes the last
+// place between the choice and the anchor before it.
+fn Hearing.lead_in(self) -> Anchor? {
+  start = @start()
+  from = @anchor_at(start - 1).map(anchor => anchor.place + 1) else 0
+  strays = @offers_over(start - reach, @end() + reach).filter(offer => {
+    not places_between(offer, from, @choice.first - 1).is_empty()
+      and not @on_track.has(offer.firing)
+  })
+
+  @place_out_of_turn(@anchors, strays, slot => not @is_here(slot.pass, slot.place))
+    .filter(anchor => anchor.pass == @pass and from <= anchor.place < @choice.first)
+    .max_by(anchor => anchor.place)
+}
+
+// The gaps are taken between turns, so that the order of the desks on a GO has no say.
+fn Hearing.misfit(self, reading: Reading, lead_in: Anchor?, offers: [Candidate]) -> Misfit {
+  var matches = reading.anchors + reading.out_of_turn
+  if lead_in is some(anchor) { matches.push(anchor) }
+  way = @way_through(reading.end, matches)
+  firings = @performance.firings
+  var skips = List<(Size, Size)>(), off_plan = 0s
+  var skip_cost = if @pass == 0 { track.start_cost(@sheet.places[way[0].place]) } else { 0 }
+  for index in 1..way.size {
+    (from, to) = (way[index - 1], way[index])
+    (origin, target) = (@sheet.places[from.place], @sheet.places[to.place])
+    (start, end) = (firings[from.turn].at, firings[to.turn].at)
+    was_stopped = gaps.has_stop(@performance, start, end)
+      or gaps.has_stop(@performance, firings[from.firing].at, firings[to.firing].at)
+    if not target.follows.has(from.place) {
+      skips.push((from.turn, to.turn))
+      skip_cost += track.cost_to_skip(origin.distance_to(target), end - start, was_stopped)
+    } else if not was_stopped {
+      off_plan += (end - start - target.planned).abs()
+    }
+  }
+
+  last = reading.anchors.last()
+  is_as_fired = last is some(anchor) and offers.any(offer => {
+    offer.is_as_fired
+      and offer.firing == anchor.firing
+      and offer.turn == anchor.turn
+      and offer.places.has(anchor.place)
+  })
+
+  Misfit {
+    skips,
+    off_plan,
+    skip_cost,
+    last_turn: last?.turn else 0,
+    is_reordered: not is_as_fired,
+    first_place: @choice.places.get(reading.version)?.first() else @choice.last + 1,
+  }
 }

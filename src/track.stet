@@ -6,7 +6,7 @@
 part track_proofs
 
 import ./performance { Performance }
-import ./sheet { max_places_per_cue, Place, Sheet }
+import ./sheet { Distance, max_places_per_cue, Place, Sheet }
 
 const anchor_reward = 1_000
 const jump_cost = 1_500
@@ -126,7 +126,7 @@ fn goes_back(sheet: Sheet, from: Size, to: Size) -> Bool {
 
 fn cut_cost(skipped: Size) -> Int { min(skip_cost + cost_per_cut_cue * skipped, jump_cost) }
 
-fn start_cost(first: Place) -> Int {
+pub fn start_cost(first: Place) -> Int {
   if first.can_open_show() { 0 } else { cut_cost(Size(first.from_top.steps)) }
 }
 
@@ -143,16 +143,19 @@ fn move_cost(sheet: Sheet, from: Visit, to: Visit, is_expected: Bool = false) ->
   target = sheet.places[to.place]
   elapsed = to.at - from.at
 
-  // The timing only breaks ties, as between two versions that have the same cues.
+  // The timing only breaks ties, and roughly. `hearing` weighs it exactly for each version.
   if target.follows.has(from.place) {
     return if was_stopped { 0 } else { min((elapsed - target.planned).abs() / 1s, max_misfit_cost) }
   }
 
-  // If there was time to play the cues in between, their desk has probably just gone quiet. That
-  // has to be cheap, or one dead desk would leave the others' firings unmatched.
-  distance = origin.distance_to(target)
+  cost_to_skip(origin.distance_to(target), elapsed, was_stopped or is_expected)
+}
+
+// If there was time to play the cues in between, their desk has probably just gone quiet. That has
+// to be cheap, or one dead desk would leave the others' firings unmatched.
+pub fn cost_to_skip(distance: Distance, elapsed: Duration, is_excused: Bool) -> Int {
   skipped = Size(distance.steps - 1)
-  had_time = was_stopped or is_expected or elapsed * 2 >= distance.time
+  had_time = is_excused or elapsed * 2 >= distance.time
   if had_time { skip_cost + min(skipped, skip_cost) } else { cut_cost(skipped) }
 }
 
