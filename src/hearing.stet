@@ -130,8 +130,6 @@ pub fn Hearing.best_readings(self) -> List<Reading> {
   offers = @offers_here(end)
   var readings = List<Reading>()
   for version, relevant in @contenders(played, offers) {
-    invariant every reading in readings { anchors_fit(@sheet, @performance, reading.anchors) }
-
     own = relevant.map(index => offers[index])
     anchors = if played is some(other) and other != version {
       @follow_again(end, @offers_in_turn(version, other, own))

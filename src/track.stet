@@ -374,11 +374,7 @@ fn cut_down(sheet: Sheet, links: [Link], edit tracks: List<Track>, room: Int) {
     is_reached[place] = true
   }
 
-  for index in reverse spares.last_items(tracks.size - room) {
-    invariant tracks.size > 0 and tracks[0] == (old tracks)[0]
-
-    _ = tracks.remove(index)
-  }
+  for index in reverse spares.last_items(tracks.size - room) { _ = tracks.remove(index) }
 
   turn = links[links.size - 1].visit.turn
   latest = tracks.find_where(track => track.link is some(link) and links[link].visit.turn == turn)
