@@ -98,6 +98,11 @@ fn Hearing.turns_over(self, start: Int, end: Int) -> (Int, Int) {
 
 fn Hearing.offers_over(self, start: Int, end: Int) -> [Candidate] {
   (first, last) = @turns_over(start, end)
+  @offers_at(first, last)
+}
+
+// Returns the offers whose turns are from `first` up to `last`.
+fn Hearing.offers_at(self, first: Int, last: Int) -> [Candidate] {
   rest = @offers[@offers.partition_point(offer => offer.turn < first)..]
   rest[..rest.partition_point(offer => offer.turn < last)]
 }
@@ -148,7 +153,7 @@ pub fn Hearing.best_readings(self) -> List<Reading> {
 
   best = readings.map(reading => reading.fit).max()
   var tied = readings.filter(each => each.fit == best).flat_map(reading => @with_twins(reading))
-  if tied.size > 1 { tied.swap(0, @find_nearest(tied, played, offers)) }
+  if tied.size > 1 { tied.swap(0, @find_nearest(tied, played)) }
   tied
 }
 
@@ -196,7 +201,7 @@ fn Hearing.offers_here(self, end: Size) -> List<Candidate> {
   offers
 }
 
-// Returns the versions that have a place for any of the offers, each with the positions of those
+// Returns the versions that could fit as well as the track's, each with the positions of the offers
 // that concern it. The track's version stands for its twins, and the first of any others does.
 fn Hearing.contenders(self, played: Word?, offers: [Candidate]) -> Map<Word, List<Size>> {
   played_twins = played.map(version => @choice.twins_of[version])
@@ -213,6 +218,13 @@ fn Hearing.contenders(self, played: Word?, offers: [Candidate]) -> Map<Word, Lis
       if is_stray and strays.last() != index { strays.push(index) }
     }
   }
+
+  // With no stray to gain, a version can only fit as well if it has all of the track's firings.
+  concerns.retain((version, strays) => {
+    kept = tracked.filter(index => not @choice.places_in(version, offers[index]).is_empty())
+    not strays.is_empty()
+      or Set.of(kept.map(index => offers[index].firing)).size == @end() - @start()
+  })
 
   for _, edit strays in concerns { strays = (strays + tracked).sorted() }
   concerns
@@ -478,9 +490,9 @@ Misfit is Ordered
 
 // Returns the position of the reading whose plans are nearest. Versions that miss cues at different
 // points have different gaps, whose totals can't be compared, so there the track's way stands.
-fn Hearing.find_nearest(self, tied: [Reading], played: Word?, offers: [Candidate]) -> Size {
+fn Hearing.find_nearest(self, tied: [Reading], played: Word?) -> Size {
   lead_in = @lead_in()
-  misfits = tied.map(reading => @misfit(reading, lead_in, offers))
+  misfits = tied.map(reading => @misfit(reading, lead_in))
   likeliest = tied.find_where(reading => reading.version == played)
     else misfits.find_min_by(misfit => (misfit.skip_cost, misfit))
     else panic("there are no readings")
@@ -504,7 +516,7 @@ fn Hearing.lead_in(self) -> Anchor? {
 }
 
 // The gaps are taken between turns, so that the order of the desks on a GO has no say.
-fn Hearing.misfit(self, reading: Reading, lead_in: Anchor?, offers: [Candidate]) -> Misfit {
+fn Hearing.misfit(self, reading: Reading, lead_in: Anchor?) -> Misfit {
   var matches = reading.anchors + reading.out_of_turn
   if lead_in is some(anchor) { matches.push(anchor) }
   way = @way_through(reading.end, matches)
@@ -526,19 +538,18 @@ fn Hearing.misfit(self, reading: Reading, lead_in: Anchor?, offers: [Candidate])
   }
 
   last = reading.anchors.last()
-  is_as_fired = last is some(anchor) and offers.any(offer => {
-    offer.is_as_fired
-      and offer.firing == anchor.firing
-      and offer.turn == anchor.turn
-      and offer.places.has(anchor.place)
-  })
-
   Misfit {
     skips,
     off_plan,
     skip_cost,
     last_turn: last?.turn else 0,
-    is_reordered: not is_as_fired,
+    is_reordered: not (last is some(anchor) and @fits_as_fired(anchor)),
     first_place: @choice.places.get(reading.version)?.first() else @choice.last + 1,
   }
+}
+
+fn Hearing.fits_as_fired(self, anchor: Anchor) -> Bool {
+  @offers_at(anchor.turn, anchor.turn + 1).any(offer => {
+    offer.is_as_fired and offer.firing == anchor.firing and offer.places.has(anchor.place)
+  })
 }

@@ -126,6 +126,35 @@ fn run_understudy(port: net.Port) {
   if exec.stop(server, :term, 10s) is not :exited(0) { panic("the server didn't stop cleanly") }
 }
 
+// In every other choice, the second version has one more cue, which fires after the next choice's.
+// The versions of that one only differ in their plans.
+fn run_close_versions(port: net.Port) {
+  pairs = place_count / 5
+  lines = List.filled_by(pairs, pair => {
+    longer = "version plain\nD0 {pair} 2\nversion longer\nD0 {pair} 2\nD1 {pair} 2\nend"
+    "{longer}\nversion quick\nD2 {pair} 2\nversion slow\nD2 {pair} 2.5\nend"
+  })
+
+  io.save("show.cues", lines.join("\n"))
+  opened = Clock.now() - 24h
+
+  count = 6 * 3 * pairs
+  server = start_server(port)
+  _ = ask(port, "OPEN versions {opened}")
+  send_all(port, count, firing => {
+    desk = firing % 3
+    "D{desk} {firing / 3 % pairs} {opened + 10s * (firing / 3) + [0s, 3s, 2s][desk]}"
+  })
+
+  if ask(port, "FIRINGS").count(line => line.ends_with("(longer)") or line.ends_with("(quick)"))
+      != count {
+    panic("a choice went to the wrong version")
+  }
+
+  _ = ask(port, "CLOSE")
+  if exec.stop(server, :term, 10s) is not :exited(0) { panic("the server didn't stop cleanly") }
+}
+
 // Every four cues are an act and a scene, with long names. After five nights by the plan, the show
 // is played four times over, a tenth slower.
 fn run_slow_scenes(port: net.Port) {
@@ -264,6 +293,7 @@ fn main() {
   run_night(port, "one-call", place_count, place => "D{place % 4} {place}")
   run_night(port, "repetitive-calls", 10, place => "D{place % 2} {place % 50}")
   run_understudy(port)
+  run_close_versions(port)
   run_slow_scenes(port)
   run_wrong_clocks(port)
   run_stuck_cues(port)
