@@ -2,10 +2,7 @@
 
 ## Open questions
 
-- **What if a wrong clock gives a firing the very time that its cue had on the last closed night?** It's
-  taken for that report sent again, and a correction doesn't bring it back. The two can't be told
-  apart, so rule 6 outranks rule 13. It takes a clock that's out by just the time between the two shows,
-  such as a day. The alternative would count a report that really was sent again in both nights.
+None.
 
 ## Rules that must always hold
 
@@ -28,7 +25,8 @@
 11. A scene's pace never gets a cue listed that kept its usual distance from the cue before.
 12. A closed night's times never change.
 13. Apart from its `clock` lines, a corrected night reads and is learned from just as if the desk's clock
-    had been right.
+    had been right. Rule 6 outranks this: a firing that a wrong clock gives the very time that its cue had
+    on the last closed night is taken for that report sent again, and a correction doesn't bring it back.
 14. A correction changes no other desk's times, and no other night's.
 15. A cue that's fired again and again never keeps the server from following the show afterwards.
 16. Changing only the plans never loses a gap's timings, or gives them to another gap.
@@ -129,8 +127,8 @@ Timings
   another plan or version. If it's both moved and replanned, it has to be its cue's only use in both
   sheets. Lines with the same cue, version and plan go by their order. So in such an edit, a line that
   takes another use's plan can be taken for that use, moved.
-- A line that was cut gets its timings back if it comes back as it was. It never takes the place of a
-  line that stayed where it was, which is next to the same once-used cue on either side.
+- A line that was cut gets its timings back if it comes back as it was. But a line that stayed where it
+  was is never taken for it. That's one that still has the same once-used cue nearest before it, or after.
 - The forecast uses typical lengths, or the plan where there are none. It takes a show that's
   waiting or stopped to go on now, and an overdue cue to fire now.
 
@@ -182,6 +180,14 @@ Nights
 Limits
 - There's no sign-in. Whoever can reach the desks' address can report a cue, and whoever can reach the
   managers' can run any command. Both belong on the theatre's closed show network.
+- Three late cues in a scene can pass for a pace, and then the cues that were back on the beat are listed.
+- A desk has one correction for the whole night, so a clock that's put right partway can't be corrected.
+- If a version is empty, lost reports of another's cues read as that version, and the forecast then expects
+  it later on. A lost report of the show's last cue isn't listed as skipped.
+- A replanned cue is judged by its old timings until the newer nights outweigh them.
+- A report that first arrives after `CLOSE` is left out of its night.
+- A `scene` line in a choice's last version carries on past `end`, and one in an earlier version doesn't.
+- `NORMALS` doesn't say which version a gap comes from, so the cue after a choice can have two like lines.
 - Names are case-sensitive, and have 1 to 40 printable ASCII characters with no spaces.
 - A desk can't be called `act`, `scene`, `version` or `end` in the sheet.
 - A sheet has at most 1 MiB, 5,000 cues, 100 uses of one cue, and 250 bytes on a line.

@@ -67,8 +67,9 @@ An `act NAME` line begins an act, and can't be inside a choice. Cues before the 
 A *scene* is a run of cue lines with the same act and scene name.
 
 The sheet is read at startup. After an edit, the gaps that are still there keep what was learned.
-Changing only the plans never loses a timing. So if you correct the plans of a cue that's used more than
-once, close a night before you add, cut or move any lines. NOTES.md says how a line is known again.
+Changing only the plans never loses a timing. If you also add, cut or move lines, a cue that takes the
+plan of another of its uses can be mistaken for it, so close a night between the two edits. NOTES.md says
+how a line is known again.
 
 ## Desks
 
@@ -112,6 +113,10 @@ is now if it's left out.
 | `NORMALS` | Lists what has been learned about each gap. |
 | `NIGHTS` | Lists the nights. |
 | `FORGET NAME` | Takes a closed night, such as a rehearsal, out of the normals. Its report and its times stay. |
+
+Send `CLOSE` before the desks are reset. Cues that fire during a reset would read as the show going back
+to its top. If the reset can't wait, cover it with a stop first: send `STOP`, reset the desks, and then
+send `RESUME` and `CLOSE`.
 
 A report can also say `early`, and `held` for what looks like a stop that nobody announced. A firing
 is unmatched because it's `not_in_sheet`, `fired_again`, `out_of_place`, `during_stop`,
@@ -158,6 +163,8 @@ to it. Announced stops are taken out, and shown as `stopped`.
 | `ran LENGTH` | It has a matched firing. | Its earliest matched firing |
 | `skipped` | It has none. | `-` |
 
+An `expected` that adds up to less than nothing, because cues usually come out of turn, reads `0:00:00`.
+
 A closed night has nothing `running` or `due`. One that was closed by a build that didn't keep times
 gives `ERR no_times`.
 
@@ -174,7 +181,8 @@ second of one another, of cues that are called together.
 
 Matching
 - Each firing matches at most one place, and that place is for the cue that was fired. No two firings
-  share a place on one pass through the sheet, and no pass mixes the versions of a choice.
+  share a place on one pass through the sheet, and no pass mixes the versions of a choice. Where a firing
+  moves between versions that have the same cues, its cue is checked on every call.
 - The reasons `not_in_sheet`, `before_opening`, `clock_ahead` and `during_stop` are only given when
   they're true. A firing that any of them is true of never matches a place.
 - A night that goes straight through the sheet from its top has every firing at its own place, however
@@ -259,6 +267,7 @@ Replies
 - That a choice goes to the version that matches most of its cues, even if one is out of turn, and
   failing that to the one whose plans are nearest.
 - That an understudy who's on is kept on, and that gaps alone don't put one on.
+- That two firings in a row move the show, however many strays came before.
 - That firings with the same time are put in the sheet's order.
 - That the order of the desks on one GO makes no difference. NOTES.md has the cases where it can.
 - Guessing at stops that nobody announced. One of under a minute, or under a quarter of its gap, is
@@ -270,5 +279,6 @@ Replies
 - That acknowledged firings and corrections survive crashes, power failures and a bad disk.
 - The largest night, of 20,000 firings on a 5,000-cue sheet. A query takes under 0.1 s, or about
   1.5 s if every cue is used a hundred times. If all of those uses are in calls, it takes up to 6 s
-  and about 700 MB, and `CLOSE` takes twice as long. With thousands of optional cues in a row, a query
+  and about 700 MB, and `CLOSE` takes twice as long. If every choice has a hundred versions that share
+  cues, it takes 4 to 8 s. With thousands of optional cues in a row, a query
   takes up to 1.5 s, but minutes and gigabytes if the show also jumps over them thousands of times.

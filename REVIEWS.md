@@ -1,5 +1,7 @@
 # Reviews
 
+The four bugs here have since been fixed. The points for the owner stand as limits, and are in README.md or NOTES.md.
+
 ## 2027-01-09, of 6d00c56
 
 Everything here was tried on the built server. Times are seconds from the first cue.
