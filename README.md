@@ -61,7 +61,7 @@ they're on, they take each later choice that offers them, unless its cues fit an
 A choice goes to the version that matches most of the cues that fired there, counting any that came out
 of turn within six cues of their place. If the cues fit several equally, and nobody who's on is offered, it
 goes to the one whose plans are nearest, by adding up how far each gap was from its plan. So a cue that's
-far enough off can pass for another version's: with plans of 4 s and 4.8 s, one that's half a second late does.
+far enough off can pass for another version's. With plans of 4 s and 4.8 s, half a second late is enough.
 
 An `act NAME` line begins an act, and can't be inside a choice. Cues before the first are in no act.
 A *scene* is a run of cue lines with the same act and scene name.
@@ -280,5 +280,5 @@ Replies
 - The largest night, of 20,000 firings on a 5,000-cue sheet. A query takes under 0.1 s, or about
   1.5 s if every cue is used a hundred times. If all of those uses are in calls, it takes up to 6 s
   and about 700 MB, and `CLOSE` takes twice as long. If every choice has a hundred versions that share
-  cues, it takes 4 to 8 s. With thousands of optional cues in a row, a query
-  takes up to 1.5 s, but minutes and gigabytes if the show also jumps over them thousands of times.
+  cues, it takes 4 to 8 s. With thousands of optional cues in a row, a query takes up to 1.5 s, but
+  minutes and gigabytes if the show also jumps over them thousands of times.

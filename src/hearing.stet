@@ -12,7 +12,7 @@ import ./track { Anchor, anchors_fit, Candidate, candidates_fit }
 const reach = max_steps_out_of_turn + 1
 
 // A choice's position in `Sheet.choices`, and its places. A version with no cues isn't in `places`.
-// Twins are versions that have the same cues in the same order, and each version is its own.
+// `twins` groups the versions that have the same cues in the same order. A group may have just one.
 pub data Choice {
   number: Size,
   first: Size,
