@@ -135,6 +135,9 @@ pub fn Hearing.best_readings(self) -> List<Reading> {
   offers = @offers_here(end)
   var readings = List<Reading>()
   for version, relevant in @contenders(played, offers) {
+    // These steps only make the proof quicker.
+    invariant every reading in readings { anchors_fit(@sheet, @performance, reading.anchors) }
+
     own = relevant.map(index => offers[index])
     anchors = if played is some(other) and other != version {
       @follow_again(end, @offers_in_turn(version, other, own))
@@ -142,6 +145,7 @@ pub fn Hearing.best_readings(self) -> List<Reading> {
       copy tracked
     }
 
+    prove anchors_fit(@sheet, @performance, anchors)
     if @judge(version, end, anchors, own) is some(reading) { readings.push(reading) }
   }
 
@@ -152,7 +156,13 @@ pub fn Hearing.best_readings(self) -> List<Reading> {
   }
 
   best = readings.map(reading => reading.fit).max()
-  var tied = readings.filter(each => each.fit == best).flat_map(reading => @with_twins(reading))
+  var tied = List<Reading>()
+  for reading in readings {
+    invariant every each in tied { anchors_fit(@sheet, @performance, each.anchors) }
+
+    if reading.fit == best { tied.append(@with_twins(reading)) }
+  }
+
   if tied.size > 1 { tied.swap(0, @find_nearest(tied, played)) }
   tied
 }
