@@ -181,8 +181,7 @@ second of one another, of cues that are called together.
 
 Matching
 - Each firing matches at most one place, and that place is for the cue that was fired. No two firings
-  share a place on one pass through the sheet, and no pass mixes the versions of a choice. Where a firing
-  moves between versions that have the same cues, its cue is checked on every call.
+  share a place on one pass through the sheet, and no pass mixes the versions of a choice.
 - The reasons `not_in_sheet`, `before_opening`, `clock_ahead` and `during_stop` are only given when
   they're true. A firing that any of them is true of never matches a place.
 - A night that goes straight through the sheet from its top has every firing at its own place, however

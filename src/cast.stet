@@ -5,7 +5,8 @@
 // choices in the order that they were played, counts the other cues too, and gives ties to whoever
 // is on.
 import ./alignment
-import ./hearing { Choice, Hearing, Reading }
+import ./choice { Choice }
+import ./hearing { Hearing, Reading }
 import ./performance { Performance }
 import ./sheet { Sheet, Word }
 import ./track { Anchor, anchors_fit, Candidate, candidates_fit }
@@ -34,7 +35,7 @@ pub fn keep_on(
   }
 
   var anchors = copy tracked, kept = Versions(), off_track = Versions()
-  choices = choices_of(sheet)
+  choices = Choice.all_in(sheet)
   if choices.is_empty() { return (anchors, kept, off_track) }
 
   offers = candidates.sorted_by(candidate => candidate.turn)
@@ -109,31 +110,6 @@ fn is_shown(hearing: Hearing, best: Reading, usual: Word) -> Bool {
   best.version != usual
     and hearing.reread(best, version => version == usual) is none
     and hearing.reread(best, version => version != usual and version != best.version) is none
-}
-
-fn choices_of(sheet: Sheet) -> List<Choice> {
-  var choices = List<Choice>()
-  for index, place in sheet.places {
-    branch = place.branch else continue
-    if choices.last()?.number != branch.choice {
-      choices.push(Choice { number: branch.choice, first: index, last: index })
-    }
-
-    edit choice = choices[choices.size - 1]
-    choice.last = index
-    choice.places.get_or_insert(branch.version, []).push(index)
-  }
-
-  for edit choice in choices {
-    choice.twins = choice.places.keys()
-      .group_by(version => choice.places[version].map(place => sheet.places[place].cue))
-      .values()
-    for index, twins in choice.twins {
-      for version in twins { choice.twins_of[version] = index }
-    }
-  }
-
-  choices
 }
 
 // Returns the choices that the track plays, those that a firing out of turn could be in, and those

@@ -3,6 +3,7 @@
 // The track only sees the cues that came in turn. So the firings are followed again through each
 // version in question. The readings are compared by their cues, and the gaps only settle a tie.
 import ./alignment { max_steps_out_of_turn, Slot }
+import ./choice { Choice }
 import ./gaps
 import ./performance { Performance }
 import ./sheet { max_places_per_cue, Sheet, Word }
@@ -10,32 +11,6 @@ import ./track { Anchor, anchors_fit, Candidate, candidates_fit }
 
 // How many anchors from a choice a firing may be, and still have a place in it.
 const reach = max_steps_out_of_turn + 1
-
-// A choice's position in `Sheet.choices`, and its places. A version with no cues isn't in `places`.
-// `twins` groups the versions that have the same cues in the same order. A group may have just one.
-pub data Choice {
-  number: Size,
-  first: Size,
-  last: Size,
-  places: Map<Word, List<Size>> = Map(),
-  twins: List<List<Word>> = [],
-  twins_of: Map<Word, Size> = Map(),  // each version's position in `twins`
-}
-
-fn Choice.has(self, place: Size) -> Bool { @first <= place <= @last }
-
-// Returns an offer's places from `first` to `last`.
-fn places_between(offer: Candidate, first: Int, last: Int) -> [Size] {
-  rest = offer.places[offer.places.partition_point(place => place < first)..]
-  rest[..rest.partition_point(place => place <= last)]
-}
-
-fn Choice.places_for(self, offer: Candidate) -> [Size] { places_between(offer, @first, @last) }
-
-fn Choice.places_in(self, version: Word, offer: Candidate) -> [Size] {
-  own = @places[version]
-  places_between(offer, own[0], own[own.size - 1])
-}
 
 // A way through one version. Its anchors could take the place of the track's, from `start` up to
 // `end`, and the firings in `out_of_turn` would then take places that are left in it.
@@ -72,7 +47,9 @@ pub data Hearing {
 }
 
 pub spec fn Hearing.is_sound(self) -> Bool {
-  candidates_fit(@sheet, @performance, @offers) and anchors_fit(@sheet, @performance, @anchors)
+  candidates_fit(@sheet, @performance, @offers)
+    and anchors_fit(@sheet, @performance, @anchors)
+    and @choice.has_true_twins(@sheet)
 }
 
 // Counts the anchors that come before a place on some pass.
@@ -242,30 +219,31 @@ fn Hearing.contenders(self, played: Word?, offers: [Candidate]) -> Map<Word, Lis
 
 // Twins are read alike, so that the cues never fit one better than another.
 fn Hearing.with_twins(self, reading: Reading) -> List<Reading> {
-  proved require anchors_fit(@sheet, @performance, reading.anchors)
+  proved require @is_sound() and anchors_fit(@sheet, @performance, reading.anchors)
 
   claim every twin in result { anchors_fit(@sheet, @performance, twin.anchors) }
 
   twins = @choice.twins_of.get(reading.version) else return [reading]
+  own = @choice.places[reading.version]
   @choice.twins[twins].map(version => {
-    shift = @choice.places[version][0] - @choice.places[reading.version][0]
-    anchors = reading.anchors.map(anchor => @shifted(anchor, shift))
-    out_of_turn = reading.out_of_turn.map(anchor => @shifted(anchor, shift))
+    theirs = @choice.places[version]
     Reading {
       version,
       start: reading.start,
       end: reading.end,
-      anchors,
-      out_of_turn,
+      anchors: moved(reading.anchors, own, theirs),
+      out_of_turn: moved(reading.out_of_turn, own, theirs),
       fit: reading.fit,
     }
   })
 }
 
-fn Hearing.shifted(self, anchor: Anchor, shift: Int) -> Anchor {
-  place = Size(anchor.place + shift)
-  if @sheet.places[place].cue != @sheet.places[anchor.place].cue { panic("twins differ") }
-  Anchor { ..anchor, place }
+// Moves each anchor from one version's places to the same step of its twin's. Any other stays.
+fn moved(anchors: [Anchor], own: [Size], theirs: [Size]) -> List<Anchor> {
+  anchors.map(anchor => {
+    step = anchor.place - own[0]
+    if own.get(step) == anchor.place { Anchor { ..anchor, place: theirs[step] } } else { anchor }
+  })
 }
 
 // ## Where else the firings could be
@@ -516,8 +494,7 @@ fn Hearing.lead_in(self) -> Anchor? {
   start = @start()
   from = @anchor_at(start - 1).map(anchor => anchor.place + 1) else 0
   strays = @offers_over(start - reach, @end() + reach).filter(offer => {
-    not places_between(offer, from, @choice.first - 1).is_empty()
-      and not @on_track.has(offer.firing)
+    not offer.places_between(from, @choice.first - 1).is_empty() and not @on_track.has(offer.firing)
   })
 
   @place_out_of_turn(@anchors, strays, slot => not @is_here(slot.pass, slot.place))

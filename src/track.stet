@@ -36,6 +36,12 @@ pub data Candidate {
   is_expected: Bool = false,
 }
 
+// Returns its places from `first` to `last`.
+pub fn Candidate.places_between(self, first: Int, last: Int) -> [Size] {
+  rest = @places[@places.partition_point(place => place < first)..]
+  rest[..rest.partition_point(place => place <= last)]
+}
+
 // The firing is part of the show, and the place is for its cue.
 pub spec fn fits(sheet: Sheet, performance: Performance, firing: Int, place: Int) -> Bool {
   0 <= firing < performance.firings.size
