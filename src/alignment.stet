@@ -6,14 +6,9 @@
 import ./calls
 import ./cast
 import ./performance { Firing, Performance }
+import ./placing { Slot }
 import ./sheet { Cue, Sheet, Word }
 import ./track { Anchor, Candidate }
-
-// How many cues away from the track a firing may be, and still count as out of turn.
-pub const max_steps_out_of_turn = 6
-
-// A place, on one pass through the sheet. A new pass begins each time that the show goes back.
-pub data Slot { pass: Size, place: Size }
 
 pub type Reason =
   | not_in_sheet
@@ -381,8 +376,15 @@ fn Alignment.put(edit self, sheet: Sheet, firing: Size, turn: Size, slot: Slot) 
   }
 }
 
-fn Alignment.is_free(self, sheet: Sheet, slot: Slot) -> Bool {
-  if @taken.has(slot) { return false }
+spec fn Alignment.is_free(self, sheet: Sheet, slot: Slot) -> Bool {
+  not @taken.has(slot)
+    and if sheet.places.get(slot.place)?.branch is some(branch) {
+      (@versions.get((slot.pass, branch.choice)) else branch.version) == branch.version
+    }
+}
+
+// The slot isn't in a choice that has gone to another version.
+fn Alignment.allows(self, sheet: Sheet, slot: Slot) -> Bool {
   branch = sheet.places[slot.place].branch else return true
   played = @versions.get((slot.pass, branch.choice)) else return true
   played == branch.version
@@ -399,30 +401,9 @@ fn Alignment.place_out_of_turn(edit self, sheet: Sheet, candidate: Candidate) {
       })
   }
 
-  slots = nearby_slots(sheet, @anchors, candidate)
-  if slots.first_where(slot => @is_free(sheet, slot)) is some(slot) {
-    @put(sheet, candidate.firing, candidate.turn, slot)
-  } else if slots.any(slot => @taken.has(slot)) {
-    @verdicts[candidate.firing] = :unmatched(:fired_again)
+  match placing.find_slot(sheet, @anchors, @taken, candidate, slot => @allows(sheet, slot)) {
+    :free(slot) => @put(sheet, candidate.firing, candidate.turn, slot)
+    :taken => @verdicts[candidate.firing] = :unmatched(:fired_again)
+    :nowhere => {}
   }
-}
-
-// Returns the slots for a firing's cue that are near the anchors on either side of it, nearest
-// first.
-pub fn nearby_slots(sheet: Sheet, anchors: [Anchor], candidate: Candidate) -> List<Slot> {
-  claim every slot in result { candidate.places.has(slot.place) }
-
-  next = anchors.partition_point(anchor => anchor.turn < candidate.turn)
-  var nearby = List<(Int, Slot)>()
-  for anchor in anchors[max(next - 1, 0)..].first_items(if next == 0 { 1 } else { 2 }) {
-    for place in candidate.places {
-      (first, last) = (min(place, anchor.place), max(place, anchor.place))
-      distance = sheet.places[first].distance_to(sheet.places[last]).steps.abs()
-      if distance <= max_steps_out_of_turn {
-        nearby.push((distance, Slot { pass: anchor.pass, place }))
-      }
-    }
-  }
-
-  nearby.sorted_by(((distance, _)) => distance).map(((_, slot)) => slot)
 }

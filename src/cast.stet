@@ -4,10 +4,10 @@
 // The track settles each choice by itself, and by the cues that came in turn. This goes through its
 // choices in the order that they were played, counts the other cues too, and gives ties to whoever
 // is on.
-import ./alignment
 import ./choice { Choice }
 import ./hearing { Hearing, Reading }
 import ./performance { Performance }
+import ./placing { Slot }
 import ./sheet { Sheet, Word }
 import ./track { Anchor, anchors_fit, Candidate, candidates_fit }
 
@@ -136,11 +136,9 @@ fn passages_of(
   }
 
   on_track = Set.of(anchors.map(anchor => anchor.firing))
-  var slots = Set<alignment.Slot>()
+  var slots = Set<Slot>()
   for offer in offers {
-    if not on_track.has(offer.firing) {
-      slots.extend(alignment.nearby_slots(sheet, anchors, offer))
-    }
+    if not on_track.has(offer.firing) { slots.extend(placing.nearby_slots(sheet, anchors, offer)) }
   }
 
   for slot in slots {

@@ -4,6 +4,7 @@ import ./progress
 import ./review
 import ./samples { candidates_in, night_of, second, sheet_of }
 import ./sheet { Branch }
+import ./alignment
 
 // Every sheet here begins with this, so a night that begins with U has the understudy on.
 const opening = "version=p P version=u U end T"

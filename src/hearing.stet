@@ -2,10 +2,10 @@
 //
 // The track only sees the cues that came in turn. So the firings are followed again through each
 // version in question. The readings are compared by their cues, and the gaps only settle a tie.
-import ./alignment { max_steps_out_of_turn, Slot }
 import ./choice { Choice }
 import ./gaps
 import ./performance { Performance }
+import ./placing { max_steps_out_of_turn, Slot }
 import ./sheet { max_places_per_cue, Sheet, Word }
 import ./track { Anchor, anchors_fit, Candidate, candidates_fit }
 
@@ -52,14 +52,9 @@ pub spec fn Hearing.is_sound(self) -> Bool {
     and @choice.has_true_twins(@sheet)
 }
 
-// Counts the anchors that come before a place on some pass.
-fn count_before(anchors: [Anchor], pass: Size, place: Int) -> Size {
-  anchors.partition_point(anchor => (anchor.pass, Int(anchor.place)) < (pass, place))
-}
-
 // The track's anchors in the choice run from `start` up to `end`.
-fn Hearing.start(self) -> Size { count_before(@anchors, @pass, @choice.first) }
-fn Hearing.end(self) -> Size { count_before(@anchors, @pass, @choice.last + 1) }
+fn Hearing.start(self) -> Size { track.count_before(@anchors, @pass, @choice.first) }
+fn Hearing.end(self) -> Size { track.count_before(@anchors, @pass, @choice.last + 1) }
 
 // Returns none for an anchor on another pass.
 fn Hearing.anchor_at(self, index: Int) -> Anchor? {
@@ -318,7 +313,7 @@ fn Hearing.offers_in_turn(
     var places = copy @choice.places_in(version, offer)
     if not @on_track.has(offer.firing) {
       if not @choice.places_in(played, offer).is_empty() { continue }
-      nearby = alignment.nearby_slots(@sheet, @anchors, offer)
+      nearby = placing.nearby_slots(@sheet, @anchors, offer)
       places.retain(place => nearby.has(Slot { pass: @pass, place }))
     }
 
@@ -408,14 +403,14 @@ fn Hearing.fill(
   before = @anchors[..@start()].last_items(2 * reach)
   around = before + anchors + @anchors[end..].first_items(2 * reach)
   left = offers.filter(offer => not anchored.has(offer.firing))
-  placed = @place_out_of_turn(around, left, slot => {
+  placed = placing.try_out(@sheet, around, left, slot => {
     not @is_here(slot.pass, slot.place) or @version_at(slot.place) == version
   })
 
   taken = Set.of(placed.map(anchor => Slot { pass: anchor.pass, place: anchor.place }))
   strays = offers.filter(offer => not @on_track.has(offer.firing))
-  anyway = @place_out_of_turn(around, strays, slot => {
-    is_passed = count_before(around, slot.pass, slot.place) < around.size
+  anyway = placing.try_out(@sheet, around, strays, slot => {
+    is_passed = track.count_before(around, slot.pass, slot.place) < around.size
     not @is_here(slot.pass, slot.place) and (is_passed or taken.has(slot))
   })
 
@@ -423,42 +418,6 @@ fn Hearing.fill(
 }
 
 fn Hearing.is_here(self, pass: Size, place: Size) -> Bool { pass == @pass and @choice.has(place) }
-
-// Gives each firing the nearest open slot that a track leaves free, as the alignment will.
-fn Hearing.place_out_of_turn(
-  self,
-  anchors: [Anchor],
-  offers: [Candidate],
-  is_open: fn(Slot) -> Bool,
-) -> List<Anchor> {
-  var placed = List<Anchor>(), firings = Set<Size>(), taken = Set<Slot>()
-  for offer in offers {
-    if firings.has(offer.firing) { continue }
-    slot = alignment.nearby_slots(@sheet, anchors, offer).first_where(
-      slot => is_open(slot) and not taken.has(slot) and leaves_free(@sheet, anchors, slot)
-    ) else continue
-    firings.add(offer.firing)
-    taken.add(slot)
-    placed.push(Anchor {
-      firing: offer.firing,
-      turn: offer.turn,
-      place: slot.place,
-      pass: slot.pass,
-    })
-  }
-
-  placed
-}
-
-// No anchor is at the slot, or in another version of its choice.
-fn leaves_free(sheet: Sheet, anchors: [Anchor], slot: Slot) -> Bool {
-  next = count_before(anchors, slot.pass, slot.place)
-  anchors[max(next - 1, 0)..].first_items(2).all(anchor => {
-    anchor.pass != slot.pass
-      or (anchor.place != slot.place
-        and not sheet.places[anchor.place].is_rival_of(sheet.places[slot.place]))
-  })
-}
 
 // ## How well the gaps fit
 
@@ -497,7 +456,8 @@ fn Hearing.lead_in(self) -> Anchor? {
     not offer.places_between(from, @choice.first - 1).is_empty() and not @on_track.has(offer.firing)
   })
 
-  @place_out_of_turn(@anchors, strays, slot => not @is_here(slot.pass, slot.place))
+  placing
+    .try_out(@sheet, @anchors, strays, slot => not @is_here(slot.pass, slot.place))
     .filter(anchor => anchor.pass == @pass and from <= anchor.place < @choice.first)
     .max_by(anchor => anchor.place)
 }

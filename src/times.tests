@@ -1,7 +1,7 @@
 import random
 import zone
-import ./alignment { Slot }
 import ./normal { Normal }
+import ./placing { Slot }
 import ./samples { night_of, second, sheet_of }
 import ./span
 import ./views { Theatre }

@@ -63,6 +63,11 @@ pub spec fn candidates_fit(
 // `pass` counts the times that the show had gone back before this firing.
 pub data Anchor { firing: Size, turn: Size, place: Size, pass: Size }
 
+// Counts the anchors that come before a place on some pass.
+pub fn count_before(anchors: [Anchor], pass: Size, place: Int) -> Size {
+  anchors.partition_point(anchor => (anchor.pass, Int(anchor.place)) < (pass, place))
+}
+
 pub spec fn anchors_fit(sheet: Sheet, performance: Performance, anchors: [Anchor]) -> Bool {
   every anchor in anchors { fits(sheet, performance, anchor.firing, anchor.place) }
 }

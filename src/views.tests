@@ -1,6 +1,7 @@
 import random
 import ./history { History }
 import ./performance { Stop }
+import ./placing { Slot }
 import ./samples { draw_route, night_of, second, sheet_of, steady_as_planned }
 import ./sheet_file
 
@@ -253,7 +254,7 @@ test "quick calls that share cues are read as they fired, if that's how the shee
   expect theatre.report("friday", night, Normals(), [])[1..]
     == ["firings 14, with 0 unmatched and 0 out of step", "reached LX 4"]
   expect alignment.align(sheet, night).verdicts
-    == List.filled_by(14, place => alignment.Verdict.matched(alignment.Slot { pass: 0, place }))
+    == List.filled_by(14, place => alignment.Verdict.matched(Slot { pass: 0, place }))
 }
 
 // Every call has up to four of the same five cues, and may have one twice.
