@@ -108,20 +108,26 @@ pub fn measure(sheet: Sheet, performance: Performance, alignment: Alignment) -> 
 
     from = matches[index - 1]
     to = matches[index]
-    start = performance.firings[from.firing].at
-    end = performance.firings[to.firing].at
-    first_turn = performance.firings[alignment.turns[from.firing]].at
-    last_turn = performance.firings[alignment.turns[to.firing]].at
-    was_stopped = has_stop(performance, start, end) or has_stop(performance, first_turn, last_turn)
-    if to.comes_right_after(from, sheet) and not was_stopped {
-      gaps.push(Gap { from, to, length: end - start, in_order: last_turn - first_turn })
+    turns = (alignment.turns[from.firing], alignment.turns[to.firing])
+    if to.comes_right_after(from, sheet)
+        and not has_stop(performance, (from.firing, to.firing), turns) {
+      length = performance.firings[to.firing].at - performance.firings[from.firing].at
+      in_order = performance.firings[turns.1].at - performance.firings[turns.0].at
+      gaps.push(Gap { from, to, length, in_order })
     }
   }
 
   gaps
 }
 
-pub fn has_stop(performance: Performance, one: Moment, other: Moment) -> Bool {
+// Whether a gap has a stop in it, between its own two firings or between those whose turns they
+// took.
+pub fn has_stop(performance: Performance, firings: (Size, Size), turns: (Size, Size)) -> Bool {
+  stopped_between(performance, firings) or stopped_between(performance, turns)
+}
+
+fn stopped_between(performance: Performance, firings: (Size, Size)) -> Bool {
+  (one, other) = (performance.firings[firings.0].at, performance.firings[firings.1].at)
   performance.was_stopped_between(min(one, other), max(one, other))
 }
 

@@ -473,14 +473,13 @@ fn Hearing.misfit(self, reading: Reading, lead_in: Anchor?) -> Misfit {
   for index in 1..way.size {
     (from, to) = (way[index - 1], way[index])
     (origin, target) = (@sheet.places[from.place], @sheet.places[to.place])
-    (start, end) = (firings[from.turn].at, firings[to.turn].at)
-    was_stopped = gaps.has_stop(@performance, start, end)
-      or gaps.has_stop(@performance, firings[from.firing].at, firings[to.firing].at)
+    elapsed = firings[to.turn].at - firings[from.turn].at
+    was_stopped = gaps.has_stop(@performance, (from.firing, to.firing), (from.turn, to.turn))
     if not target.follows.has(from.place) {
       skips.push((from.turn, to.turn))
-      skip_cost += track.cost_to_skip(origin.distance_to(target), end - start, was_stopped)
+      skip_cost += track.cost_to_skip(origin.distance_to(target), elapsed, was_stopped)
     } else if not was_stopped {
-      off_plan += (end - start - target.planned).abs()
+      off_plan += (elapsed - target.planned).abs()
     }
   }
 
