@@ -209,9 +209,9 @@ pub fn align(sheet: Sheet, performance: Performance) -> Alignment {
   }
 
   alternatives = calls.put_in_order(sheet, performance, edit candidates)
-  offers = candidates + alternatives
-  (anchors, kept, off_track) =
-    cast.keep_on(sheet, performance, offers, track.follow(sheet, performance, offers))
+  with_alternatives = candidates + alternatives
+  tracked = track.follow(sheet, performance, with_alternatives)
+  (anchors, kept, off_track) = cast.keep_on(sheet, performance, with_alternatives, tracked)
   var alignment = Alignment.along(sheet, verdicts, anchors)
   alignment.reserve(sheet, kept)
   alignment.reserve(sheet, off_track)

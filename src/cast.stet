@@ -38,16 +38,16 @@ pub fn keep_on(
   choices = Choice.all_in(sheet)
   if choices.is_empty() { return (anchors, kept, off_track) }
 
-  offers = candidates.sorted_by(candidate => candidate.turn)
+  by_turn = candidates.sorted_by(candidate => candidate.turn)
   var on_track = Set.of(anchors.map(anchor => anchor.firing))
   var cast = List<Word>()  // those who are on, with the last to be seen at the end
-  var passages = Heap.of(passages_of(sheet, choices, offers, anchors), (one, other) => one < other)
+  var passages = Heap.of(passages_of(sheet, choices, by_turn, anchors), (one, other) => one < other)
   while passages.pop((one, other) => one < other) is some((pass, index)) {
     invariant anchors_fit(sheet, performance, anchors)
 
     if passages.peek() == (pass, index) { continue }
     choice = choices[index]
-    hearing = Hearing { sheet, performance, offers, anchors, on_track, pass, choice }
+    hearing = Hearing { sheet, performance, candidates: by_turn, anchors, on_track, pass, choice }
     (understudy, found) = decide(hearing, edit cast)
     if understudy is some(name) { kept[(pass, choice.number)] = name }
     reading = found else continue
@@ -117,7 +117,7 @@ fn is_shown(hearing: Hearing, best: Reading, usual: Word) -> Bool {
 fn passages_of(
   sheet: Sheet,
   choices: [Choice],
-  offers: [Candidate],
+  candidates: [Candidate],
   anchors: [Anchor],
 ) -> List<Passage> {
   latest = anchors.last() else return []
@@ -137,8 +137,10 @@ fn passages_of(
 
   on_track = Set.of(anchors.map(anchor => anchor.firing))
   var slots = Set<Slot>()
-  for offer in offers {
-    if not on_track.has(offer.firing) { slots.extend(placing.nearby_slots(sheet, anchors, offer)) }
+  for candidate in candidates {
+    if not on_track.has(candidate.firing) {
+      slots.extend(placing.nearby_slots(sheet, anchors, candidate))
+    }
   }
 
   for slot in slots {

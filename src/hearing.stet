@@ -34,12 +34,12 @@ pub data Fit {
 
 pub Fit is Ordered
 
-// One pass through one choice. `offers` has all of the night's candidates, by turn, and `on_track`
-// has the firings of `anchors`.
+// One pass through one choice. `candidates` has all of the night's, by turn. `on_track` has the
+// firings of `anchors`, and any other firing is a stray.
 pub data Hearing {
   sheet: read Sheet,
   performance: read Performance,
-  offers: [Candidate],
+  candidates: [Candidate],
   anchors: [Anchor],
   on_track: read Set<Size>,
   pass: Size,
@@ -47,7 +47,7 @@ pub data Hearing {
 }
 
 pub spec fn Hearing.is_sound(self) -> Bool {
-  candidates_fit(@sheet, @performance, @offers)
+  candidates_fit(@sheet, @performance, @candidates)
     and anchors_fit(@sheet, @performance, @anchors)
     and @choice.has_true_twins(@sheet)
 }
@@ -68,15 +68,17 @@ fn Hearing.turns_over(self, start: Int, end: Int) -> (Int, Int) {
   (first, @anchors.get(end)?.turn else @performance.firings.size)
 }
 
-fn Hearing.offers_over(self, start: Int, end: Int) -> [Candidate] {
-  (first, last) = @turns_over(start, end)
-  @offers_at(first, last)
+// Returns the candidates whose turns are from `first` up to `end`.
+fn Hearing.candidates_at(self, first: Int, end: Int) -> [Candidate] {
+  rest = @candidates[@candidates.partition_point(candidate => candidate.turn < first)..]
+  rest[..rest.partition_point(candidate => candidate.turn < end)]
 }
 
-// Returns the offers whose turns are from `first` up to `last`.
-fn Hearing.offers_at(self, first: Int, last: Int) -> [Candidate] {
-  rest = @offers[@offers.partition_point(offer => offer.turn < first)..]
-  rest[..rest.partition_point(offer => offer.turn < last)]
+// Returns the candidates that fired near enough to the track, from the choice up to `end`, to have
+// a place there.
+fn Hearing.within_reach(self, end: Size) -> [Candidate] {
+  (first, last) = @turns_over(@start() - reach, end + reach)
+  @candidates_at(first, last)
 }
 
 // Returns none for a place outside the choice.
@@ -104,15 +106,15 @@ pub fn Hearing.best_readings(self) -> List<Reading> {
   end = @end()
   tracked = @anchors[@start()..end]
   played = @version_of(tracked)
-  offers = @offers_here(end)
+  evidence = @evidence(end)
   var readings = List<Reading>()
-  for version, relevant in @contenders(played, offers) {
+  for version, relevant in @contenders(played, evidence) {
     // These steps only make the proof quicker.
     invariant every reading in readings { anchors_fit(@sheet, @performance, reading.anchors) }
 
-    own = relevant.map(index => offers[index])
+    own = relevant.map(index => evidence[index])
     anchors = if played is some(other) and other != version {
-      @follow_again(end, @offers_in_turn(version, other, own))
+      @follow_again(end, @narrowed_to(version, other, own))
     } else {
       copy tracked
     }
@@ -146,52 +148,52 @@ pub fn Hearing.reread(self, best: Reading, is_allowed: fn(Word) -> Bool) -> Read
 
   claim if result is some(reading) { anchors_fit(@sheet, @performance, reading.anchors) }
 
-  (end, straight) = try @straight_offers(is_allowed)
+  (end, straight) = try @straight_way(is_allowed)
   anchors = @follow_again(end, straight)
   version = try (@version_of(anchors) else @version_without_cues(is_allowed))
-  offers = @offers_here(end)
-  reading = try @judge(version, end, anchors, offers)
-  rival = @judge(best.version, end, best.anchors + @anchors[best.end..end], offers)
+  evidence = @evidence(end)
+  reading = try @judge(version, end, anchors, evidence)
+  rival = @judge(best.version, end, best.anchors + @anchors[best.end..end], evidence)
   if rival is some(other) and other.fit > reading.fit { none } else { reading }
 }
 
 // ## Which versions are in question
 
-// Returns the offers of the track's firings from the choice up to `end`, and those of the strays
-// that have a place in it. A stray is any firing that's off the track.
-fn Hearing.offers_here(self, end: Size) -> List<Candidate> {
+// Returns the candidates that the choice is judged by. They're those of the track's firings from
+// the choice up to `end`, and those of the strays that have a place in it.
+fn Hearing.evidence(self, end: Size) -> List<Candidate> {
   proved require @is_sound()
 
   claim candidates_fit(@sheet, @performance, result)
 
-  start = @start()
-  movable = Set.of(@anchors[start..end].map(anchor => anchor.firing))
-  var offers = List<Candidate>(), strays = Map<(Size, Size), Int>()
-  for offer in @offers_over(start - reach, end + reach) {
-    if not movable.has(offer.firing) {
-      if @choice.places_for(offer).is_empty() or @on_track.has(offer.firing) { continue }
+  movable = Set.of(@anchors[@start()..end].map(anchor => anchor.firing))
+  var candidates = List<Candidate>(), strays = Map<(Size, Size), Int>()
+  for candidate in @within_reach(end) {
+    if not movable.has(candidate.firing) {
+      if @choice.places_for(candidate).is_empty() or @on_track.has(candidate.firing) { continue }
 
       // Between two anchors, a cue that chatters soon runs out of places.
-      key = (@anchors.partition_point(anchor => anchor.turn < offer.turn), offer.places[0])
+      key = (@anchors.partition_point(anchor => anchor.turn < candidate.turn), candidate.places[0])
       strays.increment(key)
       if strays[key] > max_places_per_cue { continue }
     }
 
-    offers.push(offer)
+    candidates.push(candidate)
   }
 
-  offers
+  candidates
 }
 
-// Returns the versions that could fit as well as the track's, each with the positions of the offers
-// that concern it. The track's version stands for its twins, and the first of any others does.
-fn Hearing.contenders(self, played: Word?, offers: [Candidate]) -> Map<Word, List<Size>> {
+// Returns the versions that could fit as well as the track's, each with the positions of the
+// candidates that concern it. The track's version stands for its twins, and the first of any others
+// does.
+fn Hearing.contenders(self, played: Word?, candidates: [Candidate]) -> Map<Word, List<Size>> {
   played_twins = played.map(version => @choice.twins_of[version])
   var concerns = Map<Word, List<Size>>(), tracked = List<Size>()
-  for index, offer in offers {
-    is_stray = not @on_track.has(offer.firing)
+  for index, candidate in candidates {
+    is_stray = not @on_track.has(candidate.firing)
     if not is_stray { tracked.push(index) }
-    for place in @choice.places_for(offer) {
+    for place in @choice.places_for(candidate) {
       version = @version_at(place) else panic("a place in a choice has no version")
       twins = @choice.twins_of[version]
       stand_in = if twins == played_twins { played } else { some(@choice.twins[twins][0]) }
@@ -203,9 +205,9 @@ fn Hearing.contenders(self, played: Word?, offers: [Candidate]) -> Map<Word, Lis
 
   // With no stray to gain, a version can only fit as well if it has all of the track's firings.
   concerns.retain((version, strays) => {
-    kept = tracked.filter(index => not @choice.places_in(version, offers[index]).is_empty())
+    kept = tracked.filter(index => not @choice.places_in(version, candidates[index]).is_empty())
     not strays.is_empty()
-      or Set.of(kept.map(index => offers[index].firing)).size == @end() - @start()
+      or Set.of(kept.map(index => candidates[index].firing)).size == @end() - @start()
   })
 
   for _, edit strays in concerns { strays = (strays + tracked).sorted() }
@@ -246,28 +248,27 @@ fn moved(anchors: [Anchor], own: [Size], theirs: [Size]) -> List<Anchor> {
 // Returns the places at which the track's firings would go straight through an allowed version, and
 // where they'd meet the track again. If the cues after the choice are shared too, that's further
 // on.
-fn Hearing.straight_offers(self, is_allowed: fn(Word) -> Bool) -> (Size, List<Candidate>)? {
+fn Hearing.straight_way(self, is_allowed: fn(Word) -> Bool) -> (Size, List<Candidate>)? {
   proved require @is_sound()
 
-  claim if result is some((_, offers)) { candidates_fit(@sheet, @performance, offers) }
+  claim if result is some((_, candidates)) { candidates_fit(@sheet, @performance, candidates) }
 
   may_be_left_out = @version_without_cues(is_allowed) is not none
-  var end = @start(), offers = List<Candidate>(), reached = Set<Size>()
+  var end = @start(), candidates = List<Candidate>(), reached = Set<Size>()
   if @anchor_at(end - 1) is some(before) { reached.add(before.place) }
   while @anchor_at(end) is some(anchor) {
     if end >= @end() and @comes_next(anchor.place, reached, may_be_left_out) { break }
 
     var next = Set<Size>()
-    for offer in @offers_over(end, end + 1) {
-      if offer.turn != anchor.turn { continue }
-      places = offer.places.filter(place => {
+    for candidate in @candidates_at(anchor.turn, anchor.turn + 1) {
+      places = candidate.places.filter(place => {
         place >= @choice.first
           and not (@version_at(place) is some(name) and not is_allowed(name))
           and @comes_next(place, reached, may_be_left_out)
       })
 
       next.extend(places)
-      offers.push(Candidate { ..offer, places })
+      candidates.push(Candidate { ..candidate, places })
     }
 
     if next.is_empty() { return none }
@@ -275,7 +276,7 @@ fn Hearing.straight_offers(self, is_allowed: fn(Word) -> Bool) -> (Size, List<Ca
     end += 1
   }
 
-  (end, offers)
+  (end, candidates)
 }
 
 // With nothing reached, the pass begins here. Only the first has to begin at the top.
@@ -294,53 +295,52 @@ fn Hearing.comes_next(self, place: Size, reached: Set<Size>, may_be_left_out: Bo
   })
 }
 
-// Returns the offers' places in one version. A stray only gets another chance to be in turn if the
-// track's version lacks its cue, and stays nearby, so that it can't move the show.
-fn Hearing.offers_in_turn(
+// Returns the candidates' places in one version. A stray only gets another chance to be in turn if
+// the track's version lacks its cue, and stays nearby, so that it can't move the show.
+fn Hearing.narrowed_to(
   self,
   version: Word,
   played: Word,
-  offers: [Candidate],
+  candidates: [Candidate],
 ) -> List<Candidate> {
-  proved require candidates_fit(@sheet, @performance, offers)
+  proved require candidates_fit(@sheet, @performance, candidates)
 
   claim candidates_fit(@sheet, @performance, result)
 
   (first, last) = @turns_over(@start(), @end())
   var found = List<Candidate>()
-  for offer in offers {
-    if not first <= offer.turn < last { continue }
-    var places = copy @choice.places_in(version, offer)
-    if not @on_track.has(offer.firing) {
-      if not @choice.places_in(played, offer).is_empty() { continue }
-      nearby = placing.nearby_slots(@sheet, @anchors, offer)
+  for candidate in candidates {
+    if not first <= candidate.turn < last { continue }
+    var places = copy @choice.places_in(version, candidate)
+    if not @on_track.has(candidate.firing) {
+      if not @choice.places_in(played, candidate).is_empty() { continue }
+      nearby = placing.nearby_slots(@sheet, @anchors, candidate)
       places.retain(place => nearby.has(Slot { pass: @pass, place }))
     }
 
-    found.push(Candidate { ..offer, places })
+    found.push(Candidate { ..candidate, places })
   }
 
   found
 }
 
-// Follows these offers from the anchor before the choice to the one at `end`, as far as that takes
-// no repeat.
-fn Hearing.follow_again(self, end: Size, offers: [Candidate]) -> List<Anchor> {
-  proved require @is_sound() and candidates_fit(@sheet, @performance, offers)
+// Follows these candidates from the anchor before the choice to the one at `end`, as far as that
+// takes no repeat.
+fn Hearing.follow_again(self, end: Size, candidates: [Candidate]) -> List<Anchor> {
+  proved require @is_sound() and candidates_fit(@sheet, @performance, candidates)
 
   claim anchors_fit(@sheet, @performance, result)
 
   start = @start()
   movable = Set.of(@anchors[start..end].map(anchor => anchor.firing))
-  var candidates =
-    offers.filter(offer => movable.has(offer.firing) or not @on_track.has(offer.firing))
+  var given = candidates.filter(each => movable.has(each.firing) or not @on_track.has(each.firing))
   pins = [start - 1, end].filter_map(index => @anchor_at(index))
   for pin in pins {
-    candidates.push(Candidate { firing: pin.firing, turn: pin.turn, places: [pin.place] })
+    given.push(Candidate { firing: pin.firing, turn: pin.turn, places: [pin.place] })
   }
 
-  for edit candidate in candidates { candidate.is_expected = true }
-  track.follow(@sheet, @performance, candidates)
+  for edit candidate in given { candidate.is_expected = true }
+  track.follow(@sheet, @performance, given)
     .filter(anchor => anchor.pass == 0 and not pins.any(pin => pin.firing == anchor.firing))
     .map(anchor => Anchor { ..anchor, pass: @pass })
 }
@@ -354,12 +354,12 @@ fn Hearing.judge(
   version: Word,
   end: Size,
   anchors: [Anchor],
-  offers: [Candidate],
+  candidates: [Candidate],
 ) -> Reading? {
   claim if result is some(reading) { reading.anchors == anchors }
 
   start = @start()
-  (out_of_turn, gain) = @fill(version, end, anchors, offers)
+  (out_of_turn, gain) = @fill(version, end, anchors, candidates)
   places = @way_through(end, anchors + out_of_turn).map(anchor => anchor.place)
   (first, last) = (try places.first(), try places.last())
 
@@ -393,22 +393,24 @@ fn Hearing.fill(
   version: Word,
   end: Size,
   anchors: [Anchor],
-  offers: [Candidate],
+  candidates: [Candidate],
 ) -> (List<Anchor>, Int) {
   anchored = Set.of(anchors.map(anchor => anchor.firing))
-  if offers.all(offer => anchored.has(offer.firing) and @on_track.has(offer.firing)) {
+  if candidates.all(
+    candidate => anchored.has(candidate.firing) and @on_track.has(candidate.firing)
+  ) {
     return ([], 0)
   }
 
   before = @anchors[..@start()].last_items(2 * reach)
   around = before + anchors + @anchors[end..].first_items(2 * reach)
-  left = offers.filter(offer => not anchored.has(offer.firing))
+  left = candidates.filter(candidate => not anchored.has(candidate.firing))
   placed = placing.try_out(@sheet, around, left, slot => {
     not @is_here(slot.pass, slot.place) or @version_at(slot.place) == version
   })
 
   taken = Set.of(placed.map(anchor => Slot { pass: anchor.pass, place: anchor.place }))
-  strays = offers.filter(offer => not @on_track.has(offer.firing))
+  strays = candidates.filter(candidate => not @on_track.has(candidate.firing))
   anyway = placing.try_out(@sheet, around, strays, slot => {
     is_passed = track.count_before(around, slot.pass, slot.place) < around.size
     not @is_here(slot.pass, slot.place) and (is_passed or taken.has(slot))
@@ -450,10 +452,10 @@ fn Hearing.find_nearest(self, tied: [Reading], played: Word?) -> Size {
 // The cue before the choice may have come out of turn itself. Returns the stray that takes the last
 // place between the choice and the anchor before it.
 fn Hearing.lead_in(self) -> Anchor? {
-  start = @start()
-  from = @anchor_at(start - 1).map(anchor => anchor.place + 1) else 0
-  strays = @offers_over(start - reach, @end() + reach).filter(offer => {
-    not offer.places_between(from, @choice.first - 1).is_empty() and not @on_track.has(offer.firing)
+  from = @anchor_at(@start() - 1).map(anchor => anchor.place + 1) else 0
+  strays = @within_reach(@end()).filter(candidate => {
+    not candidate.places_between(from, @choice.first - 1).is_empty()
+      and not @on_track.has(candidate.firing)
   })
 
   placing
@@ -495,7 +497,9 @@ fn Hearing.misfit(self, reading: Reading, lead_in: Anchor?) -> Misfit {
 }
 
 fn Hearing.fits_as_fired(self, anchor: Anchor) -> Bool {
-  @offers_at(anchor.turn, anchor.turn + 1).any(offer => {
-    offer.is_as_fired and offer.firing == anchor.firing and offer.places.has(anchor.place)
+  @candidates_at(anchor.turn, anchor.turn + 1).any(candidate => {
+    candidate.is_as_fired
+      and candidate.firing == anchor.firing
+      and candidate.places.has(anchor.place)
   })
 }
