@@ -2,8 +2,8 @@
 import tasks
 import time
 import server/scenarios {
-  checkpoint, kill, power_loss, remove_file, send_sigterm, set_disk_fault, start, udp_connect_to,
-  write_bytes, write_file,
+  checkpoint, close, kill, move_clock, power_loss, remove_file, send_sigterm, set_disk_fault, start,
+  udp_connect_to, write_bytes, write_file,
 }
 import ./span
 
@@ -20,9 +20,11 @@ const show = """
   LX 3 2:00 Blackout
   """
 
-fn with_server(scenario: fn()) { with_show(show, "CET-1", scenario) }
+// Runs the server with the sheet above, in a time zone that's an hour ahead of UTC.
+fn with_server(scenario: fn()) { with_show(show, scenario, "CET-1") }
 
-fn with_show(cues: Str, time_zone: Str, scenario: fn()) {
+// A sheet's lines may have commas between them.
+fn with_show(sheet: Str, scenario: fn(), time_zone: Str = "UTC0") {
   scenarios.run(
     main,
     settings: [
@@ -34,9 +36,17 @@ fn with_show(cues: Str, time_zone: Str, scenario: fn()) {
       "--managers",
       "127.0.0.1:8090",
     ],
-    files: [("show.cues", cues)],
+    files: [("show.cues", sheet.replace(",", "\n"))],
     scenario,
   )
+}
+
+// The manager connects again afterward.
+fn restart_with(sheet: Str) {
+  send_sigterm()
+  close("manager")
+  write_file("show.cues", sheet.replace(",", "\n"))
+  start([])
 }
 
 // Sends a command on the named connection, which stays open. Returns the reply, which is empty if
@@ -45,10 +55,53 @@ fn ask(command: Str, connection: Str = "manager") -> Text {
   write_bytes(connection, "{command}\n", 10s).bytes().utf8_lossy().trim_end()
 }
 
+// Returns the lines of a reply, with each of tonight's times in UTC as a time of day.
+fn lines_of(command: Str, connection: Str = "manager") -> List<Text> {
+  reply = ask(command, connection).replace("2020-01-31T", "").replace("+00:00", "")
+  lines = reply.lines()
+  expect lines[0] == "OK {lines.size - 1}"
+  lines[1..].map(line => "{line}")
+}
+
 // Sends a datagram from the named desk, and returns the answer, which is empty if there wasn't one.
 fn send(datagram: Str, desk: Str = "desk") -> Text {
   udp_connect_to(desk, 9000)
   write_bytes(desk, datagram, 2s).bytes().utf8_lossy()
+}
+
+// Tonight is Friday the 31st, and every night begins at 19:30.
+fn curtain_up(days_later: Int = 0) -> Moment {
+  time.Date { year: 2020, month: 1, day: 31 }.start_of_day() + 19.5h + 24h * days_later
+}
+
+// Takes the server this far into tonight's show. Until then, that's years in its past.
+fn set_clock(elapsed: Duration) { move_clock(curtain_up() + elapsed - Clock.now()) }
+
+// Reports firings such as "LX 1 0, SQ 1 7.5, LX 2 +10". Each is that many seconds after curtain up,
+// or with a + after the one before.
+fn fire(firings: Str, days_later: Int = 0) {
+  var elapsed = 0s
+  for firing in firings.split(',') {
+    [desk, number, seconds] = firing.words().list() else panic("bad firing {firing}")
+    length = span.parse(seconds.trim_prefix("+")) else panic("bad time in {firing}")
+    elapsed = if seconds.starts_with("+") { elapsed + length } else { length }
+    expect send("FIRED {desk} {number} {curtain_up(days_later) + elapsed}").starts_with("OK ")
+  }
+}
+
+// Opens a night, and reports its firings.
+fn play(firings: Str, name: Str = "friday", days_later: Int = 0) {
+  expect ask("OPEN {name} {curtain_up(days_later)}") == "OK 0"
+  fire(firings, days_later)
+}
+
+// Plays and closes some earlier nights. The first of all is night-1, on the 1st, and so on.
+fn close_nights(count: Int, firings: Str) {
+  for _ in 0..count {
+    day = ask("NIGHTS").lines().size
+    play(firings, "night-{day}", days_later: day - 31)
+    expect ask("CLOSE") == "OK 0"
+  }
 }
 
 test "a desk's report is answered, and counts once however often it's sent" {
@@ -113,9 +166,9 @@ fn times_listed(reply: Str, cue: Str) -> Int {
 
 test "whatever fails while desks report at once, each acknowledged firing counts once" {
   with_server(() => {
-    expect ask("OPEN friday {evening(3)}") == "OK 0"
+    expect ask("OPEN friday {curtain_up()}") == "OK 0"
     cues: List<Text> = ["LX 1", "SQ 1", "FLY 1"]
-    reports = List.filled_by(3, i => "FIRED {cues[i]} {evening(3) + 10s * i}")
+    reports = List.filled_by(3, i => "FIRED {cues[i]} {curtain_up() + 10s * i}")
 
     // The first report is sent twice at once.
     answers = simulate(() => tasks.map_index(4, i => send(reports[i % 3], "desk-{i}")))
@@ -136,16 +189,15 @@ test "whatever fails while desks report at once, each acknowledged firing counts
 
 test "a report that's sent again isn't listed in the next night, and is in the one after that" {
   with_server(() => {
-    expect ask("OPEN friday {evening(3)}") == "OK 0"
-    fire("LX 1", evening(3))
+    play("LX 1 0")
     expect ask("CLOSE") == "OK 0"
-    expect ask("OPEN saturday {evening(4)}") == "OK 0"
-    fire("LX 1", evening(3))
+    expect ask("OPEN saturday {curtain_up(1)}") == "OK 0"
+    fire("LX 1 0")
     expect ask("FIRINGS") == "OK 0"
     expect ask("CLOSE") == "OK 0"
-    expect ask("OPEN sunday {evening(5)}") == "OK 0"
-    fire("LX 1", evening(3))
-    expect ask("FIRINGS") == "OK 1\nunmatched 2020-01-03T20:00:00+01:00 LX 1 before_opening"
+    expect ask("OPEN sunday {curtain_up(2)}") == "OK 0"
+    fire("LX 1 0")
+    expect ask("FIRINGS") == "OK 1\nunmatched 2020-01-31T20:30:00+01:00 LX 1 before_opening"
     expect ask("REPORT friday").contains("\nfirings 1, with 0 unmatched ")
   })
 }
@@ -233,62 +285,37 @@ test "when managers stop the show at once, it's stopped once" {
   })
 }
 
-fn fire(cue: Str, at: Moment) { expect send("FIRED {cue} {at}").starts_with("OK ") }
-
-fn evening(day: Int) -> Moment { time.Date { year: 2020, month: 1, day }.start_of_day() + 19h }
-
 test "WHERE follows the show, through a stop and a restart of the server" {
   with_server(() => {
     expect ask("WHERE").starts_with("ERR no_night ")
-    expect ask("OPEN friday {evening(3)}") == "OK 0"
+    expect ask("OPEN friday {curtain_up()}") == "OK 0"
     expect ask("WHERE")
       .starts_with("OK 4\nshow waiting\nnext LX 1 (Storm: House out)\nremaining 0:03:35\nfinish ")
-    fire("SQ 1", evening(3) + 10s)
-    fire("LX 1", evening(3))
+    fire("SQ 1 10, LX 1 0")
     expect ask("WHERE").starts_with(
       "OK 5\nshow running\nat SQ 1 (Storm: Thunder)\nnext FLY 1 (Storm: Gauze out)\nremaining 0:03:20\nfinish "
     )
 
-    expect ask("STOP {evening(3) + 12s}") == "OK 0"
+    expect ask("STOP {curtain_up() + 12s}") == "OK 0"
     kill()
     start([])
     expect ask("WHERE", "later").contains("show stopped\nat SQ 1 ")
-    expect ask("RESUME {evening(3) + 5m}", "later") == "OK 0"
-    fire("LX 3", evening(3) + 6m)
+    expect ask("RESUME {curtain_up() + 5m}", "later") == "OK 0"
+    fire("LX 3 6:00")
     expect ask("WHERE", "later")
-      == "OK 3\nshow finished\nat LX 3 (Harbour: Blackout)\nfinish 2020-01-03T20:06:00+01:00"
+      == "OK 3\nshow finished\nat LX 3 (Harbour: Blackout)\nfinish 2020-01-31T20:36:00+01:00"
   })
 }
 
-// Opens a night and fires the whole sheet. `dawn` is the gap before LX 2, where the actors set the
-// pace.
-fn play(day: Int, dawn: Duration, gulls: Duration = 20s) {
-  expect ask("OPEN night-{day} {evening(day)}") == "OK 0"
-  var at = evening(day)
-  for (cue, gap) in [
-    ("LX 1", 0s),
-    ("SQ 1", 10s),
-    ("FLY 1", 5s),
-    ("LX 2", dawn),
-    ("SQ 2", gulls),
-    ("LX 3", 2m),
-  ] {
-    at += gap
-    fire(cue, at)
-  }
-}
-
-fn play_five_nights() {
-  for day in 1..=5 {
-    play(day, dawn: 45s + 5s * day)
-    expect ask("CLOSE") == "OK 0"
-  }
+// Returns the whole show. `dawn` is the gap before LX 2, where the actors set the pace.
+fn show_with(dawn: Int, gulls: Int = 20) -> Text {
+  "LX 1 0, SQ 1 +10, FLY 1 +5, LX 2 +{dawn}, SQ 2 +{gulls}, LX 3 +120"
 }
 
 test "closed nights teach which gaps are steady, until they're forgotten" {
   with_server(() => {
     expect ask("NORMALS") == "OK 0"
-    play_five_nights()
+    for dawn in [50, 55, 60, 65, 70] { close_nights(1, show_with(dawn)) }
     expect ask("NORMALS") == """
       OK 5
       steady SQ 1 (Storm: Thunder) comes 10.00s after LX 1, within 0.50s, over 5 nights
@@ -307,8 +334,8 @@ test "closed nights teach which gaps are steady, until they're forgotten" {
 
 test "a stop that's entered afterward keeps its time out of the normals" {
   with_server(() => {
-    play(1, dawn: 100s)
-    expect ask("STOP {evening(1) + 30s} {evening(1) + 70s}") == "OK 0"
+    play(show_with(dawn: 100))
+    expect ask("STOP {curtain_up() + 30s} {curtain_up() + 70s}") == "OK 0"
     expect ask("CLOSE") == "OK 0"
     normals = ask("NORMALS")
     expect normals.starts_with("OK 4\n") and not normals.contains("Dawn")
@@ -317,9 +344,7 @@ test "a stop that's entered afterward keeps its time out of the normals" {
 
 test "whatever fails, a night is closed and learned from exactly once" {
   with_server(() => {
-    expect ask("OPEN friday {evening(3)}") == "OK 0"
-    fire("LX 1", evening(3))
-    fire("SQ 1", evening(3) + 9s)
+    play("LX 1 0, SQ 1 9")
     first_reply = simulate(() => ask("CLOSE"))
 
     second_reply = ask("CLOSE", "later")
@@ -332,8 +357,7 @@ test "whatever fails, a night is closed and learned from exactly once" {
 
 test "the finishing time uses what earlier nights taught" {
   with_server(() => {
-    play(1, dawn: 90s)
-    expect ask("CLOSE") == "OK 0"
+    close_nights(1, show_with(dawn: 90))
     expect ask("OPEN saturday") == "OK 0"
     expect ask("WHERE").contains("\nremaining 0:04:05\n")
   })
@@ -341,33 +365,33 @@ test "the finishing time uses what earlier nights taught" {
 
 test "a slow scene lists no later cue, and a late cue is judged by earlier nights alone" {
   with_server(() => {
-    play_five_nights()
-    play(6, dawn: 110s, gulls: 23s)
+    for dawn in [50, 55, 60, 65, 70] { close_nights(1, show_with(dawn)) }
+    play(show_with(dawn: 110, gulls: 23))
     report = ask("REPORT")
     expect report == """
       OK 4
-      night night-6 opened 2020-01-06T20:00:00+01:00
+      night friday opened 2020-01-31T20:30:00+01:00
       firings 6, with 0 unmatched and 1 out of step
-      late 2020-01-06T20:02:28+01:00 SQ 2 (Harbour: Gulls) came 23.00s after LX 2, usually 20.00s
+      late 2020-01-31T20:32:28+01:00 SQ 2 (Harbour: Gulls) came 23.00s after LX 2, usually 20.00s
       reached LX 3 (Harbour: Blackout)
       """
-    expect ask("REPORT night-6") == report
+    expect ask("REPORT friday") == report
 
     expect ask("CLOSE") == "OK 0"
-    send_sigterm()
-    write_file("show.cues", "LX 100 0")
-    start([])
-    expect ask("REPORT night-6", "later") == report
-    expect ask("REPORT night-7", "later").starts_with("ERR unknown_night ")
-    expect ask("NIGHTS", "later").ends_with("\nnight night-6 opened 2020-01-06T20:00:00+01:00")
+    restart_with("LX 100 0")
+    expect ask("REPORT friday") == report
+    expect ask("REPORT saturday").starts_with("ERR unknown_night ")
+    expect ask("NIGHTS").ends_with("\nnight friday opened 2020-01-31T20:30:00+01:00")
   })
 }
 
 test "a firing that races the close is in the report if it was acknowledged, and else it isn't" {
   with_server(() => {
-    expect ask("OPEN friday {evening(3)}") == "OK 0"
-    (answer, reply) =
-      simulate(only: [], () => tasks.all(() => send("FIRED LX 1 {evening(3)}"), () => ask("CLOSE")))
+    expect ask("OPEN friday {curtain_up()}") == "OK 0"
+    (answer, reply) = simulate(
+      only: [],
+      () => tasks.all(() => send("FIRED LX 1 {curtain_up()}"), () => ask("CLOSE")),
+    )
     expect reply == "OK 0"
     firings = if answer.starts_with("OK ") { 1 } else { 0 }
     expect ask("REPORT friday").contains("\nfirings {firings},")
@@ -400,39 +424,22 @@ const show_with_calls = """
 const in_order = "LX SQ FLY AUTO"
 const mixed = "FLY AUTO LX SQ"
 
-fn curtain_up() -> Moment {
-  time.Date { year: 2026, month: 12, day: 1 }.start_of_day() + 20h
+// Returns a GO that's given at this second. Its desks fire the same number, 0.02 s apart.
+fn go(number: Int, second: Int, desks: Str) -> Text {
+  names = desks.words().list()
+  "{names[0]} {number} {second}" + names[1..].map(desk => ", {desk} {number} +0.02").join("")
 }
 
-// Each GO is a cue number, the second at which it's given, and the desks that fire, 0.02 s apart.
-fn play_calls(gos: [(Int, Int, Str)]) {
-  expect ask("OPEN tonight {curtain_up() - 1m}") == "OK 0"
-  for (number, second, desks) in gos {
-    for index, desk in desks.words().list() {
-      fire("{desk} {number}", curtain_up() + 1s * second + 20ms * index)
-    }
-  }
+fn calls_with(fifth: Str, seventh: Str) -> Text {
+  first_half = "LX 1 0, LX 2 10, {go(3, 20, "LX SQ")}, LX 4 30"
+  "{first_half}, {go(5, 40, fifth)}, LX 6 50, {go(7, 60, seventh)}"
 }
-
-fn play_straight_through(fifth: Str, seventh: Str) {
-  play_calls([
-    (1, 0, "LX"),
-    (2, 10, "LX"),
-    (3, 20, "LX SQ"),
-    (4, 30, "LX"),
-    (5, 40, fifth),
-    (6, 50, "LX"),
-    (7, 60, seventh),
-  ])
-}
-
-// Returns the report from the line after `night`.
-fn findings() -> Text { ask("REPORT").lines()[2..].join("\n") }
 
 test "a GO whose desks are mixed isn't a repeat, and all of its gaps are learned" {
-  with_show(show_with_calls, "UTC0", () => {
-    play_straight_through(fifth: mixed, seventh: in_order)
-    expect findings() == "firings 14, with 0 unmatched and 0 out of step\nreached AUTO 7"
+  with_show(show_with_calls, () => {
+    play(calls_with(fifth: mixed, seventh: in_order))
+    expect lines_of("REPORT")[1..]
+      == ["firings 14, with 0 unmatched and 0 out of step", "reached AUTO 7"]
     expect ask("CLOSE") == "OK 0"
     normals = ask("NORMALS")
     expect normals.starts_with("OK 13\n") and normals.contains(" FLY 5 comes -0.06s after SQ 5,")
@@ -440,124 +447,99 @@ test "a GO whose desks are mixed isn't a repeat, and all of its gaps are learned
 }
 
 test "a last GO whose desks are mixed finishes the show" {
-  with_show(show_with_calls, "UTC0", () => {
-    play_straight_through(fifth: in_order, seventh: mixed)
-    expect findings() == "firings 14, with 0 unmatched and 0 out of step\nreached AUTO 7"
-    expect ask("WHERE") == "OK 3\nshow finished\nat AUTO 7\nfinish 2026-12-01T20:01:00+00:00"
+  with_show(show_with_calls, () => {
+    play(calls_with(fifth: in_order, seventh: mixed))
+    expect lines_of("REPORT")[1..]
+      == ["firings 14, with 0 unmatched and 0 out of step", "reached AUTO 7"]
+    expect ask("WHERE") == "OK 3\nshow finished\nat AUTO 7\nfinish 2020-01-31T19:31:00+00:00"
   })
 }
 
 test "a GO that's taken again after a stop is a repeat, though sound was ahead both times" {
-  with_show(show_with_calls, "UTC0", () => {
-    play_calls([
-      (1, 0, "LX"),
-      (2, 10, "LX"),
-      (3, 20, "SQ LX"),
-      (3, 330, "SQ LX"),
-      (4, 340, "LX"),
-      (5, 350, in_order),
-      (6, 360, "LX"),
-      (7, 370, in_order),
-    ])
+  with_show(show_with_calls, () => {
+    play("LX 1 0, LX 2 10, {go(3, 20, "SQ LX")}, {go(3, 330, "SQ LX")}, LX 4 340")
+    fire("{go(5, 350, in_order)}, LX 6 360, {go(7, 370, in_order)}")
     expect ask("STOP {curtain_up() + 25s} {curtain_up() + 325s}") == "OK 0"
-    expect findings() == """
-      firings 16, with 0 unmatched and 0 out of step
-      stopped 2026-12-01T20:00:25+00:00 for 0:05:00
-      repeated 2026-12-01T20:05:30+00:00 from LX 3, after SQ 3
-      reached AUTO 7
-      """
+    expect lines_of("REPORT")[1..] == [
+      "firings 16, with 0 unmatched and 0 out of step",
+      "stopped 19:30:25 for 0:05:00",
+      "repeated 19:35:30 from LX 3, after SQ 3",
+      "reached AUTO 7",
+    ]
   })
 }
 
 test "a passage with a mixed GO in it is repeated once, from its first cue" {
-  with_show(show_with_calls, "UTC0", () => {
-    play_calls([
-      (1, 0, "LX"),
-      (2, 10, "LX"),
-      (3, 20, "LX SQ"),
-      (4, 30, "LX"),
-      (5, 40, mixed),
-      (4, 50, "LX"),
-      (5, 60, mixed),
-      (6, 70, "LX"),
-      (7, 80, in_order),
-    ])
-    expect findings() == """
-      firings 19, with 0 unmatched and 0 out of step
-      repeated 2026-12-01T20:00:50+00:00 from LX 4, after AUTO 5
-      reached AUTO 7
-      """
+  with_show(show_with_calls, () => {
+    play("LX 1 0, LX 2 10, {go(3, 20, "LX SQ")}, LX 4 30, {go(5, 40, mixed)}")
+    fire("LX 4 50, {go(5, 60, mixed)}, LX 6 70, {go(7, 80, in_order)}")
+    expect lines_of("REPORT")[1..] == [
+      "firings 19, with 0 unmatched and 0 out of step",
+      "repeated 19:30:50 from LX 4, after AUTO 5",
+      "reached AUTO 7",
+    ]
   })
 }
 
 test "a cue that fires once more after a mixed GO is listed, and isn't a repeat" {
-  with_show(show_with_calls, "UTC0", () => {
-    play_straight_through(fifth: mixed, seventh: in_order)
-    fire("SQ 5", curtain_up() + 43s)
-    expect findings() == """
-      firings 15, with 1 unmatched and 0 out of step
-      reached AUTO 7
-      unmatched 2026-12-01T20:00:43+00:00 SQ 5 fired_again
-      """
+  with_show(show_with_calls, () => {
+    play(calls_with(fifth: mixed, seventh: in_order))
+    fire("SQ 5 43")
+    expect lines_of("REPORT")[1..] == [
+      "firings 15, with 1 unmatched and 0 out of step",
+      "reached AUTO 7",
+      "unmatched 19:30:43 SQ 5 fired_again",
+    ]
   })
 }
 
 test "a cue that's missing from a mixed GO is skipped" {
-  with_show(show_with_calls, "UTC0", () => {
-    play_straight_through(fifth: "FLY AUTO LX", seventh: in_order)
-    expect findings()
-      == "firings 13, with 0 unmatched and 0 out of step\nskipped SQ 5\nreached AUTO 7"
+  with_show(show_with_calls, () => {
+    play(calls_with(fifth: "FLY AUTO LX", seventh: in_order))
+    expect lines_of("REPORT")[1..]
+      == ["firings 13, with 0 unmatched and 0 out of step", "skipped SQ 5", "reached AUTO 7"]
   })
 }
 
 test "a call of eight may fire in reverse" {
   call = List.filled_by(8, desk => "D{desk} 5 {if desk == 0 { 10 } else { 0 }}").join("\n")
-  with_show("LX 1 0\nLX 2 10\n{call}\nLX 6 10\nLX 7 10", "UTC0", () => {
-    play_calls([
-      (1, 0, "LX"),
-      (2, 10, "LX"),
-      (5, 20, "D7 D6 D5 D4 D3 D2 D1 D0"),
-      (6, 30, "LX"),
-      (7, 40, "LX"),
-    ])
-    expect findings() == "firings 12, with 0 unmatched and 0 out of step\nreached LX 7"
+  with_show("LX 1 0, LX 2 10, {call}, LX 6 10, LX 7 10", () => {
+    play("LX 1 0, LX 2 10, {go(5, 20, "D7 D6 D5 D4 D3 D2 D1 D0")}, LX 6 30, LX 7 40")
+    expect lines_of("REPORT")[1..]
+      == ["firings 12, with 0 unmatched and 0 out of step", "reached LX 7"]
   })
 }
 
 // ## Reports that have the same time
 
 test "a chase from a desk that reports whole seconds isn't a repeat" {
-  with_show("LX 7 0\nLX 8 10\nLX 9 0.2\nLX 10 0.2\nLX 11 0.2\nLX 12 10\nLX 13 10", "UTC0", () => {
-    play_calls([(7, 0, "LX"), (8, 10, "LX"), (9, 10, "LX"), (10, 10, "LX"), (11, 10, "LX")])
-    fire("LX 12", curtain_up() + 20s)
-    fire("LX 13", curtain_up() + 30s)
-    expect findings() == "firings 7, with 0 unmatched and 0 out of step\nreached LX 13"
+  with_show("LX 7 0, LX 8 10, LX 9 0.2, LX 10 0.2, LX 11 0.2, LX 12 10, LX 13 10", () => {
+    play("LX 7 0, LX 8 10, LX 9 10, LX 10 10, LX 11 10, LX 12 20, LX 13 30")
+    expect lines_of("REPORT")[1..]
+      == ["firings 7, with 0 unmatched and 0 out of step", "reached LX 13"]
   })
 }
 
 // ## Reports that come again after the close
 
 test "a report that comes again after its night has closed counts once, until that's forgotten" {
-  with_show("LX 1 0\nLX 2 10", "UTC0", () => {
-    first = Clock.now() - 100s
+  with_show("LX 1 0, LX 2 10", () => {
+    set_clock(100s)
     expect ask("OPEN a -3:20") == "OK 0"
-    fire("LX 1", first)
-    fire("LX 2", first + 10s)
+    fire("LX 1 0, LX 2 10")
     expect ask("CLOSE") == "OK 0"
     report = ask("REPORT a")
     power_loss()
     start([])
 
-    fire("LX 2", first + 10s)
-    expect send("FIRED LX 2 {first + 11s}").starts_with("IDLE ")
+    fire("LX 2 10")
+    expect send("FIRED LX 2 {curtain_up() + 11s}").starts_with("IDLE ")
     expect ask("OPEN b -5:00", "later") == "OK 0"
-    fire("LX 1", first)
-    fire("LX 2", first + 10s)
+    fire("LX 1 0, LX 2 10")
     expect ask("REPORT", "later").contains("\nfirings 0,")
 
     expect ask("FORGET a", "later") == "OK 0"
-    fire("LX 1", first)
-    fire("LX 2", first + 10s)
+    fire("LX 1 0, LX 2 10")
     expect ask("REPORT", "later").contains("\nfirings 2, with 0 unmatched ")
     expect ask("CLOSE", "later") == "OK 0"
     expect ask("NORMALS", "later") == "OK 1\nloose LX 2 comes 10.00s after LX 1, over 1 night"
@@ -567,12 +549,11 @@ test "a report that comes again after its night has closed counts once, until th
 
 test "whatever fails, a report that races the close and the next opening counts once" {
   with_server(() => {
-    expect ask("OPEN friday {evening(3)}") == "OK 0"
-    fire("LX 1", evening(3))
+    play("LX 1 0")
     (answer, _) = simulate(
       () => tasks.all(
-        () => send("FIRED LX 1 {evening(3)}", "again"),
-        () => [ask("CLOSE"), ask("OPEN saturday {evening(3)}")],
+        () => send("FIRED LX 1 {curtain_up()}", "again"),
+        () => [ask("CLOSE"), ask("OPEN saturday {curtain_up()}")],
       )
     )
     expect not answer.starts_with("IDLE ")
@@ -581,10 +562,10 @@ test "whatever fails, a report that races the close and the next opening counts 
     start([])
     if not ask("NIGHTS", "later").contains("saturday") {
       _ = ask("CLOSE", "later")
-      expect ask("OPEN saturday {evening(3)}", "later") == "OK 0"
+      expect ask("OPEN saturday {curtain_up()}", "later") == "OK 0"
     }
 
-    expect send("FIRED LX 1 {evening(3)}", "last").starts_with("OK ")
+    expect send("FIRED LX 1 {curtain_up()}", "last").starts_with("OK ")
     expect ask("REPORT friday", "later").contains("\nfirings 1,")
     expect ask("REPORT saturday", "later").contains("\nfirings 0,")
   })
@@ -616,71 +597,55 @@ const show_with_understudy = """
   LX 5 10
   """
 
-// Plays up to the cue that both versions share, and then the rest, each with its gap in seconds.
-// The last fires now.
-fn play_past_shared_cue(first_song: Str, rest: [(Str, Int)]) {
-  var at = Clock.now() - 40s - 1s * rest.sum(((_, gap)) => gap)
-  expect ask("OPEN tonight -10:00") == "OK 0"
-  for cue in ["LX 1", first_song, "LX 2", "LX 3"] {
-    at += 10s
-    fire(cue, at)
-  }
-
-  for (cue, gap) in rest {
-    at += 1s * gap
-    fire(cue, at)
-  }
-}
-
 test "a cue that both versions share goes to whoever is on" {
-  (song, places, remaining) = each(
-    ("SQ 1u", "\nat LX 3 (understudy)\nnext SQ 2u (understudy)\n", 2m + 50s),
-    ("SQ 1", "\nat LX 3 (principal)\nnext SQ 2 (principal)\n", 6m + 20s),
+  (cue, places, finish) = each(
+    ("SQ 1u", "\nat LX 3 (understudy)\nnext SQ 2u (understudy)\n", "19:33:20"),
+    ("SQ 1", "\nat LX 3 (principal)\nnext SQ 2 (principal)\n", "19:36:50"),
   )
-  with_show(show_with_understudy, "UTC0", () => {
-    finish = time.format(Clock.now() + remaining)[..19]
-    play_past_shared_cue(song, [])
+  with_show(show_with_understudy, () => {
+    set_clock(30s)
+    play("LX 1 0, {cue} 10, LX 2 20, LX 3 30")
     reply = ask("WHERE")
-    expect reply.contains(places) and reply.ends_with("\nfinish {finish}+00:00")
+    expect reply.contains(places) and reply.ends_with("\nfinish 2020-01-31T{finish}+00:00")
   })
 }
 
 test "a lost report doesn't send the understudy home" {
-  with_show(show_with_understudy, "UTC0", () => {
-    play_past_shared_cue("SQ 1u", [("LX 4", 40)])
-    expect findings() == """
-      firings 5, with 0 unmatched and 0 out of step
-      version understudy in place of principal, at choice 1
-      version understudy in place of principal, at choice 2
-      skipped SQ 2u (understudy)
-      reached LX 4
-      """
+  with_show(show_with_understudy, () => {
+    play("LX 1 0, SQ 1u 10, LX 2 20, LX 3 30, LX 4 70")
+    expect lines_of("REPORT")[1..] == [
+      "firings 5, with 0 unmatched and 0 out of step",
+      "version understudy in place of principal, at choice 1",
+      "version understudy in place of principal, at choice 2",
+      "skipped SQ 2u (understudy)",
+      "reached LX 4",
+    ]
     expect ask("FIRINGS").contains(" LX 3 (understudy)\n")
     expect ask("WHERE").contains("\nnext SQ 3u (understudy)\n")
   })
 }
 
 test "the principal's own cue brings them back" {
-  with_show(show_with_understudy, "UTC0", () => {
-    play_past_shared_cue("SQ 1u", [("SQ 2", 60), ("LX 4", 10)])
-    expect findings() == """
-      firings 6, with 0 unmatched and 0 out of step
-      version understudy in place of principal, at choice 1
-      reached LX 4
-      """
+  with_show(show_with_understudy, () => {
+    play("LX 1 0, SQ 1u 10, LX 2 20, LX 3 30, SQ 2 90, LX 4 100")
+    expect lines_of("REPORT")[1..] == [
+      "firings 6, with 0 unmatched and 0 out of step",
+      "version understudy in place of principal, at choice 1",
+      "reached LX 4",
+    ]
     expect ask("WHERE").contains("\nnext SQ 3 (principal)\n")
   })
 }
 
 test "a gap that's nearer the principal's is still the understudy's, and is learned as theirs" {
-  with_show(show_with_understudy.replace("SQ 2u 30", "SQ 2 56"), "UTC0", () => {
-    play_past_shared_cue("SQ 1u", [("SQ 2", 59), ("LX 4", 10)])
-    expect findings() == """
-      firings 6, with 0 unmatched and 0 out of step
-      version understudy in place of principal, at choice 1
-      version understudy in place of principal, at choice 2
-      reached LX 4
-      """
+  with_show(show_with_understudy.replace("SQ 2u 30", "SQ 2 56"), () => {
+    play("LX 1 0, SQ 1u 10, LX 2 20, LX 3 30, SQ 2 89, LX 4 99")
+    expect lines_of("REPORT")[1..] == [
+      "firings 6, with 0 unmatched and 0 out of step",
+      "version understudy in place of principal, at choice 1",
+      "version understudy in place of principal, at choice 2",
+      "reached LX 4",
+    ]
     expect ask("WHERE").contains("\nnext SQ 3u (understudy)\n")
     expect ask("CLOSE") == "OK 0"
     normals = ask("NORMALS")
@@ -723,58 +688,24 @@ fn show_without(words: [Str]) -> Text {
   show_in_acts.lines().filter(line => not words.has(line.cut(' ').0)).join("\n")
 }
 
-// Each cue of the principal's show, with its planned gap in seconds.
-const plan: List<(Text, Int)> = [
-  ("LX 1", 0),
-  ("LX 2", 20),
-  ("LX 3", 30),
-  ("LX 4", 10),
-  ("LX 5", 10),
-  ("LX 6", 10),
-  ("LX 7", 10),
-  ("LX 8", 10),
-  ("LX 9", 900),
-  ("SQ 1", 40),
-  ("LX 10", 20),
-  ("SQ 2", 0),
-  ("LX 11", 60),
-]
-
-// Returns a time of day on the third of January.
-fn at_time(clock: Str) -> Moment { time.parse("2020-01-03T{clock}Z") else panic("a bad time") }
-
-fn fire_from(start: Moment, cues: [(Text, Int)]) {
-  var at = start
-  for (cue, gap) in cues {
-    at += 1s * gap
-    fire(cue, at)
-  }
-}
-
-// Opens a night on the third of January, or some days before, and plays these cues from 19:30.
-fn play_acts(name: Str, cues: [(Text, Int)], days_before: Int = 0) {
-  expect ask("OPEN {name} {at_time("19:00:00") - 24h * days_before}") == "OK 0"
-  fire_from(at_time("19:30:00") - 24h * days_before, cues)
-}
-
-fn restart_with(cues: Str) {
-  send_sigterm()
-  write_file("show.cues", cues)
-  start([])
-}
+// The principal's show by the plan, in pieces and whole.
+const opening = "LX 1 0, LX 2 +20, LX 3 +30"
+const song = "LX 4 +10, LX 5 +10, LX 6 +10, LX 7 +10"
+const act_two = "LX 9 +900, SQ 1 +40, LX 10 +20, SQ 2 +0, LX 11 +60"
+const plan: Text = "{opening}, {song}, LX 8 +10, {act_two}"
 
 test "adding acts loses nothing that was learned" {
-  with_show(show_without(["act"]), "UTC0", () => {
-    play_acts("friday", plan)
+  with_show(show_without(["act"]), () => {
+    play(plan)
     expect ask("CLOSE") == "OK 0"
     normals = ask("NORMALS")
     restart_with(show_in_acts)
-    expect normals.starts_with("OK 12\n") and ask("NORMALS", "later") == normals
+    expect normals.starts_with("OK 12\n") and ask("NORMALS") == normals
   })
 }
 
 test "the server won't start with an act inside a choice" {
-  with_show(show_in_acts, "UTC0", () => {
+  with_show(show_in_acts, () => {
     send_sigterm()
     write_file("show.cues", show_in_acts.replace("understudy", "understudy\nact Three"))
     since = checkpoint()
@@ -784,14 +715,6 @@ test "the server won't start with an act inside a choice" {
 }
 
 // ## Running times
-
-// Returns the lines of a reply, with each time on the third of January as a time of day.
-fn lines_of(command: Str, connection: Str = "manager") -> List<Text> {
-  reply = ask(command, connection).replace("2020-01-03T", "").replace("+00:00", "")
-  lines = reply.lines()
-  expect lines[0] == "OK {lines.size - 1}"
-  lines[1..].map(line => "{line}")
-}
 
 const times_by_the_plan = """
   act 19:30:00 One ran 0:01:40, expected 0:01:40
@@ -806,11 +729,11 @@ const times_by_the_plan = """
   """
 
 test "a night by the plan runs for as long as was expected" {
-  with_show(show_in_acts, "UTC0", () => {
+  with_show(show_in_acts, () => {
     expect ask("TIMES").starts_with("ERR no_night ")
-    play_acts("friday", plan)
+    play(plan)
     expect lines_of("TIMES").join("\n") == times_by_the_plan
-    expect ask("TIMES").ends_with("\nshow 2020-01-03T19:30:00+00:00 ran 0:18:40, expected 0:18:40")
+    expect ask("TIMES").ends_with("\nshow 2020-01-31T19:30:00+00:00 ran 0:18:40, expected 0:18:40")
     expect ask("TIMES friday") == ask("TIMES")
     expect ask("CLOSE") == "OK 0"
     expect lines_of("TIMES friday").join("\n") == times_by_the_plan
@@ -819,12 +742,11 @@ test "a night by the plan runs for as long as was expected" {
 
 test "TIMES says when the interval is due, which slides once a cue is overdue" {
   (elapsed, delay) = each((65s, 0s), (90s, 20s))
-  with_show(show_in_acts, "UTC0", () => {
-    expect ask("OPEN friday -10:00") == "OK 0"
-    top = Clock.now() - elapsed
-    fire_from(top, plan[..4])
+  with_show(show_in_acts, () => {
+    set_clock(elapsed)
+    play("{opening}, LX 4 +10")
     times = [0s, 50s, 100s + delay, 1_000s + delay, 1_060s + delay].map(
-      offset => "{time.format(top + offset)[..19]}+00:00"
+      offset => "{time.format(curtain_up() + offset)[..19]}+00:00"
     )
     expect ask("TIMES") == """
       OK 9
@@ -842,14 +764,13 @@ test "TIMES says when the interval is due, which slides once a cue is overdue" {
 }
 
 // The show is stopped in the song, and goes back to LX 2.
-fn play_with_a_stop() {
-  play_acts("friday", plan[..4] + [("LX 2", 310)] + plan[2..])
-  expect ask("STOP {at_time("19:31:05")} {at_time("19:36:05")}") == "OK 0"
-}
+const taken_again: Text = "{opening}, LX 4 +10, LX 2 +310, LX 3 +30, {song}, LX 8 +10, {act_two}"
+const stop_in_song = "STOP 2020-01-31T19:31:05Z 2020-01-31T19:36:05Z"
 
 test "a stop is taken out of its scene, and a repeat adds to each scene that it plays" {
-  with_show(show_in_acts, "UTC0", () => {
-    play_with_a_stop()
+  with_show(show_in_acts, () => {
+    play(taken_again)
+    expect ask(stop_in_song) == "OK 0"
     lines = lines_of("TIMES")
     expect lines[..4] + lines[8..] == [
       "act 19:30:00 One ran 0:02:30, expected 0:01:40, stopped 0:05:00",
@@ -862,10 +783,9 @@ test "a stop is taken out of its scene, and a repeat adds to each scene that it 
 }
 
 test "the times follow an understudy, a GO across two scenes, and only the matched firings" {
-  with_show(show_in_acts, "UTC0", () => {
-    play_acts("friday", plan[..9] + [("SQ 1u", 25), ("SQ 2", 20), ("LX 11", 60)])
-    fire("LX 10", at_time("19:47:25.4"))
-    fire("LX 99", at_time("19:55:00"))
+  with_show(show_in_acts, () => {
+    play("{opening}, {song}, LX 8 +10, LX 9 +900, SQ 1u +25, SQ 2 +20, LX 11 +60")
+    fire("LX 10 17:25.4, LX 99 25:00")
     expect lines_of("TIMES")[6..] == [
       "scene 19:46:40 Duet ran 0:00:45, expected 0:00:45",
       "scene 19:47:25 Finale ran 0:01:00, expected 0:01:00",
@@ -875,8 +795,8 @@ test "the times follow an understudy, a GO across two scenes, and only the match
 }
 
 test "a scene that's cut is skipped" {
-  with_show(show_in_acts, "UTC0", () => {
-    play_acts("friday", plan[..2] + [("LX 8", 30)] + plan[8..])
+  with_show(show_in_acts, () => {
+    play("LX 1 0, LX 2 +20, LX 8 +30, {act_two}")
     expect lines_of("TIMES")[..3] == [
       "act 19:30:00 One ran 0:00:50, expected 0:01:40",
       "scene 19:30:00 Opening ran 0:00:50, expected 0:00:50",
@@ -886,8 +806,8 @@ test "a scene that's cut is skipped" {
 }
 
 test "a sheet with no acts or scenes is one scene" {
-  with_show(show_without(["act", "scene"]), "UTC0", () => {
-    play_acts("friday", plan)
+  with_show(show_without(["act", "scene"]), () => {
+    play(plan)
     expect lines_of("TIMES") == [
       "scene 19:30:00 - ran 0:18:40, expected 0:18:40",
       "show 19:30:00 ran 0:18:40, expected 0:18:40",
@@ -896,8 +816,8 @@ test "a sheet with no acts or scenes is one scene" {
 }
 
 test "a night that's closed early has nothing running or due" {
-  with_show(show_in_acts, "UTC0", () => {
-    play_acts("friday", plan[..5])
+  with_show(show_in_acts, () => {
+    play("{opening}, LX 4 +10, LX 5 +10")
     expect ask("CLOSE") == "OK 0"
     expect lines_of("TIMES friday") == [
       "act 19:30:00 One ran 0:01:10, expected 0:01:40",
@@ -914,8 +834,8 @@ test "a night that's closed early has nothing running or due" {
 }
 
 test "a night's times are kept before it's learned from, and the next expects what it taught" {
-  with_show(show_in_acts, "UTC0", () => {
-    play_acts("friday", [("LX 1", 0), ("LX 2", 25), ("LX 3", 30)])
+  with_show(show_in_acts, () => {
+    play("LX 1 0, LX 2 +25, LX 3 +30")
     expect ask("CLOSE") == "OK 0"
     expect lines_of("TIMES friday")[1] == "scene 19:30:00 Opening ran 0:00:55, expected 0:00:50"
     expect ask("OPEN saturday") == "OK 0"
@@ -924,28 +844,34 @@ test "a night's times are kept before it's learned from, and the next expects wh
 }
 
 test "a closed night's times outlast later nights, FORGET and a new sheet" {
-  with_show(show_in_acts, "UTC0", () => {
-    play_with_a_stop()
+  with_show(show_in_acts, () => {
+    play(taken_again)
+    expect ask(stop_in_song) == "OK 0"
     times = ask("TIMES")
     expect ask("CLOSE") == "OK 0"
     expect ask("TIMES friday") == times
     expect ask("TIMES").starts_with("ERR no_night ")
     expect ask("TIMES nosuch").starts_with("ERR unknown_night ")
 
-    play_acts("slower", plan.map(((cue, gap)) => (cue, gap + 3)), days_before: 1)
+    play(
+      "LX 1 0, LX 2 +23, LX 3 +33, LX 4 +13, LX 5 +13, LX 6 +13, LX 7 +13",
+      "slower",
+      days_later: 1,
+    )
+    fire("LX 8 121, LX 9 +903, SQ 1 +43, LX 10 +23, SQ 2 +3, LX 11 +63", days_later: 1)
     expect ask("TIMES friday") == times
     expect ask("CLOSE") == "OK 0" and ask("TIMES friday") == times
     expect ask("FORGET friday") == "OK 0" and ask("TIMES friday") == times
     restart_with(show_in_acts.replace("scene ", "scene New "))
-    expect ask("TIMES friday", "later") == times
+    expect ask("TIMES friday") == times
   })
 }
 
 test "whatever fails, a firing that races the close is in the times just if it's in the report" {
-  with_show(show_in_acts, "UTC0", () => {
-    play_acts("friday", plan[..1])
+  with_show(show_in_acts, () => {
+    play("LX 1 0")
     (answer, _) = simulate(
-      () => tasks.all(() => send("FIRED LX 2 {at_time("19:30:20")}", "late"), () => ask("CLOSE"))
+      () => tasks.all(() => send("FIRED LX 2 {curtain_up() + 20s}", "late"), () => ask("CLOSE"))
     )
 
     power_loss()
@@ -960,47 +886,49 @@ test "whatever fails, a firing that races the close is in the times just if it's
 
 // ## A slow scene
 
-// Plays five nights by the plan, and a sixth with these gaps from LX 3 to LX 8. Returns its report,
-// without the first line and the last.
-fn report_with_song(seconds: [Int]) -> List<Text> {
-  for night in 1..=5 {
-    play_acts("night-{night}", plan, days_before: night)
-    expect ask("CLOSE") == "OK 0"
-  }
-
-  song = List.filled_by(5, index => (plan[3 + index].0, seconds[index]))
-  play_acts("friday", plan[..3] + song + plan[8..])
-  lines = lines_of("REPORT")
-  expect lines.last() == "reached LX 11 (Finale)"
-  lines[1..lines.size - 1]
+// Returns the show in acts, with these gaps from LX 3 to LX 8.
+fn plan_with_song(gaps: [Int]) -> Text {
+  played = List.filled_by(5, index => "LX {index + 4} +{gaps[index]}")
+  "{opening}, {played.join(", ")}, {act_two}"
 }
 
 test "a song that's taken slow or quick is one line" {
   (gap, word) = each((11, "slow"), (9, "quick"))
-  with_show(show_in_acts, "UTC0", () => {
-    expect report_with_song(List.filled(5, gap))
-      == ["firings 13, with 0 unmatched and 0 out of step", "{word} 19:30:50 Song by 10%"]
+  with_show(show_in_acts, () => {
+    close_nights(5, plan)
+    play(plan_with_song(List.filled(5, gap)))
+    expect lines_of("REPORT")[1..] == [
+      "firings 13, with 0 unmatched and 0 out of step",
+      "{word} 19:30:50 Song by 10%",
+      "reached LX 11 (Finale)",
+    ]
     expect lines_of("TIMES")[2] == "scene 19:30:50 Song ran 0:00:{5 * gap}, expected 0:00:50"
   })
 }
 
 test "a slow song doesn't bury the cue that really was late" {
-  with_show(show_in_acts, "UTC0", () => {
-    expect report_with_song([11, 13, 9, 11, 11]) == [
+  with_show(show_in_acts, () => {
+    close_nights(5, plan)
+    play(plan_with_song([11, 13, 9, 11, 11]))
+    expect lines_of("REPORT")[1..] == [
       "firings 13, with 0 unmatched and 1 out of step",
       "late 19:31:14 LX 5 (Song) came 13.00s after LX 4, usually 10.00s",
       "slow 19:30:50 Song by 10%",
+      "reached LX 11 (Finale)",
     ]
   })
 }
 
 test "late cues that no one pace explains are all listed" {
-  with_show(show_in_acts, "UTC0", () => {
-    expect report_with_song([12, 15, 19, 10, 10]) == [
+  with_show(show_in_acts, () => {
+    close_nights(5, plan)
+    play(plan_with_song([12, 15, 19, 10, 10]))
+    expect lines_of("REPORT")[1..] == [
       "firings 13, with 0 unmatched and 3 out of step",
       "late 19:31:02 LX 4 (Song) came 12.00s after LX 3, usually 10.00s",
       "late 19:31:17 LX 5 (Song) came 15.00s after LX 4, usually 10.00s",
       "late 19:31:36 LX 6 (Song) came 19.00s after LX 5, usually 10.00s",
+      "reached LX 11 (Finale)",
     ]
   })
 }
@@ -1017,28 +945,12 @@ const one_song = """
   LX 4 10
   """
 
-const song_cues: List<Text> = ["LX 1", "SQ 1", "LX 2", "LX 3", "SQ 2", "LX 4"]
-
-// Returns the song's cues, with these seconds between them.
-fn song_with(gaps: [Int]) -> List<(Text, Int)> {
-  List.filled_by(6, index => (song_cues[index], if index == 0 { 0 } else { gaps[index - 1] }))
-}
-
-// The song has been played by the plan on five nights.
-fn with_known_song(scenario: fn()) {
-  with_show(one_song, "UTC0", () => {
-    for night in 1..=5 {
-      play_acts("night-{night}", song_with([10, 10, 10, 10, 10]), days_before: night)
-      expect ask("CLOSE") == "OK 0"
-    }
-
-    scenario()
-  })
-}
+const song_on_time = "LX 1 0, SQ 1 10, LX 2 20, LX 3 30, SQ 2 40, LX 4 50"
 
 test "a quick song doesn't hide a cue that was late" {
-  with_known_song(() => {
-    play_acts("friday", song_with([9, 9, 12, 6, 9]))
+  with_show(one_song, () => {
+    close_nights(5, song_on_time)
+    play("LX 1 0, SQ 1 +9, LX 2 +9, LX 3 +12, SQ 2 +6, LX 4 +9")
     expect lines_of("REPORT")[1..] == [
       "firings 6, with 0 unmatched and 1 out of step",
       "late 19:30:30 LX 3 (Song) came 12.00s after LX 2, usually 10.00s",
@@ -1049,8 +961,9 @@ test "a quick song doesn't hide a cue that was late" {
 }
 
 test "a cue that keeps its usual distance in a quick song isn't listed" {
-  with_known_song(() => {
-    play_acts("friday", song_with([9, 9, 10, 9, 9]))
+  with_show(one_song, () => {
+    close_nights(5, song_on_time)
+    play("LX 1 0, SQ 1 +9, LX 2 +9, LX 3 +10, SQ 2 +9, LX 4 +9")
     expect lines_of("REPORT")[1..] == [
       "firings 6, with 0 unmatched and 0 out of step",
       "quick 19:30:00 Song by 10%",
@@ -1062,7 +975,7 @@ test "a cue that keeps its usual distance in a quick song isn't listed" {
 // ## A desk whose clock is wrong
 
 // The song goes by the plan, but the sound desk's clock is two seconds behind.
-fn play_with_sound_behind() { play_acts("friday", song_with([8, 12, 10, 8, 12])) }
+const sound_behind = "LX 1 0, SQ 1 8, LX 2 20, LX 3 30, SQ 2 38, LX 4 50"
 
 const uncorrected: List<Text> = [
   "firings 6, with 0 unmatched and 2 out of step",
@@ -1078,19 +991,22 @@ const corrected: List<Text> = [
 ]
 
 test "a correction moves the firings that a desk has already reported, and no other desk's" {
-  with_known_song(() => {
-    play_with_sound_behind()
+  with_show(one_song, () => {
+    close_nights(5, song_on_time)
+    play(sound_behind)
     expect lines_of("REPORT")[1..] == uncorrected
     expect ask("CLOCK SQ behind 2") == "OK 0"
     expect lines_of("REPORT")[1..] == corrected
+    cues = ["LX 1", "SQ 1", "LX 2", "LX 3", "SQ 2", "LX 4"]
     expect lines_of("FIRINGS")
-      == List.filled_by(6, index => "matched 19:30:{index}0 {song_cues[index]} (Song)")
+      == List.filled_by(6, index => "matched 19:30:{index}0 {cues[index]} (Song)")
   })
 }
 
 test "a correction replaces the one before, survives a restart, and is removed by a length of 0" {
-  with_known_song(() => {
-    play_with_sound_behind()
+  with_show(one_song, () => {
+    close_nights(5, song_on_time)
+    play(sound_behind)
     expect ask("CLOCK SQ behind 5") == "OK 0"
     expect ask("CLOCK SQ behind 2") == "OK 0"
     power_loss()
@@ -1102,13 +1018,9 @@ test "a correction replaces the one before, survives a restart, and is removed b
 }
 
 test "a desk that's an hour ahead is matched and learned from, once it's corrected" {
-  with_show(one_song, "UTC0", () => {
-    expect ask("OPEN friday -10:00") == "OK 0"
-    top = Clock.now() - 50s
-    for index, cue in song_cues {
-      fire(cue, top + 10s * index + if cue.starts_with("SQ ") { 1h } else { 0s })
-    }
-
+  with_show(one_song, () => {
+    set_clock(50s)
+    play("LX 1 0, SQ 1 1:00:10, LX 2 20, LX 3 30, SQ 2 1:00:40, LX 4 50")
     expect lines_of("REPORT").count(line => line.ends_with(" clock_ahead")) == 2
     expect ask("CLOCK SQ ahead 1:00:00") == "OK 0"
     expect lines_of("REPORT")[1..] == [
@@ -1122,11 +1034,12 @@ test "a desk that's an hour ahead is matched and learned from, once it's correct
 }
 
 test "a correction ends at the close, and stays in that night's report" {
-  with_known_song(() => {
-    play_with_sound_behind()
+  with_show(one_song, () => {
+    close_nights(5, song_on_time)
+    play(sound_behind)
     expect ask("CLOCK SQ behind 2") == "OK 0"
     expect ask("CLOSE") == "OK 0"
-    play_acts("saturday", song_with([10, 10, 10, 10, 10]), days_before: -1)
+    play(song_on_time, "saturday", days_later: 1)
     expect lines_of("REPORT")[1..]
       == ["firings 6, with 0 unmatched and 0 out of step", "reached LX 4 (Song)"]
     expect ask("CLOCK SQ ahead 3") == "OK 0"
@@ -1139,24 +1052,25 @@ test "corrected desks are listed in order of name, even if one has fired nothing
     expect ask("OPEN friday") == "OK 0"
     for desk in ["SQ", "FLY", "LX"] { expect ask("CLOCK {desk} ahead 1.5") == "OK 0" }
     restart_with(one_song)
-    expect lines_of("REPORT", "later")[2..]
+    expect lines_of("REPORT")[2..]
       == ["clock FLY ahead 1.50s", "clock LX ahead 1.50s", "clock SQ ahead 1.50s"]
   })
 }
 
 test "a correction that's sent before the first cue applies to the firings that follow" {
-  with_known_song(() => {
+  with_show(one_song, () => {
+    close_nights(5, song_on_time)
+    set_clock(12s)
     expect ask("OPEN friday -10:00") == "OK 0"
     expect ask("CLOCK SQ behind 2") == "OK 0"
-    top = Clock.now() - 12s
-    fire("LX 1", top)
-    fire("SQ 1", top + 8s)
-    expect ask("WHERE").ends_with("\nfinish {time.format(top + 50s)[..19]}+00:00")
+    fire("LX 1 0, SQ 1 8")
+    expect lines_of("WHERE").last() == "finish 19:30:50"
   })
 }
 
 test "CLOCK needs a night, a desk that's in the sheet, and a length of up to a day" {
-  with_known_song(() => {
+  with_show(one_song, () => {
+    close_nights(5, song_on_time)
     expect ask("CLOCK SQ behind 2").starts_with("ERR no_night ")
     expect ask("OPEN friday") == "OK 0"
     expect ask("CLOCK FLY behind 2").starts_with("ERR unknown_desk ")
@@ -1171,7 +1085,7 @@ test "a correction can take a desk's time past the first or the last date that c
     ("ahead", "0000-01-01T00:00:00Z", "before_opening"),
     ("behind", "9999-12-31T23:59:59Z", "clock_ahead"),
   )
-  with_show(one_song, "UTC0", () => {
+  with_show(one_song, () => {
     expect ask("OPEN friday") == "OK 0"
     expect send("FIRED SQ 1 {at}").starts_with("OK ")
     expect ask("CLOCK SQ {way} 24:00:00") == "OK 0"
@@ -1181,7 +1095,7 @@ test "a correction can take a desk's time past the first or the last date that c
 }
 
 test "when managers correct desks at once, each desk ends up with one of its own corrections" {
-  with_show(one_song, "UTC0", () => {
+  with_show(one_song, () => {
     expect ask("OPEN friday") == "OK 0"
     commands: List<Text> = ["CLOCK SQ behind 2", "CLOCK LX ahead 1", "CLOCK SQ behind 5"]
     replies = simulate(only: [], () => tasks.map_index(3, i => ask(commands[i], "manager-{i}")))
@@ -1193,8 +1107,8 @@ test "when managers correct desks at once, each desk ends up with one of its own
 }
 
 test "whatever fails, a correction that races the close is in all of that night or in none" {
-  with_show(one_song, "UTC0", () => {
-    play_acts("friday", [("LX 1", 0), ("SQ 1", 8)])
+  with_show(one_song, () => {
+    play("LX 1 0, SQ 1 8")
     (reply, _) =
       simulate(() => tasks.all(() => ask("CLOCK SQ behind 2", "deputy"), () => ask("CLOSE")))
 
@@ -1216,48 +1130,20 @@ test "whatever fails, a correction that races the close is in all of that night 
 
 // ## Short sheets, with commas between their lines
 
-fn with_sheet(lines: Str, scenario: fn()) { with_show(lines.replace(",", "\n"), "UTC0", scenario) }
-
-// Opens a night and plays firings such as "LX 1 0, SQ 1 7.5", each at its seconds from the first.
-// The last is now, or just so many days ago.
-fn play_night(firings: Str, days_ago: Int = 0, connection: Str = "manager") {
-  timed = firings.split(',').map(firing => {
-    [desk, number, at] = firing.words().list() else panic("bad firing {firing}")
-    ("{desk} {number}", span.parse(at) else panic("bad time in {firing}"))
-  })
-
-  first = Clock.now() - 24h * days_ago - (timed.map(((_, at)) => at).max() else 0s)
-  expect ask("OPEN night-{days_ago} {first}", connection) == "OK 0"
-  for (cue, at) in timed { fire(cue, first + at) }
-}
-
-fn close_five_nights(firings: Str, weeks_ago: Int = 1) {
-  for night in 0..5 {
-    play_night(firings, 7 * weeks_ago - night)
-    expect ask("CLOSE") == "OK 0"
-  }
-}
-
-// Returns the lines of a reply without their times.
-fn untimed(command: Str, connection: Str = "manager") -> List<Text> {
-  lines_of(command, connection)
-    .map(line => line.words().filter(word => time.parse("{word}Z") is none).join(" "))
-}
-
 test "a scene isn't expected to take less than no time, though the next usually begins first" {
-  with_sheet("scene One, LX 1 0, scene Blackout, LX 2 10, scene Two, SQ 1 0, LX 3 10", () => {
+  with_show("scene One, LX 1 0, scene Blackout, LX 2 10, scene Two, SQ 1 0, LX 3 10", () => {
     night = "LX 1 0, SQ 1 7, LX 2 10, LX 3 20"
-    close_five_nights(night)
-    play_night(night)
+    close_nights(5, night)
+    play(night)
     expected: List<Text> = [
-      "scene One ran 0:00:07, expected 0:00:10",
-      "scene Blackout ran 0:00:00, expected 0:00:00",
-      "scene Two ran 0:00:13, expected 0:00:13",
-      "show ran 0:00:20, expected 0:00:20",
+      "scene 19:30:00 One ran 0:00:07, expected 0:00:10",
+      "scene 19:30:10 Blackout ran 0:00:00, expected 0:00:00",
+      "scene 19:30:07 Two ran 0:00:13, expected 0:00:13",
+      "show 19:30:00 ran 0:00:20, expected 0:00:20",
     ]
-    expect untimed("TIMES") == expected
+    expect lines_of("TIMES") == expected
     expect ask("CLOSE") == "OK 0"
-    expect untimed("TIMES night-0") == expected
+    expect lines_of("TIMES friday") == expected
   })
 }
 
@@ -1269,60 +1155,59 @@ fn by_the_plan(first: Int, last: Int, from: Int) -> Text {
 }
 
 fn with_sixty_cues(scenario: fn()) {
-  with_sheet(List.filled_by(60, index => "LX {index + 1} 30").join(","), scenario)
+  with_show(List.filled_by(60, index => "LX {index + 1} 30").join(","), scenario)
 }
 
-fn chatter(cue: Str, from: Int) -> Text {
-  List.filled_by(131, index => "{cue} {from + (index + 1) / 10}.{(index + 1) % 10}").join(",")
+// The cue fires 131 more times after the second `from`, 0.1 s apart.
+fn chatter(cue: Str, from: Int) -> Text { "{cue} {from}.1" + ", {cue} +0.1".repeat(130) }
+
+fn chatter_lines(cue: Str, from: Int) -> List<Text> {
+  List.filled_by(131, index => {
+    "unmatched {span.clock(19.5h + 1s * from + 100ms * (index + 1))} {cue} fired_again"
+  })
 }
 
 test "a cut is followed after a desk has chattered" {
   with_sixty_cues(() => {
-    play_night("{by_the_plan(1, 10, 0)}, {chatter("LX 10", 270)}, {by_the_plan(41, 60, 300)}")
-    lines = untimed("REPORT")
+    play("{by_the_plan(1, 10, 0)}, {chatter("LX 10", 270)}, {by_the_plan(41, 60, 300)}")
+    lines = lines_of("REPORT")
     expect lines[1..4] == [
       "firings 161, with 131 unmatched and 0 out of step",
       "skipped LX 11 through LX 40, 30 cues",
       "reached LX 60",
     ]
-    expect lines[4..].all(line => line == "unmatched LX 10 fired_again")
-    expect untimed("WHERE")[0] == "show finished"
+    expect lines[4..] == chatter_lines("LX 10", 270)
+    expect lines_of("WHERE")[0] == "show finished"
   })
 }
 
-test "and so is a repeat" {
+test "a repeat is followed after a desk has chattered" {
   with_sixty_cues(() => {
-    play_night("{by_the_plan(1, 30, 0)}, {chatter("LX 30", 870)}, {by_the_plan(10, 19, 900)}")
-    lines = untimed("REPORT")
+    play("{by_the_plan(1, 30, 0)}, {chatter("LX 30", 870)}, {by_the_plan(10, 19, 900)}")
+    lines = lines_of("REPORT")
     expect lines[1..4] == [
       "firings 171, with 131 unmatched and 0 out of step",
-      "repeated from LX 10, after LX 30",
+      "repeated 19:45:00 from LX 10, after LX 30",
       "reached LX 19",
     ]
-    expect lines[4..].all(line => line == "unmatched LX 30 fired_again")
+    expect lines[4..] == chatter_lines("LX 30", 870)
   })
 }
 
 // ## Correcting the plans
 
-fn normals_with(lines: Str, connection: Str) -> List<Text> {
-  restart_with(lines.replace(",", "\n"))
-  lines_of("NORMALS", connection)
-}
-
 test "every gap keeps its timings when the plans are corrected, even if two uses trade them" {
   last = each("SQ flash 14, SQ bang 6", "SQ flash 10, SQ bang 2")
-  with_sheet("LX 1 0, SQ flash 10, SQ bang 2, LX 2 20, SQ flash 12, SQ bang 4, LX 3 20", () => {
-    close_five_nights("LX 1 0, SQ flash 12, SQ bang 16, LX 2 36, SQ flash 50, SQ bang 56, LX 3 76")
+  with_show("LX 1 0, SQ flash 10, SQ bang 2, LX 2 20, SQ flash 12, SQ bang 4, LX 3 20", () => {
+    close_nights(5, "LX 1 0, SQ flash 12, SQ bang 16, LX 2 36, SQ flash 50, SQ bang 56, LX 3 76")
     normals = lines_of("NORMALS")
     expect normals.count(line => line.starts_with("steady ")) == 6
-    expect normals_with("LX 1 0, SQ flash 12, SQ bang 4, LX 2 20, {last}, LX 3 20", "later")
-      == normals
+    restart_with("LX 1 0, SQ flash 12, SQ bang 4, LX 2 20, {last}, LX 3 20")
+    expect lines_of("NORMALS") == normals
 
-    late = "LX 1 0, SQ flash 12, SQ bang 16, LX 2 36, SQ flash 55, SQ bang 61, LX 3 81"
-    play_night(late, 0, "later")
-    expect untimed("REPORT", "later")[2..]
-      == ["late SQ flash came 19.00s after LX 2, usually 14.00s", "reached LX 3"]
+    play("LX 1 0, SQ flash 12, SQ bang 16, LX 2 36, SQ flash 55, SQ bang 61, LX 3 81")
+    expect lines_of("REPORT")[2..]
+      == ["late 19:30:55 SQ flash came 19.00s after LX 2, usually 14.00s", "reached LX 3"]
   })
 }
 
@@ -1333,15 +1218,13 @@ test "a use that was cut on an earlier night doesn't cost the other its timings"
     "LX 1 0, {rest}, LX 2 20, SQ bell 7, LX 3 20",
     "LX 1 0, {rest}, LX 2 20, SQ bell 10, LX 3 20",
   )
-  with_sheet("LX 1 0, SQ bell 10, LX 2 20, SQ bell 12, LX 3 20, {rest}", () => {
-    close_five_nights(
-      "LX 1 0, SQ bell 10, LX 2 30, SQ bell 42, LX 3 62, LX 4 67, LX 5 72, LX 6 77, LX 7 82"
-    )
-    _ = normals_with("LX 1 0, LX 2 20, SQ bell 12, LX 3 20, {rest}", "later")
-    sixth = "LX 1 0, LX 2 20, SQ bell 32, LX 3 52, LX 4 57, LX 5 62, LX 6 67, LX 7 72"
-    play_night(sixth, 1, "later")
-    expect ask("CLOSE", "later") == "OK 0"
-    expect normals_with(edited, "last").filter(line => line.contains("bell")) == [
+  with_show("LX 1 0, SQ bell 10, LX 2 20, SQ bell 12, LX 3 20, {rest}", () => {
+    ending = "LX 4 +5, LX 5 +5, LX 6 +5, LX 7 +5"
+    close_nights(5, "LX 1 0, SQ bell 10, LX 2 30, SQ bell 42, LX 3 62, {ending}")
+    restart_with("LX 1 0, LX 2 20, SQ bell 12, LX 3 20, {rest}")
+    close_nights(1, "LX 1 0, LX 2 20, SQ bell 32, LX 3 52, {ending}")
+    restart_with(edited)
+    expect lines_of("NORMALS").filter(line => line.contains("bell")) == [
       "steady SQ bell comes 12.00s after LX 2, within 0.50s, over 6 nights",
       "steady LX 3 comes 20.00s after SQ bell, within 0.50s, over 6 nights",
     ]
@@ -1355,32 +1238,33 @@ test "an understudy's own cue shows that they're on, though it's late or early" 
     LX 1 0, LX 2 20, version principal, SQ 1 2, LX 3 2, version understudy, SQ 1u 2, LX 3 2, end
     LX 4 20, version principal, LX 5 60, version understudy, LX 5u 3:00, end
     """
-  with_sheet(sheet, () => {
-    play_night("LX 1 0, LX 2 20, LX 3 24, SQ 1u {each(25, 19)}, LX 4 44")
-    expect untimed("REPORT")[1..] == [
+  with_show(sheet, () => {
+    set_clock(44s)
+    play("LX 1 0, LX 2 20, LX 3 24, SQ 1u {each(25, 19)}, LX 4 44")
+    expect lines_of("REPORT")[1..] == [
       "firings 5, with 0 unmatched and 0 out of step",
       "version understudy in place of principal, at choice 1",
       "reached LX 4",
     ]
 
     // The reports took a moment to send.
-    expect untimed("WHERE")[2..4] == ["next LX 5u (understudy)", "remaining 0:02:59"]
+    expect lines_of("WHERE")[2..4] == ["next LX 5u (understudy)", "remaining 0:02:59"]
   })
 }
 
 test "the principal's own cue is listed as early or late, and no understudy is reported" {
   (second, slip) = each(
-    (21, "early SQ 1 (principal) came -1.00s after LX 3, usually 2.00s"),
-    (45, "late SQ 1 (principal) came 23.00s after LX 3, usually 2.00s"),
+    (21, "early 19:30:21 SQ 1 (principal) came -1.00s after LX 3, usually 2.00s"),
+    (45, "late 19:30:45 SQ 1 (principal) came 23.00s after LX 3, usually 2.00s"),
   )
   sheet = """
     LX 1 0, LX 2 20, version principal, LX 3 2, SQ 1 2, version understudy, LX 3 2, end, LX 4 20
     """
-  with_sheet(sheet, () => {
-    close_five_nights("LX 1 0, LX 2 20, LX 3 22, SQ 1 24, LX 4 44", weeks_ago: 2)
-    close_five_nights("LX 1 0, LX 2 20, LX 3 22, LX 4 42")
-    play_night("LX 1 0, LX 2 20, SQ 1 {second}, LX 3 22, LX 4 44")
-    expect untimed("REPORT")[1..]
+  with_show(sheet, () => {
+    close_nights(5, "LX 1 0, LX 2 20, LX 3 22, SQ 1 24, LX 4 44")
+    close_nights(5, "LX 1 0, LX 2 20, LX 3 22, LX 4 42")
+    play("LX 1 0, LX 2 20, SQ 1 {second}, LX 3 22, LX 4 44")
+    expect lines_of("REPORT")[1..]
       == ["firings 5, with 0 unmatched and 1 out of step", slip, "reached LX 4"]
   })
 }
@@ -1393,34 +1277,35 @@ const full_or_short = """
   """
 
 fn version_lines() -> List<Text> {
-  untimed("REPORT").filter(line => line.starts_with("version "))
+  lines_of("REPORT").filter(line => line.starts_with("version "))
 }
 
 test "the version whose plan is nearer is taken, however far off both are" {
   (second, version) = each((100, "short"), (140, "short"), (209, "short"), (210, "full"))
-  with_sheet(full_or_short, () => {
-    play_night("LX 1 0, LX 2 {second}, LX 3 {second + 10}")
+  with_show(full_or_short, () => {
+    play("LX 1 0, LX 2 {second}, LX 3 {second + 10}")
     expect version_lines()
       == if version == "short" { ["version short in place of full, at choice 1"] } else { [] }
-    expect untimed("WHERE")[2] == "next LX 4 ({version})"
+    expect lines_of("WHERE")[2] == "next LX 4 ({version})"
   })
 }
 
 test "a cue is judged by the timings of the version whose plan is nearer" {
-  with_sheet(full_or_short, () => {
-    close_five_nights("LX 1 0, LX 2 300, LX 3 310, LX 4 910", weeks_ago: 2)
-    close_five_nights("LX 1 0, LX 2 120, LX 3 130, LX 4 370")
-    play_night("LX 1 0, LX 2 145, LX 3 155")
-    expect untimed("REPORT")[2] == "late LX 2 (short) came 145.00s after LX 1, usually 120.00s"
+  with_show(full_or_short, () => {
+    close_nights(5, "LX 1 0, LX 2 300, LX 3 310, LX 4 910")
+    close_nights(5, "LX 1 0, LX 2 120, LX 3 130, LX 4 370")
+    play("LX 1 0, LX 2 145, LX 3 155")
+    expect lines_of("REPORT")[2]
+      == "late 19:32:25 LX 2 (short) came 145.00s after LX 1, usually 120.00s"
   })
 }
 
 test "plans that are under a second apart tell two versions apart" {
   (second, is_understudy) = each(("4.8", true), ("4.5", true), ("4.4", false))
-  with_sheet("LX 1 0, version principal, LX 2 4, version understudy, LX 2 4.8, end", () => {
-    close_five_nights("LX 1 0, LX 2 4")
-    play_night("LX 1 0, LX 2 {second}")
-    expect untimed("REPORT")[1] == "firings 2, with 0 unmatched and 0 out of step"
+  with_show("LX 1 0, version principal, LX 2 4, version understudy, LX 2 4.8, end", () => {
+    close_nights(5, "LX 1 0, LX 2 4")
+    play("LX 1 0, LX 2 {second}")
+    expect lines_of("REPORT")[1] == "firings 2, with 0 unmatched and 0 out of step"
     expect version_lines().has("version understudy in place of principal, at choice 1")
       == is_understudy
   })
@@ -1431,10 +1316,10 @@ test "an understudy's song that goes by its plan isn't the principal's taken slo
     scene Song, LX 1 0, version principal, LX 2 10, LX 3 10, LX 4 10
     version understudy, LX 2 10.9, LX 3 10.9, LX 4 10.9, end
     """
-  with_sheet(sheet, () => {
-    close_five_nights("LX 1 0, LX 2 10, LX 3 20, LX 4 30")
-    play_night("LX 1 0, LX 2 10.9, LX 3 21.8, LX 4 32.7")
-    expect untimed("REPORT")[1..] == [
+  with_show(sheet, () => {
+    close_nights(5, "LX 1 0, LX 2 10, LX 3 20, LX 4 30")
+    play("LX 1 0, LX 2 10.9, LX 3 21.8, LX 4 32.7")
+    expect lines_of("REPORT")[1..] == [
       "firings 4, with 0 unmatched and 0 out of step",
       "version understudy in place of principal, at choice 1",
       "reached LX 4 (Song, understudy)",
