@@ -9,18 +9,9 @@ import ./span
 
 with scenarios
 
-const show = """
-  scene Storm
-  LX 1 0 House out
-  SQ 1 10 Thunder
-  FLY 1 5 Gauze out
-  scene Harbour
-  LX 2 1:00 Dawn
-  SQ 2 20 Gulls
-  LX 3 2:00 Blackout
-  """
+// ## Running the server, and talking to it
 
-// Runs the server with the sheet above, in a time zone that's an hour ahead of UTC.
+// Runs the server with `show`, in a time zone that's an hour ahead of UTC.
 fn with_server(scenario: fn()) { with_show(show, scenario, "CET-1") }
 
 // A sheet's lines may have commas between them.
@@ -69,6 +60,8 @@ fn send(datagram: Str, desk: Str = "desk") -> Text {
   write_bytes(desk, datagram, 2s).bytes().utf8_lossy()
 }
 
+// ## Playing a night
+
 // Tonight is Friday the 31st, and every night begins at 19:30.
 fn curtain_up(days_later: Int = 0) -> Moment {
   time.Date { year: 2020, month: 1, day: 31 }.start_of_day() + 19.5h + 24h * days_later
@@ -103,6 +96,117 @@ fn close_nights(count: Int, firings: Str) {
     expect ask("CLOSE") == "OK 0"
   }
 }
+
+// ## Shows that several sections use
+
+const show = """
+  scene Storm
+  LX 1 0 House out
+  SQ 1 10 Thunder
+  FLY 1 5 Gauze out
+  scene Harbour
+  LX 2 1:00 Dawn
+  SQ 2 20 Gulls
+  LX 3 2:00 Blackout
+  """
+
+// Returns the firings of `show`. `dawn` is the gap before LX 2, where the actors set the pace.
+fn show_with(dawn: Int, gulls: Int = 20) -> Text {
+  "LX 1 0, SQ 1 +10, FLY 1 +5, LX 2 +{dawn}, SQ 2 +{gulls}, LX 3 +120"
+}
+
+const show_in_acts = """
+  act One
+  scene Opening
+  LX 1 0
+  LX 2 20
+  scene Song
+  LX 3 30
+  LX 4 10
+  LX 5 10
+  LX 6 10
+  LX 7 10
+  act Interval
+  scene Drinks
+  LX 8 10
+  act Two
+  scene Duet
+  LX 9 15:00
+  version principal
+    SQ 1 40
+  version understudy
+    SQ 1u 25
+  end
+  LX 10 20
+  scene Finale
+  SQ 2 0
+  LX 11 60
+  """
+
+fn show_without(words: [Str]) -> Text {
+  show_in_acts.lines().filter(line => not words.has(line.cut(' ').0)).join("\n")
+}
+
+// The principal's show by the plan, in pieces and whole.
+const opening = "LX 1 0, LX 2 +20, LX 3 +30"
+const song = "LX 4 +10, LX 5 +10, LX 6 +10, LX 7 +10"
+const act_two = "LX 9 +900, SQ 1 +40, LX 10 +20, SQ 2 +0, LX 11 +60"
+const plan: Text = "{opening}, {song}, LX 8 +10, {act_two}"
+
+const one_song = """
+  scene Song
+  LX 1 0
+  SQ 1 10
+  LX 2 10
+  LX 3 10
+  SQ 2 10
+  LX 4 10
+  """
+
+const song_on_time = "LX 1 0, SQ 1 10, LX 2 20, LX 3 30, SQ 2 40, LX 4 50"
+
+// ## Starting and stopping the server
+
+test "the server won't start with a bad sheet, and says which line is wrong" {
+  with_server(() => {
+    send_sigterm()
+    write_file("show.cues", "LX 1 0\nLX 2 soon\n")
+    since = checkpoint()
+    start([])
+    expect since.exit_codes() == [2] and since.was_logged("line 2: a gap has to look like")
+  })
+}
+
+test "a sheet that's missing is a bad option too" {
+  with_server(() => {
+    send_sigterm()
+    remove_file("show.cues")
+    since = checkpoint()
+    start([])
+    expect since.exit_codes() == [2] and since.was_logged("--sheet")
+  })
+}
+
+test "the server won't start with an act inside a choice" {
+  with_show(show_in_acts, () => {
+    send_sigterm()
+    write_file("show.cues", show_in_acts.replace("understudy", "understudy\nact Three"))
+    since = checkpoint()
+    start([])
+    expect since.exit_codes() == [2] and since.was_logged("line 20: an act can't begin")
+  })
+}
+
+test "a shutdown doesn't wait for an idle manager" {
+  with_server(() => {
+    expect ask("OPEN friday") == "OK 0"
+    since = checkpoint()
+    send_sigterm()
+    expect since.exit_codes() == [0] and checkpoint().at - since.at < 1000
+  })
+}
+
+// ## The desks' reports
 
 test "a desk's report is answered, and counts once however often it's sent" {
   with_server(() => {
@@ -187,6 +291,28 @@ test "whatever fails while desks report at once, each acknowledged firing counts
   })
 }
 
+test "a firing that can't be saved isn't acknowledged" {
+  with_server(() => {
+    expect ask("OPEN friday") == "OK 0"
+    set_disk_fault(:full)
+    expect send("FIRED LX 1 2020-01-01T19:30:00Z") == "RETRY LX 1 2020-01-01T19:30:00Z"
+    expect ask("FIRINGS") == "OK 0"
+  })
+}
+
+test "a firing that races the close is in the report if it was acknowledged, and else it isn't" {
+  with_server(() => {
+    expect ask("OPEN friday {curtain_up()}") == "OK 0"
+    (answer, reply) = simulate(
+      only: [],
+      () => tasks.all(() => send("FIRED LX 1 {curtain_up()}"), () => ask("CLOSE")),
+    )
+    expect reply == "OK 0"
+    firings = if answer.starts_with("OK ") { 1 } else { 0 }
+    expect ask("REPORT friday").contains("\nfirings {firings},")
+  })
+}
+
 test "a report that's sent again isn't listed in the next night, and is in the one after that" {
   with_server(() => {
     play("LX 1 0")
@@ -202,13 +328,67 @@ test "a report that's sent again isn't listed in the next night, and is in the o
   })
 }
 
-test "a firing that can't be saved isn't acknowledged" {
-  with_server(() => {
-    expect ask("OPEN friday") == "OK 0"
-    set_disk_fault(:full)
-    expect send("FIRED LX 1 2020-01-01T19:30:00Z") == "RETRY LX 1 2020-01-01T19:30:00Z"
-    expect ask("FIRINGS") == "OK 0"
+test "a report that comes again after its night has closed counts once, until that's forgotten" {
+  with_show("LX 1 0, LX 2 10", () => {
+    set_clock(100s)
+    expect ask("OPEN a -3:20") == "OK 0"
+    fire("LX 1 0, LX 2 10")
+    expect ask("CLOSE") == "OK 0"
+    report = ask("REPORT a")
+    power_loss()
+    start([])
+
+    fire("LX 2 10")
+    expect send("FIRED LX 2 {curtain_up() + 11s}").starts_with("IDLE ")
+    expect ask("OPEN b -5:00", "later") == "OK 0"
+    fire("LX 1 0, LX 2 10")
+    expect ask("REPORT", "later").contains("\nfirings 0,")
+
+    expect ask("FORGET a", "later") == "OK 0"
+    fire("LX 1 0, LX 2 10")
+    expect ask("REPORT", "later").contains("\nfirings 2, with 0 unmatched ")
+    expect ask("CLOSE", "later") == "OK 0"
+    expect ask("NORMALS", "later") == "OK 1\nloose LX 2 comes 10.00s after LX 1, over 1 night"
+    expect ask("REPORT a", "later") == report
   })
+}
+
+test "whatever fails, a report that races the close and the next opening counts once" {
+  with_server(() => {
+    play("LX 1 0")
+    (answer, _) = simulate(
+      () => tasks.all(
+        () => send("FIRED LX 1 {curtain_up()}", "again"),
+        () => [ask("CLOSE"), ask("OPEN saturday {curtain_up()}")],
+      )
+    )
+    expect not answer.starts_with("IDLE ")
+
+    power_loss()
+    start([])
+    if not ask("NIGHTS", "later").contains("saturday") {
+      _ = ask("CLOSE", "later")
+      expect ask("OPEN saturday {curtain_up()}", "later") == "OK 0"
+    }
+
+    expect send("FIRED LX 1 {curtain_up()}", "last").starts_with("OK ")
+    expect ask("REPORT friday", "later").contains("\nfirings 1,")
+    expect ask("REPORT saturday", "later").contains("\nfirings 0,")
+  })
+}
+
+// ## The managers' commands
+
+test "a line that isn't a command closes the connection, and the lines after it aren't run" {
+  with_server(() => {
+    reply = write_bytes("stranger", "HELLO\nOPEN friday\n", 1s)
+    expect reply.bytes() == "ERR unknown that isn't a command\n" and reply.is_closed()
+    expect ask("OPEN friday") == "OK 0"
+  })
+}
+
+test "a blank line is ignored" {
+  with_server(() => { expect ask("\r\n \nNIGHTS\r") == "OK 0" })
 }
 
 test "a night's name stays taken after a power failure" {
@@ -237,43 +417,6 @@ test "a change that can't be saved is refused, and can be made later" {
   })
 }
 
-test "a line that isn't a command closes the connection, and the lines after it aren't run" {
-  with_server(() => {
-    reply = write_bytes("stranger", "HELLO\nOPEN friday\n", 1s)
-    expect reply.bytes() == "ERR unknown that isn't a command\n" and reply.is_closed()
-    expect ask("OPEN friday") == "OK 0"
-  })
-}
-
-test "a shutdown doesn't wait for an idle manager" {
-  with_server(() => {
-    expect ask("OPEN friday") == "OK 0"
-    since = checkpoint()
-    send_sigterm()
-    expect since.exit_codes() == [0] and checkpoint().at - since.at < 1000
-  })
-}
-
-test "the server won't start with a bad sheet, and says which line is wrong" {
-  with_server(() => {
-    send_sigterm()
-    write_file("show.cues", "LX 1 0\nLX 2 soon\n")
-    since = checkpoint()
-    start([])
-    expect since.exit_codes() == [2] and since.was_logged("line 2: a gap has to look like")
-  })
-}
-
-test "a sheet that's missing is a bad option too" {
-  with_server(() => {
-    send_sigterm()
-    remove_file("show.cues")
-    since = checkpoint()
-    start([])
-    expect since.exit_codes() == [2] and since.was_logged("--sheet")
-  })
-}
-
 test "when managers stop the show at once, it's stopped once" {
   with_server(() => {
     expect ask("OPEN friday -10:00") == "OK 0"
@@ -284,6 +427,8 @@ test "when managers stop the show at once, it's stopped once" {
     expect ask("STOP -9:00 -8:00") == "OK 0"
   })
 }
+
+// ## Following the show
 
 test "WHERE follows the show, through a stop and a restart of the server" {
   with_server(() => {
@@ -307,99 +452,57 @@ test "WHERE follows the show, through a stop and a restart of the server" {
   })
 }
 
-// Returns the whole show. `dawn` is the gap before LX 2, where the actors set the pace.
-fn show_with(dawn: Int, gulls: Int = 20) -> Text {
-  "LX 1 0, SQ 1 +10, FLY 1 +5, LX 2 +{dawn}, SQ 2 +{gulls}, LX 3 +120"
-}
-
-test "closed nights teach which gaps are steady, until they're forgotten" {
-  with_server(() => {
-    expect ask("NORMALS") == "OK 0"
-    for dawn in [50, 55, 60, 65, 70] { close_nights(1, show_with(dawn)) }
-    expect ask("NORMALS") == """
-      OK 5
-      steady SQ 1 (Storm: Thunder) comes 10.00s after LX 1, within 0.50s, over 5 nights
-      steady FLY 1 (Storm: Gauze out) comes 5.00s after SQ 1, within 0.50s, over 5 nights
-      loose LX 2 (Harbour: Dawn) comes 60.00s after FLY 1, over 5 nights
-      steady SQ 2 (Harbour: Gulls) comes 20.00s after LX 2, within 0.50s, over 5 nights
-      steady LX 3 (Harbour: Blackout) comes 120.00s after SQ 2, within 0.50s, over 5 nights
-      """
-
-    expect ask("FORGET night-9").starts_with("ERR unknown_night ")
-    expect ask("FORGET night-1") == "OK 0"
-    expect ask("NORMALS")
-      .contains("loose LX 2 (Harbour: Dawn) comes 62.50s after FLY 1, over 4 nights")
+test "a chase from a desk that reports whole seconds isn't a repeat" {
+  with_show("LX 7 0, LX 8 10, LX 9 0.2, LX 10 0.2, LX 11 0.2, LX 12 10, LX 13 10", () => {
+    play("LX 7 0, LX 8 10, LX 9 10, LX 10 10, LX 11 10, LX 12 20, LX 13 30")
+    expect lines_of("REPORT")[1..]
+      == ["firings 7, with 0 unmatched and 0 out of step", "reached LX 13"]
   })
 }
 
-test "a stop that's entered afterward keeps its time out of the normals" {
-  with_server(() => {
-    play(show_with(dawn: 100))
-    expect ask("STOP {curtain_up() + 30s} {curtain_up() + 70s}") == "OK 0"
-    expect ask("CLOSE") == "OK 0"
-    normals = ask("NORMALS")
-    expect normals.starts_with("OK 4\n") and not normals.contains("Dawn")
+// Returns LX cues from `first` to `last`, 30 s apart from the second `from`.
+fn by_the_plan(first: Int, last: Int, from: Int) -> Text {
+  List.filled_by(last - first + 1, index => "LX {first + index} {from + 30 * index}").join(",")
+}
+
+fn with_sixty_cues(scenario: fn()) {
+  with_show(List.filled_by(60, index => "LX {index + 1} 30").join(","), scenario)
+}
+
+// The cue fires 131 more times after the second `from`, 0.1 s apart.
+fn chatter(cue: Str, from: Int) -> Text { "{cue} {from}.1" + ", {cue} +0.1".repeat(130) }
+
+fn chatter_lines(cue: Str, from: Int) -> List<Text> {
+  List.filled_by(131, index => {
+    "unmatched {span.clock(19.5h + 1s * from + 100ms * (index + 1))} {cue} fired_again"
   })
 }
 
-test "whatever fails, a night is closed and learned from exactly once" {
-  with_server(() => {
-    play("LX 1 0, SQ 1 9")
-    first_reply = simulate(() => ask("CLOSE"))
-
-    second_reply = ask("CLOSE", "later")
-    expect second_reply.starts_with("ERR no_night ")
-      or (second_reply == "OK 0" and first_reply != "OK 0")
-    expect ask("NORMALS", "later")
-      == "OK 1\nloose SQ 1 (Storm: Thunder) comes 9.00s after LX 1, over 1 night"
+test "a cut is followed after a desk has chattered" {
+  with_sixty_cues(() => {
+    play("{by_the_plan(1, 10, 0)}, {chatter("LX 10", 270)}, {by_the_plan(41, 60, 300)}")
+    lines = lines_of("REPORT")
+    expect lines[1..4] == [
+      "firings 161, with 131 unmatched and 0 out of step",
+      "skipped LX 11 through LX 40, 30 cues",
+      "reached LX 60",
+    ]
+    expect lines[4..] == chatter_lines("LX 10", 270)
+    expect lines_of("WHERE")[0] == "show finished"
   })
 }
 
-test "the finishing time uses what earlier nights taught" {
-  with_server(() => {
-    close_nights(1, show_with(dawn: 90))
-    expect ask("OPEN saturday") == "OK 0"
-    expect ask("WHERE").contains("\nremaining 0:04:05\n")
+test "a repeat is followed after a desk has chattered" {
+  with_sixty_cues(() => {
+    play("{by_the_plan(1, 30, 0)}, {chatter("LX 30", 870)}, {by_the_plan(10, 19, 900)}")
+    lines = lines_of("REPORT")
+    expect lines[1..4] == [
+      "firings 171, with 131 unmatched and 0 out of step",
+      "repeated 19:45:00 from LX 10, after LX 30",
+      "reached LX 19",
+    ]
+    expect lines[4..] == chatter_lines("LX 30", 870)
   })
-}
-
-test "a slow scene lists no later cue, and a late cue is judged by earlier nights alone" {
-  with_server(() => {
-    for dawn in [50, 55, 60, 65, 70] { close_nights(1, show_with(dawn)) }
-    play(show_with(dawn: 110, gulls: 23))
-    report = ask("REPORT")
-    expect report == """
-      OK 4
-      night friday opened 2020-01-31T20:30:00+01:00
-      firings 6, with 0 unmatched and 1 out of step
-      late 2020-01-31T20:32:28+01:00 SQ 2 (Harbour: Gulls) came 23.00s after LX 2, usually 20.00s
-      reached LX 3 (Harbour: Blackout)
-      """
-    expect ask("REPORT friday") == report
-
-    expect ask("CLOSE") == "OK 0"
-    restart_with("LX 100 0")
-    expect ask("REPORT friday") == report
-    expect ask("REPORT saturday").starts_with("ERR unknown_night ")
-    expect ask("NIGHTS").ends_with("\nnight friday opened 2020-01-31T20:30:00+01:00")
-  })
-}
-
-test "a firing that races the close is in the report if it was acknowledged, and else it isn't" {
-  with_server(() => {
-    expect ask("OPEN friday {curtain_up()}") == "OK 0"
-    (answer, reply) = simulate(
-      only: [],
-      () => tasks.all(() => send("FIRED LX 1 {curtain_up()}"), () => ask("CLOSE")),
-    )
-    expect reply == "OK 0"
-    firings = if answer.starts_with("OK ") { 1 } else { 0 }
-    expect ask("REPORT friday").contains("\nfirings {firings},")
-  })
-}
-
-test "a blank line is ignored" {
-  with_server(() => { expect ask("\r\n \nNIGHTS\r") == "OK 0" })
 }
 
 // ## Cues on one GO
@@ -510,68 +613,7 @@ test "a call of eight may fire in reverse" {
   })
 }
 
-// ## Reports that have the same time
-
-test "a chase from a desk that reports whole seconds isn't a repeat" {
-  with_show("LX 7 0, LX 8 10, LX 9 0.2, LX 10 0.2, LX 11 0.2, LX 12 10, LX 13 10", () => {
-    play("LX 7 0, LX 8 10, LX 9 10, LX 10 10, LX 11 10, LX 12 20, LX 13 30")
-    expect lines_of("REPORT")[1..]
-      == ["firings 7, with 0 unmatched and 0 out of step", "reached LX 13"]
-  })
-}
-
-// ## Reports that come again after the close
-
-test "a report that comes again after its night has closed counts once, until that's forgotten" {
-  with_show("LX 1 0, LX 2 10", () => {
-    set_clock(100s)
-    expect ask("OPEN a -3:20") == "OK 0"
-    fire("LX 1 0, LX 2 10")
-    expect ask("CLOSE") == "OK 0"
-    report = ask("REPORT a")
-    power_loss()
-    start([])
-
-    fire("LX 2 10")
-    expect send("FIRED LX 2 {curtain_up() + 11s}").starts_with("IDLE ")
-    expect ask("OPEN b -5:00", "later") == "OK 0"
-    fire("LX 1 0, LX 2 10")
-    expect ask("REPORT", "later").contains("\nfirings 0,")
-
-    expect ask("FORGET a", "later") == "OK 0"
-    fire("LX 1 0, LX 2 10")
-    expect ask("REPORT", "later").contains("\nfirings 2, with 0 unmatched ")
-    expect ask("CLOSE", "later") == "OK 0"
-    expect ask("NORMALS", "later") == "OK 1\nloose LX 2 comes 10.00s after LX 1, over 1 night"
-    expect ask("REPORT a", "later") == report
-  })
-}
-
-test "whatever fails, a report that races the close and the next opening counts once" {
-  with_server(() => {
-    play("LX 1 0")
-    (answer, _) = simulate(
-      () => tasks.all(
-        () => send("FIRED LX 1 {curtain_up()}", "again"),
-        () => [ask("CLOSE"), ask("OPEN saturday {curtain_up()}")],
-      )
-    )
-    expect not answer.starts_with("IDLE ")
-
-    power_loss()
-    start([])
-    if not ask("NIGHTS", "later").contains("saturday") {
-      _ = ask("CLOSE", "later")
-      expect ask("OPEN saturday {curtain_up()}", "later") == "OK 0"
-    }
-
-    expect send("FIRED LX 1 {curtain_up()}", "last").starts_with("OK ")
-    expect ask("REPORT friday", "later").contains("\nfirings 1,")
-    expect ask("REPORT saturday", "later").contains("\nfirings 0,")
-  })
-}
-
-// ## An understudy who's on
+// ## Versions, by their cues
 
 const show_with_understudy = """
   LX 1 0
@@ -654,45 +696,154 @@ test "a gap that's nearer the principal's is still the understudy's, and is lear
   })
 }
 
-// ## Acts and scenes
+test "an understudy's own cue shows that they're on, though it's late or early" {
+  sheet = """
+    LX 1 0, LX 2 20, version principal, SQ 1 2, LX 3 2, version understudy, SQ 1u 2, LX 3 2, end
+    LX 4 20, version principal, LX 5 60, version understudy, LX 5u 3:00, end
+    """
+  with_show(sheet, () => {
+    set_clock(44s)
+    play("LX 1 0, LX 2 20, LX 3 24, SQ 1u {each(25, 19)}, LX 4 44")
+    expect lines_of("REPORT")[1..] == [
+      "firings 5, with 0 unmatched and 0 out of step",
+      "version understudy in place of principal, at choice 1",
+      "reached LX 4",
+    ]
 
-const show_in_acts = """
-  act One
-  scene Opening
-  LX 1 0
-  LX 2 20
-  scene Song
-  LX 3 30
-  LX 4 10
-  LX 5 10
-  LX 6 10
-  LX 7 10
-  act Interval
-  scene Drinks
-  LX 8 10
-  act Two
-  scene Duet
-  LX 9 15:00
-  version principal
-    SQ 1 40
-  version understudy
-    SQ 1u 25
-  end
-  LX 10 20
-  scene Finale
-  SQ 2 0
-  LX 11 60
-  """
-
-fn show_without(words: [Str]) -> Text {
-  show_in_acts.lines().filter(line => not words.has(line.cut(' ').0)).join("\n")
+    // The reports took a moment to send.
+    expect lines_of("WHERE")[2..4] == ["next LX 5u (understudy)", "remaining 0:02:59"]
+  })
 }
 
-// The principal's show by the plan, in pieces and whole.
-const opening = "LX 1 0, LX 2 +20, LX 3 +30"
-const song = "LX 4 +10, LX 5 +10, LX 6 +10, LX 7 +10"
-const act_two = "LX 9 +900, SQ 1 +40, LX 10 +20, SQ 2 +0, LX 11 +60"
-const plan: Text = "{opening}, {song}, LX 8 +10, {act_two}"
+test "the principal's own cue is listed as early or late, and no understudy is reported" {
+  (second, slip) = each(
+    (21, "early 19:30:21 SQ 1 (principal) came -1.00s after LX 3, usually 2.00s"),
+    (45, "late 19:30:45 SQ 1 (principal) came 23.00s after LX 3, usually 2.00s"),
+  )
+  sheet = """
+    LX 1 0, LX 2 20, version principal, LX 3 2, SQ 1 2, version understudy, LX 3 2, end, LX 4 20
+    """
+  with_show(sheet, () => {
+    close_nights(5, "LX 1 0, LX 2 20, LX 3 22, SQ 1 24, LX 4 44")
+    close_nights(5, "LX 1 0, LX 2 20, LX 3 22, LX 4 42")
+    play("LX 1 0, LX 2 20, SQ 1 {second}, LX 3 22, LX 4 44")
+    expect lines_of("REPORT")[1..]
+      == ["firings 5, with 0 unmatched and 1 out of step", slip, "reached LX 4"]
+  })
+}
+
+// ## Versions, by their plans
+
+const full_or_short = """
+  LX 1 0, version full, LX 2 5:00, version short, LX 2 2:00, end
+  LX 3 10, version full, LX 4 10:00, version short, LX 4 4:00, end
+  """
+
+fn version_lines() -> List<Text> {
+  lines_of("REPORT").filter(line => line.starts_with("version "))
+}
+
+test "the version whose plan is nearer is taken, however far off both are" {
+  (second, version) = each((100, "short"), (140, "short"), (209, "short"), (210, "full"))
+  with_show(full_or_short, () => {
+    play("LX 1 0, LX 2 {second}, LX 3 {second + 10}")
+    expect version_lines()
+      == if version == "short" { ["version short in place of full, at choice 1"] } else { [] }
+    expect lines_of("WHERE")[2] == "next LX 4 ({version})"
+  })
+}
+
+test "a cue is judged by the timings of the version whose plan is nearer" {
+  with_show(full_or_short, () => {
+    close_nights(5, "LX 1 0, LX 2 300, LX 3 310, LX 4 910")
+    close_nights(5, "LX 1 0, LX 2 120, LX 3 130, LX 4 370")
+    play("LX 1 0, LX 2 145, LX 3 155")
+    expect lines_of("REPORT")[2]
+      == "late 19:32:25 LX 2 (short) came 145.00s after LX 1, usually 120.00s"
+  })
+}
+
+test "plans that are under a second apart tell two versions apart" {
+  (second, is_understudy) = each(("4.8", true), ("4.5", true), ("4.4", false))
+  with_show("LX 1 0, version principal, LX 2 4, version understudy, LX 2 4.8, end", () => {
+    close_nights(5, "LX 1 0, LX 2 4")
+    play("LX 1 0, LX 2 {second}")
+    expect lines_of("REPORT")[1] == "firings 2, with 0 unmatched and 0 out of step"
+    expect version_lines().has("version understudy in place of principal, at choice 1")
+      == is_understudy
+  })
+}
+
+test "an understudy's song that goes by its plan isn't the principal's taken slow" {
+  sheet = """
+    scene Song, LX 1 0, version principal, LX 2 10, LX 3 10, LX 4 10
+    version understudy, LX 2 10.9, LX 3 10.9, LX 4 10.9, end
+    """
+  with_show(sheet, () => {
+    close_nights(5, "LX 1 0, LX 2 10, LX 3 20, LX 4 30")
+    play("LX 1 0, LX 2 10.9, LX 3 21.8, LX 4 32.7")
+    expect lines_of("REPORT")[1..] == [
+      "firings 4, with 0 unmatched and 0 out of step",
+      "version understudy in place of principal, at choice 1",
+      "reached LX 4 (Song, understudy)",
+    ]
+  })
+}
+
+// ## Learning the timings
+
+test "closed nights teach which gaps are steady, until they're forgotten" {
+  with_server(() => {
+    expect ask("NORMALS") == "OK 0"
+    for dawn in [50, 55, 60, 65, 70] { close_nights(1, show_with(dawn)) }
+    expect ask("NORMALS") == """
+      OK 5
+      steady SQ 1 (Storm: Thunder) comes 10.00s after LX 1, within 0.50s, over 5 nights
+      steady FLY 1 (Storm: Gauze out) comes 5.00s after SQ 1, within 0.50s, over 5 nights
+      loose LX 2 (Harbour: Dawn) comes 60.00s after FLY 1, over 5 nights
+      steady SQ 2 (Harbour: Gulls) comes 20.00s after LX 2, within 0.50s, over 5 nights
+      steady LX 3 (Harbour: Blackout) comes 120.00s after SQ 2, within 0.50s, over 5 nights
+      """
+
+    expect ask("FORGET night-9").starts_with("ERR unknown_night ")
+    expect ask("FORGET night-1") == "OK 0"
+    expect ask("NORMALS")
+      .contains("loose LX 2 (Harbour: Dawn) comes 62.50s after FLY 1, over 4 nights")
+  })
+}
+
+test "a stop that's entered afterward keeps its time out of the normals" {
+  with_server(() => {
+    play(show_with(dawn: 100))
+    expect ask("STOP {curtain_up() + 30s} {curtain_up() + 70s}") == "OK 0"
+    expect ask("CLOSE") == "OK 0"
+    normals = ask("NORMALS")
+    expect normals.starts_with("OK 4\n") and not normals.contains("Dawn")
+  })
+}
+
+test "whatever fails, a night is closed and learned from exactly once" {
+  with_server(() => {
+    play("LX 1 0, SQ 1 9")
+    first_reply = simulate(() => ask("CLOSE"))
+
+    second_reply = ask("CLOSE", "later")
+    expect second_reply.starts_with("ERR no_night ")
+      or (second_reply == "OK 0" and first_reply != "OK 0")
+    expect ask("NORMALS", "later")
+      == "OK 1\nloose SQ 1 (Storm: Thunder) comes 9.00s after LX 1, over 1 night"
+  })
+}
+
+test "the finishing time uses what earlier nights taught" {
+  with_server(() => {
+    close_nights(1, show_with(dawn: 90))
+    expect ask("OPEN saturday") == "OK 0"
+    expect ask("WHERE").contains("\nremaining 0:04:05\n")
+  })
+}
+
+// ## Edits to the sheet
 
 test "adding acts loses nothing that was learned" {
   with_show(show_without(["act"]), () => {
@@ -704,13 +855,134 @@ test "adding acts loses nothing that was learned" {
   })
 }
 
-test "the server won't start with an act inside a choice" {
+test "every gap keeps its timings when the plans are corrected, even if two uses trade them" {
+  last = each("SQ flash 14, SQ bang 6", "SQ flash 10, SQ bang 2")
+  with_show("LX 1 0, SQ flash 10, SQ bang 2, LX 2 20, SQ flash 12, SQ bang 4, LX 3 20", () => {
+    close_nights(5, "LX 1 0, SQ flash 12, SQ bang 16, LX 2 36, SQ flash 50, SQ bang 56, LX 3 76")
+    normals = lines_of("NORMALS")
+    expect normals.count(line => line.starts_with("steady ")) == 6
+    restart_with("LX 1 0, SQ flash 12, SQ bang 4, LX 2 20, {last}, LX 3 20")
+    expect lines_of("NORMALS") == normals
+
+    play("LX 1 0, SQ flash 12, SQ bang 16, LX 2 36, SQ flash 55, SQ bang 61, LX 3 81")
+    expect lines_of("REPORT")[2..]
+      == ["late 19:30:55 SQ flash came 19.00s after LX 2, usually 14.00s", "reached LX 3"]
+  })
+}
+
+test "a use that was cut on an earlier night doesn't cost the other its timings" {
+  rest = "LX 4 5, LX 5 5, LX 6 5, LX 7 5"
+  edited = each(
+    "LX 1 0, LX 2 20, SQ bell 10, LX 3 20, {rest}",
+    "LX 1 0, {rest}, LX 2 20, SQ bell 7, LX 3 20",
+    "LX 1 0, {rest}, LX 2 20, SQ bell 10, LX 3 20",
+  )
+  with_show("LX 1 0, SQ bell 10, LX 2 20, SQ bell 12, LX 3 20, {rest}", () => {
+    ending = "LX 4 +5, LX 5 +5, LX 6 +5, LX 7 +5"
+    close_nights(5, "LX 1 0, SQ bell 10, LX 2 30, SQ bell 42, LX 3 62, {ending}")
+    restart_with("LX 1 0, LX 2 20, SQ bell 12, LX 3 20, {rest}")
+    close_nights(1, "LX 1 0, LX 2 20, SQ bell 32, LX 3 52, {ending}")
+    restart_with(edited)
+    expect lines_of("NORMALS").filter(line => line.contains("bell")) == [
+      "steady SQ bell comes 12.00s after LX 2, within 0.50s, over 6 nights",
+      "steady LX 3 comes 20.00s after SQ bell, within 0.50s, over 6 nights",
+    ]
+  })
+}
+
+// ## Cues that are out of step, and a scene's pace
+
+test "a slow scene lists no later cue, and a late cue is judged by earlier nights alone" {
+  with_server(() => {
+    for dawn in [50, 55, 60, 65, 70] { close_nights(1, show_with(dawn)) }
+    play(show_with(dawn: 110, gulls: 23))
+    report = ask("REPORT")
+    expect report == """
+      OK 4
+      night friday opened 2020-01-31T20:30:00+01:00
+      firings 6, with 0 unmatched and 1 out of step
+      late 2020-01-31T20:32:28+01:00 SQ 2 (Harbour: Gulls) came 23.00s after LX 2, usually 20.00s
+      reached LX 3 (Harbour: Blackout)
+      """
+    expect ask("REPORT friday") == report
+
+    expect ask("CLOSE") == "OK 0"
+    restart_with("LX 100 0")
+    expect ask("REPORT friday") == report
+    expect ask("REPORT saturday").starts_with("ERR unknown_night ")
+    expect ask("NIGHTS").ends_with("\nnight friday opened 2020-01-31T20:30:00+01:00")
+  })
+}
+
+// Returns the show in acts, with these gaps from LX 3 to LX 8.
+fn plan_with_song(gaps: [Int]) -> Text {
+  played = List.filled_by(5, index => "LX {index + 4} +{gaps[index]}")
+  "{opening}, {played.join(", ")}, {act_two}"
+}
+
+test "a song that's taken slow or quick is one line" {
+  (gap, word) = each((11, "slow"), (9, "quick"))
   with_show(show_in_acts, () => {
-    send_sigterm()
-    write_file("show.cues", show_in_acts.replace("understudy", "understudy\nact Three"))
-    since = checkpoint()
-    start([])
-    expect since.exit_codes() == [2] and since.was_logged("line 20: an act can't begin")
+    close_nights(5, plan)
+    play(plan_with_song(List.filled(5, gap)))
+    expect lines_of("REPORT")[1..] == [
+      "firings 13, with 0 unmatched and 0 out of step",
+      "{word} 19:30:50 Song by 10%",
+      "reached LX 11 (Finale)",
+    ]
+    expect lines_of("TIMES")[2] == "scene 19:30:50 Song ran 0:00:{5 * gap}, expected 0:00:50"
+  })
+}
+
+test "a slow song doesn't bury the cue that really was late" {
+  with_show(show_in_acts, () => {
+    close_nights(5, plan)
+    play(plan_with_song([11, 13, 9, 11, 11]))
+    expect lines_of("REPORT")[1..] == [
+      "firings 13, with 0 unmatched and 1 out of step",
+      "late 19:31:14 LX 5 (Song) came 13.00s after LX 4, usually 10.00s",
+      "slow 19:30:50 Song by 10%",
+      "reached LX 11 (Finale)",
+    ]
+  })
+}
+
+test "late cues that no one pace explains are all listed" {
+  with_show(show_in_acts, () => {
+    close_nights(5, plan)
+    play(plan_with_song([12, 15, 19, 10, 10]))
+    expect lines_of("REPORT")[1..] == [
+      "firings 13, with 0 unmatched and 3 out of step",
+      "late 19:31:02 LX 4 (Song) came 12.00s after LX 3, usually 10.00s",
+      "late 19:31:17 LX 5 (Song) came 15.00s after LX 4, usually 10.00s",
+      "late 19:31:36 LX 6 (Song) came 19.00s after LX 5, usually 10.00s",
+      "reached LX 11 (Finale)",
+    ]
+  })
+}
+
+test "a quick song doesn't hide a cue that was late" {
+  with_show(one_song, () => {
+    close_nights(5, song_on_time)
+    play("LX 1 0, SQ 1 +9, LX 2 +9, LX 3 +12, SQ 2 +6, LX 4 +9")
+    expect lines_of("REPORT")[1..] == [
+      "firings 6, with 0 unmatched and 1 out of step",
+      "late 19:30:30 LX 3 (Song) came 12.00s after LX 2, usually 10.00s",
+      "quick 19:30:00 Song by 10%",
+      "reached LX 4 (Song)",
+    ]
+  })
+}
+
+test "a cue that keeps its usual distance in a quick song isn't listed" {
+  with_show(one_song, () => {
+    close_nights(5, song_on_time)
+    play("LX 1 0, SQ 1 +9, LX 2 +9, LX 3 +10, SQ 2 +9, LX 4 +9")
+    expect lines_of("REPORT")[1..] == [
+      "firings 6, with 0 unmatched and 0 out of step",
+      "quick 19:30:00 Song by 10%",
+      "reached LX 4 (Song)",
+    ]
   })
 }
 
@@ -815,6 +1087,23 @@ test "a sheet with no acts or scenes is one scene" {
   })
 }
 
+test "a scene isn't expected to take less than no time, though the next usually begins first" {
+  with_show("scene One, LX 1 0, scene Blackout, LX 2 10, scene Two, SQ 1 0, LX 3 10", () => {
+    night = "LX 1 0, SQ 1 7, LX 2 10, LX 3 20"
+    close_nights(5, night)
+    play(night)
+    expected: List<Text> = [
+      "scene 19:30:00 One ran 0:00:07, expected 0:00:10",
+      "scene 19:30:10 Blackout ran 0:00:00, expected 0:00:00",
+      "scene 19:30:07 Two ran 0:00:13, expected 0:00:13",
+      "show 19:30:00 ran 0:00:20, expected 0:00:20",
+    ]
+    expect lines_of("TIMES") == expected
+    expect ask("CLOSE") == "OK 0"
+    expect lines_of("TIMES friday") == expected
+  })
+}
+
 test "a night that's closed early has nothing running or due" {
   with_show(show_in_acts, () => {
     play("{opening}, LX 4 +10, LX 5 +10")
@@ -881,94 +1170,6 @@ test "whatever fails, a firing that races the close is in the times just if it's
     if answer.starts_with("OK ") { expect has_both }
     expect lines_of("TIMES friday", "later").last()
       == "show 19:30:00 ran {if has_both { "0:00:20" } else { "0:00:00" }}, expected 0:18:40"
-  })
-}
-
-// ## A slow scene
-
-// Returns the show in acts, with these gaps from LX 3 to LX 8.
-fn plan_with_song(gaps: [Int]) -> Text {
-  played = List.filled_by(5, index => "LX {index + 4} +{gaps[index]}")
-  "{opening}, {played.join(", ")}, {act_two}"
-}
-
-test "a song that's taken slow or quick is one line" {
-  (gap, word) = each((11, "slow"), (9, "quick"))
-  with_show(show_in_acts, () => {
-    close_nights(5, plan)
-    play(plan_with_song(List.filled(5, gap)))
-    expect lines_of("REPORT")[1..] == [
-      "firings 13, with 0 unmatched and 0 out of step",
-      "{word} 19:30:50 Song by 10%",
-      "reached LX 11 (Finale)",
-    ]
-    expect lines_of("TIMES")[2] == "scene 19:30:50 Song ran 0:00:{5 * gap}, expected 0:00:50"
-  })
-}
-
-test "a slow song doesn't bury the cue that really was late" {
-  with_show(show_in_acts, () => {
-    close_nights(5, plan)
-    play(plan_with_song([11, 13, 9, 11, 11]))
-    expect lines_of("REPORT")[1..] == [
-      "firings 13, with 0 unmatched and 1 out of step",
-      "late 19:31:14 LX 5 (Song) came 13.00s after LX 4, usually 10.00s",
-      "slow 19:30:50 Song by 10%",
-      "reached LX 11 (Finale)",
-    ]
-  })
-}
-
-test "late cues that no one pace explains are all listed" {
-  with_show(show_in_acts, () => {
-    close_nights(5, plan)
-    play(plan_with_song([12, 15, 19, 10, 10]))
-    expect lines_of("REPORT")[1..] == [
-      "firings 13, with 0 unmatched and 3 out of step",
-      "late 19:31:02 LX 4 (Song) came 12.00s after LX 3, usually 10.00s",
-      "late 19:31:17 LX 5 (Song) came 15.00s after LX 4, usually 10.00s",
-      "late 19:31:36 LX 6 (Song) came 19.00s after LX 5, usually 10.00s",
-      "reached LX 11 (Finale)",
-    ]
-  })
-}
-
-// ## One song, on two desks
-
-const one_song = """
-  scene Song
-  LX 1 0
-  SQ 1 10
-  LX 2 10
-  LX 3 10
-  SQ 2 10
-  LX 4 10
-  """
-
-const song_on_time = "LX 1 0, SQ 1 10, LX 2 20, LX 3 30, SQ 2 40, LX 4 50"
-
-test "a quick song doesn't hide a cue that was late" {
-  with_show(one_song, () => {
-    close_nights(5, song_on_time)
-    play("LX 1 0, SQ 1 +9, LX 2 +9, LX 3 +12, SQ 2 +6, LX 4 +9")
-    expect lines_of("REPORT")[1..] == [
-      "firings 6, with 0 unmatched and 1 out of step",
-      "late 19:30:30 LX 3 (Song) came 12.00s after LX 2, usually 10.00s",
-      "quick 19:30:00 Song by 10%",
-      "reached LX 4 (Song)",
-    ]
-  })
-}
-
-test "a cue that keeps its usual distance in a quick song isn't listed" {
-  with_show(one_song, () => {
-    close_nights(5, song_on_time)
-    play("LX 1 0, SQ 1 +9, LX 2 +9, LX 3 +10, SQ 2 +9, LX 4 +9")
-    expect lines_of("REPORT")[1..] == [
-      "firings 6, with 0 unmatched and 0 out of step",
-      "quick 19:30:00 Song by 10%",
-      "reached LX 4 (Song)",
-    ]
   })
 }
 
@@ -1125,204 +1326,5 @@ test "whatever fails, a correction that races the close is in all of that night 
 
     expect ask("OPEN saturday", "later") == "OK 0"
     expect lines_of("REPORT", "later")[1..] == ["firings 0, with 0 unmatched and 0 out of step"]
-  })
-}
-
-// ## Short sheets, with commas between their lines
-
-test "a scene isn't expected to take less than no time, though the next usually begins first" {
-  with_show("scene One, LX 1 0, scene Blackout, LX 2 10, scene Two, SQ 1 0, LX 3 10", () => {
-    night = "LX 1 0, SQ 1 7, LX 2 10, LX 3 20"
-    close_nights(5, night)
-    play(night)
-    expected: List<Text> = [
-      "scene 19:30:00 One ran 0:00:07, expected 0:00:10",
-      "scene 19:30:10 Blackout ran 0:00:00, expected 0:00:00",
-      "scene 19:30:07 Two ran 0:00:13, expected 0:00:13",
-      "show 19:30:00 ran 0:00:20, expected 0:00:20",
-    ]
-    expect lines_of("TIMES") == expected
-    expect ask("CLOSE") == "OK 0"
-    expect lines_of("TIMES friday") == expected
-  })
-}
-
-// ## A desk that chatters
-
-// Returns LX cues from `first` to `last`, 30 s apart from the second `from`.
-fn by_the_plan(first: Int, last: Int, from: Int) -> Text {
-  List.filled_by(last - first + 1, index => "LX {first + index} {from + 30 * index}").join(",")
-}
-
-fn with_sixty_cues(scenario: fn()) {
-  with_show(List.filled_by(60, index => "LX {index + 1} 30").join(","), scenario)
-}
-
-// The cue fires 131 more times after the second `from`, 0.1 s apart.
-fn chatter(cue: Str, from: Int) -> Text { "{cue} {from}.1" + ", {cue} +0.1".repeat(130) }
-
-fn chatter_lines(cue: Str, from: Int) -> List<Text> {
-  List.filled_by(131, index => {
-    "unmatched {span.clock(19.5h + 1s * from + 100ms * (index + 1))} {cue} fired_again"
-  })
-}
-
-test "a cut is followed after a desk has chattered" {
-  with_sixty_cues(() => {
-    play("{by_the_plan(1, 10, 0)}, {chatter("LX 10", 270)}, {by_the_plan(41, 60, 300)}")
-    lines = lines_of("REPORT")
-    expect lines[1..4] == [
-      "firings 161, with 131 unmatched and 0 out of step",
-      "skipped LX 11 through LX 40, 30 cues",
-      "reached LX 60",
-    ]
-    expect lines[4..] == chatter_lines("LX 10", 270)
-    expect lines_of("WHERE")[0] == "show finished"
-  })
-}
-
-test "a repeat is followed after a desk has chattered" {
-  with_sixty_cues(() => {
-    play("{by_the_plan(1, 30, 0)}, {chatter("LX 30", 870)}, {by_the_plan(10, 19, 900)}")
-    lines = lines_of("REPORT")
-    expect lines[1..4] == [
-      "firings 171, with 131 unmatched and 0 out of step",
-      "repeated 19:45:00 from LX 10, after LX 30",
-      "reached LX 19",
-    ]
-    expect lines[4..] == chatter_lines("LX 30", 870)
-  })
-}
-
-// ## Correcting the plans
-
-test "every gap keeps its timings when the plans are corrected, even if two uses trade them" {
-  last = each("SQ flash 14, SQ bang 6", "SQ flash 10, SQ bang 2")
-  with_show("LX 1 0, SQ flash 10, SQ bang 2, LX 2 20, SQ flash 12, SQ bang 4, LX 3 20", () => {
-    close_nights(5, "LX 1 0, SQ flash 12, SQ bang 16, LX 2 36, SQ flash 50, SQ bang 56, LX 3 76")
-    normals = lines_of("NORMALS")
-    expect normals.count(line => line.starts_with("steady ")) == 6
-    restart_with("LX 1 0, SQ flash 12, SQ bang 4, LX 2 20, {last}, LX 3 20")
-    expect lines_of("NORMALS") == normals
-
-    play("LX 1 0, SQ flash 12, SQ bang 16, LX 2 36, SQ flash 55, SQ bang 61, LX 3 81")
-    expect lines_of("REPORT")[2..]
-      == ["late 19:30:55 SQ flash came 19.00s after LX 2, usually 14.00s", "reached LX 3"]
-  })
-}
-
-test "a use that was cut on an earlier night doesn't cost the other its timings" {
-  rest = "LX 4 5, LX 5 5, LX 6 5, LX 7 5"
-  edited = each(
-    "LX 1 0, LX 2 20, SQ bell 10, LX 3 20, {rest}",
-    "LX 1 0, {rest}, LX 2 20, SQ bell 7, LX 3 20",
-    "LX 1 0, {rest}, LX 2 20, SQ bell 10, LX 3 20",
-  )
-  with_show("LX 1 0, SQ bell 10, LX 2 20, SQ bell 12, LX 3 20, {rest}", () => {
-    ending = "LX 4 +5, LX 5 +5, LX 6 +5, LX 7 +5"
-    close_nights(5, "LX 1 0, SQ bell 10, LX 2 30, SQ bell 42, LX 3 62, {ending}")
-    restart_with("LX 1 0, LX 2 20, SQ bell 12, LX 3 20, {rest}")
-    close_nights(1, "LX 1 0, LX 2 20, SQ bell 32, LX 3 52, {ending}")
-    restart_with(edited)
-    expect lines_of("NORMALS").filter(line => line.contains("bell")) == [
-      "steady SQ bell comes 12.00s after LX 2, within 0.50s, over 6 nights",
-      "steady LX 3 comes 20.00s after SQ bell, within 0.50s, over 6 nights",
-    ]
-  })
-}
-
-// ## A cue that fires out of turn in a choice
-
-test "an understudy's own cue shows that they're on, though it's late or early" {
-  sheet = """
-    LX 1 0, LX 2 20, version principal, SQ 1 2, LX 3 2, version understudy, SQ 1u 2, LX 3 2, end
-    LX 4 20, version principal, LX 5 60, version understudy, LX 5u 3:00, end
-    """
-  with_show(sheet, () => {
-    set_clock(44s)
-    play("LX 1 0, LX 2 20, LX 3 24, SQ 1u {each(25, 19)}, LX 4 44")
-    expect lines_of("REPORT")[1..] == [
-      "firings 5, with 0 unmatched and 0 out of step",
-      "version understudy in place of principal, at choice 1",
-      "reached LX 4",
-    ]
-
-    // The reports took a moment to send.
-    expect lines_of("WHERE")[2..4] == ["next LX 5u (understudy)", "remaining 0:02:59"]
-  })
-}
-
-test "the principal's own cue is listed as early or late, and no understudy is reported" {
-  (second, slip) = each(
-    (21, "early 19:30:21 SQ 1 (principal) came -1.00s after LX 3, usually 2.00s"),
-    (45, "late 19:30:45 SQ 1 (principal) came 23.00s after LX 3, usually 2.00s"),
-  )
-  sheet = """
-    LX 1 0, LX 2 20, version principal, LX 3 2, SQ 1 2, version understudy, LX 3 2, end, LX 4 20
-    """
-  with_show(sheet, () => {
-    close_nights(5, "LX 1 0, LX 2 20, LX 3 22, SQ 1 24, LX 4 44")
-    close_nights(5, "LX 1 0, LX 2 20, LX 3 22, LX 4 42")
-    play("LX 1 0, LX 2 20, SQ 1 {second}, LX 3 22, LX 4 44")
-    expect lines_of("REPORT")[1..]
-      == ["firings 5, with 0 unmatched and 1 out of step", slip, "reached LX 4"]
-  })
-}
-
-// ## Versions that have the same cues
-
-const full_or_short = """
-  LX 1 0, version full, LX 2 5:00, version short, LX 2 2:00, end
-  LX 3 10, version full, LX 4 10:00, version short, LX 4 4:00, end
-  """
-
-fn version_lines() -> List<Text> {
-  lines_of("REPORT").filter(line => line.starts_with("version "))
-}
-
-test "the version whose plan is nearer is taken, however far off both are" {
-  (second, version) = each((100, "short"), (140, "short"), (209, "short"), (210, "full"))
-  with_show(full_or_short, () => {
-    play("LX 1 0, LX 2 {second}, LX 3 {second + 10}")
-    expect version_lines()
-      == if version == "short" { ["version short in place of full, at choice 1"] } else { [] }
-    expect lines_of("WHERE")[2] == "next LX 4 ({version})"
-  })
-}
-
-test "a cue is judged by the timings of the version whose plan is nearer" {
-  with_show(full_or_short, () => {
-    close_nights(5, "LX 1 0, LX 2 300, LX 3 310, LX 4 910")
-    close_nights(5, "LX 1 0, LX 2 120, LX 3 130, LX 4 370")
-    play("LX 1 0, LX 2 145, LX 3 155")
-    expect lines_of("REPORT")[2]
-      == "late 19:32:25 LX 2 (short) came 145.00s after LX 1, usually 120.00s"
-  })
-}
-
-test "plans that are under a second apart tell two versions apart" {
-  (second, is_understudy) = each(("4.8", true), ("4.5", true), ("4.4", false))
-  with_show("LX 1 0, version principal, LX 2 4, version understudy, LX 2 4.8, end", () => {
-    close_nights(5, "LX 1 0, LX 2 4")
-    play("LX 1 0, LX 2 {second}")
-    expect lines_of("REPORT")[1] == "firings 2, with 0 unmatched and 0 out of step"
-    expect version_lines().has("version understudy in place of principal, at choice 1")
-      == is_understudy
-  })
-}
-
-test "an understudy's song that goes by its plan isn't the principal's taken slow" {
-  sheet = """
-    scene Song, LX 1 0, version principal, LX 2 10, LX 3 10, LX 4 10
-    version understudy, LX 2 10.9, LX 3 10.9, LX 4 10.9, end
-    """
-  with_show(sheet, () => {
-    close_nights(5, "LX 1 0, LX 2 10, LX 3 20, LX 4 30")
-    play("LX 1 0, LX 2 10.9, LX 3 21.8, LX 4 32.7")
-    expect lines_of("REPORT")[1..] == [
-      "firings 4, with 0 unmatched and 0 out of step",
-      "version understudy in place of principal, at choice 1",
-      "reached LX 4 (Song, understudy)",
-    ]
   })
 }
