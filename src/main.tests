@@ -452,6 +452,42 @@ test "WHERE follows the show, through a stop and a restart of the server" {
   })
 }
 
+test "desks that are reset under a stop don't take the show back to its top" {
+  with_show("LX 1 0, LX 2 10, LX 3 10", () => {
+    play("LX 1 0, LX 2 10, LX 3 20")
+    expect ask("STOP {curtain_up() + 100s}") == "OK 0"
+    fire("LX 1 110, LX 2 112")
+    expect ask("RESUME {curtain_up() + 160s}") == "OK 0"
+    expect ask("CLOSE") == "OK 0"
+    expect lines_of("TIMES friday").last() == "show 19:30:00 ran 0:00:20, expected 0:00:20"
+    expect lines_of("REPORT friday")[1..] == [
+      "firings 5, with 2 unmatched and 0 out of step",
+      "stopped 19:31:40 for 0:01:00",
+      "reached LX 3",
+      "unmatched 19:31:50 LX 1 during_stop",
+      "unmatched 19:31:52 LX 2 during_stop",
+    ]
+  })
+}
+
+// Returns a sheet of this many LX cues, each with a gap of 30 s.
+fn numbered_cues(count: Int) -> Text {
+  List.filled_by(count, index => "LX {index + 1} 30").join(",")
+}
+
+test "a delayed report turns a stray into a cut" {
+  with_show(numbered_cues(30), () => {
+    play("LX 1 0, LX 2 30, LX 21 90")
+    expect lines_of("REPORT")[2..] == ["reached LX 2", "unmatched 19:31:30 LX 21 out_of_place"]
+    fire("LX 20 60")
+    expect lines_of("REPORT")[1..] == [
+      "firings 4, with 0 unmatched and 0 out of step",
+      "skipped LX 3 through LX 19, 17 cues",
+      "reached LX 21",
+    ]
+  })
+}
+
 test "a chase from a desk that reports whole seconds isn't a repeat" {
   with_show("LX 7 0, LX 8 10, LX 9 0.2, LX 10 0.2, LX 11 0.2, LX 12 10, LX 13 10", () => {
     play("LX 7 0, LX 8 10, LX 9 10, LX 10 10, LX 11 10, LX 12 20, LX 13 30")
@@ -465,10 +501,6 @@ fn by_the_plan(first: Int, last: Int, from: Int) -> Text {
   List.filled_by(last - first + 1, index => "LX {first + index} {from + 30 * index}").join(",")
 }
 
-fn with_sixty_cues(scenario: fn()) {
-  with_show(List.filled_by(60, index => "LX {index + 1} 30").join(","), scenario)
-}
-
 // The cue fires 131 more times after the second `from`, 0.1 s apart.
 fn chatter(cue: Str, from: Int) -> Text { "{cue} {from}.1" + ", {cue} +0.1".repeat(130) }
 
@@ -479,7 +511,7 @@ fn chatter_lines(cue: Str, from: Int) -> List<Text> {
 }
 
 test "a cut is followed after a desk has chattered" {
-  with_sixty_cues(() => {
+  with_show(numbered_cues(60), () => {
     play("{by_the_plan(1, 10, 0)}, {chatter("LX 10", 270)}, {by_the_plan(41, 60, 300)}")
     lines = lines_of("REPORT")
     expect lines[1..4] == [
@@ -493,7 +525,7 @@ test "a cut is followed after a desk has chattered" {
 }
 
 test "a repeat is followed after a desk has chattered" {
-  with_sixty_cues(() => {
+  with_show(numbered_cues(60), () => {
     play("{by_the_plan(1, 30, 0)}, {chatter("LX 30", 870)}, {by_the_plan(10, 19, 900)}")
     lines = lines_of("REPORT")
     expect lines[1..4] == [
@@ -732,6 +764,37 @@ test "the principal's own cue is listed as early or late, and no understudy is r
   })
 }
 
+const show_with_knocks = """
+  LX 1 0, version principal, SQ 1 10, version understudy, SQ 1u 10, end
+  LX 2 10, version principal, SQ knock 10, SQ knock 2, version understudy, SQ knock 10, end
+  LX 3 10, version principal, LX 4 10, version understudy, LX 4u 10, end
+  """
+
+test "an understudy stays on through a cue that fits both versions" {
+  with_show(show_with_knocks, () => {
+    play("LX 1 0, SQ 1u 10, LX 2 20, SQ knock 30, LX 3 42")
+    expect lines_of("REPORT")[1..] == [
+      "firings 5, with 0 unmatched and 0 out of step",
+      "version understudy in place of principal, at choice 1",
+      "version understudy in place of principal, at choice 2",
+      "reached LX 3",
+    ]
+    expect lines_of("WHERE").has("next LX 4u (understudy)")
+  })
+}
+
+test "an understudy gives way to a version that matches more, even of a shared cue" {
+  with_show(show_with_knocks, () => {
+    play("LX 1 0, SQ 1u 10, LX 2 20, SQ knock 30, SQ knock 32, LX 3 42")
+    expect lines_of("REPORT")[1..] == [
+      "firings 6, with 0 unmatched and 0 out of step",
+      "version understudy in place of principal, at choice 1",
+      "reached LX 3",
+    ]
+    expect lines_of("WHERE").has("next LX 4 (principal)")
+  })
+}
+
 // ## Versions, by their plans
 
 const full_or_short = """
@@ -750,6 +813,17 @@ test "the version whose plan is nearer is taken, however far off both are" {
     expect version_lines()
       == if version == "short" { ["version short in place of full, at choice 1"] } else { [] }
     expect lines_of("WHERE")[2] == "next LX 4 ({version})"
+  })
+}
+
+test "a version that only the gaps chose is expected again, until a choice goes another way" {
+  choices = [2, 3, 4].map(cue => "version full, LX {cue} 60, version short, LX {cue} 20, end")
+  with_show("LX 1 0, {choices.join(", ")}", () => {
+    play("LX 1 0, LX 2 20")
+    expect lines_of("WHERE").has("next LX 3 (short)")
+    fire("LX 3 80")
+    expect lines_of("WHERE")[1..3] == ["at LX 3 (full)", "next LX 4 (full)"]
+    expect version_lines() == ["version short in place of full, at choice 1"]
   })
 }
 
@@ -812,6 +886,18 @@ test "closed nights teach which gaps are steady, until they're forgotten" {
   })
 }
 
+test "forgetting a night doesn't bring back the timing that it pushed out" {
+  with_show("LX 1 0, LX 2 10", () => {
+    close_nights(21, "LX 1 0, LX 2 10")
+    steady = "steady LX 2 comes 10.00s after LX 1, within 0.50s"
+    expect lines_of("NORMALS") == ["{steady}, over 20 nights"]
+    for name in ["night-21", "night-1"] {
+      expect ask("FORGET {name}") == "OK 0"
+      expect lines_of("NORMALS") == ["{steady}, over 19 nights"]
+    }
+  })
+}
+
 test "a stop that's entered afterward keeps its time out of the normals" {
   with_server(() => {
     play(show_with(dawn: 100))
@@ -844,6 +930,34 @@ test "the finishing time uses what earlier nights taught" {
 }
 
 // ## Edits to the sheet
+
+test "a sheet that's changed during a night applies to all of it" {
+  with_show("LX 1 0, LX 2 10, LX 3 10", () => {
+    play("LX 1 0, SQ 1 5, LX 2 10")
+    expect lines_of("REPORT").has("unmatched 19:30:05 SQ 1 not_in_sheet")
+    restart_with("LX 1 0, SQ 1 5, LX 2 5, LX 3 10")
+    expect lines_of("REPORT")[1] == "firings 3, with 0 unmatched and 0 out of step"
+    expect ask("CLOSE") == "OK 0"
+    expect lines_of("NORMALS") == [
+      "loose SQ 1 comes 5.00s after LX 1, over 1 night",
+      "loose LX 2 comes 5.00s after SQ 1, over 1 night",
+    ]
+  })
+}
+
+test "a gap that's held is learned once its plan is corrected" {
+  with_show("LX 1 0, LX 2 10", () => {
+    close_nights(1, "LX 1 0, LX 2 100")
+    held = "held 2020-01-01T19:31:40 LX 2 came 100.00s after LX 1"
+    expect lines_of("REPORT night-1").has(held) and lines_of("NORMALS").is_empty()
+
+    restart_with("LX 1 0, LX 2 100")
+    close_nights(1, "LX 1 0, LX 2 100")
+    expect not lines_of("REPORT night-2").any(line => line.starts_with("held "))
+    expect lines_of("NORMALS") == ["loose LX 2 comes 100.00s after LX 1, over 1 night"]
+    expect lines_of("REPORT night-1").has(held)
+  })
+}
 
 test "adding acts loses nothing that was learned" {
   with_show(show_without(["act"]), () => {
@@ -1083,6 +1197,37 @@ test "a sheet with no acts or scenes is one scene" {
     expect lines_of("TIMES") == [
       "scene 19:30:00 - ran 0:18:40, expected 0:18:40",
       "show 19:30:00 ran 0:18:40, expected 0:18:40",
+    ]
+  })
+}
+
+test "a scene that begins in a choice's last version carries on past its end" {
+  sheet = """
+    scene Street, LX 1 0, version principal, LX 2 10, version understudy, scene Dream, LX 2u 10, end
+    LX 3 10, LX 4 30
+    """
+  with_show(sheet, () => {
+    play("LX 1 0, LX 2 10, LX 3 20, LX 4 50")
+    expect lines_of("TIMES") == [
+      "scene 19:30:00 Street ran 0:00:20, expected 0:00:20",
+      "scene 19:30:20 Dream ran 0:00:30, expected 0:00:30",
+      "show 19:30:00 ran 0:00:50, expected 0:00:50",
+    ]
+  })
+}
+
+test "a scene that begins in an earlier version ends with it" {
+  sheet = """
+    scene Street, LX 1 0, version principal, scene Dream, LX 2 10, version understudy, LX 2u 10, end
+    LX 3 10, LX 4 30
+    """
+  with_show(sheet, () => {
+    play("LX 1 0, LX 2 10, LX 3 20, LX 4 50")
+    expect lines_of("TIMES") == [
+      "scene 19:30:00 Street ran 0:00:10, expected 0:00:10",
+      "scene 19:30:10 Dream ran 0:00:10, expected 0:00:10",
+      "scene 19:30:20 Street ran 0:00:30, expected 0:00:30",
+      "show 19:30:00 ran 0:00:50, expected 0:00:50",
     ]
   })
 }
