@@ -4,7 +4,8 @@
 // Then one that came a little out of turn may take a free place near the track. Both keep to the
 // version that `cast` gives each choice.
 import ./calls
-import ./cast
+import ./cast { Casting, Picks }
+import ./choice { Passage }
 import ./performance { Firing, Performance }
 import ./placing { Slot }
 import ./sheet { Cue, Sheet, Word }
@@ -23,11 +24,12 @@ pub type Verdict = matched(Slot) | unmatched(Reason)
 pub type Alignment {
   pub readonly verdicts: List<Verdict>,  // one for each firing
   pub readonly anchors: List<Anchor>,
-  pub readonly turns: List<Size>,  // for each matched firing, the one whose turn it took
-  taken: Set<Slot> = Set(),
+  pub readonly turns: List<Size>,       // for each matched firing, the one whose turn it took
+  pub readonly picks: Picks = Picks(),  // the cast's, for the choices that have no anchor
 
-  // The version that was played, or else that of an understudy who was on, by pass and choice.
-  pub readonly versions: Map<(Size, Size), Word> = Map(),
+  // What the matches have used up, so that no other takes the same slot or a rival version.
+  taken: Set<Slot> = Set(),
+  matched_versions: Map<Passage, Word> = Map(),
 }
   claim every verdict in @verdicts {
     if verdict is :matched(slot) { @taken.has(slot) }
@@ -153,7 +155,7 @@ spec fn Alignment.knows_versions(self, sheet: Sheet) -> Bool {
   every slot in @taken {
     slot.place < sheet.places.size
       and if sheet.places[slot.place].branch is some(branch) {
-        @versions.get((slot.pass, branch.choice)) == branch.version
+        @matched_versions.get(Passage { pass: slot.pass, choice: branch.choice }) == branch.version
       }
   }
 }
@@ -211,10 +213,9 @@ pub fn align(sheet: Sheet, performance: Performance) -> Alignment {
   alternatives = calls.put_in_order(sheet, performance, edit candidates)
   with_alternatives = candidates + alternatives
   tracked = track.follow(sheet, performance, with_alternatives)
-  (anchors, kept, off_track) = cast.keep_on(sheet, performance, with_alternatives, tracked)
+  Casting { anchors, picks } = cast.pick_versions(sheet, performance, with_alternatives, tracked)
   var alignment = Alignment.along(sheet, verdicts, anchors)
-  alignment.reserve(sheet, kept)
-  alignment.reserve(sheet, off_track)
+  alignment.adopt(sheet, picks)
   spec on_track = alignment
   prove every route: List<Size> {
     if plays_plainly(performance, sheet, route) {
@@ -356,11 +357,12 @@ fn Alignment.along(sheet: Sheet, take verdicts: List<Verdict>, anchors: [Anchor]
   alignment
 }
 
-// Keeps these choices for their versions, where nothing is matched in them yet.
-fn Alignment.reserve(edit self, sheet: Sheet, kept: Map<(Size, Size), Word>) {
+// Where the track has an anchor in a choice, that shows the version, and no pick is needed.
+fn Alignment.adopt(edit self, sheet: Sheet, take picks: Picks) {
   claim if (old self).knows_versions(sheet) { @knows_versions(sheet) }
 
-  for key, version in kept { _ = @versions.get_or_insert(key, version) }
+  picks.retain((passage, _) => not @matched_versions.has(passage))
+  @picks = picks
 }
 
 fn Alignment.put(edit self, sheet: Sheet, firing: Size, turn: Size, slot: Slot) {
@@ -372,22 +374,24 @@ fn Alignment.put(edit self, sheet: Sheet, firing: Size, turn: Size, slot: Slot) 
   @turns[firing] = turn
   @taken.add(slot)
   if sheet.places[slot.place].branch is some(branch) {
-    @versions[(slot.pass, branch.choice)] = branch.version
+    @matched_versions[Passage { pass: slot.pass, choice: branch.choice }] = branch.version
   }
 }
 
 spec fn Alignment.is_free(self, sheet: Sheet, slot: Slot) -> Bool {
-  not @taken.has(slot)
-    and if sheet.places.get(slot.place)?.branch is some(branch) {
-      (@versions.get((slot.pass, branch.choice)) else branch.version) == branch.version
-    }
+  if @taken.has(slot) { return false }
+  branch = sheet.places.get(slot.place)?.branch else return true
+  matched = @matched_versions.get(Passage { pass: slot.pass, choice: branch.choice })
+  matched is none or matched == branch.version
 }
 
 // The slot isn't in a choice that has gone to another version.
 fn Alignment.allows(self, sheet: Sheet, slot: Slot) -> Bool {
   branch = sheet.places[slot.place].branch else return true
-  played = @versions.get((slot.pass, branch.choice)) else return true
-  played == branch.version
+  passage = Passage { pass: slot.pass, choice: branch.choice }
+  if @matched_versions.get(passage) is some(version) { return version == branch.version }
+  pick = @picks.get(passage) else return true
+  pick.version == branch.version
 }
 
 fn Alignment.place_out_of_turn(edit self, sheet: Sheet, candidate: Candidate) {

@@ -4,54 +4,61 @@
 // The track settles each choice by itself, and by the cues that came in turn. This goes through its
 // choices in the order that they were played, counts the other cues too, and gives ties to whoever
 // is on.
-import ./choice { Choice }
+import ./choice { Choice, Passage }
 import ./hearing { Hearing, Reading }
 import ./performance { Performance }
 import ./placing { Slot }
 import ./sheet { Sheet, Word }
 import ./track { Anchor, anchors_fit, Candidate, candidates_fit }
 
-// A pass, and a position in the list of choices that have cues.
-type Passage = (Size, Size)
+// The version for a choice that the track may not show. With an understudy who's on, that can be
+// one where nothing fired, or one that's still to come. Otherwise it's one that was played with no
+// cue in turn, because it has none or they all came out of turn.
+pub data Pick { version: Word, is_understudy_on: Bool }
 
-// A version for each pass and choice.
-pub type Versions = Map<(Size, Size), Word>
+pub type Picks = Map<Passage, Pick>
 
-// Returns the track with each choice in its version. It also returns the understudies who take
-// choices, including those where nothing fired and those that are still to come, and then the
-// versions that were played with no cue in turn.
-pub fn keep_on(
+// `anchors` is the track, with each choice in its version.
+pub data Casting { anchors: List<Anchor>, picks: Picks }
+
+pub fn pick_versions(
   sheet: Sheet,
   performance: Performance,
   candidates: [Candidate],
   tracked: [Anchor],
-) -> (List<Anchor>, Versions, Versions) {
+) -> Casting {
   proved require candidates_fit(sheet, performance, candidates)
   proved require anchors_fit(sheet, performance, tracked) and track.goes_forward(sheet, tracked)
 
-  claim anchors_fit(sheet, performance, result.0) and track.goes_forward(sheet, result.0)
+  claim anchors_fit(sheet, performance, result.anchors)
+    and track.goes_forward(sheet, result.anchors)
   claim if track.go_straight(sheet, candidates) and tracked.size == candidates.size {
-    result.0 == tracked
+    result.anchors == tracked
   }
 
-  var anchors = copy tracked, kept = Versions(), off_track = Versions()
+  var anchors = copy tracked, picks = Picks()
   choices = Choice.all_in(sheet)
-  if choices.is_empty() { return (anchors, kept, off_track) }
+  if choices.is_empty() { return Casting { anchors, picks } }
 
   by_turn = candidates.sorted_by(candidate => candidate.turn)
   var on_track = Set.of(anchors.map(anchor => anchor.firing))
   var cast = List<Word>()  // those who are on, with the last to be seen at the end
   var passages = Heap.of(passages_of(sheet, choices, by_turn, anchors), (one, other) => one < other)
-  while passages.pop((one, other) => one < other) is some((pass, index)) {
+  while passages.pop((one, other) => one < other) is some(passage) {
     invariant anchors_fit(sheet, performance, anchors)
 
-    if passages.peek() == (pass, index) { continue }
-    choice = choices[index]
+    if passages.peek() == passage { continue }
+    pass = passage.pass
+    choice = choices[choices.partition_point(each => each.number < passage.choice)]
     hearing = Hearing { sheet, performance, candidates: by_turn, anchors, on_track, pass, choice }
     (understudy, found) = decide(hearing, edit cast)
-    if understudy is some(name) { kept[(pass, choice.number)] = name }
+    if understudy is some(version) {
+      picks[passage] = Pick { version, is_understudy_on: true }
+    } else if found is some(reading) and reading.anchors.is_empty() {
+      picks[passage] = Pick { version: reading.version, is_understudy_on: false }
+    }
+
     reading = found else continue
-    if reading.anchors.is_empty() { off_track[(pass, choice.number)] = reading.version }
     if reading.anchors == anchors[reading.start..reading.end] { continue }
 
     for anchor in anchors[reading.start..reading.end] { on_track.swap_remove(anchor.firing) }
@@ -67,10 +74,10 @@ pub fn keep_on(
 
   // If every firing is on the track at its only place, nothing can have moved.
   if tracked.size == candidates.size and candidates.all(candidate => candidate.places.size == 1) {
-    return (tracked, kept, off_track)
+    return Casting { anchors: tracked, picks }
   }
 
-  (track.with_passes_apart(sheet, anchors), kept, off_track)
+  Casting { anchors: track.with_passes_apart(sheet, anchors), picks }
 }
 
 // Returns the understudy who takes a choice, and its reading if anything tells.
@@ -155,7 +162,7 @@ fn passages_over(choices: [Choice], pass: Size, first: Size, last: Size) -> List
   var passages = List<Passage>()
   start = choices.partition_point(choice => choice.last < first)
   for index in start..choices.partition_point(choice => choice.first <= last) {
-    passages.push((pass, index))
+    passages.push(Passage { pass, choice: choices[index].number })
   }
 
   passages

@@ -23,9 +23,10 @@ fn followed(sheet_outline: Str, night_outline: Str) -> Text {
   "{words.join(" ")}, then {next.map(place => "{sheet.places[place].cue.number}") else "nothing"}"
 }
 
-fn kept_in(sheet: Sheet, night: Performance) -> Map<(Size, Size), Word> {
+fn has_understudy_on(sheet: Sheet, night: Performance) -> Bool {
   candidates = candidates_in(sheet, night)
-  keep_on(sheet, night, candidates, track.follow(sheet, night, candidates)).1
+  pick_versions(sheet, night, candidates, track.follow(sheet, night, candidates)).picks
+    .any((_, pick) => pick.is_understudy_on)
 }
 
 test "gaps alone don't show that an understudy is on" {
@@ -45,13 +46,13 @@ test "nor do they on a repeat that begins inside a choice" {
 test "nor on one that has a cue out of turn, and a stop" {
   sheet = "version=p A B A:45 version=u A:45 B:2 A end C D"
   night = "A B A:45 C B stop resume A A stop resume B C D"
-  expect kept_in(sheet_of(sheet), night_of(night)).is_empty()
+  expect not has_understudy_on(sheet_of(sheet), night_of(night))
 }
 
 test "nor on one that comes after some strays" {
   sheet = "version=p A B:45 C:45 version=u A:45 B:45 C end D E"
   night = "A B:45 D:2 B C stop resume A B:45 C E:45"
-  expect kept_in(sheet_of(sheet), night_of(night)).is_empty()
+  expect not has_understudy_on(sheet_of(sheet), night_of(night))
 }
 
 test "nor do they by leaving a place free for a stray" {
@@ -214,7 +215,7 @@ test "keeping an understudy on never makes a repeat or hides one" (seed: u32) {
   night = draw_night(edit rng, sheet)
   candidates = candidates_in(sheet, night)
   tracked = track.follow(sheet, night, candidates)
-  (anchors, _, _) = keep_on(sheet, night, candidates, tracked)
+  anchors = pick_versions(sheet, night, candidates, tracked).anchors
   expect anchors.last()?.pass == tracked.last()?.pass
   expect Set.of(anchors.map(anchor => anchor.firing)).size == anchors.size
   expect anchors.map(anchor => anchor.turn).is_sorted()
@@ -231,8 +232,9 @@ test "if the versions only differ in their gaps, nobody is ever kept on" (seed: 
   night = draw_night(edit rng, sheet)
   candidates = candidates_in(sheet, night)
   tracked = track.follow(sheet, night, candidates)
-  (anchors, kept, _) = keep_on(sheet, night, candidates, tracked)
-  expect without_versions(sheet, anchors) == without_versions(sheet, tracked) and kept.is_empty()
+  anchors = pick_versions(sheet, night, candidates, tracked).anchors
+  expect without_versions(sheet, anchors) == without_versions(sheet, tracked)
+  expect not has_understudy_on(sheet, night)
 }
 
 // ## The version that matches most

@@ -2,6 +2,11 @@
 import ./sheet { Cue, Sheet, Word }
 import ./track { Candidate }
 
+// One pass through one choice, which is known by its position in `Sheet.choices`.
+pub data Passage { pass: Size, choice: Size }
+
+pub Passage is Ordered
+
 // `number` is its position in `Sheet.choices`. A version with no cues isn't in `places`. `twins`
 // groups the versions that have the same cues in the same order, and a group may have just one.
 pub data Choice {

@@ -1,5 +1,6 @@
 // How far a show has got, and which way it's taking through the sheet's choices.
 import ./alignment { Alignment, Match }
+import ./choice { Passage }
 import ./forecast
 import ./gaps { Normals }
 import ./performance { Performance }
@@ -93,8 +94,8 @@ pub fn played_versions(sheet: Sheet, alignment: Alignment) -> List<Word?> {
 
     if is_next {
       for choice in choices_between(sheet, before?.place, latest.place) {
-        played[choice] =
-          version_without_cues(sheet, choice, alignment.versions.get((latest.pass, choice)))
+        pick = alignment.picks.get(Passage { pass: latest.pass, choice })
+        played[choice] = version_without_cues(sheet, choice, pick?.version)
       }
     }
 
@@ -158,8 +159,11 @@ fn likely_versions(sheet: Sheet, played: [Word?]) -> List<Word> {
 pub fn route(sheet: Sheet, alignment: Alignment) -> List<Size> {
   played = played_versions(sheet, alignment)
   var versions = likely_versions(sheet, played)
-  for (_, choice), version in alignment.versions {
-    if played[choice] is none { versions[choice] = version }
+
+  // The last pick stands, but one that a cue gave reason for outranks an understudy's.
+  picks = alignment.picks.entry_list().sorted_by(entry => not entry.value.is_understudy_on)
+  for entry in picks {
+    if played[entry.key.choice] is none { versions[entry.key.choice] = entry.value.version }
   }
 
   places_in(sheet, versions)
@@ -169,8 +173,8 @@ pub fn route(sheet: Sheet, alignment: Alignment) -> List<Size> {
 // that are still to come, however an earlier pass played them.
 fn route_ahead(sheet: Sheet, alignment: Alignment) -> List<Size> {
   var versions = likely_versions(sheet, played_versions(sheet, alignment))
-  for (pass, choice), version in alignment.versions {
-    if pass == alignment.anchors.last()?.pass { versions[choice] = version }
+  for passage, pick in alignment.picks {
+    if passage.pass == alignment.anchors.last()?.pass { versions[passage.choice] = pick.version }
   }
 
   places_in(sheet, versions)
