@@ -2,6 +2,7 @@ import random
 import ./gaps { Normals }
 import ./progress
 import ./review
+import ./routes
 import ./samples { candidates_in, night_of, second, sheet_of }
 import ./sheet { Branch }
 import ./alignment
@@ -165,7 +166,7 @@ test "a choice where nothing fired is the understudy's, though the principal com
 
 test "of two versions with no cues, the understudy's is played" {
   sheet = sheet_of("{opening} version=p version=u version=x A end B")
-  expect progress.played_versions(sheet, alignment.align(sheet, night_of("U T B")))
+  expect routes.played_versions(sheet, alignment.align(sheet, night_of("U T B")))
     == [some("u"), some("u")]
 }
 
@@ -379,7 +380,7 @@ test "of versions with the same cues, the one whose plans are nearest is taken, 
   sheet = sheet_of(outline)
   night = night_of(cues.map(cue => "{cue}:{draw_length(edit rng)}").join(" "))
   aligned = alignment.align(sheet, night)
-  for choice, played in progress.played_versions(sheet, aligned) {
+  for choice, played in routes.played_versions(sheet, aligned) {
     expect (played is not none) == cues.any(cue => cue.contains("C{choice}."))
     version = played else continue
     totals = sheet.choices[choice].map(name => distance_from_plans(sheet, night, Branch {

@@ -78,12 +78,6 @@ fn Hearing.version_at(self, place: Size) -> Word? {
   if @choice.has(place) { @sheet.places[place].branch?.version } else { none }
 }
 
-fn Hearing.version_without_cues(self, is_allowed: fn(Word) -> Bool) -> Word? {
-  @sheet.choices[@choice.number].first_where(
-    name => is_allowed(name) and not @choice.places.has(name)
-  )
-}
-
 fn Hearing.version_of(self, anchors: [Anchor]) -> Word? {
   @version_at(try anchors.first_where(anchor => @choice.has(anchor.place))?.place)
 }
@@ -116,7 +110,7 @@ pub fn Hearing.best_readings(self) -> List<Reading> {
   }
 
   if played is none
-      and @version_without_cues(_ => true) is some(version)
+      and @sheet.version_without_cues(@choice.number, _ => true) is some(version)
       and @judge(version, end, [], []) is some(reading) {
     readings.push(reading)
   }
@@ -142,7 +136,7 @@ pub fn Hearing.reread(self, best: Reading, is_allowed: fn(Word) -> Bool) -> Read
 
   (end, straight) = try @straight_way(is_allowed)
   anchors = @follow_again(end, straight)
-  version = try (@version_of(anchors) else @version_without_cues(is_allowed))
+  version = try (@version_of(anchors) else @sheet.version_without_cues(@choice.number, is_allowed))
   evidence = @evidence(end)
   reading = try @judge(version, end, anchors, evidence)
   rival = @judge(best.version, end, best.anchors + @anchors[best.end..end], evidence)

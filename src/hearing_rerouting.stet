@@ -9,7 +9,7 @@ fn Hearing.straight_way(self, is_allowed: fn(Word) -> Bool) -> (Size, List<Candi
 
   claim if result is some((_, candidates)) { candidates_fit(@sheet, @performance, candidates) }
 
-  may_be_left_out = @version_without_cues(is_allowed) is not none
+  may_be_left_out = @sheet.version_without_cues(@choice.number, is_allowed) is not none
   var end = @start(), candidates = List<Candidate>(), reached = Set<Size>()
   if @anchor_at(end - 1) is some(before) { reached.add(before.place) }
   while @anchor_at(end) is some(anchor) {

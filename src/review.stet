@@ -4,7 +4,7 @@ import ./gaps { Gap, Normals }
 import ./normal { Normal }
 import ./pace { Pace }
 import ./performance { Performance }
-import ./progress
+import ./routes
 import ./sheet { Sheet }
 import ./track { Anchor }
 
@@ -325,7 +325,7 @@ pub fn skips(sheet: Sheet, alignment: Alignment) -> List<List<Size>> {
   fired = alignment.in_sheet_order().map(each => each.place)
   furthest = fired.max() else return []
   was_fired = Set.of(fired)
-  passed = progress.route(sheet, alignment).filter(place => place < furthest)
+  passed = routes.whole(sheet, alignment).filter(place => place < furthest)
   var runs = List<List<Size>>()
   for run in passed.split_where(place => was_fired.has(place)) {
     if not run.is_empty() { runs.push(copy run) }

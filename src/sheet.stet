@@ -77,11 +77,25 @@ pub spec fn has_whole_choices(places: [Place]) -> Bool {
 }
 
 // `choices` has the names of each choice's versions, with the usual version first.
-pub type Sheet { pub readonly places: List<Place>, pub readonly choices: List<List<Word>> }
+pub type Sheet {
+  pub readonly places: List<Place>,
+  pub readonly choices: List<List<Word>>,
+  empty_versions: List<List<Word>>,  // each choice's versions that have no cues
+}
   claim has_whole_choices(@places)
 
 pub fn Sheet.new(take places: List<Place>, take choices: List<List<Word>>) -> Sheet {
   proved require has_whole_choices(places)
 
-  Sheet { places, choices }
+  with_cues = Set.of(places.filter_map(place => place.branch))
+  empty_versions = List.filled_by(choices.size, choice => {
+    choices[choice].filter(version => not with_cues.has(Branch { choice, version }))
+  })
+
+  Sheet { places, choices, empty_versions }
+}
+
+// Returns the first of a choice's allowed versions that has no cues.
+pub fn Sheet.version_without_cues(self, choice: Size, is_allowed: fn(Word) -> Bool) -> Word? {
+  @empty_versions[choice].first_where(is_allowed)
 }

@@ -4,6 +4,7 @@ import ./forecast
 import ./gaps { Normals }
 import ./performance { Performance }
 import ./progress
+import ./routes
 import ./scenes { Scenes }
 import ./sheet { Sheet }
 
@@ -138,7 +139,7 @@ fn tally_scenes(
     List.filled_by(began.size, scene => Tally { began: began[scene], stay: stayed[scene] })
 
   // The report says which versions were played, and the forecast says which are still to come.
-  var route = progress.route(sheet, alignment)
+  var route = routes.whole(sheet, alignment)
   to_come = Map.of_pairs(
     now.map(at => progress.cues_to_come(sheet, performance, alignment, normals, at)) else []
   )

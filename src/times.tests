@@ -157,7 +157,7 @@ fn by_the_ticket(
 ) -> (Moment?, Duration, Duration, Duration)? {
   aligned = alignment.align(sheet, night)
   matches = matches_in(night, aligned)
-  route = progress.route(sheet, aligned)
+  route = routes.whole(sheet, aligned)
   began = matches.filter(((_, slot)) => first <= slot.place < end).map(((at, _)) => at).min()
   if began is none and not route.any(place => first <= place < end) { return none }
 

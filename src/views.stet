@@ -6,6 +6,7 @@ import ./pace { Pace }
 import ./performance { Firing, Performance }
 import ./progress { Position }
 import ./review { Slip }
+import ./routes
 import ./sheet { Sheet }
 import ./span
 import ./times { Entry, Tally }
@@ -303,7 +304,7 @@ fn Theatre.route_lines(self, performance: Performance, aligned: Alignment) -> Li
   claim blame_no_firing(result)
 
   var lines = List<Text>()
-  for choice, played in progress.played_versions(@sheet, aligned) {
+  for choice, played in routes.played_versions(@sheet, aligned) {
     invariant blame_no_firing(lines)
 
     usual = @sheet.choices[choice][0]

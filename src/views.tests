@@ -70,7 +70,7 @@ test "any way through a sheet is found, and has no skips" (seed: u32) {
   var rng = random.new(seed)
   (sheet, route) = draw_route(edit rng)
   aligned = alignment.align(sheet, night_of(route.map(place => "C{place}").join(" ")))
-  expect progress.route(sheet, aligned) == route and review.skips(sheet, aligned).is_empty()
+  expect routes.whole(sheet, aligned) == route and review.skips(sheet, aligned).is_empty()
 }
 
 // ## The order of the desks on one GO
@@ -167,7 +167,7 @@ fn findings(sheet: Sheet, gos: [List<Firing>], stops: [Stop]) -> Text {
   }
 
   lines.push("at {progress.current(sheet, aligned)?.place else -1}")
-  lines.push("route {progress.route(sheet, aligned)}")
+  lines.push("route {routes.whole(sheet, aligned)}")
   lines.push("repeats {review.repeats(aligned).map(((from, to)) => (from.place, to.place))}")
   lines.push("skips {review.skips(sheet, aligned)}")
   lines.push("learned {gaps.lessons(sheet, night, Normals()).map(gap => gap.ends())}")
