@@ -27,12 +27,9 @@ pub fn position(sheet: Sheet, performance: Performance, normals: Normals, now: M
   // While a cue is still to come, the finish isn't in the past.
   claim if result.next is not none { result.finish >= now }
 
-  aligned = alignment.align(sheet, performance)
-  latest = current(sheet, aligned)
-  places = way_on(sheet, aligned, latest)
-  since = latest.map(each => performance.firings[each.firing].at)
-  finish = forecast.finish(sheet, normals, performance, places, since, now)
-  Position { current: latest, next: places.get(Int(latest is not none)), finish }
+  outlook = Outlook(sheet, performance, alignment.align(sheet, performance))
+  finish = forecast.finish(sheet, normals, performance, outlook.places, outlook.since, now)
+  Position { current: outlook.current, next: outlook.to_come().first(), finish }
 }
 
 // Returns the places that are still to come, each with the time at which it's expected.
@@ -43,23 +40,24 @@ pub fn cues_to_come(
   normals: Normals,
   now: Moment,
 ) -> List<(Size, Moment)> {
+  outlook = Outlook(sheet, performance, alignment)
+  times = forecast.schedule(sheet, normals, performance, outlook.places, outlook.since, now)
+  List.filled_by(times.size, index => (outlook.to_come()[index], times[index]))
+}
+
+// What a forecast starts from. `since` is when the current cue fired. `places` has that cue's
+// place, if the show has begun, and then those that are still to come.
+data Outlook { current: Match?, since: Moment?, places: List<Size> }
+
+fn Outlook.new(sheet: Sheet, performance: Performance, alignment: Alignment) -> Outlook {
+  ahead = routes.ahead(sheet, alignment)
   latest = current(sheet, alignment)
-  places = way_on(sheet, alignment, latest)
-  since = latest.map(each => performance.firings[each.firing].at)
-  times = forecast.schedule(sheet, normals, performance, places, since, now)
-  List.filled_by(times.size, index => (places[index + Int(latest is not none)], times[index]))
+    else return Outlook { current: none, since: none, places: ahead }
+  places = [latest.place] + ahead.filter(place => place > latest.place)
+  Outlook { current: latest, since: performance.firings[latest.firing].at, places }
 }
 
-// Returns the current place, if there is one, and those that are still to come.
-fn way_on(sheet: Sheet, alignment: Alignment, latest: Match?) -> List<Size> {
-  var places = routes.ahead(sheet, alignment)
-  if latest is some(each) {
-    places.retain(place => place > each.place)
-    places.insert(0, each.place)
-  }
-
-  places
-}
+fn Outlook.to_come(self) -> [Size] { @places[Int(@current is not none)..] }
 
 // Returns the latest cue of the show. That's the track's last anchor, unless the cues just after it
 // have already fired, out of turn.
