@@ -17,108 +17,12 @@ const max_cues_in_run = 4
 // A cue that was out of step. It's `gap.to`, and `by` is negative if it was early.
 pub data Slip { gap: Gap, by: Duration }
 
+// In `at_pace`, each slow or quick scene's typical lengths are multiplied by its pace.
+data Timings { usual: read Normals, at_pace: read Normals }
+
 // The gaps since a listed cue whose slip hasn't been made up for. `first` is the position of that
 // cue's gap, which has this tolerance. `error` adds up theirs, and `cues` counts those after it.
 data Run { first: Size, tolerance: Duration, error: Duration, cues: Int = 0 }
-
-spec fn breaks_steady_gap(slip: Slip, normals: Normals) -> Bool {
-  normal = normals.get((slip.gap.from.place, slip.gap.to.place)) else return false
-  tolerance = normal.tolerance else return false
-  slip.by == slip.gap.length - normal.typical and (slip.by > tolerance or slip.by < -tolerance)
-}
-
-spec fn is_out_of_step(gap: Gap, normals: Normals) -> Bool {
-  normal = normals.get((gap.from.place, gap.to.place)) else return false
-  tolerance = normal.tolerance else return false
-  by = gap.length - normal.typical
-  by > tolerance or by < -tolerance
-}
-
-// The two gaps' errors add up to no more than the tolerance of one of them. Each sum is in the
-// code's order, since a Duration saturates.
-spec fn cancel_out(first: Gap, second: Gap, normals: Normals) -> Bool {
-  one = normals.get((first.from.place, first.to.place)) else return false
-  other = normals.get((second.from.place, second.to.place)) else return false
-  (one.tolerance is some(limit)
-      and (first.length + second.length - other.typical - one.typical).abs() <= limit)
-    or (other.tolerance is some(limit)
-      and (second.length + (first.length - one.typical) - other.typical).abs() <= limit)
-}
-
-// The gaps from `first` run on to `last` with no break, and those in between are usually a second
-// or less.
-spec fn carries_slip(measured: [Gap], first: Int, last: Int, normals: Normals) -> Bool {
-  0 <= first < last <= measured.size and every index in first + 1..last {
-    measured[index - 1].to == measured[index].from
-      and normals.get(measured[index].ends()) is some(normal)
-      and normal.typical <= 1s
-  }
-}
-
-// Adds up the errors and the cues of the gaps from `first` to `last`, if they make a run. Each is
-// steady or usually a second or less, none is held, and nothing comes between them.
-spec fn run_over(
-  measured: [Gap],
-  first: Int,
-  last: Int,
-  sheet: Sheet,
-  normals: Normals,
-  learned: Normals,
-) -> (Duration, Int)? {
-  if not 0 <= first <= last < measured.size { return none }
-  gap = measured[last]
-  normal = try normals.get(gap.ends())
-  if gap.to.place >= sheet.places.size or gap.is_hold(sheet, learned) { return none }
-  if normal.tolerance is none and normal.typical > 1s { return none }
-  if first == last { return (gap.length - normal.typical, 0) }
-  if measured[last - 1].to != gap.from { return none }
-  (error, cues) = try run_over(measured, first, last - 1, sheet, normals, learned)
-  (error + (gap.length - normal.typical), if normal.typical.abs() > 1s { cues + 1 } else { cues })
-}
-
-spec fn tolerates(gap: Gap, error: Duration, normals: Normals) -> Bool {
-  normals.get(gap.ends())?.tolerance is some(limit) and error.abs() <= limit
-}
-
-// The cue at `last` makes up for the one just before it, or for a run of up to four.
-spec fn gets_back_in_step(
-  measured: [Gap],
-  first: Int,
-  last: Int,
-  sheet: Sheet,
-  normals: Normals,
-  learned: Normals,
-) -> Bool {
-  0 <= first < last < measured.size
-    and ((carries_slip(measured, first, last, normals)
-        and measured[last - 1].to == measured[last].from
-        and cancel_out(measured[first], measured[last], normals))
-      or (run_over(measured, first, last, sheet, normals, learned) is some((error, cues))
-        and cues <= 4
-        and (tolerates(measured[first], error, normals)
-          or tolerates(measured[last], error, normals))))
-}
-
-spec fn is_accounted_for(
-  measured: [Gap],
-  index: Int,
-  listed: [Slip],
-  sheet: Sheet,
-  normals: Normals,
-  learned: Normals,
-) -> Bool {
-  gap = measured.get(index) else return false
-  listed.any(slip => slip.gap == gap) or any first in 0..index {
-    listed.any(slip => slip.gap == measured[first])
-      and gets_back_in_step(measured, first, index, sheet, normals, learned)
-  }
-}
-
-// The slip's own gap is also outside its tolerance at the usual length, and on the same side.
-spec fn is_off_the_same_way(slip: Slip, normals: Normals) -> Bool {
-  normal = normals.get((slip.gap.from.place, slip.gap.to.place)) else return false
-  is_out_of_step(slip.gap, normals) and (slip.gap.length > normal.typical) == (slip.by > 0s)
-}
 
 // Returns the cues that were out of step at the pace of each slow or quick scene, unless the usual
 // length of a cue's own gap clears it.
@@ -129,8 +33,9 @@ pub fn slips(
   normals: Normals,
   paces: [Pace],
 ) -> List<Slip> {
+  spec paced = pace.applied(sheet, normals, paces)
   spec at_pace =
-    slips_from(sheet, performance, alignment, pace.applied(sheet, normals, paces), normals)
+    slips_from(sheet, performance, alignment, Timings { usual: normals, at_pace: paced })
 
   // A pace never gets a cue listed that kept its usual distance from the cue before, and a slip is
   // measured from that distance.
@@ -142,7 +47,8 @@ pub fn slips(
 
   // It lists just those that are out of step at that pace, and off the same way without it.
   claim if paces.is_empty() {
-    result == slips_from(sheet, performance, alignment, normals, normals)
+    result
+      == slips_from(sheet, performance, alignment, Timings { usual: normals, at_pace: normals })
   } else {
     (every slip in result {
       any other in at_pace { other.gap == slip.gap and (other.by > 0s) == (slip.by > 0s) }
@@ -153,10 +59,11 @@ pub fn slips(
   }
 
   if paces.is_empty() {
-    return slips_from(sheet, performance, alignment, normals, normals)
+    return slips_from(sheet, performance, alignment, Timings { usual: normals, at_pace: normals })
   }
 
-  slips_from(sheet, performance, alignment, pace.applied(sheet, normals, paces), normals)
+  applied = pace.applied(sheet, normals, paces)
+  slips_from(sheet, performance, alignment, Timings { usual: normals, at_pace: applied })
     .filter_map(slip => slip.by_usual_length(normals))
 }
 
@@ -166,30 +73,29 @@ fn Slip.by_usual_length(self, normals: Normals) -> Slip? {
   if (by > 0s) == (@by > 0s) { Slip { gap: @gap, by } } else { none }
 }
 
-// Returns the cues that were out of step with `normals`. Cues that fire late by themselves also
+// Returns the cues that were out of step at tonight's pace. Cues that fire late by themselves also
 // shorten the gap after them, so a cue that merely gets back in step isn't listed. Holds always go
-// by what was `learned`, whatever a scene's pace.
+// by the usual timings.
 fn slips_from(
   sheet: Sheet,
   performance: Performance,
   alignment: Alignment,
-  normals: Normals,
-  learned: Normals,
+  timings: Timings,
 ) -> List<Slip> {
   // A cue that keeps its usual distance from the one before is never listed, however far behind the
   // show is running. Nor is a cue whose gap isn't steady.
   claim every slip in result {
     gaps.joins_matches(slip.gap, alignment)
       and gaps.is_timed_right(slip.gap, sheet, performance)
-      and breaks_steady_gap(slip, normals)
+      and breaks_steady_gap(slip, timings.at_pace)
   }
 
   // Every cue that's outside a steady gap's tolerance is listed, unless the gap was held, or the
   // cue only gets back in step after one that's listed.
   spec played = gaps.measure(sheet, performance, alignment)
   claim every index, gap in played {
-    if is_out_of_step(gap, normals) and not gap.is_hold(sheet, learned) {
-      is_accounted_for(played, index, result, sheet, normals, learned)
+    if is_out_of_step(gap, timings.at_pace) and not gap.is_hold(sheet, timings.usual) {
+      is_accounted_for(played, index, result, sheet, timings)
     }
   }
 
@@ -202,52 +108,53 @@ fn slips_from(
     invariant every run in runs {
       run.first < index
         and found.any(slip => slip.gap == measured[run.first])
-        and normals.get(measured[run.first].ends())?.tolerance == run.tolerance
-        and run_over(measured, run.first, index - 1, sheet, normals, learned) is some((error, cues))
+        and timings.at_pace.get(measured[run.first].ends())?.tolerance == run.tolerance
+        and run_over(measured, run.first, index - 1, sheet, timings) is some((error, cues))
         and error == run.error
         and cues == run.cues
     }
 
     invariant if carried is some(slip) {
-      carries_slip(measured, slipped_at, index, normals)
-        and (found.has(slip) or slip.gap.is_hold(sheet, learned))
+      carries_slip(measured, slipped_at, index, timings.at_pace)
+        and (found.has(slip) or slip.gap.is_hold(sheet, timings.usual))
         and slip.gap == measured[slipped_at]
-        and breaks_steady_gap(slip, normals)
+        and breaks_steady_gap(slip, timings.at_pace)
     }
 
     invariant every done in 0..index {
-      if is_out_of_step(measured[done], normals) and not measured[done].is_hold(sheet, learned) {
-        is_accounted_for(measured, done, found, sheet, normals, learned)
+      if is_out_of_step(measured[done], timings.at_pace)
+          and not measured[done].is_hold(sheet, timings.usual) {
+        is_accounted_for(measured, done, found, sheet, timings)
       }
     }
 
     is_joined = index > 0 and measured[index - 1].to == gap.from
     earlier = if is_joined { carried } else { none }
     carried = none
-    normal = normals.get(gap.ends()) else {
+    normal = timings.at_pace.get(gap.ends()) else {
       runs.clear()
       continue
     }
 
-    is_hold = gap.is_hold(sheet, learned)
+    is_hold = gap.is_hold(sheet, timings.usual)
     if is_hold or not is_joined { runs.clear() }
     runs = runs.filter_map(run => run.extended(gap, normal))
 
     // A run that ends takes those inside it along, so that no slip is made up for twice.
     ended = runs.find_where(run => run.is_back_in_step(gap, normal))
-    prove if ended is some(position) and is_out_of_step(gap, normals) {
-      gets_back_in_step(measured, runs[position].first, index, sheet, normals, learned)
-        and is_accounted_for(measured, index, found, sheet, normals, learned)
+    prove if ended is some(position) and is_out_of_step(gap, timings.at_pace) {
+      gets_back_in_step(measured, runs[position].first, index, sheet, timings)
+        and is_accounted_for(measured, index, found, sheet, timings)
     }
 
     if ended is some(position) { runs.truncate(position) }
 
     if normal.deviation(gap.length) is some(by) and normal.tolerance is some(tolerance) {
-      if earlier is some(slip) and makes_up_for(slip, gap, normals) {
-        prove cancel_out(measured[slipped_at], gap, normals)
+      if earlier is some(slip) and makes_up_for(slip, gap, timings.at_pace) {
+        prove cancel_out(measured[slipped_at], gap, timings.at_pace)
 
         // It looked like a stop, but the show lost no time.
-        if slip.gap.is_hold(sheet, learned) { found.push(slip) }
+        if slip.gap.is_hold(sheet, timings.usual) { found.push(slip) }
         runs.retain(run => measured[run.first] != slip.gap)
       } else if ended is none {
         if not is_hold {
@@ -332,4 +239,102 @@ pub fn skips(sheet: Sheet, alignment: Alignment) -> List<List<Size>> {
   }
 
   runs
+}
+
+// ## The terms that the claims use
+
+spec fn breaks_steady_gap(slip: Slip, normals: Normals) -> Bool {
+  normal = normals.get((slip.gap.from.place, slip.gap.to.place)) else return false
+  tolerance = normal.tolerance else return false
+  slip.by == slip.gap.length - normal.typical and (slip.by > tolerance or slip.by < -tolerance)
+}
+
+spec fn is_out_of_step(gap: Gap, normals: Normals) -> Bool {
+  normal = normals.get((gap.from.place, gap.to.place)) else return false
+  tolerance = normal.tolerance else return false
+  by = gap.length - normal.typical
+  by > tolerance or by < -tolerance
+}
+
+// The two gaps' errors add up to no more than the tolerance of one of them. Each sum is in the
+// code's order, since a Duration saturates.
+spec fn cancel_out(first: Gap, second: Gap, normals: Normals) -> Bool {
+  one = normals.get((first.from.place, first.to.place)) else return false
+  other = normals.get((second.from.place, second.to.place)) else return false
+  (one.tolerance is some(limit)
+      and (first.length + second.length - other.typical - one.typical).abs() <= limit)
+    or (other.tolerance is some(limit)
+      and (second.length + (first.length - one.typical) - other.typical).abs() <= limit)
+}
+
+// The gaps from `first` run on to `last` with no break, and those in between are usually a second
+// or less.
+spec fn carries_slip(measured: [Gap], first: Int, last: Int, normals: Normals) -> Bool {
+  0 <= first < last <= measured.size and every index in first + 1..last {
+    measured[index - 1].to == measured[index].from
+      and normals.get(measured[index].ends()) is some(normal)
+      and normal.typical <= 1s
+  }
+}
+
+// Adds up the errors and the cues of the gaps from `first` to `last`, if they make a run. Each is
+// steady or usually a second or less, none is held, and nothing comes between them.
+spec fn run_over(
+  measured: [Gap],
+  first: Int,
+  last: Int,
+  sheet: Sheet,
+  timings: Timings,
+) -> (Duration, Int)? {
+  if not 0 <= first <= last < measured.size { return none }
+  gap = measured[last]
+  normal = try timings.at_pace.get(gap.ends())
+  if gap.to.place >= sheet.places.size or gap.is_hold(sheet, timings.usual) { return none }
+  if normal.tolerance is none and normal.typical > 1s { return none }
+  if first == last { return (gap.length - normal.typical, 0) }
+  if measured[last - 1].to != gap.from { return none }
+  (error, cues) = try run_over(measured, first, last - 1, sheet, timings)
+  (error + (gap.length - normal.typical), if normal.typical.abs() > 1s { cues + 1 } else { cues })
+}
+
+spec fn tolerates(gap: Gap, error: Duration, normals: Normals) -> Bool {
+  normals.get(gap.ends())?.tolerance is some(limit) and error.abs() <= limit
+}
+
+// The cue at `last` makes up for the one just before it, or for a run of up to four.
+spec fn gets_back_in_step(
+  measured: [Gap],
+  first: Int,
+  last: Int,
+  sheet: Sheet,
+  timings: Timings,
+) -> Bool {
+  0 <= first < last < measured.size
+    and ((carries_slip(measured, first, last, timings.at_pace)
+        and measured[last - 1].to == measured[last].from
+        and cancel_out(measured[first], measured[last], timings.at_pace))
+      or (run_over(measured, first, last, sheet, timings) is some((error, cues))
+        and cues <= 4
+        and (tolerates(measured[first], error, timings.at_pace)
+          or tolerates(measured[last], error, timings.at_pace))))
+}
+
+spec fn is_accounted_for(
+  measured: [Gap],
+  index: Int,
+  listed: [Slip],
+  sheet: Sheet,
+  timings: Timings,
+) -> Bool {
+  gap = measured.get(index) else return false
+  listed.any(slip => slip.gap == gap) or any first in 0..index {
+    listed.any(slip => slip.gap == measured[first])
+      and gets_back_in_step(measured, first, index, sheet, timings)
+  }
+}
+
+// The slip's own gap is also outside its tolerance at the usual length, and on the same side.
+spec fn is_off_the_same_way(slip: Slip, normals: Normals) -> Bool {
+  normal = normals.get((slip.gap.from.place, slip.gap.to.place)) else return false
+  is_out_of_step(slip.gap, normals) and (slip.gap.length > normal.typical) == (slip.by > 0s)
 }
