@@ -20,10 +20,6 @@ pub data Slip { gap: Gap, by: Duration }
 // In `at_pace`, each slow or quick scene's typical lengths are multiplied by its pace.
 data Timings { usual: read Normals, at_pace: read Normals }
 
-// The gaps since a listed cue whose slip hasn't been made up for. `first` is the position of that
-// cue's gap, which has this tolerance. `error` adds up theirs, and `cues` counts those after it.
-data Run { first: Size, tolerance: Duration, error: Duration, cues: Int = 0 }
-
 // Returns the cues that were out of step at the pace of each slow or quick scene, unless the usual
 // length of a cue's own gap clears it.
 pub fn slips(
@@ -100,26 +96,10 @@ fn slips_from(
   }
 
   measured = gaps.measure(sheet, performance, alignment)
-  spec var slipped_at = 0
-  var found = List<Slip>()
-  var carried: Slip? = none  // the slip that the previous cue was part of
-  var runs = List<Run>()     // oldest first
+  var found = List<Slip>(), arrears = Arrears {}
   for index, gap in measured {
-    invariant every run in runs {
-      run.first < index
-        and found.any(slip => slip.gap == measured[run.first])
-        and timings.at_pace.get(measured[run.first].ends())?.tolerance == run.tolerance
-        and run_over(measured, run.first, index - 1, sheet, timings) is some((error, cues))
-        and error == run.error
-        and cues == run.cues
-    }
-
-    invariant if carried is some(slip) {
-      carries_slip(measured, slipped_at, index, timings.at_pace)
-        and (found.has(slip) or slip.gap.is_hold(sheet, timings.usual))
-        and slip.gap == measured[slipped_at]
-        and breaks_steady_gap(slip, timings.at_pace)
-    }
+    invariant every run in arrears.runs { run.is_open(measured, index, found, sheet, timings) }
+    invariant if arrears.latest is some(latest) { latest.is_open(measured, index, found, timings) }
 
     invariant every done in 0..index {
       if is_out_of_step(measured[done], timings.at_pace)
@@ -128,49 +108,94 @@ fn slips_from(
       }
     }
 
-    is_joined = index > 0 and measured[index - 1].to == gap.from
-    earlier = if is_joined { carried } else { none }
-    carried = none
+    // No slip is made up for across a skip, a stop, a repeat or a gap that was never learned.
+    if measured.get(index - 1)?.to != gap.from { arrears = Arrears {} }
     normal = timings.at_pace.get(gap.ends()) else {
-      runs.clear()
+      arrears = Arrears {}
       continue
     }
 
     is_hold = gap.is_hold(sheet, timings.usual)
-    if is_hold or not is_joined { runs.clear() }
-    runs = runs.filter_map(run => run.extended(gap, normal))
+    ended = arrears.carry_runs(gap, normal, is_hold)
 
-    // A run that ends takes those inside it along, so that no slip is made up for twice.
-    ended = runs.find_where(run => run.is_back_in_step(gap, normal))
-    prove if ended is some(position) and is_out_of_step(gap, timings.at_pace) {
-      gets_back_in_step(measured, runs[position].first, index, sheet, timings)
+    // These steps only make the proof quicker.
+    prove every run in arrears.runs { run.is_open(measured, index + 1, found, sheet, timings) }
+    prove if ended is some(run) and is_out_of_step(gap, timings.at_pace) {
+      run.is_open(measured, index + 1, found, sheet, timings)
+        and gets_back_in_step(measured, run.first, index, sheet, timings)
         and is_accounted_for(measured, index, found, sheet, timings)
     }
 
-    if ended is some(position) { runs.truncate(position) }
+    if arrears.carry_latest(gap, normal, is_hold, timings.at_pace) is some(made_up) {
+      // It looked like a stop, but the show lost no time.
+      if made_up.is_hold { found.push(made_up.slip) }
 
-    if normal.deviation(gap.length) is some(by) and normal.tolerance is some(tolerance) {
-      if earlier is some(slip) and makes_up_for(slip, gap, timings.at_pace) {
-        prove cancel_out(measured[slipped_at], gap, timings.at_pace)
-
-        // It looked like a stop, but the show lost no time.
-        if slip.gap.is_hold(sheet, timings.usual) { found.push(slip) }
-        runs.retain(run => measured[run.first] != slip.gap)
-      } else if ended is none {
-        if not is_hold {
-          found.push(Slip { gap, by })
-          runs.push(Run { first: index, tolerance, error: by })
-        }
-
-        carried = Slip { gap, by }
-        spec slipped_at = index
+      // So does this one.
+      prove gets_back_in_step(measured, made_up.index, index, sheet, timings)
+        and is_accounted_for(measured, index, found, sheet, timings)
+    } else if ended is none
+        and normal.deviation(gap.length) is some(by)
+        and normal.tolerance is some(tolerance) {
+      arrears.latest = Latest { index, slip: Slip { gap, by }, is_hold }
+      if not is_hold {
+        found.push(Slip { gap, by })
+        arrears.runs.push(Run { first: index, tolerance, error: by })
       }
-    } else if normal.typical <= max_gap_within_call and not is_hold {
-      carried = earlier
     }
   }
 
   found
+}
+
+// ## Getting back in step
+
+// The slips that a later cue may still make up for. There are two ways, and both are needed.
+//
+// A run adds up every error since a listed cue, so it finds a cue that's back on the beat after
+// several slips, or a few cues later. But a hold breaks it, since that time may really be lost.
+//
+// The latest slip is set against the next cue's gap alone. So it finds a cue that was late enough
+// to be held, when the next is on the beat. It also ignores the errors within a call in between.
+data Arrears {
+  runs: List<Run> = [],  // oldest first
+  latest: Latest? = none,
+}
+
+// The gaps since a listed cue whose slip hasn't been made up for. `first` is the position of that
+// cue's gap, which has this tolerance. `error` adds up theirs, and `cues` counts those after it.
+data Run { first: Size, tolerance: Duration, error: Duration, cues: Int = 0 }
+
+// The slip of the cue before, or of its call. `index` is the position of its gap.
+data Latest { index: Size, slip: Slip, is_hold: Bool }
+
+// Takes the runs through one more gap. Returns the oldest that it ends by being back in step.
+fn Arrears.carry_runs(edit self, gap: Gap, normal: Normal, is_hold: Bool) -> Run? {
+  if is_hold { @runs.clear() }
+  @runs = @runs.filter_map(run => run.extended(gap, normal))
+  position = try @runs.find_where(run => run.is_back_in_step(gap, normal))
+
+  // A run that ends takes those inside it along, so that no slip is made up for twice.
+  @runs.split_off(position).first()
+}
+
+// Takes the latest slip through one more gap, which it only outlasts within a call. Returns it if
+// the gap makes up for it, which also ends its run.
+fn Arrears.carry_latest(
+  edit self,
+  gap: Gap,
+  normal: Normal,
+  is_hold: Bool,
+  normals: Normals,
+) -> Latest? {
+  if normal.deviation(gap.length) is none {
+    if is_hold or normal.typical > max_gap_within_call { @latest = none }
+    return none
+  }
+
+  latest = try @latest.take()
+  if not makes_up_for(latest.slip, gap, normals) { return none }
+  @runs.retain(run => run.first != latest.index)
+  latest
 }
 
 // Returns none if the run can't go on through this gap.
@@ -197,6 +222,8 @@ fn makes_up_for(slip: Slip, later: Gap, normals: Normals) -> Bool {
   second.deviation(later.length + slip.by) is none
     or first.deviation(slip.gap.length + later.length - second.typical) is none
 }
+
+// ## The night's other findings
 
 // Returns each firing that has no place, with the reason.
 pub fn unmatched(alignment: Alignment) -> List<(Size, Reason)> {
@@ -337,4 +364,29 @@ spec fn is_accounted_for(
 spec fn is_off_the_same_way(slip: Slip, normals: Normals) -> Bool {
   normal = normals.get((slip.gap.from.place, slip.gap.to.place)) else return false
   is_out_of_step(slip.gap, normals) and (slip.gap.length > normal.typical) == (slip.by > 0s)
+}
+
+// The run began at a listed cue, and has been through each gap before `next`.
+spec fn Run.is_open(
+  self,
+  measured: [Gap],
+  next: Int,
+  listed: [Slip],
+  sheet: Sheet,
+  timings: Timings,
+) -> Bool {
+  @first < next <= measured.size
+    and listed.any(slip => slip.gap == measured[@first])
+    and timings.at_pace.get(measured[@first].ends())?.tolerance == @tolerance
+    and run_over(measured, @first, next - 1, sheet, timings) is some((error, cues))
+    and error == @error
+    and cues == @cues
+}
+
+// The slip is listed or held, and only its own call comes between it and the gap at `next`.
+spec fn Latest.is_open(self, measured: [Gap], next: Int, listed: [Slip], timings: Timings) -> Bool {
+  carries_slip(measured, @index, next, timings.at_pace)
+    and (@is_hold or listed.has(@slip))
+    and @slip.gap == measured[@index]
+    and breaks_steady_gap(@slip, timings.at_pace)
 }

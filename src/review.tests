@@ -159,6 +159,11 @@ test "a gap within a call needn't be steady, and its error counts" {
   expect slips_around(quick, "A B:12 C D:2 E F G:8") == "B:2s G:-2s"
 }
 
+test "the next cue makes up for a slip by itself, whatever a call in between adds" {
+  quick = Normal { typical: 1s, tolerance: none, nights: 5 }
+  expect slips_around(quick, "A B C:12 D:2 E:8") == "C:2s"
+}
+
 test "a run's errors are held to the tolerance of its first gap or its last, and no other" {
   wide = Normal { ..steady, tolerance: 2s }
   expect slips_around(steady, "A B:12 C D:8.5") == "B:2s"
