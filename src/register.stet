@@ -27,47 +27,57 @@ type Use = (Text, Text)
 
 fn Line.use(self) -> Use { (@cue, @version) }
 
-// The nearest cues before and after a line that are only used once, and so show where it is.
-data Landmarks { before: Text? = none, after: Text? = none }
+// What the rest of its sheet says about a line. `is_only_use` says that no other line has its use.
+// `before` and `after` are its landmarks, the nearest cues that are only used once.
+data Context { is_only_use: Bool, before: Text?, after: Text? = none }
 
-// A line that's in only one of the two sheets. `spot` counts the unchanged lines before it, and is
-// none if it had been cut. `is_only_use` says that no other line of its sheet has its use.
-data Loose { line: Line, spot: Int?, is_only_use: Bool, landmarks: Landmarks }
+// A line that's in only one of the two sheets. `spot` counts the unchanged lines before it.
+data Loose { line: Line, position: Size, spot: Int, context: Context }
 
 fn Loose.shares_landmark(self, other: Loose) -> Bool {
-  @landmarks.before == other.landmarks.before or @landmarks.after == other.landmarks.after
+  @context.before == other.context.before or @context.after == other.context.after
 }
 
-// The ways in which an old line may have become a new one, likeliest first.
+// The ways in which an old line may have been rewritten as a new one, likeliest first.
 type Edit =
-  | moved
   | into_or_out_of_choice
   | replanned_by_landmark
   | replanned
   | version_renamed
   | moved_and_replanned
-  | came_back
 
 fn Edit.explains(self, was: Loose, now: Loose) -> Bool {
-  if was.spot is none { return self == :came_back and was.line == now.line }
   has_version = was.line.version == now.line.version
   has_plan = was.line.planned == now.line.planned
   has_spot = was.spot == now.spot
   match self {
-    :moved => has_version and has_plan
     :into_or_out_of_choice =>
       has_spot and has_plan and (was.line.version.is_empty() or now.line.version.is_empty())
     :replanned_by_landmark => has_spot and has_version and was.shares_landmark(now)
     :replanned => has_spot and has_version
     :version_renamed => has_spot and has_plan
-    :moved_and_replanned => has_version and was.is_only_use and now.is_only_use
-    :came_back => false
+    :moved_and_replanned => has_version and was.context.is_only_use and now.context.is_only_use
   }
 }
 
-// Whether a new line could be this one, edited where it was.
-fn Loose.may_have_stayed_as(self, now: Loose) -> Bool {
-  @spot is not none and @shares_landmark(now) and Edit.all.any(kind => kind.explains(self, now))
+// The old lines that no new one has been found to be. `removed` has those of the last sheet, by
+// cue, and `cut` has the positions of those that had been cut before it.
+type Spares { removed: Map<Text, List<Loose>>, cut: Map<Line, List<Size>> }
+
+fn Spares.take_removed(edit self, now: Loose, could_be: fn(Loose) -> Bool) -> Size? {
+  edit lines = @removed.get(now.line.cue) else return none
+  lines.remove(try lines.find_where(could_be)).position
+}
+
+fn Spares.take_cut(edit self, now: Loose) -> Size? {
+  edit positions = @cut.get(now.line) else return none
+  if positions.is_empty() { none } else { positions.remove(0) }
+}
+
+// Whether a new line could be one of the last sheet's, edited where it was.
+fn Spares.may_have_stayed(self, now: Loose) -> Bool {
+  lines = @removed.get(now.line.cue) else return false
+  lines.any(was => was.shares_landmark(now) and Edit.all.any(kind => kind.explains(was, now)))
 }
 
 fn reused_in(lines: [Line]) -> Set<Use> {
@@ -79,22 +89,20 @@ fn reused_in(lines: [Line]) -> Set<Use> {
   reused
 }
 
-// Returns what's known of each line of a sheet, apart from its spot.
-fn survey(lines: [Line], ever_reused: Set<Use>) -> List<Loose> {
+fn contexts_in(lines: [Line], ever_reused: Set<Use>) -> List<Context> {
   reused = reused_in(lines)
-  var found = List<Loose>(), before: Text? = none, after: Text? = none
+  var contexts = List<Context>(), before: Text? = none, after: Text? = none
   for line in lines {
-    is_only_use = not reused.has(line.use())
-    found.push(Loose { line, spot: none, is_only_use, landmarks: Landmarks { before } })
+    contexts.push(Context { is_only_use: not reused.has(line.use()), before })
     if not ever_reused.has(line.use()) { before = line.cue }
   }
 
   for index, line in reverse lines {
-    found[index].landmarks.after = after
+    contexts[index].after = after
     if not ever_reused.has(line.use()) { after = line.cue }
   }
 
-  found
+  contexts
 }
 
 // Returns the old line that each new one was, if any. The first `uncut` old lines were a sheet.
@@ -104,54 +112,62 @@ fn origins(old_lines: [Line], uncut: Size, new_lines: [Line]) -> List<Size?> {
     return List.filled_by(uncut, index => some(Size(index)))
   }
 
+  var (pairing, spares) = compare(old_lines, uncut, new_lines)
+
+  // A line that reads as an old one did has moved. Failing that it has come back from being cut,
+  // unless it may have been there all along.
+  pairing.find(now => spares.take_removed(now, was => was.line == now.line))
+  pairing.find(now => if spares.may_have_stayed(now) { none } else { spares.take_cut(now) })
+
+  for kind in Edit.all {
+    pairing.find(now => spares.take_removed(now, was => kind.explains(was, now)))
+  }
+
+  // One that may have stayed has come back after all, if other lines took those that it could be.
+  pairing.find(now => spares.take_cut(now))
+  pairing.origins
+}
+
+// `added` has the new lines that weren't simply unchanged.
+type Pairing { origins: List<Size?>, added: List<Loose> }
+
+// Asks for the origin of each line that still has none, in the sheet's order.
+fn Pairing.find(edit self, origin_of: fn(Loose) -> Size?) {
+  for now in @added {
+    if @origins[now.position] is none { @origins[now.position] = origin_of(now) }
+  }
+}
+
+// Pairs the lines that are unchanged, and returns the other old lines as spares.
+fn compare(old_lines: [Line], uncut: Size, new_lines: [Line]) -> (Pairing, Spares) {
   reused = reused_in(old_lines).union(reused_in(new_lines))
-  (old_sheet, new_sheet) = (survey(old_lines[..uncut], reused), survey(new_lines, reused))
-  var found: List<Size?> = List.filled(new_lines.size, none)
-  var removed = List<(Size, Loose)>(), added = List<(Size, Loose)>(), spot = 0
+  old_contexts = contexts_in(old_lines[..uncut], reused)
+  new_contexts = contexts_in(new_lines, reused)
+  var pairing = Pairing { origins: List.filled(new_lines.size, none), added: [] }
+  var removed = List<Loose>(), spot = 0
   for change in diff.items(old_lines[..uncut], new_lines) {
     match change {
       :same(before, after) => {
-        found[after] = before
+        pairing.origins[after] = before
         spot += 1
       }
-      :removed(before) => removed.push((before, Loose { ..old_sheet[before], spot }))
-      :added(after) => added.push((after, Loose { ..new_sheet[after], spot }))
+      :removed(at) =>
+        removed.push(Loose { line: old_lines[at], position: at, spot, context: old_contexts[at] })
+      :added(at) => pairing.added.push(Loose {
+        line: new_lines[at],
+        position: at,
+        spot,
+        context: new_contexts[at],
+      })
     }
   }
 
-  for before in uncut..old_lines.size {
-    cut = Loose { line: old_lines[before], spot: none, is_only_use: false, landmarks: Landmarks {} }
-    removed.push((before, cut))
+  var cut = Map<Line, List<Size>>()
+  for position in uncut..old_lines.size {
+    cut.get_or_insert(old_lines[position], []).push(position)
   }
 
-  var spares = removed.group_by(((_, was)) => was.line.cue)
-  pair_up(:moved, added, edit spares, edit found)
-
-  // A line that reads as a cut one did is that one, unless it may have been there all along.
-  arrivals = added.filter(((_, now)) => {
-    spares.get(now.line.cue) is some(spare)
-      and not spare.any(((_, was)) => was.may_have_stayed_as(now))
-  })
-
-  pair_up(:came_back, arrivals, edit spares, edit found)
-  for kind in Edit.all { pair_up(kind, added, edit spares, edit found) }
-  found
-}
-
-// Finds the origins that one kind of edit explains. `spares` has the unclaimed old lines, by cue.
-fn pair_up(
-  kind: Edit,
-  added: [(Size, Loose)],
-  edit spares: Map<Text, List<(Size, Loose)>>,
-  edit found: List<Size?>,
-) {
-  for (after, now) in added {
-    if found[after] is not none { continue }
-    edit spare = spares.get(now.line.cue) else continue
-    if spare.find_where(((_, was)) => kind.explains(was, now)) is some(index) {
-      found[after] = spare.remove(index).0
-    }
-  }
+  (pairing, Spares { removed: removed.group_by(was => was.line.cue), cut })
 }
 
 // Returns an identity for each place.
