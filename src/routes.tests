@@ -1,4 +1,6 @@
-import ./samples { night_of, sheet_of }
+import random
+import ./review
+import ./samples { draw_route, night_of, sheet_of }
 
 fn route_after(night_outline: Str) -> Text {
   sheet = sheet_of("""
@@ -46,4 +48,11 @@ test "whoever has been seen in a role is expected in the rest of its choices" (
       expect sheet.places[expected[choice + 1]].cue.number == cue
     }
   }
+}
+
+test "any way through a sheet is found, and has no skips" (seed: u32) {
+  var rng = random.new(seed)
+  (sheet, route) = draw_route(edit rng)
+  aligned = alignment.align(sheet, night_of(route.map(place => "C{place}").join(" ")))
+  expect whole(sheet, aligned) == route and review.skips(sheet, aligned).is_empty()
 }
