@@ -7,7 +7,7 @@ import ./placing { Slot }
 import ./progress
 import ./review
 import ./routes
-import ./samples { night_of, second, sheet_of }
+import ./samples { draw_way, night_of, second, sheet_of }
 import ./sheet_file
 import ./views { Theatre }
 
@@ -50,12 +50,10 @@ fn draw_repetitive_sheet(edit rng: random.Rng) -> Sheet {
 
 // Returns the calls of one way through the sheet.
 fn draw_calls(edit rng: random.Rng, sheet: Sheet) -> List<List<Size>> {
-  versions = sheet.choices.map(names => names[rng.below(names.size)])
   var calls = List<List<Size>>()
-  for index, place in sheet.places {
-    if place.branch is some(branch) and branch.version != versions[branch.choice] { continue }
-    if place.planned > 0s { calls.push([]) }
-    calls[calls.size - 1].push(index)
+  for place in draw_way(edit rng, sheet) {
+    if sheet.places[place].planned > 0s { calls.push([]) }
+    calls[calls.size - 1].push(place)
   }
 
   calls

@@ -1,11 +1,13 @@
 import random
+import ./alignment
 import ./gaps { Normals }
 import ./progress
 import ./review
 import ./routes
-import ./samples { candidates_in, night_of, second, sheet_of }
+import ./samples {
+  at_any_pace, candidates_in, cues_at, draw_way, night_of, second, sheet_of, way_through,
+}
 import ./sheet { Branch }
-import ./alignment
 
 // Every sheet here begins with this, so a night that begins with U has the understudy on.
 const opening = "version=p P version=u U end T"
@@ -177,20 +179,14 @@ fn draw_shared_cues(edit rng: random.Rng, most: Int) -> Text {
   List.filled_by(rng.below(most + 1), _ => "S{rng.below(4)}:{[2, 10, 45][rng.below(3)]}").join(" ")
 }
 
-// Fires the cues at these places, at gaps that have nothing to do with their plans.
-fn places_at_any_pace(edit rng: random.Rng, sheet: Sheet, places: [Size]) -> Performance {
-  words = places.map(place => "{sheet.places[place].cue.number}:{[2, 10, 45][rng.below(3)]}")
-  night_of(words.join(" "))
-}
-
 fn understudy_places(sheet: Sheet) -> List<Size> {
-  List
-    .filled_by(sheet.places.size, place => Size(place))
-    .filter(place => (sheet.places[place].branch?.version else "u") == "u")
+  way_through(sheet, List.filled(sheet.choices.size, "u"))
 }
 
-// Checks that these places have fired, and that the rest of the understudy's show is expected.
-fn expect_understudy(sheet: Sheet, night: Performance, fired: [Size]) {
+// Fires these places, and checks that they're matched and that the rest of the understudy's show is
+// expected.
+fn expect_understudy(edit rng: random.Rng, sheet: Sheet, fired: [Size]) {
+  night = at_any_pace(edit rng, cues_at(sheet, fired))
   expect alignment.align(sheet, night).in_sheet_order().map(each => each.place) == fired
   expect progress.position(sheet, night, Normals(), second(9_000)).next
     == understudy_places(sheet).first_where(place => place > fired[fired.size - 1])
@@ -210,9 +206,7 @@ test "an understudy who plays on is followed, whatever cues are shared and whate
 
   sheet = sheet_of(outline)
   places = understudy_places(sheet)
-  for count in 1..=places.size {
-    expect_understudy(sheet, places_at_any_pace(edit rng, sheet, places[..count]), places[..count])
-  }
+  for count in 1..=places.size { expect_understudy(edit rng, sheet, places[..count]) }
 }
 
 test "an understudy is still followed if the desk that tells the versions apart goes quiet" (
@@ -239,11 +233,7 @@ test "an understudy is still followed if the desk that tells the versions apart 
     .filter(place => not sheet.places[place].cue.number.starts_with("quiet"))
   for count, place in heard {
     if sheet.places[place].branch is not none { continue }
-    expect_understudy(
-      sheet,
-      places_at_any_pace(edit rng, sheet, heard[..count + 1]),
-      heard[..count + 1],
-    )
+    expect_understudy(edit rng, sheet, heard[..count + 1])
   }
 }
 
@@ -269,10 +259,7 @@ fn draw_sheet(edit rng: random.Rng, has_own_cues: Bool) -> Sheet {
 // Goes through either version of each choice, with lost reports, strays, stops and repeats.
 fn draw_night(edit rng: random.Rng, sheet: Sheet) -> Performance {
   versions = sheet.choices.map(names => names[[0, 1, 1, names.size - 1][rng.below(4)]])
-  route = sheet.places.filter(place => {
-    not (place.branch is some(branch) and branch.version != versions[branch.choice])
-  })
-
+  route = cues_at(sheet, way_through(sheet, versions))
   var words = List<Text>(), next = 0
   while next < route.size and words.size < 40 {
     if rng.below(12) == 0 { words.push("stop resume") }
@@ -280,7 +267,7 @@ fn draw_night(edit rng: random.Rng, sheet: Sheet) -> Performance {
       words.push(sheet.places[rng.below(sheet.places.size)].cue.number)
     }
 
-    words.push("{route[next].cue.number}:{[2, 10, 45][rng.below(3)]}")
+    words.push("{route[next]}:{[2, 10, 45][rng.below(3)]}")
     next = max(next + [1, 1, 1, 1, 1, 1, 1, 2, -2][rng.below(9)], 0)
   }
 
@@ -339,20 +326,11 @@ fn draw_overlapping_sheet(edit rng: random.Rng) -> Sheet {
 
 // Returns the cues of one way through the sheet. One of them is up to `most` cues out of turn.
 fn draw_cues(edit rng: random.Rng, sheet: Sheet, most: Int) -> List<Text> {
-  versions = sheet.choices.map(names => names[rng.below(names.size)])
-  var cues = sheet.places
-    .filter(
-      place => not (place.branch is some(branch) and branch.version != versions[branch.choice])
-    )
-    .map(place => "{place.cue.number}")
+  var cues = cues_at(sheet, draw_way(edit rng, sheet))
   from = 2 + rng.below(cues.size - 2)
   cue = cues.remove(from)
   cues.insert((from - most + rng.below(2 * most + 1)).clamp(2, cues.size), cue)
   cues
-}
-
-fn at_any_pace(edit rng: random.Rng, cues: [Text]) -> Performance {
-  night_of(cues.map(cue => "{cue}:{[2, 10, 45][rng.below(3)]}").join(" "))
 }
 
 test "a cue that's up to six out of turn leaves nothing unmatched, whoever is on" (seed: u32) {
@@ -397,7 +375,7 @@ fn draw_length(edit rng: random.Rng) -> Text {
   ["4", "4.4", "4.5", "4.8", "10", "20", "30", "120", "210", "300"][rng.below(10)]
 }
 
-// Adds up how far each gap into one version's cues was from its plan, by the ticket's words.
+// Adds up how far each gap into one version's cues was from its plan.
 fn distance_from_plans(sheet: Sheet, night: Performance, branch: Branch) -> Duration {
   times = Map.of(night.firings, firing => (firing.cue, firing.at))
   var total = 0s

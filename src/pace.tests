@@ -59,9 +59,9 @@ test "a gap counts each time that it's played" {
   expect paces_in("A B C", "A B:11 C:11 stop resume A B:11 C:11") == "-@10:10"
 }
 
-// The ticket's rule in exact fractions, for gaps that are each a typical length and a length in
+// A model of a pace in exact fractions, for gaps that are each a typical length and a length in
 // tenths of a second, within half a second. Returns the pace's nearest percentage.
-fn by_the_ticket(played: [(Int, Int)]) -> Int? {
+fn exact_percent(played: [(Int, Int)]) -> Int? {
   var sorted = copy played
   sorted.sort_with((one, other) => one.1 * other.0 < other.1 * one.0)
   (low, high) = (sorted[(sorted.size - 1) / 2], sorted[sorted.size / 2])
@@ -90,5 +90,5 @@ test "a pace is just what exact fractions give" (seed: u32) {
 
   (sheet, night) = (sheet_of(planned), night_of(fired))
   found = unusual(sheet, night, alignment.align(sheet, night), steady_as_planned(sheet))
-  expect found.first()?.percent().round() == by_the_ticket(played).map(percent => F64(percent))
+  expect found.first()?.percent().round() == exact_percent(played).map(percent => F64(percent))
 }

@@ -3,7 +3,7 @@ import random
 import ./gaps { Normals }
 import ./normal { Normal }
 import ./performance { Firing, Performance, Stop }
-import ./sheet { Cue, Sheet }
+import ./sheet { Cue, Sheet, Word }
 import ./sheet_file
 import ./span
 import ./track { Candidate }
@@ -67,6 +67,26 @@ pub fn candidates_in(sheet: Sheet, night: Performance) -> List<Candidate> {
 // A small sheet with a choice, a cue that's used three times and two cues that are called together.
 pub fn tangled_sheet() -> Sheet {
   sheet_of("A B:60 version=usual C A version=other D B end E:200 A F:0")
+}
+
+// Returns the places of the way through a sheet that has these versions, one for each choice.
+pub fn way_through(sheet: Sheet, versions: [Word]) -> List<Size> {
+  List.filled_by(sheet.places.size, place => Size(place)).filter(place => {
+    not (sheet.places[place].branch is some(branch) and branch.version != versions[branch.choice])
+  })
+}
+
+pub fn draw_way(edit rng: random.Rng, sheet: Sheet) -> List<Size> {
+  way_through(sheet, sheet.choices.map(names => names[rng.below(names.size)]))
+}
+
+pub fn cues_at(sheet: Sheet, places: [Size]) -> List<Text> {
+  places.map(place => "{sheet.places[place].cue.number}")
+}
+
+// Fires these cues at gaps that have nothing to do with their plans.
+pub fn at_any_pace(edit rng: random.Rng, cues: [Text]) -> Performance {
+  night_of(cues.map(cue => "{cue}:{[2, 10, 45][rng.below(3)]}").join(" "))
 }
 
 // Returns a sheet whose cues are named for their places, and one way through it. A version has up

@@ -145,10 +145,9 @@ fn matches_in(night: Performance, aligned: Alignment) -> List<(Moment, Slot)> {
   matches
 }
 
-// The ticket's rules for the cues from `first` up to `end`, a second at a time. Returns the
-// earliest matched firing, and the running, stopped and expected times, unless the cues aren't
-// listed.
-fn by_the_ticket(
+// Times the cues from `first` up to `end`, a second at a time. Returns the earliest matched firing,
+// and the running, stopped and expected times, unless the cues aren't listed.
+fn second_by_second(
   sheet: Sheet,
   night: Performance,
   normals: Normals,
@@ -209,7 +208,7 @@ test "a closed night's times are the model's, and the scenes' add up to the whol
     (entry.part, (began, stay.running(), stay.stopped else 0s, expected))
   })
     == parts_of(sheet).filter_map(((part, first, end)) => {
-      (part, try by_the_ticket(sheet, night, normals, first, end))
+      (part, try second_by_second(sheet, night, normals, first, end))
     })
 
   var sum = 0s
