@@ -50,7 +50,7 @@ pub fn pick_versions(
     if passages.peek() == passage { continue }
     pass = passage.pass
     choice = choices[choices.partition_point(each => each.number < passage.choice)]
-    hearing = Hearing { sheet, performance, candidates: by_turn, anchors, on_track, pass, choice }
+    hearing = Hearing(sheet, performance, by_turn, anchors, on_track, pass, choice)
     (understudy, found) = decide(hearing, edit cast)
     if understudy is some(version) {
       picks[passage] = Pick { version, is_understudy_on: true }

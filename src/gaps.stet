@@ -123,7 +123,8 @@ pub fn measure(sheet: Sheet, performance: Performance, alignment: Alignment) -> 
 // Whether a gap has a stop in it, between its own two firings or between those whose turns they
 // took.
 pub fn has_stop(performance: Performance, firings: (Size, Size), turns: (Size, Size)) -> Bool {
-  stopped_between(performance, firings) or stopped_between(performance, turns)
+  stopped_between(performance, firings)
+    or (turns != firings and stopped_between(performance, turns))
 }
 
 fn stopped_between(performance: Performance, firings: (Size, Size)) -> Bool {

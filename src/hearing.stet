@@ -36,6 +36,24 @@ pub data Hearing {
   on_track: read Set<Size>,
   pass: Size,
   choice: read Choice,
+
+  // The track's anchors in the choice run from `start` up to `end`.
+  start: Size,
+  end: Size,
+}
+
+pub fn Hearing.new(
+  sheet: Sheet,
+  performance: Performance,
+  candidates: [Candidate],
+  anchors: [Anchor],
+  on_track: Set<Size>,
+  pass: Size,
+  choice: Choice,
+) -> Hearing {
+  start = track.count_before(anchors, pass, choice.first)
+  end = track.count_before(anchors, pass, choice.last + 1)
+  Hearing { sheet, performance, candidates, anchors, on_track, pass, choice, start, end }
 }
 
 pub spec fn Hearing.is_sound(self) -> Bool {
@@ -43,10 +61,6 @@ pub spec fn Hearing.is_sound(self) -> Bool {
     and anchors_fit(@sheet, @performance, @anchors)
     and @choice.has_true_twins(@sheet)
 }
-
-// The track's anchors in the choice run from `start` up to `end`.
-fn Hearing.start(self) -> Size { track.count_before(@anchors, @pass, @choice.first) }
-fn Hearing.end(self) -> Size { track.count_before(@anchors, @pass, @choice.last + 1) }
 
 // Returns none for an anchor on another pass.
 fn Hearing.anchor_at(self, index: Int) -> Anchor? {
@@ -69,7 +83,7 @@ fn Hearing.candidates_at(self, first: Int, end: Int) -> [Candidate] {
 // Returns the candidates that fired near enough to the track, from the choice up to `end`, to have
 // a place there.
 fn Hearing.within_reach(self, end: Size) -> [Candidate] {
-  (first, last) = @turns_over(@start() - reach, end + reach)
+  (first, last) = @turns_over(@start - reach, end + reach)
   @candidates_at(first, last)
 }
 
@@ -89,10 +103,9 @@ pub fn Hearing.best_readings(self) -> List<Reading> {
 
   claim every reading in result { anchors_fit(@sheet, @performance, reading.anchors) }
 
-  end = @end()
-  tracked = @anchors[@start()..end]
+  tracked = @anchors[@start..@end]
   played = @version_of(tracked)
-  evidence = @evidence(end)
+  evidence = @evidence(@end)
   var readings = List<Reading>()
   for version, relevant in @contenders(played, evidence) {
     // These steps only make the proof quicker.
@@ -100,18 +113,18 @@ pub fn Hearing.best_readings(self) -> List<Reading> {
 
     own = relevant.map(index => evidence[index])
     anchors = if played is some(other) and other != version {
-      @follow_again(end, @narrowed_to(version, other, own))
+      @follow_again(@end, @narrowed_to(version, other, own))
     } else {
       copy tracked
     }
 
     prove anchors_fit(@sheet, @performance, anchors)
-    if @judge(version, end, anchors, own) is some(reading) { readings.push(reading) }
+    if @judge(version, @end, anchors, own) is some(reading) { readings.push(reading) }
   }
 
   if played is none
       and @sheet.version_without_cues(@choice.number, _ => true) is some(version)
-      and @judge(version, end, [], []) is some(reading) {
+      and @judge(version, @end, [], []) is some(reading) {
     readings.push(reading)
   }
 

@@ -8,7 +8,7 @@ fn Hearing.evidence(self, end: Size) -> List<Candidate> {
 
   claim candidates_fit(@sheet, @performance, result)
 
-  movable = Set.of(@anchors[@start()..end].map(anchor => anchor.firing))
+  movable = Set.of(@anchors[@start..end].map(anchor => anchor.firing))
   var candidates = List<Candidate>(), strays = Map<(Size, Size), Int>()
   for candidate in @within_reach(end) {
     if not movable.has(candidate.firing) {
@@ -49,7 +49,7 @@ fn Hearing.contenders(self, played: Word?, candidates: [Candidate]) -> Map<Word,
   concerns.retain((version, strays) => {
     kept = tracked.filter(index => not @choice.places_in(version, candidates[index]).is_empty())
     not strays.is_empty()
-      or Set.of(kept.map(index => candidates[index].firing)).size == @end() - @start()
+      or Set.of(kept.map(index => candidates[index].firing)).size == @end - @start
   })
 
   for _, edit strays in concerns { strays = (strays + tracked).sorted() }

@@ -23,13 +23,12 @@ fn Hearing.judge(
 ) -> Reading? {
   claim if result is some(reading) { reading.anchors == anchors }
 
-  start = @start()
   (out_of_turn, gain) = @fill(version, end, anchors, candidates)
   places = @way_through(end, anchors + out_of_turn).map(anchor => anchor.place)
   (first, last) = (try places.first(), try places.last())
 
   // The first pass has to begin at the top. A later one may begin anywhere.
-  has_before = @anchor_at(start - 1) is not none
+  has_before = @anchor_at(@start - 1) is not none
   var is_straight = has_before or @pass > 0 or @sheet.places[first].can_open_show()
   for index in 1..places.size {
     if not @sheet.places[places[index]].follows.has(places[index - 1]) { is_straight = false }
@@ -41,12 +40,12 @@ fn Hearing.judge(
   if filled == 0 and not (size == 0 and went_through and is_straight) { return none }
   is_whole = not went_through or filled == size
   fit = Fit { matched: anchors.size + gain, in_turn: anchors.size, is_straight, is_whole }
-  Reading { version, start, end, anchors, out_of_turn, fit }
+  Reading { version, start: @start, end, anchors, out_of_turn, fit }
 }
 
 // Returns these matches in the sheet's order, with the anchors on either side of them.
 fn Hearing.way_through(self, end: Size, take matches: List<Anchor>) -> List<Anchor> {
-  matches.append([@start() - 1, end].filter_map(index => @anchor_at(index)))
+  matches.append([@start - 1, end].filter_map(index => @anchor_at(index)))
   matches.sort_by_int(anchor => anchor.place)
   matches
 }
@@ -67,7 +66,7 @@ fn Hearing.fill(
     return ([], 0)
   }
 
-  before = @anchors[..@start()].last_items(2 * reach)
+  before = @anchors[..@start].last_items(2 * reach)
   around = before + anchors + @anchors[end..].first_items(2 * reach)
   left = candidates.filter(candidate => not anchored.has(candidate.firing))
   placed = placing.try_out(@sheet, around, left, slot => {

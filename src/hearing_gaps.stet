@@ -30,8 +30,8 @@ fn Hearing.find_nearest(self, tied: [Reading], played: Word?) -> Size {
 // The cue before the choice may have come out of turn itself. Returns the stray that takes the last
 // place between the choice and the anchor before it.
 fn Hearing.lead_in(self) -> Anchor? {
-  from = @anchor_at(@start() - 1).map(anchor => anchor.place + 1) else 0
-  strays = @within_reach(@end()).filter(candidate => {
+  from = @anchor_at(@start - 1).map(anchor => anchor.place + 1) else 0
+  strays = @within_reach(@end).filter(candidate => {
     not candidate.places_between(from, @choice.first - 1).is_empty()
       and not @on_track.has(candidate.firing)
   })

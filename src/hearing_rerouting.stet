@@ -10,10 +10,10 @@ fn Hearing.straight_way(self, is_allowed: fn(Word) -> Bool) -> (Size, List<Candi
   claim if result is some((_, candidates)) { candidates_fit(@sheet, @performance, candidates) }
 
   may_be_left_out = @sheet.version_without_cues(@choice.number, is_allowed) is not none
-  var end = @start(), candidates = List<Candidate>(), reached = Set<Size>()
+  var end = @start, candidates = List<Candidate>(), reached = Set<Size>()
   if @anchor_at(end - 1) is some(before) { reached.add(before.place) }
   while @anchor_at(end) is some(anchor) {
-    if end >= @end() and @comes_next(anchor.place, reached, may_be_left_out) { break }
+    if end >= @end and @comes_next(anchor.place, reached, may_be_left_out) { break }
 
     var next = Set<Size>()
     for candidate in @candidates_at(anchor.turn, anchor.turn + 1) {
@@ -63,7 +63,7 @@ fn Hearing.narrowed_to(
 
   claim candidates_fit(@sheet, @performance, result)
 
-  (first, last) = @turns_over(@start(), @end())
+  (first, last) = @turns_over(@start, @end)
   var found = List<Candidate>()
   for candidate in candidates {
     if not first <= candidate.turn < last { continue }
@@ -87,10 +87,9 @@ fn Hearing.follow_again(self, end: Size, candidates: [Candidate]) -> List<Anchor
 
   claim anchors_fit(@sheet, @performance, result)
 
-  start = @start()
-  movable = Set.of(@anchors[start..end].map(anchor => anchor.firing))
+  movable = Set.of(@anchors[@start..end].map(anchor => anchor.firing))
   var given = candidates.filter(each => movable.has(each.firing) or not @on_track.has(each.firing))
-  pins = [start - 1, end].filter_map(index => @anchor_at(index))
+  pins = [@start - 1, end].filter_map(index => @anchor_at(index))
   for pin in pins {
     given.push(Candidate { firing: pin.firing, turn: pin.turn, places: [pin.place] })
   }

@@ -73,7 +73,8 @@ pub fn nearby_slots(sheet: Sheet, anchors: [Anchor], candidate: Candidate) -> Li
     }
   }
 
-  nearby.sorted_by(((distance, _)) => distance).map(((_, slot)) => slot)
+  nearby.sort_by(((distance, _)) => distance)
+  nearby.map(((_, slot)) => slot)
 }
 
 // No anchor is at the slot, or in another version of its choice.

@@ -50,10 +50,10 @@ pub fn cues_to_come(
 data Outlook { current: Match?, since: Moment?, places: List<Size> }
 
 fn Outlook.new(sheet: Sheet, performance: Performance, alignment: Alignment) -> Outlook {
-  ahead = routes.ahead(sheet, alignment)
-  latest = current(sheet, alignment)
-    else return Outlook { current: none, since: none, places: ahead }
-  places = [latest.place] + ahead.filter(place => place > latest.place)
+  var places = routes.ahead(sheet, alignment)
+  latest = current(sheet, alignment) else return Outlook { current: none, since: none, places }
+  places.retain(place => place > latest.place)
+  places.insert(0, latest.place)
   Outlook { current: latest, since: performance.firings[latest.firing].at, places }
 }
 

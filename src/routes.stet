@@ -13,6 +13,7 @@ import ./sheet { Sheet, Word }
 
 // Returns the version that was last played in each choice, where that's known.
 pub fn played_versions(sheet: Sheet, alignment: Alignment) -> List<Word?> {
+  if sheet.choices.is_empty() { return [] }
   var played: List<Word?> = List.filled(sheet.choices.size, none)
   matches = alignment.in_sheet_order()
   for index, latest in matches {
