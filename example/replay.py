@@ -1,7 +1,8 @@
 #!/usr/bin/env python3
-"""Plays the desks and the stage manager of show.cues, against a server with no nights yet.
+"""Plays the desks and the stage manager of show.cues.
 
-It replays a week of ordinary nights, and then most of an eventful one, which it leaves open.
+It replays a week of ordinary nights, and then most of an eventful one, which it leaves open. If it
+has run before, it first closes and forgets its old nights. It won't touch a server that has others.
 Usage: replay.py PORT
 """
 import random
@@ -44,15 +45,29 @@ def fire(at, cues):
     return at
 
 
+def clear_earlier_runs():
+    """Returns how many nights they left, since a name can't be used twice."""
+    names = [line.split()[1] for line in ask("NIGHTS").splitlines()]
+    if not all(name.startswith("example-") for name in names):
+        sys.exit("This server has other nights. Start it with a new --data folder for the example.")
+    for command in ["RESUME", "CLOSE"]:
+        print(command, file=manager, flush=True)
+        manager.readline()  # It's an error if the show isn't stopped, or no night is open.
+    for name in names:
+        ask(f"FORGET {name}")
+    return len(names)
+
+
+earlier = clear_earlier_runs()
 now = datetime.now(timezone.utc)
 for night in range(1, 8):
     at = now - timedelta(days=8 - night)
-    ask(f"OPEN night-{night} {at.isoformat()}")
+    ask(f"OPEN example-{earlier + night} {at.isoformat()}")
     fire(at + timedelta(minutes=1), OVERTURE + KITCHEN + PRINCIPAL + STORM + ENDING)
     ask("CLOSE")
 
 at = now - timedelta(minutes=18)
-ask(f"OPEN tonight {at.isoformat()}")
+ask(f"OPEN example-{earlier + 8} {at.isoformat()}")
 late_click = [("LX 1", 60), ("SQ 1", 11), ("LX 2", 42), ("FLY 1", 0.2)]
 slow_kitchen = [("LX 3", 12), ("SQ bell", 125), ("LX 4", 170)]
 at = fire(at, late_click + slow_kitchen + UNDERSTUDY[:2])
