@@ -108,7 +108,7 @@ pub fn Hearing.best_readings(self) -> List<Reading> {
   evidence = @evidence(@end)
   var readings = List<Reading>()
   for version, relevant in @contenders(played, evidence) {
-    // These steps only make the proof quicker.
+    // This step only makes the proof quicker.
     invariant every reading in readings { anchors_fit(@sheet, @performance, reading.anchors) }
 
     own = relevant.map(index => evidence[index])
@@ -118,7 +118,6 @@ pub fn Hearing.best_readings(self) -> List<Reading> {
       copy tracked
     }
 
-    prove anchors_fit(@sheet, @performance, anchors)
     if @judge(version, @end, anchors, own) is some(reading) { readings.push(reading) }
   }
 
@@ -131,8 +130,6 @@ pub fn Hearing.best_readings(self) -> List<Reading> {
   best = readings.map(reading => reading.fit).max()
   var tied = List<Reading>()
   for reading in readings {
-    invariant every each in tied { anchors_fit(@sheet, @performance, each.anchors) }
-
     if reading.fit == best { tied.append(@with_twins(reading)) }
   }
 

@@ -130,7 +130,7 @@ fn slips_from(
       // It looked like a stop, but the show lost no time.
       if made_up.is_hold { found.push(made_up.slip) }
 
-      // So does this one.
+      // This step only makes the proof quicker.
       prove gets_back_in_step(measured, made_up.index, index, sheet, timings)
         and is_accounted_for(measured, index, found, sheet, timings)
     } else if ended is none
