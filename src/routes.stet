@@ -1,8 +1,8 @@
 // Which way a night takes through the sheet's choices. There are three answers:
 //
-// - `played_versions` is what the matched firings show, and never guesses. It's for the report's
-//   `version` lines.
-// - `whole` fills in the other choices, from the top of the show to its end. It's for the skipped
+// - `played_versions` is what the matched firings show, and leaves the other choices unknown. It's
+//   for the report's `version` lines.
+// - `whole` fills those in, from the top of the show to its end. It's for the skipped
 //   cues and the running times.
 // - `ahead` is the pass that the show is on. It's for the next cue and the forecast.
 //
